@@ -1,0 +1,26 @@
+// Pearson's chi-squared statistic for 64 equally likely values. Fair dice give about 63, and over
+// 110 only twice in 10,000 tries.
+fn unevenness(draw: fn(Int) -> Int) -> Int {
+  var counts = [0; 64]
+  for i in 0..6400 { counts[draw(i)] += 1 }
+  counts.sum(count => (count - 100) * (count - 100)) / 100
+}
+
+test "rolls are even across ticks, trials and seeds" {
+  expect unevenness(tick => Dice.new(1, 0).below(64, tick, :arrivals)) < 110
+  expect unevenness(trial => Dice.new(1, u32(trial)).below(64, 0, :outage)) < 110
+  expect unevenness(seed => Dice.new(u64(seed), 0).below(64, 0, :outage)) < 110
+  expect unevenness(seed => Dice.new(u64(seed) << 32, 0).below(64, 0, :outage)) < 110
+}
+
+test "a roll says nothing about its neighbors" {
+  first = Dice.new(1, 0)
+  second = Dice.new(1, 1)
+  expect unevenness(t => 8 * first.below(8, t, :arrivals) + first.below(8, t + 1, :arrivals)) < 110
+  expect unevenness(t => 8 * first.below(8, t, :jitter(0)) + first.below(8, t, :jitter(1))) < 110
+  expect unevenness(t => 8 * first.below(8, t, :arrivals) + second.below(8, t, :arrivals)) < 110
+}
+
+test "an outage's length is within the scenario's range" (scenario: Scenario, dice: Dice) {
+  expect scenario.shortest_outage <= dice.outage_length(scenario) <= scenario.longest_outage
+}

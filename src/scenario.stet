@@ -1,0 +1,60 @@
+// What the simulators are given, and what they return. All times here are in ticks.
+
+// These limits bound a trial's memory, and keep every count of one trial within an Int.
+pub const max_ticks = 100_000
+pub const max_attempts = 100
+pub const max_per_tick = 10_000_000_000
+
+pub type Ticks = Int where 0 <= it <= max_ticks
+pub type Count = Int where 0 <= it
+pub type Requests = Int where 0 <= it <= 1_000_000_000
+pub type Percent = Int where 0 <= it <= 100
+
+// A rate needn't be a whole number of requests per tick.
+pub data Rate { per_thousand_ticks: Int } where 0 <= per_thousand_ticks <= 1000 * max_per_tick
+
+// The whole requests that fall in this tick. What's left over carries into the next.
+pub fn Rate.at(self, tick: Ticks) -> Count {
+  (tick + 1) * @per_thousand_ticks / 1000 - tick * @per_thousand_ticks / 1000
+}
+
+// Each trial begins as its outage does, with an empty queue.
+pub data Scenario {
+  ticks: Ticks,
+  settle: Ticks = 0,  // how long a trial has to end in good health, to count as recovered
+  traffic: Rate,
+  noise: Percent = 0,
+  herd: Requests = 0,  // extra requests that all arrive in the first tick
+  capacity: Rate,
+  queue_limit: Requests? = none,
+  shortest_outage: Ticks,
+  longest_outage: Ticks,
+  outage_capacity: Rate = Rate { per_thousand_ticks: 0 },
+} where shortest_outage <= longest_outage
+
+// The number of new requests in a tick is `fewest`, or up to `choices - 1` more.
+pub data Arrivals { fewest: Count, choices: Count }
+
+pub fn Scenario.arrivals(self, tick: Ticks) -> Arrivals {
+  usual = @traffic.at(tick)
+  swing = (usual * @noise).ceil_div(100)
+  Arrivals { fewest: usual - swing + if tick == 0 { @herd } else { 0 }, choices: 2 * swing + 1 }
+}
+
+pub data Policy {
+  timeout: Ticks,  // an attempt can be served in the tick that it's sent and `timeout - 1` more
+  delays: List<Ticks> = [],  // the wait before each retry
+} where timeout >= 1, delays.size < max_attempts
+
+pub fn Policy.attempt_limit(self) -> Int { @delays.size + 1 }
+
+// How one trial ended.
+pub data Outcome {
+  requests: Count,
+  served: Count,
+  abandoned: Count,
+  waiting: Count,  // in the queue with a caller who's still there, or waiting to retry
+  attempts: Count,
+  wasted: Count,     // attempts that the service worked on after they had timed out
+  recovery: Ticks?,  // counted from the end of the outage, and none if it didn't recover
+} where requests == served + abandoned + waiting

@@ -1,0 +1,33 @@
+fn scenario_with(per_tick: Int, noise: Percent, herd: Requests) -> Scenario {
+  traffic = Rate { per_thousand_ticks: 1000 * per_tick }
+  Scenario {
+    ticks: 9,
+    traffic,
+    noise,
+    herd,
+    capacity: traffic,
+    shortest_outage: 1,
+    longest_outage: 1,
+  }
+}
+
+test "a fraction of a request carries into the next tick" {
+  rate = Rate { per_thousand_ticks: 2500 }
+  expect List.filled_by(4, tick => rate.at(tick)) == [2, 3, 2, 3]
+}
+
+test "any thousand ticks hold exactly the rate" (rate: Rate, start: u16) {
+  expect List.filled_by(1000, tick => rate.at(tick + start)).sum() == rate.per_thousand_ticks
+}
+
+test "noise is as wide below the usual traffic as above it" {
+  expect scenario_with(100, 20, 0).arrivals(1) == Arrivals { fewest: 80, choices: 41 }
+  expect scenario_with(100, 0, 0).arrivals(1) == Arrivals { fewest: 100, choices: 1 }
+  expect scenario_with(1, 20, 0).arrivals(1) == Arrivals { fewest: 0, choices: 3 }
+  expect scenario_with(0, 100, 0).arrivals(1) == Arrivals { fewest: 0, choices: 1 }
+}
+
+test "the herd arrives in the first tick only" {
+  expect scenario_with(10, 0, 500).arrivals(0).fewest == 510
+  expect scenario_with(10, 0, 500).arrivals(1).fewest == 10
+}
