@@ -1,0 +1,113 @@
+// The expected counts here were worked out by hand.
+import ./scenario { Rate }
+
+fn per_tick(requests: Int) -> Rate { Rate { per_thousand_ticks: 1000 * requests } }
+
+// Ten requests a tick for 20 ticks, with the service down for the first three.
+fn small_outage(capacity: Int) -> Scenario {
+  Scenario {
+    ticks: 20,
+    traffic: per_tick(10),
+    capacity: per_tick(capacity),
+    shortest_outage: 3,
+    longest_outage: 3,
+  }
+}
+
+fn run_once(scenario: Scenario, policy: Policy) -> Outcome { run(scenario, policy, Dice.new(1, 0)) }
+
+test "patient callers are all served once the backlog drains" {
+  // The backlog of 30 shrinks by 10 a tick, and is gone in the third tick after the outage.
+  expect run_once(small_outage(20), Policy { timeout: 10 }) == Outcome {
+    requests: 200,
+    served: 200,
+    abandoned: 0,
+    waiting: 0,
+    attempts: 200,
+    wasted: 0,
+    recovery: 2,
+  }
+}
+
+test "the service wastes work on callers who have timed out" {
+  // Tick 3 is spent on stale attempts, so its own time out too. Tick 4 has room for none of its
+  // own either, and tick 5 catches up.
+  expect run_once(small_outage(20), Policy { timeout: 1 }) == Outcome {
+    requests: 200,
+    served: 150,
+    abandoned: 50,
+    waiting: 0,
+    attempts: 200,
+    wasted: 50,
+    recovery: 2,
+  }
+}
+
+test "one retry each keeps a service down that would have recovered" {
+  // From tick 1 on, 20 attempts arrive in each tick, so the stale ones never run out.
+  expect run_once(small_outage(20), Policy { timeout: 1, delays: [0] }) == Outcome {
+    requests: 200,
+    served: 0,
+    abandoned: 190,
+    waiting: 10,
+    attempts: 390,
+    wasted: 340,
+    recovery: none,
+  }
+}
+
+test "a full queue refuses attempts, which costs the service nothing" {
+  // The 30 that were refused come back in ticks 5 to 7.
+  scenario = Scenario { ..small_outage(20), queue_limit: 0 }
+  expect run_once(scenario, Policy { timeout: 1, delays: [4] }) == Outcome {
+    requests: 200,
+    served: 200,
+    abandoned: 0,
+    waiting: 0,
+    attempts: 230,
+    wasted: 0,
+    recovery: 0,
+  }
+}
+
+test "a service that's only slowed down keeps serving" {
+  scenario = Scenario { ..small_outage(20), queue_limit: 0, outage_capacity: per_tick(4) }
+  expect run_once(scenario, Policy { timeout: 1 }).abandoned == 18
+}
+
+test "a trial hasn't recovered while retries are still waiting" {
+  scenario = Scenario { ..small_outage(20), queue_limit: 0 }
+  outcome = run_once(scenario, Policy { timeout: 1, delays: [17] })
+  expect outcome.waiting == 10 and outcome.recovery is none
+}
+
+test "a trial hasn't recovered while its queue hasn't drained, even if nothing failed" {
+  outcome = run_once(small_outage(10), Policy { timeout: 10 })
+  expect outcome.abandoned == 0 and outcome.waiting == 30 and outcome.recovery is none
+}
+
+test "a trial has to stay healthy for the whole settling time" {
+  // The queue is first empty in tick 5.
+  policy = Policy { timeout: 10 }
+  expect run_once(Scenario { ..small_outage(20), settle: 15 }, policy).recovery == 2
+  expect run_once(Scenario { ..small_outage(20), settle: 16 }, policy).recovery is none
+}
+
+test "retries that swamp the service again undo its recovery" {
+  // The herd is refused in tick 0 and comes back in tick 10, when most of it is refused for good.
+  // New requests that it crowds out are served in tick 20.
+  scenario = Scenario { ..small_outage(20), ticks: 30, queue_limit: 0, herd: 100 }
+  expect run_once(scenario, Policy { timeout: 1, delays: [9] }).recovery == 8
+}
+
+test "no attempt number is favored when some have to be chosen" {
+  var chosen = [0; 3]
+  for tick in 0..2000 {
+    for attempt, count in choose([70, 20, 10], 30, Dice.new(1, 0), tick, :refusals) {
+      chosen[attempt] += count
+    }
+  }
+
+  expect chosen.sum() == 60_000
+  for attempt, fair in [42_000, 12_000, 6000] { expect (chosen[attempt] - fair).abs() < fair / 10 }
+}
