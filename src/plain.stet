@@ -3,7 +3,7 @@
 // The service has one queue, and works through it in order. It can't tell that a caller has timed
 // out, so it does that attempt's work all the same.
 import ./dice { Dice, Purpose }
-import ./scenario { Count, Outcome, Policy, Scenario, Ticks }
+import ./scenario { Count, Outcome, Policy, Scenario, Ticks, Window }
 
 // Counts of requests, with the first attempts at position 0.
 type ByAttempt = List<Count>
@@ -116,11 +116,27 @@ fn Trial.time_out(edit self, tick: Ticks) -> ByAttempt {
 fn Trial.retry(edit self, tick: Ticks, failed: ByAttempt) {
   for attempt, count in failed {
     match @policy.delays.get(attempt) {
-      some(delay) => if count > 0 {
-        @due.get_or_insert((tick + 1 + delay, attempt + 1), 0) += count
-      }
+      some(window) => @schedule(tick, attempt, count, window)
       none => @abandoned += count
     }
+  }
+}
+
+// Spaces the requests evenly over the window, from a random starting point.
+fn Trial.schedule(edit self, tick: Ticks, failed_attempt: Int, count: Count, window: Window) {
+  if count == 0 { return }
+
+  width = window.width()
+  phase = @dice.below(width, tick, :jitter(failed_attempt))
+  var placed = 0
+  for slot in 0..width {
+    due_by_now = Int((i128(count) * (slot + 1) + phase) / width)
+    if due_by_now > placed {
+      due_tick = tick + 1 + window.shortest + slot
+      @due.get_or_insert((due_tick, failed_attempt + 1), 0) += due_by_now - placed
+    }
+
+    placed = due_by_now
   }
 }
 

@@ -45,7 +45,7 @@ test "the service wastes work on callers who have timed out" {
 
 test "one retry each keeps a service down that would have recovered" {
   // From tick 1 on, 20 attempts arrive in each tick, so the stale ones never run out.
-  expect run_once(small_outage(20), Policy { timeout: 1, delays: [0] }) == Outcome {
+  expect run_once(small_outage(20), Policy { timeout: 1, delays: [Window.exactly(0)] }) == Outcome {
     requests: 200,
     served: 0,
     abandoned: 190,
@@ -59,7 +59,7 @@ test "one retry each keeps a service down that would have recovered" {
 test "a full queue refuses attempts, which costs the service nothing" {
   // The 30 that were refused come back in ticks 5 to 7.
   scenario = Scenario { ..small_outage(20), queue_limit: 0 }
-  expect run_once(scenario, Policy { timeout: 1, delays: [4] }) == Outcome {
+  expect run_once(scenario, Policy { timeout: 1, delays: [Window.exactly(4)] }) == Outcome {
     requests: 200,
     served: 200,
     abandoned: 0,
@@ -77,7 +77,7 @@ test "a service that's only slowed down keeps serving" {
 
 test "a trial hasn't recovered while retries are still waiting" {
   scenario = Scenario { ..small_outage(20), queue_limit: 0 }
-  outcome = run_once(scenario, Policy { timeout: 1, delays: [17] })
+  outcome = run_once(scenario, Policy { timeout: 1, delays: [Window.exactly(17)] })
   expect outcome.waiting == 10 and outcome.recovery is none
 }
 
@@ -97,7 +97,7 @@ test "retries that swamp the service again undo its recovery" {
   // The herd is refused in tick 0 and comes back in tick 10, when most of it is refused for good.
   // New requests that it crowds out are served in tick 20.
   scenario = Scenario { ..small_outage(20), ticks: 30, queue_limit: 0, herd: 100 }
-  expect run_once(scenario, Policy { timeout: 1, delays: [9] }).recovery == 8
+  expect run_once(scenario, Policy { timeout: 1, delays: [Window.exactly(9)] }).recovery == 8
 }
 
 test "no attempt number is favored when some have to be chosen" {
@@ -110,4 +110,36 @@ test "no attempt number is favored when some have to be chosen" {
 
   expect chosen.sum() == 60_000
   for attempt, fair in [42_000, 12_000, 6000] { expect (chosen[attempt] - fair).abs() < fair / 10 }
+}
+
+// How many retries come due in each of the first eight ticks, if `count` fail in tick 0.
+fn scheduled(count: Count, window: Window, dice: Dice) -> List<Int> {
+  policy = Policy { timeout: 1, delays: [window] }
+  var trial = Trial { scenario: small_outage(20), policy, dice, outage_end: 3 }
+  trial.schedule(0, 0, count, window)
+  List.filled_by(8, tick => trial.due.get((tick, 1)) else 0)
+}
+
+test "jitter spreads retries evenly over their window, and loses none" (count: u32, dice: Dice) {
+  due = scheduled(count, Window { shortest: 2, longest: 5 }, dice)
+  expect due[3..7].sum() == count and due.sum() == count
+  expect due[3..7].all(share => count / 4 <= share <= count / 4 + 1)
+}
+
+test "a lone retry is equally likely to get each delay" {
+  var seen = [0; 8]
+  for trial in 0..2000 {
+    due = scheduled(1, Window { shortest: 2, longest: 5 }, Dice.new(1, u32(trial)))
+    for tick, count in due { seen[tick] += count }
+  }
+
+  expect seen[3..7].all(count => 430 < count < 570)
+}
+
+test "jitter lets a herd through that a fixed delay doesn't" {
+  scenario = Scenario { ..small_outage(20), ticks: 60, queue_limit: 0, herd: 100 }
+  together = Policy { timeout: 1, delays: [Window.exactly(20)] }
+  apart = Policy { timeout: 1, delays: [Window { shortest: 10, longest: 30 }] }
+  expect run_once(scenario, together).abandoned >= 90
+  expect run_once(scenario, apart).abandoned == 0
 }

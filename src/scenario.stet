@@ -41,9 +41,16 @@ pub fn Scenario.arrivals(self, tick: Ticks) -> Arrivals {
   Arrivals { fewest: usual - swing + if tick == 0 { @herd } else { 0 }, choices: 2 * swing + 1 }
 }
 
+// The delays that a retry may wait for, which are all equally likely. Without jitter there's one.
+pub data Window { shortest: Ticks, longest: Ticks } where shortest <= longest
+
+pub fn Window.exactly(delay: Ticks) -> Window { Window { shortest: delay, longest: delay } }
+
+pub fn Window.width(self) -> Int { @longest - @shortest + 1 }
+
 pub data Policy {
   timeout: Ticks,  // an attempt can be served in the tick that it's sent and `timeout - 1` more
-  delays: List<Ticks> = [],  // the wait before each retry
+  delays: List<Window> = [],  // the wait before each retry
 } where timeout >= 1, delays.size < max_attempts
 
 pub fn Policy.attempt_limit(self) -> Int { @delays.size + 1 }
