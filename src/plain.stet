@@ -20,6 +20,7 @@ type Trial {
   stale: Count = 0,                     // attempts at the front of the queue that have timed out
   batches: List<Batch> = [],            // the rest of the queue, oldest first
   due: Map<(Int, Int), Count> = Map(),  // retries, by the tick that they're due and their attempt
+  credit: Count = 0,                    // what's left of the retry budget, in hundredths of a retry
 
   requests: Count = 0,
   served: Count = 0,
@@ -34,6 +35,7 @@ type Trial {
 
 pub fn run(scenario: Scenario, policy: Policy, dice: Dice) -> Outcome {
   var trial = Trial { scenario, policy, dice, outage_end: dice.outage_length(scenario) }
+  if policy.budget is some(budget) { trial.credit = 100 * budget.reserve }
   for tick in 0..scenario.ticks { trial.step(tick) }
 
   Outcome {
@@ -56,7 +58,7 @@ fn Trial.step(edit self, tick: Ticks) {
   @work(capacity)
   late = @time_out(tick)
   failed: ByAttempt = List.filled_by(refused.size, attempt => refused[attempt] + late[attempt])
-  @retry(tick, failed)
+  @retry(tick, failed, sent[0])
   @note_health(tick, is_down or failed.sum() > 0)
 }
 
@@ -113,13 +115,25 @@ fn Trial.time_out(edit self, tick: Ticks) -> ByAttempt {
   choose(oldest.admitted, oldest.unanswered, @dice, tick, :timeouts)
 }
 
-fn Trial.retry(edit self, tick: Ticks, failed: ByAttempt) {
+// A request is abandoned if it has used its last attempt, or if the budget has no retry for it.
+fn Trial.retry(edit self, tick: Ticks, take failed: ByAttempt, fresh: Count) {
+  @abandoned += failed.remove(@policy.delays.size)
+
+  wanted = failed.sum()
+  denied = choose(failed, wanted - @spend(wanted, fresh), @dice, tick, :budget)
+  @abandoned += denied.sum()
   for attempt, count in failed {
-    match @policy.delays.get(attempt) {
-      some(window) => @schedule(tick, attempt, count, window)
-      none => @abandoned += count
-    }
+    @schedule(tick, attempt, count - denied[attempt], @policy.delays[attempt])
   }
+}
+
+// Adds what `fresh` new requests earn to the budget, and returns how many retries it grants.
+fn Trial.spend(edit self, wanted: Count, fresh: Count) -> Count {
+  budget = @policy.budget else return wanted
+  credit = @credit + fresh * budget.percent
+  granted = min(wanted, credit / 100)
+  @credit = min(credit - 100 * granted, budget.most_kept())
+  granted
 }
 
 // Spaces the requests evenly over the window, from a random starting point.

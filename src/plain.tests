@@ -1,5 +1,5 @@
 // The expected counts here were worked out by hand.
-import ./scenario { Rate }
+import ./scenario { Budget, Rate }
 
 fn per_tick(requests: Int) -> Rate { Rate { per_thousand_ticks: 1000 * requests } }
 
@@ -142,4 +142,37 @@ test "jitter lets a herd through that a fixed delay doesn't" {
   apart = Policy { timeout: 1, delays: [Window { shortest: 10, longest: 30 }] }
   expect run_once(scenario, together).abandoned >= 90
   expect run_once(scenario, apart).abandoned == 0
+}
+
+fn retries_granted(scenario: Scenario, budget: Budget) -> Int {
+  outcome = run_once(scenario, Policy { timeout: 1, delays: [Window.exactly(0)], budget })
+  outcome.attempts - outcome.requests
+}
+
+test "a budget grants its reserve, and then its share of new requests" {
+  // Ten requests are refused in each of the outage's three ticks.
+  scenario = Scenario { ..small_outage(20), queue_limit: 0 }
+  expect retries_granted(scenario, Budget { percent: 0 }) == 0
+  expect retries_granted(scenario, Budget { percent: 0, reserve: 14 }) == 14
+  expect retries_granted(scenario, Budget { percent: 20 }) == 6
+  expect retries_granted(scenario, Budget { percent: 20, reserve: 14 }) == 20
+  expect retries_granted(scenario, Budget { percent: 100 }) == 30
+}
+
+test "parts of a retry add up" {
+  scenario = Scenario { ..small_outage(20), queue_limit: 0 }
+  expect retries_granted(scenario, Budget { percent: 4 }) == 1
+}
+
+test "a budget can't be saved up beyond its reserve" {
+  // Nothing fails until the first ten requests time out, in tick 9.
+  scenario = Scenario { ..small_outage(20), ticks: 11, shortest_outage: 11, longest_outage: 11 }
+  budget = Budget { percent: 20, reserve: 3 }
+  outcome = run_once(scenario, Policy { timeout: 10, delays: [Window.exactly(0)], budget })
+  expect outcome.attempts - outcome.requests == 5
+}
+
+test "a budget lets a service recover that retries keep down" {
+  policy = Policy { timeout: 1, delays: [Window.exactly(0)], budget: Budget { percent: 10 } }
+  expect run_once(small_outage(20), policy).recovery is not none
 }

@@ -48,9 +48,19 @@ pub fn Window.exactly(delay: Ticks) -> Window { Window { shortest: delay, longes
 
 pub fn Window.width(self) -> Int { @longest - @shortest + 1 }
 
+// All the clients share one budget. Each new request earns `percent` hundredths of a retry, and
+// up to `reserve` whole retries are kept from one tick to the next. The reserve starts full.
+pub data Budget { percent: BudgetPercent, reserve: Requests = 0 }
+
+pub type BudgetPercent = Int where 0 <= it <= 100 * max_attempts
+
+// In hundredths of a retry. A part of a retry is always kept, or slow traffic would never earn one.
+pub fn Budget.most_kept(self) -> Count { 100 * @reserve + 99 }
+
 pub data Policy {
   timeout: Ticks,  // an attempt can be served in the tick that it's sent and `timeout - 1` more
   delays: List<Window> = [],  // the wait before each retry
+  budget: Budget? = none,
 } where timeout >= 1, delays.size < max_attempts
 
 pub fn Policy.attempt_limit(self) -> Int { @delays.size + 1 }
