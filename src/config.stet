@@ -1,0 +1,187 @@
+// Reads the JSON file in which a team describes its service, and turns its times into ticks.
+import json { Json }
+import time
+import ./scenario {
+  Budget, BudgetPercent, Percent, Policy, Rate, Requests, Scenario, Ticks, Window, max_attempts,
+  max_ticks,
+}
+
+pub data Study { tick: Duration, scenario: Scenario, candidates: List<Candidate> }
+pub data Candidate { name: Text, policy: Policy }
+
+// A file that's well formed, but whose values don't make sense together.
+pub data Mistake { field: Text, reason: Text }
+
+data File {
+  traffic: Traffic,
+  service: Service,
+  outage: Outage,
+  timeout: Span,
+  policies: List<FilePolicy>,
+  duration: Span = Span { length: 5m },
+  settle: Span = Span { length: 10s },
+  tick: Span = Span { length: 100ms },
+}
+
+data Traffic { per_second: Requests, noise_percent: Percent = 0, herd: Requests = 0 }
+data Service { per_second: Requests, queue_limit: Requests? }
+data Outage { shortest: Span, longest: Span, capacity_percent: Percent = 0 }
+
+data FilePolicy {
+  name: Name,
+  attempts: Attempts,
+  delay: Span = Span { length: 0s },
+  growth: Growth = 1,
+  max_delay: Span?,
+  jitter: Jitter = :off,
+  budget: FileBudget?,
+  timeout: Span?,
+}
+
+data FileBudget { percent: BudgetPercent, reserve: Requests = 0 }
+
+type Name = Text where not it.is_blank(), "can't be blank"
+type Attempts = Int where 1 <= it <= max_attempts
+type Hundredths = Decimal(2)
+type Growth = Hundredths where it >= 1, "must be at least 1"
+type Jitter = off | equal | full
+
+File is Json
+
+// A length of time, written as "250ms" or "1m30s".
+data Span { length: Duration }
+
+Span is Shown {
+  fn text(self) -> Text { "{@length}" }
+}
+
+Span is FromText {
+  misfit = "must be a length of time, such as 250ms or 2s"
+
+  fn read(text: Str) -> Span? {
+    length = try time.parse_duration(text)
+    if length < 0s { none } else { Span { length } }
+  }
+}
+
+pub fn parse(source: [u8]) -> Study {
+  file = json.decode_strict<File>(source)
+  tick = file.tick.length
+  if not (1ms <= tick <= 10s) or tick.micros() % 1000 != 0 {
+    fail mistake("tick", "must be a whole number of milliseconds, from 1ms to 10s")
+  }
+
+  scenario = file.scenario()
+  if file.policies.is_empty() { fail mistake("policies", "must have at least one policy") }
+
+  var candidates = List<Candidate>(), names = Set<Text>()
+  for index, given in file.policies {
+    path = "policies[{index}]"
+    if names.has(given.name) {
+      fail mistake("{path}.name", "is the name of an earlier policy")
+    }
+
+    names.add(given.name)
+    candidates.push(Candidate { name: given.name, policy: file.policy(given, path) })
+  }
+
+  Study { tick, scenario, candidates }
+}
+
+fn mistake(field: Str, reason: Str) -> Mistake { Mistake { field, reason } }
+
+fn File.scenario(self) -> Scenario {
+  ticks = @in_ticks(@duration, "duration")
+  settle = @in_ticks(@settle, "settle")
+  shortest_outage = @in_ticks(@outage.shortest, "outage.shortest")
+  longest_outage = @in_ticks(@outage.longest, "outage.longest")
+  if longest_outage < shortest_outage {
+    fail mistake("outage.longest", "is less than outage.shortest")
+  }
+
+  if ticks <= longest_outage + settle {
+    fail mistake(
+      "duration",
+      "must be more than outage.longest plus settle, to leave time to recover",
+    )
+  }
+
+  if @traffic.per_second > @service.per_second {
+    fail mistake("traffic.per_second", "is more than the service can handle with no outage at all")
+  }
+
+  capacity = @rate(@service.per_second)
+  Scenario {
+    ticks,
+    settle,
+    traffic: @rate(@traffic.per_second),
+    noise: @traffic.noise_percent,
+    herd: @traffic.herd,
+    capacity,
+    queue_limit: @service.queue_limit,
+    shortest_outage,
+    longest_outage,
+    outage_capacity: Rate {
+      per_thousand_ticks: capacity.per_thousand_ticks * @outage.capacity_percent / 100,
+    },
+  }
+}
+
+fn File.policy(self, given: FilePolicy, path: Str) -> Policy {
+  timeout_field = if given.timeout is none { "timeout" } else { "{path}.timeout" }
+  timeout = @in_ticks(given.timeout else @timeout, timeout_field)
+  if timeout == 0 { fail mistake(timeout_field, "must be at least one tick") }
+
+  budget = given.budget.map(budget => Budget { percent: budget.percent, reserve: budget.reserve })
+  Policy { timeout, delays: @delays(given, path), budget }
+}
+
+// A delay grows in microseconds, so that rounding it up to ticks doesn't compound.
+fn File.delays(self, given: FilePolicy, path: Str) -> List<Window> {
+  @require_whole(given.delay, "{path}.delay")
+  if given.max_delay is some(most) {
+    @require_whole(most, "{path}.max_delay")
+    if most.length < given.delay.length { fail mistake("{path}.max_delay", "is less than delay") }
+  }
+
+  var windows = List<Window>(), micros = i128(given.delay.length.micros())
+  for attempt in 2..=given.attempts {
+    if given.max_delay is some(most) { micros = min(micros, most.length.micros()) }
+    if micros > @duration.length.micros() {
+      fail mistake(
+        path,
+        "waits longer than the whole run before attempt {attempt}: set max_delay, or raise duration",
+      )
+    }
+
+    windows.push(given.jitter.window(Int(micros).ceil_div(@tick.length.micros())))
+    micros = micros * given.growth.units / 100
+  }
+
+  windows
+}
+
+fn Jitter.window(self, delay: Ticks) -> Window {
+  match self {
+    :off => Window.exactly(delay)
+    :equal => Window { shortest: delay.ceil_div(2), longest: delay }
+    :full => Window { shortest: 0, longest: delay }
+  }
+}
+
+fn File.rate(self, per_second: Requests) -> Rate {
+  Rate { per_thousand_ticks: per_second * @tick.length.ms() }
+}
+
+fn File.in_ticks(self, span: Span, field: Str) -> Ticks {
+  @require_whole(span, field)
+  Ticks.of(span.length / @tick.length)
+    else fail mistake(field, "is more than {max_ticks.with_commas()} ticks of {@tick}")
+}
+
+// Rounding a time that the user gave would test another policy than the one they described.
+fn File.require_whole(self, span: Span, field: Str) {
+  if span.length.micros() % @tick.length.micros() != 0 {
+    fail mistake(field, "is {span}, which isn't a whole number of ticks of {@tick}")
+  }
+}
