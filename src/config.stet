@@ -12,6 +12,10 @@ pub data Candidate { name: Text, policy: Policy }
 // A file that's well formed, but whose values don't make sense together.
 pub data Mistake { field: Text, reason: Text }
 
+pub Mistake is Shown {
+  fn text(self) -> Text { "\"{@field}\": {@reason}" }
+}
+
 data File {
   traffic: Traffic,
   service: Service,

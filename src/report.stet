@@ -1,0 +1,75 @@
+// Lays out the comparison of the policies.
+import unicode
+import ./scenario { Ticks }
+import ./summary { Summary }
+
+pub data Entry { name: Text, summary: Summary }
+
+pub fn render(entries: [Entry], tick: Duration) -> Text {
+  var comparison = [comparison_heading] + entries.map(entry => comparison_row(entry, tick))
+  var totals = [totals_heading] + entries.map(entry => totals_row(entry))
+  layout(comparison, 2) + "\nTotals over all trials\n" + layout(totals, 1)
+}
+
+const comparison_heading: List<Text> = [
+  "policy", "verdict", "recovered", "median", "p95", "worst", "abandoned", "wasted work",
+]
+
+fn comparison_row(entry: Entry, tick: Duration) -> List<Text> {
+  claim (result[1] == "safe") == (entry.summary.verdict is :safe)
+
+  summary = entry.summary
+  totals = summary.totals
+  [
+    entry.name,
+    if summary.verdict is :safe { "safe" } else { "UNSAFE" },
+    "{summary.recovered()}/{summary.trials}",
+    recovery_time(summary.recovery_percentile(50), tick),
+    recovery_time(summary.recovery_percentile(95), tick),
+    recovery_time(summary.recovery_percentile(100), tick),
+    share(totals.abandoned, totals.requests),
+    share(totals.wasted, totals.wasted + totals.served),
+  ]
+}
+
+const totals_heading: List<Text> = [
+  "policy", "requests", "served", "abandoned", "waiting", "attempts", "wasted",
+]
+
+fn totals_row(entry: Entry) -> List<Text> {
+  totals = entry.summary.totals
+  counts = [
+    totals.requests,
+    totals.served,
+    totals.abandoned,
+    totals.waiting,
+    totals.attempts,
+    totals.wasted,
+  ]
+  [entry.name] + counts.map(count => "{count}")
+}
+
+// The first columns hold words, and the rest hold numbers.
+fn layout(rows: [List<Text>], word_columns: Int) -> Text {
+  alignments: List<unicode.Align> =
+    List.filled_by(rows[0].size, column => if column < word_columns { :left } else { :right })
+  unicode.format_table(rows, alignments)
+}
+
+// In seconds, with as many places as a tick needs, so that a column's points line up.
+fn recovery_time(ticks: Ticks?, tick: Duration) -> Text {
+  time = tick * (ticks else return "never")
+  places = if tick.ms() % 100 == 0 { 1 } else if tick.ms() % 10 == 0 { 2 } else { 3 }
+  "{time.float_seconds().to_fixed(places)}s"
+}
+
+// A percentage, which is never rounded to nothing or to everything.
+fn share(part: i128, whole: i128) -> Text {
+  require 0 <= part <= whole
+
+  if whole == 0 { return "-" }
+  tenths = Int((2000 * part + whole) / (2 * whole))
+  if tenths == 0 and part > 0 { return "<0.1%" }
+  if tenths == 1000 and part < whole { return ">99.9%" }
+  "{tenths / 10}.{tenths % 10}%"
+}
