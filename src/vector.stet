@@ -1,0 +1,312 @@
+// Runs sixteen trials side by side, one in each SIMD lane, with exactly the plain run's results.
+//
+// All the lanes are at the same tick of the same policy, so they always use the same row of each
+// table, and nothing has to be gathered or scattered. Only the counts in the rows differ.
+import ./dice { Dice, Purpose }
+import ./plain
+import ./rows { Row, each_lane, excess, high_product, is_zero, lanes, least, minus, plus, zeros }
+import ./scenario { Budget, Count, Outcome, Policy, Scenario, Ticks, Window }
+
+// The retries of one attempt number, by due time. It's a ring whose row `next` is due next.
+type Calendar { window: Window, due: List<Row>, next: Size = 0 }
+
+// Stands for a tick that hasn't come yet. It's later than any real one.
+const not_yet = u32.max_value()
+
+type Trials {
+  keys: Row,
+  outage_end: Row,
+
+  // The queue. Serving it only has to lower `stale` and `live`, since it's first in, first out:
+  // at a batch's deadline, whatever is live beyond the later batches has to be its own.
+  stale: Row = zeros,
+  live: Row = zeros,
+  batches: List<Row>,  // a ring with a batch for each tick of the timeout, and a row per attempt
+  batch_sizes: List<Row>,
+  all_batches: Row = zeros,  // the sum of `batch_sizes`
+  newest: Size = 0,
+
+  calendars: List<Calendar>,
+  backing_off: Row = zeros,  // the sum of the calendars
+  failed: List<Row>,         // this tick's failures, by attempt
+  credit: Row,
+
+  requests: Row = zeros,
+  served: Row = zeros,
+  abandoned: Row = zeros,
+  retries: Row = zeros,
+  wasted: Row = zeros,
+
+  drained_at: Row = [not_yet; lanes],
+  cleared_at: Row = [not_yet; lanes],
+  is_idle: Bool = false,  // in every lane, the outage is over and no request is waiting
+}
+
+// Whether every count of a trial is sure to fit in a lane. None of them is more than the number of
+// attempts, apart from the credit, and places in a `Choice`, which may be twice that.
+pub fn fits(scenario: Scenario, policy: Policy) -> Bool {
+  busiest_tick = 2 * scenario.traffic.per_thousand_ticks.ceil_div(1000)
+  attempts = (scenario.herd + busiest_tick * scenario.ticks) * policy.attempt_limit()
+  credit = match policy.budget {
+    some(budget) => budget.most_kept() + (scenario.herd + busiest_tick) * budget.percent
+    none => 0
+  }
+
+  max(2 * attempts, credit) <= u32.max_value()
+}
+
+fn run_plainly(scenario: Scenario, policy: Policy, dice: [Dice; lanes]) -> List<Outcome> {
+  dice.map(one => plain.run(scenario, policy, one))
+}
+
+pub fn run(scenario: Scenario, policy: Policy, dice: [Dice; lanes]) -> List<Outcome> {
+  tested claim same as run_plainly
+
+  if not fits(scenario, policy) { return run_plainly(scenario, policy, dice) }
+
+  var trials = Trials.new(scenario, policy, dice)
+  trials.run(scenario, policy)
+  trials.outcomes(scenario)
+}
+
+fn Trials.new(scenario: Scenario, policy: Policy, dice: [Dice; lanes]) -> Trials {
+  batch_count = min(policy.timeout, scenario.ticks + 1)
+  Trials {
+    keys: each_lane(k => dice[k].key),
+    outage_end: each_lane(k => u32(dice[k].outage_length(scenario))),
+    batches: List.filled(batch_count * policy.attempt_limit(), zeros),
+    batch_sizes: List.filled(batch_count, zeros),
+    calendars: policy.delays.map(window => Calendar {
+      window,
+      due: List.filled(window.longest + 1, zeros),
+    }),
+    failed: List.filled(policy.attempt_limit(), zeros),
+    credit: [u32(100 * (policy.budget?.reserve else 0)); lanes],
+  }
+}
+
+simd fn Trials.run(edit self, scenario: Scenario, policy: Policy) {
+  for tick in 0..scenario.ticks {
+    arrivals = scenario.arrivals(tick)
+    extra = below(@keys, [u32(arrivals.choices); lanes], tick, :arrivals)
+    fresh = plus([u32(arrivals.fewest); lanes], extra)
+    @requests = plus(@requests, fresh)
+
+    // The rings needn't turn in an idle tick, since nothing in them is still waiting.
+    if @is_idle and arrivals.fewest + arrivals.choices - 1 <= scenario.capacity.at(tick) {
+      @served = plus(@served, fresh)
+      if policy.budget is some(budget) { _ = @spend(budget, zeros, fresh) }
+    } else {
+      @step(scenario, policy, tick, fresh)
+    }
+  }
+}
+
+inline fn Trials.step(edit self, scenario: Scenario, policy: Policy, tick: Ticks, fresh: Row) {
+  (when_down, when_up) = (scenario.outage_capacity.at(tick), scenario.capacity.at(tick))
+  @send(fresh)
+
+  refused = match scenario.queue_limit {
+    some(limit) => @refuse(tick, @by_state(tick, when_down + limit, when_up + limit))
+    none => zeros
+  }
+
+  @work(@by_state(tick, when_down, when_up))
+  failures = plus(refused, @time_out(tick))
+  @retry(policy, tick, failures, fresh)
+  @note_health(tick, failures)
+}
+
+// Gives each lane the limit for its service's state. A limit that's too large for a lane is as
+// good as the largest that fits, since no count reaches either.
+inline fn Trials.by_state(self, tick: Ticks, when_down: Count, when_up: Count) -> Row {
+  down = u32(min(when_down, u32.max_value()))
+  up = u32(min(when_up, u32.max_value()))
+  each_lane(k => if u32(tick) < @outage_end[k] { down } else { up })
+}
+
+// Makes the newest batch, from the new requests and the retries that have come due.
+inline fn Trials.send(edit self, fresh: Row) {
+  first = @newest * @failed.size
+  @batches[first] = fresh
+
+  var retries = zeros
+  for retry, edit calendar in @calendars {
+    due = calendar.take_due()
+    @batches[first + retry + 1] = due
+    retries = plus(retries, due)
+  }
+
+  @backing_off = minus(@backing_off, retries)
+  @retries = plus(@retries, retries)
+
+  sent = plus(fresh, retries)
+  @batch_sizes[@newest] = sent
+  @all_batches = plus(@all_batches, sent)
+  @live = plus(@live, sent)
+}
+
+// Takes what the queue has no room for back out of the newest batch, and returns how many that is.
+inline fn Trials.refuse(edit self, tick: Ticks, room: Row) -> Row {
+  refused = excess(plus(@stale, @live), room)
+  if is_zero(refused) { return zeros }
+
+  var choice = Choice.new(@keys, @batch_sizes[@newest], refused, tick, :refusals)
+  first = @newest * @failed.size
+  for attempt, edit failed in @failed {
+    sent = @batches[first + attempt]
+    failed = choice.among_next(sent)
+    @batches[first + attempt] = minus(sent, failed)
+  }
+
+  @batch_sizes[@newest] = minus(@batch_sizes[@newest], refused)
+  @all_batches = minus(@all_batches, refused)
+  @live = minus(@live, refused)
+  refused
+}
+
+inline fn Trials.work(edit self, capacity: Row) {
+  wasted = least(@stale, capacity)
+  @stale = minus(@stale, wasted)
+  @wasted = plus(@wasted, wasted)
+
+  served = least(@live, minus(capacity, wasted))
+  @live = minus(@live, served)
+  @served = plus(@served, served)
+}
+
+// Retires the oldest batch, whose place the next tick's takes. Returns how many of it timed out.
+inline fn Trials.time_out(edit self, tick: Ticks) -> Row {
+  oldest = after(@newest, @batch_sizes.size)
+  @newest = oldest
+  @all_batches = minus(@all_batches, @batch_sizes[oldest])
+
+  late = excess(@live, @all_batches)
+  if is_zero(late) { return zeros }
+
+  var choice = Choice.new(@keys, @batch_sizes[oldest], late, tick, :timeouts)
+  first = oldest * @failed.size
+  for attempt, edit failed in @failed {
+    failed = plus(failed, choice.among_next(@batches[first + attempt]))
+  }
+
+  @live = minus(@live, late)
+  @stale = plus(@stale, late)
+  late
+}
+
+// Abandons or reschedules this tick's failures, and so leaves `failed` empty.
+inline fn Trials.retry(edit self, policy: Policy, tick: Ticks, failures: Row, fresh: Row) {
+  wanted = minus(failures, replace(edit @failed[@calendars.size], zeros))
+  granted = if policy.budget is some(budget) { @spend(budget, wanted, fresh) } else { wanted }
+  @abandoned = plus(@abandoned, minus(failures, granted))
+  @backing_off = plus(@backing_off, granted)
+  if is_zero(wanted) { return }
+
+  denied = minus(wanted, granted)
+  if not is_zero(denied) {
+    var choice = Choice.new(@keys, wanted, denied, tick, :budget)
+    for edit failed in @failed { failed = minus(failed, choice.among_next(failed)) }
+  }
+
+  for retry, edit calendar in @calendars {
+    count = replace(edit @failed[retry], zeros)
+    if not is_zero(count) { calendar.schedule(count, @keys, tick, retry) }
+  }
+}
+
+inline fn Trials.spend(edit self, budget: Budget, wanted: Row, fresh: Row) -> Row {
+  credit = each_lane(k => @credit[k] +% fresh[k] *% u32(budget.percent))
+  granted = least(wanted, rows.divide(credit, 100).0)
+  @credit = least(each_lane(k => credit[k] -% 100 *% granted[k]), [u32(budget.most_kept()); lanes])
+  granted
+}
+
+inline fn Trials.note_health(edit self, tick: Ticks, failures: Row) {
+  trouble = plus(failures, @by_state(tick, 1, 0))
+  queued = plus(@stale, @live)
+  unfinished = plus(queued, @backing_off)
+  @drained_at = first_empty(@drained_at, queued, trouble, tick)
+  @cleared_at = first_empty(@cleared_at, unfinished, trouble, tick)
+  @is_idle = is_zero(each_lane(k => trouble[k] | unfinished[k]))
+}
+
+// Updates the first tick since the last trouble in which `count` was 0.
+inline fn first_empty(so_far: Row, count: Row, trouble: Row, tick: Ticks) -> Row {
+  now = each_lane(k => if count[k] == 0 { u32(tick) } else { not_yet })
+  each_lane(k => if trouble[k] == 0 { min(so_far[k], now[k]) } else { not_yet })
+}
+
+// The waiting requests are counted from the calendars themselves, so that Outcome's check would
+// notice one that had gone missing there.
+fn Trials.outcomes(self, scenario: Scenario) -> List<Outcome> {
+  var waiting = @live
+  for calendar in @calendars {
+    for due in calendar.due { waiting = plus(waiting, due) }
+  }
+
+  List.filled_by(lanes, k => {
+    has_settled = Int(@cleared_at[k]) + scenario.settle <= scenario.ticks
+    Outcome {
+      requests: @requests[k],
+      served: @served[k],
+      abandoned: @abandoned[k],
+      waiting: waiting[k],
+      attempts: Int(@requests[k]) + @retries[k],
+      wasted: @wasted[k],
+      recovery: if has_settled { Int(@drained_at[k]) - @outage_end[k] } else { none },
+    }
+  })
+}
+
+inline fn Calendar.take_due(edit self) -> Row {
+  due = replace(edit @due[@next], zeros)
+  @next = after(@next, @due.size)
+  due
+}
+
+// Spaces the retries evenly over the window, as Bresenham's algorithm draws a line. Each tick gets
+// the quotient, and one more whenever the remainders have added up to the window's width.
+inline fn Calendar.schedule(edit self, count: Row, keys: Row, tick: Ticks, retry: Int) {
+  start = @next + @window.shortest
+  var at = if start < @due.size { start } else { start - @due.size }
+  width = u32(@window.width())
+  if width == 1 {
+    @due[at] = plus(@due[at], count)
+    return
+  }
+
+  (quotient, remainder) = rows.divide(count, width)
+  var carried = below(keys, [width; lanes], tick, :jitter(retry))
+  for _ in 0..width {
+    sum = plus(carried, remainder)
+    share = each_lane(k => if sum[k] >= width { quotient[k] +% 1 } else { quotient[k] })
+    carried = each_lane(k => if sum[k] >= width { sum[k] -% width } else { sum[k] })
+    @due[at] = plus(@due[at], share)
+    at = after(at, @due.size)
+  }
+}
+
+inline fn after(at: Size, ring_size: Size) -> Size {
+  if at + 1 < ring_size { at + 1 } else { 0 }
+}
+
+inline fn below(keys: Row, choices: Row, tick: Ticks, purpose: Purpose) -> Row {
+  high_product(each_lane(k => Dice { key: keys[k] }.roll(tick, purpose)), choices)
+}
+
+// Some requests out of a circle: `wanted` in a row from `start`, of which `wrapped` are past its
+// end.
+type Choice { start: Row, wanted: Row, wrapped: Row, passed: Row = zeros, chosen: Row = zeros }
+
+inline fn Choice.new(keys: Row, total: Row, wanted: Row, tick: Ticks, purpose: Purpose) -> Choice {
+  start = below(keys, total, tick, purpose)
+  Choice { start, wanted, wrapped: excess(plus(start, wanted), total) }
+}
+
+// How many of the next `count` requests in the circle are chosen.
+inline fn Choice.among_next(edit self, count: Row) -> Row {
+  @passed = plus(@passed, count)
+  chosen = plus(least(excess(@passed, @start), @wanted), least(@passed, @wrapped))
+  minus(chosen, replace(edit @chosen, chosen))
+}

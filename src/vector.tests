@@ -1,0 +1,86 @@
+import ./samples
+import ./scenario { Rate }
+
+fn dice_for(seed: u64) -> [Dice; lanes] {
+  var all = [Dice { key: 0 }; lanes]
+  for k in 0..lanes { all[k] = Dice.new(seed, u32(k)) }
+  all
+}
+
+fn expect_agreement(scenario: Scenario, policy: Policy, seed: u64) {
+  expect run(scenario, policy, dice_for(seed)) == run_plainly(scenario, policy, dice_for(seed))
+}
+
+test "every lane matches a plain run with the same seed" (seed: u64) {
+  (scenario, policy) = samples.sample(seed)
+  expect fits(scenario, policy)
+  expect_agreement(scenario, policy, seed)
+}
+
+fn per_tick(requests: Int) -> Rate { Rate { per_thousand_ticks: 1000 * requests } }
+
+// Scales a sample's counts up, and leaves its times alone.
+fn scaled(scenario: Scenario, policy: Policy, factor: Int) -> (Scenario, Policy) {
+  larger = Scenario {
+    ..scenario,
+    traffic: Rate { per_thousand_ticks: scenario.traffic.per_thousand_ticks * factor },
+    capacity: Rate { per_thousand_ticks: scenario.capacity.per_thousand_ticks * factor },
+    outage_capacity: Rate {
+      per_thousand_ticks: scenario.outage_capacity.per_thousand_ticks * factor,
+    },
+    herd: scenario.herd * factor,
+    queue_limit: scenario.queue_limit.map(limit => limit * factor),
+  }
+
+  budget = policy.budget.map(budget => Budget { ..budget, reserve: budget.reserve * factor })
+  (larger, Policy { ..policy, budget })
+}
+
+test "the lanes match at the largest counts that fit in them, and beyond" (seed: u64) {
+  (scenario, policy) = samples.sample(seed)
+  var factor = 0
+  for bit in reverse 0..24 {
+    (larger, its_policy) = scaled(scenario, policy, factor + (1 << bit))
+    if fits(larger, its_policy) { factor += 1 << bit }
+  }
+
+  (largest, its_policy) = scaled(scenario, policy, min(factor * each(1, 16), 1 << 24))
+  expect_agreement(largest, its_policy, seed)
+}
+
+fn herd_of(herd: Int) -> Scenario {
+  Scenario {
+    ticks: 12,
+    traffic: per_tick(0),
+    herd,
+    capacity: per_tick(300_000_000),
+    queue_limit: 100_000_000,
+    shortest_outage: 1,
+    longest_outage: 4,
+  }
+}
+
+test "the lanes match for the largest herd" {
+  policy = Policy { timeout: 2, delays: [Window { shortest: 0, longest: 2 }] }
+  expect fits(herd_of(1_000_000_000), policy)
+  expect_agreement(herd_of(1_000_000_000), policy, 1)
+}
+
+test "the lanes match when the capacity or the credit is too large for one" {
+  policy = Policy { timeout: 2, delays: [Window.exactly(1)] }
+  expect_agreement(Scenario { ..herd_of(50), capacity: per_tick(1 << 32) }, policy, 1)
+
+  budget = Budget { percent: 10, reserve: each(42_949_666, 42_949_667, 42_949_673, 1_000_000_000) }
+  expect_agreement(herd_of(50), Policy { ..policy, budget }, 1)
+}
+
+test "the lanes match when the timeout is as long as the run" {
+  scenario = Scenario { ..herd_of(50), shortest_outage: 9, longest_outage: 14 }
+  expect_agreement(scenario, Policy { timeout: each(11, 12, 13, 14, 100_000) }, 1)
+}
+
+test "the lanes match with the most attempts" {
+  scenario = Scenario { ..herd_of(5), ticks: 160, queue_limit: 0, longest_outage: 300 }
+  policy = Policy { timeout: 1, delays: List.filled(99, Window { shortest: 0, longest: 1 }) }
+  expect_agreement(scenario, policy, 1)
+}
