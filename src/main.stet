@@ -3,13 +3,11 @@
 // Runs each of a file's retry policies through the same simulated outages, and compares them.
 import cli
 import io
-import parallel
 import system
 import ./config { Study }
-import ./dice { Dice }
-import ./plain
 import ./report
 import ./summary
+import ./trials
 
 type Trials = Int where 1 <= it <= 1_000_000
 
@@ -18,21 +16,19 @@ data Options {
   file: cli.FileOrDash,   // the scenario and its policies, in JSON, or - for standard input
   trials: Trials = 1000,  // how many outages to run for each policy
   seed: u64 = 1,          // the same seed gives the same report
+  plain: Bool,            // run one trial at a time, without SIMD, to check the report
 }
 
 Options is cli.Cli { file as "FILE", trials as "-n --trials" }
 
 fn compare(study: Study, options: Options) -> Text {
-  (trials, seed) = (options.trials, options.seed)
+  engine: trials.Engine = if options.plain { :plain } else { :vector }
   entries = study.candidates.map(candidate => {
-    outcomes = parallel.filled_by(
-      trials,
-      trial => plain.run(study.scenario, candidate.policy, Dice.new(seed, u32(trial))),
-    )
+    outcomes = trials.run(study.scenario, candidate.policy, options.seed, options.trials, engine)
     report.Entry { name: candidate.name, summary: summary.summarize(outcomes) }
   })
 
-  "{trials.with_noun("outage", "outages")} for each policy, with seed {seed}\n\n"
+  "{options.trials.with_noun("outage", "outages")} for each policy, with seed {options.seed}\n\n"
     + report.render(entries, study.tick)
 }
 

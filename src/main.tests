@@ -65,6 +65,12 @@ test "the seed decides the outages" with scenarios {
   })
 }
 
+test "--plain prints the same report" with scenarios {
+  with_tool(() => {
+    expect run_command("varied -n 20 --plain") == run_command("varied -n 20")
+  })
+}
+
 test "bad input is refused with a reason" with scenarios {
   with_tool(() => {
     expect run_command("x") == refusal(`"x": no such file or folder`)

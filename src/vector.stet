@@ -44,7 +44,7 @@ type Trials {
 
 // Whether every count of a trial is sure to fit in a lane. None of them is more than the number of
 // attempts, apart from the credit, and places in a `Choice`, which may be twice that.
-pub fn fits(scenario: Scenario, policy: Policy) -> Bool {
+fn fits(scenario: Scenario, policy: Policy) -> Bool {
   busiest_tick = 2 * scenario.traffic.per_thousand_ticks.ceil_div(1000)
   attempts = (scenario.herd + busiest_tick * scenario.ticks) * policy.attempt_limit()
   credit = match policy.budget {
@@ -53,6 +53,13 @@ pub fn fits(scenario: Scenario, policy: Policy) -> Bool {
   }
 
   max(2 * attempts, credit) <= u32.max_value()
+}
+
+// The dice of the trials that are numbered from `first_trial` on.
+pub fn dice_from(seed: u64, first_trial: Int) -> [Dice; lanes] {
+  var dice = [Dice { key: 0 }; lanes]
+  for k in 0..lanes { dice[k] = Dice.new(seed, u32(first_trial + k)) }
+  dice
 }
 
 fn run_plainly(scenario: Scenario, policy: Policy, dice: [Dice; lanes]) -> List<Outcome> {

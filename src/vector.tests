@@ -1,14 +1,9 @@
 import ./samples
 import ./scenario { Rate }
 
-fn dice_for(seed: u64) -> [Dice; lanes] {
-  var all = [Dice { key: 0 }; lanes]
-  for k in 0..lanes { all[k] = Dice.new(seed, u32(k)) }
-  all
-}
-
 fn expect_agreement(scenario: Scenario, policy: Policy, seed: u64) {
-  expect run(scenario, policy, dice_for(seed)) == run_plainly(scenario, policy, dice_for(seed))
+  dice = dice_from(seed, 0)
+  expect run(scenario, policy, dice) == run_plainly(scenario, policy, dice)
 }
 
 test "every lane matches a plain run with the same seed" (seed: u64) {

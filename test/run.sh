@@ -7,6 +7,9 @@ example="$(dirname "$0")/../examples/checkout.json"
 grep -q '^no retries  *safe  *100/100 ' report
 grep -q '^immediate  *UNSAFE  *0/100 ' report
 
+# Only the built program runs real vector instructions.
+"$PROGRAM" "$example" --trials 100 --plain | diff report -
+
 # In each of the six rows of totals, requests = served + abandoned + waiting.
 tail -n 6 report | awk '$(NF-5) != $(NF-4) + $(NF-3) + $(NF-2) { exit 1 }'
 
