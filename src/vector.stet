@@ -272,25 +272,39 @@ inline fn Calendar.take_due(edit self) -> Row {
   due
 }
 
-// Spaces the retries evenly over the window, as Bresenham's algorithm draws a line. Each tick gets
-// the quotient, and one more whenever the remainders have added up to the window's width.
+// Spaces the retries evenly over the window, which may go past the end of the ring.
 inline fn Calendar.schedule(edit self, count: Row, keys: Row, tick: Ticks, retry: Int) {
-  start = @next + @window.shortest
-  var at = if start < @due.size { start } else { start - @due.size }
-  width = u32(@window.width())
+  unwrapped = @next + @window.shortest
+  start = if unwrapped < @due.size { unwrapped } else { unwrapped - @due.size }
+  width = @window.width()
   if width == 1 {
-    @due[at] = plus(@due[at], count)
+    @due[start] = plus(@due[start], count)
     return
   }
 
-  (quotient, remainder) = rows.divide(count, width)
-  var carried = below(keys, [width; lanes], tick, :jitter(retry))
-  for _ in 0..width {
-    sum = plus(carried, remainder)
-    share = each_lane(k => if sum[k] >= width { quotient[k] +% 1 } else { quotient[k] })
-    carried = each_lane(k => if sum[k] >= width { sum[k] -% width } else { sum[k] })
-    @due[at] = plus(@due[at], share)
-    at = after(at, @due.size)
+  (quotient, remainder) = rows.divide(count, u32(width))
+  widths = [u32(width); lanes]
+  phase = below(keys, widths, tick, :jitter(retry))
+  var spacing = Spacing { quotient, remainder, width: widths, carried: phase }
+  end = min(start + width, @due.size)
+  spacing.add_to(edit @due[start..end])
+  spacing.add_to(edit @due[..start + width - end])
+}
+
+// Works as Bresenham's algorithm does for a line. Each tick gets the quotient, and one more
+// whenever the remainders have added up to the width.
+type Spacing { quotient: Row, remainder: Row, width: Row, carried: Row }
+
+// This is the hot loop. Where `reduced` wraps below zero it's huge, so the smaller of the two is
+// the one to carry. That keeps a comparison's latency out of the chain from one pass to the next.
+inline fn Spacing.add_to(edit self, edit ticks: [Row]) {
+  reduction = minus(@remainder, @width)
+  one_more = plus(@quotient, [1; lanes])
+  for edit due in ticks {
+    sum = plus(@carried, @remainder)
+    reduced = plus(@carried, reduction)
+    @carried = least(sum, reduced)
+    due = plus(due, each_lane(k => if @carried[k] == sum[k] { @quotient[k] } else { one_more[k] }))
   }
 }
 
