@@ -32,24 +32,51 @@ type Trial {
   drained_at: Int? = none,
   cleared_at: Int? = none,
 }
+  // No retry is ever scheduled beyond the attempt limit.
+  claim every key, _ in @due { 1 <= key.1 < @policy.attempt_limit() }
+  claim every batch in @batches { batch.admitted.size == @policy.attempt_limit() }
+
+spec fn Trial.retries_waiting(self) -> Int { @due.values().sum() }
+
+// The requests that are neither served, abandoned nor waiting. There are none between ticks.
+spec fn Trial.unaccounted(self) -> Int {
+  @requests - @served - @abandoned - @batches.sum(batch => batch.unanswered) - @retries_waiting()
+}
 
 pub fn run(scenario: Scenario, policy: Policy, dice: Dice) -> Outcome {
+  run_to_end(scenario, policy, dice).outcome()
+}
+
+fn run_to_end(scenario: Scenario, policy: Policy, dice: Dice) -> Trial {
+  // Every request is counted once.
+  claim result.unaccounted() == 0
+
   var trial = Trial { scenario, policy, dice, outage_end: dice.outage_length(scenario) }
   if policy.budget is some(budget) { trial.credit = 100 * budget.reserve }
-  for tick in 0..scenario.ticks { trial.step(tick) }
+  for tick in 0..scenario.ticks {
+    invariant trial.unaccounted() == 0
 
+    trial.step(tick)
+  }
+
+  trial
+}
+
+fn Trial.outcome(self) -> Outcome {
   Outcome {
-    requests: trial.requests,
-    served: trial.served,
-    abandoned: trial.abandoned,
-    waiting: trial.callers_in_queue() + trial.due.values().sum(),
-    attempts: trial.attempts,
-    wasted: trial.wasted,
-    recovery: trial.recovery(),
+    requests: @requests,
+    served: @served,
+    abandoned: @abandoned,
+    waiting: @callers_in_queue() + @due.values().sum(),
+    attempts: @attempts,
+    wasted: @wasted,
+    recovery: @recovery(),
   }
 }
 
 fn Trial.step(edit self, tick: Ticks) {
+  claim @unaccounted() == (old self).unaccounted()
+
   is_down = tick < @outage_end
   capacity = if is_down { @scenario.outage_capacity.at(tick) } else { @scenario.capacity.at(tick) }
 
@@ -68,6 +95,9 @@ fn Trial.queued(self) -> Count { @stale + @callers_in_queue() }
 
 // Returns this tick's new requests, and the retries that have come due.
 fn Trial.send(edit self, tick: Ticks) -> ByAttempt {
+  claim result.size == @policy.attempt_limit()
+  claim @unaccounted() == (old self).unaccounted() + result.sum()
+
   arrivals = @scenario.arrivals(tick)
   fresh = arrivals.fewest + @dice.below(arrivals.choices, tick, :arrivals)
 
@@ -80,6 +110,10 @@ fn Trial.send(edit self, tick: Ticks) -> ByAttempt {
 
 // Queues what fits, and returns the rest. The limit is on what's left after this tick's work.
 fn Trial.admit(edit self, tick: Ticks, sent: ByAttempt, capacity: Count) -> ByAttempt {
+  proved require sent.size == @policy.attempt_limit()
+  claim result.size == sent.size
+  claim @unaccounted() == (old self).unaccounted() - sent.sum() + result.sum()
+
   excess = match @scenario.queue_limit {
     some(limit) => max(@queued() + sent.sum() - capacity - limit, 0)
     none => 0
@@ -93,6 +127,8 @@ fn Trial.admit(edit self, tick: Ticks, sent: ByAttempt, capacity: Count) -> ByAt
 }
 
 fn Trial.work(edit self, capacity: Count) {
+  claim @unaccounted() == (old self).unaccounted()
+
   wasted = min(@stale, capacity)
   @stale -= wasted
   @wasted += wasted
@@ -108,6 +144,9 @@ fn Trial.work(edit self, capacity: Count) {
 
 // Returns the attempts whose time has run out. They stay in the queue, as stale ones.
 fn Trial.time_out(edit self, tick: Ticks) -> ByAttempt {
+  claim result.size == @policy.attempt_limit()
+  claim @unaccounted() == (old self).unaccounted() + result.sum()
+
   if @batches[0].last_tick > tick { return List.filled(@policy.attempt_limit(), 0) }
 
   oldest = @batches.remove(0)
@@ -117,12 +156,18 @@ fn Trial.time_out(edit self, tick: Ticks) -> ByAttempt {
 
 // A request is abandoned if it has used its last attempt, or if the budget has no retry for it.
 fn Trial.retry(edit self, tick: Ticks, take failed: ByAttempt, fresh: Count) {
+  proved require failed.size == @policy.attempt_limit()
+  claim @unaccounted() == (old self).unaccounted() - (old failed).sum()
+
   @abandoned += failed.remove(@policy.delays.size)
 
   wanted = failed.sum()
   denied = choose(failed, wanted - @spend(wanted, fresh), @dice, tick, :budget)
   @abandoned += denied.sum()
+  spec before = @unaccounted()
   for attempt, count in failed {
+    invariant @unaccounted() == before - failed[..attempt].sum() + denied[..attempt].sum()
+
     @schedule(tick, attempt, count - denied[attempt], @policy.delays[attempt])
   }
 }
@@ -138,12 +183,18 @@ fn Trial.spend(edit self, wanted: Count, fresh: Count) -> Count {
 
 // Spaces the requests evenly over the window, from a random starting point.
 fn Trial.schedule(edit self, tick: Ticks, failed_attempt: Int, count: Count, window: Window) {
+  proved require 0 <= failed_attempt < @policy.delays.size
+  claim @retries_waiting() == (old self).retries_waiting() + count
+
   if count == 0 { return }
 
   width = window.width()
   phase = @dice.below(width, tick, :jitter(failed_attempt))
   var placed = 0
   for slot in 0..width {
+    invariant placed == (count * slot + phase) / width
+    invariant @retries_waiting() == (old self).retries_waiting() + placed
+
     due_by_now = Int((i128(count) * (slot + 1) + phase) / width)
     if due_by_now > placed {
       due_tick = tick + 1 + window.shortest + slot
@@ -179,11 +230,18 @@ fn choose(
   purpose: Purpose,
 ) -> ByAttempt {
   require wanted <= counts.sum()
+  claim result.size == counts.size and result.sum() == wanted
+  claim every i in 0..counts.size { result[i] <= counts[i] }
 
   total = counts.sum()
   start = dice.below(total, tick, purpose)
   var chosen: ByAttempt = [], from = 0
-  for count in counts {
+  for at, count in counts {
+    invariant chosen.size == at and from == counts[..at].sum()
+    invariant chosen.sum()
+      == min(max(from - start, 0), wanted) + min(from, max(start + wanted - total, 0))
+    invariant every i in 0..at { chosen[i] <= counts[i] }
+
     before_wrapping = overlap(from, from + count, start, start + wanted)
     after_wrapping = overlap(from, from + count, 0, start + wanted - total)
     chosen.push(before_wrapping + after_wrapping)
