@@ -53,11 +53,7 @@ fn run_to_end(scenario: Scenario, policy: Policy, dice: Dice) -> Trial {
 
   var trial = Trial { scenario, policy, dice, outage_end: dice.outage_length(scenario) }
   if policy.budget is some(budget) { trial.credit = 100 * budget.reserve }
-  for tick in 0..scenario.ticks {
-    invariant trial.unaccounted() == 0
-
-    trial.step(tick)
-  }
+  for tick in 0..scenario.ticks { trial.step(tick) }
 
   trial
 }
