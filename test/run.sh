@@ -5,7 +5,8 @@ example="$(dirname "$0")/../examples/checkout.json"
 
 "$PROGRAM" "$example" --trials 100 > report
 grep -q '^no retries  *safe  *100/100 ' report
-grep -q '^immediate  *UNSAFE  *0/100 ' report
+grep -q '^every 5s  *UNSAFE  *0/100 ' report
+grep -q '^immediate  *UNSAFE  *[1-9][0-9]/100 ' report
 
 # Only the built program runs real vector instructions.
 "$PROGRAM" "$example" --trials 100 --plain | diff report -
