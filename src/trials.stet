@@ -17,7 +17,7 @@ pub fn run(
   count: Size,
   engine: Engine,
 ) -> List<Outcome> {
-  if engine is :plain {
+  if engine is :plain or not vector.fits(scenario, policy) {
     return parallel.filled_by(
       count,
       trial => plain.run(scenario, policy, Dice.new(seed, u32(trial))),

@@ -44,7 +44,7 @@ type Trials {
 
 // Whether every count of a trial is sure to fit in a lane. None of them is more than the number of
 // attempts, apart from the credit, and places in a `Choice`, which may be twice that.
-fn fits(scenario: Scenario, policy: Policy) -> Bool {
+pub fn fits(scenario: Scenario, policy: Policy) -> Bool {
   busiest_tick = 2 * scenario.traffic.per_thousand_ticks.ceil_div(1000)
   attempts = (scenario.herd + busiest_tick * scenario.ticks) * policy.attempt_limit()
   credit = match policy.budget {
@@ -67,9 +67,8 @@ fn run_plainly(scenario: Scenario, policy: Policy, dice: [Dice; lanes]) -> List<
 }
 
 pub fn run(scenario: Scenario, policy: Policy, dice: [Dice; lanes]) -> List<Outcome> {
+  proved require fits(scenario, policy)
   tested claim same as run_plainly
-
-  if not fits(scenario, policy) { return run_plainly(scenario, policy, dice) }
 
   var trials = Trials.new(scenario, policy, dice)
   trials.run(scenario, policy)

@@ -1,9 +1,10 @@
 import ./samples
 import ./scenario { Rate }
+import ./trials as all_trials
 
 fn expect_agreement(scenario: Scenario, policy: Policy, seed: u64) {
-  dice = dice_from(seed, 0)
-  expect run(scenario, policy, dice) == run_plainly(scenario, policy, dice)
+  expect all_trials.run(scenario, policy, seed, lanes, :vector)
+    == run_plainly(scenario, policy, dice_from(seed, 0))
 }
 
 test "every lane matches a plain run with the same seed" (seed: u64) {
