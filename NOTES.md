@@ -18,3 +18,21 @@
 4. A policy that failed to recover in any trial is never called safe.
 5. Clients never retry more than their budget allows.
 6. Every policy faces the same outages and the same traffic.
+
+## Other rules that a user would notice
+
+- A trial begins as its outage does, with an empty queue. There's no warm-up.
+- An attempt that fails in one tick is retried in the next at the earliest, even with no delay.
+- A delay that has grown to part of a tick is rounded up, and so is the low end of `equal` jitter.
+  Jitter applies after `max_delay`.
+- Noise is rounded up to a whole request, so it's relatively larger where a tick has only a few.
+- When only some of a tick's attempts are refused, time out or are denied by the budget, each is
+  equally likely to be among them, whether it's a first attempt or a retry.
+- A retry is charged to the budget when its attempt fails, and not when it's sent. A request that's
+  denied one is abandoned.
+- An attempt that has timed out keeps its place in the queue, and counts as wasted only once the
+  service has worked on it.
+- The percentiles count a trial that never recovered as the slowest.
+- More trials with the same seed only add outages, so they can't turn an unsafe policy safe.
+- A file is refused if it has an unknown field, two policies of one name, or a `duration` that isn't
+  more than the longest outage plus `settle`.
