@@ -65,6 +65,11 @@ pub data Policy {
 
 pub fn Policy.attempt_limit(self) -> Int { @delays.size + 1 }
 
+// A request is served or abandoned within this many ticks, counting the one that it arrives in.
+pub fn Policy.lifetime(self) -> Count {
+  @timeout * @attempt_limit() + @delays.sum(window => window.longest)
+}
+
 // How one trial ended.
 pub data Outcome {
   requests: Count,

@@ -10,6 +10,27 @@ import ./scenario { Budget, Count, Outcome, Policy, Scenario, Ticks, Window }
 // The retries of one attempt number, by due time. It's a ring whose row `next` is due next.
 type Calendar { window: Window, due: List<Row>, next: Size = 0 }
 
+// A lane only counts what happens in this many ticks, and then adds that to its trial's totals.
+const stretch = 64
+
+// A backlog can outgrow a lane, if the queue has no limit. The rest of it is then set aside.
+const most_stale = (1 << 31) - 1
+
+// A count for each lane that isn't limited to 32 bits.
+type Totals = [Int; lanes]
+
+// A count that only grows.
+type Counter { recent: Row = zeros, earlier: Totals = [0; lanes] }
+
+inline fn Counter.add(edit self, count: Row) { @recent = plus(@recent, count) }
+
+inline fn Counter.carry(edit self) {
+  for k in 0..lanes { @earlier[k] += @recent[k] }
+  @recent = zeros
+}
+
+fn Counter.total(self, lane: Int) -> Count { @earlier[lane] + @recent[lane] }
+
 // Stands for a tick that hasn't come yet. It's later than any real one.
 const not_yet = u32.max_value()
 
@@ -20,6 +41,7 @@ type Trials {
   // The queue. Serving it only has to lower `stale` and `live`, since it's first in, first out:
   // at a batch's deadline, whatever is live beyond the later batches has to be its own.
   stale: Row = zeros,
+  stale_aside: Totals = [0; lanes],
   live: Row = zeros,
   batches: List<Row>,  // a ring with a batch for each tick of the timeout, and a row per attempt
   batch_sizes: List<Row>,
@@ -31,28 +53,36 @@ type Trials {
   failed: List<Row>,         // this tick's failures, by attempt
   credit: Row,
 
-  requests: Row = zeros,
-  served: Row = zeros,
-  abandoned: Row = zeros,
-  retries: Row = zeros,
-  wasted: Row = zeros,
+  requests: Counter = Counter {},
+  served: Counter = Counter {},
+  abandoned: Counter = Counter {},
+  retries: Counter = Counter {},
+  wasted: Counter = Counter {},
 
   drained_at: Row = [not_yet; lanes],
   cleared_at: Row = [not_yet; lanes],
   is_idle: Bool = false,  // in every lane, the outage is over and no request is waiting
 }
 
-// Whether every count of a trial is sure to fit in a lane. None of them is more than the number of
-// attempts, apart from the credit, and places in a `Choice`, which may be twice that.
+// Whether every count is sure to fit in a lane. None is more than the attempts of the requests that
+// take part in one stretch, apart from the credit, the backlog, and places in a `Choice`, which may
+// be twice that.
 pub fn fits(scenario: Scenario, policy: Policy) -> Bool {
   busiest_tick = 2 * scenario.traffic.per_thousand_ticks.ceil_div(1000)
-  attempts = (scenario.herd + busiest_tick * scenario.ticks) * policy.attempt_limit()
+  span = min(policy.lifetime() + stretch, scenario.ticks)
+  attempts = (scenario.herd + busiest_tick * span) * policy.attempt_limit()
+  all_attempts = (scenario.herd + busiest_tick * scenario.ticks) * policy.attempt_limit()
   credit = match policy.budget {
     some(budget) => budget.most_kept() + (scenario.herd + busiest_tick) * budget.percent
     none => 0
   }
 
-  max(2 * attempts, credit) <= u32.max_value()
+  // While some of a backlog is set aside, the rest has to outlast a stretch.
+  fastest = max(scenario.capacity.per_thousand_ticks, scenario.outage_capacity.per_thousand_ticks)
+  backlog_fits = scenario.queue_limit is not none
+    or min(all_attempts, stretch * fastest.ceil_div(1000) + 1) <= most_stale
+
+  backlog_fits and max(2 * attempts, credit) <= u32.max_value()
 }
 
 // The dice of the trials that are numbered from `first_trial` on.
@@ -93,18 +123,34 @@ fn Trials.new(scenario: Scenario, policy: Policy, dice: [Dice; lanes]) -> Trials
 
 simd fn Trials.run(edit self, scenario: Scenario, policy: Policy) {
   for tick in 0..scenario.ticks {
+    if tick % stretch == 0 { @carry() }
+
     arrivals = scenario.arrivals(tick)
     extra = below(@keys, [u32(arrivals.choices); lanes], tick, :arrivals)
     fresh = plus([u32(arrivals.fewest); lanes], extra)
-    @requests = plus(@requests, fresh)
+    @requests.add(fresh)
 
     // The rings needn't turn in an idle tick, since nothing in them is still waiting.
     if @is_idle and arrivals.fewest + arrivals.choices - 1 <= scenario.capacity.at(tick) {
-      @served = plus(@served, fresh)
+      @served.add(fresh)
       if policy.budget is some(budget) { _ = @spend(budget, zeros, fresh) }
     } else {
       @step(scenario, policy, tick, fresh)
     }
+  }
+}
+
+// Makes room in the lanes for another stretch.
+inline fn Trials.carry(edit self) {
+  @requests.carry()
+  @served.carry()
+  @abandoned.carry()
+  @retries.carry()
+  @wasted.carry()
+  for k in 0..lanes {
+    stale = @stale_aside[k] + @stale[k]
+    @stale[k] = u32(min(stale, most_stale))
+    @stale_aside[k] = stale - @stale[k]
   }
 }
 
@@ -144,7 +190,7 @@ inline fn Trials.send(edit self, fresh: Row) {
   }
 
   @backing_off = minus(@backing_off, retries)
-  @retries = plus(@retries, retries)
+  @retries.add(retries)
 
   sent = plus(fresh, retries)
   @batch_sizes[@newest] = sent
@@ -174,11 +220,11 @@ inline fn Trials.refuse(edit self, tick: Ticks, room: Row) -> Row {
 inline fn Trials.work(edit self, capacity: Row) {
   wasted = least(@stale, capacity)
   @stale = minus(@stale, wasted)
-  @wasted = plus(@wasted, wasted)
+  @wasted.add(wasted)
 
   served = least(@live, minus(capacity, wasted))
   @live = minus(@live, served)
-  @served = plus(@served, served)
+  @served.add(served)
 }
 
 // Retires the oldest batch, whose place the next tick's takes. Returns how many of it timed out.
@@ -205,7 +251,7 @@ inline fn Trials.time_out(edit self, tick: Ticks) -> Row {
 inline fn Trials.retry(edit self, policy: Policy, tick: Ticks, failures: Row, fresh: Row) {
   wanted = minus(failures, replace(edit @failed[@calendars.size], zeros))
   granted = if policy.budget is some(budget) { @spend(budget, wanted, fresh) } else { wanted }
-  @abandoned = plus(@abandoned, minus(failures, granted))
+  @abandoned.add(minus(failures, granted))
   @backing_off = plus(@backing_off, granted)
   if is_zero(wanted) { return }
 
@@ -254,12 +300,12 @@ fn Trials.outcomes(self, scenario: Scenario) -> List<Outcome> {
   List.filled_by(lanes, k => {
     has_settled = Int(@cleared_at[k]) + scenario.settle <= scenario.ticks
     Outcome {
-      requests: @requests[k],
-      served: @served[k],
-      abandoned: @abandoned[k],
+      requests: @requests.total(k),
+      served: @served.total(k),
+      abandoned: @abandoned.total(k),
       waiting: waiting[k],
-      attempts: Int(@requests[k]) + @retries[k],
-      wasted: @wasted[k],
+      attempts: @requests.total(k) + @retries.total(k),
+      wasted: @wasted.total(k),
       recovery: if has_settled { Int(@drained_at[k]) - @outage_end[k] } else { none },
     }
   })

@@ -80,3 +80,28 @@ test "the lanes match with the most attempts" {
   policy = Policy { timeout: 1, delays: List.filled(99, Window { shortest: 0, longest: 1 }) }
   expect_agreement(scenario, policy, 1)
 }
+
+// Ten million requests a tick. The service is down until they've made a backlog of five billion.
+fn large_service(queue_limit: Int?) -> Scenario {
+  Scenario {
+    ticks: 800,
+    traffic: per_tick(10_000_000),
+    noise: 10,
+    capacity: per_tick(33_000_000),
+    queue_limit,
+    shortest_outage: 480,
+    longest_outage: 520,
+  }
+}
+
+test "the lanes match when a trial's totals and its backlog are too large for one" {
+  scenario = large_service(each(none, 1_000_000_000))
+  policy = Policy { timeout: 2 }
+  expect fits(scenario, policy)
+  expect_agreement(scenario, policy, 1)
+}
+
+test "the lanes match when the service could clear all of a lane's backlog in one stretch" {
+  scenario = Scenario { ..large_service(none), capacity: per_tick(each(33_554_431, 90_000_000)) }
+  expect_agreement(scenario, Policy { timeout: 2 }, 1)
+}
