@@ -1,6 +1,7 @@
 // A trial's random numbers. Each is a hash of the seed, the trial, the tick and its purpose, and
 // not the next of a sequence. So a simulator can skip the ones that it doesn't need, and every
 // policy meets the same outages and the same traffic.
+import ./rows { Row, each_lane, high_product }
 import ./scenario { Count, Scenario, Ticks, max_attempts }
 
 pub type Purpose = outage | arrivals | refusals | timeouts | budget | jitter(retry: Int)
@@ -39,6 +40,11 @@ pub fn Dice.below(self, choices: Count, tick: Ticks, purpose: Purpose) -> Count 
   claim result < max(choices, 1)
 
   Int(i128(@roll(tick, purpose)) * choices / (1 << 32))
+}
+
+// The same, for the dice with each of these keys.
+pub inline fn below_each(keys: Row, choices: Row, tick: Ticks, purpose: Purpose) -> Row {
+  high_product(each_lane(k => Dice { key: keys[k] }.roll(tick, purpose)), choices)
 }
 
 pub fn Dice.outage_length(self, scenario: Scenario) -> Ticks {

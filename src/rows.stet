@@ -1,7 +1,7 @@
 // Arithmetic on a row of counts, one for each lane. In a `simd fn`, each of these becomes a few
 // vector instructions. Sums wrap instead of being checked, so the caller has to know that they fit.
 
-pub const lanes = 16
+pub const lanes = 32
 
 pub type Row = [u32; lanes]
 
@@ -12,6 +12,21 @@ pub inline fn each_lane(f: fn(Int) -> u32) -> Row {
   for lane in 0..lanes { row[lane] = f(lane) }
   row
 }
+
+// For numbers that are known to be small. It takes half the instructions that a Row does.
+pub type ShortRow = [u16; lanes]
+
+pub const short_zeros: ShortRow = [0; lanes]
+
+pub inline fn each_short(f: fn(Int) -> u16) -> ShortRow {
+  var row = short_zeros
+  for lane in 0..lanes { row[lane] = f(lane) }
+  row
+}
+
+pub inline fn shorten(row: Row) -> ShortRow { each_short(k => u16.wrap(row[k])) }
+
+pub inline fn widen(row: ShortRow) -> Row { each_lane(k => u32(row[k])) }
 
 pub inline fn plus(a: Row, b: Row) -> Row { each_lane(k => a[k] +% b[k]) }
 
@@ -27,37 +42,50 @@ pub inline fn high_product(a: Row, b: Row) -> Row {
   each_lane(k => u32((u64(a[k]) * u64(b[k])) >> 32))
 }
 
-// Returns the quotients and remainders. Vectors can't divide integers, so this multiplies by the
-// reciprocal, which gives the quotient or one less.
-pub inline fn divide(row: Row, divisor: u32) -> (Row, Row) {
-  require divisor > 0
+// Vectors can't divide integers, so this has the reciprocals to multiply by, which are rounded up.
+pub type Divisor {
+  pub readonly value: u32,
+  reciprocal: u32,  // of 2^(32 + shift)
+  shift: Shift,
+  short_reciprocal: u32,  // of 2^32
+}
 
-  guess = high_product(row, [u32.max_value() / divisor; lanes])
-  rest = each_lane(k => row[k] -% guess[k] *% divisor)
-  (
-    each_lane(k => if rest[k] >= divisor { guess[k] +% 1 } else { guess[k] }),
-    each_lane(k => if rest[k] >= divisor { rest[k] -% divisor } else { rest[k] }),
-  )
+type Shift = Int where 0 <= it < 31
+
+pub fn Divisor.new(value: u32) -> Divisor {
+  require 2 <= value <= 1 << 30
+
+  shift = (value - 1).bit_width() - 1
+  Divisor {
+    value,
+    reciprocal: u32((1 << (32 + shift)).ceil_div(Int(value))),
+    shift,
+    short_reciprocal: u32((1 << 32).ceil_div(Int(value))),
+  }
+}
+
+// Returns the quotients and remainders of counts that are below 2^31.
+pub inline fn Divisor.divide(self, row: Row) -> (Row, Row) {
+  product = high_product(row, [@reciprocal; lanes])
+  quotients = each_lane(k => product[k] >> @shift)
+  (quotients, each_lane(k => row[k] -% quotients[k] *% @value))
+}
+
+// Divides numbers that are less than the divisor, in 65,536ths. Each answer is a little too large,
+// by less than 1 + value / 65,536.
+pub inline fn Divisor.fractions(self, row: ShortRow) -> ShortRow {
+  (high, low) = (u16(@short_reciprocal >> 16), u16.wrap(@short_reciprocal))
+  each_short(k => row[k] *% high +% u16((u32(row[k]) * u32(low)) >> 16) +% 1)
+}
+
+// Returns the quotients by 100, for any counts.
+pub inline fn hundreds(row: Row) -> Row {
+  product = high_product(row, [0x51eb_851f; lanes])
+  each_lane(k => product[k] >> 5)
 }
 
 pub inline fn is_zero(row: Row) -> Bool {
   var bits: u32 = 0
   for count in row { bits |= count }
   bits == 0
-}
-
-test "dividing a row is exact" (row: Row, divisor: u32) {
-  if divisor == 0 { return }
-
-  (quotients, remainders) = divide(row, divisor)
-  for k in 0..lanes {
-    expect (quotients[k], remainders[k]) == (row[k] / divisor, row[k] % divisor)
-  }
-}
-
-test "dividing the largest counts is exact" {
-  divisor: u32 = each(1, 2, 3, 100, 65_536, 100_001, u32.max_value())
-  row = each_lane(k => u32.max_value() - u32(k))
-  expect divide(row, divisor)
-    == (each_lane(k => row[k] / divisor), each_lane(k => row[k] % divisor))
 }

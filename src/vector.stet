@@ -1,14 +1,12 @@
-// Runs sixteen trials side by side, one in each SIMD lane, with exactly the plain run's results.
+// Runs 32 trials side by side, one in each SIMD lane, with exactly the plain run's results.
 //
 // All the lanes are at the same tick of the same policy, so they always use the same row of each
 // table, and nothing has to be gathered or scattered. Only the counts in the rows differ.
-import ./dice { Dice, Purpose }
+import ./calendar { Calendar }
+import ./dice { Dice, Purpose, below_each }
 import ./plain
-import ./rows { Row, each_lane, excess, high_product, is_zero, lanes, least, minus, plus, zeros }
-import ./scenario { Budget, Count, Outcome, Policy, Scenario, Ticks, Window }
-
-// The retries of one attempt number, by due time. It's a ring whose row `next` is due next.
-type Calendar { window: Window, due: List<Row>, next: Size = 0 }
+import ./rows { Row, each_lane, excess, is_zero, lanes, least, minus, plus, zeros }
+import ./scenario { Budget, Count, Outcome, Policy, Scenario, Ticks }
 
 // A lane only counts what happens in this many ticks, and then adds that to its trial's totals.
 const stretch = 64
@@ -49,7 +47,8 @@ type Trials {
   newest: Size = 0,
 
   calendars: List<Calendar>,
-  backing_off: Row = zeros,  // the sum of the calendars
+  due: Row = zeros,          // the retries for the next tick, which are in its batch already
+  backing_off: Row = zeros,  // those, and the ones in the calendars
   failed: List<Row>,         // this tick's failures, by attempt
   credit: Row,
 
@@ -112,10 +111,10 @@ fn Trials.new(scenario: Scenario, policy: Policy, dice: [Dice; lanes]) -> Trials
     outage_end: each_lane(k => u32(dice[k].outage_length(scenario))),
     batches: List.filled(batch_count * policy.attempt_limit(), zeros),
     batch_sizes: List.filled(batch_count, zeros),
-    calendars: policy.delays.map(window => Calendar {
-      window,
-      due: List.filled(window.longest + 1, zeros),
-    }),
+    calendars: List.filled_by(
+      policy.delays.size,
+      retry => Calendar.new(policy.delays[retry], retry),
+    ),
     failed: List.filled(policy.attempt_limit(), zeros),
     credit: [u32(100 * (policy.budget?.reserve else 0)); lanes],
   }
@@ -126,7 +125,7 @@ simd fn Trials.run(edit self, scenario: Scenario, policy: Policy) {
     if tick % stretch == 0 { @carry() }
 
     arrivals = scenario.arrivals(tick)
-    extra = below(@keys, [u32(arrivals.choices); lanes], tick, :arrivals)
+    extra = below_each(@keys, [u32(arrivals.choices); lanes], tick, :arrivals)
     fresh = plus([u32(arrivals.fewest); lanes], extra)
     @requests.add(fresh)
 
@@ -179,20 +178,11 @@ inline fn Trials.by_state(self, tick: Ticks, when_down: Count, when_up: Count) -
 
 // Makes the newest batch, from the new requests and the retries that have come due.
 inline fn Trials.send(edit self, fresh: Row) {
-  first = @newest * @failed.size
-  @batches[first] = fresh
+  @batches[@newest * @failed.size] = fresh
+  @backing_off = minus(@backing_off, @due)
+  @retries.add(@due)
 
-  var retries = zeros
-  for retry, edit calendar in @calendars {
-    due = calendar.take_due()
-    @batches[first + retry + 1] = due
-    retries = plus(retries, due)
-  }
-
-  @backing_off = minus(@backing_off, retries)
-  @retries.add(retries)
-
-  sent = plus(fresh, retries)
+  sent = plus(fresh, @due)
   @batch_sizes[@newest] = sent
   @all_batches = plus(@all_batches, sent)
   @live = plus(@live, sent)
@@ -253,7 +243,6 @@ inline fn Trials.retry(edit self, policy: Policy, tick: Ticks, failures: Row, fr
   granted = if policy.budget is some(budget) { @spend(budget, wanted, fresh) } else { wanted }
   @abandoned.add(minus(failures, granted))
   @backing_off = plus(@backing_off, granted)
-  if is_zero(wanted) { return }
 
   denied = minus(wanted, granted)
   if not is_zero(denied) {
@@ -261,15 +250,20 @@ inline fn Trials.retry(edit self, policy: Policy, tick: Ticks, failures: Row, fr
     for edit failed in @failed { failed = minus(failed, choice.among_next(failed)) }
   }
 
+  first = @newest * @failed.size
+  var all_due = zeros
   for retry, edit calendar in @calendars {
-    count = replace(edit @failed[retry], zeros)
-    if not is_zero(count) { calendar.schedule(count, @keys, tick, retry) }
+    due = calendar.advance(replace(edit @failed[retry], zeros), @keys, tick)
+    @batches[first + retry + 1] = due
+    all_due = plus(all_due, due)
   }
+
+  @due = all_due
 }
 
 inline fn Trials.spend(edit self, budget: Budget, wanted: Row, fresh: Row) -> Row {
   credit = each_lane(k => @credit[k] +% fresh[k] *% u32(budget.percent))
-  granted = least(wanted, rows.divide(credit, 100).0)
+  granted = least(wanted, rows.hundreds(credit))
   @credit = least(each_lane(k => credit[k] -% 100 *% granted[k]), [u32(budget.most_kept()); lanes])
   granted
 }
@@ -291,11 +285,9 @@ inline fn first_empty(so_far: Row, count: Row, trouble: Row, tick: Ticks) -> Row
 
 // The waiting requests are counted from the calendars themselves, so that Outcome's check would
 // notice one that had gone missing there.
-fn Trials.outcomes(self, scenario: Scenario) -> List<Outcome> {
-  var waiting = @live
-  for calendar in @calendars {
-    for due in calendar.due { waiting = plus(waiting, due) }
-  }
+fn Trials.outcomes(edit self, scenario: Scenario) -> List<Outcome> {
+  var waiting = plus(@live, @due)
+  for edit calendar in @calendars { waiting = plus(waiting, calendar.drain()) }
 
   List.filled_by(lanes, k => {
     has_settled = Int(@cleared_at[k]) + scenario.settle <= scenario.ticks
@@ -311,54 +303,8 @@ fn Trials.outcomes(self, scenario: Scenario) -> List<Outcome> {
   })
 }
 
-inline fn Calendar.take_due(edit self) -> Row {
-  due = replace(edit @due[@next], zeros)
-  @next = after(@next, @due.size)
-  due
-}
-
-// Spaces the retries evenly over the window, which may go past the end of the ring.
-inline fn Calendar.schedule(edit self, count: Row, keys: Row, tick: Ticks, retry: Int) {
-  unwrapped = @next + @window.shortest
-  start = if unwrapped < @due.size { unwrapped } else { unwrapped - @due.size }
-  width = @window.width()
-  if width == 1 {
-    @due[start] = plus(@due[start], count)
-    return
-  }
-
-  (quotient, remainder) = rows.divide(count, u32(width))
-  widths = [u32(width); lanes]
-  phase = below(keys, widths, tick, :jitter(retry))
-  var spacing = Spacing { quotient, remainder, width: widths, carried: phase }
-  end = min(start + width, @due.size)
-  spacing.add_to(edit @due[start..end])
-  spacing.add_to(edit @due[..start + width - end])
-}
-
-// Works as Bresenham's algorithm does for a line. Each tick gets the quotient, and one more
-// whenever the remainders have added up to the width.
-type Spacing { quotient: Row, remainder: Row, width: Row, carried: Row }
-
-// This is the hot loop. Where `reduced` wraps below zero it's huge, so the smaller of the two is
-// the one to carry. That keeps a comparison's latency out of the chain from one pass to the next.
-inline fn Spacing.add_to(edit self, edit ticks: [Row]) {
-  reduction = minus(@remainder, @width)
-  one_more = plus(@quotient, [1; lanes])
-  for edit due in ticks {
-    sum = plus(@carried, @remainder)
-    reduced = plus(@carried, reduction)
-    @carried = least(sum, reduced)
-    due = plus(due, each_lane(k => if @carried[k] == sum[k] { @quotient[k] } else { one_more[k] }))
-  }
-}
-
 inline fn after(at: Size, ring_size: Size) -> Size {
   if at + 1 < ring_size { at + 1 } else { 0 }
-}
-
-inline fn below(keys: Row, choices: Row, tick: Ticks, purpose: Purpose) -> Row {
-  high_product(each_lane(k => Dice { key: keys[k] }.roll(tick, purpose)), choices)
 }
 
 // Some requests out of a circle: `wanted` in a row from `start`, of which `wrapped` are past its
@@ -366,7 +312,7 @@ inline fn below(keys: Row, choices: Row, tick: Ticks, purpose: Purpose) -> Row {
 type Choice { start: Row, wanted: Row, wrapped: Row, passed: Row = zeros, chosen: Row = zeros }
 
 inline fn Choice.new(keys: Row, total: Row, wanted: Row, tick: Ticks, purpose: Purpose) -> Choice {
-  start = below(keys, total, tick, purpose)
+  start = below_each(keys, total, tick, purpose)
   Choice { start, wanted, wrapped: excess(plus(start, wanted), total) }
 }
 

@@ -1,5 +1,5 @@
 import ./samples
-import ./scenario { Rate }
+import ./scenario { Rate, Window }
 import ./trials as all_trials
 
 fn expect_agreement(scenario: Scenario, policy: Policy, seed: u64) {

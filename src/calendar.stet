@@ -1,0 +1,158 @@
+// Holds the retries of one attempt number until they're due, for a row of trials.
+//
+// The requests that fail together are spaced evenly over their window. So each of its ticks gets
+// the quotient of their count by its width, and some ticks get one extra, which uses up the
+// remainder. The quotients cost the same for any width, and the work is in finding the extras.
+import ./dice
+import ./rows { Divisor, Row, ShortRow, each_lane, each_short, is_zero, lanes, least, minus, plus }
+import ./rows { short_zeros, shorten, widen, zeros }
+import ./scenario { Ticks, Window }
+
+pub type Calendar {
+  window: Window,
+  retry: Int,         // its position among the policy's retries, which chooses its rolls
+  spread: Spread,     // spaces the retries out as if the window began at once
+  wait: Delay,        // then holds them until it really does
+  busy_for: Int = 0,  // nothing is due after this many more ticks
+}
+
+type Spread = together | narrow(Narrow) | vast(Vast)
+
+pub fn Calendar.new(window: Window, retry: Int) -> Calendar {
+  width = window.width()
+  spread: Spread = if width == 1 {
+    :together
+  } else if width <= most_narrow {
+    :narrow(Narrow.new(width))
+  } else {
+    :vast(Vast.new(width))
+  }
+
+  Calendar { window, retry, spread, wait: Delay.new(window.shortest) }
+}
+
+// Takes the requests that failed in this tick, and returns the retries that are due in the next.
+pub inline fn Calendar.advance(edit self, failed: Row, keys: Row, tick: Ticks) -> Row {
+  has_failures = not is_zero(failed)
+  if has_failures { @busy_for = @window.longest + 1 }
+
+  // An empty calendar needn't turn.
+  if @busy_for == 0 { return zeros }
+
+  @busy_for -= 1
+  if @spread is :together { return @wait.pass(failed) }
+
+  phase = dice.below_each(keys, [u32(@window.width()); lanes], tick, :jitter(@retry))
+  spaced = match edit @spread {
+    :together => failed
+    :narrow(narrow) => narrow.advance(failed, phase)
+    :vast(vast) => vast.advance(failed, phase)
+  }
+
+  @wait.pass(spaced)
+}
+
+// Empties the calendar, and returns how many retries were in it.
+pub simd fn Calendar.drain(edit self) -> Row {
+  var waiting = zeros
+  while @busy_for > 0 { waiting = plus(waiting, @advance(zeros, zeros, 0)) }
+  waiting
+}
+
+// Gives each row back a fixed number of ticks later.
+type Delay { ring: List<Row>, oldest: Size = 0 }
+
+fn Delay.new(ticks: Size) -> Delay { Delay { ring: List.filled(ticks, zeros) } }
+
+inline fn Delay.pass(edit self, row: Row) -> Row {
+  if @ring.is_empty() { return row }
+
+  earlier = replace(edit @ring[@oldest], row)
+  @oldest = if @oldest + 1 < @ring.size { @oldest + 1 } else { 0 }
+  earlier
+}
+
+// Where a tick's failures have their extras. `place` is how far the remainders have added up toward
+// the next one, and `step` is what each tick adds. Both are in 65,536ths, so an extra is a carry.
+data Spacing { step: ShortRow, place: ShortRow }
+
+// Each part is rounded up by less than 1 + width / 65,536. After n ticks that's still too little to
+// cause a wrong carry, as long as (n + 1) * (1 + width / 65,536) <= 65,536 / width.
+inline fn Spacing.new(remainder: ShortRow, phase: ShortRow, width: Divisor) -> Spacing {
+  Spacing { step: width.fractions(remainder), place: width.fractions(phase) }
+}
+
+// The widest window that a Spacing gets right from end to end.
+const most_narrow = 255
+
+// `extras` has a row for each tick from this one on, of which the last is empty. This adds to them,
+// and takes out the first.
+inline fn Spacing.add_and_shift(self, edit extras: [ShortRow]) -> ShortRow {
+  var place = each_short(k => @place[k] +% @step[k])
+  due = with_carries(extras[0], place, @step)
+  for ahead in 1..extras.size {
+    place = each_short(k => place[k] +% @step[k])
+    extras[ahead - 1] = with_carries(extras[ahead], place, @step)
+  }
+
+  due
+}
+
+inline fn with_carries(extras: ShortRow, place: ShortRow, step: ShortRow) -> ShortRow {
+  each_short(k => if place[k] < step[k] { extras[k] +% 1 } else { extras[k] })
+}
+
+// A window in which it's quickest to visit every tick.
+type Narrow { divisor: Divisor, quotients: Row = zeros, expiring: Delay, extras: List<ShortRow> }
+
+fn Narrow.new(width: Size) -> Narrow {
+  Narrow {
+    divisor: Divisor.new(u32(width)),
+    expiring: Delay.new(width),
+    extras: List.filled(width, short_zeros),
+  }
+}
+
+inline fn Narrow.advance(edit self, failed: Row, phase: Row) -> Row {
+  (quotient, remainder) = @divisor.divide(failed)
+  @quotients = minus(plus(@quotients, quotient), @expiring.pass(quotient))
+  spacing = Spacing.new(shorten(remainder), shorten(phase), @divisor)
+  plus(@quotients, widen(spacing.add_and_shift(edit @extras)))
+}
+
+// A window of any width. It's a ring whose row `next` is due next.
+type Vast { divisor: Divisor, due: List<Row>, next: Size = 0 }
+
+fn Vast.new(width: Size) -> Vast {
+  Vast { divisor: Divisor.new(u32(width)), due: List.filled(width, zeros) }
+}
+
+simd fn Vast.advance(edit self, failed: Row, phase: Row) -> Row {
+  if not is_zero(failed) {
+    (quotient, remainder) = @divisor.divide(failed)
+    var line = Line { quotient, remainder, width: [@divisor.value; lanes], carried: phase }
+    line.add_to(edit @due[@next..])
+    line.add_to(edit @due[..@next])
+  }
+
+  due = replace(edit @due[@next], zeros)
+  @next = if @next + 1 < @due.size { @next + 1 } else { 0 }
+  due
+}
+
+// Works as Bresenham's algorithm does. Each tick gets the quotient, and one more whenever the
+// remainders have added up to the width.
+type Line { quotient: Row, remainder: Row, width: Row, carried: Row }
+
+// Where `reduced` wraps below zero it's huge, so the smaller of the two is the one to carry. That
+// keeps a comparison's latency out of the chain from one pass to the next.
+inline fn Line.add_to(edit self, edit ticks: [Row]) {
+  reduction = minus(@remainder, @width)
+  one_more = plus(@quotient, [1; lanes])
+  for edit due in ticks {
+    sum = plus(@carried, @remainder)
+    reduced = plus(@carried, reduction)
+    @carried = least(sum, reduced)
+    due = plus(due, each_lane(k => if @carried[k] == sum[k] { @quotient[k] } else { one_more[k] }))
+  }
+}

@@ -1,0 +1,48 @@
+import random
+import ./dice { Dice }
+
+// Feeds a calendar random counts, and compares it with the formula that the plain run uses.
+fn expect_even_spacing(window: Window, ticks: Int, seed: u64) {
+  var rng = random.new(seed), calendar = Calendar.new(window, 3)
+  keys = each_lane(k => Dice.new(seed, u32(k)).key)
+  width = window.width()
+  var expected = List.filled(ticks + window.longest + 1, zeros)
+  for tick in 0..ticks {
+    var failed = zeros
+    if rng.below(4) > 0 {
+      for k in 0..lanes { failed[k] = u32(rng.below(2 << rng.below(24))) }
+    }
+
+    for k in 0..lanes {
+      count = Int(failed[k])
+      phase = Dice { key: keys[k] }.below(width, tick, :jitter(3))
+      for slot in 0..width {
+        share = (count * (slot + 1) + phase) / width - (count * slot + phase) / width
+        expected[tick + window.shortest + slot][k] += u32(share)
+      }
+    }
+
+    expect calendar.advance(failed, keys, tick) == expected[tick]
+  }
+
+  expect calendar.drain() == each_lane(k => u32(expected[ticks..].sum(row => Int(row[k]))))
+}
+
+test "retries come due as they do in the plain run" (shortest: u8, spread: u8, seed: u64) {
+  window = Window { shortest: shortest % 8, longest: shortest % 8 + spread % 12 }
+  expect_even_spacing(window, 30, seed)
+}
+
+test "so do those at the widths where the method changes" {
+  width = each(most_narrow, most_narrow + 1)
+  expect_even_spacing(Window { shortest: 1, longest: width }, width + 20, 1)
+}
+
+test "a calendar that has emptied can be used again" {
+  var calendar = Calendar.new(Window { shortest: 2, longest: 1 + each(1, 4, 300) }, 0)
+  for _ in 0..2 {
+    expect calendar.advance([7; lanes], zeros, 0) == zeros
+    expect calendar.drain() == [7; lanes]
+    expect calendar.advance(zeros, zeros, 1) == zeros
+  }
+}
