@@ -4,9 +4,11 @@
 // the quotient of their count by its width, and some ticks get one extra, which uses up the
 // remainder. The quotients cost the same for any width, and the work is in finding the extras.
 import ./dice
+import ./patterns { Patterns }
 import ./rows { Divisor, Row, ShortRow, each_lane, each_short, is_zero, lanes, least, minus, plus }
 import ./rows { short_zeros, shorten, widen, zeros }
 import ./scenario { Ticks, Window }
+import ./tally { Place, Tally, block }
 
 pub type Calendar {
   window: Window,
@@ -16,12 +18,37 @@ pub type Calendar {
   busy_for: Int = 0,  // nothing is due after this many more ticks
 }
 
-type Spread = together | narrow(Narrow) | vast(Vast)
+type Spread = together | narrow(Narrow) | wide(Box<Wide>) | vast(Vast)
 
-pub fn Calendar.new(window: Window, retry: Int) -> Calendar {
+// Below this width it's quicker to visit each tick than to use a table.
+const least_wide = 96
+
+// A table takes about twice its width squared. This bounds the bytes in all of a policy's tables.
+const table_room = 16_000_000
+
+// The tables that a policy's calendars share, by their width.
+pub type Tables { by_width: Map<Int, Frozen<Patterns>> }
+
+pub fn Tables.new(windows: [Window]) -> Tables {
+  var by_width = Map<Int, Frozen<Patterns>>(), room = table_room
+  for window in reverse windows {
+    width = window.width()
+    size = 2 * width * width
+    if least_wide <= width <= patterns.most_width and size <= room and not by_width.has(width) {
+      by_width[width] = Frozen.of(Patterns.new(width))
+      room -= size
+    }
+  }
+
+  Tables { by_width }
+}
+
+pub fn Calendar.new(window: Window, retry: Int, tables: Tables) -> Calendar {
   width = window.width()
   spread: Spread = if width == 1 {
     :together
+  } else if tables.by_width.get(width) is some(table) {
+    :wide(Box.of(Wide.new(table)))
   } else if width <= most_narrow {
     :narrow(Narrow.new(width))
   } else {
@@ -46,6 +73,7 @@ pub inline fn Calendar.advance(edit self, failed: Row, keys: Row, tick: Ticks) -
   spaced = match edit @spread {
     :together => failed
     :narrow(narrow) => narrow.advance(failed, phase)
+    :wide(wide) => wide.advance(failed, phase, has_failures)
     :vast(vast) => vast.advance(failed, phase)
   }
 
@@ -98,6 +126,14 @@ inline fn Spacing.add_and_shift(self, edit extras: [ShortRow]) -> ShortRow {
   due
 }
 
+inline fn Spacing.add_to(self, edit extras: [ShortRow]) {
+  var place = @place
+  for edit due in extras {
+    place = each_short(k => place[k] +% @step[k])
+    due = with_carries(due, place, @step)
+  }
+}
+
 inline fn with_carries(extras: ShortRow, place: ShortRow, step: ShortRow) -> ShortRow {
   each_short(k => if place[k] < step[k] { extras[k] +% 1 } else { extras[k] })
 }
@@ -118,6 +154,51 @@ inline fn Narrow.advance(edit self, failed: Row, phase: Row) -> Row {
   @quotients = minus(plus(@quotients, quotient), @expiring.pass(quotient))
   spacing = Spacing.new(shorten(remainder), shorten(phase), @divisor)
   plus(@quotients, widen(spacing.add_and_shift(edit @extras)))
+}
+
+// A window whose extras are added a block of ticks at a time, by a Tally. Those that fall in their
+// own block can't wait for that, and are found as a narrow window's are.
+//
+// The tally has those again, a width later. That's also when a quotient expires, so one subtraction
+// takes care of both.
+type Wide {
+  divisor: Divisor,
+  quotients: Row = zeros,  // the sum of all that there have been, which may wrap
+  expiring: Delay,
+  soon: [ShortRow; block] = [short_zeros; block],
+  place: Place = 0,
+  has_failures: Bool = false,  // in this block
+  tally: Tally,
+}
+
+fn Wide.new(table: Frozen<Patterns>) -> Wide {
+  Wide {
+    divisor: Divisor.new(u32(table.width)),
+    expiring: Delay.new(table.width),
+    tally: Tally.new(table),
+  }
+}
+
+inline fn Wide.advance(edit self, failed: Row, phase: Row, has_failures: Bool) -> Row {
+  if has_failures {
+    (quotient, remainder) = @divisor.divide(failed)
+    @quotients = plus(@quotients, quotient)
+    spacing = Spacing.new(shorten(remainder), shorten(phase), @divisor)
+    spacing.add_to(edit @soon[@place..])
+    @tally.note(@place, remainder, spacing.place)
+    @has_failures = true
+  } else {
+    @tally.note(@place, zeros, short_zeros)
+  }
+
+  recent = plus(@quotients, widen(replace(edit @soon[@place], short_zeros)))
+  due = plus(minus(recent, @expiring.pass(recent)), @tally.due(@place))
+  @place = (@place + 1) % block
+  if @place == 0 {
+    if replace(edit @has_failures, false) { @tally.add_block() } else { @tally.skip_block() }
+  }
+
+  due
 }
 
 // A window of any width. It's a ring whose row `next` is due next.

@@ -2,8 +2,8 @@ import random
 import ./dice { Dice }
 
 // Feeds a calendar random counts, and compares it with the formula that the plain run uses.
-fn expect_even_spacing(window: Window, ticks: Int, seed: u64) {
-  var rng = random.new(seed), calendar = Calendar.new(window, 3)
+fn expect_even_spacing(window: Window, tables: Tables, ticks: Int, seed: u64) {
+  var rng = random.new(seed), calendar = Calendar.new(window, 3, tables)
   keys = each_lane(k => Dice.new(seed, u32(k)).key)
   width = window.width()
   var expected = List.filled(ticks + window.longest + 1, zeros)
@@ -30,19 +30,38 @@ fn expect_even_spacing(window: Window, ticks: Int, seed: u64) {
 
 test "retries come due as they do in the plain run" (shortest: u8, spread: u8, seed: u64) {
   window = Window { shortest: shortest % 8, longest: shortest % 8 + spread % 12 }
-  expect_even_spacing(window, 30, seed)
+  expect_even_spacing(window, Tables.new([window]), 30, seed)
 }
 
 test "so do those at the widths where the method changes" {
   width = each(most_narrow, most_narrow + 1)
-  expect_even_spacing(Window { shortest: 1, longest: width }, width + 20, 1)
+  expect_even_spacing(Window { shortest: 1, longest: width }, Tables.new([]), 40, 1)
+}
+
+test "so do those that are read from a table" {
+  window = Window { shortest: 1, longest: each(least_wide, 101, 512, 513, patterns.most_width) }
+  expect_even_spacing(window, Tables.new([window]), 70, 1)
 }
 
 test "a calendar that has emptied can be used again" {
-  var calendar = Calendar.new(Window { shortest: 2, longest: 1 + each(1, 4, 300) }, 0)
+  window = Window { shortest: 2, longest: 1 + each(1, 4, 100, 1500) }
+  var calendar = Calendar.new(window, 0, Tables.new([window]))
   for _ in 0..2 {
     expect calendar.advance([7; lanes], zeros, 0) == zeros
     expect calendar.drain() == [7; lanes]
     expect calendar.advance(zeros, zeros, 1) == zeros
   }
+}
+
+test "a tally's counts can reach the width" {
+  width = each(127, 128, 255)
+  window = Window { shortest: 0, longest: width - 1 }
+  var calendar = Calendar.new(window, 0, Tables.new([window])), due = zeros
+  keys = each_lane(k => u32(k))
+  ticks = 2 * width + 40
+  for tick in 0..ticks {
+    due = plus(due, calendar.advance([u32(width - 1); lanes], keys, tick))
+  }
+
+  expect plus(due, calendar.drain()) == [u32(ticks * (width - 1)); lanes]
 }

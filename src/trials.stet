@@ -24,8 +24,9 @@ pub fn run(
     )
   }
 
+  plan = vector.Plan.new(scenario, policy)
   groups = parallel.filled_by(count.ceil_div(lanes), group => {
-    vector.run(scenario, policy, vector.dice_from(seed, group * lanes))
+    plan.run(vector.dice_from(seed, group * lanes))
   })
 
   var outcomes = List<Outcome>()

@@ -2,7 +2,7 @@
 //
 // All the lanes are at the same tick of the same policy, so they always use the same row of each
 // table, and nothing has to be gathered or scattered. Only the counts in the rows differ.
-import ./calendar { Calendar }
+import ./calendar { Calendar, Tables }
 import ./dice { Dice, Purpose, below_each }
 import ./plain
 import ./rows { Row, each_lane, excess, is_zero, lanes, least, minus, plus, zeros }
@@ -99,12 +99,26 @@ pub fn run(scenario: Scenario, policy: Policy, dice: [Dice; lanes]) -> List<Outc
   proved require fits(scenario, policy)
   tested claim same as run_plainly
 
-  var trials = Trials.new(scenario, policy, dice)
-  trials.run(scenario, policy)
-  trials.outcomes(scenario)
+  Plan.new(scenario, policy).run(dice)
 }
 
-fn Trials.new(scenario: Scenario, policy: Policy, dice: [Dice; lanes]) -> Trials {
+// What all of a policy's trials have in common.
+pub type Plan { scenario: Scenario, policy: Policy, tables: Tables }
+
+pub fn Plan.new(scenario: Scenario, policy: Policy) -> Plan {
+  proved require fits(scenario, policy)
+
+  Plan { scenario, policy, tables: Tables.new(policy.delays) }
+}
+
+pub fn Plan.run(self, dice: [Dice; lanes]) -> List<Outcome> {
+  var trials = Trials.new(self, dice)
+  trials.run(@scenario, @policy)
+  trials.outcomes(@scenario)
+}
+
+fn Trials.new(plan: Plan, dice: [Dice; lanes]) -> Trials {
+  (scenario, policy) = (plan.scenario, plan.policy)
   batch_count = min(policy.timeout, scenario.ticks + 1)
   Trials {
     keys: each_lane(k => dice[k].key),
@@ -113,7 +127,7 @@ fn Trials.new(scenario: Scenario, policy: Policy, dice: [Dice; lanes]) -> Trials
     batch_sizes: List.filled(batch_count, zeros),
     calendars: List.filled_by(
       policy.delays.size,
-      retry => Calendar.new(policy.delays[retry], retry),
+      retry => Calendar.new(policy.delays[retry], retry, plan.tables),
     ),
     failed: List.filled(policy.attempt_limit(), zeros),
     credit: [u32(100 * (policy.budget?.reserve else 0)); lanes],
