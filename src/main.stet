@@ -6,7 +6,6 @@ import io
 import system
 import ./config { Study }
 import ./report
-import ./summary
 import ./trials
 
 type Trials = Int where 1 <= it <= 1_000_000
@@ -24,8 +23,8 @@ Options is cli.Cli { file as "FILE", trials as "-n --trials" }
 fn compare(study: Study, options: Options) -> Text {
   engine: trials.Engine = if options.plain { :plain } else { :vector }
   entries = study.candidates.map(candidate => {
-    outcomes = trials.run(study.scenario, candidate.policy, options.seed, options.trials, engine)
-    report.Entry { name: candidate.name, summary: summary.summarize(outcomes) }
+    summary = trials.run(study.scenario, candidate.policy, options.seed, options.trials, engine)
+    report.Entry { name: candidate.name, summary }
   })
 
   "{options.trials.with_noun("outage", "outages")} for each policy, with seed {options.seed}\n\n"

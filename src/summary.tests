@@ -33,3 +33,18 @@ test "totals can be larger than an Int" {
   large = Outcome { ..trial(1), requests: most, served: most, abandoned: 0, waiting: 0 }
   expect summarize([large, large]).totals.served == 2 * i128(most)
 }
+
+test "trials that took as long as each other all count toward a percentile" {
+  summary = summarize([trial(9), trial(5), trial(5), trial(5)])
+  expect summary.recovery_percentile(75) == 5
+  expect summary.recovery_percentile(76) == 9
+}
+
+test "two batches combine to the summary of all their trials" (
+  first: List<u8?>,
+  second: List<u8?>,
+) {
+  one = [trial(3)] + first.map(time => trial(time.map(ticks => ticks % 8)))
+  other = [trial(4)] + second.map(time => trial(time.map(ticks => ticks % 8)))
+  expect combine([summarize(one), summarize(other)]) == summarize(one + other)
+}

@@ -1,7 +1,32 @@
 import ./samples
 
+fn one_by_one(scenario: Scenario, policy: Policy, count: Size) -> Summary {
+  summary.summarize(
+    List.filled_by(count, trial => plain.run(scenario, policy, Dice.new(7, u32(trial))))
+  )
+}
+
 test "a trial doesn't depend on the engine, or on how many others there are" {
   (scenario, policy) = samples.sample(each(1, 2, 3))
-  count = each(1, 15, 16, 17, 31, 32, 33)
-  expect run(scenario, policy, 7, count, :vector) == run(scenario, policy, 7, 40, :plain)[..count]
+  count = each(1, 15, 16, 17, 31, 32, 33, 70)
+  expect run(scenario, policy, 7, count, each(:vector, :plain))
+    == one_by_one(scenario, policy, count)
+}
+
+test "every job is in one batch" {
+  jobs = each(1, most_batches - 1, most_batches, most_batches + 1, 3 * most_batches + 7)
+  expect in_batches(jobs, job => [numbered(job)])
+    == summary.summarize(List.filled_by(jobs, job => numbered(job)))
+}
+
+fn numbered(job: Int) -> Outcome {
+  Outcome {
+    requests: 1,
+    served: 1,
+    abandoned: 0,
+    waiting: 0,
+    attempts: 1,
+    wasted: 0,
+    recovery: job,
+  }
 }

@@ -1,10 +1,16 @@
 import ./samples
 import ./scenario { Rate, Window }
+import ./summary
 import ./trials as all_trials
 
 fn expect_agreement(scenario: Scenario, policy: Policy, seed: u64) {
-  expect all_trials.run(scenario, policy, seed, lanes, :vector)
-    == run_plainly(scenario, policy, dice_from(seed, 0))
+  dice = dice_from(seed, 0)
+  expected = run_plainly(scenario, policy, dice)
+  if fits(scenario, policy) {
+    expect run(scenario, policy, dice) == expected
+  } else {
+    expect all_trials.run(scenario, policy, seed, lanes, :vector) == summary.summarize(expected)
+  }
 }
 
 test "every lane matches a plain run with the same seed" (seed: u64) {
