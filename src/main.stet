@@ -22,10 +22,12 @@ Options is cli.Cli { file as "FILE", trials as "-n --trials" }
 
 fn compare(study: Study, options: Options) -> Text {
   engine: trials.Engine = if options.plain { :plain } else { :vector }
-  entries = study.candidates.map(candidate => {
-    summary = trials.run(study.scenario, candidate.policy, options.seed, options.trials, engine)
-    report.Entry { name: candidate.name, summary }
-  })
+  policies = study.candidates.map(candidate => candidate.policy)
+  summaries = trials.run(study.scenario, policies, options.seed, options.trials, engine)
+  var entries = List<report.Entry>()
+  for at, summary in take summaries {
+    entries.push(report.Entry { name: study.candidates[at].name, summary })
+  }
 
   "{options.trials.with_noun("outage", "outages")} for each policy, with seed {options.seed}\n\n"
     + report.render(entries, study.tick)

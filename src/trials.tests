@@ -1,4 +1,5 @@
 import ./samples
+import ./scenario { Budget }
 
 fn one_by_one(scenario: Scenario, policy: Policy, count: Size) -> Summary {
   summary.summarize(
@@ -9,8 +10,16 @@ fn one_by_one(scenario: Scenario, policy: Policy, count: Size) -> Summary {
 test "a trial doesn't depend on the engine, or on how many others there are" {
   (scenario, policy) = samples.sample(each(1, 2, 3))
   count = each(1, 15, 16, 17, 31, 32, 33, 70)
-  expect run(scenario, policy, 7, count, each(:vector, :plain))
-    == one_by_one(scenario, policy, count)
+  expect run(scenario, [policy], 7, count, each(:vector, :plain))
+    == [one_by_one(scenario, policy, count)]
+}
+
+test "policies that fit in lanes can be in one study with those that don't" {
+  (scenario, policy) = samples.sample(1)
+  rich = Policy { ..policy, budget: Budget { percent: 10, reserve: 1_000_000_000 } }
+  expect not vector.fits(scenario, rich)
+  expect run(scenario, [rich, policy], 7, 5, :vector)
+    == [one_by_one(scenario, rich, 5), one_by_one(scenario, policy, 5)]
 }
 
 test "every job is in one batch" {

@@ -7,6 +7,7 @@ import ./dice { Dice, Purpose, below_each }
 import ./plain
 import ./rows { Row, each_lane, excess, is_zero, lanes, least, minus, plus, zeros }
 import ./scenario { Budget, Count, Outcome, Policy, Scenario, Ticks }
+import ./timetable { Timetable }
 
 // A lane only counts what happens in this many ticks, and then adds that to its trial's totals.
 const stretch = 64
@@ -60,7 +61,6 @@ type Trials {
 
   drained_at: Row = [not_yet; lanes],
   cleared_at: Row = [not_yet; lanes],
-  is_idle: Bool = false,  // in every lane, the outage is over and no request is waiting
 }
 
 // Whether every count is sure to fit in a lane. None is more than the attempts of the requests that
@@ -84,11 +84,21 @@ pub fn fits(scenario: Scenario, policy: Policy) -> Bool {
   backlog_fits and max(2 * attempts, credit) <= u32.max_value()
 }
 
-// The dice of the trials that are numbered from `first_trial` on.
-pub fn dice_from(seed: u64, first_trial: Int) -> [Dice; lanes] {
-  var dice = [Dice { key: 0 }; lanes]
-  for k in 0..lanes { dice[k] = Dice.new(seed, u32(first_trial + k)) }
-  dice
+// A trial for each lane. They're the same under every policy, and so are their numbers of requests.
+pub type Group { keys: Row, requests: Totals }
+
+pub simd fn Group.new(scenario: Scenario, timetable: Timetable, dice: [Dice; lanes]) -> Group {
+  keys = each_lane(k => dice[k].key)
+  var requests = Counter {}
+  for start in 0..scenario.ticks by stretch {
+    for tick in start..min(start + stretch, scenario.ticks) {
+      requests.add(timetable.arrivals(keys, tick))
+    }
+
+    requests.carry()
+  }
+
+  Group { keys, requests: requests.earlier }
 }
 
 fn run_plainly(scenario: Scenario, policy: Policy, dice: [Dice; lanes]) -> List<Outcome> {
@@ -99,30 +109,31 @@ pub fn run(scenario: Scenario, policy: Policy, dice: [Dice; lanes]) -> List<Outc
   proved require fits(scenario, policy)
   tested claim same as run_plainly
 
-  Plan.new(scenario, policy).run(dice)
+  timetable = Timetable.new(scenario)
+  Plan.new(scenario, timetable, policy).run(Group.new(scenario, timetable, dice))
 }
 
 // What all of a policy's trials have in common.
-pub type Plan { scenario: Scenario, policy: Policy, tables: Tables }
+pub type Plan { scenario: Scenario, timetable: Timetable, policy: Policy, tables: Tables }
 
-pub fn Plan.new(scenario: Scenario, policy: Policy) -> Plan {
+pub fn Plan.new(scenario: Scenario, timetable: Timetable, policy: Policy) -> Plan {
   proved require fits(scenario, policy)
 
-  Plan { scenario, policy, tables: Tables.new(policy.delays) }
+  Plan { scenario, timetable, policy, tables: Tables.new(policy.delays) }
 }
 
-pub fn Plan.run(self, dice: [Dice; lanes]) -> List<Outcome> {
-  var trials = Trials.new(self, dice)
-  trials.run(@scenario, @policy)
+pub fn Plan.run(self, group: Group) -> List<Outcome> {
+  var trials = Trials.new(self, group.keys)
+  trials.run(self, group.requests)
   trials.outcomes(@scenario)
 }
 
-fn Trials.new(plan: Plan, dice: [Dice; lanes]) -> Trials {
+fn Trials.new(plan: Plan, keys: Row) -> Trials {
   (scenario, policy) = (plan.scenario, plan.policy)
   batch_count = min(policy.timeout, scenario.ticks + 1)
   Trials {
-    keys: each_lane(k => dice[k].key),
-    outage_end: each_lane(k => u32(dice[k].outage_length(scenario))),
+    keys,
+    outage_end: each_lane(k => u32(Dice { key: keys[k] }.outage_length(scenario))),
     batches: List.filled(batch_count * policy.attempt_limit(), zeros),
     batch_sizes: List.filled(batch_count, zeros),
     calendars: List.filled_by(
@@ -134,23 +145,30 @@ fn Trials.new(plan: Plan, dice: [Dice; lanes]) -> Trials {
   }
 }
 
-simd fn Trials.run(edit self, scenario: Scenario, policy: Policy) {
-  for tick in 0..scenario.ticks {
-    if tick % stretch == 0 { @carry() }
+simd fn Trials.run(edit self, plan: Plan, all_requests: Totals) {
+  ticks = plan.scenario.ticks
+  for start in 0..ticks by stretch {
+    for tick in start..min(start + stretch, ticks) { @step(plan, tick) }
 
-    arrivals = scenario.arrivals(tick)
-    extra = below_each(@keys, [u32(arrivals.choices); lanes], tick, :arrivals)
-    fresh = plus([u32(arrivals.fewest); lanes], extra)
-    @requests.add(fresh)
-
-    // The rings needn't turn in an idle tick, since nothing in them is still waiting.
-    if @is_idle and arrivals.fewest + arrivals.choices - 1 <= scenario.capacity.at(tick) {
-      @served.add(fresh)
-      if policy.budget is some(budget) { _ = @spend(budget, zeros, fresh) }
-    } else {
-      @step(scenario, policy, tick, fresh)
+    @carry()
+    if plan.timetable.keeps_up and @is_idle() {
+      @serve_the_rest(all_requests)
+      return
     }
   }
+}
+
+// In every lane, the outage is over and no request is waiting.
+inline fn Trials.is_idle(self) -> Bool {
+  is_zero(
+    each_lane(k => @stale[k] | @live[k] | @backing_off[k] | u32(Int(@cleared_at[k] == not_yet)))
+  )
+}
+
+// Nothing can fail again, so each request that's still to come is answered as it arrives.
+fn Trials.serve_the_rest(edit self, all_requests: Totals) {
+  for k in 0..lanes { @served.earlier[k] += all_requests[k] - @requests.earlier[k] }
+  @requests.earlier = all_requests
 }
 
 // Makes room in the lanes for another stretch.
@@ -167,26 +185,24 @@ inline fn Trials.carry(edit self) {
   }
 }
 
-inline fn Trials.step(edit self, scenario: Scenario, policy: Policy, tick: Ticks, fresh: Row) {
-  (when_down, when_up) = (scenario.outage_capacity.at(tick), scenario.capacity.at(tick))
+inline fn Trials.step(edit self, plan: Plan, tick: Ticks) {
+  rates = plan.timetable.at(tick)
+  capacity = @by_state(tick, rates.when_down, rates.when_up)
+  fresh = plan.timetable.arrivals(@keys, tick)
   @send(fresh)
 
-  refused = match scenario.queue_limit {
-    some(limit) => @refuse(tick, @by_state(tick, when_down + limit, when_up + limit))
+  refused = match plan.scenario.queue_limit {
+    some(limit) => @refuse(tick, capacity, u32(limit))
     none => zeros
   }
 
-  @work(@by_state(tick, when_down, when_up))
+  @work(capacity)
   failures = plus(refused, @time_out(tick))
-  @retry(policy, tick, failures, fresh)
+  @retry(plan.policy, tick, failures, fresh)
   @note_health(tick, failures)
 }
 
-// Gives each lane the limit for its service's state. A limit that's too large for a lane is as
-// good as the largest that fits, since no count reaches either.
-inline fn Trials.by_state(self, tick: Ticks, when_down: Count, when_up: Count) -> Row {
-  down = u32(min(when_down, u32.max_value()))
-  up = u32(min(when_up, u32.max_value()))
+inline fn Trials.by_state(self, tick: Ticks, down: u32, up: u32) -> Row {
   each_lane(k => if u32(tick) < @outage_end[k] { down } else { up })
 }
 
@@ -194,6 +210,7 @@ inline fn Trials.by_state(self, tick: Ticks, when_down: Count, when_up: Count) -
 inline fn Trials.send(edit self, fresh: Row) {
   @batches[@newest * @failed.size] = fresh
   @backing_off = minus(@backing_off, @due)
+  @requests.add(fresh)
   @retries.add(@due)
 
   sent = plus(fresh, @due)
@@ -203,8 +220,8 @@ inline fn Trials.send(edit self, fresh: Row) {
 }
 
 // Takes what the queue has no room for back out of the newest batch, and returns how many that is.
-inline fn Trials.refuse(edit self, tick: Ticks, room: Row) -> Row {
-  refused = excess(plus(@stale, @live), room)
+inline fn Trials.refuse(edit self, tick: Ticks, capacity: Row, limit: u32) -> Row {
+  refused = excess(excess(plus(@stale, @live), capacity), [limit; lanes])
   if is_zero(refused) { return zeros }
 
   var choice = Choice.new(@keys, @batch_sizes[@newest], refused, tick, :refusals)
@@ -288,7 +305,6 @@ inline fn Trials.note_health(edit self, tick: Ticks, failures: Row) {
   unfinished = plus(queued, @backing_off)
   @drained_at = first_empty(@drained_at, queued, trouble, tick)
   @cleared_at = first_empty(@cleared_at, unfinished, trouble, tick)
-  @is_idle = is_zero(each_lane(k => trouble[k] | unfinished[k]))
 }
 
 // Updates the first tick since the last trouble in which `count` was 0.

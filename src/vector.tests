@@ -4,12 +4,14 @@ import ./summary
 import ./trials as all_trials
 
 fn expect_agreement(scenario: Scenario, policy: Policy, seed: u64) {
-  dice = dice_from(seed, 0)
+  var dice = [Dice { key: 0 }; lanes]
+  for k in 0..lanes { dice[k] = Dice.new(seed, u32(k)) }
+
   expected = run_plainly(scenario, policy, dice)
   if fits(scenario, policy) {
     expect run(scenario, policy, dice) == expected
   } else {
-    expect all_trials.run(scenario, policy, seed, lanes, :vector) == summary.summarize(expected)
+    expect all_trials.run(scenario, [policy], seed, lanes, :vector) == [summary.summarize(expected)]
   }
 }
 
@@ -110,4 +112,9 @@ test "the lanes match when a trial's totals and its backlog are too large for on
 test "the lanes match when the service could clear all of a lane's backlog in one stretch" {
   scenario = Scenario { ..large_service(none), capacity: per_tick(each(33_554_431, 90_000_000)) }
   expect_agreement(scenario, Policy { timeout: 2 }, 1)
+}
+
+test "the lanes match over several stretches, whether or not they can stop early" (seed: u64) {
+  (scenario, policy) = samples.sample(seed)
+  expect_agreement(Scenario { ..scenario, ticks: scenario.ticks + 2 * stretch }, policy, seed)
 }

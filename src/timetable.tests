@@ -1,0 +1,31 @@
+import ./scenario { Rate }
+
+fn uneven(capacity: Int) -> Scenario {
+  Scenario {
+    ticks: 3500,
+    traffic: Rate { per_thousand_ticks: 10_001 },
+    noise: 20,
+    herd: 500,
+    capacity: Rate { per_thousand_ticks: capacity },
+    shortest_outage: 1,
+    longest_outage: 1,
+    outage_capacity: Rate { per_thousand_ticks: 777 },
+  }
+}
+
+test "the timetable has every tick's rates" {
+  scenario = uneven(20_333)
+  timetable = Timetable.new(scenario)
+  for tick in 0..scenario.ticks {
+    (rates, arrivals) = (timetable.at(tick), scenario.arrivals(tick))
+    expect rates.fewest == arrivals.fewest and rates.choices == arrivals.choices
+    expect rates.when_down == scenario.outage_capacity.at(tick)
+    expect rates.when_up == scenario.capacity.at(tick)
+  }
+}
+
+test "one busy tick in a thousand is enough for a service not to keep up" {
+  // That tick has 11 requests, and up to 3 more by noise.
+  expect Timetable.new(uneven(14_000)).keeps_up
+  expect not Timetable.new(uneven(13_000)).keeps_up
+}
