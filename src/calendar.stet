@@ -5,20 +5,21 @@
 // remainder. The quotients cost the same for any width, and the work is in finding the extras.
 import ./dice
 import ./patterns { Patterns }
-import ./rows { Divisor, Row, ShortRow, each_lane, each_short, is_zero, lanes, least, minus, plus }
-import ./rows { short_zeros, shorten, widen, zeros }
-import ./scenario { Ticks, Window }
-import ./tally { Place, Tally, block }
+import ./rows {
+  Divisor, Row, ShortRow, block, each_lane, each_short, is_zero, lanes, least, minus, plus,
+}
+import ./rows { high_product, short_zeros, shorten, widen, zeros }
+import ./scenario { Ticks, Window, max_ticks }
+import ./tally { Place, Tally }
 
 pub type Calendar {
   window: Window,
-  retry: Int,         // its position among the policy's retries, which chooses its rolls
-  spread: Spread,     // spaces the retries out as if the window began at once
-  wait: Delay,        // then holds them until it really does
-  busy_for: Int = 0,  // nothing is due after this many more ticks
+  spread: Spread,       // spaces the retries out as if the window began at once
+  wait: Delay,          // then holds them until it really does
+  busy_until: Int = 0,  // from this tick on it's empty
 }
 
-type Spread = together | narrow(Narrow) | wide(Box<Wide>) | vast(Vast)
+type Spread = together | narrow(Box<Narrow>) | wide(Box<Wide>) | vast(Vast)
 
 // Below this width it's quicker to visit each tick than to use a table.
 const least_wide = 96
@@ -48,43 +49,64 @@ pub fn Calendar.new(window: Window, retry: Int, tables: Tables) -> Calendar {
   spread: Spread = if width == 1 {
     :together
   } else if tables.by_width.get(width) is some(table) {
-    :wide(Box.of(Wide.new(table)))
+    :wide(Box.of(Wide.new(table, retry)))
   } else if width <= most_narrow {
-    :narrow(Narrow.new(width))
+    :narrow(Box.of(Narrow.new(width, retry)))
   } else {
-    :vast(Vast.new(width))
+    :vast(Vast.new(width, retry))
   }
 
-  Calendar { window, retry, spread, wait: Delay.new(window.shortest) }
+  Calendar { window, spread, wait: Delay.new(window.shortest) }
 }
 
 // Takes the requests that failed in this tick, and returns the retries that are due in the next.
-pub inline fn Calendar.advance(edit self, failed: Row, keys: Row, tick: Ticks) -> Row {
+pub inline fn Calendar.advance(edit self, failed: Row, keys: Row, tick: Size) -> Row {
   has_failures = not is_zero(failed)
-  if has_failures { @busy_for = @window.longest + 1 }
+  if has_failures {
+    @busy_until = tick + @window.longest + 1 + block
+  } else if tick >= @busy_until {
+    return zeros  // An empty calendar needn't turn.
+  }
 
-  // An empty calendar needn't turn.
-  if @busy_for == 0 { return zeros }
-
-  @busy_for -= 1
-  if @spread is :together { return @wait.pass(failed) }
-
-  phase = dice.below_each(keys, [u32(@window.width()); lanes], tick, :jitter(@retry))
   spaced = match edit @spread {
     :together => failed
-    :narrow(narrow) => narrow.advance(failed, phase)
-    :wide(wide) => wide.advance(failed, phase, has_failures)
-    :vast(vast) => vast.advance(failed, phase)
+    :narrow(narrow) => narrow.advance(failed, keys, tick, has_failures)
+    :wide(wide) => wide.advance(failed, keys, tick, has_failures)
+    :vast(vast) => vast.advance(failed, keys, tick, has_failures)
   }
 
   @wait.pass(spaced)
 }
 
-// Empties the calendar, and returns how many retries were in it.
-pub simd fn Calendar.drain(edit self) -> Row {
+// This has to be called after the last tick of each block.
+pub inline fn Calendar.end_block(edit self) {
+  if edit @spread is :wide(wide) { wide.end_block() }
+}
+
+// Empties the calendar from this tick on, and returns how many retries were in it.
+pub simd fn Calendar.drain(edit self, from: Ticks) -> Row {
   var waiting = zeros
-  while @busy_for > 0 { waiting = plus(waiting, @advance(zeros, zeros, 0)) }
+  for tick in from..@busy_until {
+    waiting = plus(waiting, @advance(zeros, zeros, tick))
+    if (tick + 1) % block == 0 { @end_block() }
+  }
+
   waiting
+}
+
+// Where in its window each tick's failures begin, in 65,536ths. They're rolled a block at a time.
+type Phases { retry: Int, rows: [ShortRow; block] = [short_zeros; block], until: Int = 0 }
+
+inline fn Phases.at(edit self, keys: Row, tick: Size, width: Divisor) -> ShortRow {
+  if tick >= @until {
+    @until = min(tick - tick % block + block, max_ticks)
+    for later in tick..@until {
+      phase = high_product(dice.roll_each(keys, later, :jitter(@retry)), [width.value; lanes])
+      @rows[later % block] = width.fractions(shorten(phase))
+    }
+  }
+
+  @rows[tick % block]
 }
 
 // Gives each row back a fixed number of ticks later.
@@ -106,9 +128,6 @@ data Spacing { step: ShortRow, place: ShortRow }
 
 // Each part is rounded up by less than 1 + width / 65,536. After n ticks that's still too little to
 // cause a wrong carry, as long as (n + 1) * (1 + width / 65,536) <= 65,536 / width.
-inline fn Spacing.new(remainder: ShortRow, phase: ShortRow, width: Divisor) -> Spacing {
-  Spacing { step: width.fractions(remainder), place: width.fractions(phase) }
-}
 
 // The widest window that a Spacing gets right from end to end.
 const most_narrow = 255
@@ -139,20 +158,28 @@ inline fn with_carries(extras: ShortRow, place: ShortRow, step: ShortRow) -> Sho
 }
 
 // A window in which it's quickest to visit every tick.
-type Narrow { divisor: Divisor, quotients: Row = zeros, expiring: Delay, extras: List<ShortRow> }
+type Narrow {
+  divisor: Divisor,
+  phases: Phases,
+  quotients: Row = zeros,
+  expiring: Delay,
+  extras: List<ShortRow>,
+}
 
-fn Narrow.new(width: Size) -> Narrow {
+fn Narrow.new(width: Size, retry: Int) -> Narrow {
   Narrow {
     divisor: Divisor.new(u32(width)),
+    phases: Phases { retry },
     expiring: Delay.new(width),
     extras: List.filled(width, short_zeros),
   }
 }
 
-inline fn Narrow.advance(edit self, failed: Row, phase: Row) -> Row {
+inline fn Narrow.advance(edit self, failed: Row, keys: Row, tick: Size, has_failures: Bool) -> Row {
   (quotient, remainder) = @divisor.divide(failed)
   @quotients = minus(plus(@quotients, quotient), @expiring.pass(quotient))
-  spacing = Spacing.new(shorten(remainder), shorten(phase), @divisor)
+  place = if has_failures { @phases.at(keys, tick, @divisor) } else { short_zeros }
+  spacing = Spacing { step: @divisor.fractions(shorten(remainder)), place }
   plus(@quotients, widen(spacing.add_and_shift(edit @extras)))
 }
 
@@ -166,52 +193,65 @@ type Wide {
   quotients: Row = zeros,  // the sum of all that there have been, which may wrap
   expiring: Delay,
   soon: [ShortRow; block] = [short_zeros; block],
-  place: Place = 0,
+  phases: Phases,
+  blocks_left: Size = 0,       // until the tally is empty
   has_failures: Bool = false,  // in this block
   tally: Tally,
 }
 
-fn Wide.new(table: Frozen<Patterns>) -> Wide {
+fn Wide.new(table: Frozen<Patterns>, retry: Int) -> Wide {
   Wide {
     divisor: Divisor.new(u32(table.width)),
+    phases: Phases { retry },
     expiring: Delay.new(table.width),
     tally: Tally.new(table),
   }
 }
 
-inline fn Wide.advance(edit self, failed: Row, phase: Row, has_failures: Bool) -> Row {
+inline fn Wide.advance(edit self, failed: Row, keys: Row, tick: Size, has_failures: Bool) -> Row {
+  place = tick % block
   if has_failures {
     (quotient, remainder) = @divisor.divide(failed)
     @quotients = plus(@quotients, quotient)
-    spacing = Spacing.new(shorten(remainder), shorten(phase), @divisor)
-    spacing.add_to(edit @soon[@place..])
-    @tally.note(@place, remainder, spacing.place)
+    spacing = Spacing {
+      step: @divisor.fractions(shorten(remainder)),
+      place: @phases.at(keys, tick, @divisor),
+    }
+
+    spacing.add_to(edit @soon[place..])
+    @tally.note(place, remainder)
     @has_failures = true
   } else {
-    @tally.note(@place, zeros, short_zeros)
+    @tally.note(place, zeros)
   }
 
-  recent = plus(@quotients, widen(replace(edit @soon[@place], short_zeros)))
-  due = plus(minus(recent, @expiring.pass(recent)), @tally.due(@place))
-  @place = (@place + 1) % block
-  if @place == 0 {
-    if replace(edit @has_failures, false) { @tally.add_block() } else { @tally.skip_block() }
-  }
+  recent = plus(@quotients, widen(replace(edit @soon[place], short_zeros)))
+  plus(minus(recent, @expiring.pass(recent)), @tally.due(place))
+}
 
-  due
+inline fn Wide.end_block(edit self) {
+  if replace(edit @has_failures, false) {
+    @tally.add_block(@phases.rows)
+    @blocks_left = Int(@divisor.value).ceil_div(block)
+  } else if @blocks_left > 0 {
+    @tally.skip_block()
+    @blocks_left -= 1
+  }
 }
 
 // A window of any width. It's a ring whose row `next` is due next.
-type Vast { divisor: Divisor, due: List<Row>, next: Size = 0 }
+type Vast { retry: Int, divisor: Divisor, due: List<Row>, next: Size = 0 }
 
-fn Vast.new(width: Size) -> Vast {
-  Vast { divisor: Divisor.new(u32(width)), due: List.filled(width, zeros) }
+fn Vast.new(width: Size, retry: Int) -> Vast {
+  Vast { retry, divisor: Divisor.new(u32(width)), due: List.filled(width, zeros) }
 }
 
-simd fn Vast.advance(edit self, failed: Row, phase: Row) -> Row {
-  if not is_zero(failed) {
+inline fn Vast.advance(edit self, failed: Row, keys: Row, tick: Size, has_failures: Bool) -> Row {
+  if has_failures {
     (quotient, remainder) = @divisor.divide(failed)
-    var line = Line { quotient, remainder, width: [@divisor.value; lanes], carried: phase }
+    width = [@divisor.value; lanes]
+    phase = high_product(dice.roll_each(keys, tick, :jitter(@retry)), width)
+    var line = Line { quotient, remainder, width, carried: phase }
     line.add_to(edit @due[@next..])
     line.add_to(edit @due[..@next])
   }

@@ -1,6 +1,12 @@
 import random
 import ./dice { Dice }
 
+fn Calendar.step(edit self, failed: Row, keys: Row, tick: Size) -> Row {
+  due = @advance(failed, keys, tick)
+  if (tick + 1) % block == 0 { @end_block() }
+  due
+}
+
 // Feeds a calendar random counts, and compares it with the formula that the plain run uses.
 fn expect_even_spacing(window: Window, tables: Tables, ticks: Int, seed: u64) {
   var rng = random.new(seed), calendar = Calendar.new(window, 3, tables)
@@ -22,10 +28,10 @@ fn expect_even_spacing(window: Window, tables: Tables, ticks: Int, seed: u64) {
       }
     }
 
-    expect calendar.advance(failed, keys, tick) == expected[tick]
+    expect calendar.step(failed, keys, tick) == expected[tick]
   }
 
-  expect calendar.drain() == each_lane(k => u32(expected[ticks..].sum(row => Int(row[k]))))
+  expect calendar.drain(ticks) == each_lane(k => u32(expected[ticks..].sum(row => Int(row[k]))))
 }
 
 test "retries come due as they do in the plain run" (shortest: u8, spread: u8, seed: u64) {
@@ -46,10 +52,10 @@ test "so do those that are read from a table" {
 test "a calendar that has emptied can be used again" {
   window = Window { shortest: 2, longest: 1 + each(1, 4, 100, 1500) }
   var calendar = Calendar.new(window, 0, Tables.new([window]))
-  for _ in 0..2 {
-    expect calendar.advance([7; lanes], zeros, 0) == zeros
-    expect calendar.drain() == [7; lanes]
-    expect calendar.advance(zeros, zeros, 1) == zeros
+  for tick in [0, 2021, 4095] {
+    expect calendar.step([7; lanes], zeros, tick) == zeros
+    expect calendar.drain(tick + 1) == [7; lanes]
+    expect calendar.step(zeros, zeros, tick + 2000) == zeros
   }
 }
 
@@ -60,8 +66,8 @@ test "a tally's counts can reach the width" {
   keys = each_lane(k => u32(k))
   ticks = 2 * width + 40
   for tick in 0..ticks {
-    due = plus(due, calendar.advance([u32(width - 1); lanes], keys, tick))
+    due = plus(due, calendar.step([u32(width - 1); lanes], keys, tick))
   }
 
-  expect plus(due, calendar.drain()) == [u32(ticks * (width - 1)); lanes]
+  expect plus(due, calendar.drain(ticks)) == [u32(ticks * (width - 1)); lanes]
 }

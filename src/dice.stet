@@ -1,8 +1,8 @@
 // A trial's random numbers. Each is a hash of the seed, the trial, the tick and its purpose, and
 // not the next of a sequence. So a simulator can skip the ones that it doesn't need, and every
 // policy meets the same outages and the same traffic.
-import ./rows { Row, each_lane, high_product }
-import ./scenario { Count, Scenario, Ticks, max_attempts }
+import ./rows { Row, block, each_lane, zeros }
+import ./scenario { Count, Scenario, Ticks, max_attempts, max_ticks }
 
 pub type Purpose = outage | arrivals | refusals | timeouts | budget | jitter(retry: Int)
 
@@ -42,9 +42,24 @@ pub fn Dice.below(self, choices: Count, tick: Ticks, purpose: Purpose) -> Count 
   Int(i128(@roll(tick, purpose)) * choices / (1 << 32))
 }
 
-// The same, for the dice with each of these keys.
-pub inline fn below_each(keys: Row, choices: Row, tick: Ticks, purpose: Purpose) -> Row {
-  high_product(each_lane(k => Dice { key: keys[k] }.roll(tick, purpose)), choices)
+// The rolls of the dice that have these keys.
+pub inline fn roll_each(keys: Row, tick: Ticks, purpose: Purpose) -> Row {
+  each_lane(k => Dice { key: keys[k] }.roll(tick, purpose))
+}
+
+// The rolls for one purpose, which are made a block at a time, once one of them is needed.
+pub type Rolls { rolls: [Row; block] = [zeros; block], until: Int = 0 }
+
+pub fn Rolls.new() -> Rolls { Rolls {} }
+
+// `tick` can't be less than it was in the last call.
+pub inline fn Rolls.at(edit self, keys: Row, tick: Ticks, purpose: Purpose) -> Row {
+  if tick >= @until {
+    @until = min(tick - tick % block + block, max_ticks)
+    for later in tick..@until { @rolls[later % block] = roll_each(keys, later, purpose) }
+  }
+
+  @rolls[tick % block]
 }
 
 pub fn Dice.outage_length(self, scenario: Scenario) -> Ticks {

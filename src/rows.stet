@@ -1,7 +1,12 @@
 // Arithmetic on a row of counts, one for each lane. In a `simd fn`, each of these becomes a few
 // vector instructions. Sums wrap instead of being checked, so the caller has to know that they fit.
+import masks
 
 pub const lanes = 32
+
+// The ticks whose rolls are made together. A hash is a long chain of slow steps, so it's much
+// quicker to work on many at once than to wait for each.
+pub const block = 32
 
 pub type Row = [u32; lanes]
 
@@ -84,8 +89,4 @@ pub inline fn hundreds(row: Row) -> Row {
   each_lane(k => product[k] >> 5)
 }
 
-pub inline fn is_zero(row: Row) -> Bool {
-  var bits: u32 = 0
-  for count in row { bits |= count }
-  bits == 0
-}
+pub inline fn is_zero(row: Row) -> Bool { masks.bitmask_x16(k => (row[k] | row[k + 16]) != 0) == 0 }

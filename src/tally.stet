@@ -3,10 +3,7 @@
 // Each lane has its counts in planes: one string of bits for their ones, another for their twos,
 // and so on. Patterns are added to those a block at a time, as a circuit would add them.
 import ./patterns { Patterns }
-import ./rows { Row, ShortRow, each_lane, lanes, short_zeros, zeros }
-
-// The ticks whose failures are added together. Each lane's next block of counts is one u32 a plane.
-pub const block = 32
+import ./rows { Row, ShortRow, block, each_lane, lanes, zeros }
 
 const block_planes = 5  // enough to count to just under a block
 const chunk = 64        // the bytes that are added at once
@@ -18,7 +15,6 @@ pub type Tally {
 
   // This block's failures, by tick.
   remainders: [Row; block] = [zeros; block],
-  phases: [ShortRow; block] = [short_zeros; block],
   starts: [Row; block] = [zeros; block],
 
   plane_count: Size,
@@ -48,18 +44,15 @@ pub inline fn Tally.due(self, place: Place) -> Row {
   each_lane(k => (@counts[place & 15][k] >> (place & 16)) & 0xffff)
 }
 
-pub inline fn Tally.note(edit self, place: Place, remainder: Row, phase: ShortRow) {
-  @remainders[place] = remainder
-  @phases[place] = phase
-}
+pub inline fn Tally.note(edit self, place: Place, remainder: Row) { @remainders[place] = remainder }
 
 // Moves on to the next block, and adds a whole width of each noted pattern from there. So each runs
 // past its window, by repeating the ticks that it had in this block.
-pub simd fn Tally.add_block(edit self) {
+pub simd fn Tally.add_block(edit self, phases: [ShortRow; block]) {
   for place in 0..block { @patterns.look_up(@remainders[place], edit @starts[place]) }
   for place in 0..block {
     @starts[place] =
-      @patterns.starts(@remainders[place], @starts[place], @phases[place], u32(block - place))
+      @patterns.starts(@remainders[place], @starts[place], phases[place], u32(block - place))
   }
 
   add_patterns(edit @planes, @plane_count, @kept, @patterns.bytes, @starts)

@@ -1,6 +1,6 @@
 // A scenario's rates, worked out for each tick in 32 bits, so that the lanes needn't divide.
 import ./dice
-import ./rows { Row, lanes, plus }
+import ./rows { Row, high_product, lanes, plus }
 import ./scenario { Scenario, Ticks }
 
 // A capacity that's too large for a lane is as good as the largest that fits, since no count
@@ -38,5 +38,8 @@ pub inline fn Timetable.at(self, tick: Ticks) -> Rates {
 // The new requests of the trials that have these keys.
 pub inline fn Timetable.arrivals(self, keys: Row, tick: Ticks) -> Row {
   rates = @at(tick)
-  plus([rates.fewest; lanes], dice.below_each(keys, [rates.choices; lanes], tick, :arrivals))
+  plus(
+    [rates.fewest; lanes],
+    high_product(dice.roll_each(keys, tick, :arrivals), [rates.choices; lanes]),
+  )
 }

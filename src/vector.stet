@@ -3,14 +3,13 @@
 // All the lanes are at the same tick of the same policy, so they always use the same row of each
 // table, and nothing has to be gathered or scattered. Only the counts in the rows differ.
 import ./calendar { Calendar, Tables }
-import ./dice { Dice, Purpose, below_each }
+import ./dice { Dice, Rolls }
 import ./plain
-import ./rows { Row, each_lane, excess, is_zero, lanes, least, minus, plus, zeros }
+import ./rows {
+  Row, block, each_lane, excess, high_product, is_zero, lanes, least, minus, plus, zeros,
+}
 import ./scenario { Budget, Count, Outcome, Policy, Scenario, Ticks }
 import ./timetable { Timetable }
-
-// A lane only counts what happens in this many ticks, and then adds that to its trial's totals.
-const stretch = 64
 
 // A backlog can outgrow a lane, if the queue has no limit. The rest of it is then set aside.
 const most_stale = (1 << 31) - 1
@@ -18,7 +17,7 @@ const most_stale = (1 << 31) - 1
 // A count for each lane that isn't limited to 32 bits.
 type Totals = [Int; lanes]
 
-// A count that only grows.
+// A count that only grows. A lane has what's been added in this block of ticks.
 type Counter { recent: Row = zeros, earlier: Totals = [0; lanes] }
 
 inline fn Counter.add(edit self, count: Row) { @recent = plus(@recent, count) }
@@ -36,6 +35,10 @@ const not_yet = u32.max_value()
 type Trials {
   keys: Row,
   outage_end: Row,
+  arrivals: [Row; block] = [zeros; block],
+  refusal_rolls: Rolls = Rolls.new(),
+  timeout_rolls: Rolls = Rolls.new(),
+  budget_rolls: Rolls = Rolls.new(),
 
   // The queue. Serving it only has to lower `stale` and `live`, since it's first in, first out:
   // at a batch's deadline, whatever is live beyond the later batches has to be its own.
@@ -64,11 +67,11 @@ type Trials {
 }
 
 // Whether every count is sure to fit in a lane. None is more than the attempts of the requests that
-// take part in one stretch, apart from the credit, the backlog, and places in a `Choice`, which may
+// take part in one block, apart from the credit, the backlog, and places in a `Choice`, which may
 // be twice that.
 pub fn fits(scenario: Scenario, policy: Policy) -> Bool {
   busiest_tick = 2 * scenario.traffic.per_thousand_ticks.ceil_div(1000)
-  span = min(policy.lifetime() + stretch, scenario.ticks)
+  span = min(policy.lifetime() + block, scenario.ticks)
   attempts = (scenario.herd + busiest_tick * span) * policy.attempt_limit()
   all_attempts = (scenario.herd + busiest_tick * scenario.ticks) * policy.attempt_limit()
   credit = match policy.budget {
@@ -76,10 +79,10 @@ pub fn fits(scenario: Scenario, policy: Policy) -> Bool {
     none => 0
   }
 
-  // While some of a backlog is set aside, the rest has to outlast a stretch.
+  // While some of a backlog is set aside, the rest has to outlast a block.
   fastest = max(scenario.capacity.per_thousand_ticks, scenario.outage_capacity.per_thousand_ticks)
   backlog_fits = scenario.queue_limit is not none
-    or min(all_attempts, stretch * fastest.ceil_div(1000) + 1) <= most_stale
+    or min(all_attempts, block * fastest.ceil_div(1000) + 1) <= most_stale
 
   backlog_fits and max(2 * attempts, credit) <= u32.max_value()
 }
@@ -90,8 +93,8 @@ pub type Group { keys: Row, requests: Totals }
 pub simd fn Group.new(scenario: Scenario, timetable: Timetable, dice: [Dice; lanes]) -> Group {
   keys = each_lane(k => dice[k].key)
   var requests = Counter {}
-  for start in 0..scenario.ticks by stretch {
-    for tick in start..min(start + stretch, scenario.ticks) {
+  for start in 0..scenario.ticks by block {
+    for tick in start..min(start + block, scenario.ticks) {
       requests.add(timetable.arrivals(keys, tick))
     }
 
@@ -147,8 +150,17 @@ fn Trials.new(plan: Plan, keys: Row) -> Trials {
 
 simd fn Trials.run(edit self, plan: Plan, all_requests: Totals) {
   ticks = plan.scenario.ticks
-  for start in 0..ticks by stretch {
-    for tick in start..min(start + stretch, ticks) { @step(plan, tick) }
+  for start in 0..ticks by block {
+    end = min(start + block, ticks)
+    for tick in start..end {
+      @arrivals[tick % block] = plan.timetable.arrivals(@keys, tick)
+      @requests.add(@arrivals[tick % block])
+    }
+
+    for tick in start..end { @step(plan, tick) }
+    if end % block == 0 {
+      for edit calendar in @calendars { calendar.end_block() }
+    }
 
     @carry()
     if plan.timetable.keeps_up and @is_idle() {
@@ -171,7 +183,7 @@ fn Trials.serve_the_rest(edit self, all_requests: Totals) {
   @requests.earlier = all_requests
 }
 
-// Makes room in the lanes for another stretch.
+// Makes room in the lanes for another block.
 inline fn Trials.carry(edit self) {
   @requests.carry()
   @served.carry()
@@ -188,7 +200,7 @@ inline fn Trials.carry(edit self) {
 inline fn Trials.step(edit self, plan: Plan, tick: Ticks) {
   rates = plan.timetable.at(tick)
   capacity = @by_state(tick, rates.when_down, rates.when_up)
-  fresh = plan.timetable.arrivals(@keys, tick)
+  fresh = @arrivals[tick % block]
   @send(fresh)
 
   refused = match plan.scenario.queue_limit {
@@ -210,7 +222,6 @@ inline fn Trials.by_state(self, tick: Ticks, down: u32, up: u32) -> Row {
 inline fn Trials.send(edit self, fresh: Row) {
   @batches[@newest * @failed.size] = fresh
   @backing_off = minus(@backing_off, @due)
-  @requests.add(fresh)
   @retries.add(@due)
 
   sent = plus(fresh, @due)
@@ -224,7 +235,7 @@ inline fn Trials.refuse(edit self, tick: Ticks, capacity: Row, limit: u32) -> Ro
   refused = excess(excess(plus(@stale, @live), capacity), [limit; lanes])
   if is_zero(refused) { return zeros }
 
-  var choice = Choice.new(@keys, @batch_sizes[@newest], refused, tick, :refusals)
+  var choice = Choice.new(@refusal_rolls.at(@keys, tick, :refusals), @batch_sizes[@newest], refused)
   first = @newest * @failed.size
   for attempt, edit failed in @failed {
     sent = @batches[first + attempt]
@@ -257,10 +268,14 @@ inline fn Trials.time_out(edit self, tick: Ticks) -> Row {
   late = excess(@live, @all_batches)
   if is_zero(late) { return zeros }
 
-  var choice = Choice.new(@keys, @batch_sizes[oldest], late, tick, :timeouts)
   first = oldest * @failed.size
-  for attempt, edit failed in @failed {
-    failed = plus(failed, choice.among_next(@batches[first + attempt]))
+  if is_zero(minus(@batch_sizes[oldest], late)) {
+    for attempt, edit failed in @failed { failed = plus(failed, @batches[first + attempt]) }
+  } else {
+    var choice = Choice.new(@timeout_rolls.at(@keys, tick, :timeouts), @batch_sizes[oldest], late)
+    for attempt, edit failed in @failed {
+      failed = plus(failed, choice.among_next(@batches[first + attempt]))
+    }
   }
 
   @live = minus(@live, late)
@@ -277,7 +292,7 @@ inline fn Trials.retry(edit self, policy: Policy, tick: Ticks, failures: Row, fr
 
   denied = minus(wanted, granted)
   if not is_zero(denied) {
-    var choice = Choice.new(@keys, wanted, denied, tick, :budget)
+    var choice = Choice.new(@budget_rolls.at(@keys, tick, :budget), wanted, denied)
     for edit failed in @failed { failed = minus(failed, choice.among_next(failed)) }
   }
 
@@ -317,7 +332,7 @@ inline fn first_empty(so_far: Row, count: Row, trouble: Row, tick: Ticks) -> Row
 // notice one that had gone missing there.
 fn Trials.outcomes(edit self, scenario: Scenario) -> List<Outcome> {
   var waiting = plus(@live, @due)
-  for edit calendar in @calendars { waiting = plus(waiting, calendar.drain()) }
+  for edit calendar in @calendars { waiting = plus(waiting, calendar.drain(scenario.ticks)) }
 
   List.filled_by(lanes, k => {
     has_settled = Int(@cleared_at[k]) + scenario.settle <= scenario.ticks
@@ -337,18 +352,19 @@ inline fn after(at: Size, ring_size: Size) -> Size {
   if at + 1 < ring_size { at + 1 } else { 0 }
 }
 
-// Some requests out of a circle: `wanted` in a row from `start`, of which `wrapped` are past its
-// end.
-type Choice { start: Row, wanted: Row, wrapped: Row, passed: Row = zeros, chosen: Row = zeros }
+// Some requests out of a circle: those from `start` to `end`, and `wrapped` more from its
+// beginning.
+type Choice { start: Row, end: Row, wrapped: Row, passed: Row = zeros, chosen: Row }
 
-inline fn Choice.new(keys: Row, total: Row, wanted: Row, tick: Ticks, purpose: Purpose) -> Choice {
-  start = below_each(keys, total, tick, purpose)
-  Choice { start, wanted, wrapped: excess(plus(start, wanted), total) }
+inline fn Choice.new(roll: Row, total: Row, wanted: Row) -> Choice {
+  start = high_product(roll, total)
+  end = plus(start, wanted)
+  Choice { start, end, wrapped: excess(end, total), chosen: start }
 }
 
-// How many of the next `count` requests in the circle are chosen.
+// How many of the next `count` requests in the circle are chosen. `chosen` counts from `start`.
 inline fn Choice.among_next(edit self, count: Row) -> Row {
   @passed = plus(@passed, count)
-  chosen = plus(least(excess(@passed, @start), @wanted), least(@passed, @wrapped))
+  chosen = each_lane(k => min(max(@passed[k], @start[k]), @end[k]) +% min(@passed[k], @wrapped[k]))
   minus(chosen, replace(edit @chosen, chosen))
 }

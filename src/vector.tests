@@ -109,12 +109,12 @@ test "the lanes match when a trial's totals and its backlog are too large for on
   expect_agreement(scenario, policy, 1)
 }
 
-test "the lanes match when the service could clear all of a lane's backlog in one stretch" {
-  scenario = Scenario { ..large_service(none), capacity: per_tick(each(33_554_431, 90_000_000)) }
+test "the lanes match when the service could clear all of a lane's backlog in one block" {
+  scenario = Scenario { ..large_service(none), capacity: per_tick(each(67_108_863, 200_000_000)) }
   expect_agreement(scenario, Policy { timeout: 2 }, 1)
 }
 
-test "the lanes match over several stretches, whether or not they can stop early" (seed: u64) {
+test "the lanes match over several blocks, whether or not they can stop early" (seed: u64) {
   (scenario, policy) = samples.sample(seed)
-  expect_agreement(Scenario { ..scenario, ticks: scenario.ticks + 2 * stretch }, policy, seed)
+  expect_agreement(Scenario { ..scenario, ticks: scenario.ticks + 2 * block }, policy, seed)
 }
