@@ -219,10 +219,10 @@ inline fn Wide.advance(edit self, failed: Row, keys: Row, tick: Size, has_failur
     }
 
     spacing.add_to(edit @soon[place..])
-    @tally.note(place, remainder)
+    @tally.note(place, shorten(remainder))
     @has_failures = true
   } else {
-    @tally.note(place, zeros)
+    @tally.note(place, short_zeros)
   }
 
   recent = plus(@quotients, widen(replace(edit @soon[place], short_zeros)))

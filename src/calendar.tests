@@ -45,7 +45,11 @@ test "so do those at the widths where the method changes" {
 }
 
 test "so do those that are read from a table" {
-  window = Window { shortest: 1, longest: each(least_wide, 101, 512, 513, patterns.most_width) }
+  window = Window {
+    shortest: 1,
+    longest: each(least_wide, 256, 257, 512, 513, 1024, 1025, patterns.most_width),
+  }
+
   expect_even_spacing(window, Tables.new([window]), 70, 1)
 }
 

@@ -4,7 +4,8 @@
 // the table has one string of bits for each remainder, which repeats for long enough to be read
 // from any starting place. It's there eight times, so that every place begins a byte in one of
 // them.
-import ./rows { Row, ShortRow, each_lane }
+import hint
+import ./rows { Row, ShortRow, each_lane, lanes }
 
 // The widest window whose rotations can be found in 32 bits. Its table takes 4 MB.
 pub const most_width = 1448
@@ -13,7 +14,7 @@ pub const most_width = 1448
 pub const most_skipped = 32
 
 // A reader may take this many bytes more than it needs.
-pub const padding = 64
+pub const padding = 72
 
 pub type Width = Int where 1 <= it <= most_width
 
@@ -76,15 +77,22 @@ fn inverse(value: Int, modulus: Int) -> Int {
   times_a.floor_mod(modulus)
 }
 
-pub inline fn Patterns.look_up(self, remainders: Row, edit rotations: Row) {
-  for k, remainder in remainders { rotations[k] = @rotations[remainder] }
+pub fn Patterns.look_up(self, remainders: [ShortRow], edit rotations: [Row]) {
+  require rotations.size == remainders.size
+
+  hint.no_inline()
+
+  table = @rotations[..]
+  for at, row in remainders {
+    for k in 0..lanes { rotations[at][k] = table[row[k]] }
+  }
 }
 
 // The byte at which each lane's pattern goes on, after its first `skipped` ticks. `phases` are in
 // 65,536ths of the width.
 pub inline fn Patterns.starts(
   self,
-  remainders: Row,
+  remainders: ShortRow,
   rotations: Row,
   phases: ShortRow,
   skipped: u32,
@@ -94,7 +102,7 @@ pub inline fn Patterns.starts(
     period = rotations[k] & 2047
     phase = (u32(phases[k]) *% period) >> 16
     rotated = ((((phase *% rotations[k]) >> 11) +% 1) *% period) >> 21
-    bit = remainders[k] *% stride +% rotated +% skipped
+    bit = u32(remainders[k]) *% stride +% rotated +% skipped
     (bit & 7) *% copy_size +% (bit >> 3)
   })
 }

@@ -3,12 +3,12 @@ import ./rows { Divisor, lanes, shorten, zeros }
 // Compares some of the ticks of a pattern with the formula that the plain run uses.
 fn expect_pattern(table: Patterns, remainder: Int, first_phase: Int, skipped: Int, slots: [Int]) {
   width = table.width
-  remainders = [u32(remainder); lanes]
+  remainders = [u16(remainder); lanes]
   phases = each_lane(k => u32((first_phase + k) % width))
-  var rotations = zeros
-  table.look_up(remainders, edit rotations)
+  var rotations = [zeros]
+  table.look_up([remainders], edit rotations)
   fractions = Divisor.new(u32(width)).fractions(shorten(phases))
-  for k, start in table.starts(remainders, rotations, fractions, u32(skipped)) {
+  for k, start in table.starts(remainders, rotations[0], fractions, u32(skipped)) {
     for slot in slots {
       carried = (remainder * (skipped + slot) + phases[k]) % width
       bit = (table.bytes[start + slot / 8] >> (slot % 8)) & 1

@@ -2,11 +2,15 @@
 //
 // Each lane has its counts in planes: one string of bits for their ones, another for their twos,
 // and so on. Patterns are added to those a block at a time, as a circuit would add them.
+import hint
 import ./patterns { Patterns }
-import ./rows { Row, ShortRow, block, each_lane, lanes, zeros }
+import ./rows { Row, ShortRow, block, each_lane, lanes, short_zeros, zeros }
 
 const block_planes = 5  // enough to count to just under a block
-const chunk = 64        // the bytes that are added at once
+const word = block / 8  // in bytes
+
+// In bytes. Each has its own copy of the hot loop.
+const plane_sizes = [32, 64, 96, 128, 192]
 
 pub type Place = Int where 0 <= it < block
 
@@ -14,8 +18,7 @@ pub type Tally {
   patterns: Frozen<Patterns>,
 
   // This block's failures, by tick.
-  remainders: [Row; block] = [zeros; block],
-  starts: [Row; block] = [zeros; block],
+  remainders: [ShortRow; block] = [short_zeros; block],
 
   plane_count: Size,
   planes: List<u8>,  // by lane, and then from the ones up. Each begins with this block
@@ -29,12 +32,12 @@ pub fn Tally.new(patterns: Frozen<Patterns>) -> Tally {
   require patterns.width >= block
 
   plane_count = (patterns.width + block).bit_width()
-  plane_size = patterns.width.ceil_div(8).round_up(chunk)
+  plane_size = plane_sizes.first_where(size => 8 * size >= patterns.width) else panic("too wide")
   kept_bits = patterns.width - block
   Tally {
     patterns,
     plane_count,
-    planes: List.filled(lanes * plane_count * plane_size + block / 8, u8(0)),
+    planes: List.filled(lanes * plane_count * plane_size + word, u8(0)),
     kept: List.filled_by(plane_size, at => u8((1 << (kept_bits - 8 * at).clamp(0, 8)) - 1)),
   }
 }
@@ -44,66 +47,76 @@ pub inline fn Tally.due(self, place: Place) -> Row {
   each_lane(k => (@counts[place & 15][k] >> (place & 16)) & 0xffff)
 }
 
-pub inline fn Tally.note(edit self, place: Place, remainder: Row) { @remainders[place] = remainder }
+pub inline fn Tally.note(edit self, place: Place, remainder: ShortRow) {
+  @remainders[place] = remainder
+}
 
 // Moves on to the next block, and adds a whole width of each noted pattern from there. So each runs
 // past its window, by repeating the ticks that it had in this block.
 pub simd fn Tally.add_block(edit self, phases: [ShortRow; block]) {
-  for place in 0..block { @patterns.look_up(@remainders[place], edit @starts[place]) }
+  var starts = [zeros; block]
+  @patterns.look_up(@remainders, edit starts)
   for place in 0..block {
-    @starts[place] =
-      @patterns.starts(@remainders[place], @starts[place], phases[place], u32(block - place))
+    starts[place] =
+      @patterns.starts(@remainders[place], starts[place], phases[place], u32(block - place))
   }
 
-  add_patterns(edit @planes, @plane_count, @kept, @patterns.bytes, @starts)
+  match @kept.size {
+    32 => @add_patterns<32>(starts)
+    64 => @add_patterns<64>(starts)
+    96 => @add_patterns<96>(starts)
+    128 => @add_patterns<128>(starts)
+    else => @add_patterns<192>(starts)
+  }
+
   @read_counts()
 }
 
 // Moves on from a block in which nothing failed.
 pub simd fn Tally.skip_block(edit self) {
-  for plane in 0..lanes * @plane_count {
-    for at in 0..@kept.size by chunk {
-      to = plane * @kept.size + at
-      store(edit @planes, to, moved(@planes, to, load(@kept, at)))
+  for at in 0..@kept.size by 32 {
+    kept = load<32>(@kept, at)
+    for to in at..@planes.size - word by @kept.size {
+      store(edit @planes, to, moved(@planes, to, kept))
     }
   }
 
   @read_counts()
 }
 
-type Bits = [u8; chunk]
-
-inline fn each_byte(f: fn(Int) -> u8) -> Bits {
-  var bits = [u8(0); chunk]
-  for k in 0..chunk { bits[k] = f(k) }
+inline fn each_byte<n>(f: fn(Int) -> u8) -> [u8; n] {
+  var bits = [u8(0); n]
+  for k in 0..n { bits[k] = f(k) }
   bits
 }
 
-inline fn load(bytes: [u8], at: Size) -> Bits {
-  part = bytes[at..at + chunk]
-  each_byte(k => part[k])
+inline fn load<n>(bytes: [u8], at: Size) -> [u8; n] {
+  require at <= bytes.size - n
+
+  each_byte<n>(k => bytes[at + k])
 }
 
-inline fn store(edit bytes: [u8], at: Size, bits: Bits) {
-  edit part = bytes[at..at + chunk]
-  for k in 0..chunk { part[k] = bits[k] }
+inline fn store<n>(edit bytes: [u8], at: Size, bits: [u8; n]) {
+  require at <= bytes.size - n
+
+  for k in 0..n { bytes[at + k] = bits[k] }
 }
 
-// What a chunk of a plane holds after it has moved on by a block.
-inline fn moved(planes: [u8], at: Size, kept: Bits) -> Bits {
-  bits = load(planes, at + block / 8)
-  each_byte(k => bits[k] & kept[k])
+// What a part of a plane holds after it has moved on by a block.
+inline fn moved<n>(planes: [u8], at: Size, kept: [u8; n]) -> [u8; n] {
+  bits = load<n>(planes, at + word)
+  each_byte<n>(k => bits[k] & kept[k])
 }
 
 // A full adder for each bit. It returns the carries.
-inline fn add(edit plane: Bits, a: Bits, b: Bits) -> Bits {
-  carries = each_byte(k => (a[k] & b[k]) | (plane[k] & (a[k] ^ b[k])))
-  plane = each_byte(k => plane[k] ^ a[k] ^ b[k])
+inline fn add<n>(edit plane: [u8; n], a: [u8; n], b: [u8; n]) -> [u8; n] {
+  carries = each_byte<n>(k => (a[k] & b[k]) | (plane[k] & (a[k] ^ b[k])))
+  plane = each_byte<n>(k => plane[k] ^ a[k] ^ b[k])
   carries
 }
 
 // Adds eight strings of bits to the three lowest planes, and returns the carries into the eights.
-inline fn add_eight(edit low: [Bits; block_planes], string: fn(Int) -> Bits) -> Bits {
+inline fn add_eight<n>(edit low: [[u8; n]; block_planes], string: fn(Int) -> [u8; n]) -> [u8; n] {
   twos = (add(edit low[0], string(0), string(1)), add(edit low[0], string(2), string(3)))
   fours = add(edit low[1], twos.0, twos.1)
   more_twos = (add(edit low[0], string(4), string(5)), add(edit low[0], string(6), string(7)))
@@ -111,37 +124,39 @@ inline fn add_eight(edit low: [Bits; block_planes], string: fn(Int) -> Bits) -> 
   add(edit low[2], fours, more_fours)
 }
 
-inline fn add_sixteen(edit low: [Bits; block_planes], string: fn(Int) -> Bits) -> Bits {
+inline fn add_sixteen<n>(edit low: [[u8; n]; block_planes], string: fn(Int) -> [u8; n]) -> [u8; n] {
   eights = (add_eight(edit low, i => string(i)), add_eight(edit low, i => string(8 + i)))
   add(edit low[3], eights.0, eights.1)
 }
 
-// This is the hot loop.
-simd fn add_patterns(
-  edit planes: [u8],
-  plane_count: Size,
-  all_kept: [u8],
-  patterns: [u8],
-  starts: [Row; block],
-) {
-  plane_size = all_kept.size
+// Loads a lane's pattern, and asks for the next lane's. A load that crosses two cache lines is slow
+// unless both are near already.
+inline fn fetch<n>(table: [u8], starts: Row, lane: Int) -> [u8; n] {
+  next = Int(starts[(lane + 1) % lanes])
+  for offset in 0..n by 64 { table.prefetch(next + offset) }
+  table.prefetch(next + n - 1)
+  load<n>(table, starts[lane])
+}
+
+// This is the hot loop, for planes of `n` bytes.
+simd fn Tally.add_patterns<n>(edit self, starts: [Row; block]) {
+  require @plane_count >= block_planes
+
+  (kept, table, count) = (load<n>(@kept, 0), @patterns.bytes[..], @plane_count)
   for lane in 0..lanes {
-    for at in 0..plane_size by chunk {
-      (kept, table) = (load(all_kept, at), patterns[at..])
-      first = lane * plane_count * plane_size + at
-      var low = [[u8(0); chunk]; block_planes]
-      for plane in 0..block_planes { low[plane] = moved(planes, first + plane * plane_size, kept) }
+    edit planes = @planes[lane * count * n..][..count * n + word]
+    var low = [[u8(0); n]; block_planes]
+    for plane in 0..block_planes { low[plane] = moved(planes, plane * n, kept) }
 
-      sixteens = add_sixteen(edit low, place => load(table, starts[place][lane]))
-      more_sixteens = add_sixteen(edit low, place => load(table, starts[16 + place][lane]))
-      var carries = add(edit low[4], sixteens, more_sixteens)
-      for plane in 0..block_planes { store(edit planes, first + plane * plane_size, low[plane]) }
+    sixteens = add_sixteen(edit low, place => fetch<n>(table, starts[place], lane))
+    more_sixteens = add_sixteen(edit low, place => fetch<n>(table, starts[16 + place], lane))
+    var carries = add(edit low[4], sixteens, more_sixteens)
+    for plane in 0..block_planes { store(edit planes, plane * n, low[plane]) }
 
-      for plane in block_planes..plane_count {
-        bits = moved(planes, first + plane * plane_size, kept)
-        store(edit planes, first + plane * plane_size, each_byte(k => bits[k] ^ carries[k]))
-        carries = each_byte(k => bits[k] & carries[k])
-      }
+    for plane in block_planes..count {
+      bits = moved(planes, plane * n, kept)
+      store(edit planes, plane * n, each_byte<n>(k => bits[k] ^ carries[k]))
+      carries = each_byte<n>(k => bits[k] & carries[k])
     }
   }
 }
@@ -149,17 +164,25 @@ simd fn add_patterns(
 // Turns the first word of each plane into counts, by transposing both of its halves as 16 by 16
 // bits.
 simd fn Tally.read_counts(edit self) {
-  for plane in 0..@plane_count {
-    for lane in 0..lanes {
-      @counts[plane][lane] = @planes.load_le32((lane * @plane_count + plane) * @kept.size)
-    }
-  }
-
+  @read_words()
   for plane in @plane_count..16 { @counts[plane] = zeros }
   swap_corners(edit @counts, 8, 0x00ff_00ff)
   swap_corners(edit @counts, 4, 0x0f0f_0f0f)
   swap_corners(edit @counts, 2, 0x3333_3333)
   swap_corners(edit @counts, 1, 0x5555_5555)
+}
+
+fn Tally.read_words(edit self) {
+  hint.no_inline()
+
+  (planes, stride) = (@planes[..], @plane_count * @kept.size)
+  for plane in 0..@plane_count {
+    var at = plane * @kept.size
+    for lane in 0..lanes {
+      @counts[plane][lane] = planes.load_le32(at)
+      at += stride
+    }
+  }
 }
 
 // Swaps the upper right and lower left quarters of each square that's twice `side` across.
