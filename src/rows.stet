@@ -90,3 +90,7 @@ pub inline fn hundreds(row: Row) -> Row {
 }
 
 pub inline fn is_zero(row: Row) -> Bool { masks.bitmask_x16(k => (row[k] | row[k + 16]) != 0) == 0 }
+
+pub inline fn has_zero(row: Row) -> Bool {
+  masks.bitmask_x16(k => min(row[k], row[k + 16]) == 0) != 0
+}

@@ -1,0 +1,15 @@
+// A count for each lane that only grows, and isn't limited to 32 bits.
+import ./rows { Row, lanes, plus, zeros }
+
+pub type Totals = [Int; lanes]
+
+// `recent` is what's been added in this block of ticks, which has to fit in a lane.
+pub data Counter { recent: Row = zeros, earlier: Totals = [0; lanes] }
+
+pub inline fn Counter.add(edit self, count: Row) { @recent = plus(@recent, count) }
+
+// Makes room for another block.
+pub inline fn Counter.carry(edit self) {
+  for k in 0..lanes { @earlier[k] += @recent[k] }
+  @recent = zeros
+}
