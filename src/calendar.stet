@@ -3,23 +3,23 @@
 // The requests that fail together are spaced evenly over their window. So each of its ticks gets
 // the quotient of their count by its width, and some ticks get one extra, which uses up the
 // remainder. The quotients cost the same for any width, and the work is in finding the extras.
-import ./dice
+import ./dice { RowDice, Rolls }
 import ./patterns { Patterns }
 import ./rows {
-  Divisor, Row, ShortRow, block, each_lane, each_short, is_zero, lanes, least, minus, plus,
+  Counts, Divisor, Lane, Row, ShortRow, block, each_count, each_lane, each_short, empty, from_short,
+  from_wide, is_zero, lanes, least, minus, plus, short_zeros, widen, zeros,
 }
-import ./rows { high_product, short_zeros, shorten, widen, zeros }
-import ./scenario { Ticks, Window, max_ticks }
-import ./tally { Place, Tally }
+import ./scenario { Ticks, Window }
+import ./tally { Tally }
 
-pub type Calendar {
+pub type Calendar<T: Lane> {
   window: Window,
-  spread: Spread,       // spaces the retries out as if the window began at once
-  wait: Delay,          // then holds them until it really does
+  spread: Spread<T>,    // spaces the retries out as if the window began at once
+  wait: Delay<T>,       // then holds them until it really does
   busy_until: Int = 0,  // from this tick on it's empty
 }
 
-type Spread = together | narrow(Box<Narrow>) | wide(Box<Wide>) | vast(Vast)
+type Spread<T: Lane> = together | narrow(Box<Narrow<T>>) | wide(Box<Wide<T>>) | vast(Box<Vast>)
 
 // Below this width it's quicker to visit each tick than to use a table.
 const least_wide = 96
@@ -44,38 +44,43 @@ pub fn Tables.new(windows: [Window]) -> Tables {
   Tables { by_width }
 }
 
-pub fn Calendar.new(window: Window, retry: Int, tables: Tables) -> Calendar {
+pub fn Calendar.new(window: Window, retry: Int, tables: Tables) -> Calendar<T> {
   width = window.width()
-  spread: Spread = if width == 1 {
+  spread: Spread<T> = if width == 1 {
     :together
   } else if tables.by_width.get(width) is some(table) {
     :wide(Box.of(Wide.new(table, retry)))
   } else if width <= most_narrow {
     :narrow(Box.of(Narrow.new(width, retry)))
   } else {
-    :vast(Vast.new(width, retry))
+    :vast(Box.of(Vast.new(width, retry)))
   }
 
   Calendar { window, spread, wait: Delay.new(window.shortest) }
 }
 
-// Takes the requests that failed in this tick, and returns the retries that are due in the next.
-pub inline fn Calendar.advance(edit self, failed: Row, keys: Row, tick: Size) -> Row {
+// Takes the requests that failed in this tick, and sets `due` to the retries for the next.
+pub inline fn Calendar.advance(
+  edit self,
+  failed: Counts<T>,
+  dice: RowDice,
+  tick: Size,
+  edit due: Counts<T>,
+) {
   has_failures = not is_zero(failed)
   if has_failures {
     @busy_until = tick + @window.longest + 1 + block
   } else if tick >= @busy_until {
-    return zeros  // An empty calendar needn't turn.
+    due = empty()  // An empty calendar needn't turn.
+    return
   }
 
-  spaced = match edit @spread {
-    :together => failed
-    :narrow(narrow) => narrow.advance(failed, keys, tick, has_failures)
-    :wide(wide) => wide.advance(failed, keys, tick, has_failures)
-    :vast(vast) => vast.advance(failed, keys, tick, has_failures)
+  match edit @spread {
+    :together => @wait.pass(failed, edit due)
+    :narrow(narrow) => @wait.pass(narrow.advance(failed, dice, tick, has_failures), edit due)
+    :wide(wide) => @wait.pass(wide.advance(failed, dice, tick, has_failures), edit due)
+    :vast(vast) => @wait.pass(from_wide(vast.advance(widen(failed), dice, tick)), edit due)
   }
-
-  @wait.pass(spaced)
 }
 
 // This has to be called after the last tick of each block.
@@ -84,10 +89,11 @@ pub inline fn Calendar.end_block(edit self) {
 }
 
 // Empties the calendar from this tick on, and returns how many retries were in it.
-pub simd fn Calendar.drain(edit self, from: Ticks) -> Row {
-  var waiting = zeros
+pub simd fn Calendar.drain(edit self, dice: RowDice, from: Ticks) -> Row {
+  var waiting = zeros, due = empty<T>()
   for tick in from..@busy_until {
-    waiting = plus(waiting, @advance(zeros, zeros, tick))
+    @advance(empty(), dice, tick, edit due)
+    waiting = plus(waiting, widen(due))
     if (tick + 1) % block == 0 { @end_block() }
   }
 
@@ -97,29 +103,33 @@ pub simd fn Calendar.drain(edit self, from: Ticks) -> Row {
 // Where in its window each tick's failures begin, in 65,536ths. They're rolled a block at a time.
 type Phases { retry: Int, rows: [ShortRow; block] = [short_zeros; block], until: Int = 0 }
 
-inline fn Phases.at(edit self, keys: Row, tick: Size, width: Divisor) -> ShortRow {
-  if tick >= @until {
-    @until = min(tick - tick % block + block, max_ticks)
-    for later in tick..@until {
-      phase = high_product(dice.roll_each(keys, later, :jitter(@retry)), [width.value; lanes])
-      @rows[later % block] = width.fractions(shorten(phase))
-    }
-  }
+inline fn Phases.roll(edit self, dice: RowDice, tick: Size, width: Divisor) {
+  if tick >= @until { @refill(dice, tick, width) }
+}
 
-  @rows[tick % block]
+simd fn Phases.refill(edit self, dice: RowDice, tick: Size, width: Divisor) {
+  @until = tick - tick % block + block
+  dice.roll_block(tick, :jitter(@retry), (place, roll) => {
+    @rows[place] = width.fractions(roll.below(width.values))
+  })
 }
 
 // Gives each row back a fixed number of ticks later.
-type Delay { ring: List<Row>, oldest: Size = 0 }
+type Delay<T: Lane> { ring: List<Counts<T>>, at: Size = 0 }
 
-fn Delay.new(ticks: Size) -> Delay { Delay { ring: List.filled(ticks, zeros) } }
+fn Delay.new(ticks: Size) -> Delay<T> { Delay { ring: List.filled(ticks + 1, empty<T>()) } }
 
-inline fn Delay.pass(edit self, row: Row) -> Row {
-  if @ring.is_empty() { return row }
+inline fn Delay.pass(edit self, row: Counts<T>, edit earlier: Counts<T>) {
+  @ring[@at] = row
+  @at = if @at + 1 < @ring.size { @at + 1 } else { 0 }
+  earlier = @ring[@at]
+}
 
-  earlier = replace(edit @ring[@oldest], row)
-  @oldest = if @oldest + 1 < @ring.size { @oldest + 1 } else { 0 }
-  earlier
+// How much a count has grown since it was given that long ago.
+inline fn Delay.growth(edit self, row: Counts<T>) -> Counts<T> {
+  @ring[@at] = row
+  @at = if @at + 1 < @ring.size { @at + 1 } else { 0 }
+  minus(row, @ring[@at])
 }
 
 // Where a tick's failures have their extras. `place` is how far the remainders have added up toward
@@ -158,29 +168,38 @@ inline fn with_carries(extras: ShortRow, place: ShortRow, step: ShortRow) -> Sho
 }
 
 // A window in which it's quickest to visit every tick.
-type Narrow {
+type Narrow<T: Lane> {
   divisor: Divisor,
   phases: Phases,
-  quotients: Row = zeros,
-  expiring: Delay,
+  quotients: Counts<T>,  // the sum of all that there have been, which may wrap
+  expiring: Delay<T>,
   extras: List<ShortRow>,
 }
 
-fn Narrow.new(width: Size, retry: Int) -> Narrow {
+fn Narrow.new(width: Size, retry: Int) -> Narrow<T> {
   Narrow {
-    divisor: Divisor.new(u32(width)),
+    divisor: Divisor.new(width),
     phases: Phases { retry },
+    quotients: empty(),
     expiring: Delay.new(width),
     extras: List.filled(width, short_zeros),
   }
 }
 
-inline fn Narrow.advance(edit self, failed: Row, keys: Row, tick: Size, has_failures: Bool) -> Row {
+inline fn Narrow.advance(
+  edit self,
+  failed: Counts<T>,
+  dice: RowDice,
+  tick: Size,
+  has_failures: Bool,
+) -> Counts<T> {
+  // With no failures, any phases will do.
+  if has_failures { @phases.roll(dice, tick, @divisor) }
+
   (quotient, remainder) = @divisor.divide(failed)
-  @quotients = minus(plus(@quotients, quotient), @expiring.pass(quotient))
-  place = if has_failures { @phases.at(keys, tick, @divisor) } else { short_zeros }
-  spacing = Spacing { step: @divisor.fractions(shorten(remainder)), place }
-  plus(@quotients, widen(spacing.add_and_shift(edit @extras)))
+  @quotients = plus(@quotients, quotient)
+  spacing = Spacing { step: @divisor.fractions(remainder), place: @phases.rows[tick % block] }
+  plus(@expiring.growth(@quotients), from_short(spacing.add_and_shift(edit @extras)))
 }
 
 // A window whose extras are added a block of ticks at a time, by a Tally. Those that fall in their
@@ -188,10 +207,10 @@ inline fn Narrow.advance(edit self, failed: Row, keys: Row, tick: Size, has_fail
 //
 // The tally has those again, a width later. That's also when a quotient expires, so one subtraction
 // takes care of both.
-type Wide {
+type Wide<T: Lane> {
   divisor: Divisor,
-  quotients: Row = zeros,  // the sum of all that there have been, which may wrap
-  expiring: Delay,
+  quotients: Counts<T>,  // the sum of all that there have been, which may wrap
+  expiring: Delay<T>,
   soon: [ShortRow; block] = [short_zeros; block],
   phases: Phases,
   blocks_left: Size = 0,       // until the tally is empty
@@ -199,34 +218,39 @@ type Wide {
   tally: Tally,
 }
 
-fn Wide.new(table: Frozen<Patterns>, retry: Int) -> Wide {
+fn Wide.new(table: Frozen<Patterns>, retry: Int) -> Wide<T> {
   Wide {
-    divisor: Divisor.new(u32(table.width)),
+    divisor: Divisor.new(table.width),
     phases: Phases { retry },
+    quotients: empty(),
     expiring: Delay.new(table.width),
     tally: Tally.new(table),
   }
 }
 
-inline fn Wide.advance(edit self, failed: Row, keys: Row, tick: Size, has_failures: Bool) -> Row {
+inline fn Wide.advance(
+  edit self,
+  failed: Counts<T>,
+  dice: RowDice,
+  tick: Size,
+  has_failures: Bool,
+) -> Counts<T> {
   place = tick % block
   if has_failures {
+    @phases.roll(dice, tick, @divisor)
     (quotient, remainder) = @divisor.divide(failed)
     @quotients = plus(@quotients, quotient)
-    spacing = Spacing {
-      step: @divisor.fractions(shorten(remainder)),
-      place: @phases.at(keys, tick, @divisor),
-    }
-
-    spacing.add_to(edit @soon[place..])
-    @tally.note(place, shorten(remainder))
+    @tally.note(place, remainder)
     @has_failures = true
+    spacing = Spacing { step: @divisor.fractions(remainder), place: @phases.rows[place] }
+    spacing.add_to(edit @soon[place..])
   } else {
     @tally.note(place, short_zeros)
   }
 
-  recent = plus(@quotients, widen(replace(edit @soon[place], short_zeros)))
-  plus(minus(recent, @expiring.pass(recent)), @tally.due(place))
+  recent = @expiring.growth(plus(@quotients, from_short(@soon[place])))
+  @soon[place] = short_zeros
+  plus(recent, from_short(@tally.due(place)))
 }
 
 inline fn Wide.end_block(edit self) {
@@ -240,18 +264,22 @@ inline fn Wide.end_block(edit self) {
 }
 
 // A window of any width. It's a ring whose row `next` is due next.
-type Vast { retry: Int, divisor: Divisor, due: List<Row>, next: Size = 0 }
+type Vast { retry: Int, rolls: Rolls, due: List<Row>, next: Size = 0 }
 
 fn Vast.new(width: Size, retry: Int) -> Vast {
-  Vast { retry, divisor: Divisor.new(u32(width)), due: List.filled(width, zeros) }
+  Vast { retry, rolls: Rolls.new(), due: List.filled(width, zeros) }
 }
 
-inline fn Vast.advance(edit self, failed: Row, keys: Row, tick: Size, has_failures: Bool) -> Row {
-  if has_failures {
-    (quotient, remainder) = @divisor.divide(failed)
-    width = [@divisor.value; lanes]
-    phase = high_product(dice.roll_each(keys, tick, :jitter(@retry)), width)
-    var line = Line { quotient, remainder, width, carried: phase }
+simd fn Vast.advance(edit self, failed: Row, dice: RowDice, tick: Size) -> Row {
+  if not is_zero(failed) {
+    width = u32(@due.size)
+    var line = Line {
+      quotient: each_lane(k => failed[k] / width),
+      remainder: each_lane(k => failed[k] % width),
+      width: [width; lanes],
+      carried: @rolls.below([width; lanes], dice, tick, :jitter(@retry)),
+    }
+
     line.add_to(edit @due[@next..])
     line.add_to(edit @due[..@next])
   }

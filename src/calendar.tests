@@ -2,21 +2,27 @@ import random
 import ./dice { Dice }
 
 fn Calendar.step(edit self, failed: Row, keys: Row, tick: Size) -> Row {
-  due = @advance(failed, keys, tick)
+  var due = empty<T>()
+  @advance(from_wide(failed), RowDice.new(keys), tick, edit due)
   if (tick + 1) % block == 0 { @end_block() }
-  due
+  widen(due)
 }
 
 // Feeds a calendar random counts, and compares it with the formula that the plain run uses.
 fn expect_even_spacing(window: Window, tables: Tables, ticks: Int, seed: u64) {
-  var rng = random.new(seed), calendar = Calendar.new(window, 3, tables)
+  expect_even_in<u16>(window, tables, ticks, seed, 15)
+  expect_even_in<u32>(window, tables, ticks, seed, 24)
+}
+
+fn expect_even_in<T: Lane>(window: Window, tables: Tables, ticks: Int, seed: u64, bits: Int) {
+  var rng = random.new(seed), calendar = Calendar<T>.new(window, 3, tables)
   keys = each_lane(k => Dice.new(seed, u32(k)).key)
   width = window.width()
   var expected = List.filled(ticks + window.longest + 1, zeros)
   for tick in 0..ticks {
     var failed = zeros
     if rng.below(4) > 0 {
-      for k in 0..lanes { failed[k] = u32(rng.below(2 << rng.below(24))) }
+      for k in 0..lanes { failed[k] = u32(rng.below(2 << rng.below(bits))) }
     }
 
     for k in 0..lanes {
@@ -31,7 +37,8 @@ fn expect_even_spacing(window: Window, tables: Tables, ticks: Int, seed: u64) {
     expect calendar.step(failed, keys, tick) == expected[tick]
   }
 
-  expect calendar.drain(ticks) == each_lane(k => u32(expected[ticks..].sum(row => Int(row[k]))))
+  expect calendar.drain(RowDice.new(zeros), ticks)
+    == each_lane(k => u32(expected[ticks..].sum(row => Int(row[k]))))
 }
 
 test "retries come due as they do in the plain run" (shortest: u8, spread: u8, seed: u64) {
@@ -55,10 +62,10 @@ test "so do those that are read from a table" {
 
 test "a calendar that has emptied can be used again" {
   window = Window { shortest: 2, longest: 1 + each(1, 4, 100, 1500) }
-  var calendar = Calendar.new(window, 0, Tables.new([window]))
+  var calendar = Calendar<u16>.new(window, 0, Tables.new([window]))
   for tick in [0, 2021, 4095] {
     expect calendar.step([7; lanes], zeros, tick) == zeros
-    expect calendar.drain(tick + 1) == [7; lanes]
+    expect calendar.drain(RowDice.new(zeros), tick + 1) == [7; lanes]
     expect calendar.step(zeros, zeros, tick + 2000) == zeros
   }
 }
@@ -66,12 +73,12 @@ test "a calendar that has emptied can be used again" {
 test "a tally's counts can reach the width" {
   width = each(127, 128, 255)
   window = Window { shortest: 0, longest: width - 1 }
-  var calendar = Calendar.new(window, 0, Tables.new([window])), due = zeros
+  var calendar = Calendar<u16>.new(window, 0, Tables.new([window])), due = zeros
   keys = each_lane(k => u32(k))
   ticks = 2 * width + 40
   for tick in 0..ticks {
     due = plus(due, calendar.step([u32(width - 1); lanes], keys, tick))
   }
 
-  expect plus(due, calendar.drain(ticks)) == [u32(ticks * (width - 1)); lanes]
+  expect plus(due, calendar.drain(RowDice.new(zeros), ticks)) == [u32(ticks * (width - 1)); lanes]
 }

@@ -1,8 +1,10 @@
 // A trial's random numbers. Each is a hash of the seed, the trial, the tick and its purpose, and
 // not the next of a sequence. So a simulator can skip the ones that it doesn't need, and every
 // policy meets the same outages and the same traffic.
-import ./rows { Row, block, each_lane, zeros }
-import ./scenario { Count, Scenario, Ticks, max_attempts, max_ticks }
+import ./rows {
+  Counts, Lane, Place, Row, ShortRow, block, each_count, each_lane, each_short, short_zeros,
+}
+import ./scenario { Count, Scenario, Ticks, max_attempts }
 
 pub type Purpose = outage | arrivals | refusals | timeouts | budget | jitter(retry: Int)
 
@@ -14,16 +16,19 @@ pub fn Dice.new(seed: u64, trial: u32) -> Dice {
 }
 
 // Chris Wellons's lowbias32 hash. It needs only operations that 32-bit vector lanes have.
-inline fn mix(value: u32) -> u32 {
-  once = (value ^ (value >> 16)) *% 0x7feb_352d
-  twice = (once ^ (once >> 15)) *% 0x846c_a68b
-  twice ^ (twice >> 16)
+inline fn mix(value: u32) -> u32 { fold(stir(fold(value))) }
+
+inline fn fold(value: u32) -> u32 { value ^ (value >> 16) }
+
+inline fn stir(value: u32) -> u32 {
+  once = value *% 0x7feb_352d
+  (once ^ (once >> 15)) *% 0x846c_a68b
 }
 
 const purposes = 5 + max_attempts
 
-pub inline fn Dice.roll(self, tick: Ticks, purpose: Purpose) -> u32 {
-  number = match purpose {
+inline fn Purpose.number(self) -> Int {
+  match self {
     :outage => 0
     :arrivals => 1
     :refusals => 2
@@ -31,8 +36,10 @@ pub inline fn Dice.roll(self, tick: Ticks, purpose: Purpose) -> u32 {
     :budget => 4
     :jitter(retry) => 5 + retry
   }
+}
 
-  mix(@key ^ mix(u32(tick * purposes + number + 1)))
+pub inline fn Dice.roll(self, tick: Ticks, purpose: Purpose) -> u32 {
+  mix(@key ^ mix(u32(tick * purposes + purpose.number() + 1)))
 }
 
 // A number from 0 to `choices - 1`, or 0 if there are no choices.
@@ -42,27 +49,56 @@ pub fn Dice.below(self, choices: Count, tick: Ticks, purpose: Purpose) -> Count 
   Int(i128(@roll(tick, purpose)) * choices / (1 << 32))
 }
 
-// The rolls of the dice that have these keys.
-pub inline fn roll_each(keys: Row, tick: Ticks, purpose: Purpose) -> Row {
-  each_lane(k => Dice { key: keys[k] }.roll(tick, purpose))
-}
-
-// The rolls for one purpose, which are made a block at a time, once one of them is needed.
-pub type Rolls { rolls: [Row; block] = [zeros; block], until: Int = 0 }
-
-pub fn Rolls.new() -> Rolls { Rolls {} }
-
-// `tick` can't be less than it was in the last call.
-pub inline fn Rolls.at(edit self, keys: Row, tick: Ticks, purpose: Purpose) -> Row {
-  if tick >= @until {
-    @until = min(tick - tick % block + block, max_ticks)
-    for later in tick..@until { @rolls[later % block] = roll_each(keys, later, purpose) }
-  }
-
-  @rolls[tick % block]
-}
-
 pub fn Dice.outage_length(self, scenario: Scenario) -> Ticks {
   choices = scenario.longest_outage - scenario.shortest_outage + 1
   scenario.shortest_outage + @below(choices, 0, :outage)
+}
+
+// The dice of a row of trials. Folding two numbers' exclusive or is the same as folding each, so
+// the keys are only folded once.
+pub type RowDice { folded: Row }
+
+pub fn RowDice.new(keys: Row) -> RowDice { RowDice { folded: each_lane(k => fold(keys[k])) } }
+
+// A roll for each lane, in halves.
+pub data Roll { high: ShortRow, low: ShortRow }
+
+// Makes the rolls for the block of ticks that `tick` is in, and gives `use` each with its place.
+pub inline fn RowDice.roll_block(self, tick: Size, purpose: Purpose, use: fn(Place, Roll)) {
+  first = u32((tick - tick % block) * purposes + purpose.number() + 1)
+  salts = each_lane(place => fold(mix(first +% u32(place * purposes))))
+  for place, salt in salts[..] {
+    stirred = each_lane(k => stir(@folded[k] ^ salt))
+    high = each_short(k => u16(stirred[k] >> 16))
+    use(place, Roll { high, low: each_short(k => u16.wrap(stirred[k]) ^ high[k]) })
+  }
+}
+
+// As `Dice.below` does, for each lane.
+pub inline fn Roll.below<T: Lane>(self, choices: Counts<T>) -> Counts<T> {
+  each_count(k => choices[k].scale(@high[k], @low[k]))
+}
+
+// The rolls for one purpose, which are made a block at a time, once one of them is needed.
+pub type Rolls { rolls: [Roll; block], until: Int = 0 }
+
+pub fn Rolls.new() -> Rolls {
+  Rolls { rolls: [Roll { high: short_zeros, low: short_zeros }; block] }
+}
+
+// `tick` can't be less than it was in the last call.
+pub inline fn Rolls.below<T: Lane>(
+  edit self,
+  choices: Counts<T>,
+  dice: RowDice,
+  tick: Size,
+  purpose: Purpose,
+) -> Counts<T> {
+  if tick >= @until { @refill(dice, tick, purpose) }
+  @rolls[tick % block].below(choices)
+}
+
+simd fn Rolls.refill(edit self, dice: RowDice, tick: Size, purpose: Purpose) {
+  @until = tick - tick % block + block
+  dice.roll_block(tick, purpose, (place, roll) => { @rolls[place] = roll })
 }

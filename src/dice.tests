@@ -1,3 +1,5 @@
+import ./rows
+
 // Pearson's chi-squared statistic for 64 equally likely values. Fair dice give about 63, and over
 // 110 only twice in 10,000 tries.
 fn unevenness(draw: fn(Int) -> Int) -> Int {
@@ -23,4 +25,16 @@ test "a roll says nothing about its neighbors" {
 
 test "an outage's length is within the scenario's range" (scenario: Scenario, dice: Dice) {
   expect scenario.shortest_outage <= dice.outage_length(scenario) <= scenario.longest_outage
+}
+
+test "a row of dice rolls as each of them does" (keys: Row, choices: Row, tick: Ticks) {
+  var rolls = Rolls.new()
+  dice = RowDice.new(keys)
+  short_choices = rows.shorten(choices)
+  wide = rolls.below(choices, dice, tick, :jitter(7))
+  short = rolls.below(short_choices, dice, tick, :jitter(7))
+  for k, key in keys {
+    expect wide[k] == Dice { key }.below(choices[k], tick, :jitter(7))
+    expect short[k] == Dice { key }.below(short_choices[k], tick, :jitter(7))
+  }
 }

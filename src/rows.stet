@@ -8,89 +8,174 @@ pub const lanes = 32
 // quicker to work on many at once than to wait for each.
 pub const block = 32
 
-pub type Row = [u32; lanes]
+// A tick's position in its block.
+pub type Place = Int where 0 <= it < block
+
+pub type Counts<T> = [T; lanes]
+pub type Row = Counts<u32>
+pub type ShortRow = Counts<u16>  // takes half the instructions, or less
 
 pub const zeros: Row = [0; lanes]
-
-pub inline fn each_lane(f: fn(Int) -> u32) -> Row {
-  var row = zeros
-  for lane in 0..lanes { row[lane] = f(lane) }
-  row
-}
-
-// For numbers that are known to be small. It takes half the instructions that a Row does.
-pub type ShortRow = [u16; lanes]
-
 pub const short_zeros: ShortRow = [0; lanes]
 
-pub inline fn each_short(f: fn(Int) -> u16) -> ShortRow {
-  var row = short_zeros
+// What a lane counts one tick's attempts in. Most services' fit in 16 bits.
+pub trait Lane: Number {
+  const is_short: Bool
+  from_wide(count: u32) -> Self
+  from_short(count: u16) -> Self
+  wide(self) -> u32
+  short(self) -> u16
+  add(self, other: Self) -> Self
+  subtract(self, other: Self) -> Self
+
+  // A sum that's too large for a short lane stays at its largest, so that it can be noticed.
+  add_to_check(self, other: Self) -> Self
+
+  // The number below this one that a roll chooses, given the roll's halves.
+  scale(self, high: u16, low: u16) -> Self
+
+  // For a count whose top bit is clear.
+  quotient(self, divisor: Divisor) -> Self
+}
+
+u16 is Lane {
+  is_short = true
+  inline fn from_wide(count: u32) -> u16 { u16.wrap(count) }
+  inline fn from_short(count: u16) -> u16 { count }
+  inline fn wide(self) -> u32 { self }
+  inline fn short(self) -> u16 { self }
+  inline fn add(self, other: u16) -> u16 { self +% other }
+  inline fn subtract(self, other: u16) -> u16 { self -% other }
+  inline fn add_to_check(self, other: u16) -> u16 { @saturating_add(other) }
+
+  inline fn scale(self, high: u16, low: u16) -> u16 {
+    (top, middle) = (high_half(self, high), self *% high)
+    if middle +% high_half(self, low) < middle { top +% 1 } else { top }
+  }
+
+  inline fn quotient(self, divisor: Divisor) -> u16 {
+    high_half(self, divisor.short_reciprocal) >> divisor.shift
+  }
+}
+
+u32 is Lane {
+  is_short = false
+  inline fn from_wide(count: u32) -> u32 { count }
+  inline fn from_short(count: u16) -> u32 { count }
+  inline fn wide(self) -> u32 { self }
+  inline fn short(self) -> u16 { u16.wrap(self) }
+  inline fn add(self, other: u32) -> u32 { self +% other }
+  inline fn subtract(self, other: u32) -> u32 { self -% other }
+  inline fn add_to_check(self, other: u32) -> u32 { self +% other }
+
+  inline fn scale(self, high: u16, low: u16) -> u32 {
+    high_word(self, (u32(high) << 16) | u32(low))
+  }
+
+  inline fn quotient(self, divisor: Divisor) -> u32 {
+    high_word(self, divisor.reciprocal) >> divisor.shift
+  }
+}
+
+inline fn high_half(a: u16, b: u16) -> u16 { u16((u32(a) * u32(b)) >> 16) }
+
+pub inline fn high_word(a: u32, b: u32) -> u32 { u32((u64(a) * u64(b)) >> 32) }
+
+pub inline fn empty<T: Lane>() -> Counts<T> {
+  zero: T = 0
+  [zero; lanes]
+}
+
+pub inline fn each_count<T: Lane>(f: fn(Int) -> T) -> Counts<T> {
+  var row = empty<T>()
   for lane in 0..lanes { row[lane] = f(lane) }
   row
 }
 
-pub inline fn shorten(row: Row) -> ShortRow { each_short(k => u16.wrap(row[k])) }
+pub inline fn each_lane(f: fn(Int) -> u32) -> Row { each_count<u32>(k => f(k)) }
 
-pub inline fn widen(row: ShortRow) -> Row { each_lane(k => u32(row[k])) }
+pub inline fn each_short(f: fn(Int) -> u16) -> ShortRow { each_count<u16>(k => f(k)) }
 
-pub inline fn plus(a: Row, b: Row) -> Row { each_lane(k => a[k] +% b[k]) }
+pub inline fn shorten<T: Lane>(row: Counts<T>) -> ShortRow { each_short(k => row[k].short()) }
 
-pub inline fn minus(a: Row, b: Row) -> Row { each_lane(k => a[k] -% b[k]) }
+pub inline fn widen<T: Lane>(row: Counts<T>) -> Row { each_lane(k => row[k].wide()) }
 
-pub inline fn least(a: Row, b: Row) -> Row { each_lane(k => min(a[k], b[k])) }
+pub inline fn from_short<T: Lane>(row: ShortRow) -> Counts<T> {
+  each_count(k => T.from_short(row[k]))
+}
+
+pub inline fn from_wide<T: Lane>(row: Row) -> Counts<T> { each_count(k => T.from_wide(row[k])) }
+
+pub inline fn plus<T: Lane>(a: Counts<T>, b: Counts<T>) -> Counts<T> {
+  each_count(k => a[k].add(b[k]))
+}
+
+pub inline fn minus<T: Lane>(a: Counts<T>, b: Counts<T>) -> Counts<T> {
+  each_count(k => a[k].subtract(b[k]))
+}
+
+pub inline fn least<T: Lane>(a: Counts<T>, b: Counts<T>) -> Counts<T> {
+  each_count(k => min(a[k], b[k]))
+}
+
+pub inline fn greatest<T: Lane>(a: Counts<T>, b: Counts<T>) -> Counts<T> {
+  each_count(k => max(a[k], b[k]))
+}
 
 // How far `a` is above `b`, or 0 if it isn't.
-pub inline fn excess(a: Row, b: Row) -> Row { minus(a, least(a, b)) }
+pub inline fn excess<T: Lane>(a: Counts<T>, b: Counts<T>) -> Counts<T> { minus(a, least(a, b)) }
 
-// The top half of each product. It scales a roll to a number below `b`.
-pub inline fn high_product(a: Row, b: Row) -> Row {
-  each_lane(k => u32((u64(a[k]) * u64(b[k])) >> 32))
+pub inline fn is_zero<T: Lane>(row: Counts<T>) -> Bool {
+  if T.is_short { return masks.bitmask_x32(k => row[k].short() != 0) == 0 }
+  masks.bitmask_x16(k => (row[k].wide() | row[k + 16].wide()) != 0) == 0
+}
+
+pub inline fn has_zero(row: Row) -> Bool {
+  masks.bitmask_x16(k => min(row[k], row[k + 16]) == 0) != 0
 }
 
 // Vectors can't divide integers, so this has the reciprocals to multiply by, which are rounded up.
 pub type Divisor {
-  pub readonly value: u32,
-  reciprocal: u32,  // of 2^(32 + shift)
+  pub readonly value: u16,
   shift: Shift,
-  short_reciprocal: u32,  // of 2^32
+  reciprocal: u32,        // of 2^(32 + shift)
+  short_reciprocal: u16,  // of 2^(16 + shift)
+
+  // These are rows already, since it takes an instruction to fill one with a 16-bit number.
+  pub readonly values: ShortRow,
+  fraction_high: ShortRow,  // the halves of the reciprocal of 2^32
+  fraction_low: ShortRow,
 }
 
-type Shift = Int where 0 <= it < 31
+type Shift = Int where 0 <= it < 15
 
-pub fn Divisor.new(value: u32) -> Divisor {
-  require 2 <= value <= 1 << 30
+pub fn Divisor.new(value: Int) -> Divisor {
+  require 2 <= value <= 1 << 15
 
   shift = (value - 1).bit_width() - 1
+  fraction = (1 << 32).ceil_div(value)
   Divisor {
-    value,
-    reciprocal: u32((1 << (32 + shift)).ceil_div(Int(value))),
+    value: u16(value),
     shift,
-    short_reciprocal: u32((1 << 32).ceil_div(Int(value))),
+    reciprocal: u32((1 << (32 + shift)).ceil_div(value)),
+    short_reciprocal: u16((1 << (16 + shift)).ceil_div(value)),
+    values: [u16(value); lanes],
+    fraction_high: [u16(fraction >> 16); lanes],
+    fraction_low: [u16.wrap(fraction); lanes],
   }
 }
 
-// Returns the quotients and remainders of counts that are below 2^31.
-pub inline fn Divisor.divide(self, row: Row) -> (Row, Row) {
-  product = high_product(row, [@reciprocal; lanes])
-  quotients = each_lane(k => product[k] >> @shift)
-  (quotients, each_lane(k => row[k] -% quotients[k] *% @value))
+// Returns the quotients and remainders of counts whose top bit is clear.
+pub inline fn Divisor.divide<T: Lane>(self, row: Counts<T>) -> (Counts<T>, ShortRow) {
+  quotients = each_count(k => row[k].quotient(self))
+  (quotients, each_short(k => row[k].short() -% quotients[k].short() *% @values[k]))
 }
 
 // Divides numbers that are less than the divisor, in 65,536ths. Each answer is a little too large,
 // by less than 1 + value / 65,536.
 pub inline fn Divisor.fractions(self, row: ShortRow) -> ShortRow {
-  (high, low) = (u16(@short_reciprocal >> 16), u16.wrap(@short_reciprocal))
-  each_short(k => row[k] *% high +% u16((u32(row[k]) * u32(low)) >> 16) +% 1)
+  each_short(k => row[k] *% @fraction_high[k] +% high_half(row[k], @fraction_low[k]) +% 1)
 }
 
 // Returns the quotients by 100, for any counts.
-pub inline fn hundreds(row: Row) -> Row {
-  product = high_product(row, [0x51eb_851f; lanes])
-  each_lane(k => product[k] >> 5)
-}
-
-pub inline fn is_zero(row: Row) -> Bool { masks.bitmask_x16(k => (row[k] | row[k + 16]) != 0) == 0 }
-
-pub inline fn has_zero(row: Row) -> Bool {
-  masks.bitmask_x16(k => min(row[k], row[k + 16]) == 0) != 0
-}
+pub inline fn hundreds(row: Row) -> Row { each_lane(k => high_word(row[k], 0x51eb_851f) >> 5) }

@@ -4,15 +4,13 @@
 // and so on. Patterns are added to those a block at a time, as a circuit would add them.
 import hint
 import ./patterns { Patterns }
-import ./rows { Row, ShortRow, block, each_lane, lanes, short_zeros, zeros }
+import ./rows { Place, Row, ShortRow, block, each_lane, each_short, lanes, short_zeros, zeros }
 
 const block_planes = 5  // enough to count to just under a block
 const word = block / 8  // in bytes
 
 // In bytes. Each has its own copy of the hot loop.
 const plane_sizes = [32, 64, 96, 128, 192]
-
-pub type Place = Int where 0 <= it < block
 
 pub type Tally {
   patterns: Frozen<Patterns>,
@@ -24,8 +22,7 @@ pub type Tally {
   planes: List<u8>,  // by lane, and then from the ones up. Each begins with this block
   kept: List<u8>,    // marks the bits of a plane that still count once it has moved on by a block
 
-  // This block's counts. A row has a tick's in its low half, and 16 ticks later in its high half.
-  counts: [Row; 16] = [zeros; 16],
+  counts: [ShortRow; block] = [short_zeros; block],  // for this block's ticks
 }
 
 pub fn Tally.new(patterns: Frozen<Patterns>) -> Tally {
@@ -43,9 +40,7 @@ pub fn Tally.new(patterns: Frozen<Patterns>) -> Tally {
 }
 
 // The extras that earlier blocks left for this tick.
-pub inline fn Tally.due(self, place: Place) -> Row {
-  each_lane(k => (@counts[place & 15][k] >> (place & 16)) & 0xffff)
-}
+pub inline fn Tally.due(self, place: Place) -> ShortRow { @counts[place] }
 
 pub inline fn Tally.note(edit self, place: Place, remainder: ShortRow) {
   @remainders[place] = remainder
@@ -164,22 +159,26 @@ simd fn Tally.add_patterns<n>(edit self, starts: [Row; block]) {
 // Turns the first word of each plane into counts, by transposing both of its halves as 16 by 16
 // bits.
 simd fn Tally.read_counts(edit self) {
-  @read_words()
-  for plane in @plane_count..16 { @counts[plane] = zeros }
-  swap_corners(edit @counts, 8, 0x00ff_00ff)
-  swap_corners(edit @counts, 4, 0x0f0f_0f0f)
-  swap_corners(edit @counts, 2, 0x3333_3333)
-  swap_corners(edit @counts, 1, 0x5555_5555)
+  var words = [zeros; 16]
+  @read_words(edit words)
+  swap_corners(edit words, 8, 0x00ff_00ff)
+  swap_corners(edit words, 4, 0x0f0f_0f0f)
+  swap_corners(edit words, 2, 0x3333_3333)
+  swap_corners(edit words, 1, 0x5555_5555)
+  for place, pair in words {
+    @counts[place] = each_short(k => u16.wrap(pair[k]))
+    @counts[place + 16] = each_short(k => u16(pair[k] >> 16))
+  }
 }
 
-fn Tally.read_words(edit self) {
+fn Tally.read_words(self, edit words: [Row; 16]) {
   hint.no_inline()
 
   (planes, stride) = (@planes[..], @plane_count * @kept.size)
   for plane in 0..@plane_count {
     var at = plane * @kept.size
     for lane in 0..lanes {
-      @counts[plane][lane] = planes.load_le32(at)
+      words[plane][lane] = planes.load_le32(at)
       at += stride
     }
   }

@@ -1,22 +1,25 @@
 // A scenario's rates, worked out for each tick in 32 bits, so that the lanes needn't divide.
-import ./dice
-import ./rows { Row, high_product, lanes, plus }
+import ./dice { RowDice }
+import ./rows { Counts, Lane, Place, block, lanes, plus }
 import ./scenario { Scenario, Ticks }
 
 // A capacity that's too large for a lane is as good as the largest that fits, since no count
 // reaches either.
 pub data Rates { fewest: u32, choices: u32, when_down: u32, when_up: u32 }
 
+fn Rates.most(self) -> Int { Int(@fewest) + @choices - 1 }
+
 // After the first tick, which has the herd, the rates repeat this often.
 const period = 1000
 
 pub type Timetable {
   rates: List<Rates>,
+  pub readonly busiest: Int,    // the most new requests in any tick
   pub readonly keeps_up: Bool,  // once it's up, the service can answer any tick's new requests
 }
 
 pub fn Timetable.new(scenario: Scenario) -> Timetable {
-  rates = List.filled_by(min(scenario.ticks, 1 + period), tick => {
+  rates = List.filled_by(min(scenario.ticks, period) + block, tick => {
     arrivals = scenario.arrivals(tick)
     Rates {
       fewest: u32(arrivals.fewest),
@@ -26,20 +29,31 @@ pub fn Timetable.new(scenario: Scenario) -> Timetable {
     }
   })
 
-  later = rates[min(1, rates.size)..]
-  keeps_up = later.all(tick => Int(tick.fewest) + tick.choices - 1 <= tick.when_up)
-  Timetable { rates, keeps_up }
+  later = rates[1..]
+  keeps_up = later.all(tick => tick.most() <= tick.when_up)
+  Timetable { rates, busiest: rates.map(tick => tick.most()).max() else 0, keeps_up }
 }
 
-pub inline fn Timetable.at(self, tick: Ticks) -> Rates {
-  @rates[if tick == 0 { 0 } else { 1 + (tick - 1) % period }]
+// The rates for a block of ticks.
+pub inline fn Timetable.from(self, start: Ticks) -> [Rates] {
+  claim result.size == block
+
+  @rates[if start == 0 { 0 } else { 1 + (start - 1) % period }..][..block]
 }
 
-// The new requests of the trials that have these keys.
-pub inline fn Timetable.arrivals(self, keys: Row, tick: Ticks) -> Row {
-  rates = @at(tick)
-  plus(
-    [rates.fewest; lanes],
-    high_product(dice.roll_each(keys, tick, :arrivals), [rates.choices; lanes]),
-  )
+// Gives `use` the new requests of each tick from `start` to `end`, which are in one block.
+pub inline fn Timetable.each_arrival<T: Lane>(
+  self,
+  dice: RowDice,
+  start: Ticks,
+  end: Ticks,
+  use: fn(Place, Counts<T>),
+) {
+  rates = @from(start)
+  dice.roll_block(start, :arrivals, (place, roll) => {
+    if start + place < end {
+      extra = roll.below([T.from_wide(rates[place].choices); lanes])
+      use(place, plus([T.from_wide(rates[place].fewest); lanes], extra))
+    }
+  })
 }

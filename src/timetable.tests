@@ -17,7 +17,7 @@ test "the timetable has every tick's rates" {
   scenario = uneven(20_333)
   timetable = Timetable.new(scenario)
   for tick in 0..scenario.ticks {
-    (rates, arrivals) = (timetable.at(tick), scenario.arrivals(tick))
+    (rates, arrivals) = (timetable.from(tick - tick % block)[tick % block], scenario.arrivals(tick))
     expect rates.fewest == arrivals.fewest and rates.choices == arrivals.choices
     expect rates.when_down == scenario.outage_capacity.at(tick)
     expect rates.when_up == scenario.capacity.at(tick)

@@ -4,34 +4,42 @@
 // table, and nothing has to be gathered or scattered. Only the counts in the rows differ.
 import ./calendar { Calendar, Tables }
 import ./counter { Counter, Totals }
-import ./dice { Dice, Rolls }
+import ./dice { Dice, Rolls, RowDice }
 import ./health { Health }
 import ./plain
 import ./queue { Failures, Queue, most_stale }
 import ./rows {
-  Row, block, each_lane, excess, high_product, is_zero, lanes, least, minus, plus, zeros,
+  Counts, Lane, Row, block, each_count, each_lane, each_short, empty, excess, from_wide, greatest,
+  is_zero, lanes, least, minus, plus, widen, zeros,
 }
 import ./scenario { Budget, Outcome, Policy, Scenario, Ticks }
-import ./timetable { Timetable }
+import ./timetable { Rates, Timetable }
 
-type Trials {
-  keys: Row,
+// Short lanes are exact while no tick has more attempts than this. Then a tick's failures, which
+// come from two batches, leave a lane's top bit clear.
+const most_short: u16 = (1 << 14) - 1
+
+// A calendar's count may be up to its width more than any tick's failures.
+const widest_short = 1 << 15
+
+type Trials<T: Lane> {
+  dice: RowDice,
   outage_end: Row,
   refusal_rolls: Rolls = Rolls.new(),
   timeout_rolls: Rolls = Rolls.new(),
   budget_rolls: Rolls = Rolls.new(),
 
   // For each tick of this block, its new requests, and all that have been in the block by then.
-  arrivals: [Row; block] = [zeros; block],
+  arrivals: [Counts<T>; block],
   involved: [Row; block] = [zeros; block],
   waiting: Row = zeros,  // as the block began
 
   queue: Queue,
   health: Health,
-  batches: List<Row>,  // the queue's ring of batches, with a row for each attempt number
-  failed: List<Row>,   // this tick's failures, by attempt number
-  calendars: List<Calendar>,
-  due: Row = zeros,  // the retries for the next tick, which are in its batch already
+  batches: List<Counts<T>>,  // the queue's ring of batches, with a row for each attempt number
+  failed: List<Counts<T>>,   // this tick's failures, by attempt number
+  calendars: List<Calendar<T>>,
+  due: Counts<T>,  // the retries for the next tick, which are in its batch already
   credit: Row,
 
   requests: Counter = Counter {},
@@ -44,7 +52,7 @@ type Trials {
 // be twice that.
 pub fn fits(scenario: Scenario, policy: Policy) -> Bool {
   busiest_tick = 2 * scenario.traffic.per_thousand_ticks.ceil_div(1000)
-  span = min(policy.lifetime() + block, scenario.ticks)
+  span = min(policy.lifetime() + block, max(scenario.ticks, 1))
   attempts = (scenario.herd + busiest_tick * span) * policy.attempt_limit()
   all_attempts = (scenario.herd + busiest_tick * scenario.ticks) * policy.attempt_limit()
   credit = match policy.budget {
@@ -65,12 +73,11 @@ pub type Group { keys: Row, requests: Totals }
 
 pub simd fn Group.new(scenario: Scenario, timetable: Timetable, dice: [Dice; lanes]) -> Group {
   keys = each_lane(k => dice[k].key)
+  row_dice = RowDice.new(keys)
   var requests = Counter {}
   for start in 0..scenario.ticks by block {
-    for tick in start..min(start + block, scenario.ticks) {
-      requests.add(timetable.arrivals(keys, tick))
-    }
-
+    end = min(start + block, scenario.ticks)
+    timetable.each_arrival<u32>(row_dice, start, end, (_, fresh) => requests.add(fresh))
     requests.carry()
   }
 
@@ -98,42 +105,52 @@ pub fn Plan.new(scenario: Scenario, timetable: Timetable, policy: Policy) -> Pla
   Plan { scenario, timetable, policy, tables: Tables.new(policy.delays) }
 }
 
+// Tries short lanes first, if it looks as if they'll do.
 pub fn Plan.run(self, group: Group) -> List<Outcome> {
-  var trials = Trials.new(self, group.keys)
-  trials.run(self, group.requests)
-  trials.outcomes(@scenario)
+  is_small = @timetable.busiest * @policy.attempt_limit() <= most_short
+    and @policy.delays.all(window => window.width() <= widest_short)
+  if is_small and @run_in<u16>(group) is some(outcomes) { return outcomes }
+
+  @run_in<u32>(group) else panic("only short lanes can be too short")
 }
 
-fn Trials.new(plan: Plan, keys: Row) -> Trials {
+fn Plan.run_in<T: Lane>(self, group: Group) -> List<Outcome>? {
+  var trials = Trials<T>.new(self, group.keys)
+  if trials.run(self, group.requests) { trials.outcomes(@scenario) } else { none }
+}
+
+fn Trials.new(plan: Plan, keys: Row) -> Trials<T> {
   (scenario, policy) = (plan.scenario, plan.policy)
   batch_count = min(policy.timeout, scenario.ticks + 1)
   outage_end = each_lane(k => u32(Dice { key: keys[k] }.outage_length(scenario)))
   Trials {
-    keys,
+    dice: RowDice.new(keys),
     outage_end,
+    arrivals: [empty<T>(); block],
+    due: empty(),
     queue: Queue.new(scenario.queue_limit, batch_count),
     health: Health.new(outage_end),
-    batches: List.filled(batch_count * policy.attempt_limit(), zeros),
+    batches: List.filled(batch_count * policy.attempt_limit(), empty<T>()),
     calendars: List.filled_by(
       policy.delays.size,
-      retry => Calendar.new(policy.delays[retry], retry, plan.tables),
+      retry => Calendar<T>.new(policy.delays[retry], retry, plan.tables),
     ),
-    failed: List.filled(policy.attempt_limit(), zeros),
+    failed: List.filled(policy.attempt_limit(), empty<T>()),
     credit: [u32(100 * (policy.budget?.reserve else 0)); lanes],
   }
 }
 
-simd fn Trials.run(edit self, plan: Plan, all_requests: Totals) {
+// Returns false if a tick had too many attempts for the lanes.
+simd fn Trials.run(edit self, plan: Plan, all_requests: Totals) -> Bool {
   ticks = plan.scenario.ticks
   for start in 0..ticks by block {
     end = min(start + block, ticks)
+    @roll_arrivals(plan.timetable, start, end)
+    rates = plan.timetable.from(start)
     for tick in start..end {
-      @arrivals[tick % block] = plan.timetable.arrivals(@keys, tick)
-      @requests.add(@arrivals[tick % block])
-      @involved[tick % block] = plus(@waiting, @requests.recent)
+      if not @step(plan.policy, rates[tick % block], tick) { return false }
     }
 
-    for tick in start..end { @step(plan, tick) }
     if end % block == 0 {
       for edit calendar in @calendars { calendar.end_block() }
     }
@@ -142,9 +159,22 @@ simd fn Trials.run(edit self, plan: Plan, all_requests: Totals) {
     @carry()
     if plan.timetable.keeps_up and @is_idle() {
       @serve_the_rest(all_requests)
-      return
+      break
     }
   }
+
+  true
+}
+
+simd fn Trials.roll_arrivals(edit self, timetable: Timetable, start: Ticks, end: Ticks) {
+  var so_far = zeros
+  timetable.each_arrival<T>(@dice, start, end, (place, fresh) => {
+    @arrivals[place] = fresh
+    so_far = plus(so_far, widen(fresh))
+    @involved[place] = plus(@waiting, so_far)
+  })
+
+  @requests.add(so_far)
 }
 
 inline fn Trials.waiting_after(self, tick: Ticks) -> Row {
@@ -175,32 +205,35 @@ inline fn Trials.carry(edit self) {
   @queue.carry()
 }
 
-inline fn Trials.step(edit self, plan: Plan, tick: Ticks) {
-  rates = plan.timetable.at(tick)
+inline fn Trials.step(edit self, policy: Policy, rates: Rates, tick: Ticks) -> Bool {
   capacity =
     each_lane(k => if u32(tick) < @outage_end[k] { rates.when_down } else { rates.when_up })
   fresh = @arrivals[tick % block]
-  sent = plus(fresh, @due)
-  @attempts.add(sent)
+  sent = each_count(k => fresh[k].add_to_check(@due[k]))
+  if T.is_short and not is_zero(each_short(k => sent[k].short() & ~most_short)) { return false }
+
+  @attempts.add(widen(sent))
 
   newest = @queue.newest * @failed.size
   @batches[newest] = fresh
-  failures = @queue.step(sent, capacity)
+  failures = @queue.step(widen(sent), capacity)
   oldest = @queue.newest * @failed.size
   @refuse(newest, sent, failures.refused, tick)
   @time_out(oldest, failures, tick)
 
   all_failures = plus(failures.refused, failures.late)
-  @give_up(plan.policy, all_failures, fresh, tick)
+  @give_up(policy, all_failures, fresh, tick)
   @health.note(tick, all_failures, @queue.length, @waiting_after(tick))
   @retry(oldest, tick)
+  true
 }
 
 // Moves the attempts that were refused from the batch that begins at `first` to `failed`.
-inline fn Trials.refuse(edit self, first: Size, sent: Row, refused: Row, tick: Ticks) {
+inline fn Trials.refuse(edit self, first: Size, sent: Counts<T>, refused: Row, tick: Ticks) {
   if is_zero(refused) { return }
 
-  var choice = Choice.new(@refusal_rolls.at(@keys, tick, :refusals), sent, refused)
+  var choice =
+    Choice.new(sent, from_wide<T>(refused), @refusal_rolls.below(sent, @dice, tick, :refusals))
   edit batch = @batches[first..][..@failed.size]
   for attempt, edit failed in @failed {
     failed = choice.among_next(batch[attempt])
@@ -216,25 +249,29 @@ inline fn Trials.time_out(edit self, first: Size, failures: Failures, tick: Tick
   if is_zero(minus(failures.oldest, failures.late)) {
     for attempt, edit failed in @failed { failed = plus(failed, batch[attempt]) }
   } else {
-    var choice =
-      Choice.new(@timeout_rolls.at(@keys, tick, :timeouts), failures.oldest, failures.late)
+    total = from_wide<T>(failures.oldest)
+    start = @timeout_rolls.below(total, @dice, tick, :timeouts)
+    var choice = Choice.new(total, from_wide<T>(failures.late), start)
     for attempt, edit failed in @failed { failed = plus(failed, choice.among_next(batch[attempt])) }
   }
 }
 
 // Takes out of `failed` the requests that have used their last attempt, or are denied a retry.
-inline fn Trials.give_up(edit self, policy: Policy, failures: Row, fresh: Row, tick: Ticks) {
+inline fn Trials.give_up(edit self, policy: Policy, failures: Row, fresh: Counts<T>, tick: Ticks) {
   last = @failed.size - 1
-  wanted = minus(failures, @failed[last])
-  @abandoned.add(@failed[last])
-  @failed[last] = zeros
+  exhausted = widen(@failed[last])
+  @abandoned.add(exhausted)
+  @failed[last] = empty()
 
   budget = policy.budget else return
-  denied = minus(wanted, @spend(budget, wanted, fresh))
+  wanted = minus(failures, exhausted)
+  denied = minus(wanted, @spend(budget, wanted, widen(fresh)))
   if is_zero(denied) { return }
 
   @abandoned.add(denied)
-  var choice = Choice.new(@budget_rolls.at(@keys, tick, :budget), wanted, denied)
+  total = from_wide<T>(wanted)
+  var choice =
+    Choice.new(total, from_wide<T>(denied), @budget_rolls.below(total, @dice, tick, :budget))
   for edit failed in @failed[..last] { failed = minus(failed, choice.among_next(failed)) }
 }
 
@@ -242,11 +279,11 @@ inline fn Trials.give_up(edit self, policy: Policy, failures: Row, fresh: Row, t
 inline fn Trials.retry(edit self, first: Size, tick: Ticks) {
   edit batch = @batches[first + 1..][..@calendars.size]
   edit failed = @failed[..@calendars.size]
-  var all_due = zeros
+  var all_due = empty<T>()
   for retry, edit calendar in @calendars {
-    batch[retry] = calendar.advance(failed[retry], @keys, tick)
-    failed[retry] = zeros
-    all_due = plus(all_due, batch[retry])
+    calendar.advance(failed[retry], @dice, tick, edit batch[retry])
+    failed[retry] = empty()
+    all_due = each_count(k => all_due[k].add_to_check(batch[retry][k]))
   }
 
   @due = all_due
@@ -262,8 +299,11 @@ inline fn Trials.spend(edit self, budget: Budget, wanted: Row, fresh: Row) -> Ro
 // The waiting requests are counted from the calendars themselves, so that Outcome's check would
 // notice one that had gone missing there.
 fn Trials.outcomes(edit self, scenario: Scenario) -> List<Outcome> {
-  var waiting = plus(@queue.live, @due)
-  for edit calendar in @calendars { waiting = plus(waiting, calendar.drain(scenario.ticks)) }
+  var waiting = @queue.live
+  for retry, edit calendar in @calendars {
+    due = widen(@batches[@queue.newest * @failed.size + retry + 1])
+    waiting = plus(waiting, plus(due, calendar.drain(@dice, scenario.ticks)))
+  }
 
   List.filled_by(lanes, k => Outcome {
     requests: @requests.earlier[k],
@@ -278,17 +318,24 @@ fn Trials.outcomes(edit self, scenario: Scenario) -> List<Outcome> {
 
 // Some requests out of a circle: those from `start` to `end`, and `wrapped` more from its
 // beginning.
-type Choice { start: Row, end: Row, wrapped: Row, passed: Row = zeros, chosen: Row }
+type Choice<T: Lane> {
+  start: Counts<T>,
+  end: Counts<T>,
+  wrapped: Counts<T>,
+  passed: Counts<T>,
+  chosen: Counts<T>,
+}
 
-inline fn Choice.new(roll: Row, total: Row, wanted: Row) -> Choice {
-  start = high_product(roll, total)
+inline fn Choice.new(total: Counts<T>, wanted: Counts<T>, start: Counts<T>) -> Choice<T> {
   end = plus(start, wanted)
-  Choice { start, end, wrapped: excess(end, total), chosen: start }
+  Choice { start, end, wrapped: excess(end, total), passed: empty(), chosen: start }
 }
 
 // How many of the next `count` requests in the circle are chosen. `chosen` counts from `start`.
-inline fn Choice.among_next(edit self, count: Row) -> Row {
+inline fn Choice.among_next(edit self, count: Counts<T>) -> Counts<T> {
   @passed = plus(@passed, count)
-  chosen = each_lane(k => min(max(@passed[k], @start[k]), @end[k]) +% min(@passed[k], @wrapped[k]))
-  minus(chosen, replace(edit @chosen, chosen))
+  chosen = plus(least(greatest(@passed, @start), @end), least(@passed, @wrapped))
+  more = minus(chosen, @chosen)
+  @chosen = chosen
+  more
 }

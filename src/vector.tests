@@ -3,10 +3,14 @@ import ./scenario { Rate, Window }
 import ./summary
 import ./trials as all_trials
 
-fn expect_agreement(scenario: Scenario, policy: Policy, seed: u64) {
+fn dice_from(seed: u64) -> [Dice; lanes] {
   var dice = [Dice { key: 0 }; lanes]
   for k in 0..lanes { dice[k] = Dice.new(seed, u32(k)) }
+  dice
+}
 
+fn expect_agreement(scenario: Scenario, policy: Policy, seed: u64) {
+  dice = dice_from(seed)
   expected = run_plainly(scenario, policy, dice)
   if fits(scenario, policy) {
     expect run(scenario, policy, dice) == expected
@@ -117,4 +121,29 @@ test "the lanes match when the service could clear all of a lane's backlog in on
 test "the lanes match over several blocks, whether or not they can stop early" (seed: u64) {
   (scenario, policy) = samples.sample(seed)
   expect_agreement(Scenario { ..scenario, ticks: scenario.ticks + 2 * block }, policy, seed)
+}
+
+test "trials that outgrow short lanes are run again in wide ones" {
+  // Retries of timeouts and of refusals come back together.
+  scenario = Scenario {
+    ticks: 40,
+    traffic: per_tick(5400),
+    capacity: per_tick(5400),
+    queue_limit: 9000,
+    shortest_outage: 5,
+    longest_outage: 30,
+  }
+
+  policy = Policy { timeout: 2, delays: [Window.exactly(0), Window { shortest: 0, longest: 1 }] }
+  timetable = Timetable.new(scenario)
+  group = Group.new(scenario, timetable, dice_from(1))
+  expect Plan.new(scenario, timetable, policy).run_in<u16>(group) is none
+  expect_agreement(scenario, policy, 1)
+}
+
+test "the lanes match where the counts just fit in short ones" (seed: u64) {
+  (scenario, policy) = samples.sample(seed)
+  busiest = max(Timetable.new(scenario).busiest, 1)
+  (larger, its_policy) = scaled(scenario, policy, most_short / (busiest * policy.attempt_limit()))
+  expect_agreement(larger, its_policy, seed)
 }
