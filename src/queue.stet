@@ -55,12 +55,21 @@ pub inline fn Queue.step(edit self, sent: Row, capacity: Row) -> Failures {
   Failures { refused, oldest, late: minus(unanswered, @live) }
 }
 
+pub inline fn Queue.stale(self, lane: Int) -> Int { @set_aside[lane] + @length[lane] - @live[lane] }
+
+// Leaves only the stale attempts.
+pub fn Queue.drop_live(edit self) {
+  @length = minus(@length, @live)
+  (@live, @later_batches) = (zeros, zeros)
+  @batch_sizes.fill(zeros)
+}
+
 // Makes room in the lanes for another block.
 pub inline fn Queue.carry(edit self) {
   @served.carry()
   @worked.carry()
   for k in 0..lanes {
-    stale = @set_aside[k] + @length[k] - @live[k]
+    stale = @stale(k)
     kept = min(stale, most_stale)
     @length[k] = u32(kept + @live[k])
     @set_aside[k] = stale - kept

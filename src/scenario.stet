@@ -18,6 +18,9 @@ pub fn Rate.at(self, tick: Ticks) -> Count {
   (tick + 1) * @per_thousand_ticks / 1000 - tick * @per_thousand_ticks / 1000
 }
 
+// The whole requests in the ticks before this one.
+fn Rate.before(self, tick: Ticks) -> Count { tick * @per_thousand_ticks / 1000 }
+
 // Each trial begins as its outage does, with an empty queue.
 pub data Scenario {
   ticks: Ticks,
@@ -31,6 +34,22 @@ pub data Scenario {
   longest_outage: Ticks,
   outage_capacity: Rate = Rate { per_thousand_ticks: 0 },
 } where shortest_outage <= longest_outage
+
+// The most that the service can do in any tick.
+pub fn Scenario.most_capacity(self) -> Count {
+  max(@capacity.per_thousand_ticks, @outage_capacity.per_thousand_ticks).ceil_div(1000)
+}
+
+// All that the service can do from `start` up to `end`.
+pub fn Scenario.capacity_between(self, start: Ticks, end: Ticks, outage_end: Ticks) -> Count {
+  require start <= end
+
+  back_up = outage_end.clamp(start, end)
+  @outage_capacity.before(back_up)
+    - @outage_capacity.before(start)
+    + @capacity.before(end)
+    - @capacity.before(back_up)
+}
 
 // The number of new requests in a tick is `fewest`, or up to `choices - 1` more.
 pub data Arrivals { fewest: Count, choices: Count }

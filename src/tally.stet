@@ -134,7 +134,7 @@ inline fn fetch<n>(table: [u8], starts: Row, lane: Int) -> [u8; n] {
 }
 
 // This is the hot loop, for planes of `n` bytes.
-simd fn Tally.add_patterns<n>(edit self, starts: [Row; block]) {
+inline fn Tally.add_patterns<n>(edit self, starts: [Row; block]) {
   require @plane_count >= block_planes
 
   (kept, table, count) = (load<n>(@kept, 0), @patterns.bytes[..], @plane_count)

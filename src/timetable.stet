@@ -15,6 +15,7 @@ const period = 1000
 pub type Timetable {
   rates: List<Rates>,
   pub readonly busiest: Int,    // the most new requests in any tick
+  pub readonly quietest: Int,   // the fewest in any but the first
   pub readonly keeps_up: Bool,  // once it's up, the service can answer any tick's new requests
 }
 
@@ -31,7 +32,12 @@ pub fn Timetable.new(scenario: Scenario) -> Timetable {
 
   later = rates[1..]
   keeps_up = later.all(tick => tick.most() <= tick.when_up)
-  Timetable { rates, busiest: rates.map(tick => tick.most()).max() else 0, keeps_up }
+  Timetable {
+    rates,
+    busiest: rates.map(tick => tick.most()).max() else 0,
+    quietest: later.map(tick => tick.fewest).min() else 0,
+    keeps_up,
+  }
 }
 
 // The rates for a block of ticks.

@@ -13,6 +13,7 @@ import ./rows {
   is_zero, lanes, least, minus, plus, widen, zeros,
 }
 import ./scenario { Budget, Outcome, Policy, Scenario, Ticks }
+import ./storm { Storm }
 import ./timetable { Rates, Timetable }
 
 // Short lanes are exact while no tick has more attempts than this. Then a tick's failures, which
@@ -61,9 +62,8 @@ pub fn fits(scenario: Scenario, policy: Policy) -> Bool {
   }
 
   // While some of a backlog is set aside, the rest has to outlast a block.
-  fastest = max(scenario.capacity.per_thousand_ticks, scenario.outage_capacity.per_thousand_ticks)
   backlog_fits = scenario.queue_limit is not none
-    or min(all_attempts, block * fastest.ceil_div(1000) + 1) <= most_stale
+    or min(all_attempts, block * scenario.most_capacity() + 1) <= most_stale
 
   backlog_fits and max(2 * attempts, credit) <= u32.max_value()
 }
@@ -97,12 +97,24 @@ pub fn run(scenario: Scenario, policy: Policy, dice: [Dice; lanes]) -> List<Outc
 }
 
 // What all of a policy's trials have in common.
-pub type Plan { scenario: Scenario, timetable: Timetable, policy: Policy, tables: Tables }
+pub type Plan {
+  scenario: Scenario,
+  timetable: Timetable,
+  policy: Policy,
+  tables: Tables,
+  storm: Storm?,
+}
 
 pub fn Plan.new(scenario: Scenario, timetable: Timetable, policy: Policy) -> Plan {
   proved require fits(scenario, policy)
 
-  Plan { scenario, timetable, policy, tables: Tables.new(policy.delays) }
+  Plan {
+    scenario,
+    timetable,
+    policy,
+    tables: Tables.new(policy.delays),
+    storm: Storm.of(scenario, timetable, policy),
+  }
 }
 
 // Tries short lanes first, if it looks as if they'll do.
@@ -119,6 +131,13 @@ fn Plan.run_in<T: Lane>(self, group: Group) -> List<Outcome>? {
   if trials.run(self, group.requests) { trials.outcomes(@scenario) } else { none }
 }
 
+fn Plan.calendars<T: Lane>(self) -> List<Calendar<T>> {
+  List.filled_by(
+    @policy.delays.size,
+    retry => Calendar<T>.new(@policy.delays[retry], retry, @tables),
+  )
+}
+
 fn Trials.new(plan: Plan, keys: Row) -> Trials<T> {
   (scenario, policy) = (plan.scenario, plan.policy)
   batch_count = min(policy.timeout, scenario.ticks + 1)
@@ -131,38 +150,49 @@ fn Trials.new(plan: Plan, keys: Row) -> Trials<T> {
     queue: Queue.new(scenario.queue_limit, batch_count),
     health: Health.new(outage_end),
     batches: List.filled(batch_count * policy.attempt_limit(), empty<T>()),
-    calendars: List.filled_by(
-      policy.delays.size,
-      retry => Calendar<T>.new(policy.delays[retry], retry, plan.tables),
-    ),
+    calendars: plan.calendars<T>(),
     failed: List.filled(policy.attempt_limit(), empty<T>()),
     credit: [u32(100 * (policy.budget?.reserve else 0)); lanes],
   }
 }
 
 // Returns false if a tick had too many attempts for the lanes.
-simd fn Trials.run(edit self, plan: Plan, all_requests: Totals) -> Bool {
+fn Trials.run(edit self, plan: Plan, all_requests: Totals) -> Bool {
   ticks = plan.scenario.ticks
-  for start in 0..ticks by block {
-    end = min(start + block, ticks)
-    @roll_arrivals(plan.timetable, start, end)
-    rates = plan.timetable.from(start)
-    for tick in start..end {
-      if not @step(plan.policy, rates[tick % block], tick) { return false }
-    }
+  var now: Ticks = 0, has_skipped = false
+  while now < ticks {
+    end = min(now + block, ticks)
+    if not @run_block(plan, now, end) { return false }
 
-    if end % block == 0 {
-      for edit calendar in @calendars { calendar.end_block() }
-    }
-
-    @waiting = @waiting_after(end - 1)
-    @carry()
+    now = end
     if plan.timetable.keeps_up and @is_idle() {
       @serve_the_rest(all_requests)
       break
     }
+
+    if plan.storm is some(storm) and now < storm.resume and @is_swamped(storm) {
+      @skip(plan, now, storm.resume)
+      (now, has_skipped) = (storm.resume, true)
+    }
   }
 
+  if has_skipped { @abandon_the_rest(all_requests) }
+  true
+}
+
+simd fn Trials.run_block(edit self, plan: Plan, start: Ticks, end: Ticks) -> Bool {
+  @roll_arrivals(plan.timetable, start, end)
+  rates = plan.timetable.from(start)
+  for tick in start..end {
+    if not @step(plan.policy, rates[tick % block], tick) { return false }
+  }
+
+  if end % block == 0 {
+    for edit calendar in @calendars { calendar.end_block() }
+  }
+
+  @waiting = @waiting_after(end - 1)
+  @carry()
   true
 }
 
@@ -194,6 +224,56 @@ fn Trials.serve_the_rest(edit self, all_requests: Totals) {
     @attempts.earlier[k] += rest
     @queue.worked.earlier[k] += rest
     @queue.served.earlier[k] += rest
+  }
+}
+
+fn Trials.is_swamped(self, storm: Storm) -> Bool {
+  for k in 0..lanes {
+    if @queue.stale(k) <= storm.backlog { return false }
+  }
+
+  true
+}
+
+// Goes on to a later tick of a storm. The backlog is left as it is, since it's large enough
+// already.
+fn Trials.skip(edit self, plan: Plan, now: Ticks, resume: Ticks) {
+  limit = @failed.size
+  for retry in 0..limit - 1 { @abandon_later(@drain(retry, now), limit - 1 - retry) }
+
+  // Behind a stale attempt, none of a batch has been served. The newest hasn't been sent yet.
+  for batch in 0..@batches.size / limit {
+    if batch == @queue.newest { continue }
+    for attempt in 0..limit {
+      @abandon_later(widen(@batches[batch * limit + attempt]), limit - 1 - attempt)
+    }
+  }
+
+  for k in 0..lanes {
+    @queue.worked.earlier[k] += plan.scenario.capacity_between(now, resume, @outage_end[k])
+  }
+
+  @queue.drop_live()
+  @batches.fill(empty())
+  (@due, @waiting) = (empty<T>(), zeros)
+  @calendars.clear()  // This frees their memory first.
+  @calendars = plan.calendars<T>()
+}
+
+fn Trials.abandon_later(edit self, requests: Row, more_attempts: Int) {
+  for k, count in requests {
+    @abandoned.earlier[k] += count
+    @attempts.earlier[k] += count * more_attempts
+  }
+}
+
+// Counts the requests that arrived in the ticks that were skipped.
+fn Trials.abandon_the_rest(edit self, all_requests: Totals) {
+  for k in 0..lanes {
+    rest = all_requests[k] - @requests.earlier[k]
+    @requests.earlier[k] += rest
+    @abandoned.earlier[k] += rest
+    @attempts.earlier[k] += rest * @failed.size
   }
 }
 
@@ -296,14 +376,17 @@ inline fn Trials.spend(edit self, budget: Budget, wanted: Row, fresh: Row) -> Ro
   granted
 }
 
+// Empties a calendar, and returns all the requests that were waiting for its retry.
+fn Trials.drain(edit self, retry: Int, now: Ticks) -> Row {
+  due = widen(@batches[@queue.newest * @failed.size + retry + 1])
+  plus(due, @calendars[retry].drain(@dice, now))
+}
+
 // The waiting requests are counted from the calendars themselves, so that Outcome's check would
 // notice one that had gone missing there.
 fn Trials.outcomes(edit self, scenario: Scenario) -> List<Outcome> {
   var waiting = @queue.live
-  for retry, edit calendar in @calendars {
-    due = widen(@batches[@queue.newest * @failed.size + retry + 1])
-    waiting = plus(waiting, plus(due, calendar.drain(@dice, scenario.ticks)))
-  }
+  for retry in 0..@calendars.size { waiting = plus(waiting, @drain(retry, scenario.ticks)) }
 
   List.filled_by(lanes, k => Outcome {
     requests: @requests.earlier[k],

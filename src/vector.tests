@@ -147,3 +147,41 @@ test "the lanes match where the counts just fit in short ones" (seed: u64) {
   (larger, its_policy) = scaled(scenario, policy, most_short / (busiest * policy.attempt_limit()))
   expect_agreement(larger, its_policy, seed)
 }
+
+// A sample that may storm, and is long enough to have a middle.
+fn stormy(seed: u64) -> (Scenario, Policy) {
+  (scenario, policy) = samples.sample(seed)
+  longer = Scenario {
+    ..scenario,
+    ticks: scenario.ticks + policy.lifetime() + 2 * block,
+    queue_limit: none,
+    capacity: Rate { per_thousand_ticks: scenario.capacity.per_thousand_ticks / 2 },
+    shortest_outage: 4 * scenario.shortest_outage,
+    longest_outage: 4 * scenario.longest_outage,
+  }
+
+  (longer, Policy { ..policy, budget: none })
+}
+
+test "the lanes match when they skip the middle of a storm" (seed: u64) {
+  (scenario, policy) = stormy(seed)
+  expect_agreement(scenario, policy, seed)
+}
+
+test "a storm is skipped from within its outage, and with retries in a wide window" {
+  scenario = Scenario {
+    ticks: each(255, 256, 257) + 41,
+    traffic: per_tick(10),
+    noise: 20,
+    capacity: per_tick(12),
+    shortest_outage: 30,
+    longest_outage: 150,
+    outage_capacity: Rate { per_thousand_ticks: 1500 },
+  }
+
+  policy = Policy { timeout: 2, delays: [Window.exactly(1), Window { shortest: 3, longest: 130 }] }
+  storm =
+    Storm.of(scenario, Timetable.new(scenario), policy) else panic("it has no limit or budget")
+  expect storm.backlog < 100 and storm.resume >= 4 * block
+  expect_agreement(scenario, policy, 1)
+}
