@@ -24,7 +24,7 @@ type Spread<T: Lane> = together | narrow(Box<Narrow<T>>) | wide(Box<Wide<T>>) | 
 // Below this width it's quicker to visit each tick than to use a table.
 const least_wide = 96
 
-// A table takes about twice its width squared. This bounds the bytes in all of a policy's tables.
+// A table takes up to twice its width squared. This bounds the bytes in all of a policy's tables.
 const table_room = 16_000_000
 
 // The tables that a policy's calendars share, by their width.
@@ -34,11 +34,11 @@ pub fn Tables.new(windows: [Window]) -> Tables {
   var by_width = Map<Int, Frozen<Patterns>>(), room = table_room
   for window in reverse windows {
     width = window.width()
-    size = 2 * width * width
-    if least_wide <= width <= patterns.most_width and size <= room and not by_width.has(width) {
-      by_width[width] = Frozen.of(Patterns.new(width))
-      room -= size
-    }
+    if not (least_wide <= width <= patterns.most_width) or by_width.has(width) { continue }
+    if patterns.table_size(width) > room { continue }
+
+    by_width[width] = Frozen.of(Patterns.new(width))
+    room -= patterns.table_size(width)
   }
 
   Tables { by_width }
@@ -155,12 +155,15 @@ inline fn Spacing.add_and_shift(self, edit extras: [ShortRow]) -> ShortRow {
   due
 }
 
-inline fn Spacing.add_to(self, edit extras: [ShortRow]) {
+// Returns the place after the last of these ticks.
+inline fn Spacing.add_to(self, edit extras: [ShortRow]) -> ShortRow {
   var place = @place
   for edit due in extras {
     place = each_short(k => place[k] +% @step[k])
     due = with_carries(due, place, @step)
   }
+
+  place
 }
 
 inline fn with_carries(extras: ShortRow, place: ShortRow, step: ShortRow) -> ShortRow {
@@ -243,7 +246,7 @@ inline fn Wide.advance(
     @tally.note(place, remainder)
     @has_failures = true
     spacing = Spacing { step: @divisor.fractions(remainder), place: @phases.rows[place] }
-    spacing.add_to(edit @soon[place..])
+    @phases.rows[place] = spacing.add_to(edit @soon[place..])
   } else {
     @tally.note(place, short_zeros)
   }

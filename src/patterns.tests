@@ -1,16 +1,16 @@
-import ./rows { Divisor, lanes, shorten, zeros }
+import ./rows { Divisor, shorten, zeros }
 
 // Compares some of the ticks of a pattern with the formula that the plain run uses.
-fn expect_pattern(table: Patterns, remainder: Int, first_phase: Int, skipped: Int, slots: [Int]) {
+fn expect_pattern(table: Patterns, remainder: Int, first_phase: Int, slots: [Int]) {
   width = table.width
   remainders = [u16(remainder); lanes]
   phases = each_lane(k => u32((first_phase + k) % width))
   var rotations = [zeros]
   table.look_up([remainders], edit rotations)
-  fractions = Divisor.new(u32(width)).fractions(shorten(phases))
-  for k, start in table.starts(remainders, rotations[0], fractions, u32(skipped)) {
+  fractions = Divisor.new(width).fractions(shorten(phases))
+  for k, start in table.starts(remainders, rotations[0], fractions) {
     for slot in slots {
-      carried = (remainder * (skipped + slot) + phases[k]) % width
+      carried = (remainder * slot + phases[k]) % width
       bit = (table.bytes[start + slot / 8] >> (slot % 8)) & 1
       expect (bit == 1) == (carried + remainder >= width)
     }
@@ -18,10 +18,10 @@ fn expect_pattern(table: Patterns, remainder: Int, first_phase: Int, skipped: In
 }
 
 test "a small table has every pattern, from every phase" {
-  width = each(2, 7, 24, 31, 32)
+  width = each(2, 7, 24, 28, 30, 31, 32)
   table = Patterns.new(width)
   for remainder in 0..width {
-    expect_pattern(table, remainder, 0, 1 + remainder, List.filled_by(width, slot => slot))
+    expect_pattern(table, remainder, 0, List.filled_by(width, slot => slot))
   }
 }
 
@@ -29,6 +29,6 @@ test "the largest tables find the rotations that need the most precision" {
   width = each(most_width - 1, most_width)  // The first is prime.
   table = Patterns.new(width)
   for remainder in 0..width {
-    expect_pattern(table, remainder, width - 16, most_skipped, [0, 1, width / 2, width - 1])
+    expect_pattern(table, remainder, width - 16, [0, 1, width / 2, width - 1])
   }
 }

@@ -77,9 +77,9 @@ u32 is Lane {
   }
 }
 
-inline fn high_half(a: u16, b: u16) -> u16 { u16((u32(a) * u32(b)) >> 16) }
+pub inline fn high_half(a: u16, b: u16) -> u16 { u16((u32(a) * u32(b)) >> 16) }
 
-pub inline fn high_word(a: u32, b: u32) -> u32 { u32((u64(a) * u64(b)) >> 32) }
+inline fn high_word(a: u32, b: u32) -> u32 { u32((u64(a) * u64(b)) >> 32) }
 
 pub inline fn empty<T: Lane>() -> Counts<T> {
   zero: T = 0

@@ -47,13 +47,13 @@ pub inline fn Tally.note(edit self, place: Place, remainder: ShortRow) {
 }
 
 // Moves on to the next block, and adds a whole width of each noted pattern from there. So each runs
-// past its window, by repeating the ticks that it had in this block.
+// past its window, by repeating the ticks that it had in this block. `phases` are where they've got
+// to.
 pub simd fn Tally.add_block(edit self, phases: [ShortRow; block]) {
   var starts = [zeros; block]
   @patterns.look_up(@remainders, edit starts)
-  for place in 0..block {
-    starts[place] =
-      @patterns.starts(@remainders[place], starts[place], phases[place], u32(block - place))
+  for place, edit start in starts[..] {
+    start = @patterns.starts(@remainders[place], start, phases[place])
   }
 
   match @kept.size {
@@ -69,14 +69,23 @@ pub simd fn Tally.add_block(edit self, phases: [ShortRow; block]) {
 
 // Moves on from a block in which nothing failed.
 pub simd fn Tally.skip_block(edit self) {
-  for at in 0..@kept.size by 32 {
-    kept = load<32>(@kept, at)
-    for to in at..@planes.size - word by @kept.size {
-      store(edit @planes, to, moved(@planes, to, kept))
-    }
+  match @kept.size {
+    32 => @move_planes<32>()
+    64 => @move_planes<64>()
+    96 => @move_planes<96>()
+    128 => @move_planes<128>()
+    else => @move_planes<192>()
   }
 
   @read_counts()
+}
+
+inline fn Tally.move_planes<n>(edit self) {
+  kept = load<n>(@kept, 0)
+  edit planes = @planes[..]
+  for plane in 0..lanes * @plane_count {
+    store(edit planes, plane * n, moved(planes, plane * n, kept))
+  }
 }
 
 inline fn each_byte<n>(f: fn(Int) -> u8) -> [u8; n] {
