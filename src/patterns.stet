@@ -3,7 +3,6 @@
 // That depends on the remainder and the phase. But the phase only rotates a remainder's pattern, so
 // the table has a string of bits in which the pattern repeats until every rotation has begun a
 // byte. If the width is even, one string can't reach them all, and a remainder has up to eight.
-import hint
 import ./rows { Row, ShortRow, each_lane, each_short, high_half, lanes, short_zeros }
 
 // The widest window whose rotations can be found in the bits that `rotation` has for them.
@@ -102,11 +101,9 @@ fn inverse(value: Int, modulus: Int) -> Int {
   times_a.floor_mod(modulus)
 }
 
-// This isn't inlined, since vector code would be slower at it.
 pub fn Patterns.look_up(self, remainders: [ShortRow], edit rotations: [Row]) {
   require rotations.size == remainders.size
 
-  hint.no_inline()
   table = @rotations[..]
   for at, row in remainders {
     for k in 0..lanes { rotations[at][k] = table[row[k]] }

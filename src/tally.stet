@@ -2,7 +2,6 @@
 //
 // Each lane has its counts in planes: one string of bits for their ones, another for their twos,
 // and so on. Patterns are added to those a block at a time, as a circuit would add them.
-import hint
 import ./patterns { Patterns }
 import ./rows { Place, Row, ShortRow, block, each_lane, each_short, lanes, short_zeros, zeros }
 
@@ -22,6 +21,7 @@ pub type Tally {
   planes: List<u8>,  // by lane, and then from the ones up. Each begins with this block
   kept: List<u8>,    // marks the bits of a plane that still count once it has moved on by a block
 
+  first_words: [Row; 16] = [zeros; 16],              // of each plane
   counts: [ShortRow; block] = [short_zeros; block],  // for this block's ticks
 }
 
@@ -81,10 +81,14 @@ pub simd fn Tally.skip_block(edit self) {
 }
 
 inline fn Tally.move_planes<n>(edit self) {
-  kept = load<n>(@kept, 0)
+  (kept, count) = (load<n>(@kept, 0), @plane_count)
   edit planes = @planes[..]
-  for plane in 0..lanes * @plane_count {
-    store(edit planes, plane * n, moved(planes, plane * n, kept))
+  for plane in 0..count {
+    for lane, edit first_word in @first_words[plane][..] {
+      at = (lane * count + plane) * n
+      store(edit planes, at, moved(planes, at, kept))
+      first_word = planes.load_le32(at)
+    }
   }
 }
 
@@ -159,17 +163,19 @@ inline fn Tally.add_patterns<n>(edit self, starts: [Row; block]) {
 
     for plane in block_planes..count {
       bits = moved(planes, plane * n, kept)
-      store(edit planes, plane * n, each_byte<n>(k => bits[k] ^ carries[k]))
+      sums = each_byte<n>(k => bits[k] ^ carries[k])
+      store(edit planes, plane * n, sums)
       carries = each_byte<n>(k => bits[k] & carries[k])
     }
+
+    for plane in 0..count { @first_words[plane][lane] = planes.load_le32(plane * n) }
   }
 }
 
 // Turns the first word of each plane into counts, by transposing both of its halves as 16 by 16
 // bits.
 simd fn Tally.read_counts(edit self) {
-  var words = [zeros; 16]
-  @read_words(edit words)
+  var words = copy @first_words
   swap_corners(edit words, 8, 0x00ff_00ff)
   swap_corners(edit words, 4, 0x0f0f_0f0f)
   swap_corners(edit words, 2, 0x3333_3333)
@@ -177,19 +183,6 @@ simd fn Tally.read_counts(edit self) {
   for place, pair in words {
     @counts[place] = each_short(k => u16.wrap(pair[k]))
     @counts[place + 16] = each_short(k => u16(pair[k] >> 16))
-  }
-}
-
-fn Tally.read_words(self, edit words: [Row; 16]) {
-  hint.no_inline()
-
-  (planes, stride) = (@planes[..], @plane_count * @kept.size)
-  for plane in 0..@plane_count {
-    var at = plane * @kept.size
-    for lane in 0..lanes {
-      words[plane][lane] = planes.load_le32(at)
-      at += stride
-    }
   }
 }
 
