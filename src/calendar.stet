@@ -6,8 +6,8 @@
 import ./dice { RowDice, Rolls }
 import ./patterns { Patterns }
 import ./rows {
-  Counts, Divisor, Lane, Row, ShortRow, block, each_count, each_lane, each_short, empty, from_short,
-  from_wide, is_zero, lanes, least, minus, plus, short_zeros, widen, zeros,
+  Counts, Divisor, Lane, Row, ShortRow, block, each_count, each_short, empty, from_short, is_zero,
+  lanes, least, minus, plus, short_zeros, widen, zeros,
 }
 import ./scenario { Ticks, Window }
 import ./tally { Tally }
@@ -19,7 +19,7 @@ pub type Calendar<T: Lane> {
   busy_until: Int = 0,  // from this tick on it's empty
 }
 
-type Spread<T: Lane> = together | narrow(Box<Narrow<T>>) | wide(Box<Wide<T>>) | vast(Box<Vast>)
+type Spread<T: Lane> = together | narrow(Box<Narrow<T>>) | wide(Box<Wide<T>>) | vast(Box<Vast<T>>)
 
 // Below this width it's quicker to visit each tick than to use a table.
 const least_wide = 96
@@ -79,7 +79,7 @@ pub inline fn Calendar.advance(
     :together => @wait.pass(failed, edit due)
     :narrow(narrow) => @wait.pass(narrow.advance(failed, dice, tick, has_failures), edit due)
     :wide(wide) => @wait.pass(wide.advance(failed, dice, tick, has_failures), edit due)
-    :vast(vast) => @wait.pass(from_wide(vast.advance(widen(failed), dice, tick)), edit due)
+    :vast(vast) => @wait.pass(vast.advance(failed, dice, tick), edit due)
   }
 }
 
@@ -266,45 +266,51 @@ inline fn Wide.end_block(edit self) {
   }
 }
 
-// A window of any width. It's a ring whose row `next` is due next.
-type Vast { retry: Int, rolls: Rolls, due: List<Row>, next: Size = 0 }
+// A window of any width whose double fits in a lane. It's a ring whose row `next` is due next.
+type Vast<T: Lane> { retry: Int, rolls: Rolls, due: List<Counts<T>>, next: Size = 0 }
 
-fn Vast.new(width: Size, retry: Int) -> Vast {
-  Vast { retry, rolls: Rolls.new(), due: List.filled(width, zeros) }
+fn Vast.new(width: Size, retry: Int) -> Vast<T> {
+  Vast { retry, rolls: Rolls.new(), due: List.filled(width, empty<T>()) }
 }
 
-simd fn Vast.advance(edit self, failed: Row, dice: RowDice, tick: Size) -> Row {
+simd fn Vast.advance(edit self, failed: Counts<T>, dice: RowDice, tick: Size) -> Counts<T> {
   if not is_zero(failed) {
     width = u32(@due.size)
+    widths = [T.from_wide(width); lanes]
     var line = Line {
-      quotient: each_lane(k => failed[k] / width),
-      remainder: each_lane(k => failed[k] % width),
-      width: [width; lanes],
-      carried: @rolls.below([width; lanes], dice, tick, :jitter(@retry)),
+      quotient: each_count(k => T.from_wide(failed[k].wide() / width)),
+      remainder: each_count(k => T.from_wide(failed[k].wide() % width)),
+      width: widths,
+      carried: @rolls.below(widths, dice, tick, :jitter(@retry)),
     }
 
     line.add_to(edit @due[@next..])
     line.add_to(edit @due[..@next])
   }
 
-  due = replace(edit @due[@next], zeros)
+  due = replace(edit @due[@next], empty())
   @next = if @next + 1 < @due.size { @next + 1 } else { 0 }
   due
 }
 
 // Works as Bresenham's algorithm does. Each tick gets the quotient, and one more whenever the
 // remainders have added up to the width.
-type Line { quotient: Row, remainder: Row, width: Row, carried: Row }
+type Line<T: Lane> {
+  quotient: Counts<T>,
+  remainder: Counts<T>,
+  width: Counts<T>,
+  carried: Counts<T>,
+}
 
 // Where `reduced` wraps below zero it's huge, so the smaller of the two is the one to carry. That
 // keeps a comparison's latency out of the chain from one pass to the next.
-inline fn Line.add_to(edit self, edit ticks: [Row]) {
+inline fn Line.add_to(edit self, edit ticks: [Counts<T>]) {
   reduction = minus(@remainder, @width)
-  one_more = plus(@quotient, [1; lanes])
+  one_more = plus(@quotient, [T.from_short(1); lanes])
   for edit due in ticks {
     sum = plus(@carried, @remainder)
     reduced = plus(@carried, reduction)
     @carried = least(sum, reduced)
-    due = plus(due, each_lane(k => if @carried[k] == sum[k] { @quotient[k] } else { one_more[k] }))
+    due = plus(due, each_count(k => if @carried[k] == sum[k] { @quotient[k] } else { one_more[k] }))
   }
 }

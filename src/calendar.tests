@@ -1,5 +1,6 @@
 import random
 import ./dice { Dice }
+import ./rows { each_lane, from_wide }
 
 fn Calendar.step(edit self, failed: Row, keys: Row, tick: Size) -> Row {
   var due = empty<T>()
@@ -49,6 +50,10 @@ test "retries come due as they do in the plain run" (shortest: u8, spread: u8, s
 test "so do those at the widths where the method changes" {
   width = each(most_narrow, most_narrow + 1)
   expect_even_spacing(Window { shortest: 1, longest: width }, Tables.new([]), 40, 1)
+}
+
+test "so do those in the widest window that short lanes take" {
+  expect_even_in<u16>(Window { shortest: 1, longest: 1 << 15 }, Tables.new([]), 2, 1, 15)
 }
 
 test "so do those that are read from a table" {
