@@ -88,7 +88,7 @@ pub inline fn Calendar.end_block(edit self) {
   if edit @spread is :wide(wide) { wide.end_block() }
 }
 
-// Empties the calendar from this tick on, and returns how many retries were in it.
+// Empties the calendar, and returns how many retries were in it. `from` has to be its next tick.
 pub simd fn Calendar.drain(edit self, dice: RowDice, from: Ticks) -> Row {
   var waiting = zeros, due = empty<T>()
   for tick in from..@busy_until {

@@ -26,6 +26,7 @@ const widest_short = 1 << 15
 type Trials<T: Lane> {
   dice: RowDice,
   outage_end: Row,
+  now: Ticks = 0,  // the next tick to run
   refusal_rolls: Rolls = Rolls.new(),
   timeout_rolls: Rolls = Rolls.new(),
   budget_rolls: Rolls = Rolls.new(),
@@ -159,20 +160,18 @@ fn Trials.new(plan: Plan, keys: Row) -> Trials<T> {
 // Returns false if a tick had too many attempts for the lanes.
 fn Trials.run(edit self, plan: Plan, all_requests: Totals) -> Bool {
   ticks = plan.scenario.ticks
-  var now: Ticks = 0, has_skipped = false
-  while now < ticks {
-    end = min(now + block, ticks)
-    if not @run_block(plan, now, end) { return false }
+  var has_skipped = false
+  while @now < ticks {
+    if not @run_block(plan, min(@now + block, ticks)) { return false }
 
-    now = end
     if plan.timetable.keeps_up and @is_idle() {
       @serve_the_rest(all_requests)
       break
     }
 
-    if plan.storm is some(storm) and now < storm.resume and @is_swamped(storm) {
-      @skip(plan, now, storm.resume)
-      (now, has_skipped) = (storm.resume, true)
+    if plan.storm is some(storm) and @now < storm.resume and @is_swamped(storm) {
+      @skip(plan, storm.resume)
+      has_skipped = true
     }
   }
 
@@ -180,7 +179,8 @@ fn Trials.run(edit self, plan: Plan, all_requests: Totals) -> Bool {
   true
 }
 
-simd fn Trials.run_block(edit self, plan: Plan, start: Ticks, end: Ticks) -> Bool {
+simd fn Trials.run_block(edit self, plan: Plan, end: Ticks) -> Bool {
+  start = replace(edit @now, end)
   @roll_arrivals(plan.timetable, start, end)
   rates = plan.timetable.from(start)
   for tick in start..end {
@@ -237,9 +237,9 @@ fn Trials.is_swamped(self, storm: Storm) -> Bool {
 
 // Goes on to a later tick of a storm. The backlog is left as it is, since it's large enough
 // already.
-fn Trials.skip(edit self, plan: Plan, now: Ticks, resume: Ticks) {
+fn Trials.skip(edit self, plan: Plan, resume: Ticks) {
   limit = @failed.size
-  for retry in 0..limit - 1 { @abandon_later(@drain(retry, now), limit - 1 - retry) }
+  for retry in 0..limit - 1 { @abandon_later(@drain(retry), limit - 1 - retry) }
 
   // Behind a stale attempt, none of a batch has been served. The newest hasn't been sent yet.
   for batch in 0..@batches.size / limit {
@@ -250,9 +250,10 @@ fn Trials.skip(edit self, plan: Plan, now: Ticks, resume: Ticks) {
   }
 
   for k in 0..lanes {
-    @queue.worked.earlier[k] += plan.scenario.capacity_between(now, resume, @outage_end[k])
+    @queue.worked.earlier[k] += plan.scenario.capacity_between(@now, resume, @outage_end[k])
   }
 
+  @now = resume
   @queue.drop_live()
   @batches.fill(empty())
   (@due, @waiting) = (empty<T>(), zeros)
@@ -377,16 +378,16 @@ inline fn Trials.spend(edit self, budget: Budget, wanted: Row, fresh: Row) -> Ro
 }
 
 // Empties a calendar, and returns all the requests that were waiting for its retry.
-fn Trials.drain(edit self, retry: Int, now: Ticks) -> Row {
+fn Trials.drain(edit self, retry: Int) -> Row {
   due = widen(@batches[@queue.newest * @failed.size + retry + 1])
-  plus(due, @calendars[retry].drain(@dice, now))
+  plus(due, @calendars[retry].drain(@dice, @now))
 }
 
 // The waiting requests are counted from the calendars themselves, so that Outcome's check would
 // notice one that had gone missing there.
 fn Trials.outcomes(edit self, scenario: Scenario) -> List<Outcome> {
   var waiting = @queue.live
-  for retry in 0..@calendars.size { waiting = plus(waiting, @drain(retry, scenario.ticks)) }
+  for retry in 0..@calendars.size { waiting = plus(waiting, @drain(retry)) }
 
   List.filled_by(lanes, k => Outcome {
     requests: @requests.earlier[k],

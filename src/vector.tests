@@ -185,3 +185,20 @@ test "a storm is skipped from within its outage, and with retries in a wide wind
   expect storm.backlog < 100 and storm.resume >= 4 * block
   expect_agreement(scenario, policy, 1)
 }
+
+test "a group can stop early just before the end, while a wide window is still turning" {
+  scenario = Scenario {
+    ticks: 131,
+    traffic: per_tick(40),
+    capacity: per_tick(400),
+    queue_limit: 0,
+    shortest_outage: 8,
+    longest_outage: 8,
+  }
+
+  expect_agreement(
+    scenario,
+    Policy { timeout: 1, delays: [Window { shortest: 0, longest: 108 }] },
+    1,
+  )
+}
