@@ -1,3 +1,4 @@
+import random
 import ./samples
 import ./scenario { Rate, Window }
 import ./summary
@@ -201,4 +202,18 @@ test "a group can stop early just before the end, while a wide window is still t
     Policy { timeout: 1, delays: [Window { shortest: 0, longest: 108 }] },
     1,
   )
+}
+
+test "the lanes match when a wide window empties at about the end of the run" (seed: u64) {
+  (scenario, policy) = samples.sample(seed)
+  var rng = random.new(seed)
+  shortest = rng.below(2) * rng.below(block)
+  window = Window { shortest, longest: shortest + 3 * block + rng.below(block) }
+  quick_to_recover = Scenario {
+    ..scenario,
+    ticks: scenario.ticks + window.longest,
+    capacity: per_tick(100),
+  }
+
+  expect_agreement(quick_to_recover, Policy { ..policy, delays: [window] }, seed)
 }
