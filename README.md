@@ -99,19 +99,26 @@ requests keep coming however it's doing. NOTES.md has the finer points.
 
 ## Speed
 
-Sixteen trials run side by side in 32-bit SIMD lanes, on every core. On four cores with AVX-512,
-the example takes 0.03 s, against 1.2 s with `--plain`, and a million five-minute trials of a policy
-that recovers take 2 s. Long storms with wide jitter cost the most.
+Thirty-two trials run side by side in 16-bit or 32-bit SIMD lanes, on every core. They stop once all
+have recovered, and skip the middle of a storm that an unlimited queue can never get out of. Neither
+changes a count.
 
-If a trial could make more than about a billion attempts, or a budget could hold more than about
-40 million retries, that policy runs plainly, since its counts might not fit in a lane. Memory grows
-with the attempts times the delays and the timeout, up to 1.3 GB a core at the limits.
+On four cores with AVX-512, the example takes 0.01 s, and a million five-minute trials of a policy
+that recovers take 0.7 s. The four studies in `bench/load.sh` take 1.7 s and 6 MB. Long storms with
+a queue limit and wide jitter cost the most, especially once a window is over 1,400 ticks wide.
+
+A policy runs plainly if its counts might not fit in a lane. That's when the requests that are
+waiting at one time could make more than about a billion attempts, a budget could hold more than
+about 40 million retries, or a busy service with no queue limit does over 67 million attempts a
+tick. Memory grows with the attempts times the delays and the timeout, up to 2.6 GB a core at the
+limits.
 
 ## What's proved, and what's tested
 
 Proved, for every input:
-- A policy's row says `safe` exactly when every one of its trials reported a recovery. Deciding
-  whether a trial recovered is only tested.
+- A batch of trials is `safe` exactly when every one of them reported a recovery, and a policy's row
+  says `safe` exactly when all its batches are. Deciding whether a trial recovered, and putting each
+  trial in one batch, are only tested.
 - In the plain run, the served, abandoned and waiting requests add up to those that arrived. Adding
   up the trials keeps that true.
 - The plain run never schedules a retry whose attempt number is above the policy's limit. That those
@@ -121,7 +128,8 @@ Checked at run time, for every trial, in lanes or not: served, abandoned and wai
 
 Only tested:
 - The lanes give exactly the plain run's counts and recovery times. This is compared on random
-  scenarios, at the largest counts that fit, and in the built program.
+  scenarios, at the largest counts that fit in each size of lane, with early stops and skipped
+  storms, and in the built program.
 - The plain run matches cases worked out by hand, and a model that follows each request, in which
   none is counted twice or tried too often.
 - Retries stay within their budget, and every policy meets the same traffic.
