@@ -85,7 +85,11 @@ pub inline fn Calendar.advance(
 
 // This has to be called after the last tick of each block.
 pub inline fn Calendar.end_block(edit self) {
-  if edit @spread is :wide(wide) { wide.end_block() }
+  match edit @spread {
+    :together | :narrow(_) => {}
+    :wide(wide) => wide.end_block()
+    :vast(vast) => vast.end_block()
+  }
 }
 
 // Empties the calendar, and returns how many retries were in it. `from` has to be its next tick.
@@ -266,31 +270,54 @@ inline fn Wide.end_block(edit self) {
   }
 }
 
-// A window of any width whose double fits in a lane. It's a ring whose row `next` is due next.
-type Vast<T: Lane> { retry: Int, rolls: Rolls, due: List<Counts<T>>, next: Size = 0 }
+// A window of a block or more, whose double fits in a lane. Its ticks may not fit in a cache, so
+// only this block's get their retries at once. The later ones are visited once, as the block ends.
+type Vast<T: Lane> {
+  width: u32,
+  retry: Int,
+  rolls: Rolls,
+  blocks: List<[Counts<T>; block]>,  // a ring, in which `current` is this block
+  current: Size = 0,
+  unfinished: List<Line<T>> = [],  // one for each tick of this block that had failures
+}
 
 fn Vast.new(width: Size, retry: Int) -> Vast<T> {
-  Vast { retry, rolls: Rolls.new(), due: List.filled(width, empty<T>()) }
+  require width >= block
+
+  blocks = List.filled(width.ceil_div(block), [empty<T>(); block])
+  Vast { width: u32(width), retry, rolls: Rolls.new(), blocks }
 }
 
 simd fn Vast.advance(edit self, failed: Counts<T>, dice: RowDice, tick: Size) -> Counts<T> {
+  edit ticks = @blocks[@current][tick % block..]
   if not is_zero(failed) {
-    width = u32(@due.size)
-    widths = [T.from_wide(width); lanes]
+    widths = [T.from_wide(@width); lanes]
     var line = Line {
-      quotient: each_count(k => T.from_wide(failed[k].wide() / width)),
-      remainder: each_count(k => T.from_wide(failed[k].wide() % width)),
+      quotient: each_count(k => T.from_wide(failed[k].wide() / @width)),
+      remainder: each_count(k => T.from_wide(failed[k].wide() % @width)),
       width: widths,
       carried: @rolls.below(widths, dice, tick, :jitter(@retry)),
+      ticks_left: @width,
     }
 
-    line.add_to(edit @due[@next..])
-    line.add_to(edit @due[..@next])
+    line.add_to(edit ticks)
+    @unfinished.push(line)
   }
 
-  due = replace(edit @due[@next], empty())
-  @next = if @next + 1 < @due.size { @next + 1 } else { 0 }
-  due
+  replace(edit ticks[0], empty())
+}
+
+// The block that has just ended is empty, and becomes the ring's last.
+simd fn Vast.end_block(edit self) {
+  @current = (@current + 1) % @blocks.size
+  if @unfinished.is_empty() { return }
+
+  for ahead in 0..@blocks.size {
+    edit ticks = @blocks[(@current + ahead) % @blocks.size]
+    for edit line in @unfinished { line.add_to(edit ticks) }
+  }
+
+  @unfinished.clear()
 }
 
 // Works as Bresenham's algorithm does. Each tick gets the quotient, and one more whenever the
@@ -300,17 +327,25 @@ type Line<T: Lane> {
   remainder: Counts<T>,
   width: Counts<T>,
   carried: Counts<T>,
+  ticks_left: Size,
 }
 
+// Adds to the line's next ticks, as far as it goes.
+//
 // Where `reduced` wraps below zero it's huge, so the smaller of the two is the one to carry. That
 // keeps a comparison's latency out of the chain from one pass to the next.
 inline fn Line.add_to(edit self, edit ticks: [Counts<T>]) {
-  reduction = minus(@remainder, @width)
-  one_more = plus(@quotient, [T.from_short(1); lanes])
-  for edit due in ticks {
-    sum = plus(@carried, @remainder)
-    reduced = plus(@carried, reduction)
-    @carried = least(sum, reduced)
-    due = plus(due, each_count(k => if @carried[k] == sum[k] { @quotient[k] } else { one_more[k] }))
+  reached = min(ticks.size, @ticks_left)
+  (quotient, one_more) = (@quotient, plus(@quotient, [T.from_short(1); lanes]))
+  (remainder, reduction) = (@remainder, minus(@remainder, @width))
+  var carried = @carried
+  for edit due in ticks[..reached] {
+    sum = plus(carried, remainder)
+    reduced = plus(carried, reduction)
+    carried = least(sum, reduced)
+    due = plus(due, each_count(k => if carried[k] == sum[k] { quotient[k] } else { one_more[k] }))
   }
+
+  @carried = carried
+  @ticks_left -= reached
 }

@@ -11,13 +11,15 @@ fn Calendar.step(edit self, failed: Row, keys: Row, tick: Size) -> Row {
 
 // Feeds a calendar random counts, and compares it with the formula that the plain run uses.
 fn expect_even_spacing(window: Window, tables: Tables, ticks: Int, seed: u64) {
-  expect_even_in<u16>(window, tables, ticks, seed, 15)
-  expect_even_in<u32>(window, tables, ticks, seed, 24)
+  expect_even_in(Calendar<u16>.new(window, 3, tables), ticks, seed)
+  expect_even_in(Calendar<u32>.new(window, 3, tables), ticks, seed)
 }
 
-fn expect_even_in<T: Lane>(window: Window, tables: Tables, ticks: Int, seed: u64, bits: Int) {
-  var rng = random.new(seed), calendar = Calendar<T>.new(window, 3, tables)
+fn expect_even_in<T: Lane>(take calendar: Calendar<T>, ticks: Int, seed: u64) {
+  var rng = random.new(seed)
+  bits = if T.is_short { 15 } else { 24 }
   keys = each_lane(k => Dice.new(seed, u32(k)).key)
+  window = calendar.window
   width = window.width()
   var expected = List.filled(ticks + window.longest + 1, zeros)
   for tick in 0..ticks {
@@ -53,7 +55,20 @@ test "so do those at the widths where the method changes" {
 }
 
 test "so do those in the widest window that short lanes take" {
-  expect_even_in<u16>(Window { shortest: 1, longest: 1 << 15 }, Tables.new([]), 2, 1, 15)
+  window = Window { shortest: 1, longest: 1 << 15 }
+  expect_even_in(Calendar<u16>.new(window, 3, Tables.new([])), 2, 1)
+}
+
+// Uses the method for the widest windows on one that's quicker to check.
+fn vast_calendar<T: Lane>(width: Int) -> Calendar<T> {
+  window = Window { shortest: 1, longest: width }
+  Calendar { window, spread: :vast(Box.of(Vast.new(width, 3))), wait: Delay.new(window.shortest) }
+}
+
+test "so do those in a ring of blocks, as it goes around" {
+  width = each(block, block + 1, block + 2, 2 * block - 1, 2 * block, 2 * block + 1)
+  expect_even_in(vast_calendar<u16>(width), 4 * block + 5, 1)
+  expect_even_in(vast_calendar<u32>(width), 4 * block + 5, 1)
 }
 
 test "so do those that are read from a table" {
