@@ -103,9 +103,10 @@ Thirty-two trials run side by side in 16-bit or 32-bit SIMD lanes, on every core
 have recovered, and skip the middle of a storm that an unlimited queue can never get out of. Neither
 changes a count.
 
-On four cores with AVX-512, the example takes 0.01 s, and a million five-minute trials of a policy
-that recovers take 0.7 s. The four studies in `bench/load.sh` take 1.7 s and 6 MB. Long storms with
-a queue limit and wide jitter cost the most, especially once a window is over 1,400 ticks wide.
+On four cores with AVX-512, the example takes 0.02 s, and a million five-minute trials of a policy
+that recovers take under a second. The four studies in `bench/load.sh` take about 2 s and 6 MB, or
+about twice as long with only AVX2. Long storms with a queue limit and wide jitter cost the most,
+especially once a window is over 1,400 ticks wide. One trial costs about as much as 32.
 
 A policy runs plainly if its counts might not fit in a lane. That's when the requests that are
 waiting at one time could make more than about a billion attempts, a budget could hold more than
