@@ -54,6 +54,20 @@ pub fn Dice.outage_length(self, scenario: Scenario) -> Ticks {
   scenario.shortest_outage + @below(choices, 0, :outage)
 }
 
+pub fn Dice.new_requests(self, scenario: Scenario, tick: Ticks) -> Count {
+  arrivals = scenario.arrivals(tick)
+  arrivals.fewest + @below(arrivals.choices, tick, :arrivals)
+}
+
+// The new requests in all the ticks before this one. No policy has a say in them.
+pub spec fn Dice.requests_before(self, scenario: Scenario, tick: Ticks) -> Int {
+  if tick == 0 {
+    0
+  } else {
+    @requests_before(scenario, tick - 1) + @new_requests(scenario, tick - 1)
+  }
+}
+
 // The dice of a row of trials. Folding two numbers' exclusive or is the same as folding each, so
 // the keys are only folded once.
 pub type RowDice { folded: Row }

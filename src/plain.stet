@@ -43,7 +43,27 @@ spec fn Trial.unaccounted(self) -> Int {
   @requests - @served - @abandoned - @batches.sum(batch => batch.unanswered) - @retries_waiting()
 }
 
+// The retries that have been sent, or are waiting to be.
+spec fn Trial.retries(self) -> Int { @attempts - @requests + @retries_waiting() }
+
+// A trial never changes what it was given.
+spec fn Trial.is_same_trial(self, other: Trial) -> Bool {
+  @scenario == other.scenario
+    and @policy == other.policy
+    and @dice == other.dice
+    and @outage_end == other.outage_end
+}
+
 pub fn run(scenario: Scenario, policy: Policy, dice: Dice) -> Outcome {
+  // Every policy faces the same traffic.
+  claim result.requests == dice.requests_before(scenario, scenario.ticks)
+
+  // Clients never retry more than their budget allows.
+  claim if policy.budget is some(budget) {
+    100 * (result.attempts - result.requests)
+      <= 100 * budget.reserve + budget.percent * result.requests
+  }
+
   run_to_end(scenario, policy, dice).outcome()
 }
 
@@ -51,9 +71,24 @@ fn run_to_end(scenario: Scenario, policy: Policy, dice: Dice) -> Trial {
   // Every request is counted once.
   claim result.unaccounted() == 0
 
+  claim result.scenario == scenario and result.outage_end == dice.outage_length(scenario)
+  claim result.requests == dice.requests_before(scenario, scenario.ticks)
+  claim if policy.budget is some(budget) {
+    100 * result.retries() <= 100 * budget.reserve + budget.percent * result.requests
+  }
+
   var trial = Trial { scenario, policy, dice, outage_end: dice.outage_length(scenario) }
   if policy.budget is some(budget) { trial.credit = 100 * budget.reserve }
-  for tick in 0..scenario.ticks { trial.step(tick) }
+  spec start = trial
+  for tick in 0..scenario.ticks {
+    invariant trial.is_same_trial(start)
+    invariant trial.requests == dice.requests_before(scenario, tick)
+    invariant if policy.budget is some(budget) {
+      100 * trial.retries() + trial.credit <= 100 * budget.reserve + budget.percent * trial.requests
+    }
+
+    trial.step(tick)
+  }
 
   trial
 }
@@ -72,6 +107,16 @@ fn Trial.outcome(self) -> Outcome {
 
 fn Trial.step(edit self, tick: Ticks) {
   claim @unaccounted() == (old self).unaccounted()
+  claim @is_same_trial(old self)
+  claim @requests == old @requests + @dice.new_requests(@scenario, tick)
+
+  // Each retry is paid for, and less than one more than the reserve is carried over. So a quiet
+  // spell can't be spent on a larger burst later.
+  claim if @policy.budget is some(budget) {
+    100 * (@retries() - (old self).retries()) + @credit
+        <= old @credit + budget.percent * (@requests - old @requests)
+      and @credit < 100 * (budget.reserve + 1)
+  }
 
   is_down = tick < @outage_end
   capacity = if is_down { @scenario.outage_capacity.at(tick) } else { @scenario.capacity.at(tick) }
@@ -93,10 +138,10 @@ fn Trial.queued(self) -> Count { @stale + @callers_in_queue() }
 fn Trial.send(edit self, tick: Ticks) -> ByAttempt {
   claim result.size == @policy.attempt_limit()
   claim @unaccounted() == (old self).unaccounted() + result.sum()
+  claim result[0] == @dice.new_requests(@scenario, tick) and @requests == old @requests + result[0]
+  claim @retries() == (old self).retries()
 
-  arrivals = @scenario.arrivals(tick)
-  fresh = arrivals.fewest + @dice.below(arrivals.choices, tick, :arrivals)
-
+  fresh = @dice.new_requests(@scenario, tick)
   var sent: ByAttempt = [fresh]
   for attempt in 1..@policy.attempt_limit() { sent.push(@due.swap_remove((tick, attempt)) else 0) }
   @requests += fresh
@@ -154,6 +199,11 @@ fn Trial.time_out(edit self, tick: Ticks) -> ByAttempt {
 fn Trial.retry(edit self, tick: Ticks, take failed: ByAttempt, fresh: Count) {
   proved require failed.size == @policy.attempt_limit()
   claim @unaccounted() == (old self).unaccounted() - (old failed).sum()
+  claim if @policy.budget is some(budget) {
+    100 * (@retries_waiting() - (old self).retries_waiting()) + @credit
+        <= old @credit + budget.percent * fresh
+      and @credit < 100 * (budget.reserve + 1)
+  }
 
   @abandoned += failed.remove(@policy.delays.size)
 
