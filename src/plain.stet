@@ -3,6 +3,7 @@
 // The service has one queue, and works through it in order. It can't tell that a caller has timed
 // out, so it does that attempt's work all the same.
 import ./dice { Dice, Purpose }
+import ./recovery { Pulse, Watch, is_recovery }
 import ./scenario { Count, Outcome, Policy, Scenario, Ticks, Window }
 
 // Counts of requests, with the first attempts at position 0.
@@ -28,12 +29,12 @@ type Trial {
   attempts: Count = 0,
   wasted: Count = 0,
 
-  // Since the last failure, when the queue was first empty, and when no retry was left either.
-  drained_at: Int? = none,
-  cleared_at: Int? = none,
+  watch: Watch = Watch {},
+  history: ProofOnly<List<Pulse>> = proof_only([]),
 }
   // No retry is ever scheduled beyond the attempt limit.
   claim every key, _ in @due { 1 <= key.1 < @policy.attempt_limit() }
+  claim every _, count in @due { count > 0 }
   claim every batch in @batches { batch.admitted.size == @policy.attempt_limit() }
 
 spec fn Trial.retries_waiting(self) -> Int { @due.values().sum() }
@@ -64,6 +65,19 @@ pub fn run(scenario: Scenario, policy: Policy, dice: Dice) -> Outcome {
       <= 100 * budget.reserve + budget.percent * result.requests
   }
 
+  // A trial is said to have recovered exactly if it did, and at the right time.
+  claim is_recovery(
+    result.recovery,
+    run_to_end(scenario, policy, dice).history,
+    dice.outage_length(scenario),
+    scenario.settle,
+  )
+
+  // None has recovered before its outage is over, or without the time to settle.
+  claim if result.recovery is some(time) {
+    dice.outage_length(scenario) + time + scenario.settle <= scenario.ticks
+  }
+
   run_to_end(scenario, policy, dice).outcome()
 }
 
@@ -72,6 +86,7 @@ fn run_to_end(scenario: Scenario, policy: Policy, dice: Dice) -> Trial {
   claim result.unaccounted() == 0
 
   claim result.scenario == scenario and result.outage_end == dice.outage_length(scenario)
+  claim result.history.size == scenario.ticks and result.watch.has_followed(result.history)
   claim result.requests == dice.requests_before(scenario, scenario.ticks)
   claim if policy.budget is some(budget) {
     100 * result.retries() <= 100 * budget.reserve + budget.percent * result.requests
@@ -82,12 +97,15 @@ fn run_to_end(scenario: Scenario, policy: Policy, dice: Dice) -> Trial {
   spec start = trial
   for tick in 0..scenario.ticks {
     invariant trial.is_same_trial(start)
+    invariant trial.history.size == tick and trial.watch.has_followed(trial.history)
     invariant trial.requests == dice.requests_before(scenario, tick)
     invariant if policy.budget is some(budget) {
       100 * trial.retries() + trial.credit <= 100 * budget.reserve + budget.percent * trial.requests
     }
 
+    spec before = trial
     trial.step(tick)
+    proof recovery.follows_a_tick(before.watch, before.history, tick, trial.history[tick])
   }
 
   trial
@@ -101,7 +119,7 @@ fn Trial.outcome(self) -> Outcome {
     waiting: @callers_in_queue() + @due.values().sum(),
     attempts: @attempts,
     wasted: @wasted,
-    recovery: @recovery(),
+    recovery: @watch.recovery(@scenario, @outage_end),
   }
 }
 
@@ -109,6 +127,18 @@ fn Trial.step(edit self, tick: Ticks) {
   claim @unaccounted() == (old self).unaccounted()
   claim @is_same_trial(old self)
   claim @requests == old @requests + @dice.new_requests(@scenario, tick)
+
+  // Each attempt that fails is retried or abandoned, so this sees a failure by what it leads to.
+  claim @history
+    == old @history + [
+      Pulse {
+        had_trouble: tick < @outage_end
+          or @retries() + @abandoned > (old self).retries() + old @abandoned,
+        has_backlog: @stale + @batches.sum(batch => batch.unanswered) > 0,
+        has_retries: @retries_waiting() > 0,
+      },
+    ]
+  claim @watch == (old @watch).after(tick, @history[@history.size - 1])
 
   // Each retry is paid for, and less than one more than the reserve is carried over. So a quiet
   // spell can't be spent on a larger burst later.
@@ -252,18 +282,9 @@ fn Trial.schedule(edit self, tick: Ticks, failed_attempt: Int, count: Count, win
 }
 
 fn Trial.note_health(edit self, tick: Ticks, had_trouble: Bool) {
-  if had_trouble {
-    (@drained_at, @cleared_at) = (none, none)
-  } else if @queued() == 0 {
-    @drained_at = @drained_at else tick
-    if @due.is_empty() { @cleared_at = @cleared_at else tick }
-  }
-}
-
-// A quiet service hasn't recovered while retries are still waiting, since they may swamp it again.
-fn Trial.recovery(self) -> Ticks? {
-  if (try @cleared_at) + @scenario.settle > @scenario.ticks { return none }
-  (try @drained_at) - @outage_end
+  pulse = Pulse { had_trouble, has_backlog: @queued() > 0, has_retries: not @due.is_empty() }
+  @watch = @watch.after(tick, pulse)
+  @history = proof_only(@history + [pulse])
 }
 
 // Chooses `wanted` of the counted requests. They stand in a circle, in order of attempt, and are
