@@ -31,6 +31,7 @@ type Trial {
 
   watch: Watch = Watch {},
   history: ProofOnly<List<Pulse>> = proof_only([]),
+  sent: ProofOnly<List<ByAttempt>> = proof_only([]),  // in each tick
 }
   // No retry is ever scheduled beyond the attempt limit.
   claim every key, _ in @due { 1 <= key.1 < @policy.attempt_limit() }
@@ -47,6 +48,21 @@ spec fn Trial.unaccounted(self) -> Int {
 // The retries that have been sent, or are waiting to be.
 spec fn Trial.retries(self) -> Int { @attempts - @requests + @retries_waiting() }
 
+// All the attempts with this number that have been sent.
+spec fn Trial.tried(self, attempt: Int) -> Int { @sent.sum(sent => sent.get(attempt) else 0) }
+
+// The attempts with this number that have left the queue, and have no retry, sent or waiting.
+spec fn Trial.not_retried(self, attempt: Int) -> Int {
+  @tried(attempt)
+    - @batches.sum(batch => batch.admitted.get(attempt) else 0)
+    - @due_for(attempt + 1)
+    - @tried(attempt + 1)
+}
+
+spec fn Trial.due_for(self, attempt: Int) -> Int {
+  @due.entry_list().sum(entry => if entry.key.1 == attempt { entry.value } else { 0 })
+}
+
 // A trial never changes what it was given.
 spec fn Trial.is_same_trial(self, other: Trial) -> Bool {
   @scenario == other.scenario
@@ -58,6 +74,9 @@ spec fn Trial.is_same_trial(self, other: Trial) -> Bool {
 pub fn run(scenario: Scenario, policy: Policy, dice: Dice) -> Outcome {
   // Every policy faces the same traffic.
   claim result.requests == dice.requests_before(scenario, scenario.ticks)
+
+  // The requests make no more attempts than their limit allows.
+  claim result.attempts <= policy.attempt_limit() * result.requests
 
   // Clients never retry more than their budget allows.
   claim if policy.budget is some(budget) {
@@ -86,6 +105,13 @@ fn run_to_end(scenario: Scenario, policy: Policy, dice: Dice) -> Trial {
   claim result.unaccounted() == 0
 
   claim result.scenario == scenario and result.outage_end == dice.outage_length(scenario)
+
+  // Each retry follows an attempt of its own, with the number before.
+  claim every attempt in 0..policy.delays.size {
+    result.tried(attempt + 1) <= result.tried(attempt)
+  }
+
+  claim result.attempts <= policy.attempt_limit() * result.requests
   claim result.history.size == scenario.ticks and result.watch.has_followed(result.history)
   claim result.requests == dice.requests_before(scenario, scenario.ticks)
   claim if policy.budget is some(budget) {
@@ -97,6 +123,8 @@ fn run_to_end(scenario: Scenario, policy: Policy, dice: Dice) -> Trial {
   spec start = trial
   for tick in 0..scenario.ticks {
     invariant trial.is_same_trial(start)
+    invariant every attempt in 0..policy.delays.size { trial.not_retried(attempt) >= 0 }
+    invariant trial.is_logged()
     invariant trial.history.size == tick and trial.watch.has_followed(trial.history)
     invariant trial.requests == dice.requests_before(scenario, tick)
     invariant if policy.budget is some(budget) {
@@ -108,7 +136,31 @@ fn run_to_end(scenario: Scenario, policy: Policy, dice: Dice) -> Trial {
     proof recovery.follows_a_tick(before.watch, before.history, tick, trial.history[tick])
   }
 
+  proof attempts_add_up(trial)
   trial
+}
+
+spec fn Trial.is_logged(self) -> Bool {
+  @requests == @tried(0)
+    and @attempts == @sent.sum(sent => sent.sum())
+    and every sent in @sent { sent.size == @policy.attempt_limit() }
+}
+
+proof fn attempts_add_up(trial: Trial) {
+  require trial.is_logged()
+  require every a in 0..trial.policy.delays.size { trial.tried(a + 1) <= trial.tried(a) }
+  claim trial.attempts <= trial.policy.attempt_limit() * trial.requests
+
+  numbers = range_list(0, trial.policy.attempt_limit())
+  prove every a in 0..trial.policy.attempt_limit() { trial.tried(a) <= trial.requests }
+  sum_by_rows_or_columns(
+    trial.sent,
+    numbers,
+    (sent, a) => sent.get(a) else 0,
+    sent => sent.sum(),
+    a => trial.tried(a),
+  )
+  sum_bounds(numbers, a => trial.tried(a), 0, trial.requests)
 }
 
 fn Trial.outcome(self) -> Outcome {
@@ -126,6 +178,8 @@ fn Trial.outcome(self) -> Outcome {
 fn Trial.step(edit self, tick: Ticks) {
   claim @unaccounted() == (old self).unaccounted()
   claim @is_same_trial(old self)
+  claim if (old self).is_logged() { @is_logged() }
+  claim every a in 0..@policy.delays.size { @not_retried(a) >= (old self).not_retried(a) }
   claim @requests == old @requests + @dice.new_requests(@scenario, tick)
 
   // Each attempt that fails is retried or abandoned, so this sees a failure by what it leads to.
@@ -170,10 +224,23 @@ fn Trial.send(edit self, tick: Ticks) -> ByAttempt {
   claim @unaccounted() == (old self).unaccounted() + result.sum()
   claim result[0] == @dice.new_requests(@scenario, tick) and @requests == old @requests + result[0]
   claim @retries() == (old self).retries()
+  claim @sent == old @sent + [result] and @attempts == old @attempts + result.sum()
+  claim every a in 0..@policy.delays.size {
+    @not_retried(a) == (old self).not_retried(a) + result[a]
+  }
 
   fresh = @dice.new_requests(@scenario, tick)
   var sent: ByAttempt = [fresh]
-  for attempt in 1..@policy.attempt_limit() { sent.push(@due.swap_remove((tick, attempt)) else 0) }
+  for attempt in 1..@policy.attempt_limit() {
+    invariant sent.size == attempt
+    invariant every a in 1..@policy.attempt_limit() {
+      @due_for(a) + (sent.get(a) else 0) == (old self).due_for(a)
+    }
+
+    sent.push(@due.swap_remove((tick, attempt)) else 0)
+  }
+
+  @sent = proof_only(@sent + [sent])
   @requests += fresh
   @attempts += sent.sum()
   sent
@@ -184,6 +251,9 @@ fn Trial.admit(edit self, tick: Ticks, sent: ByAttempt, capacity: Count) -> ByAt
   proved require sent.size == @policy.attempt_limit()
   claim result.size == sent.size
   claim @unaccounted() == (old self).unaccounted() - sent.sum() + result.sum()
+  claim every a in 0..@policy.delays.size {
+    @not_retried(a) == (old self).not_retried(a) - sent[a] + result[a]
+  }
 
   excess = match @scenario.queue_limit {
     some(limit) => max(@queued() + sent.sum() - capacity - limit, 0)
@@ -199,6 +269,7 @@ fn Trial.admit(edit self, tick: Ticks, sent: ByAttempt, capacity: Count) -> ByAt
 
 fn Trial.work(edit self, capacity: Count) {
   claim @unaccounted() == (old self).unaccounted()
+  claim every a in 0..@policy.delays.size { @not_retried(a) == (old self).not_retried(a) }
 
   wasted = min(@stale, capacity)
   @stale -= wasted
@@ -217,6 +288,9 @@ fn Trial.work(edit self, capacity: Count) {
 fn Trial.time_out(edit self, tick: Ticks) -> ByAttempt {
   claim result.size == @policy.attempt_limit()
   claim @unaccounted() == (old self).unaccounted() + result.sum()
+  claim every a in 0..@policy.delays.size {
+    @not_retried(a) >= (old self).not_retried(a) + result[a]
+  }
 
   if @batches[0].last_tick > tick { return List.filled(@policy.attempt_limit(), 0) }
 
@@ -229,6 +303,10 @@ fn Trial.time_out(edit self, tick: Ticks) -> ByAttempt {
 fn Trial.retry(edit self, tick: Ticks, take failed: ByAttempt, fresh: Count) {
   proved require failed.size == @policy.attempt_limit()
   claim @unaccounted() == (old self).unaccounted() - (old failed).sum()
+  claim every a in 0..@policy.delays.size {
+    @not_retried(a) >= (old self).not_retried(a) - (old failed)[a]
+  }
+
   claim if @policy.budget is some(budget) {
     100 * (@retries_waiting() - (old self).retries_waiting()) + @credit
         <= old @credit + budget.percent * fresh
@@ -243,6 +321,9 @@ fn Trial.retry(edit self, tick: Ticks, take failed: ByAttempt, fresh: Count) {
   spec before = @unaccounted()
   for attempt, count in failed {
     invariant @unaccounted() == before - failed[..attempt].sum() + denied[..attempt].sum()
+    invariant every a in 0..@policy.delays.size {
+      @due_for(a + 1) <= (old self).due_for(a + 1) + if a < attempt { failed[a] } else { 0 }
+    }
 
     @schedule(tick, attempt, count - denied[attempt], @policy.delays[attempt])
   }
@@ -261,6 +342,9 @@ fn Trial.spend(edit self, wanted: Count, fresh: Count) -> Count {
 fn Trial.schedule(edit self, tick: Ticks, failed_attempt: Int, count: Count, window: Window) {
   proved require 0 <= failed_attempt < @policy.delays.size
   claim @retries_waiting() == (old self).retries_waiting() + count
+  claim every a in 0..@policy.attempt_limit() {
+    @due_for(a) == (old self).due_for(a) + if a == failed_attempt + 1 { count } else { 0 }
+  }
 
   if count == 0 { return }
 
@@ -270,6 +354,9 @@ fn Trial.schedule(edit self, tick: Ticks, failed_attempt: Int, count: Count, win
   for slot in 0..width {
     invariant placed == (count * slot + phase) / width
     invariant @retries_waiting() == (old self).retries_waiting() + placed
+    invariant every a in 0..@policy.attempt_limit() {
+      @due_for(a) == (old self).due_for(a) + if a == failed_attempt + 1 { placed } else { 0 }
+    }
 
     due_by_now = Int((i128(count) * (slot + 1) + phase) / width)
     if due_by_now > placed {
