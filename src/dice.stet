@@ -4,9 +4,9 @@
 import ./rows {
   Counts, Lane, Place, Row, ShortRow, block, each_count, each_lane, each_short, short_zeros,
 }
-import ./scenario { Count, Scenario, Ticks, max_attempts }
+import ./scenario { Count, Retry, Scenario, Ticks, max_attempts }
 
-pub type Purpose = outage | arrivals | refusals | timeouts | budget | jitter(retry: Int)
+pub type Purpose = outage | arrivals | refusals | timeouts | budget | jitter(retry: Retry)
 
 pub data Dice { key: u32 }
 
@@ -38,15 +38,33 @@ inline fn Purpose.number(self) -> Int {
   }
 }
 
+// What `roll` gives, for any tick at all.
+pub spec fn Dice.rolled(self, tick: Int, purpose: Purpose) -> u32 {
+  opaque
+
+  mix(@key ^ mix(u32((tick * purposes + purpose.number() + 1).floor_mod(1 << 32))))
+}
+
 pub inline fn Dice.roll(self, tick: Ticks, purpose: Purpose) -> u32 {
+  claim result == @rolled(tick, purpose)
+
   mix(@key ^ mix(u32(tick * purposes + purpose.number() + 1)))
 }
 
 // A number from 0 to `choices - 1`, or 0 if there are no choices.
 pub fn Dice.below(self, choices: Count, tick: Ticks, purpose: Purpose) -> Count {
+  claim result == scaled(@rolled(tick, purpose), choices)
   claim result < max(choices, 1)
 
   Int(i128(@roll(tick, purpose)) * choices / (1 << 32))
+}
+
+pub spec fn scaled(roll: u32, choices: Int) -> Int {
+  opaque
+
+  claim if choices >= 0 { 0 <= result < max(choices, 1) }
+
+  roll * choices / (1 << 32)
 }
 
 pub fn Dice.outage_length(self, scenario: Scenario) -> Ticks {

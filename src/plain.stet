@@ -3,8 +3,12 @@
 // The service has one queue, and works through it in order. It can't tell that a caller has timed
 // out, so it does that attempt's work all the same.
 import ./dice { Dice, Purpose }
+import ./model { Model }
 import ./recovery { Pulse, Watch, is_recovery }
-import ./scenario { Count, Outcome, Policy, Scenario, Ticks, Window }
+import ./scenario { Count, Outcome, Policy, Scenario, Ticks, Window, max_ticks }
+import ./shares { chosen_at, share }
+
+part proofs/plain
 
 // Counts of requests, with the first attempts at position 0.
 type ByAttempt = List<Count>
@@ -72,6 +76,8 @@ spec fn Trial.is_same_trial(self, other: Trial) -> Bool {
 }
 
 pub fn run(scenario: Scenario, policy: Policy, dice: Dice) -> Outcome {
+  claim Model { scenario, policy, dice }.ends_in(result)
+
   // Every policy faces the same traffic.
   claim result.requests == dice.requests_before(scenario, scenario.ticks)
 
@@ -104,7 +110,7 @@ fn run_to_end(scenario: Scenario, policy: Policy, dice: Dice) -> Trial {
   // Every request is counted once.
   claim result.unaccounted() == 0
 
-  claim result.scenario == scenario and result.outage_end == dice.outage_length(scenario)
+  claim result.model() == Model { scenario, policy, dice } and result.follows(scenario.ticks)
 
   // Each retry follows an attempt of its own, with the number before.
   claim every attempt in 0..policy.delays.size {
@@ -122,7 +128,7 @@ fn run_to_end(scenario: Scenario, policy: Policy, dice: Dice) -> Trial {
   if policy.budget is some(budget) { trial.credit = 100 * budget.reserve }
   spec start = trial
   for tick in 0..scenario.ticks {
-    invariant trial.is_same_trial(start)
+    invariant trial.is_same_trial(start) and trial.follows(tick)
     invariant every attempt in 0..policy.delays.size { trial.not_retried(attempt) >= 0 }
     invariant trial.is_logged()
     invariant trial.history.size == tick and trial.watch.has_followed(trial.history)
@@ -140,29 +146,6 @@ fn run_to_end(scenario: Scenario, policy: Policy, dice: Dice) -> Trial {
   trial
 }
 
-spec fn Trial.is_logged(self) -> Bool {
-  @requests == @tried(0)
-    and @attempts == @sent.sum(sent => sent.sum())
-    and every sent in @sent { sent.size == @policy.attempt_limit() }
-}
-
-proof fn attempts_add_up(trial: Trial) {
-  require trial.is_logged()
-  require every a in 0..trial.policy.delays.size { trial.tried(a + 1) <= trial.tried(a) }
-  claim trial.attempts <= trial.policy.attempt_limit() * trial.requests
-
-  numbers = range_list(0, trial.policy.attempt_limit())
-  prove every a in 0..trial.policy.attempt_limit() { trial.tried(a) <= trial.requests }
-  sum_by_rows_or_columns(
-    trial.sent,
-    numbers,
-    (sent, a) => sent.get(a) else 0,
-    sent => sent.sum(),
-    a => trial.tried(a),
-  )
-  sum_bounds(numbers, a => trial.tried(a), 0, trial.requests)
-}
-
 fn Trial.outcome(self) -> Outcome {
   Outcome {
     requests: @requests,
@@ -176,6 +159,8 @@ fn Trial.outcome(self) -> Outcome {
 }
 
 fn Trial.step(edit self, tick: Ticks) {
+  proved require tick < max_ticks and @follows(tick)
+  claim @follows(tick + 1)
   claim @unaccounted() == (old self).unaccounted()
   claim @is_same_trial(old self)
   claim if (old self).is_logged() { @is_logged() }
@@ -205,13 +190,26 @@ fn Trial.step(edit self, tick: Ticks) {
   is_down = tick < @outage_end
   capacity = if is_down { @scenario.outage_capacity.at(tick) } else { @scenario.capacity.at(tick) }
 
+  spec model = @model()
+  prove capacity == model.capacity(tick)
+  prove @stale == model.queued(tick) - model.live(tick)
   sent = @send(tick)
   refused = @admit(tick, sent, capacity)
-  @work(capacity)
+  @work(capacity, proof_only(tick))
   late = @time_out(tick)
+  prove @stale == model.queued(tick + 1) - model.live(tick + 1)
   failed: ByAttempt = List.filled_by(refused.size, attempt => refused[attempt] + late[attempt])
+  prove failed == model.failed(tick) by { unfold model.failed(tick) }
   @retry(tick, failed, sent[0])
+  prove @has_sums(tick + 1) by {
+    unfold model.sums(tick + 1)
+    model.admits(tick)
+  }
+
+  prove @retries_waiting() == model.waiting(tick + 1) - model.live(tick + 1)
   @note_health(tick, is_down or failed.sum() > 0)
+  prove @history[@history.size - 1] == model.pulse(tick)
+  proof unfold model.watch(tick + 1)
 }
 
 fn Trial.callers_in_queue(self) -> Count { @batches.sum(batch => batch.unanswered) }
@@ -220,6 +218,8 @@ fn Trial.queued(self) -> Count { @stale + @callers_in_queue() }
 
 // Returns this tick's new requests, and the retries that have come due.
 fn Trial.send(edit self, tick: Ticks) -> ByAttempt {
+  proved require @has_retries(0, tick, tick)
+  claim result == @model().sent(tick) and @has_retries(0, tick, tick + 1)
   claim result.size == @policy.attempt_limit()
   claim @unaccounted() == (old self).unaccounted() + result.sum()
   claim result[0] == @dice.new_requests(@scenario, tick) and @requests == old @requests + result[0]
@@ -230,9 +230,16 @@ fn Trial.send(edit self, tick: Ticks) -> ByAttempt {
   }
 
   fresh = @dice.new_requests(@scenario, tick)
+  proof unfold @model().sent(tick)
   var sent: ByAttempt = [fresh]
   for attempt in 1..@policy.attempt_limit() {
-    invariant sent.size == attempt
+    invariant sent == @model().sent(tick)[..attempt]
+    invariant every a in 1..@policy.attempt_limit() {
+      every t: Int {
+        if t > tick or a >= attempt { @due_at(t, a) == (old self).due_at(t, a) }
+      }
+    }
+
     invariant every a in 1..@policy.attempt_limit() {
       @due_for(a) + (sent.get(a) else 0) == (old self).due_for(a)
     }
@@ -248,7 +255,10 @@ fn Trial.send(edit self, tick: Ticks) -> ByAttempt {
 
 // Queues what fits, and returns the rest. The limit is on what's left after this tick's work.
 fn Trial.admit(edit self, tick: Ticks, sent: ByAttempt, capacity: Count) -> ByAttempt {
-  proved require sent.size == @policy.attempt_limit()
+  spec worked = (old self).model().all_admitted(tick) - (old self).model().queued(tick)
+  proved require sent == @model().sent(tick) and capacity == @model().capacity(tick)
+  proved require @has_queue(@first_batch(tick), tick, worked)
+  claim result == @model().refused(tick) and @has_queue(@first_batch(tick), tick + 1, worked)
   claim result.size == sent.size
   claim @unaccounted() == (old self).unaccounted() - sent.sum() + result.sum()
   claim every a in 0..@policy.delays.size {
@@ -261,13 +271,25 @@ fn Trial.admit(edit self, tick: Ticks, sent: ByAttempt, capacity: Count) -> ByAt
   }
 
   refused = choose(sent, excess, @dice, tick, :refusals)
+  prove excess == @model().refusals(tick)
+  prove refused == @model().refused(tick)
   admitted: ByAttempt = List.filled_by(sent.size, attempt => sent[attempt] - refused[attempt])
+  prove admitted == @model().admitted(tick) by { unfold @model().admitted(tick) }
+  proof @model().admits(tick)
   last_tick = tick + @policy.timeout - 1
   @batches.push(Batch { last_tick, admitted, unanswered: sent.sum() - excess })
   refused
 }
 
-fn Trial.work(edit self, capacity: Count) {
+fn Trial.work(edit self, capacity: Count, tick: ProofOnly<Ticks>) {
+  spec model = (old self).model()
+  spec first = (old self).first_batch(tick)
+  spec before = model.all_admitted(tick) - model.queued(tick)
+  spec after = model.all_admitted(tick + 1) - model.queued(tick + 1)
+  proved require capacity == model.capacity(tick) and @has_queue(first, tick + 1, before)
+  claim @has_queue(first, tick + 1, after)
+  claim @wasted + @stale == old @wasted + old @stale
+  claim @served + @wasted == old @served + old @wasted + after - before
   claim @unaccounted() == (old self).unaccounted()
   claim every a in 0..@policy.delays.size { @not_retried(a) == (old self).not_retried(a) }
 
@@ -276,7 +298,23 @@ fn Trial.work(edit self, capacity: Count) {
   @wasted += wasted
 
   var left = capacity - wasted
-  for edit batch in @batches {
+  prove after == min(before + capacity, model.all_admitted(tick + 1)) by {
+    unfold model.queued(tick + 1)
+    model.admits(tick)
+  }
+
+  proof model.admits_more(first, tick + 1)
+  for at, edit batch in @batches {
+    invariant @batches.size == tick + 1 - first
+    invariant left == min(max(before + capacity - model.all_admitted(first + at), 0), capacity)
+    invariant @served + @wasted + left == old @served + old @wasted + capacity
+    invariant @unaccounted() == (old self).unaccounted()
+    invariant every i, each in @batches {
+      each.is_of(model, first + i, if i < at { after } else { before })
+    }
+
+    proof model.admits(first + at)
+    proof model.admits_more(first + at + 1, tick + 1)
     answered = min(batch.unanswered, left)
     batch.unanswered -= answered
     left -= answered
@@ -286,6 +324,10 @@ fn Trial.work(edit self, capacity: Count) {
 
 // Returns the attempts whose time has run out. They stay in the queue, as stale ones.
 fn Trial.time_out(edit self, tick: Ticks) -> ByAttempt {
+  spec model = (old self).model()
+  spec worked = model.all_admitted(tick + 1) - model.queued(tick + 1)
+  proved require @has_queue(@first_batch(tick), tick + 1, worked)
+  claim result == model.late(tick) and @has_queue(@first_batch(tick + 1), tick + 1, worked)
   claim result.size == @policy.attempt_limit()
   claim @unaccounted() == (old self).unaccounted() + result.sum()
   claim every a in 0..@policy.delays.size {
@@ -295,13 +337,20 @@ fn Trial.time_out(edit self, tick: Ticks) -> ByAttempt {
   if @batches[0].last_tick > tick { return List.filled(@policy.attempt_limit(), 0) }
 
   oldest = @batches.remove(0)
+  proof model.admits(tick + 1 - @policy.timeout)
+  prove oldest.unanswered == model.timeouts(tick)
+  proof unfold model.late(tick)
   @stale += oldest.unanswered
   choose(oldest.admitted, oldest.unanswered, @dice, tick, :timeouts)
 }
 
 // A request is abandoned if it has used its last attempt, or if the budget has no retry for it.
 fn Trial.retry(edit self, tick: Ticks, take failed: ByAttempt, fresh: Count) {
-  proved require failed.size == @policy.attempt_limit()
+  spec model = (old self).model()
+  proved require failed == model.failed(tick) and fresh == model.fresh(tick)
+  proved require @credit == model.credit(tick) and @has_retries(0, tick, tick + 1)
+  claim @credit == model.credit(tick + 1) and @has_retries(0, tick + 1, tick + 1)
+  claim @abandoned == old @abandoned + model.failed(tick).sum() - model.granted(tick)
   claim @unaccounted() == (old self).unaccounted() - (old failed).sum()
   claim every a in 0..@policy.delays.size {
     @not_retried(a) >= (old self).not_retried(a) - (old failed)[a]
@@ -318,8 +367,16 @@ fn Trial.retry(edit self, tick: Ticks, take failed: ByAttempt, fresh: Count) {
   wanted = failed.sum()
   denied = choose(failed, wanted - @spend(wanted, fresh), @dice, tick, :budget)
   @abandoned += denied.sum()
+  prove failed == model.hopeful(tick)
+  prove denied.sum() == wanted - model.granted(tick) by { unfold model.granted(tick) }
+  prove @credit == model.credit(tick + 1) by { unfold model.credit(tick + 1) }
+  prove every a, count in failed { count - denied[a] == model.retried(tick)[a] } by {
+    unfold model.retried(tick)
+  }
+
   spec before = @unaccounted()
   for attempt, count in failed {
+    invariant @has_retries(attempt, tick, tick + 1)
     invariant @unaccounted() == before - failed[..attempt].sum() + denied[..attempt].sum()
     invariant every a in 0..@policy.delays.size {
       @due_for(a + 1) <= (old self).due_for(a + 1) + if a < attempt { failed[a] } else { 0 }
@@ -340,7 +397,20 @@ fn Trial.spend(edit self, wanted: Count, fresh: Count) -> Count {
 
 // Spaces the requests evenly over the window, from a random starting point.
 fn Trial.schedule(edit self, tick: Ticks, failed_attempt: Int, count: Count, window: Window) {
+  spec first = shares.phase(old @dice, window.width(), tick, failed_attempt)
   proved require 0 <= failed_attempt < @policy.delays.size
+  claim every a in 1..@policy.attempt_limit() {
+    every t: Int {
+      @due_at(t, a)
+        == (old self).due_at(t, a)
+          + if a == failed_attempt + 1 {
+            share(count, first, window.width(), t - tick - 1 - window.shortest)
+          } else {
+            0
+          }
+    }
+  }
+
   claim @retries_waiting() == (old self).retries_waiting() + count
   claim every a in 0..@policy.attempt_limit() {
     @due_for(a) == (old self).due_for(a) + if a == failed_attempt + 1 { count } else { 0 }
@@ -352,6 +422,18 @@ fn Trial.schedule(edit self, tick: Ticks, failed_attempt: Int, count: Count, win
   phase = @dice.below(width, tick, :jitter(failed_attempt))
   var placed = 0
   for slot in 0..width {
+    invariant every a in 1..@policy.attempt_limit() {
+      every t: Int {
+        @due_at(t, a)
+          == (old self).due_at(t, a)
+            + if a == failed_attempt + 1 and t < tick + 1 + window.shortest + slot {
+              share(count, first, width, t - tick - 1 - window.shortest)
+            } else {
+              0
+            }
+      }
+    }
+
     invariant placed == (count * slot + phase) / width
     invariant @retries_waiting() == (old self).retries_waiting() + placed
     invariant every a in 0..@policy.attempt_limit() {
@@ -359,6 +441,11 @@ fn Trial.schedule(edit self, tick: Ticks, failed_attempt: Int, count: Count, win
     }
 
     due_by_now = Int((i128(count) * (slot + 1) + phase) / width)
+    prove due_by_now - placed == share(count, first, width, slot) by {
+      unfold shares.placed(count, first, width, slot)
+      unfold shares.placed(count, first, width, slot + 1)
+    }
+
     if due_by_now > placed {
       due_tick = tick + 1 + window.shortest + slot
       @due.get_or_insert((due_tick, failed_attempt + 1), 0) += due_by_now - placed
@@ -369,6 +456,14 @@ fn Trial.schedule(edit self, tick: Ticks, failed_attempt: Int, count: Count, win
 }
 
 fn Trial.note_health(edit self, tick: Ticks, had_trouble: Bool) {
+  spec pulse_seen = Pulse {
+    had_trouble,
+    has_backlog: old @stale + (old @batches).sum(batch => batch.unanswered) > 0,
+    has_retries: (old self).retries_waiting() > 0,
+  }
+
+  claim @history == old @history + [pulse_seen] and @watch == (old @watch).after(tick, pulse_seen)
+
   pulse = Pulse { had_trouble, has_backlog: @queued() > 0, has_retries: not @due.is_empty() }
   @watch = @watch.after(tick, pulse)
   @history = proof_only(@history + [pulse])
@@ -384,6 +479,7 @@ fn choose(
   purpose: Purpose,
 ) -> ByAttempt {
   require wanted <= counts.sum()
+  claim result == shares.chosen(counts, wanted, dice.rolled(tick, purpose))
   claim result.size == counts.size and result.sum() == wanted
   claim every i in 0..counts.size { result[i] <= counts[i] }
 
@@ -395,6 +491,9 @@ fn choose(
     invariant chosen.sum()
       == min(max(from - start, 0), wanted) + min(from, max(start + wanted - total, 0))
     invariant every i in 0..at { chosen[i] <= counts[i] }
+    invariant every i in 0..at {
+      chosen[i] == chosen_at(counts, i, wanted, dice.rolled(tick, purpose))
+    }
 
     before_wrapping = overlap(from, from + count, start, start + wanted)
     after_wrapping = overlap(from, from + count, 0, start + wanted - total)
@@ -402,6 +501,7 @@ fn choose(
     from += count
   }
 
+  proof shares.is_chosen(chosen, counts, wanted, dice.rolled(tick, purpose))
   chosen
 }
 

@@ -8,6 +8,7 @@ pub const max_per_tick = 10_000_000_000
 pub type Ticks = Int where 0 <= it <= max_ticks
 pub type Count = Int where 0 <= it
 pub type Requests = Int where 0 <= it <= 1_000_000_000
+pub type Retry = Int where 0 <= it < max_attempts  // 0 is the one after the first attempt
 pub type Percent = Int where 0 <= it <= 100
 
 // A rate needn't be a whole number of requests per tick.

@@ -1,0 +1,95 @@
+// The two ways in which requests are shared out, as formulas that only proofs use.
+import ./dice { Dice, scaled }
+import ./scenario { Retry }
+
+pub spec fn is_part(part: [Int], whole: [Int]) -> Bool {
+  part.size == whole.size and every i in 0..whole.size { 0 <= part[i] <= whole[i] }
+}
+
+pub spec fn both(a: [Int], b: [Int]) -> [Int] {
+  opaque
+
+  require a.size == b.size
+  claim result.size == a.size and every i in 0..a.size { result[i] == a[i] + b[i] }
+  claim result.sum() == a.sum() + b.sum()
+
+  range_list(0, a.size).map(i => a[i] + b[i])
+}
+
+pub spec fn without(a: [Int], b: [Int]) -> [Int] {
+  opaque
+
+  require a.size == b.size
+  claim result.size == a.size and every i in 0..a.size { result[i] == a[i] - b[i] }
+  claim result.sum() == a.sum() - b.sum()
+
+  range_list(0, a.size).map(i => a[i] - b[i])
+}
+
+// `wanted` requests are taken in a row from a circle of `total`, from a place that the roll
+// chooses. This is how many are among the circle's first `passed`.
+pub spec fn chosen_by(passed: Int, total: Int, wanted: Int, roll: u32) -> Int {
+  start = scaled(roll, total)
+  min(max(passed - start, 0), wanted) + min(passed, max(start + wanted - total, 0))
+}
+
+pub spec fn chosen_at(counts: [Int], at: Int, wanted: Int, roll: u32) -> Int {
+  require 0 <= at < counts.size
+
+  chosen_by(counts[..at].sum() + counts[at], counts.sum(), wanted, roll)
+    - chosen_by(counts[..at].sum(), counts.sum(), wanted, roll)
+}
+
+// How many of each count are chosen.
+pub spec fn chosen(counts: [Int], wanted: Int, roll: u32) -> [Int] {
+  opaque
+
+  require 0 <= wanted <= counts.sum(), every count in counts { count >= 0 }
+  claim is_part(result, counts) and result.sum() == wanted
+
+  parts = range_list(0, counts.size).map(at => chosen_at(counts, at, wanted, roll))
+  prove every n in 0..counts.size + 1 {
+    parts[..n].sum() == chosen_by(counts[..n].sum(), counts.sum(), wanted, roll)
+  }
+
+  parts
+}
+
+pub proof fn is_chosen(parts: [Int], counts: [Int], wanted: Int, roll: u32) {
+  require 0 <= wanted <= counts.sum(), every count in counts { count >= 0 }
+  require parts.size == counts.size
+  require every at in 0..counts.size { parts[at] == chosen_at(counts, at, wanted, roll) }
+  claim parts == chosen(counts, wanted, roll)
+
+  unfold chosen(counts, wanted, roll)
+}
+
+// Where the spacing begins, for the requests that fail in this tick.
+pub spec fn phase(dice: Dice, width: Int, tick: Int, retry: Retry) -> Int {
+  scaled(dice.rolled(tick, :jitter(retry)), width)
+}
+
+// `count` requests are spaced evenly over a window. This many are in its first `slots`.
+pub spec fn placed(count: Int, phase: Int, width: Int, slots: Int) -> Int {
+  opaque
+
+  require count >= 0, 0 <= phase < width
+  claim 0 <= result <= count
+  claim if slots <= 0 { result == 0 }
+  claim if slots >= width { result == count }
+
+  (count * slots.clamp(0, width) + phase) / width
+}
+
+// And this many are in one slot, which may be outside the window.
+pub spec fn share(count: Int, phase: Int, width: Int, slot: Int) -> Int {
+  opaque
+
+  require count >= 0, 0 <= phase < width
+  claim result == placed(count, phase, width, slot + 1) - placed(count, phase, width, slot)
+  claim result >= 0
+
+  unfold placed(count, phase, width, slot + 1)
+  unfold placed(count, phase, width, slot)
+  placed(count, phase, width, slot + 1) - placed(count, phase, width, slot)
+}
