@@ -2,7 +2,7 @@
 // not the next of a sequence. So a simulator can skip the ones that it doesn't need, and every
 // policy meets the same outages and the same traffic.
 import ./rows {
-  Counts, Lane, Place, Row, ShortRow, block, each_count, each_lane, each_short, short_zeros,
+  Counts, Lane, Row, ShortRow, block, each_count, each_lane, each_short, lanes, short_zeros,
 }
 import ./scenario { Count, Retry, Scenario, Ticks, max_attempts }
 
@@ -42,7 +42,11 @@ inline fn Purpose.number(self) -> Int {
 pub spec fn Dice.rolled(self, tick: Int, purpose: Purpose) -> u32 {
   opaque
 
-  mix(@key ^ mix(u32((tick * purposes + purpose.number() + 1).floor_mod(1 << 32))))
+  mix(@key ^ salt_of(tick, purpose))
+}
+
+spec fn salt_of(tick: Int, purpose: Purpose) -> u32 {
+  mix(u32((tick * purposes + purpose.number() + 1).floor_mod(1 << 32)))
 }
 
 pub inline fn Dice.roll(self, tick: Ticks, purpose: Purpose) -> u32 {
@@ -90,31 +94,96 @@ pub spec fn Dice.requests_before(self, scenario: Scenario, tick: Ticks) -> Int {
 // the keys are only folded once.
 pub type RowDice { folded: Row }
 
-pub fn RowDice.new(keys: Row) -> RowDice { RowDice { folded: each_lane(k => fold(keys[k])) } }
+pub fn RowDice.new(keys: Row) -> RowDice {
+  claim every k in 0..lanes { result.lane(k) == Dice { key: keys[k] } }
+
+  RowDice { folded: each_lane(k => fold(keys[k])) }
+}
+
+// Folding a number twice gives it back.
+pub spec fn RowDice.lane(self, k: Int) -> Dice {
+  require 0 <= k < lanes
+
+  Dice { key: fold(@folded[k]) }
+}
 
 // A roll for each lane, in halves.
 pub data Roll { high: ShortRow, low: ShortRow }
 
+pub spec fn Roll.is_of(self, dice: RowDice, tick: Int, purpose: Purpose) -> Bool {
+  every k in 0..lanes {
+    65_536 * @high[k] + @low[k] == dice.lane(k).rolled(tick, purpose)
+  }
+}
+
 // Makes the rolls for the block of ticks that `tick` is in, and gives `use` each with its place.
-pub inline fn RowDice.roll_block(self, tick: Size, purpose: Purpose, use: fn(Place, Roll)) {
+pub inline fn RowDice.roll_block(self, tick: Size, purpose: Purpose, use: fn(Int, Roll)) {
   first = u32((tick - tick % block) * purposes + purpose.number() + 1)
   salts = each_lane(place => fold(mix(first +% u32(place * purposes))))
   for place, salt in salts[..] {
-    stirred = each_lane(k => stir(@folded[k] ^ salt))
-    high = each_short(k => u16(stirred[k] >> 16))
-    use(place, Roll { high, low: each_short(k => u16.wrap(stirred[k]) ^ high[k]) })
+    use(place, @roll(salt, proof_only(tick - tick % block + place), proof_only(purpose)))
   }
+}
+
+inline fn RowDice.roll(self, salt: u32, tick: ProofOnly<Int>, purpose: ProofOnly<Purpose>) -> Roll {
+  proved require salt == fold(salt_of(tick, purpose))
+  claim result.is_of(self, tick, purpose)
+
+  stirred = each_lane(k => stir(@folded[k] ^ salt))
+  high = each_short(k => u16(stirred[k] >> 16))
+  prove every k in 0..lanes { @lane(k).rolled(tick, purpose) == fold(stirred[k]) } by {
+    unfold @lane(k).rolled(tick, purpose)
+    folds_apart(@folded[k], salt_of(tick, purpose))
+  }
+
+  prove every k in 0..lanes {
+    fold(stirred[k]) == 65_536 * high[k] + (u16.wrap(stirred[k]) ^ high[k])
+  } by {
+    folds_in_halves(stirred[k])
+  }
+
+  Roll { high, low: each_short(k => u16.wrap(stirred[k]) ^ high[k]) }
+}
+
+proof fn folds_in_halves(value: u32) {
+  claim fold(value) == 65_536 * (value >> 16) + (u16.wrap(value) ^ u16(value >> 16)) by bits
+}
+
+proof fn folds_apart(folded: u32, salt: u32) {
+  claim fold(fold(folded) ^ salt) == folded ^ fold(salt)
 }
 
 // As `Dice.below` does, for each lane.
 pub inline fn Roll.below<T: Lane>(self, choices: Counts<T>) -> Counts<T> {
+  claim every k in 0..lanes {
+    result[k].wide() == scaled(u32(65_536 * @high[k] + @low[k]), choices[k].wide())
+  }
+
   each_count(k => choices[k].scale(@high[k], @low[k]))
 }
 
 // The rolls for one purpose, which are made a block at a time, once one of them is needed.
 pub type Rolls { rolls: [Roll; block], until: Int = 0 }
 
+// It can give this purpose's rolls, from this tick on.
+pub spec fn Rolls.is_ready(self, dice: RowDice, tick: Int, purpose: Purpose) -> Bool {
+  opaque
+
+  @until <= tick
+    or (@until == tick - tick % block + block
+      and every place in 0..block { @rolls[place].is_of(dice, @until - block + place, purpose) })
+}
+
+pub proof fn Rolls.stays_ready(self, dice: RowDice, tick: Int, later: Int, purpose: Purpose) {
+  require 0 <= tick <= later, @is_ready(dice, tick, purpose)
+  claim @is_ready(dice, later, purpose)
+}
+
 pub fn Rolls.new() -> Rolls {
+  claim every dice: RowDice {
+    every purpose: Purpose { result.is_ready(dice, 0, purpose) }
+  }
+
   Rolls { rolls: [Roll { high: short_zeros, low: short_zeros }; block] }
 }
 
@@ -126,11 +195,25 @@ pub inline fn Rolls.below<T: Lane>(
   tick: Size,
   purpose: Purpose,
 ) -> Counts<T> {
+  claim if (old self).is_ready(dice, tick, purpose) {
+    @is_ready(dice, tick, purpose) and every k in 0..lanes {
+      result[k].wide() == scaled(dice.lane(k).rolled(tick, purpose), choices[k].wide())
+    }
+  }
+
   if tick >= @until { @refill(dice, tick, purpose) }
   @rolls[tick % block].below(choices)
 }
 
 simd fn Rolls.refill(edit self, dice: RowDice, tick: Size, purpose: Purpose) {
+  claim @until > tick and @is_ready(dice, tick, purpose)
+
   @until = tick - tick % block + block
-  dice.roll_block(tick, purpose, (place, roll) => { @rolls[place] = roll })
+  dice.roll_block(tick, purpose, (place, roll) => {
+    invariant every done in 0..place {
+      @rolls[done].is_of(dice, tick - tick % block + done, purpose)
+    }
+
+    @rolls[place] = roll
+  })
 }

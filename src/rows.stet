@@ -49,11 +49,19 @@ u16 is Lane {
   inline fn add_to_check(self, other: u16) -> u16 { @saturating_add(other) }
 
   inline fn scale(self, high: u16, low: u16) -> u16 {
+    claim result == self * (65_536 * high + low) / (1 << 32)
+
     (top, middle) = (high_half(self, high), self *% high)
     if middle +% high_half(self, low) < middle { top +% 1 } else { top }
   }
 
   inline fn quotient(self, divisor: Divisor) -> u16 {
+    claim if self < 1 << 15 { result == self / divisor.value }
+
+    proof if self < 1 << 15 {
+      reciprocal_divides(self, divisor.value, divisor.short_reciprocal, 1 << 16, 1 << divisor.shift)
+    }
+
     high_half(self, divisor.short_reciprocal) >> divisor.shift
   }
 }
@@ -69,12 +77,25 @@ u32 is Lane {
   inline fn add_to_check(self, other: u32) -> u32 { self +% other }
 
   inline fn scale(self, high: u16, low: u16) -> u32 {
+    claim result == self * (65_536 * high + low) / (1 << 32)
+
     high_word(self, (u32(high) << 16) | u32(low))
   }
 
   inline fn quotient(self, divisor: Divisor) -> u32 {
+    claim if self < 1 << 31 { result == self / divisor.value }
+
+    proof if self < 1 << 31 {
+      reciprocal_divides(self, divisor.value, divisor.reciprocal, 1 << 32, 1 << divisor.shift)
+    }
+
     high_word(self, divisor.reciprocal) >> divisor.shift
   }
+}
+
+// Where a lane's sums wrap.
+pub spec fn lane_size<T: Lane>() -> Int {
+  if T.is_short { 1 << 16 } else { 1 << 32 }
 }
 
 pub inline fn high_half(a: u16, b: u16) -> u16 { u16((u32(a) * u32(b)) >> 16) }
@@ -87,6 +108,8 @@ pub inline fn empty<T: Lane>() -> Counts<T> {
 }
 
 pub inline fn each_count<T: Lane>(f: fn(Int) -> T) -> Counts<T> {
+  claim every lane in 0..lanes { result[lane] == f(lane) }
+
   var row = empty<T>()
   for lane in 0..lanes { row[lane] = f(lane) }
   row
@@ -126,11 +149,15 @@ pub inline fn greatest<T: Lane>(a: Counts<T>, b: Counts<T>) -> Counts<T> {
 pub inline fn excess<T: Lane>(a: Counts<T>, b: Counts<T>) -> Counts<T> { minus(a, least(a, b)) }
 
 pub inline fn is_zero<T: Lane>(row: Counts<T>) -> Bool {
+  claim result == every k in 0..lanes { row[k].wide() == 0 }
+
   if T.is_short { return masks.bitmask_x32(k => row[k].short() != 0) == 0 }
   masks.bitmask_x16(k => (row[k].wide() | row[k + 16].wide()) != 0) == 0
 }
 
 pub inline fn has_zero(row: Row) -> Bool {
+  claim result == any k in 0..lanes { row[k] == 0 }
+
   masks.bitmask_x16(k => min(row[k], row[k + 16]) == 0) != 0
 }
 
@@ -146,11 +173,35 @@ pub type Divisor {
   fraction_high: ShortRow,  // the halves of the reciprocal of 2^32
   fraction_low: ShortRow,
 }
+  claim 1 << @shift < @value <= 2 << @shift
+  claim is_reciprocal(@reciprocal, @value, (1 << 32) * (1 << @shift))
+  claim is_reciprocal(@short_reciprocal, @value, (1 << 16) * (1 << @shift))
+  claim every k in 0..lanes {
+    @values[k] == @value
+      and is_reciprocal(65_536 * @fraction_high[k] + @fraction_low[k], @value, 1 << 32)
+  }
+
+spec fn is_reciprocal(reciprocal: Int, value: Int, of: Int) -> Bool {
+  of <= reciprocal * value < of + value
+}
+
+proof fn reciprocal_divides(count: Int, value: Int, reciprocal: Int, word: Int, power: Int) {
+  require 0 <= 2 * count < word, 0 < power < value <= 2 * power
+  require is_reciprocal(reciprocal, value, word * power)
+  claim count * reciprocal / word / power == count / value
+
+  (quotient, error) = (count / value, reciprocal * value - word * power)
+  prove count * error < word * power
+  prove count * reciprocal * value == count * (word * power) + count * error
+  prove quotient * (word * power) <= count * reciprocal
+  prove count * reciprocal < (quotient + 1) * (word * power)
+}
 
 type Shift = Int where 0 <= it < 15
 
 pub fn Divisor.new(value: Int) -> Divisor {
   require 2 <= value <= 1 << 15
+  claim result.value == value
 
   shift = (value - 1).bit_width() - 1
   fraction = (1 << 32).ceil_div(value)
@@ -167,6 +218,12 @@ pub fn Divisor.new(value: Int) -> Divisor {
 
 // Returns the quotients and remainders of counts whose top bit is clear.
 pub inline fn Divisor.divide<T: Lane>(self, row: Counts<T>) -> (Counts<T>, ShortRow) {
+  claim every k in 0..lanes {
+    if 2 * row[k].wide() < lane_size<T>() {
+      result.0[k].wide() == row[k].wide() / @value and result.1[k] == row[k].wide() % @value
+    }
+  }
+
   quotients = each_count(k => row[k].quotient(self))
   (quotients, each_short(k => row[k].short() -% quotients[k].short() *% @values[k]))
 }
@@ -174,8 +231,22 @@ pub inline fn Divisor.divide<T: Lane>(self, row: Counts<T>) -> (Counts<T>, Short
 // Divides numbers that are less than the divisor, in 65,536ths. Each answer is a little too large,
 // by less than 1 + value / 65,536.
 pub inline fn Divisor.fractions(self, row: ShortRow) -> ShortRow {
+  claim every k in 0..lanes {
+    if row[k] < @value { is_fraction(result[k], row[k], @value, 1) }
+  }
+
   each_short(k => row[k] *% @fraction_high[k] +% high_half(row[k], @fraction_low[k]) +% 1)
 }
 
+// It's `part / whole` in 65,536ths, with the errors of this many answers from `fractions`.
+pub spec fn is_fraction(fraction: Int, part: Int, whole: Int, errors: Int) -> Bool {
+  error = fraction * whole - 65_536 * part
+  0 <= error and 65_536 * error <= errors * whole * (65_536 + whole)
+}
+
 // Returns the quotients by 100, for any counts.
-pub inline fn hundreds(row: Row) -> Row { each_lane(k => high_word(row[k], 0x51eb_851f) >> 5) }
+pub inline fn hundreds(row: Row) -> Row {
+  claim every k in 0..lanes { result[k] == row[k] / 100 }
+
+  each_lane(k => high_word(row[k], 0x51eb_851f) >> 5)
+}

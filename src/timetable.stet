@@ -1,7 +1,7 @@
 // A scenario's rates, worked out for each tick in 32 bits, so that the lanes needn't divide.
 import ./dice { RowDice }
-import ./rows { Counts, Lane, Place, block, lanes, plus }
-import ./scenario { Scenario, Ticks }
+import ./rows { Counts, Lane, block, lanes, plus }
+import ./scenario { Rate, Scenario, Ticks, max_ticks }
 
 // A capacity that's too large for a lane is as good as the largest that fits, since no count
 // reaches either.
@@ -19,7 +19,50 @@ pub type Timetable {
   pub readonly keeps_up: Bool,  // once it's up, the service can answer any tick's new requests
 }
 
+// What `Rates` should hold for a tick.
+pub spec fn Rates.are_of(self, scenario: Scenario, tick: Ticks) -> Bool {
+  @fewest == scenario.arrivals(tick).fewest
+    and @choices == scenario.arrivals(tick).choices
+    and @when_down == min(scenario.outage_capacity.at(tick), u32.max_value())
+    and @when_up == min(scenario.capacity.at(tick), u32.max_value())
+}
+
+pub spec fn Timetable.at(self, tick: Ticks) -> Rates {
+  @rates.get(row_of(tick - tick % block) + tick % block)
+    else Rates { fewest: 0, choices: 0, when_down: 0, when_up: 0 }
+}
+
+inline fn row_of(start: Ticks) -> Int {
+  if start == 0 { 0 } else { 1 + (start - 1) % period }
+}
+
+pub spec fn Timetable.is_of(self, scenario: Scenario) -> Bool {
+  opaque
+
+  every tick in 0..scenario.ticks { @describes(scenario, tick) }
+}
+
+pub spec fn Timetable.describes(self, scenario: Scenario, tick: Ticks) -> Bool {
+  rates = @at(tick)
+  most = rates.fewest + rates.choices - 1
+  rates.are_of(scenario, tick)
+    and most <= @busiest
+    and (tick == 0 or @quietest <= rates.fewest)
+    and (tick == 0 or not @keeps_up or most <= rates.when_up)
+}
+
+proof fn rates_repeat(rate: Rate, tick: Ticks, other: Ticks) {
+  require tick % period == other % period
+  claim rate.at(tick) == rate.at(other)
+
+  (each, place) = (rate.per_thousand_ticks, tick % period)
+  prove tick * each == 1000 * (tick / 1000 * each) + place * each
+  prove other * each == 1000 * (other / 1000 * each) + place * each
+}
+
 pub fn Timetable.new(scenario: Scenario) -> Timetable {
+  claim result.is_of(scenario) and result.quietest >= 0
+
   rates = List.filled_by(min(scenario.ticks, period) + block, tick => {
     arrivals = scenario.arrivals(tick)
     Rates {
@@ -32,19 +75,35 @@ pub fn Timetable.new(scenario: Scenario) -> Timetable {
 
   later = rates[1..]
   keeps_up = later.all(tick => tick.most() <= tick.when_up)
-  Timetable {
+  spec later_rates = later
+  timetable = Timetable {
     rates,
     busiest: rates.map(tick => tick.most()).max() else 0,
     quietest: later.map(tick => tick.fewest).min() else 0,
     keeps_up,
   }
+
+  prove every tick in 0..scenario.ticks { timetable.describes(scenario, tick) } by {
+    row = row_of(tick - tick % block) + tick % block
+    prove row < timetable.rates.size and row % period == tick % period and (row == 0) == (tick == 0)
+    prove timetable.rates[row].are_of(scenario, row)
+    prove tick == 0 or later_rates[row - 1] == timetable.rates[row]
+    rates_repeat(scenario.traffic, tick, row)
+    rates_repeat(scenario.capacity, tick, row)
+    rates_repeat(scenario.outage_capacity, tick, row)
+  }
+
+  timetable
 }
 
 // The rates for a block of ticks.
 pub inline fn Timetable.from(self, start: Ticks) -> [Rates] {
   claim result.size == block
+  claim if start % block == 0 {
+    every tick in start..min(start + block, max_ticks) { result[tick - start] == @at(tick) }
+  }
 
-  @rates[if start == 0 { 0 } else { 1 + (start - 1) % period }..][..block]
+  @rates[row_of(start)..][..block]
 }
 
 // Gives `use` the new requests of each tick from `start` to `end`, which are in one block.
@@ -53,7 +112,7 @@ pub inline fn Timetable.each_arrival<T: Lane>(
   dice: RowDice,
   start: Ticks,
   end: Ticks,
-  use: fn(Place, Counts<T>),
+  use: fn(Int, Counts<T>),
 ) {
   rates = @from(start)
   dice.roll_block(start, :arrivals, (place, roll) => {
