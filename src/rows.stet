@@ -244,6 +244,18 @@ pub spec fn is_fraction(fraction: Int, part: Int, whole: Int, errors: Int) -> Bo
   0 <= error and 65_536 * error <= errors * whole * (65_536 + whole)
 }
 
+// The whole part that a fraction stands for.
+pub spec fn part_of(fraction: u16, whole: Int) -> Int { fraction * whole / 65_536 }
+
+pub spec fn bit_of(value: Int, bit: Int) -> Int {
+  opaque
+
+  require value >= 0, bit >= 0
+  claim 0 <= result <= 1
+
+  (value >> bit) & 1
+}
+
 // Returns the quotients by 100, for any counts.
 pub inline fn hundreds(row: Row) -> Row {
   claim every k in 0..lanes { result[k] == row[k] / 100 }

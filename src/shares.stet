@@ -93,3 +93,87 @@ pub spec fn share(count: Int, phase: Int, width: Int, slot: Int) -> Int {
   unfold placed(count, phase, width, slot)
   placed(count, phase, width, slot + 1) - placed(count, phase, width, slot)
 }
+
+// Each slot gets the quotient of the count by the width. The remainders add up from slot to slot,
+// and this is what they've come to before one of them.
+pub spec fn carried_to(slot: Int, remainder: Int, phase: Int, width: Int) -> Int {
+  opaque
+
+  claim if width > 0 { 0 <= result < width }
+  claim if slot == 0 and 0 <= phase < width { result == phase }
+
+  if width > 0 { (remainder * slot + phase).floor_mod(width) } else { 0 }
+}
+
+// A slot gets one more whenever they reach the width.
+pub spec fn extra(slot: Int, remainder: Int, phase: Int, width: Int) -> Int {
+  if carried_to(slot, remainder, phase, width) + remainder >= width { 1 } else { 0 }
+}
+
+pub proof fn remainder_is(value: Int, width: Int, quotient: Int, remainder: Int) {
+  require 0 <= remainder < width, value == quotient * width + remainder
+  claim value.floor_mod(width) == remainder and value.floor_div(width) == quotient
+}
+
+pub proof fn carries_on(slot: Int, more: Int, remainder: Int, phase: Int, width: Int) {
+  require width > 0
+  claim carried_to(slot + more, remainder, phase, width)
+    == carried_to(more, remainder, carried_to(slot, remainder, phase, width), width)
+
+  so_far = carried_to(slot, remainder, phase, width)
+  unfold carried_to(slot, remainder, phase, width)
+  unfold carried_to(slot + more, remainder, phase, width)
+  unfold carried_to(more, remainder, so_far, width)
+  remainder_is(
+    remainder * (slot + more) + phase,
+    width,
+    (remainder * slot + phase).floor_div(width) + (remainder * more + so_far).floor_div(width),
+    carried_to(more, remainder, so_far, width),
+  )
+}
+
+pub proof fn carries_once(slot: Int, remainder: Int, phase: Int, width: Int) {
+  require 0 <= remainder < width
+  claim carried_to(slot + 1, remainder, phase, width)
+    == carried_to(slot, remainder, phase, width)
+      + remainder
+      - width * extra(slot, remainder, phase, width)
+
+  carries_on(slot, 1, remainder, phase, width)
+  unfold carried_to(1, remainder, carried_to(slot, remainder, phase, width), width)
+}
+
+pub proof fn comes_around(slot: Int, remainder: Int, phase: Int, width: Int) {
+  require width > 0
+  claim carried_to(slot + width, remainder, phase, width)
+    == carried_to(slot, remainder, phase, width)
+
+  unfold carried_to(slot, remainder, phase, width)
+  unfold carried_to(slot + width, remainder, phase, width)
+  remainder_is(
+    remainder * (slot + width) + phase,
+    width,
+    (remainder * slot + phase).floor_div(width) + remainder,
+    carried_to(slot, remainder, phase, width),
+  )
+}
+
+pub proof fn share_is(count: Int, phase: Int, width: Int, slot: Int) {
+  require count >= 0, 0 <= phase < width, 0 <= slot < width
+  claim share(count, phase, width, slot) == count / width + extra(slot, count % width, phase, width)
+
+  (quotient, remainder) = (count / width, count % width)
+  (so_far, more) = (carried_to(slot, remainder, phase, width), extra(slot, remainder, phase, width))
+  before = quotient * slot + (remainder * slot + phase) / width
+  unfold carried_to(slot, remainder, phase, width)
+  unfold placed(count, phase, width, slot)
+  unfold placed(count, phase, width, slot + 1)
+  prove count * slot + phase == before * width + so_far
+  remainder_is(count * slot + phase, width, before, so_far)
+  remainder_is(
+    count * (slot + 1) + phase,
+    width,
+    before + quotient + more,
+    so_far + remainder - width * more,
+  )
+}
