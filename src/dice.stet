@@ -181,7 +181,9 @@ pub proof fn Rolls.stays_ready(self, dice: RowDice, tick: Int, later: Int, purpo
 
 pub fn Rolls.new() -> Rolls {
   claim every dice: RowDice {
-    every purpose: Purpose { result.is_ready(dice, 0, purpose) }
+    every purpose: Purpose {
+      every tick: Ticks { result.is_ready(dice, tick, purpose) }
+    }
   }
 
   Rolls { rolls: [Roll { high: short_zeros, low: short_zeros }; block] }

@@ -98,6 +98,9 @@ pub spec fn lane_size<T: Lane>() -> Int {
   if T.is_short { 1 << 16 } else { 1 << 32 }
 }
 
+// What a lane holds, if this is added up in it.
+pub spec fn wrapped<T: Lane>(count: Int) -> Int { count.floor_mod(lane_size<T>()) }
+
 pub inline fn high_half(a: u16, b: u16) -> u16 { u16((u32(a) * u32(b)) >> 16) }
 
 inline fn high_word(a: u32, b: u32) -> u32 { u32((u64(a) * u64(b)) >> 32) }
@@ -240,6 +243,8 @@ pub inline fn Divisor.fractions(self, row: ShortRow) -> ShortRow {
 
 // It's `part / whole` in 65,536ths, with the errors of this many answers from `fractions`.
 pub spec fn is_fraction(fraction: Int, part: Int, whole: Int, errors: Int) -> Bool {
+  opaque
+
   error = fraction * whole - 65_536 * part
   0 <= error and 65_536 * error <= errors * whole * (65_536 + whole)
 }

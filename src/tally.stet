@@ -99,7 +99,13 @@ pub fn Tally.new(patterns: Frozen<Patterns>) -> Tally {
 }
 
 // The extras that earlier blocks left for this tick.
-pub inline fn Tally.due(self, place: Place) -> ShortRow { @counts[place] }
+pub inline fn Tally.due(self, place: Place) -> ShortRow {
+  claim if @is_ready() {
+    every k in 0..lanes { result[k] == @count(k, place) }
+  }
+
+  @counts[place]
+}
 
 pub inline fn Tally.note(edit self, place: Place, remainder: ShortRow) {
   @remainders[place] = remainder

@@ -188,7 +188,9 @@ simd fn Trials.run_block(edit self, plan: Plan, end: Ticks) -> Bool {
   }
 
   if end % block == 0 {
-    for edit calendar in @calendars { calendar.end_block() }
+    for retry, edit calendar in @calendars {
+      calendar.end_block(proof_only(@dice), proof_only(retry), proof_only(start))
+    }
   }
 
   @waiting = @waiting_after(end - 1)
@@ -362,7 +364,7 @@ inline fn Trials.retry(edit self, first: Size, tick: Ticks) {
   edit failed = @failed[..@calendars.size]
   var all_due = empty<T>()
   for retry, edit calendar in @calendars {
-    calendar.advance(failed[retry], @dice, tick, edit batch[retry])
+    calendar.advance(failed[retry], @dice, tick, edit batch[retry], proof_only(retry))
     failed[retry] = empty()
     all_due = each_count(k => all_due[k].add_to_check(batch[retry][k]))
   }
@@ -380,7 +382,7 @@ inline fn Trials.spend(edit self, budget: Budget, wanted: Row, fresh: Row) -> Ro
 // Empties a calendar, and returns all the requests that were waiting for its retry.
 fn Trials.drain(edit self, retry: Int) -> Row {
   due = widen(@batches[@queue.newest * @failed.size + retry + 1])
-  plus(due, @calendars[retry].drain(@dice, @now))
+  plus(due, @calendars[retry].drain(@dice, @now, proof_only(retry)))
 }
 
 // The waiting requests are counted from the calendars themselves, so that Outcome's check would
