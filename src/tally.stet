@@ -312,7 +312,11 @@ inline fn Tally.add_patterns<n>(edit self, starts: [Row; block]) {
 
   (kept, table, count) = (load<n>(@kept, 0), @patterns.bytes[..], @plane_count)
   spec width = @patterns.width
-  for lane in 0..lanes {
+
+  // This is `lanes`. With a constant the loop would be unrolled, and a whole run 15% slower.
+  all_lanes = min(@planes.size / (count * n), lanes)
+  proof shares.remainder_is(@planes.size, count * n, lanes, word)
+  for lane in 0..all_lanes {
     invariant every high in count..16 { @first_words[high] == zeros }
     invariant @planes.size == (old @planes).size
     invariant every i in lane * count * n..@planes.size { @planes[i] == (old @planes)[i] }
