@@ -6,7 +6,9 @@
 import ./dice { Dice }
 import ./recovery { Pulse, Watch }
 import ./scenario { Outcome, Policy, Scenario, Ticks, max_ticks }
-import ./shares { both, chosen, is_part, phase, share, without }
+import ./shares { both, chosen, is_part, phase, placed, share, share_is, without }
+
+part proofs/model
 
 // A real trial starts at tick 0 with no backlog. The lanes start again after skipping a storm.
 pub spec data Model {
@@ -259,20 +261,4 @@ pub spec fn Model.ends_in(self, outcome: Outcome) -> Bool {
     and outcome.attempts == sums.attempts
     and outcome.wasted == sums.worked - sums.served
     and outcome.recovery == @watch(@scenario.ticks).recovery(@scenario, @outage_end())
-}
-
-pub proof fn Model.admits(self, tick: Int) {
-  about @all_admitted(tick), @admitted(tick)
-  claim @all_admitted(tick + 1) == @all_admitted(tick) + @admitted(tick).sum()
-}
-
-pub proof fn Model.admits_more(self, earlier: Int, later: Int) {
-  require earlier <= later
-  decreases later - earlier
-  claim @all_admitted(earlier) <= @all_admitted(later)
-
-  if earlier < later {
-    @admits_more(earlier, later - 1)
-    @admits(later - 1)
-  }
 }
