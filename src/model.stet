@@ -6,9 +6,9 @@
 import ./dice { Dice }
 import ./recovery { Pulse, Watch }
 import ./scenario { Outcome, Policy, Scenario, Ticks, max_ticks }
-import ./shares { both, chosen, is_part, phase, placed, share, share_is, without }
+import ./shares { both, chosen, is_part, is_whole, phase, placed, share, share_is, without }
 
-part proofs/model
+part proofs/model, proofs/shortcuts
 
 // A real trial starts at tick 0 with no backlog. The lanes start again after skipping a storm.
 pub spec data Model {

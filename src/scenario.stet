@@ -41,9 +41,15 @@ pub fn Scenario.most_capacity(self) -> Count {
   max(@capacity.per_thousand_ticks, @outage_capacity.per_thousand_ticks).ceil_div(1000)
 }
 
+pub spec fn Scenario.capacity_before(self, tick: Ticks, outage_end: Ticks) -> Int {
+  back_up = min(outage_end, tick)
+  @outage_capacity.before(back_up) + @capacity.before(tick) - @capacity.before(back_up)
+}
+
 // All that the service can do from `start` up to `end`.
 pub fn Scenario.capacity_between(self, start: Ticks, end: Ticks, outage_end: Ticks) -> Count {
   require start <= end
+  claim result == @capacity_before(end, outage_end) - @capacity_before(start, outage_end)
 
   back_up = outage_end.clamp(start, end)
   @outage_capacity.before(back_up)

@@ -177,3 +177,17 @@ pub proof fn share_is(count: Int, phase: Int, width: Int, slot: Int) {
     so_far + remainder - width * more,
   )
 }
+
+pub proof fn is_whole(part: [Int], whole: [Int]) {
+  require is_part(part, whole)
+  claim part.sum() <= whole.sum() and if part.sum() == whole.sum() { part == whole }
+  claim every count in part { count <= part.sum() }
+}
+
+pub proof fn chooses(counts: [Int], wanted: Int, roll: u32, at: Int) {
+  require 0 <= wanted <= counts.sum(), 0 <= at < counts.size, every count in counts { count >= 0 }
+  claim chosen(counts, wanted, roll)[at] == chosen_at(counts, at, wanted, roll)
+  claim 0 <= counts[..at].sum() and counts[..at].sum() + counts[at] <= counts.sum()
+
+  unfold chosen(counts, wanted, roll)
+}

@@ -297,21 +297,23 @@ pub proof fn Model.waits(self, tick: Int) {
 }
 
 // A request that makes this attempt does so within this many ticks of arriving.
-pub spec fn Model.lead(self, attempt: Int) -> Int {
+pub spec fn lead_of(policy: Policy, attempt: Int) -> Int {
   opaque
 
   claim result >= 0
 
   if attempt <= 0 { return 0 }
-  @lead(attempt - 1) + @policy.timeout + (@policy.delays.get(attempt - 1)?.longest else 0)
+  lead_of(policy, attempt - 1) + policy.timeout + (policy.delays.get(attempt - 1)?.longest else 0)
 }
+
+pub spec fn Model.lead(self, attempt: Int) -> Int { lead_of(@policy, attempt) }
 
 pub proof fn Model.leads(self, attempt: Int) {
   require 0 <= attempt <= @policy.delays.size
   claim @lead(attempt)
     == attempt * @policy.timeout + @policy.delays[..attempt].sum(window => window.longest)
 
-  unfold @lead(attempt)
+  unfold lead_of(@policy, attempt)
   if attempt > 0 { @leads(attempt - 1) }
 }
 
@@ -319,7 +321,7 @@ pub proof fn Model.leads_more(self, earlier: Int, later: Int) {
   require 0 <= earlier < later
   claim @lead(earlier) + @policy.timeout <= @lead(later)
 
-  unfold @lead(later)
+  unfold lead_of(@policy, later)
   if earlier < later - 1 { @leads_more(earlier, later - 1) }
 }
 
@@ -329,7 +331,7 @@ proof fn Model.moves_on(self, attempt: Int, arrival: Int, tick: Int) {
   claim @total(:sent, 0, arrival)
     <= @total(:sent, attempt, arrival + @lead(attempt)) + @all_ended(attempt, tick)
 
-  unfold @lead(attempt)
+  unfold lead_of(@policy, attempt)
   unfold @all_ended(attempt, tick)
   if attempt > 0 {
     (last, next) = (attempt - 1, arrival + @lead(attempt))
