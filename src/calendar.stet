@@ -23,6 +23,7 @@ pub const horizon = 3 * max_ticks
 
 pub type Calendar<T: Lane> {
   pub readonly window: Window,
+  pub readonly retry: ProofOnly<Retry>,
   spread: Spread<T>,     // spaces the retries out as if the window began at once
   wait: Delay<T>,        // then holds them until it really does
   busy_until: Size = 0,  // from this tick on it's empty
@@ -76,7 +77,7 @@ pub fn Calendar.new(window: Window, retry: Retry, tables: Tables) -> Calendar<T>
     :vast(Box.of(Vast.new(width, retry)))
   }
 
-  Calendar { window, spread, wait: Delay.new(window.shortest) }
+  Calendar { window, retry: proof_only(retry), spread, wait: Delay.new(window.shortest) }
 }
 
 // What `advance` will give for a later tick, if nothing more fails.
@@ -97,8 +98,8 @@ pub inline fn Calendar.advance(
   dice: RowDice,
   tick: Size,
   edit due: Counts<T>,
-  retry: ProofOnly<Retry>,
 ) {
+  spec retry = old @retry
   spec first = tick - tick % block
   spec window = old @window
   spec is_valid = (old self).is_sound(dice, retry, window, first, tick)
@@ -122,7 +123,7 @@ pub inline fn Calendar.advance(
     dice,
     tick,
     has_failures,
-    retry,
+    @retry,
     proof_only(window.width()),
     proof_only(old @busy_until - window.shortest),
   )
@@ -194,12 +195,8 @@ inline fn Spread.advance(
 }
 
 // This has to be called after the last tick of each block.
-pub inline fn Calendar.end_block(
-  edit self,
-  dice: ProofOnly<RowDice>,
-  retry: ProofOnly<Retry>,
-  first: ProofOnly<Int>,
-) {
+pub inline fn Calendar.end_block(edit self, dice: ProofOnly<RowDice>, first: ProofOnly<Int>) {
+  spec retry = old @retry
   spec tick = first + block
   spec is_valid = (old self).is_sound(dice, retry, old @window, first, tick)
   claim if is_valid {
@@ -249,7 +246,8 @@ pub inline fn Calendar.end_block(
 }
 
 // Empties the calendar, and returns how many retries were in it. `from` has to be its next tick.
-pub simd fn Calendar.drain(edit self, dice: RowDice, from: Ticks, retry: ProofOnly<Retry>) -> Row {
+pub simd fn Calendar.drain(edit self, dice: RowDice, from: Ticks) -> Row {
+  spec retry = old @retry
   spec first = from - from % block
   spec before = old self
   spec is_valid = before.is_sound(dice, retry, before.window, first, from)
@@ -267,7 +265,7 @@ pub simd fn Calendar.drain(edit self, dice: RowDice, from: Ticks, retry: ProofOn
 
   var waiting = zeros, due = empty<T>()
   for tick in from..@busy_until {
-    invariant @busy_until == before.busy_until and @window == before.window
+    invariant @busy_until == before.busy_until and @window == before.window and @retry == retry
     invariant if is_valid {
       @is_sound(dice, retry, before.window, tick - tick % block, tick) and every k in 0..lanes {
         waiting[k] == wrapped<u32>(before.all_pending(k, first, from, tick))
@@ -277,11 +275,9 @@ pub simd fn Calendar.drain(edit self, dice: RowDice, from: Ticks, retry: ProofOn
       }
     }
 
-    @advance(empty(), dice, tick, edit due, retry)
+    @advance(empty(), dice, tick, edit due)
     waiting = plus(waiting, widen(due))
-    if (tick + 1) % block == 0 {
-      @end_block(proof_only(dice), retry, proof_only(tick + 1 - block))
-    }
+    if (tick + 1) % block == 0 { @end_block(proof_only(dice), proof_only(tick + 1 - block)) }
   }
 
   waiting

@@ -4,9 +4,9 @@ import ./rows { each_lane, from_wide }
 
 fn Calendar.step(edit self, failed: Row, keys: Row, tick: Size) -> Row {
   var due = empty<T>()
-  @advance(from_wide(failed), RowDice.new(keys), tick, edit due, proof_only(3))
+  @advance(from_wide(failed), RowDice.new(keys), tick, edit due)
   if (tick + 1) % block == 0 {
-    @end_block(proof_only(RowDice.new(keys)), proof_only(3), proof_only(tick + 1 - block))
+    @end_block(proof_only(RowDice.new(keys)), proof_only(tick + 1 - block))
   }
 
   widen(due)
@@ -43,7 +43,7 @@ fn expect_even_in<T: Lane>(take calendar: Calendar<T>, ticks: Int, seed: u64) {
     expect calendar.step(failed, keys, tick) == expected[tick]
   }
 
-  expect calendar.drain(RowDice.new(zeros), ticks, proof_only(3))
+  expect calendar.drain(RowDice.new(zeros), ticks)
     == each_lane(k => u32(expected[ticks..].sum(row => Int(row[k]))))
 }
 
@@ -65,7 +65,12 @@ test "so do those in the widest window that short lanes take" {
 // Uses the method for the widest windows on one that's quicker to check.
 fn vast_calendar<T: Lane>(width: Int) -> Calendar<T> {
   window = Window { shortest: 1, longest: width }
-  Calendar { window, spread: :vast(Box.of(Vast.new(width, 3))), wait: Delay.new(window.shortest) }
+  Calendar {
+    window,
+    retry: proof_only(3),
+    spread: :vast(Box.of(Vast.new(width, 3))),
+    wait: Delay.new(window.shortest),
+  }
 }
 
 test "so do those in a ring of blocks, as it goes around" {
@@ -88,7 +93,7 @@ test "a calendar that has emptied can be used again" {
   var calendar = Calendar<u16>.new(window, 0, Tables.new([window]))
   for tick in [0, 2021, 4095] {
     expect calendar.step([7; lanes], zeros, tick) == zeros
-    expect calendar.drain(RowDice.new(zeros), tick + 1, proof_only(3)) == [7; lanes]
+    expect calendar.drain(RowDice.new(zeros), tick + 1) == [7; lanes]
     expect calendar.step(zeros, zeros, tick + 2000) == zeros
   }
 }
@@ -103,6 +108,5 @@ test "a tally's counts can reach the width" {
     due = plus(due, calendar.step([u32(width - 1); lanes], keys, tick))
   }
 
-  expect plus(due, calendar.drain(RowDice.new(zeros), ticks, proof_only(3)))
-    == [u32(ticks * (width - 1)); lanes]
+  expect plus(due, calendar.drain(RowDice.new(zeros), ticks)) == [u32(ticks * (width - 1)); lanes]
 }

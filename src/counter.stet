@@ -10,6 +10,9 @@ pub inline fn Counter.add(edit self, count: Row) { @recent = plus(@recent, count
 
 // Makes room for another block.
 pub inline fn Counter.carry(edit self) {
+  claim @recent == zeros
+    and every k in 0..lanes { @earlier[k] == (old @earlier)[k] + (old @recent)[k] }
+
   for k in 0..lanes { @earlier[k] += @recent[k] }
   @recent = zeros
 }

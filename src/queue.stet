@@ -3,8 +3,11 @@
 // It's first in, first out, so the attempts that have timed out are all at its front. And at a
 // batch's deadline, whatever is live beyond the later batches has to be its own.
 import ./counter { Counter, Totals }
-import ./rows { Row, lanes, least, minus, plus, zeros }
-import ./scenario { Requests }
+import ./model { Model, tick_in }
+import ./rows { Row, block, lanes, least, minus, plus, zeros }
+import ./scenario { Requests, Ticks }
+
+part proofs/queue
 
 // A backlog can outgrow a lane, if the queue has no limit. The rest of it is then set aside.
 pub const most_stale = (1 << 31) - 1
@@ -24,6 +27,20 @@ pub type Queue {
 }
 
 pub fn Queue.new(limit: Requests?, batches: Size) -> Queue {
+  claim result.newest == 0 and result.served == Counter {} and result.worked == Counter {}
+  claim every model: Model {
+    every k in 0..lanes {
+      if model.backlog == 0
+          and model.scenario.queue_limit == limit
+          and model.ring_size() == batches {
+        result.follows(k, model, model.start, model.start)
+      }
+    }
+  } by {
+    model.begins()
+    result.starts(k, model)
+  }
+
   Queue {
     limit: [u32(limit else u32.max_value()); lanes],
     batch_sizes: List.filled(batches, zeros),
@@ -34,7 +51,33 @@ pub fn Queue.new(limit: Requests?, batches: Size) -> Queue {
 pub data Failures { refused: Row, oldest: Row, late: Row }
 
 // Runs a tick, and retires the oldest batch, whose place the next tick's takes.
-pub inline fn Queue.step(edit self, sent: Row, capacity: Row) -> Failures {
+pub inline fn Queue.step(
+  edit self,
+  sent: Row,
+  capacity: Row,
+  models: ProofOnly<List<Model>>,
+  tick: ProofOnly<Ticks>,
+) -> Failures {
+  spec is_valid = models.size == lanes and every k in 0..lanes {
+    (old self).can_step(k, models[k], tick, sent[k], capacity[k])
+  }
+
+  claim every k in 0..lanes {
+    if is_valid {
+      @follows(k, models[k], tick - tick % block, tick + 1) and result.are_of(k, models[k], tick)
+    }
+  } by {
+    models[k].steps(tick)
+    models[k].refuses(tick)
+    models[k].has_capacity(tick)
+  }
+
+  claim if is_valid {
+    @newest == if old @newest + 1 < models[0].ring_size() { old @newest + 1 } else { 0 }
+  }
+
+  claim @served.earlier == old @served.earlier and @worked.earlier == old @worked.earlier
+
   offered = plus(@length, sent)
   worked = least(offered, capacity)
   left = minus(offered, worked)
@@ -43,6 +86,20 @@ pub inline fn Queue.step(edit self, sent: Row, capacity: Row) -> Failures {
 
   refused = minus(left, @length)
   admitted = minus(sent, refused)
+  prove every k in 0..lanes {
+    if is_valid {
+      refused[k] == models[k].refusals(tick)
+        and admitted[k] == models[k].admitted(tick).sum()
+        and @set_aside[k] + @length[k] == models[k].queued(tick + 1)
+        and worked[k] + @length[k] == (old @length)[k] + admitted[k]
+        and worked[k] <= models[k].scenario.most_capacity()
+    }
+  } by {
+    models[k].steps(tick)
+    models[k].refuses(tick)
+    models[k].has_capacity(tick)
+  }
+
   callers = plus(@live, admitted)
   unanswered = least(callers, @length)
   @served.add(minus(callers, unanswered))
@@ -50,6 +107,14 @@ pub inline fn Queue.step(edit self, sent: Row, capacity: Row) -> Failures {
   @batch_sizes[@newest] = admitted
   @newest = if @newest + 1 < @batch_sizes.size { @newest + 1 } else { 0 }
   oldest = @batch_sizes[@newest]
+  prove every k in 0..lanes {
+    if is_valid {
+      @has_batches(k, models[k], tick + 1) and oldest[k] == models[k].oldest(tick).sum()
+    }
+  } by {
+    @turns(old self, k, models[k], tick)
+  }
+
   @later_batches = minus(plus(@later_batches, admitted), oldest)
   @live = least(unanswered, @later_batches)
   Failures { refused, oldest, late: minus(unanswered, @live) }
@@ -58,17 +123,63 @@ pub inline fn Queue.step(edit self, sent: Row, capacity: Row) -> Failures {
 pub inline fn Queue.stale(self, lane: Int) -> Int { @set_aside[lane] + @length[lane] - @live[lane] }
 
 // Leaves only the stale attempts.
-pub fn Queue.drop_live(edit self) {
+pub fn Queue.drop_live(
+  edit self,
+  models: ProofOnly<List<Model>>,
+  tick: ProofOnly<Ticks>,
+  resumed: ProofOnly<List<Model>>,
+) {
+  claim every k in 0..lanes {
+    if models.size == lanes
+        and resumed.size == lanes
+        and (old self).follows(k, models[k], tick, tick)
+        and resumed[k].scenario == models[k].scenario
+        and resumed[k].policy == models[k].policy
+        and resumed[k].backlog == models[k].stale(tick) > 0 {
+      @follows(k, resumed[k], resumed[k].start, resumed[k].start)
+    }
+  } by {
+    resumed[k].begins()
+    @starts(k, resumed[k])
+  }
+
   @length = minus(@length, @live)
   (@live, @later_batches) = (zeros, zeros)
   @batch_sizes.fill(zeros)
 }
 
 // Makes room in the lanes for another block.
-pub inline fn Queue.carry(edit self) {
+pub inline fn Queue.carry(
+  edit self,
+  models: ProofOnly<List<Model>>,
+  first: ProofOnly<Ticks>,
+  tick: ProofOnly<Ticks>,
+) {
+  claim every k in 0..lanes {
+    if models.size == lanes
+        and (old self).follows(k, models[k], first, tick)
+        and can_set_aside(models[k], tick) {
+      @follows(k, models[k], tick, tick)
+    }
+  }
+
+  claim every k in 0..lanes {
+    @served.earlier[k] == (old @served).earlier[k] + (old @served).recent[k]
+      and @worked.earlier[k] == (old @worked).earlier[k] + (old @worked).recent[k]
+  }
+
   @served.carry()
   @worked.carry()
   for k in 0..lanes {
+    invariant every lane in 0..lanes {
+      if lane < k {
+        @length[lane] - @live[lane] == min((old self).stale_in(lane), most_stale)
+          and @set_aside[lane] == max((old self).stale_in(lane) - most_stale, 0)
+      } else {
+        @length[lane] == (old @length)[lane] and @set_aside[lane] == (old @set_aside)[lane]
+      }
+    }
+
     stale = @stale(k)
     kept = min(stale, most_stale)
     @length[k] = u32(kept + @live[k])

@@ -1,6 +1,6 @@
 // A scenario's rates, worked out for each tick in 32 bits, so that the lanes needn't divide.
-import ./dice { RowDice }
-import ./rows { Counts, Lane, block, lanes, plus }
+import ./dice { Roll, RowDice, scaled }
+import ./rows { Counts, Lane, block, lane_size, lanes, plus }
 import ./scenario { Rate, Scenario, Ticks, max_ticks }
 
 // A capacity that's too large for a lane is as good as the largest that fits, since no count
@@ -116,9 +116,16 @@ pub inline fn Timetable.each_arrival<T: Lane>(
 ) {
   rates = @from(start)
   dice.roll_block(start, :arrivals, (place, roll) => {
-    if start + place < end {
-      extra = roll.below([T.from_wide(rates[place].choices); lanes])
-      use(place, plus([T.from_wide(rates[place].fewest); lanes], extra))
-    }
+    if start + place < end { use(place, rates[place].arrivals<T>(roll)) }
   })
+}
+
+inline fn Rates.arrivals<T: Lane>(self, roll: Roll) -> Counts<T> {
+  claim every k in 0..lanes {
+    if @choices >= 1 and @fewest + @choices < lane_size<T>() {
+      result[k].wide() == @fewest + scaled(u32(65_536 * roll.high[k] + roll.low[k]), @choices)
+    }
+  }
+
+  plus([T.from_wide(@fewest); lanes], roll.below([T.from_wide(@choices); lanes]))
 }

@@ -23,6 +23,12 @@ pub fn run(
     return policies.map(policy => run_plainly(scenario, policy, seed, count))
   }
 
+  prove every policy in policies {
+    if vector.fits(scenario, policy) { vector.arrivals_fit(scenario) }
+  } by {
+    vector.fits_arrivals(scenario, policy)
+  }
+
   timetable = Timetable.new(scenario)
   groups = group_by_outage(scenario, timetable, seed, count)
   policies.map(policy => {
@@ -49,6 +55,8 @@ fn group_by_outage(
   seed: u64,
   count: Size,
 ) -> List<Group> {
+  proved require timetable.is_of(scenario) and vector.arrivals_fit(scenario)
+
   var order = List.filled_by(count, trial => u32(trial))
   order.sort_by_int(trial => -Dice.new(seed, trial).outage_length(scenario))
   parallel.filled_by(count.ceil_div(lanes), group => {

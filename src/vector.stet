@@ -6,15 +6,18 @@ import ./calendar { Calendar, Tables }
 import ./counter { Counter, Totals }
 import ./dice { Dice, Rolls, RowDice }
 import ./health { Health }
+import ./model { Model }
 import ./plain
 import ./queue { Failures, Queue, most_stale }
 import ./rows {
   Counts, Lane, Row, block, each_count, each_lane, each_short, empty, excess, from_wide, greatest,
   is_zero, lanes, least, minus, plus, widen, zeros,
 }
-import ./scenario { Budget, Outcome, Policy, Scenario, Ticks }
+import ./scenario { Budget, Outcome, Policy, Scenario, Ticks, max_ticks }
 import ./storm { Storm }
 import ./timetable { Rates, Timetable }
+
+part proofs/fits
 
 // Short lanes are exact while no tick has more attempts than this. Then a tick's failures, which
 // come from two batches, leave a lane's top bit clear.
@@ -36,6 +39,7 @@ type Trials<T: Lane> {
   involved: [Row; block] = [zeros; block],
   waiting: Row = zeros,  // as the block began
 
+  models: ProofOnly<List<Model>>,  // what each lane follows
   queue: Queue,
   health: Health,
   batches: List<Counts<T>>,  // the queue's ring of batches, with a row for each attempt number
@@ -72,13 +76,48 @@ pub fn fits(scenario: Scenario, policy: Policy) -> Bool {
 // A trial for each lane. They're the same under every policy, and so are their numbers of requests.
 pub type Group { keys: Row, requests: Totals }
 
+pub spec fn Group.dice(self, k: Int) -> Dice {
+  require 0 <= k < lanes
+
+  Dice { key: @keys[k] }
+}
+
+pub spec fn Group.is_of(self, scenario: Scenario) -> Bool {
+  every k in 0..lanes {
+    @requests[k] == @dice(k).requests_before(scenario, scenario.ticks)
+  }
+}
+
 pub simd fn Group.new(scenario: Scenario, timetable: Timetable, dice: [Dice; lanes]) -> Group {
+  proved require timetable.is_of(scenario) and arrivals_fit(scenario)
+  claim result.is_of(scenario) and every k in 0..lanes { result.dice(k) == dice[k] }
+
   keys = each_lane(k => dice[k].key)
   row_dice = RowDice.new(keys)
   var requests = Counter {}
   for start in 0..scenario.ticks by block {
+    invariant requests.recent == zeros
+    invariant every k in 0..lanes {
+      requests.earlier[k] == dice[k].requests_before(scenario, min(start, scenario.ticks))
+    }
+
     end = min(start + block, scenario.ticks)
-    timetable.each_arrival<u32>(row_dice, start, end, (_, fresh) => requests.add(fresh))
+    timetable.each_arrival<u32>(row_dice, start, end, (place, fresh) => {
+      invariant every k in 0..lanes {
+        requests.earlier[k] == dice[k].requests_before(scenario, start)
+          and requests.earlier[k] + requests.recent[k]
+            == dice[k].requests_before(scenario, min(start + place, end))
+      }
+
+      proof has_room_for(timetable, scenario, start + place)
+      prove every k in 0..lanes { fresh[k] == dice[k].new_requests(scenario, start + place) }
+      prove every k in 0..lanes { requests.recent[k] + fresh[k] <= most_stale } by {
+        block_arrives(scenario, dice[k], start, start + place + 1)
+      }
+
+      requests.add(fresh)
+    })
+
     requests.carry()
   }
 
@@ -93,6 +132,7 @@ pub fn run(scenario: Scenario, policy: Policy, dice: [Dice; lanes]) -> List<Outc
   proved require fits(scenario, policy)
   tested claim same as run_plainly
 
+  proof fits_arrivals(scenario, policy)
   timetable = Timetable.new(scenario)
   Plan.new(scenario, timetable, policy).run(Group.new(scenario, timetable, dice))
 }
@@ -132,6 +172,11 @@ fn Plan.run_in<T: Lane>(self, group: Group) -> List<Outcome>? {
   if trials.run(self, group.requests) { trials.outcomes(@scenario) } else { none }
 }
 
+spec fn Plan.models(self, keys: Row) -> [Model] {
+  range_list(0, lanes)
+    .map(k => Model { scenario: @scenario, policy: @policy, dice: Dice { key: keys[k] } })
+}
+
 fn Plan.calendars<T: Lane>(self) -> List<Calendar<T>> {
   List.filled_by(
     @policy.delays.size,
@@ -146,6 +191,7 @@ fn Trials.new(plan: Plan, keys: Row) -> Trials<T> {
   Trials {
     dice: RowDice.new(keys),
     outage_end,
+    models: proof_only(plan.models(keys)),
     arrivals: [empty<T>(); block],
     due: empty(),
     queue: Queue.new(scenario.queue_limit, batch_count),
@@ -188,13 +234,11 @@ simd fn Trials.run_block(edit self, plan: Plan, end: Ticks) -> Bool {
   }
 
   if end % block == 0 {
-    for retry, edit calendar in @calendars {
-      calendar.end_block(proof_only(@dice), proof_only(retry), proof_only(start))
-    }
+    for edit calendar in @calendars { calendar.end_block(proof_only(@dice), proof_only(start)) }
   }
 
   @waiting = @waiting_after(end - 1)
-  @carry()
+  @carry(proof_only(start))
   true
 }
 
@@ -237,9 +281,15 @@ fn Trials.is_swamped(self, storm: Storm) -> Bool {
   true
 }
 
+spec fn resumed_from(model: Model, tick: Ticks, resume: Ticks) -> Model {
+  backlog = if model.scenario.queue_limit is none { max(model.stale(tick), 0) } else { 0 }
+  Model { ..model, start: resume, backlog }
+}
+
 // Goes on to a later tick of a storm. The backlog is left as it is, since it's large enough
 // already.
 fn Trials.skip(edit self, plan: Plan, resume: Ticks) {
+  spec left_at = @now
   limit = @failed.size
   for retry in 0..limit - 1 { @abandon_later(@drain(retry), limit - 1 - retry) }
 
@@ -256,7 +306,9 @@ fn Trials.skip(edit self, plan: Plan, resume: Ticks) {
   }
 
   @now = resume
-  @queue.drop_live()
+  spec resumed = @models.map(model => resumed_from(model, left_at, resume))
+  @queue.drop_live(@models, proof_only(left_at), proof_only(resumed))
+  @models = proof_only(resumed)
   @batches.fill(empty())
   (@due, @waiting) = (empty<T>(), zeros)
   @calendars.clear()  // This frees their memory first.
@@ -281,11 +333,11 @@ fn Trials.abandon_the_rest(edit self, all_requests: Totals) {
 }
 
 // Makes room in the lanes for another block.
-inline fn Trials.carry(edit self) {
+inline fn Trials.carry(edit self, first: ProofOnly<Ticks>) {
   @requests.carry()
   @attempts.carry()
   @abandoned.carry()
-  @queue.carry()
+  @queue.carry(@models, first, proof_only(@now))
 }
 
 inline fn Trials.step(edit self, policy: Policy, rates: Rates, tick: Ticks) -> Bool {
@@ -299,7 +351,7 @@ inline fn Trials.step(edit self, policy: Policy, rates: Rates, tick: Ticks) -> B
 
   newest = @queue.newest * @failed.size
   @batches[newest] = fresh
-  failures = @queue.step(widen(sent), capacity)
+  failures = @queue.step(widen(sent), capacity, @models, proof_only(tick))
   oldest = @queue.newest * @failed.size
   @refuse(newest, sent, failures.refused, tick)
   @time_out(oldest, failures, tick)
@@ -364,7 +416,7 @@ inline fn Trials.retry(edit self, first: Size, tick: Ticks) {
   edit failed = @failed[..@calendars.size]
   var all_due = empty<T>()
   for retry, edit calendar in @calendars {
-    calendar.advance(failed[retry], @dice, tick, edit batch[retry], proof_only(retry))
+    calendar.advance(failed[retry], @dice, tick, edit batch[retry])
     failed[retry] = empty()
     all_due = each_count(k => all_due[k].add_to_check(batch[retry][k]))
   }
@@ -382,7 +434,7 @@ inline fn Trials.spend(edit self, budget: Budget, wanted: Row, fresh: Row) -> Ro
 // Empties a calendar, and returns all the requests that were waiting for its retry.
 fn Trials.drain(edit self, retry: Int) -> Row {
   due = widen(@batches[@queue.newest * @failed.size + retry + 1])
-  plus(due, @calendars[retry].drain(@dice, @now, proof_only(retry)))
+  plus(due, @calendars[retry].drain(@dice, @now))
 }
 
 // The waiting requests are counted from the calendars themselves, so that Outcome's check would

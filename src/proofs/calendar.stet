@@ -810,6 +810,7 @@ pub spec fn Calendar.is_sound(
   opaque
 
   @window == window
+    and @retry == retry
     and @wait.ring.size == window.shortest + 1
     and @spread.is_sound(dice, retry, window.width(), @busy_until - window.shortest, first, tick)
     and every k in 0..lanes {
@@ -832,7 +833,10 @@ pub spec fn Calendar.is_empty_at(
 proof fn Calendar.begins(self, dice: RowDice, retry: Int, first: Ticks) {
   spec width = @window.width()
 
-  require first % block == 0, @busy_until == 0, @wait.ring.size == @window.shortest + 1
+  require first % block == 0,
+    @retry == retry,
+    @busy_until == 0,
+    @wait.ring.size == @window.shortest + 1
   require every k in 0..lanes {
     every calls in 0..@window.shortest { @wait.ahead(k, calls) == 0 }
   }
@@ -935,7 +939,7 @@ proof fn Calendar.advances(
   require @busy_until == tick + @window.longest + 1 + block
     or (@busy_until == before.busy_until and every k in 0..lanes { failed[k].wide() == 0 })
   require @spread.is_shaped(dice, retry, width, @busy_until - shortest, first, tick + 1)
-  require @wait.has_taken(before.wait, spaced)
+  require @retry == retry, @wait.has_taken(before.wait, spaced)
   require every k in 0..lanes {
     due[k].wide() == (if @wait.ring.size == 1 { spaced[k].wide() } else { before.wait.ahead(k, 0) })
       and spaced[k].wide() == wrapped<T>(
@@ -990,6 +994,7 @@ proof fn Calendar.ends(self, before: Calendar<T>, dice: RowDice, retry: Retry, f
   spec tick = first + block
 
   require before.is_sound(dice, retry, @window, first, tick),
+    @retry == retry,
     @wait == before.wait,
     @busy_until == before.busy_until
   require @spread.is_shaped(

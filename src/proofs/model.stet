@@ -458,3 +458,33 @@ pub proof fn Model.spreads(self, retry: Int, until: Int, tick: Int, most: Int) {
     }
   }
 }
+
+// The attempts that are in a batch at some time from `first` to `last`.
+pub spec fn Model.load(self, first: Int, last: Int) -> Int {
+  @in_batches(first) + @sums(last).attempts - @sums(first).attempts
+}
+
+// A ring of batches needn't be longer than the run.
+pub spec fn Model.ring_size(self) -> Int { min(@policy.timeout, @scenario.ticks + 1) }
+
+// The tick whose batch is in a slot of the ring, when `tick` has the newest one.
+pub spec fn tick_in(slot: Int, newest: Int, size: Int, tick: Int) -> Int {
+  if slot <= newest { tick - newest + slot } else { tick - newest + slot - size }
+}
+
+pub proof fn Model.is_blank(self, tick: Int) {
+  require tick < @start
+  claim every count in @admitted(tick) { count == 0 }
+
+  prove every attempt in 0..@limit() { @admitted(tick)[attempt] == 0 } by { @flows(attempt, tick) }
+}
+
+pub proof fn Model.retires(self, tick: Int) {
+  require tick < @scenario.ticks
+  claim @oldest(tick) == @admitted(tick + 1 - @ring_size())
+
+  if @ring_size() < @policy.timeout {
+    @is_blank(tick + 1 - @ring_size())
+    @is_blank(tick + 1 - @policy.timeout)
+  }
+}

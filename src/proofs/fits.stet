@@ -1,0 +1,189 @@
+// Why no count is too large for a lane, if `fits` says so.
+part of vector
+
+pub spec fn is_fit(scenario: Scenario, policy: Policy) -> Bool {
+  opaque
+
+  fits(scenario, policy)
+}
+
+spec fn busiest_of(scenario: Scenario) -> Int {
+  2 * scenario.traffic.per_thousand_ticks.ceil_div(1000)
+}
+
+// Its backlog is no more than the requests before it could have made.
+pub spec fn is_fitting(model: Model) -> Bool {
+  opaque
+
+  earlier = if model.start == 0 {
+    0
+  } else {
+    model.scenario.herd + busiest_of(model.scenario) * model.start
+  }
+
+  is_fit(model.scenario, model.policy) and model.backlog <= model.limit() * earlier
+}
+
+proof fn arrive_at_most(scenario: Scenario, tick: Ticks) {
+  spec arrivals = scenario.arrivals(tick)
+  claim 1 <= arrivals.choices
+  claim arrivals.fewest + arrivals.choices - 1
+    <= busiest_of(scenario) + if tick == 0 { scenario.herd } else { 0 }
+
+  usual = scenario.traffic.at(tick)
+  prove usual <= scenario.traffic.per_thousand_ticks.ceil_div(1000)
+  prove usual * scenario.noise <= 100 * usual
+}
+
+proof fn requests_are_few(model: Model, from: Int, to: Int) {
+  require model.start <= from <= to <= max_ticks
+  decreases to - from
+  claim model.total(:sent, 0, to) - model.total(:sent, 0, from)
+    <= busiest_of(model.scenario) * (to - from)
+      + if from == 0 < to { model.scenario.herd } else { 0 }
+
+  if from < to {
+    requests_are_few(model, from, to - 1)
+    model.adds(0, to - 1)
+    unfold model.fresh(to - 1)
+    arrive_at_most(model.scenario, to - 1)
+  }
+}
+
+pub proof fn block_fits(model: Model, first: Ticks, last: Ticks) {
+  require is_fitting(model),
+    model.start <= first <= last <= min(first + block, model.scenario.ticks)
+  claim model.load(first, last) <= most_stale
+  claim model.sums(last).requests - model.sums(first).requests + model.waiting(first) <= most_stale
+
+  (scenario, policy) = (model.scenario, model.policy)
+  unfold is_fitting(model)
+  unfold is_fit(scenario, policy)
+  storm.lifetime_is_lead(scenario, policy)
+  model.leads_more(0, model.limit())
+  model.stays_small(first, last)
+  from = max(first + 1 - policy.lifetime(), model.start)
+  requests_are_few(model, from, last)
+  span = min(policy.lifetime() + block, max(scenario.ticks, 1))
+  prove busiest_of(scenario) * (last - from) <= busiest_of(scenario) * span
+  most = scenario.herd + busiest_of(scenario) * span
+  prove model.recent(first, last) <= most and most * model.limit() <= most_stale
+  prove model.limit() * model.recent(first, last) <= most * model.limit()
+    and most <= most * model.limit()
+}
+
+proof fn backlog_is_small(model: Model, tick: Ticks, later: Ticks) {
+  require is_fitting(model), model.start <= tick <= later, later > 0
+  claim model.queued(tick)
+    <= model.limit() * (model.scenario.herd + busiest_of(model.scenario) * later)
+
+  unfold is_fitting(model)
+  model.begins()
+  model.stays_small(model.start, tick)
+  model.leads_more(0, model.limit())
+  requests_are_few(model, model.start, tick)
+  queue_is_sent(model, tick)
+  busiest = busiest_of(model.scenario)
+  earlier = if model.start == 0 { 0 } else { model.scenario.herd + busiest * model.start }
+  prove busiest * tick <= busiest * later
+  prove earlier + model.recent(model.start, tick) <= model.scenario.herd + busiest * later
+  prove model.queued(tick) <= model.limit() * (earlier + model.recent(model.start, tick))
+}
+
+proof fn queue_is_sent(model: Model, tick: Ticks) {
+  require model.start <= tick
+  claim model.queued(tick) <= model.backlog + model.sums(tick).attempts
+
+  if tick > model.start {
+    queue_is_sent(model, tick - 1)
+    model.steps(tick - 1)
+  } else {
+    model.begins()
+  }
+}
+
+pub proof fn backlog_fits(model: Model, tick: Ticks) {
+  require is_fitting(model), model.start <= tick <= model.scenario.ticks, tick > 0
+  claim queue.can_set_aside(model, tick)
+
+  unfold is_fitting(model)
+  unfold is_fit(model.scenario, model.policy)
+  model.refuses(tick)
+  backlog_is_small(model, tick, model.scenario.ticks)
+}
+
+pub proof fn credit_fits(model: Model, tick: Ticks) {
+  require is_fitting(model)
+  claim if model.policy.budget is some(budget) {
+    model.credit(tick) + model.fresh(tick) * budget.percent <= u32.max_value()
+      and budget.most_kept() <= u32.max_value()
+  }
+
+  unfold is_fitting(model)
+  unfold is_fit(model.scenario, model.policy)
+  unfold model.credit(tick)
+  unfold model.fresh(tick)
+  arrive_at_most(model.scenario, tick)
+  if model.policy.budget is some(budget) {
+    prove model.fresh(tick) * budget.percent
+      <= (model.scenario.herd + busiest_of(model.scenario)) * budget.percent
+  }
+}
+
+// A block's new requests fit in a lane, which doesn't depend on the policy.
+pub spec fn arrivals_fit(scenario: Scenario) -> Bool {
+  scenario.herd + busiest_of(scenario) * min(block, max(scenario.ticks, 1)) <= most_stale
+}
+
+pub proof fn fits_arrivals(scenario: Scenario, policy: Policy) {
+  require is_fit(scenario, policy)
+  claim arrivals_fit(scenario)
+
+  unfold is_fit(scenario, policy)
+  span = min(policy.lifetime() + block, max(scenario.ticks, 1))
+  most = scenario.herd + busiest_of(scenario) * span
+  prove busiest_of(scenario) * min(block, max(scenario.ticks, 1)) <= busiest_of(scenario) * span
+  prove most <= most * policy.attempt_limit()
+}
+
+proof fn block_arrives(scenario: Scenario, dice: Dice, first: Ticks, last: Ticks) {
+  require arrivals_fit(scenario), first <= last <= min(first + block, scenario.ticks)
+  claim 0
+    <= dice.requests_before(scenario, last) - dice.requests_before(scenario, first)
+    <= most_stale
+
+  model = Model { scenario, policy: Policy { timeout: 1 }, dice }
+  counts_requests(model, first)
+  counts_requests(model, last)
+  model.balances(first)
+  model.balances(last)
+  model.grows(0, first, last)
+  requests_are_few(model, first, last)
+  prove busiest_of(scenario) * (last - first)
+    <= busiest_of(scenario) * min(block, max(scenario.ticks, 1))
+}
+
+proof fn counts_requests(model: Model, tick: Ticks) {
+  require model.start <= tick
+  claim model.sums(tick).requests
+    == model.dice.requests_before(model.scenario, tick)
+      - model.dice.requests_before(model.scenario, model.start)
+
+  if tick > model.start {
+    counts_requests(model, tick - 1)
+    model.steps(tick - 1)
+    unfold model.fresh(tick - 1)
+  } else {
+    model.begins()
+  }
+}
+
+proof fn has_room_for(timetable: Timetable, scenario: Scenario, tick: Ticks) {
+  require timetable.is_of(scenario), arrivals_fit(scenario), tick < scenario.ticks
+  claim timetable.describes(scenario, tick) and 1 <= timetable.at(tick).choices
+  claim timetable.at(tick).fewest + timetable.at(tick).choices <= u32.max_value()
+
+  unfold timetable.is_of(scenario)
+  arrive_at_most(scenario, tick)
+  prove busiest_of(scenario) <= busiest_of(scenario) * min(block, max(scenario.ticks, 1))
+}
