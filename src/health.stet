@@ -84,7 +84,7 @@ pub inline fn Health.has_cleared(self) -> Bool {
 // How long a lane took to recover, once its trial has ended.
 pub fn Health.recovery(self, lane: Int, scenario: Scenario) -> Ticks? {
   claim every outage_end: Ticks {
-    if @is_at(lane, max_ticks, outage_end) { result == @watch(lane).recovery(scenario, outage_end) }
+    if @is_at(lane, max_ticks, outage_end) { result == @watch(lane).time(scenario, outage_end) }
   }
 
   if @trouble[lane] != 0 or Int(@cleared_at[lane]) + scenario.settle > scenario.ticks {

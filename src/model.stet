@@ -253,6 +253,8 @@ pub spec fn Model.watch(self, tick: Ticks) -> Watch {
   if tick <= @start { Watch {} } else { @watch(tick - 1).after(tick - 1, @pulse(tick - 1)) }
 }
 
+pub spec fn Model.recovery(self) -> Int? { @watch(@scenario.ticks).time(@scenario, @outage_end()) }
+
 pub spec fn Model.ends_in(self, outcome: Outcome) -> Bool {
   sums = @sums(@scenario.ticks)
   outcome.requests == sums.requests
@@ -260,5 +262,5 @@ pub spec fn Model.ends_in(self, outcome: Outcome) -> Bool {
     and outcome.abandoned == sums.abandoned
     and outcome.attempts == sums.attempts
     and outcome.wasted == sums.worked - sums.served
-    and outcome.recovery == @watch(@scenario.ticks).recovery(@scenario, @outage_end())
+    and outcome.recovery == @recovery()
 }

@@ -22,6 +22,8 @@ pub fn Watch.after(self, tick: Ticks, pulse: Pulse) -> Watch {
 
 // A quiet service hasn't recovered while retries are still waiting, since they may swamp it again.
 pub fn Watch.recovery(self, scenario: Scenario, outage_end: Ticks) -> Ticks? {
+  claim result == @time(scenario, outage_end)
+
   if (try @cleared_at) + scenario.settle > scenario.ticks { return none }
   (try @drained_at) - outage_end
 }
@@ -47,6 +49,11 @@ pub spec fn is_recovery(time: Ticks?, history: [Pulse], outage_end: Int, settle:
       and is_drained(history, outage_end + ticks)
       and every tick in 0..outage_end + ticks { not is_drained(history, tick) }
   }
+}
+
+pub spec fn Watch.time(self, scenario: Scenario, outage_end: Int) -> Int? {
+  if (try @cleared_at) + scenario.settle > scenario.ticks { return none }
+  (try @drained_at) - outage_end
 }
 
 pub spec fn Watch.has_followed(self, history: [Pulse]) -> Bool {

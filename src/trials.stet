@@ -56,6 +56,7 @@ fn group_by_outage(
   count: Size,
 ) -> List<Group> {
   proved require timetable.is_of(scenario) and vector.arrivals_fit(scenario)
+  claim every group in result { group.is_of(scenario) }
 
   var order = List.filled_by(count, trial => u32(trial))
   order.sort_by_int(trial => -Dice.new(seed, trial).outage_length(scenario))

@@ -2,22 +2,24 @@
 //
 // All the lanes are at the same tick of the same policy, so they always use the same row of each
 // table, and nothing has to be gathered or scattered. Only the counts in the rows differ.
-import ./calendar { Calendar, Tables }
+import ./calendar { Calendar, Tables, horizon }
 import ./counter { Counter, Totals }
 import ./dice { Dice, Rolls, RowDice }
 import ./health { Health }
-import ./model { Model }
+import ./model { Model, Sums, tick_in }
 import ./plain
 import ./queue { Failures, Queue, most_stale }
+import ./recovery { Watch }
 import ./rows {
   Counts, Lane, Row, block, each_count, each_lane, each_short, empty, excess, from_wide, greatest,
-  is_zero, lanes, least, minus, plus, widen, zeros,
+  is_zero, lane_size, lanes, least, minus, plus, widen, wrapped, zeros,
 }
-import ./scenario { Budget, Outcome, Policy, Scenario, Ticks, max_ticks }
+import ./scenario { Budget, Outcome, Policy, Retry, Scenario, Ticks, max_ticks }
+import ./shares { chosen, chosen_by }
 import ./storm { Storm }
 import ./timetable { Rates, Timetable }
 
-part proofs/fits
+part proofs/fits, proofs/vector
 
 // Short lanes are exact while no tick has more attempts than this. Then a tick's failures, which
 // come from two batches, leave a lane's top bit clear.
@@ -52,6 +54,7 @@ type Trials<T: Lane> {
   attempts: Counter = Counter {},
   abandoned: Counter = Counter {},
 }
+  claim @models.size == lanes
 
 // Whether every count is sure to fit in a lane. None is more than the attempts of the requests that
 // take part in one block, apart from the credit, the backlog, and places in a `Choice`, which may
@@ -130,6 +133,11 @@ fn run_plainly(scenario: Scenario, policy: Policy, dice: [Dice; lanes]) -> List<
 
 pub fn run(scenario: Scenario, policy: Policy, dice: [Dice; lanes]) -> List<Outcome> {
   proved require fits(scenario, policy)
+  claim result.size == lanes and every k, outcome in result {
+    if plain.run(scenario, policy, dice[k]) returns plainly { outcome == plainly }
+  }
+
+  // The proof is only of calls that return, so this tests that the lanes do.
   tested claim same as run_plainly
 
   proof fits_arrivals(scenario, policy)
@@ -139,16 +147,24 @@ pub fn run(scenario: Scenario, policy: Policy, dice: [Dice; lanes]) -> List<Outc
 
 // What all of a policy's trials have in common.
 pub type Plan {
-  scenario: Scenario,
+  pub readonly scenario: Scenario,
   timetable: Timetable,
   policy: Policy,
   tables: Tables,
   storm: Storm?,
 }
+  claim @is_valid()
+
+pub spec fn Plan.model(self, dice: Dice) -> Model {
+  Model { scenario: @scenario, policy: @policy, dice }
+}
 
 pub fn Plan.new(scenario: Scenario, timetable: Timetable, policy: Policy) -> Plan {
-  proved require fits(scenario, policy)
+  proved require fits(scenario, policy) and timetable.is_of(scenario) and timetable.quietest >= 0
+  claim result.scenario == scenario
+    and every dice: Dice { result.model(dice) == Model { scenario, policy, dice } }
 
+  proof unfold is_fit(scenario, policy)
   Plan {
     scenario,
     timetable,
@@ -160,6 +176,10 @@ pub fn Plan.new(scenario: Scenario, timetable: Timetable, policy: Policy) -> Pla
 
 // Tries short lanes first, if it looks as if they'll do.
 pub fn Plan.run(self, group: Group) -> List<Outcome> {
+  proved require group.is_of(@scenario)
+  claim result.size == lanes
+    and every k, outcome in result { @model(group.dice(k)).ends_in(outcome) }
+
   is_small = @timetable.busiest * @policy.attempt_limit() <= most_short
     and @policy.delays.all(window => window.width() <= widest_short)
   if is_small and @run_in<u16>(group) is some(outcomes) { return outcomes }
@@ -168,16 +188,40 @@ pub fn Plan.run(self, group: Group) -> List<Outcome> {
 }
 
 fn Plan.run_in<T: Lane>(self, group: Group) -> List<Outcome>? {
-  var trials = Trials<T>.new(self, group.keys)
-  if trials.run(self, group.requests) { trials.outcomes(@scenario) } else { none }
-}
+  proved require group.is_of(@scenario) and @suits<T>()
+  claim if result is some(outcomes) {
+    outcomes.size == lanes
+      and every k, outcome in outcomes { @model(group.dice(k)).ends_in(outcome) }
+  }
 
-spec fn Plan.models(self, keys: Row) -> [Model] {
-  range_list(0, lanes)
-    .map(k => Model { scenario: @scenario, policy: @policy, dice: Dice { key: keys[k] } })
+  var trials = Trials<T>.new(self, group.keys)
+  spec models = trials.models
+  prove every k in 0..lanes {
+    group.requests[k] == models[k].sums(@scenario.ticks).requests
+  } by {
+    counts_requests(models[k], @scenario.ticks)
+  }
+
+  if trials.run(self, group.requests) {
+    trials.outcomes(@scenario, proof_only(models))
+  } else {
+    none
+  }
 }
 
 fn Plan.calendars<T: Lane>(self) -> List<Calendar<T>> {
+  proved require @suits<T>()
+  claim result.size == @policy.delays.size
+  claim every retry, calendar in result {
+    every dice: RowDice {
+      every first: Ticks {
+        if first % block == 0 {
+          calendar.is_empty_at(dice, retry, @policy.delays[retry], first)
+        }
+      }
+    }
+  }
+
   List.filled_by(
     @policy.delays.size,
     retry => Calendar<T>.new(@policy.delays[retry], retry, @tables),
@@ -185,6 +229,20 @@ fn Plan.calendars<T: Lane>(self) -> List<Calendar<T>> {
 }
 
 fn Trials.new(plan: Plan, keys: Row) -> Trials<T> {
+  proved require plan.suits<T>()
+  claim result.is_between_blocks() and result.is_of(plan) and result.now == 0 by {
+    result.begins(0)
+  }
+
+  claim result.models == plan.models(keys)
+      and every k in 0..lanes { result.offset(k) == Sums {} } by {
+    result.begins(0)
+  }
+
+  prove every k in 0..lanes { is_fitting(plan.models(keys)[k]) } by {
+    unfold is_fitting(plan.models(keys)[k])
+  }
+
   (scenario, policy) = (plan.scenario, plan.policy)
   batch_count = min(policy.timeout, scenario.ticks + 1)
   outage_end = each_lane(k => u32(Dice { key: keys[k] }.outage_length(scenario)))
@@ -205,46 +263,158 @@ fn Trials.new(plan: Plan, keys: Row) -> Trials<T> {
 
 // Returns false if a tick had too many attempts for the lanes.
 fn Trials.run(edit self, plan: Plan, all_requests: Totals) -> Bool {
+  spec trials = old @models
+  proved require @is_between_blocks()
+    and @is_of(plan)
+    and @now == 0
+    and @stands_for(trials, plan, false, 0)
+  proved require every k, trial in trials {
+    all_requests[k] == trial.sums(plan.scenario.ticks).requests
+  }
+
+  claim if result {
+    every k, trial in trials { @ends_as(k, trial) }
+  }
+
+  spec var left_at: Ticks = 0
   ticks = plan.scenario.ticks
   var has_skipped = false
   while @now < ticks {
+    invariant @is_between_blocks() and @is_of(plan) and (@now % block == 0 or @now == ticks)
+    invariant @stands_for(trials, plan, has_skipped, left_at)
+
     if not @run_block(plan, min(@now + block, ticks)) { return false }
 
     if plan.timetable.keeps_up and @is_idle() {
-      @serve_the_rest(all_requests)
-      break
+      prove not has_skipped by {
+        if has_skipped {
+          @models[0].storms(@models[0].start, @now, plan.timetable.quietest)
+          @models[0].waits(@now)
+        }
+      }
+
+      @serve_the_rest(all_requests, proof_only(plan))
+      return true
     }
 
     if plan.storm is some(storm) and @now < storm.resume and @is_swamped(storm) {
+      prove not has_skipped
+      prove every k in 0..lanes { trials[k].is_swamped(@now, plan.timetable.quietest) } by {
+        plan.is_swamping(trials[k], @now)
+      }
+
+      proof trials[0].leads_more(0, trials[0].limit())
+      spec left_at = @now
       @skip(plan, storm.resume)
+      prove every k in 0..lanes { @models[k].is_swamped(@now, plan.timetable.quietest) } by {
+        @models[k].begins()
+        plan.is_swamping(@models[k], @now)
+      }
+
       has_skipped = true
     }
   }
 
+  spec counted = self
   if has_skipped { @abandon_the_rest(all_requests) }
+  prove every k in 0..lanes { @ends_as(k, trials[k]) } by {
+    if has_skipped {
+      ends_storm(
+        trials[k],
+        @models[k],
+        left_at,
+        plan.timetable.quietest,
+        counted.counted(k),
+        @counted(k),
+      )
+    }
+  }
+
   true
 }
 
 simd fn Trials.run_block(edit self, plan: Plan, end: Ticks) -> Bool {
+  proved require @is_between_blocks() and @is_of(plan) and @now % block == 0
+  proved require @now < end <= min(@now + block, plan.scenario.ticks)
+  claim if result { @is_between_blocks() and @now == end }
+  claim if result {
+    every k in 0..lanes { @offset(k) == (old self).offset(k) }
+  }
+
   start = replace(edit @now, end)
-  @roll_arrivals(plan.timetable, start, end)
+  @roll_arrivals(plan, start, end)
   rates = plan.timetable.from(start)
   for tick in start..end {
+    invariant @follows(start, tick) and @has_calendars(start, tick)
+    invariant every k in 0..lanes { @counted(k) == (old self).counted(k) }
+
+    prove every k in 0..lanes { is_capacity(rates[tick % block], @models[k], tick) } by {
+      plan.foresees(@models[k], tick)
+    }
+
     if not @step(plan.policy, rates[tick % block], tick) { return false }
   }
 
-  if end % block == 0 {
-    for edit calendar in @calendars { calendar.end_block(proof_only(@dice), proof_only(start)) }
+  if end % block == 0 { @end_block(proof_only(start)) }
+  @waiting = @waiting_after(end - 1)
+  prove every k in 0..lanes { @waiting[k] == @models[k].waiting(end) } by { @models[k].waits(end) }
+  prove every k in 0..lanes { queue.can_set_aside(@models[k], end) } by {
+    backlog_fits(@models[k], end)
   }
 
-  @waiting = @waiting_after(end - 1)
   @carry(proof_only(start))
   true
 }
 
-simd fn Trials.roll_arrivals(edit self, timetable: Timetable, start: Ticks, end: Ticks) {
+inline fn Trials.end_block(edit self, first: ProofOnly<Ticks>) {
+  spec tick = first + block
+  proved require @has_calendars(first, tick)
+  claim @has_calendars(tick, tick)
+
+  for retry, edit calendar in @calendars {
+    invariant every other, each in @calendars {
+      has_dues(each, other, @dice, @models, if other < retry { tick } else { first }, tick)
+    }
+
+    proof unfold has_dues(calendar, retry, @dice, @models, first, tick)
+    calendar.end_block(proof_only(@dice), proof_only(first))
+    proof unfold has_dues(calendar, retry, @dice, @models, tick, tick)
+  }
+}
+
+simd fn Trials.roll_arrivals(edit self, plan: Plan, start: Ticks, end: Ticks) {
+  proved require are_alike(@models, @dice, @outage_end)
+    and @is_of(plan)
+    and @requests.recent == zeros
+  proved require start % block == 0
+    and @models[0].start <= start < end <= min(start + block, plan.scenario.ticks)
+  proved require every k, model in @models { @waiting[k] == model.waiting(start) }
+  claim @has_arrivals(start, end) and @requests.earlier == old @requests.earlier
+  claim every k, model in @models {
+    @requests.recent[k] == model.sums(end).requests - model.sums(start).requests
+  }
+
   var so_far = zeros
-  timetable.each_arrival<T>(@dice, start, end, (place, fresh) => {
+  plan.timetable.each_arrival<T>(@dice, start, end, (place, fresh) => {
+    invariant @has_arrivals(start, min(start + place, end))
+    invariant every k, model in @models {
+      so_far[k] == model.sums(min(start + place, end)).requests - model.sums(start).requests
+    }
+
+    proof plan.foresees(@models[0], start + place)
+    prove every k in 0..lanes { fresh[k].wide() == @models[k].fresh(start + place) } by {
+      plan.foresees(@models[k], start + place)
+    }
+
+    prove every k in 0..lanes {
+      so_far[k] + fresh[k].wide()
+        == @models[k].sums(start + place + 1).requests - @models[k].sums(start).requests
+        <= most_stale - @waiting[k]
+    } by {
+      @models[k].steps(start + place)
+      block_fits(@models[k], start, start + place + 1)
+    }
+
     @arrivals[place] = fresh
     so_far = plus(so_far, widen(fresh))
     @involved[place] = plus(@waiting, so_far)
@@ -263,8 +433,31 @@ inline fn Trials.is_idle(self) -> Bool {
 }
 
 // Nothing can fail again, so each request that's still to come is answered as it arrives.
-fn Trials.serve_the_rest(edit self, all_requests: Totals) {
+fn Trials.serve_the_rest(edit self, all_requests: Totals, plan: ProofOnly<Plan>) {
+  proved require @is_between_blocks()
+    and @is_of(plan)
+    and plan.timetable.keeps_up
+    and @now > 0
+    and @is_idle()
+  proved require every k, model in @models {
+    @offset(k) == Sums {} and all_requests[k] == model.sums(plan.scenario.ticks).requests
+  }
+
+  claim every k, model in @models { @ends_as(k, model) } by {
+    plan.is_idling(model, @now)
+    model.stays_idle(@now, plan.scenario.ticks)
+  }
+
   for k in 0..lanes {
+    invariant every lane in 0..lanes {
+      more = if lane < k { all_requests[lane] - (old @requests).earlier[lane] } else { 0 }
+      @counted(lane) == joined(
+        (old self).counted(lane),
+        Sums { requests: 1, attempts: 1, worked: 1, served: 1 },
+        more,
+      )
+    }
+
     rest = all_requests[k] - @requests.earlier[k]
     @requests.earlier[k] += rest
     @attempts.earlier[k] += rest
@@ -274,6 +467,10 @@ fn Trials.serve_the_rest(edit self, all_requests: Totals) {
 }
 
 fn Trials.is_swamped(self, storm: Storm) -> Bool {
+  claim if result {
+    every k in 0..lanes { @queue.stale_in(k) > storm.backlog }
+  }
+
   for k in 0..lanes {
     if @queue.stale(k) <= storm.backlog { return false }
   }
@@ -281,41 +478,179 @@ fn Trials.is_swamped(self, storm: Storm) -> Bool {
   true
 }
 
-spec fn resumed_from(model: Model, tick: Ticks, resume: Ticks) -> Model {
-  backlog = if model.scenario.queue_limit is none { max(model.stale(tick), 0) } else { 0 }
-  Model { ..model, start: resume, backlog }
-}
-
 // Goes on to a later tick of a storm. The backlog is left as it is, since it's large enough
 // already.
 fn Trials.skip(edit self, plan: Plan, resume: Ticks) {
-  spec left_at = @now
-  limit = @failed.size
-  for retry in 0..limit - 1 { @abandon_later(@drain(retry), limit - 1 - retry) }
-
-  // Behind a stale attempt, none of a batch has been served. The newest hasn't been sent yet.
-  for batch in 0..@batches.size / limit {
-    if batch == @queue.newest { continue }
-    for attempt in 0..limit {
-      @abandon_later(widen(@batches[batch * limit + attempt]), limit - 1 - attempt)
-    }
+  spec models = old @models
+  spec left_at = old @now
+  proved require @is_between_blocks() and @is_of(plan) and @can_skip(resume)
+  claim @is_between_blocks() and @is_of(plan) and @now == resume
+  claim every k, model in models { @models[k] == resumed_from(model, left_at, resume) }
+  claim every k, model in models {
+    @offset(k) == joined((old self).offset(k), skipped(model, left_at, resume), 1)
   }
 
+  @abandon_scheduled()
+  @abandon_batched()
+  spec worked = @queue.worked.earlier
+  spec queue = @queue
   for k in 0..lanes {
+    invariant @queue == queue.with_worked(@queue.worked.earlier)
+    invariant every lane, model in models {
+      @queue.worked.earlier[lane]
+        == worked[lane]
+          + if lane < k { model.all_capacity(resume) - model.all_capacity(left_at) } else { 0 }
+    }
+
+    proof {
+      unfold models[k].all_capacity(resume)
+      unfold models[k].all_capacity(left_at)
+    }
+
     @queue.worked.earlier[k] += plan.scenario.capacity_between(@now, resume, @outage_end[k])
   }
 
+  spec resumed = models.map(model => resumed_from(model, left_at, resume))
+  prove every k in 0..lanes { is_fitting(resumed[k]) } by {
+    resumes_fitting(models[k], left_at, resume)
+  }
+
+  prove every k in 0..lanes { @health.watch(k) == Watch {} } by { models[k].is_troubled(left_at) }
+  prove every k in 0..lanes { @credit[k] == 0 } by { unfold models[k].credit(left_at) }
+  prove every k in 0..lanes {
+    models[k].waiting(left_at)
+      == models[k].in_batches(left_at) + models[k].all_scheduled(@failed.size, left_at)
+  } by {
+    models[k].waits(left_at)
+  }
+
+  proof @keeps_rolls(left_at, resume)
+
   @now = resume
-  spec resumed = @models.map(model => resumed_from(model, left_at, resume))
   @queue.drop_live(@models, proof_only(left_at), proof_only(resumed))
   @models = proof_only(resumed)
   @batches.fill(empty())
   (@due, @waiting) = (empty<T>(), zeros)
   @calendars.clear()  // This frees their memory first.
   @calendars = plan.calendars<T>()
+  proof @begins(resume)
+}
+
+fn Trials.abandon_scheduled(edit self) {
+  proved require @is_between_blocks()
+  claim every k, model in @models {
+    @abandoned.earlier[k] == (old @abandoned).earlier[k] + model.all_scheduled(@failed.size, @now)
+      and @attempts.earlier[k] == (old @attempts).earlier[k] + model.promised(@failed.size, @now)
+  } by {
+    model.is_in_order(@failed.size - 1, @now)
+    unfold model.all_scheduled(@failed.size, @now)
+    unfold model.promised(@failed.size, @now)
+  }
+
+  claim @abandoned.recent == old @abandoned.recent and @attempts.recent == old @attempts.recent
+
+  limit = @failed.size
+  for retry in 0..limit - 1 {
+    invariant @abandoned.recent == old @abandoned.recent
+      and @attempts.recent == old @attempts.recent
+    invariant @calendars.size == limit - 1
+      and every later in retry..limit - 1 { @calendars[later] == (old @calendars)[later] }
+    invariant every k, model in @models {
+      @abandoned.earlier[k] == (old @abandoned).earlier[k] + model.all_scheduled(retry, @now)
+        and @attempts.earlier[k] == (old @attempts).earlier[k] + model.promised(retry, @now)
+    }
+
+    scheduled = @drain(retry)
+    prove every k in 0..lanes {
+      model = @models[k]
+      model.all_scheduled(retry + 1, @now) == model.all_scheduled(retry, @now) + scheduled[k]
+        and model.promised(retry + 1, @now)
+          == model.promised(retry, @now) + scheduled[k] * (limit - 1 - retry)
+    } by {
+      unfold @models[k].all_scheduled(retry + 1, @now)
+      unfold @models[k].promised(retry + 1, @now)
+    }
+
+    @abandon_later(scheduled, limit - 1 - retry)
+  }
+}
+
+// Behind a stale attempt, none of a batch has been served. The newest hasn't been sent yet.
+fn Trials.abandon_batched(edit self) {
+  spec size = (old @models)[0].ring_size()
+  spec newest = old @queue.newest
+  proved require @is_set_up() and newest < size == @models[0].policy.timeout
+  proved require every k, model in @models { has_ring(@batches, newest, k, model, @now) }
+  claim every k, model in @models {
+    @abandoned.earlier[k] == (old @abandoned).earlier[k] + model.in_batches(@now)
+      and @attempts.earlier[k]
+        == (old @attempts).earlier[k]
+          + model.unused(@failed.size, @now)
+          - model.unused(@failed.size, @now + 1 - size)
+  } by {
+    model.balances(@now)
+    model.balances(@now + 1 - size)
+  }
+
+  claim @abandoned.recent == old @abandoned.recent and @attempts.recent == old @attempts.recent
+
+  limit = @failed.size
+  proof shares.remainder_is(@batches.size, limit, size, 0)
+  for batch in 0..@batches.size / limit {
+    invariant @abandoned.recent == old @abandoned.recent
+      and @attempts.recent == old @attempts.recent
+    invariant every k, model in @models {
+      @abandoned.earlier[k]
+          == (old @abandoned).earlier[k]
+            + in_slots(batch, newest, size, @now, tick => model.totals(:admitted, limit, tick))
+        and @attempts.earlier[k]
+          == (old @attempts).earlier[k]
+            + in_slots(batch, newest, size, @now, tick => model.unused(limit, tick))
+    }
+
+    if batch == @queue.newest { continue }
+    spec sent_at = tick_in(batch, newest, size, @now)
+    prove every k in 0..lanes {
+      has_counts(@batches, batch * limit, @models[k].admitted(sent_at), k)
+    } by {
+      unfold has_ring(@batches, newest, k, @models[k], @now)
+    }
+
+    @abandon_batch(batch * limit, proof_only(sent_at))
+  }
+}
+
+fn Trials.abandon_batch(edit self, first: Size, sent_at: ProofOnly<Int>) {
+  proved require every k, model in @models {
+    model.limit() == @failed.size and has_counts(@batches, first, model.admitted(sent_at), k)
+  }
+
+  claim @has_abandoned(old self, @failed.size, sent_at)
+
+  limit = @failed.size
+  for attempt in 0..limit {
+    invariant @has_abandoned(old self, attempt, sent_at)
+
+    prove every k in 0..lanes {
+      adds_admitted(@models[k], attempt, sent_at, @batches[first + attempt][k].wide())
+    } by {
+      @models[k].adds(attempt, sent_at)
+      unfold @models[k].unused(attempt + 1, sent_at)
+      unfold @models[k].unused(attempt + 1, sent_at + 1)
+    }
+
+    @abandon_later(widen(@batches[first + attempt]), limit - 1 - attempt)
+  }
 }
 
 fn Trials.abandon_later(edit self, requests: Row, more_attempts: Int) {
+  claim every k, count in requests {
+    @abandoned.earlier[k] == (old @abandoned).earlier[k] + count
+      and @attempts.earlier[k] == (old @attempts).earlier[k] + count * more_attempts
+  }
+
+  claim @abandoned.recent == old @abandoned.recent and @attempts.recent == old @attempts.recent
+
   for k, count in requests {
     @abandoned.earlier[k] += count
     @attempts.earlier[k] += count * more_attempts
@@ -324,7 +659,18 @@ fn Trials.abandon_later(edit self, requests: Row, more_attempts: Int) {
 
 // Counts the requests that arrived in the ticks that were skipped.
 fn Trials.abandon_the_rest(edit self, all_requests: Totals) {
+  spec each_one = Sums { requests: 1, attempts: old @failed.size, abandoned: 1 }
+  claim every k in 0..lanes {
+    @counted(k)
+      == joined((old self).counted(k), each_one, all_requests[k] - (old @requests).earlier[k])
+  }
+
   for k in 0..lanes {
+    invariant every lane in 0..lanes {
+      more = if lane < k { all_requests[lane] - (old @requests).earlier[lane] } else { 0 }
+      @counted(lane) == joined((old self).counted(lane), each_one, more)
+    }
+
     rest = all_requests[k] - @requests.earlier[k]
     @requests.earlier[k] += rest
     @abandoned.earlier[k] += rest
@@ -341,11 +687,41 @@ inline fn Trials.carry(edit self, first: ProofOnly<Ticks>) {
 }
 
 inline fn Trials.step(edit self, policy: Policy, rates: Rates, tick: Ticks) -> Bool {
+  spec first = tick - tick % block
+  spec models = old @models
+  proved require @follows(first, tick)
+    and @has_calendars(first, tick)
+    and @has_arrivals(first, tick + 1)
+  proved require tick < models[0].scenario.ticks and policy == models[0].policy
+  proved require every model in models { is_capacity(rates, model, tick) }
+  claim if result {
+    @follows(first, tick + 1) and @has_calendars(first, tick + 1)
+  }
+
+  claim every k in 0..lanes { @counted(k) == (old self).counted(k) }
+
   capacity =
     each_lane(k => if u32(tick) < @outage_end[k] { rates.when_down } else { rates.when_up })
   fresh = @arrivals[tick % block]
   sent = each_count(k => fresh[k].add_to_check(@due[k]))
   if T.is_short and not is_zero(each_short(k => sent[k].short() & ~most_short)) { return false }
+
+  prove every k in 0..lanes {
+    sent[k].wide() == models[k].sent(tick).sum()
+      and (not T.is_short or sent[k].wide() <= most_short)
+  } by {
+    sends_all(models[k], tick)
+  }
+
+  prove every k in 0..lanes {
+    tick_fits<T>(models[k], tick) and has_sufficed<T>(models[k], tick + 1)
+  } by {
+    fits_tick<T>(models[k], tick)
+  }
+
+  prove every k in 0..lanes { is_roomy(models[k], first, tick) } by {
+    has_room(models[k], first, tick)
+  }
 
   @attempts.add(widen(sent))
 
@@ -354,45 +730,137 @@ inline fn Trials.step(edit self, policy: Policy, rates: Rates, tick: Ticks) -> B
   failures = @queue.step(widen(sent), capacity, @models, proof_only(tick))
   oldest = @queue.newest * @failed.size
   @refuse(newest, sent, failures.refused, tick)
+  prove every k in 0..lanes {
+    has_ring(@batches, @queue.newest, k, models[k], tick + 1)
+      and has_counts(@batches, oldest, models[k].oldest(tick), k)
+  } by {
+    keeps_ring(@batches, old @batches, old @queue.newest, k, models[k], tick)
+    turns_ring(@batches, old @queue.newest, @queue.newest, k, models[k], tick)
+  }
+
   @time_out(oldest, failures, tick)
 
   all_failures = plus(failures.refused, failures.late)
   @give_up(policy, all_failures, fresh, tick)
-  @health.note(tick, all_failures, @queue.length, @waiting_after(tick))
+  prove every k in 0..lanes {
+    @abandoned.recent[k] == models[k].sums(tick + 1).abandoned - models[k].sums(first).abandoned
+  }
+
+  waiting = @waiting_after(tick)
+  prove every k in 0..lanes {
+    waiting[k] == models[k].waiting(tick + 1) and all_failures[k] == models[k].failed(tick).sum()
+  }
+
+  @health.note(tick, all_failures, @queue.length, waiting)
+  prove every k in 0..lanes { @health.watch(k) == models[k].watch(tick + 1) } by {
+    unfold models[k].watch(tick + 1)
+  }
+
+  spec batches = @batches
   @retry(oldest, tick)
+  prove every k in 0..lanes { has_ring(@batches, @queue.newest, k, models[k], tick + 1) } by {
+    keeps_ring(@batches, batches, @queue.newest, k, models[k], tick + 1)
+  }
+
+  proof @keeps_rolls(tick, tick + 1)
   true
 }
 
 // Moves the attempts that were refused from the batch that begins at `first` to `failed`.
 inline fn Trials.refuse(edit self, first: Size, sent: Counts<T>, refused: Row, tick: Ticks) {
+  proved require @is_stepping(tick) and is_blank(@failed)
+  proved require every k, model in @models {
+    has_counts(@batches, first, model.sent(tick), k)
+      and sent[k].wide() == model.sent(tick).sum()
+      and refused[k] == model.refusals(tick)
+  }
+
+  claim @is_stepping(tick) and is_same_outside(@batches, old @batches, first, @failed.size)
+  claim every k, model in @models {
+    has_counts(@batches, first, model.admitted(tick), k)
+      and has_counts(@failed, 0, model.refused(tick), k)
+  }
+
+  proof @draws(tick)
   if is_zero(refused) { return }
 
-  var choice =
-    Choice.new(sent, from_wide<T>(refused), @refusal_rolls.below(sent, @dice, tick, :refusals))
+  spec draws = draws_of(@models, :refusals, tick)
+  start = @refusal_rolls.below(sent, @dice, tick, :refusals)
+  var choice = Choice.new(sent, from_wide<T>(refused), start, proof_only(draws))
   edit batch = @batches[first..][..@failed.size]
   for attempt, edit failed in @failed {
-    failed = choice.among_next(batch[attempt])
+    invariant choice.is_at(draws, attempt)
+    invariant every later in attempt..@failed.size { batch[later] == (old @batches)[first + later] }
+    invariant every done in 0..attempt {
+      every k, model in @models {
+        batch[done][k].wide() == model.admitted(tick)[done]
+          and @failed[done][k].wide() == model.refused(tick)[done]
+      }
+    }
+
+    failed = choice.among_next(batch[attempt], proof_only(draws), proof_only(attempt))
     batch[attempt] = minus(batch[attempt], failed)
   }
 }
 
 // Adds the late attempts of the batch that begins at `first` to `failed`.
 inline fn Trials.time_out(edit self, first: Size, failures: Failures, tick: Ticks) {
+  proved require @is_stepping(tick)
+  proved require every k, model in @models {
+    has_counts(@batches, first, model.oldest(tick), k)
+      and has_counts(@failed, 0, model.refused(tick), k)
+      and failures.are_of(k, model, tick)
+  }
+
+  claim @is_stepping(tick)
+    and every k, model in @models { has_counts(@failed, 0, model.failed(tick), k) }
+
+  proof @draws(tick)
   if is_zero(failures.late) { return }
 
   batch = @batches[first..][..@failed.size]
   if is_zero(minus(failures.oldest, failures.late)) {
-    for attempt, edit failed in @failed { failed = plus(failed, batch[attempt]) }
+    for attempt, edit failed in @failed {
+      invariant has_failed(@failed, old @failed, @models, tick, attempt)
+
+      failed = plus(failed, batch[attempt])
+    }
   } else {
     total = from_wide<T>(failures.oldest)
     start = @timeout_rolls.below(total, @dice, tick, :timeouts)
-    var choice = Choice.new(total, from_wide<T>(failures.late), start)
-    for attempt, edit failed in @failed { failed = plus(failed, choice.among_next(batch[attempt])) }
+    spec draws = draws_of(@models, :timeouts, tick)
+    var choice = Choice.new(total, from_wide<T>(failures.late), start, proof_only(draws))
+    for attempt, edit failed in @failed {
+      invariant choice.is_at(draws, attempt)
+        and has_failed(@failed, old @failed, @models, tick, attempt)
+
+      failed =
+        plus(failed, choice.among_next(batch[attempt], proof_only(draws), proof_only(attempt)))
+    }
   }
 }
 
 // Takes out of `failed` the requests that have used their last attempt, or are denied a retry.
 inline fn Trials.give_up(edit self, policy: Policy, failures: Row, fresh: Counts<T>, tick: Ticks) {
+  proved require @is_stepping(tick) and policy == @models[0].policy
+  proved require every k, model in @models {
+    has_counts(@failed, 0, model.failed(tick), k)
+      and failures[k] == model.failed(tick).sum()
+      and fresh[k].wide() == model.fresh(tick)
+      and @credit[k] == model.credit(tick)
+  }
+
+  claim @is_stepping(tick) and @abandoned.earlier == old @abandoned.earlier
+  claim every k, model in @models {
+    has_counts(@failed, 0, model.retried(tick), k)
+      and @failed[@failed.size - 1][k].wide() == 0
+      and @credit[k] == model.credit(tick + 1)
+      and @abandoned.recent[k]
+        == wrapped<u32>((old @abandoned).recent[k] + failures[k] - model.granted(tick))
+  }
+
+  proof @draws(tick)
+  prove every k in 0..lanes { grants(@models[k], tick) } by { is_granted(@models[k], tick) }
   last = @failed.size - 1
   exhausted = widen(@failed[last])
   @abandoned.add(exhausted)
@@ -405,18 +873,65 @@ inline fn Trials.give_up(edit self, policy: Policy, failures: Row, fresh: Counts
 
   @abandoned.add(denied)
   total = from_wide<T>(wanted)
-  var choice =
-    Choice.new(total, from_wide<T>(denied), @budget_rolls.below(total, @dice, tick, :budget))
-  for edit failed in @failed[..last] { failed = minus(failed, choice.among_next(failed)) }
+  spec draws = draws_of(@models, :denials, tick)
+  spec hopeful = @failed
+  start = @budget_rolls.below(total, @dice, tick, :budget)
+  var choice = Choice.new(total, from_wide<T>(denied), start, proof_only(draws))
+  for attempt, edit failed in @failed[..last] {
+    invariant choice.is_at(draws, attempt) and is_same_outside(@failed, hopeful, 0, attempt)
+    invariant every done in 0..attempt {
+      every k, model in @models { @failed[done][k].wide() == model.retried(tick)[done] }
+    }
+
+    failed = minus(failed, choice.among_next(failed, proof_only(draws), proof_only(attempt)))
+  }
 }
 
 // Empties `failed` into the calendars, and starts the next tick's batch at `first`.
 inline fn Trials.retry(edit self, first: Size, tick: Ticks) {
+  spec start = tick - tick % block
+  proved require @is_stepping(tick)
+    and @calendars.size == @failed.size - 1
+    and @has_calendars(start, tick)
+  proved require every k, model in @models {
+    has_counts(@failed, 0, model.retried(tick), k) and @failed[@failed.size - 1][k].wide() == 0
+  }
+
+  claim @has_calendars(start, tick + 1) and @has_retries(first, tick + 1) and is_blank(@failed)
+  claim is_same_outside(@batches, old @batches, first, @failed.size)
+
+  proof @draws(tick)
   edit batch = @batches[first + 1..][..@calendars.size]
   edit failed = @failed[..@calendars.size]
   var all_due = empty<T>()
   for retry, edit calendar in @calendars {
+    invariant every other, each in @calendars {
+      has_dues(each, other, @dice, @models, start, if other < retry { tick + 1 } else { tick })
+    }
+
+    invariant every later in retry..failed.size { failed[later] == (old @failed)[later] }
+    invariant every k, model in @models {
+      all_due[k].wide() == checked<T>(model.sent(tick + 1)[1..][..retry].sum())
+        and every done in 0..retry {
+          failed[done][k].wide() == 0 and batch[done][k].wide() == model.sent(tick + 1)[done + 1]
+        }
+    }
+
+    spec before = calendar
+    prove every k in 0..lanes {
+      failed[retry][k].wide() == @models[k].retried(tick)[retry]
+        and 2 * failed[retry][k].wide() < lane_size<T>()
+    } by {
+      prove is_drawn(@models[k], tick, retry) and tick_fits<T>(@models[k], tick)
+    }
+
+    prove before.is_sound(@dice, before.retry, before.window, start, tick) by {
+      unfold has_dues(before, retry, @dice, @models, start, tick)
+    }
+
+    prove before.retry == retry by { unfold has_dues(before, retry, @dice, @models, start, tick) }
     calendar.advance(failed[retry], @dice, tick, edit batch[retry])
+    proof advances_dues(calendar, before, retry, @dice, @models, tick, failed[retry], batch[retry])
     failed[retry] = empty()
     all_due = each_count(k => all_due[k].add_to_check(batch[retry][k]))
   }
@@ -425,6 +940,13 @@ inline fn Trials.retry(edit self, first: Size, tick: Ticks) {
 }
 
 inline fn Trials.spend(edit self, budget: Budget, wanted: Row, fresh: Row) -> Row {
+  claim every k in 0..lanes {
+    earned = (old @credit)[k] + fresh[k] * budget.percent
+    earned > u32.max_value()
+      or (result[k] == min(wanted[k], earned / 100)
+        and @credit[k] == min(earned - 100 * result[k], budget.most_kept()))
+  }
+
   credit = each_lane(k => @credit[k] +% fresh[k] *% u32(budget.percent))
   granted = least(wanted, rows.hundreds(credit))
   @credit = least(each_lane(k => credit[k] -% 100 *% granted[k]), [u32(budget.most_kept()); lanes])
@@ -433,13 +955,28 @@ inline fn Trials.spend(edit self, budget: Budget, wanted: Row, fresh: Row) -> Ro
 
 // Empties a calendar, and returns all the requests that were waiting for its retry.
 fn Trials.drain(edit self, retry: Int) -> Row {
+  spec is_valid = (old self).can_drain(retry)
+  claim every k in 0..lanes {
+    if is_valid { result[k] == @models[k].scheduled(retry, @now) }
+  } by {
+    (old self).drains(retry, k)
+  }
+
+  claim every other, calendar in @calendars {
+    other == retry or calendar == (old @calendars)[other]
+  }
+
   due = widen(@batches[@queue.newest * @failed.size + retry + 1])
   plus(due, @calendars[retry].drain(@dice, @now))
 }
 
 // The waiting requests are counted from the calendars themselves, so that Outcome's check would
 // notice one that had gone missing there.
-fn Trials.outcomes(edit self, scenario: Scenario) -> List<Outcome> {
+fn Trials.outcomes(edit self, scenario: Scenario, trials: ProofOnly<List<Model>>) -> List<Outcome> {
+  proved require trials.size == lanes
+    and every k, trial in trials { trial.scenario == scenario and @ends_as(k, trial) }
+  claim result.size == lanes and every k, outcome in result { trials[k].ends_in(outcome) }
+
   var waiting = @queue.live
   for retry in 0..@calendars.size { waiting = plus(waiting, @drain(retry)) }
 
@@ -464,13 +1001,50 @@ type Choice<T: Lane> {
   chosen: Counts<T>,
 }
 
-inline fn Choice.new(total: Counts<T>, wanted: Counts<T>, start: Counts<T>) -> Choice<T> {
+inline fn Choice.new(
+  total: Counts<T>,
+  wanted: Counts<T>,
+  start: Counts<T>,
+  draws: ProofOnly<List<Draw>>,
+) -> Choice<T> {
+  proved require draws.size == lanes and every k, draw in draws {
+    draw.is_valid()
+      and total[k].wide() == draw.counts.sum()
+      and 2 * total[k].wide() < lane_size<T>()
+      and wanted[k].wide() == draw.wanted
+      and start[k].wide() == dice.scaled(draw.roll, draw.counts.sum())
+  }
+
+  claim result.is_at(draws, 0) by { unfold result.is_at(draws, 0) }
+
   end = plus(start, wanted)
   Choice { start, end, wrapped: excess(end, total), passed: empty(), chosen: start }
 }
 
 // How many of the next `count` requests in the circle are chosen. `chosen` counts from `start`.
-inline fn Choice.among_next(edit self, count: Counts<T>) -> Counts<T> {
+inline fn Choice.among_next(
+  edit self,
+  count: Counts<T>,
+  draws: ProofOnly<List<Draw>>,
+  at: ProofOnly<Int>,
+) -> Counts<T> {
+  proved require @is_at(draws, at)
+    and draws.size == lanes
+    and every k, draw in draws { count[k].wide() == draw.counts.get(at) }
+  claim @is_at(draws, at + 1) by { unfold @is_at(draws, at + 1) }
+  claim every k, draw in draws { result[k].wide() == draw.at(at) }
+
+  proof unfold @is_at(draws, at)
+  prove every k in 0..lanes {
+    draw = draws[k]
+    draw.at(at) == shares.chosen_at(draw.counts, at, draw.wanted, draw.roll)
+      and draw.counts[..at + 1].sum()
+        == draw.counts[..at].sum() + draw.counts[at]
+        <= draw.counts.sum()
+  } by {
+    shares.chooses(draws[k].counts, draws[k].wanted, draws[k].roll, at)
+  }
+
   @passed = plus(@passed, count)
   chosen = plus(least(greatest(@passed, @start), @end), least(@passed, @wrapped))
   more = minus(chosen, @chosen)

@@ -93,7 +93,7 @@ proof fn Queue.starts(self, k: Int, model: Model) {
   unfold has_sizes(@batch_sizes, @newest, k, model, model.start)
 }
 
-spec fn Queue.stale_in(self, k: Int) -> Int {
+pub spec fn Queue.stale_in(self, k: Int) -> Int {
   require 0 <= k < lanes
 
   @set_aside[k] + @length[k] - @live[k]
@@ -103,4 +103,8 @@ spec fn Queue.stale_in(self, k: Int) -> Int {
 pub spec fn can_set_aside(model: Model, tick: Int) -> Bool {
   model.queued(tick) <= most_stale
     or (model.scenario.queue_limit is none and block * model.scenario.most_capacity() < most_stale)
+}
+
+pub spec fn Queue.with_worked(self, earlier: Totals) -> Queue {
+  Queue { ..self, worked: Counter { ..@worked, earlier } }
 }
