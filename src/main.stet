@@ -20,17 +20,28 @@ data Options {
 
 Options is cli.Cli { file as "FILE", trials as "-n --trials" }
 
-fn compare(study: Study, options: Options) -> Text {
+fn judge(study: Study, options: Options) -> List<report.Entry> {
+  // Each name goes with its own policy's trials, with the seed and the number that were asked for.
+  claim result.size == study.candidates.size
+  claim every at, candidate in study.candidates {
+    result[at].name == candidate.name
+      and result[at].summary.is_of(
+        trials.numbered_trials(study.scenario, candidate.policy, options.seed, options.trials)
+      )
+  }
+
   engine: trials.Engine = if options.plain { :plain } else { :vector }
   policies = study.candidates.map(candidate => candidate.policy)
   summaries = trials.run(study.scenario, policies, options.seed, options.trials, engine)
-  var entries = List<report.Entry>()
-  for at, summary in take summaries {
-    entries.push(report.Entry { name: study.candidates[at].name, summary })
-  }
+  List.filled_by(summaries.size, at => report.Entry {
+    name: study.candidates[at].name,
+    summary: summaries[at],
+  })
+}
 
+fn compare(study: Study, options: Options) -> Text {
   "{options.trials.with_noun("outage", "outages")} for each policy, with seed {options.seed}\n\n"
-    + report.render(entries, study.tick)
+    + report.render(judge(study, options), study.tick)
 }
 
 fn report_error(exit_code: u8, message: Str) -> u8 {

@@ -17,6 +17,7 @@ const comparison_heading: List<Text> = [
 
 fn comparison_row(entry: Entry, tick: Duration) -> List<Text> {
   claim (result[1] == "safe") == (entry.summary.verdict is :safe)
+  claim result[0] == entry.name
 
   summary = entry.summary
   totals = summary.totals

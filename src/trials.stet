@@ -1,12 +1,15 @@
 // Runs all of each policy's trials, on every core.
 import parallel
 import ./dice { Dice }
+import ./model { Model }
 import ./plain
 import ./rows { lanes }
 import ./scenario { Outcome, Policy, Scenario }
-import ./summary { Summary }
+import ./summary { Measure, Summary, of_model }
 import ./timetable { Timetable }
-import ./vector { Group }
+import ./vector { Group, Plan }
+
+part proofs/trials
 
 pub type Engine = vector | plain
 
@@ -19,6 +22,23 @@ pub fn run(
   count: Size,
   engine: Engine,
 ) -> List<Summary> {
+  // Each policy is judged on the same trials, once each, and the engine makes no difference.
+  claim result.size == policies.size
+  claim every at, policy in policies {
+    result[at].is_of(numbered_trials(scenario, policy, seed, count))
+  }
+
+  // A policy is safe exactly if it recovered in every trial that was asked for.
+  claim every at, policy in policies {
+    result[at].trials == count
+      and (result[at].verdict is :safe)
+        == every trial in numbered_trials(scenario, policy, seed, count) {
+          trial.recovery() is not none
+        }
+  } by {
+    result[at].judges(numbered_trials(scenario, policy, seed, count))
+  }
+
   if engine is :plain or not policies.any(policy => vector.fits(scenario, policy)) {
     return policies.map(policy => run_plainly(scenario, policy, seed, count))
   }
@@ -34,17 +54,28 @@ pub fn run(
   policies.map(policy => {
     if not vector.fits(scenario, policy) { return run_plainly(scenario, policy, seed, count) }
 
-    plan = vector.Plan.new(scenario, timetable, policy)
-    in_batches(groups.size, group => {
-      var outcomes = plan.run(groups[group])
-      outcomes.truncate(count - group * lanes)
-      outcomes
-    })
+    run_in_lanes(Plan.new(scenario, timetable, policy), groups, seed, count)
   })
 }
 
+// Trial number n has the dice `Dice.new(seed, n)`.
+pub spec fn numbered_trials(scenario: Scenario, policy: Policy, seed: u64, count: Int) -> [Model] {
+  numbered_dice(seed, count).map(dice => Model { scenario, policy, dice })
+}
+
 fn run_plainly(scenario: Scenario, policy: Policy, seed: u64, count: Size) -> Summary {
-  in_batches(count, trial => [plain.run(scenario, policy, Dice.new(seed, u32(trial)))])
+  claim result.is_of(numbered_trials(scenario, policy, seed, count))
+
+  in_batches(:plainly(scenario, policy, seed), count)
+}
+
+fn run_in_lanes(plan: Plan, groups: [Group], _seed: u64, count: Size) -> Summary {
+  proved require are_groups(groups, plan.scenario, _seed, count)
+  claim result.is_of(numbered_dice(_seed, count).map(dice => plan.model(dice))) by {
+    ignores_order(result, plan, grouped_dice(groups, count), numbered_dice(_seed, count))
+  }
+
+  in_batches(:in_lanes(plan, groups), count)
 }
 
 // A group runs until its last lane has recovered, so this puts similar outages together. The
@@ -56,31 +87,98 @@ fn group_by_outage(
   count: Size,
 ) -> List<Group> {
   proved require timetable.is_of(scenario) and vector.arrivals_fit(scenario)
-  claim every group in result { group.is_of(scenario) }
+  claim are_groups(result, scenario, seed, count)
 
   var order = List.filled_by(count, trial => u32(trial))
+  spec numbers = order
   order.sort_by_int(trial => -Dice.new(seed, trial).outage_length(scenario))
-  parallel.filled_by(count.ceil_div(lanes), group => {
-    var dice = [Dice { key: 0 }; lanes]
-    for k in 0..lanes {
-      dice[k] = Dice.new(seed, order[min(group * lanes + k, count - 1)])
-    }
+  groups = parallel.filled_by(
+    count.ceil_div(lanes),
+    group => new_group(scenario, timetable, seed, order, group),
+  )
+  proof reorders(groups, order, numbers, seed, count)
+  groups
+}
 
-    Group.new(scenario, timetable, dice)
-  })
+fn new_group(
+  scenario: Scenario,
+  timetable: Timetable,
+  seed: u64,
+  order: [u32],
+  group: Size,
+) -> Group {
+  proved require timetable.is_of(scenario) and vector.arrivals_fit(scenario)
+  claim result.is_of(scenario) and has_dice(result, seed, order, group)
+
+  var dice = [Dice { key: 0 }; lanes]
+  for k in 0..lanes {
+    dice[k] = Dice.new(seed, order[min(group * lanes + k, order.size - 1)])
+  }
+
+  Group.new(scenario, timetable, dice)
+}
+
+// A policy's trials, as jobs of one trial or of one group.
+type Jobs = plainly(read Scenario, read Policy, u64) | in_lanes(read Plan, [Group])
+
+fn Jobs.trials_each(self) -> Size {
+  if self is :plainly(..) { 1 } else { lanes }
+}
+
+fn Jobs.run(self, job: Size) -> List<Outcome> {
+  proved require @is_ready()
+  claim result.size == @trials_each()
+  claim every k, outcome in result { @trial(job * @trials_each() + k).ends_in(outcome) }
+
+  match self {
+    :plainly(scenario, policy, seed) => [plain.run(scenario, policy, Dice.new(seed, u32(job)))]
+    :in_lanes(plan, groups) => plan.run(groups[job])
+  }
 }
 
 // Enough to keep every core busy to the end. Only the running ones' outcomes are in memory.
 const most_batches = 512
 
-fn in_batches(jobs: Size, run_job: pure fn(Int) -> List<Outcome>) -> Summary {
-  batches = min(jobs, most_batches)
-  summary.combine(parallel.filled_by(batches, batch => {
-    var outcomes = List<Outcome>()
-    for job in batch * jobs / batches..(batch + 1) * jobs / batches {
-      outcomes.append(run_job(job))
+fn in_batches(jobs: Jobs, count: Size) -> Summary {
+  proved require jobs.is_ready()
+  claim result.is_of(jobs.trials(count))
+
+  batches = min(count.ceil_div(jobs.trials_each()), most_batches)
+  summaries = parallel.filled_by(batches, batch => run_batch(jobs, count, batch, batches))
+  prove every measure: Measure {
+    summaries.sum(summary => summary.measure(measure))
+      == jobs.trials(count).sum(trial => of_model(trial, measure))
+  } by {
+    if batches > 0 { covers(jobs, count, summaries, batches, measure) }
+  }
+
+  summary.combine(summaries)
+}
+
+fn run_batch(jobs: Jobs, count: Size, batch: Size, batches: Size) -> Summary {
+  proved require jobs.is_ready() and batch < batches
+  spec trials = jobs.batch(count, batch, batches)
+  claim result.is_of(trials)
+
+  size = jobs.trials_each()
+  all_jobs = count.ceil_div(size)
+  proof divides_evenly(jobs, count, batch, batches)
+  var outcomes = List<Outcome>()
+  for job in batch * all_jobs / batches..(batch + 1) * all_jobs / batches {
+    invariant outcomes.size == min(job * size, count) - jobs.first_in(count, batch, batches)
+    invariant every at, outcome in outcomes {
+      jobs.trial(jobs.first_in(count, batch, batches) + at).ends_in(outcome)
     }
 
-    summary.summarize(outcomes)
-  }))
+    outcomes.extend(jobs.run(job).first_items(count - job * size))
+  }
+
+  prove every measure: Measure {
+    outcomes.sum(outcome => summary.of_outcome(outcome, measure))
+      == trials.sum(trial => of_model(trial, measure))
+  } by {
+    summary.measures_alike(outcomes, trials, measure)
+  }
+
+  summary.summarize(outcomes)
 }

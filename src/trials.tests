@@ -1,5 +1,5 @@
 import ./samples
-import ./scenario { Budget }
+import ./scenario { Budget, Rate }
 
 fn one_by_one(scenario: Scenario, policy: Policy, count: Size) -> Summary {
   summary.summarize(
@@ -23,19 +23,18 @@ test "policies that fit in lanes can be in one study with those that don't" {
 }
 
 test "every job is in one batch" {
-  jobs = each(1, most_batches - 1, most_batches, most_batches + 1, 3 * most_batches + 7)
-  expect in_batches(jobs, job => [numbered(job)])
-    == summary.summarize(List.filled_by(jobs, job => numbered(job)))
-}
-
-fn numbered(job: Int) -> Outcome {
-  Outcome {
-    requests: 1,
-    served: 1,
-    abandoned: 0,
-    waiting: 0,
-    attempts: 1,
-    wasted: 0,
-    recovery: job,
+  // Each trial's traffic is drawn from a million choices, so the totals tell trials apart.
+  traffic = Rate { per_thousand_ticks: 500_000_000 }
+  scenario = Scenario {
+    ticks: 1,
+    traffic,
+    noise: 100,
+    capacity: traffic,
+    shortest_outage: 0,
+    longest_outage: 1,
   }
+
+  policy = Policy { timeout: 1 }
+  jobs = each(1, most_batches - 1, most_batches, most_batches + 1, 3 * most_batches + 7)
+  expect in_batches(:plainly(scenario, policy, 7), jobs) == one_by_one(scenario, policy, jobs)
 }
