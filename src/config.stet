@@ -132,6 +132,13 @@ fn File.scenario(self) -> Scenario {
 }
 
 fn File.policy(self, given: FilePolicy, path: Str) -> Policy {
+  // The limits that the rules are proved for are the ones in the file.
+  claim if succeeds { result.attempt_limit() == given.attempts }
+  claim if succeeds {
+    result.budget?.percent == given.budget?.percent
+      and result.budget?.reserve == given.budget?.reserve
+  }
+
   timeout_field = if given.timeout is none { "timeout" } else { "{path}.timeout" }
   timeout = @in_ticks(given.timeout else @timeout, timeout_field)
   if timeout == 0 { fail mistake(timeout_field, "must be at least one tick") }
@@ -142,6 +149,8 @@ fn File.policy(self, given: FilePolicy, path: Str) -> Policy {
 
 // A delay grows in microseconds, so that rounding it up to ticks doesn't compound.
 fn File.delays(self, given: FilePolicy, path: Str) -> List<Window> {
+  claim if succeeds { result.size == given.attempts - 1 }
+
   @require_whole(given.delay, "{path}.delay")
   if given.max_delay is some(most) {
     @require_whole(most, "{path}.max_delay")
