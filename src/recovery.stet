@@ -42,7 +42,7 @@ pub spec fn is_cleared(history: [Pulse], tick: Int) -> Bool {
 }
 
 // A trial recovered if it cleared with `settle` ticks to spare. It took until it first drained.
-pub spec fn is_recovery(time: Ticks?, history: [Pulse], outage_end: Int, settle: Int) -> Bool {
+pub spec fn is_recovery(time: Int?, history: [Pulse], outage_end: Int, settle: Int) -> Bool {
   match time {
     none => every tick in 0..history.size - settle + 1 { not is_cleared(history, tick) }
     some(ticks) => (any tick in 0..history.size - settle + 1 { is_cleared(history, tick) })

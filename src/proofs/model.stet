@@ -205,7 +205,7 @@ pub spec fn Model.totals(self, flow: Flow, count: Int, tick: Int) -> Int {
   }
 }
 
-proof fn Model.adds_all(self, count: Int, tick: Int) {
+pub proof fn Model.adds_all(self, count: Int, tick: Int) {
   require 0 <= count <= @limit()
   claim @totals(:sent, count, tick + 1) == @totals(:sent, count, tick) + @sent(tick)[..count].sum()
   claim @totals(:admitted, count, tick + 1)

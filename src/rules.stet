@@ -1,0 +1,140 @@
+// The rules in NOTES.md, proved of a trial's equations. So they hold whichever engine runs it.
+//
+// That the engines follow the equations is claimed in `plain.run` and `vector.Plan.run`, and that
+// the verdict follows from the trials in `trials.run`.
+import ./dice { Dice }
+import ./model { Model }
+import ./recovery { Pulse, is_recovery }
+import ./scenario { Policy, Scenario, Ticks }
+
+// The requests that aren't served or abandoned are all in the queue, or waiting to retry.
+pub proof fn requests_are_counted_once(trial: Model, tick: Ticks) {
+  spec sums = trial.sums(tick)
+  spec retrying = trial.all_scheduled(trial.limit(), tick)
+  claim sums.requests == sums.served + sums.abandoned + trial.live(tick) + retrying
+  claim trial.live(tick) >= 0 and retrying >= 0
+
+  trial.waits(tick)
+}
+
+// Each retry follows an attempt of its own that failed, and there's none after the last number.
+pub proof fn attempts_are_limited(trial: Model, tick: Ticks) {
+  require trial.start <= tick
+
+  spec limit = trial.policy.delays.size + 1
+  claim trial.sent(tick).size == limit
+  claim every attempt in 1..limit {
+    trial.total(:sent, attempt, tick) <= trial.total(:retried, attempt - 1, tick)
+      and trial.retried(tick)[attempt - 1] <= trial.failed(tick)[attempt - 1]
+      and trial.total(:sent, attempt, tick) <= trial.total(:sent, attempt - 1, tick)
+  } by {
+    trial.is_in_order(attempt - 1, tick)
+  }
+
+  claim trial.sums(tick).attempts <= limit * trial.sums(tick).requests
+
+  trial.begins()
+  trial.leads_more(0, limit)
+  trial.stays_small(trial.start, tick)
+  trial.balances(tick)
+}
+
+spec fn all_granted(trial: Model, tick: Int) -> Int { trial.totals(:retried, trial.limit(), tick) }
+
+// No stretch of ticks is granted more than it earns, besides the reserve and a part of one retry.
+// Retries are only sent once they've been granted.
+pub proof fn retries_are_within_budget(trial: Model, first: Ticks, tick: Ticks) {
+  require trial.start <= first <= tick
+
+  spec sums = trial.sums(tick)
+  claim if trial.policy.budget is some(budget) {
+    100 * (all_granted(trial, tick) - all_granted(trial, first))
+        < 100 * (budget.reserve + 1) + budget.percent * (sums.requests - trial.sums(first).requests)
+      and 100 * (sums.attempts - sums.requests)
+        <= 100 * budget.reserve + budget.percent * sums.requests
+  }
+
+  pays(trial, first, tick)
+  pays(trial, trial.start, tick)
+  unfold trial.credit(first)
+  trial.begins()
+  trial.adds_all(trial.limit(), trial.start)
+  trial.waits(tick)
+  trial.balances(tick)
+}
+
+proof fn pays(trial: Model, first: Ticks, tick: Ticks) {
+  require trial.start <= first <= tick
+  claim if trial.policy.budget is some(budget) {
+    100 * (all_granted(trial, tick) - all_granted(trial, first)) + trial.credit(tick)
+      <= trial.credit(first)
+        + budget.percent * (trial.sums(tick).requests - trial.sums(first).requests)
+  }
+
+  if tick > first {
+    pays(trial, first, tick - 1)
+    trial.steps(tick - 1)
+    trial.adds_all(trial.limit(), tick - 1)
+    unfold trial.credit(tick)
+    unfold trial.granted(tick - 1)
+  }
+}
+
+pub proof fn policies_face_the_same(
+  scenario: Scenario,
+  dice: Dice,
+  one: Policy,
+  other: Policy,
+  tick: Ticks,
+) {
+  spec first = Model { scenario, policy: one, dice }
+  spec second = Model { scenario, policy: other, dice }
+  claim first.outage_end() == second.outage_end() and first.capacity(tick) == second.capacity(tick)
+  claim first.sent(tick)[0] == second.sent(tick)[0]
+
+  unfold first.fresh(tick)
+  unfold second.fresh(tick)
+  unfold first.capacity(tick)
+  unfold second.capacity(tick)
+}
+
+spec fn history(trial: Model, ticks: Ticks) -> [Pulse] {
+  claim result.size == ticks and every tick, pulse in result { pulse == trial.pulse(tick) }
+
+  if ticks == 0 { [] } else { history(trial, ticks - 1) + [trial.pulse(ticks - 1)] }
+}
+
+// A trial is said to have recovered exactly if it did, and at the right time.
+pub proof fn recovery_is_earned(trial: Model) {
+  require trial.start == 0
+
+  spec scenario = trial.scenario
+  claim if trial.recovery() is some(time) {
+    0 <= time and trial.outage_end() + time + scenario.settle <= scenario.ticks
+  }
+
+  claim is_recovery(
+    trial.recovery(),
+    history(trial, scenario.ticks),
+    trial.outage_end(),
+    scenario.settle,
+  )
+
+  watches(trial, scenario.ticks)
+}
+
+proof fn watches(trial: Model, tick: Ticks) {
+  require trial.start == 0
+  claim trial.watch(tick).has_followed(history(trial, tick))
+
+  unfold trial.watch(tick)
+  if tick > 0 {
+    watches(trial, tick - 1)
+    recovery.follows_a_tick(
+      trial.watch(tick - 1),
+      history(trial, tick - 1),
+      tick - 1,
+      trial.pulse(tick - 1),
+    )
+  }
+}
