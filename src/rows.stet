@@ -236,6 +236,8 @@ pub inline fn Divisor.divide<T: Lane>(self, row: Counts<T>) -> (Counts<T>, Short
 pub inline fn Divisor.fractions(self, row: ShortRow) -> ShortRow {
   claim every k in 0..lanes {
     if row[k] < @value { is_fraction(result[k], row[k], @value, 1) }
+  } by {
+    scales_up(row[k], @value, @fraction_high[k], @fraction_low[k])
   }
 
   each_short(k => row[k] *% @fraction_high[k] +% high_half(row[k], @fraction_low[k]) +% 1)
@@ -247,6 +249,22 @@ pub spec fn is_fraction(fraction: Int, part: Int, whole: Int, errors: Int) -> Bo
 
   error = fraction * whole - 65_536 * part
   0 <= error and 65_536 * error <= errors * whole * (65_536 + whole)
+}
+
+proof fn scales_up(part: u16, whole: u16, high: u16, low: u16) {
+  require part < whole <= 1 << 15, is_reciprocal(65_536 * high + low, whole, 1 << 32)
+
+  spec fraction = part * high + part * low / 65_536 + 1
+  claim part *% high +% high_half(part, low) +% 1 == fraction
+    and is_fraction(fraction, part, whole, 1)
+
+  reciprocal = 65_536 * high + low
+  (error, rounding) = (reciprocal * whole - (1 << 32), 65_536 * fraction - part * reciprocal)
+  prove 0 < rounding <= 65_536
+  prove 65_536 * (fraction * whole - 65_536 * part) == part * error + rounding * whole
+  prove 0 <= part * error <= whole * whole and 0 <= rounding * whole <= 65_536 * whole
+  prove fraction * whole < 65_536 * whole
+  unfold is_fraction(fraction, part, whole, 1)
 }
 
 // The whole part that a fraction stands for.
