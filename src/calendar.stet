@@ -148,9 +148,7 @@ inline fn Spread.advance(
     and is_halved(failed)
     and tick + 1 < horizon
     and (has_failures or every k in 0..lanes { failed[k].wide() == 0 })
-  claim if is_valid { @is_shaped(dice, retry, width, next_quiet, first, tick + 1) } by {
-    unfold @is_shaped(dice, retry, width, next_quiet, first, tick + 1)
-  }
+  claim if is_valid { @is_shaped(dice, retry, width, next_quiet, first, tick + 1) }
 
   claim every k in 0..lanes {
     if is_valid {
@@ -205,15 +203,6 @@ pub inline fn Calendar.end_block(edit self, dice: ProofOnly<RowDice>, first: Pro
     @ends(old self, dice, retry, first)
   }
 
-  proof unfold @is_sound(dice, retry, @window, first, tick)
-  proof unfold @spread.is_shaped(
-    dice,
-    retry,
-    @window.width(),
-    @busy_until - @window.shortest,
-    first,
-    tick,
-  )
   match edit @spread {
     :together | :narrow(_) => {}
     :wide(wide) => wide.end_block(dice, first)
@@ -222,26 +211,6 @@ pub inline fn Calendar.end_block(edit self, dice: ProofOnly<RowDice>, first: Pro
 
   prove if is_valid {
     @spread.is_shaped(dice, retry, @window.width(), @busy_until - @window.shortest, tick, tick)
-  } by {
-    unfold @spread.is_shaped(
-      dice,
-      retry,
-      @window.width(),
-      @busy_until - @window.shortest,
-      tick,
-      tick,
-    )
-  }
-
-  prove every k in 0..lanes {
-    every later in tick..horizon {
-      if is_valid {
-        @spread.pending(k, tick, tick, later) == (old @spread).pending(k, first, tick, later)
-      }
-    }
-  } by {
-    unfold @spread.pending(k, tick, tick, later)
-    unfold (old @spread).pending(k, first, tick, later)
   }
 }
 
@@ -377,14 +346,10 @@ inline fn Spacing.add_and_shift(self, edit extras: [ShortRow]) -> ShortRow {
   }
 
   var place = each_short(k => @place[k] +% @step[k])
-  proof if is_exact {
-    @begins(width)
-    @goes_on(@place, place, 0, width)
-  }
+  proof if is_exact { @goes_on(@place, place, 0, width) }
 
   due = with_carries(extras[0], place, @step)
   for ahead in 1..extras.size {
-    invariant every later in ahead - 1..width { extras[later] == (old extras)[later] }
     invariant if is_exact {
       @has_reached(place, ahead, width) and every done in 1..ahead {
         every k in 0..lanes {
@@ -414,9 +379,7 @@ inline fn Spacing.add_to(self, edit extras: [ShortRow], width: ProofOnly<Int>) -
   }
 
   var place = @place
-  proof if is_exact { @begins(width) }
   for slot, edit due in extras {
-    invariant every later in slot..extras.size { extras[later] == (old extras)[later] }
     invariant if is_exact {
       @has_reached(place, slot, width) and every done in 0..slot {
         every k in 0..lanes {
@@ -460,7 +423,6 @@ fn Narrow.new(width: Size, retry: Retry) -> Narrow<T> {
     }
   }
 
-  prove is_precise(0, width) by { unfold is_fraction(0, 0, width, 1) }
   Narrow {
     divisor: Divisor.new(width),
     phases: Phases { retry },
@@ -689,9 +651,7 @@ simd fn Vast.advance(edit self, failed: Counts<T>, dice: RowDice, tick: Size) ->
   spec width = Int(old @width)
   spec retry = old @retry
   spec is_valid = (old self).is_sound(dice, retry, width, first, tick) and tick + 1 < horizon
-  claim if is_valid { @is_sound(dice, retry, width, first, tick + 1) } by {
-    @rolls.stays_ready(dice, tick, tick + 1, :jitter(retry))
-  }
+  claim if is_valid { @is_sound(dice, retry, width, first, tick + 1) }
 
   claim if is_valid {
     every k in 0..lanes {
@@ -717,7 +677,7 @@ simd fn Vast.advance(edit self, failed: Counts<T>, dice: RowDice, tick: Size) ->
       ticks_left: @width,
     }
 
-    prove if is_valid { line.is_sound() } by { unfold line.is_sound() }
+    prove if is_valid { line.is_sound() }
     prove every k in 0..lanes {
       every later in tick..horizon {
         if is_valid {
@@ -725,7 +685,6 @@ simd fn Vast.advance(edit self, failed: Counts<T>, dice: RowDice, tick: Size) ->
         }
       }
     } by {
-      unfold line.at(k, later - tick)
       if later - tick < width {
         share_is(failed[k].wide(), line.carried[k].wide(), width, later - tick)
       }
@@ -741,7 +700,6 @@ simd fn Vast.advance(edit self, failed: Counts<T>, dice: RowDice, tick: Size) ->
         }
       }
     } by {
-      unfold lines_at(@unfinished + [line], @unfinished.size + 1, k, later - first - block)
       adds_a_line(@unfinished, line, @unfinished.size, k, later - first - block)
     }
 
@@ -768,7 +726,6 @@ simd fn Vast.end_block(edit self, dice: ProofOnly<RowDice>, first: ProofOnly<Int
   }
 
   @current = (@current + 1) % @blocks.size
-  prove if is_valid { @current == around(old @current + 1, @blocks.size) }
   prove every k in 0..lanes {
     every offset in 0..horizon {
       if is_valid { @stored(k, offset) == (old self).stored(k, offset + block) }
@@ -781,7 +738,6 @@ simd fn Vast.end_block(edit self, dice: ProofOnly<RowDice>, first: ProofOnly<Int
 
   spec turned = self
   for ahead in 0..@blocks.size {
-    invariant @unfinished.size == lines.size and @blocks.size == turned.blocks.size
     invariant if is_valid {
       (every i, line in @unfinished { line.has_passed(lines[i], block * ahead) })
         and every k in 0..lanes {
@@ -867,13 +823,11 @@ inline fn Line.add_to(edit self, edit ticks: [Counts<T>]) {
     }
   }
 
-  proof unfold before.is_sound()
   reached = min(ticks.size, @ticks_left)
   (quotient, one_more) = (@quotient, plus(@quotient, [T.from_short(1); lanes]))
   (remainder, reduction) = (@remainder, minus(@remainder, @width))
   var carried = @carried
   for ahead, edit due in ticks[..reached] {
-    invariant every later in ahead..ticks.size { ticks[later] == (old ticks)[later] }
     invariant if before.is_sound() {
       (every k in 0..lanes { carried[k].wide() == before.carried_by(k, ahead) })
         and every done in 0..ahead {
@@ -901,13 +855,11 @@ inline fn Line.add_to(edit self, edit ticks: [Counts<T>]) {
 
   @carried = carried
   @ticks_left -= reached
-  proof unfold @is_sound()
   prove every k in 0..lanes {
     every ahead in 0..@ticks_left {
       if before.is_sound() { @at(k, ahead) == before.at(k, ahead + reached) }
     }
   } by {
-    unfold @at(k, ahead)
     unfold before.at(k, ahead + reached)
     carries_on(reached, ahead, @remainder[k].wide(), before.carried[k].wide(), @width[k].wide())
   }

@@ -132,21 +132,14 @@ inline fn RowDice.roll(self, salt: u32, tick: ProofOnly<Int>, purpose: ProofOnly
   stirred = each_lane(k => stir(@folded[k] ^ salt))
   high = each_short(k => u16(stirred[k] >> 16))
   prove every k in 0..lanes { @lane(k).rolled(tick, purpose) == fold(stirred[k]) } by {
-    unfold @lane(k).rolled(tick, purpose)
     folds_apart(@folded[k], salt_of(tick, purpose))
   }
 
   prove every k in 0..lanes {
     fold(stirred[k]) == 65_536 * high[k] + (u16.wrap(stirred[k]) ^ high[k])
-  } by {
-    folds_in_halves(stirred[k])
   }
 
   Roll { high, low: each_short(k => u16.wrap(stirred[k]) ^ high[k]) }
-}
-
-proof fn folds_in_halves(value: u32) {
-  claim fold(value) == 65_536 * (value >> 16) + (u16.wrap(value) ^ u16(value >> 16)) by bits
 }
 
 proof fn folds_apart(folded: u32, salt: u32) {
@@ -211,11 +204,5 @@ simd fn Rolls.refill(edit self, dice: RowDice, tick: Size, purpose: Purpose) {
   claim @until > tick and @is_ready(dice, tick, purpose)
 
   @until = tick - tick % block + block
-  dice.roll_block(tick, purpose, (place, roll) => {
-    invariant every done in 0..place {
-      @rolls[done].is_of(dice, tick - tick % block + done, purpose)
-    }
-
-    @rolls[place] = roll
-  })
+  dice.roll_block(tick, purpose, (place, roll) => { @rolls[place] = roll })
 }

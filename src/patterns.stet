@@ -57,8 +57,6 @@ pub fn Patterns.new(width: Width) -> Patterns {
     // The phases at which a string's bytes begin are this far apart.
     gap = width.gcd(8 * remainder)
     for string in 0..strings {
-      invariant every number in 0..remainder * strings + string { has_string(bytes, number, width) }
-
       spec before = bytes
       at = (remainder * strings + string) * size
       prove 0 <= string * gap / strings < width
@@ -77,7 +75,6 @@ pub fn Patterns.new(width: Width) -> Patterns {
 
       prove has_string(bytes, remainder * strings + string, width) by {
         remainder_is(remainder * strings + string, strings, remainder, string)
-        unfold has_string(bytes, remainder * strings + string, width)
       }
     }
   }
@@ -97,7 +94,6 @@ simd fn write_string(edit bytes: [u8], width: Width, remainder: Int, phase: Int)
     invariant next == carried_to(8 * k, remainder, phase, width)
     invariant every i in 0..k { carried[i] == carried_to(8 * i, remainder, phase, width) }
 
-    proof leaps(8 * k, 8, remainder, phase, width)
     start = u16(next)
     next += if next + byte_step < width { byte_step } else { byte_step - width }
   }
@@ -201,7 +197,6 @@ fn inverse(value: Int, modulus: Int) -> Int {
     invariant a >= 1 and b >= 0 and same_divisors(a, b, modulus, value)
     invariant a == times_a * value + turns.0 * modulus and b == times_b * value + turns.1 * modulus
 
-    proof divisors_pass_on(a, b, modulus, value)
     spec turns = (turns.1, turns.0 - a / b * turns.1)
     (a, b, times_a, times_b) = (b, a % b, times_b, times_a - a / b * times_b)
   }
@@ -227,7 +222,6 @@ pub fn Patterns.look_up(self, remainders: [ShortRow], edit rotations: [Row]) {
     every k in 0..lanes { @turns(row[k], rotations[at][k]) }
   }
 
-  proof unfold @is_complete()
   table = @rotations[..]
   for at, row in remainders {
     for k in 0..lanes { rotations[at][k] = table[row[k]] }
@@ -261,10 +255,8 @@ pub inline fn Patterns.starts(self, remainders: ShortRow, rotations: Row, phases
     prove periods[k] == rotations[k] % 2048 and rotations[k] == 65_536 * high[k] + low[k]
     prove gaps[k] == phases[k] * periods[k] / 65_536
     prove strings[k] == remainders[k] * @strings + string_of(phases[k], periods[k], @strings)
-    prove gaps[k] * rotations[k] == 65_536 * (gaps[k] * high[k]) + gaps[k] * low[k]
     prove gaps[k] *% high[k] +% high_half(gaps[k], low[k]) +% 1
       == (gaps[k] * rotations[k] / 65_536 + 1) % 65_536
-    prove along[k] == along_of(gaps[k], rotations[k], periods[k])
     prove starts[k] == @start_of(remainders[k], rotations[k], phases[k])
   }
 

@@ -230,7 +230,6 @@ fn Trial.send(edit self, tick: Ticks) -> ByAttempt {
   }
 
   fresh = @dice.new_requests(@scenario, tick)
-  proof unfold @model().sent(tick)
   var sent: ByAttempt = [fresh]
   for attempt in 1..@policy.attempt_limit() {
     invariant sent == @model().sent(tick)[..attempt]
@@ -298,10 +297,7 @@ fn Trial.work(edit self, capacity: Count, tick: ProofOnly<Ticks>) {
   @wasted += wasted
 
   var left = capacity - wasted
-  prove after == min(before + capacity, model.all_admitted(tick + 1)) by {
-    unfold model.queued(tick + 1)
-    model.admits(tick)
-  }
+  prove after == min(before + capacity, model.all_admitted(tick + 1))
 
   proof model.admits_more(first, tick + 1)
   for at, edit batch in @batches {
@@ -337,9 +333,7 @@ fn Trial.time_out(edit self, tick: Ticks) -> ByAttempt {
   if @batches[0].last_tick > tick { return List.filled(@policy.attempt_limit(), 0) }
 
   oldest = @batches.remove(0)
-  proof model.admits(tick + 1 - @policy.timeout)
   prove oldest.unanswered == model.timeouts(tick)
-  proof unfold model.late(tick)
   @stale += oldest.unanswered
   choose(oldest.admitted, oldest.unanswered, @dice, tick, :timeouts)
 }
@@ -441,10 +435,7 @@ fn Trial.schedule(edit self, tick: Ticks, failed_attempt: Int, count: Count, win
     }
 
     due_by_now = Int((i128(count) * (slot + 1) + phase) / width)
-    prove due_by_now - placed == share(count, first, width, slot) by {
-      unfold shares.placed(count, first, width, slot)
-      unfold shares.placed(count, first, width, slot + 1)
-    }
+    prove due_by_now - placed == share(count, first, width, slot)
 
     if due_by_now > placed {
       due_tick = tick + 1 + window.shortest + slot
@@ -488,9 +479,6 @@ fn choose(
   var chosen: ByAttempt = [], from = 0
   for at, count in counts {
     invariant chosen.size == at and from == counts[..at].sum()
-    invariant chosen.sum()
-      == min(max(from - start, 0), wanted) + min(from, max(start + wanted - total, 0))
-    invariant every i in 0..at { chosen[i] <= counts[i] }
     invariant every i in 0..at {
       chosen[i] == chosen_at(counts, i, wanted, dice.rolled(tick, purpose))
     }
@@ -501,7 +489,6 @@ fn choose(
     from += count
   }
 
-  proof shares.is_chosen(chosen, counts, wanted, dice.rolled(tick, purpose))
   chosen
 }
 

@@ -38,7 +38,6 @@ pub fn Queue.new(limit: Requests?, batches: Size) -> Queue {
     }
   } by {
     model.begins()
-    result.starts(k, model)
   }
 
   Queue {
@@ -140,7 +139,6 @@ pub fn Queue.drop_live(
     }
   } by {
     resumed[k].begins()
-    @starts(k, resumed[k])
   }
 
   @length = minus(@length, @live)
@@ -171,15 +169,6 @@ pub inline fn Queue.carry(
   @served.carry()
   @worked.carry()
   for k in 0..lanes {
-    invariant every lane in 0..lanes {
-      if lane < k {
-        @length[lane] - @live[lane] == min((old self).stale_in(lane), most_stale)
-          and @set_aside[lane] == max((old self).stale_in(lane) - most_stale, 0)
-      } else {
-        @length[lane] == (old @length)[lane] and @set_aside[lane] == (old @set_aside)[lane]
-      }
-    }
-
     stale = @stale(k)
     kept = min(stale, most_stale)
     @length[k] = u32(kept + @live[k])

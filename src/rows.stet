@@ -195,7 +195,6 @@ proof fn reciprocal_divides(count: Int, value: Int, reciprocal: Int, word: Int, 
 
   (quotient, error) = (count / value, reciprocal * value - word * power)
   prove count * error < word * power
-  prove count * reciprocal * value == count * (word * power) + count * error
   prove quotient * (word * power) <= count * reciprocal
   prove count * reciprocal < (quotient + 1) * (word * power)
 }
@@ -258,13 +257,10 @@ proof fn scales_up(part: u16, whole: u16, high: u16, low: u16) {
   claim part *% high +% high_half(part, low) +% 1 == fraction
     and is_fraction(fraction, part, whole, 1)
 
+  // The error has two parts: the reciprocal was rounded up, and so is the product.
   reciprocal = 65_536 * high + low
   (error, rounding) = (reciprocal * whole - (1 << 32), 65_536 * fraction - part * reciprocal)
-  prove 0 < rounding <= 65_536
   prove 65_536 * (fraction * whole - 65_536 * part) == part * error + rounding * whole
-  prove 0 <= part * error <= whole * whole and 0 <= rounding * whole <= 65_536 * whole
-  prove fraction * whole < 65_536 * whole
-  unfold is_fraction(fraction, part, whole, 1)
 }
 
 // The whole part that a fraction stands for.

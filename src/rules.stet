@@ -34,7 +34,6 @@ pub proof fn attempts_are_limited(trial: Model, tick: Ticks) {
   claim trial.sums(tick).attempts <= limit * trial.sums(tick).requests
 
   trial.begins()
-  trial.leads_more(0, limit)
   trial.stays_small(trial.start, tick)
   trial.balances(tick)
 }
@@ -56,8 +55,6 @@ pub proof fn retries_are_within_budget(trial: Model, first: Ticks, tick: Ticks) 
 
   pays(trial, first, tick)
   pays(trial, trial.start, tick)
-  unfold trial.credit(first)
-  trial.begins()
   trial.adds_all(trial.limit(), trial.start)
   trial.waits(tick)
   trial.balances(tick)
@@ -76,7 +73,6 @@ proof fn pays(trial: Model, first: Ticks, tick: Ticks) {
     trial.steps(tick - 1)
     trial.adds_all(trial.limit(), tick - 1)
     unfold trial.credit(tick)
-    unfold trial.granted(tick - 1)
   }
 }
 
@@ -91,11 +87,6 @@ pub proof fn policies_face_the_same(
   spec second = Model { scenario, policy: other, dice }
   claim first.outage_end() == second.outage_end() and first.capacity(tick) == second.capacity(tick)
   claim first.sent(tick)[0] == second.sent(tick)[0]
-
-  unfold first.fresh(tick)
-  unfold second.fresh(tick)
-  unfold first.capacity(tick)
-  unfold second.capacity(tick)
 }
 
 spec fn history(trial: Model, ticks: Ticks) -> [Pulse] {
@@ -127,14 +118,5 @@ proof fn watches(trial: Model, tick: Ticks) {
   require trial.start == 0
   claim trial.watch(tick).has_followed(history(trial, tick))
 
-  unfold trial.watch(tick)
-  if tick > 0 {
-    watches(trial, tick - 1)
-    recovery.follows_a_tick(
-      trial.watch(tick - 1),
-      history(trial, tick - 1),
-      tick - 1,
-      trial.pulse(tick - 1),
-    )
-  }
+  if tick > 0 { watches(trial, tick - 1) }
 }

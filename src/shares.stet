@@ -60,8 +60,6 @@ pub proof fn is_chosen(parts: [Int], counts: [Int], wanted: Int, roll: u32) {
   require parts.size == counts.size
   require every at in 0..counts.size { parts[at] == chosen_at(counts, at, wanted, roll) }
   claim parts == chosen(counts, wanted, roll)
-
-  unfold chosen(counts, wanted, roll)
 }
 
 // Where the spacing begins, for the requests that fail in this tick.
@@ -121,9 +119,6 @@ pub proof fn carries_on(slot: Int, more: Int, remainder: Int, phase: Int, width:
     == carried_to(more, remainder, carried_to(slot, remainder, phase, width), width)
 
   so_far = carried_to(slot, remainder, phase, width)
-  unfold carried_to(slot, remainder, phase, width)
-  unfold carried_to(slot + more, remainder, phase, width)
-  unfold carried_to(more, remainder, so_far, width)
   remainder_is(
     remainder * (slot + more) + phase,
     width,
@@ -140,22 +135,12 @@ pub proof fn carries_once(slot: Int, remainder: Int, phase: Int, width: Int) {
       - width * extra(slot, remainder, phase, width)
 
   carries_on(slot, 1, remainder, phase, width)
-  unfold carried_to(1, remainder, carried_to(slot, remainder, phase, width), width)
 }
 
 pub proof fn comes_around(slot: Int, remainder: Int, phase: Int, width: Int) {
   require width > 0
   claim carried_to(slot + width, remainder, phase, width)
     == carried_to(slot, remainder, phase, width)
-
-  unfold carried_to(slot, remainder, phase, width)
-  unfold carried_to(slot + width, remainder, phase, width)
-  remainder_is(
-    remainder * (slot + width) + phase,
-    width,
-    (remainder * slot + phase).floor_div(width) + remainder,
-    carried_to(slot, remainder, phase, width),
-  )
 }
 
 pub proof fn share_is(count: Int, phase: Int, width: Int, slot: Int) {
@@ -165,17 +150,7 @@ pub proof fn share_is(count: Int, phase: Int, width: Int, slot: Int) {
   (quotient, remainder) = (count / width, count % width)
   (so_far, more) = (carried_to(slot, remainder, phase, width), extra(slot, remainder, phase, width))
   before = quotient * slot + (remainder * slot + phase) / width
-  unfold carried_to(slot, remainder, phase, width)
-  unfold placed(count, phase, width, slot)
-  unfold placed(count, phase, width, slot + 1)
-  prove count * slot + phase == before * width + so_far
   remainder_is(count * slot + phase, width, before, so_far)
-  remainder_is(
-    count * (slot + 1) + phase,
-    width,
-    before + quotient + more,
-    so_far + remainder - width * more,
-  )
 }
 
 pub proof fn is_whole(part: [Int], whole: [Int]) {
@@ -188,6 +163,4 @@ pub proof fn chooses(counts: [Int], wanted: Int, roll: u32, at: Int) {
   require 0 <= wanted <= counts.sum(), 0 <= at < counts.size, every count in counts { count >= 0 }
   claim chosen(counts, wanted, roll)[at] == chosen_at(counts, at, wanted, roll)
   claim 0 <= counts[..at].sum() and counts[..at].sum() + counts[at] <= counts.sum()
-
-  unfold chosen(counts, wanted, roll)
 }

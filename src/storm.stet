@@ -53,7 +53,6 @@ fn greatest_lead(scenario: Scenario, quietest: Int, policy: Policy) -> Int {
   for retry, window in policy.delays {
     invariant deadlines.size == retry + 1 and are_deadlines(deadlines, policy)
 
-    proof unfold lead_of(policy, retry + 1)
     deadlines.push(deadlines[retry] + window.longest + policy.timeout)
   }
 
@@ -61,7 +60,6 @@ fn greatest_lead(scenario: Scenario, quietest: Int, policy: Policy) -> Int {
   var greatest = 0
   spec points = deadlines + [scenario.ticks]
   for at, ticks in deadlines + [scenario.ticks] {
-    invariant greatest >= 0
     invariant every i in 0..at {
       gain(deadlines, scenario.most_capacity(), quietest, points[i]) <= greatest
     }
@@ -70,13 +68,6 @@ fn greatest_lead(scenario: Scenario, quietest: Int, policy: Policy) -> Int {
     greatest = max(greatest, ticks * scenario.most_capacity() - added)
   }
 
-  prove every i, deadline in deadlines {
-    gain(deadlines, scenario.most_capacity(), quietest, deadline) <= greatest
-  } by {
-    prove points[i] == deadline
-  }
-
-  prove points[deadlines.size] == scenario.ticks
   prove every ticks in 0..scenario.ticks + 1 {
     ticks * scenario.most_capacity()
         - quietest * stale_within(policy, policy.attempt_limit(), ticks)

@@ -50,8 +50,6 @@ pub fn summarize(outcomes: [Outcome]) -> Summary {
       within(times, most) == outcomes[..at].sum(each => of_outcome(each, :within(most)))
     }
 
-    invariant within(times, max_ticks) == outcomes[..at].count(each => each.recovery is not none)
-
     if outcome.recovery is some(ticks) { times.push(Recovery { ticks, trials: 1 }) }
   }
 
@@ -176,7 +174,6 @@ pub fn Summary.recovery_percentile(self, percent: Int) -> Ticks? {
 
   var wanted = (@trials * percent).ceil_div(100)
   for at, recovery in @recoveries {
-    invariant wanted == (@trials * percent).ceil_div(100) - within(@recoveries[..at], max_ticks)
     invariant @trials <= 0 or wanted > 0
 
     wanted -= recovery.trials

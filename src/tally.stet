@@ -82,8 +82,6 @@ pub fn Tally.new(patterns: Frozen<Patterns>) -> Tally {
   kept = List.filled_by(plane_size, at => u8((1 << (kept_bits - 8 * at).clamp(0, 8)) - 1))
   prove every tick in 0..8 * plane_size {
     bit_at(kept, 0, tick) == if tick < kept_bits { 1 } else { 0 }
-  } by {
-    low_bits((kept_bits - 8 * (tick / 8)).clamp(0, 8), tick % 8)
   }
 
   planes = List.filled(lanes * plane_count * plane_size + word, u8(0))
@@ -91,8 +89,6 @@ pub fn Tally.new(patterns: Frozen<Patterns>) -> Tally {
     every tick in 0..patterns.width {
       total(planes, k * plane_count * plane_size, plane_size, plane_count, tick) == 0
     }
-  } by {
-    reads_total(0, planes, k * plane_count * plane_size, plane_size, plane_count, tick)
   }
 
   Tally { patterns, plane_count, planes, kept }
@@ -128,10 +124,6 @@ pub simd fn Tally.add_block(edit self, phases: [ShortRow; block]) {
   var starts = [zeros; block]
   @patterns.look_up(@remainders, edit starts)
   for place, edit start in starts[..] {
-    invariant every later in place..block {
-      every k in 0..lanes { @patterns.turns(@remainders[later][k], starts[later][k]) }
-    }
-
     invariant every done in 0..place {
       every k in 0..lanes {
         @patterns.has_pattern(
@@ -195,13 +187,7 @@ inline fn Tally.move_planes<n>(edit self) {
   spec before = @planes
   edit planes = @planes[..]
   for plane in 0..count {
-    invariant every high in count..16 { @first_words[high] == zeros }
-    invariant is_moving(planes, before, @first_words, n, count, width, plane, 0)
-
     for lane, edit first_word in @first_words[plane][..] {
-      invariant every high in count..16 { @first_words[high] == zeros }
-      invariant is_moving(planes, before, @first_words, n, count, width, plane, lane)
-
       spec earlier = (planes, @first_words)
       at = (lane * count + plane) * n
       store(edit planes, at, moved(planes, at, kept, proof_only(width)))
@@ -255,8 +241,6 @@ inline fn moved<n>(planes: [u8], at: Size, kept: [u8; n], width: ProofOnly<Int>)
   prove every tick in 0..width {
     bit_of(bits[tick / 8] & kept[tick / 8], tick % 8) == moved_bit(planes, at, tick, width)
   } by {
-    unfold is_mask(kept, width)
-    prove bit_at(kept, 0, tick) == if tick + block < width { 1 } else { 0 }
     bits_combine(bits[tick / 8], kept[tick / 8], 0, tick % 8)
   }
 
@@ -317,8 +301,6 @@ inline fn Tally.add_patterns<n>(edit self, starts: [Row; block]) {
   all_lanes = min(@planes.size / (count * n), lanes)
   proof shares.remainder_is(@planes.size, count * n, lanes, word)
   for lane in 0..all_lanes {
-    invariant every high in count..16 { @first_words[high] == zeros }
-    invariant @planes.size == (old @planes).size
     invariant every i in lane * count * n..@planes.size { @planes[i] == (old @planes)[i] }
     invariant every k in 0..lane {
       @has_first_words(k, count) and @has_added(old self, starts, k)
@@ -376,7 +358,7 @@ inline fn add_to_lane<n>(
     )
   }
 
-  prove width <= 8 * n by { unfold is_mask(kept, width) }
+  prove width <= 8 * n
   var low = [[u8(0); n]; block_planes]
   for plane in 0..block_planes {
     invariant every done in 0..plane {
@@ -396,7 +378,6 @@ inline fn add_to_lane<n>(
 
   var carries = add_all(edit low, table, starts, lane)
   for plane in 0..block_planes {
-    invariant every i in plane * n..planes.size { planes[i] == (old planes)[i] }
     invariant every done in 0..plane {
       every tick in 0..width { bit_at(planes, done * n, tick) == bit_at(low[done], 0, tick) }
     }
@@ -432,8 +413,6 @@ inline fn add_to_lane<n>(
       prove bit_at(planes, plane * n, tick) + 2 * bit_at(carries, 0, tick)
         == moved_bit(old planes, plane * n, tick, width) + bit_at(carried, 0, tick)
       same_total(planes, 0, before, 0, n, plane, tick)
-      unfold total(planes, 0, n, plane + 1, tick)
-      unfold total(old planes, 0, n, plane + 1, tick + block)
     }
   }
 }

@@ -54,10 +54,6 @@ pub spec fn Timetable.describes(self, scenario: Scenario, tick: Ticks) -> Bool {
 proof fn rates_repeat(rate: Rate, tick: Ticks, other: Ticks) {
   require tick % period == other % period
   claim rate.at(tick) == rate.at(other)
-
-  (each, place) = (rate.per_thousand_ticks, tick % period)
-  prove tick * each == 1000 * (tick / 1000 * each) + place * each
-  prove other * each == 1000 * (other / 1000 * each) + place * each
 }
 
 pub fn Timetable.new(scenario: Scenario) -> Timetable {
@@ -75,7 +71,6 @@ pub fn Timetable.new(scenario: Scenario) -> Timetable {
 
   later = rates[1..]
   keeps_up = later.all(tick => tick.most() <= tick.when_up)
-  spec later_rates = later
   timetable = Timetable {
     rates,
     busiest: rates.map(tick => tick.most()).max() else 0,
@@ -85,9 +80,7 @@ pub fn Timetable.new(scenario: Scenario) -> Timetable {
 
   prove every tick in 0..scenario.ticks { timetable.describes(scenario, tick) } by {
     row = row_of(tick - tick % block) + tick % block
-    prove row < timetable.rates.size and row % period == tick % period and (row == 0) == (tick == 0)
     prove timetable.rates[row].are_of(scenario, row)
-    prove tick == 0 or later_rates[row - 1] == timetable.rates[row]
     rates_repeat(scenario.traffic, tick, row)
     rates_repeat(scenario.capacity, tick, row)
     rates_repeat(scenario.outage_capacity, tick, row)

@@ -99,11 +99,6 @@ pub simd fn Group.new(scenario: Scenario, timetable: Timetable, dice: [Dice; lan
   row_dice = RowDice.new(keys)
   var requests = Counter {}
   for start in 0..scenario.ticks by block {
-    invariant requests.recent == zeros
-    invariant every k in 0..lanes {
-      requests.earlier[k] == dice[k].requests_before(scenario, min(start, scenario.ticks))
-    }
-
     end = min(start + block, scenario.ticks)
     timetable.each_arrival<u32>(row_dice, start, end, (place, fresh) => {
       invariant every k in 0..lanes {
@@ -112,7 +107,6 @@ pub simd fn Group.new(scenario: Scenario, timetable: Timetable, dice: [Dice; lan
             == dice[k].requests_before(scenario, min(start + place, end))
       }
 
-      proof has_room_for(timetable, scenario, start + place)
       prove every k in 0..lanes { fresh[k] == dice[k].new_requests(scenario, start + place) }
       prove every k in 0..lanes { requests.recent[k] + fresh[k] <= most_stale } by {
         block_arrives(scenario, dice[k], start, start + place + 1)
@@ -164,7 +158,6 @@ pub fn Plan.new(scenario: Scenario, timetable: Timetable, policy: Policy) -> Pla
   claim result.scenario == scenario
     and every dice: Dice { result.model(dice) == Model { scenario, policy, dice } }
 
-  proof unfold is_fit(scenario, policy)
   Plan {
     scenario,
     timetable,
@@ -234,14 +227,7 @@ fn Trials.new(plan: Plan, keys: Row) -> Trials<T> {
     result.begins(0)
   }
 
-  claim result.models == plan.models(keys)
-      and every k in 0..lanes { result.offset(k) == Sums {} } by {
-    result.begins(0)
-  }
-
-  prove every k in 0..lanes { is_fitting(plan.models(keys)[k]) } by {
-    unfold is_fitting(plan.models(keys)[k])
-  }
+  claim result.models == plan.models(keys) and every k in 0..lanes { result.offset(k) == Sums {} }
 
   (scenario, policy) = (plan.scenario, plan.policy)
   batch_count = min(policy.timeout, scenario.ticks + 1)
@@ -308,7 +294,6 @@ fn Trials.run(edit self, plan: Plan, all_requests: Totals) -> Bool {
       @skip(plan, storm.resume)
       prove every k in 0..lanes { @models[k].is_swamped(@now, plan.timetable.quietest) } by {
         @models[k].begins()
-        plan.is_swamping(@models[k], @now)
       }
 
       has_skipped = true
@@ -346,7 +331,6 @@ simd fn Trials.run_block(edit self, plan: Plan, end: Ticks) -> Bool {
   rates = plan.timetable.from(start)
   for tick in start..end {
     invariant @follows(start, tick) and @has_calendars(start, tick)
-    invariant every k in 0..lanes { @counted(k) == (old self).counted(k) }
 
     prove every k in 0..lanes { is_capacity(rates[tick % block], @models[k], tick) } by {
       plan.foresees(@models[k], tick)
@@ -371,15 +355,7 @@ inline fn Trials.end_block(edit self, first: ProofOnly<Ticks>) {
   proved require @has_calendars(first, tick)
   claim @has_calendars(tick, tick)
 
-  for retry, edit calendar in @calendars {
-    invariant every other, each in @calendars {
-      has_dues(each, other, @dice, @models, if other < retry { tick } else { first }, tick)
-    }
-
-    proof unfold has_dues(calendar, retry, @dice, @models, first, tick)
-    calendar.end_block(proof_only(@dice), proof_only(first))
-    proof unfold has_dues(calendar, retry, @dice, @models, tick, tick)
-  }
+  for edit calendar in @calendars { calendar.end_block(proof_only(@dice), proof_only(first)) }
 }
 
 simd fn Trials.roll_arrivals(edit self, plan: Plan, start: Ticks, end: Ticks) {
@@ -411,7 +387,6 @@ simd fn Trials.roll_arrivals(edit self, plan: Plan, start: Ticks, end: Ticks) {
         == @models[k].sums(start + place + 1).requests - @models[k].sums(start).requests
         <= most_stale - @waiting[k]
     } by {
-      @models[k].steps(start + place)
       block_fits(@models[k], start, start + place + 1)
     }
 
@@ -524,8 +499,6 @@ fn Trials.skip(edit self, plan: Plan, resume: Ticks) {
     models[k].waits(left_at)
   }
 
-  proof @keeps_rolls(left_at, resume)
-
   @now = resume
   @queue.drop_live(@models, proof_only(left_at), proof_only(resumed))
   @models = proof_only(resumed)
@@ -543,16 +516,12 @@ fn Trials.abandon_scheduled(edit self) {
       and @attempts.earlier[k] == (old @attempts).earlier[k] + model.promised(@failed.size, @now)
   } by {
     model.is_in_order(@failed.size - 1, @now)
-    unfold model.all_scheduled(@failed.size, @now)
-    unfold model.promised(@failed.size, @now)
   }
 
   claim @abandoned.recent == old @abandoned.recent and @attempts.recent == old @attempts.recent
 
   limit = @failed.size
   for retry in 0..limit - 1 {
-    invariant @abandoned.recent == old @abandoned.recent
-      and @attempts.recent == old @attempts.recent
     invariant @calendars.size == limit - 1
       and every later in retry..limit - 1 { @calendars[later] == (old @calendars)[later] }
     invariant every k, model in @models {
@@ -566,9 +535,6 @@ fn Trials.abandon_scheduled(edit self) {
       model.all_scheduled(retry + 1, @now) == model.all_scheduled(retry, @now) + scheduled[k]
         and model.promised(retry + 1, @now)
           == model.promised(retry, @now) + scheduled[k] * (limit - 1 - retry)
-    } by {
-      unfold @models[k].all_scheduled(retry + 1, @now)
-      unfold @models[k].promised(retry + 1, @now)
     }
 
     @abandon_later(scheduled, limit - 1 - retry)
@@ -597,8 +563,6 @@ fn Trials.abandon_batched(edit self) {
   limit = @failed.size
   proof shares.remainder_is(@batches.size, limit, size, 0)
   for batch in 0..@batches.size / limit {
-    invariant @abandoned.recent == old @abandoned.recent
-      and @attempts.recent == old @attempts.recent
     invariant every k, model in @models {
       @abandoned.earlier[k]
           == (old @abandoned).earlier[k]
@@ -629,14 +593,10 @@ fn Trials.abandon_batch(edit self, first: Size, sent_at: ProofOnly<Int>) {
 
   limit = @failed.size
   for attempt in 0..limit {
-    invariant @has_abandoned(old self, attempt, sent_at)
-
     prove every k in 0..lanes {
       adds_admitted(@models[k], attempt, sent_at, @batches[first + attempt][k].wide())
     } by {
       @models[k].adds(attempt, sent_at)
-      unfold @models[k].unused(attempt + 1, sent_at)
-      unfold @models[k].unused(attempt + 1, sent_at + 1)
     }
 
     @abandon_later(widen(@batches[first + attempt]), limit - 1 - attempt)
@@ -666,11 +626,6 @@ fn Trials.abandon_the_rest(edit self, all_requests: Totals) {
   }
 
   for k in 0..lanes {
-    invariant every lane in 0..lanes {
-      more = if lane < k { all_requests[lane] - (old @requests).earlier[lane] } else { 0 }
-      @counted(lane) == joined((old self).counted(lane), each_one, more)
-    }
-
     rest = all_requests[k] - @requests.earlier[k]
     @requests.earlier[k] += rest
     @abandoned.earlier[k] += rest
@@ -789,7 +744,6 @@ inline fn Trials.refuse(edit self, first: Size, sent: Counts<T>, refused: Row, t
   var choice = Choice.new(sent, from_wide<T>(refused), start, proof_only(draws))
   edit batch = @batches[first..][..@failed.size]
   for attempt, edit failed in @failed {
-    invariant choice.is_at(draws, attempt)
     invariant every later in attempt..@failed.size { batch[later] == (old @batches)[first + later] }
     invariant every done in 0..attempt {
       every k, model in @models {
@@ -929,7 +883,6 @@ inline fn Trials.retry(edit self, first: Size, tick: Ticks) {
       unfold has_dues(before, retry, @dice, @models, start, tick)
     }
 
-    prove before.retry == retry by { unfold has_dues(before, retry, @dice, @models, start, tick) }
     calendar.advance(failed[retry], @dice, tick, edit batch[retry])
     proof advances_dues(calendar, before, retry, @dice, @models, tick, failed[retry], batch[retry])
     failed[retry] = empty()
@@ -1015,7 +968,7 @@ inline fn Choice.new(
       and start[k].wide() == dice.scaled(draw.roll, draw.counts.sum())
   }
 
-  claim result.is_at(draws, 0) by { unfold result.is_at(draws, 0) }
+  claim result.is_at(draws, 0)
 
   end = plus(start, wanted)
   Choice { start, end, wrapped: excess(end, total), passed: empty(), chosen: start }
@@ -1031,19 +984,8 @@ inline fn Choice.among_next(
   proved require @is_at(draws, at)
     and draws.size == lanes
     and every k, draw in draws { count[k].wide() == draw.counts.get(at) }
-  claim @is_at(draws, at + 1) by { unfold @is_at(draws, at + 1) }
+  claim @is_at(draws, at + 1)
   claim every k, draw in draws { result[k].wide() == draw.at(at) }
-
-  proof unfold @is_at(draws, at)
-  prove every k in 0..lanes {
-    draw = draws[k]
-    draw.at(at) == shares.chosen_at(draw.counts, at, draw.wanted, draw.roll)
-      and draw.counts[..at + 1].sum()
-        == draw.counts[..at].sum() + draw.counts[at]
-        <= draw.counts.sum()
-  } by {
-    shares.chooses(draws[k].counts, draws[k].wanted, draws[k].roll, at)
-  }
 
   @passed = plus(@passed, count)
   chosen = plus(least(greatest(@passed, @start), @end), least(@passed, @wrapped))

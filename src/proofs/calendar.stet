@@ -67,21 +67,6 @@ spec fn stays_exact(slots: Int, width: Int) -> Bool {
 proof fn has_part(fraction: u16, part: Int, width: Int, errors: Int) {
   require stays_exact(errors - 1, width), is_fraction(fraction, part, width, errors)
   claim part_of(fraction, width) == part and 0 <= part < width
-
-  unfold is_fraction(fraction, part, width, errors)
-  error_is_small(errors, width)
-}
-
-proof fn error_is_small(errors: Int, width: Int) {
-  require stays_exact(errors - 1, width)
-  claim errors * width * (65_536 + width) < 1 << 32
-
-  prove errors * width
-    <= if width <= most_narrow {
-      (most_narrow + 1) * most_narrow
-    } else {
-      (block + 1) * patterns.most_width
-    }
 }
 
 spec fn is_precise(fraction: u16, width: Int) -> Bool {
@@ -108,13 +93,6 @@ spec fn Spacing.has_reached(self, place: ShortRow, slots: Int, width: Int) -> Bo
       slots + 1,
     )
   }
-}
-
-proof fn Spacing.begins(self, width: Int) {
-  require width >= 2
-  claim if @is_precise(width) { @has_reached(@place, 0, width) }
-
-  prove every k in 0..lanes { 0 <= part_of(@place[k], width) < width }
 }
 
 proof fn Spacing.goes_on(self, place: ShortRow, next: ShortRow, slot: Int, width: Int) {
@@ -146,15 +124,8 @@ proof fn carries(place: u16, step: u16, slot: Int, remainder: Int, phase: Int, w
   claim is_fraction(place +% step, carried_to(slot + 1, remainder, phase, width), width, slot + 2)
   claim (place +% step < step) == (extra(slot, remainder, phase, width) == 1)
 
-  so_far = carried_to(slot, remainder, phase, width)
   has_part(step, remainder, width, 1)
   carries_once(slot, remainder, phase, width)
-  error_is_small(slot + 2, width)
-  unfold is_fraction(step, remainder, width, 1)
-  unfold is_fraction(place, so_far, width, slot + 1)
-  unfold is_fraction(place +% step, carried_to(slot + 1, remainder, phase, width), width, slot + 2)
-  prove 0 <= (place + step) * width - 65_536 * (so_far + remainder) < 65_536
-  prove (place + step >= 65_536) == (so_far + remainder >= width)
 }
 
 spec fn Narrow.pending(self, lane: Int, tick: Int, later: Int) -> Int {
@@ -283,8 +254,6 @@ proof fn same_extras(
     extras(remainders, phases, width, lane, places, tick) == 0
   }
 
-  unfold extras(remainders, phases, width, lane, places, tick)
-  unfold extras(other_remainders, other_phases, width, lane, places, tick)
   if places > 0 {
     same_extras(remainders, phases, other_remainders, other_phases, width, lane, places - 1, tick)
   }
@@ -334,8 +303,6 @@ proof fn adds_a_line<T: Lane>(lines: [Line<T>], line: Line<T>, count: Int, lane:
   require 0 <= lane < lanes, count <= lines.size
   claim lines_at(lines + [line], count, lane, ahead) == lines_at(lines, count, lane, ahead)
 
-  unfold lines_at(lines + [line], count, lane, ahead)
-  unfold lines_at(lines, count, lane, ahead)
   if count > 0 { adds_a_line(lines, line, count - 1, lane, ahead) }
 }
 
@@ -435,21 +402,12 @@ proof fn Spread.rests(
     tick + 1 < horizon
   claim @is_sound(dice, retry, width, quiet, first, tick + 1)
 
-  unfold @is_shaped(dice, retry, width, quiet, first, tick)
-  unfold @is_shaped(dice, retry, width, quiet, first, tick + 1)
   if self is :wide(wide) { wide.rests(dice, retry, width, quiet - width, first, tick) }
-  if self is :vast(vast) {
-    vast.rolls.stays_ready(dice, tick, tick + 1, :jitter(vast.retry))
-    prove every k in 0..lanes { vast.stored(k, tick - first) == 0 } by {
-      unfold @pending(k, first, tick, tick)
-    }
-  }
 
   prove every k in 0..lanes {
     every later in tick + 1..horizon { @pending(k, first, tick + 1, later) == 0 }
   } by {
     unfold @pending(k, first, tick + 1, later)
-    unfold @pending(k, first, tick, later)
     unfold @pending(k, first, tick, later - 1)
   }
 }
@@ -459,32 +417,8 @@ proof fn Wide.rests(self, dice: RowDice, retry: Int, width: Int, calm: Int, firs
   require calm + width <= tick < first + block, tick + 1 < horizon
   claim @is_sound(dice, retry, width, first, tick + 1) and @is_calm(calm, first, tick + 1)
 
-  prove @tally.remainders[tick - first] == short_zeros
   prove every k in 0..lanes { @soon[tick - first][k] == 0 } by {
     prove @level(k, first, tick, tick) == @quotients[k].wide()
-  }
-
-  prove every k in 0..lanes {
-    every other in tick + 1 - width..horizon {
-      @level(k, first, tick + 1, other) == @quotients[k].wide()
-    }
-  } by {
-    prove @level(k, first, tick, other) == @quotients[k].wide()
-      and @level(k, first, tick, other - 1) == @quotients[k].wide()
-  }
-
-  prove every k in 0..lanes {
-    every later in tick + 1..horizon { @tallied(k, first, tick + 1, later) == 0 }
-  } by {
-    prove @tallied(k, first, tick, later) == 0
-    unfold extras(
-      @tally.remainders,
-      @phases.rows,
-      width,
-      k,
-      tick + 1 - first,
-      later - first - block,
-    )
   }
 }
 
@@ -504,17 +438,6 @@ proof fn Phases.are_precise(self, dice: RowDice, width: Int, tick: Int) {
   require @is_fresh(dice, width, tick), stays_exact(0, width)
   claim every row in @rows {
     every k in 0..lanes { is_precise(row[k], width) }
-  }
-
-  prove every place in 0..block {
-    every k in 0..lanes { is_precise(@rows[place][k], width) }
-  } by {
-    has_part(
-      @rows[place][k],
-      phase(dice.lane(k), width, tick - tick % block + place, @retry),
-      width,
-      1,
-    )
   }
 }
 
@@ -557,11 +480,6 @@ proof fn Spacing.spaces<T: Lane>(
       and (if is_fraction(@place[k], phase(dice.lane(k), width, tick, retry), width, 1) {
         part_of(@place[k], width) == phase(dice.lane(k), width, tick, retry)
       })
-  } by {
-    has_part(@step[k], remainder[k], width, 1)
-    if is_fraction(@place[k], phase(dice.lane(k), width, tick, retry), width, 1) {
-      has_part(@place[k], phase(dice.lane(k), width, tick, retry), width, 1)
-    }
   }
 
   prove every k in 0..lanes {
@@ -856,12 +774,6 @@ proof fn Calendar.begins(self, dice: RowDice, retry: Int, first: Ticks) {
   claim @is_empty_at(dice, retry, @window, first)
 
   unfold @is_sound(dice, retry, @window, first, first)
-  unfold @spread.is_shaped(dice, retry, width, -@window.shortest, first, first)
-  prove every k in 0..lanes {
-    every later in first..horizon { @spread.pending(k, first, first, later) == 0 }
-  } by {
-    unfold @spread.pending(k, first, first, later)
-  }
 }
 
 // It has added the tick's failures to what was pending, and given out that tick's share.
@@ -905,19 +817,10 @@ proof fn Calendar.rests(
   claim @is_sound(dice, retry, @window, first, tick + 1)
     and @has_advanced(self, failed, dice, retry, tick, due)
 
-  unfold @is_sound(dice, retry, @window, first, tick)
-  unfold @is_sound(dice, retry, @window, first, tick + 1)
   @spread.rests(dice, retry, @window.width(), @busy_until - @window.shortest, first, tick)
-  prove every k in 0..lanes {
-    every later in tick..horizon { @pending(k, first, tick, later) == 0 }
-  } by {
-    unfold @pending(k, first, tick, later)
-  }
 
   prove every k in 0..lanes {
     every later in tick + 1..horizon { @pending(k, first, tick + 1, later) == 0 }
-  } by {
-    unfold @pending(k, first, tick + 1, later)
   }
 }
 
@@ -956,17 +859,6 @@ proof fn Calendar.advances(
 
   claim @is_sound(dice, retry, @window, first, tick + 1)
     and @has_advanced(before, failed, dice, retry, tick, due)
-
-  unfold before.is_sound(dice, retry, @window, first, tick)
-  unfold @is_sound(dice, retry, @window, first, tick + 1)
-  prove every k in 0..lanes {
-    due[k].wide() == wrapped<T>(
-      before.pending(k, first, tick, tick)
-        + gain(failed, dice, retry, width, k, tick, tick - shortest)
-    )
-  } by {
-    unfold before.pending(k, first, tick, tick)
-  }
 
   prove every k in 0..lanes {
     every later in tick + 1..horizon {
@@ -1012,17 +904,6 @@ proof fn Calendar.ends(self, before: Calendar<T>, dice: RowDice, retry: Retry, f
   }
 
   claim @is_sound(dice, retry, @window, tick, tick) and @has_ended(before, first)
-
-  unfold before.is_sound(dice, retry, @window, first, tick)
-  unfold @is_sound(dice, retry, @window, tick, tick)
-  prove every k in 0..lanes {
-    every later in tick..horizon {
-      @pending(k, tick, tick, later) == before.pending(k, first, tick, later)
-    }
-  } by {
-    unfold @pending(k, tick, tick, later)
-    unfold before.pending(k, first, tick, later)
-  }
 }
 
 pub spec fn Calendar.all_pending(self, lane: Int, first: Int, tick: Int, end: Int) -> Int {
@@ -1048,10 +929,5 @@ proof fn Calendar.is_quiet(self, dice: RowDice, retry: Retry, lane: Int, tick: S
   claim @all_pending(lane, first, tick, end)
     == @all_pending(lane, first, tick, max(@busy_until, tick))
 
-  if end > max(@busy_until, tick) {
-    @is_quiet(dice, retry, lane, tick, end - 1)
-    unfold @is_sound(dice, retry, @window, first, tick)
-    unfold @all_pending(lane, first, tick, end)
-    unfold @pending(lane, first, tick, end - 1)
-  }
+  if end > max(@busy_until, tick) { @is_quiet(dice, retry, lane, tick, end - 1) }
 }

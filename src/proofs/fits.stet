@@ -29,10 +29,6 @@ proof fn arrive_at_most(scenario: Scenario, tick: Ticks) {
   claim 1 <= arrivals.choices
   claim arrivals.fewest + arrivals.choices - 1
     <= busiest_of(scenario) + if tick == 0 { scenario.herd } else { 0 }
-
-  usual = scenario.traffic.at(tick)
-  prove usual <= scenario.traffic.per_thousand_ticks.ceil_div(1000)
-  prove usual * scenario.noise <= 100 * usual
 }
 
 proof fn requests_are_few(model: Model, from: Int, to: Int) {
@@ -44,8 +40,6 @@ proof fn requests_are_few(model: Model, from: Int, to: Int) {
 
   if from < to {
     requests_are_few(model, from, to - 1)
-    model.adds(0, to - 1)
-    unfold model.fresh(to - 1)
     arrive_at_most(model.scenario, to - 1)
   }
 }
@@ -57,7 +51,6 @@ pub proof fn block_fits(model: Model, first: Ticks, last: Ticks) {
   claim model.sums(last).requests - model.sums(first).requests + model.waiting(first) <= most_stale
 
   (scenario, policy) = (model.scenario, model.policy)
-  unfold is_fitting(model)
   unfold is_fit(scenario, policy)
   storm.lifetime_is_lead(scenario, policy)
   model.leads_more(0, model.limit())
@@ -77,37 +70,26 @@ proof fn backlog_is_small(model: Model, tick: Ticks, later: Ticks) {
   claim model.queued(tick)
     <= model.limit() * (model.scenario.herd + busiest_of(model.scenario) * later)
 
-  unfold is_fitting(model)
   model.begins()
   model.stays_small(model.start, tick)
-  model.leads_more(0, model.limit())
   requests_are_few(model, model.start, tick)
   queue_is_sent(model, tick)
   busiest = busiest_of(model.scenario)
   earlier = if model.start == 0 { 0 } else { model.scenario.herd + busiest * model.start }
-  prove busiest * tick <= busiest * later
   prove earlier + model.recent(model.start, tick) <= model.scenario.herd + busiest * later
-  prove model.queued(tick) <= model.limit() * (earlier + model.recent(model.start, tick))
 }
 
 proof fn queue_is_sent(model: Model, tick: Ticks) {
   require model.start <= tick
   claim model.queued(tick) <= model.backlog + model.sums(tick).attempts
 
-  if tick > model.start {
-    queue_is_sent(model, tick - 1)
-    model.steps(tick - 1)
-  } else {
-    model.begins()
-  }
+  if tick > model.start { queue_is_sent(model, tick - 1) }
 }
 
 pub proof fn backlog_fits(model: Model, tick: Ticks) {
   require is_fitting(model), model.start <= tick <= model.scenario.ticks, tick > 0
   claim queue.can_set_aside(model, tick)
 
-  unfold is_fitting(model)
-  unfold is_fit(model.scenario, model.policy)
   model.refuses(tick)
   backlog_is_small(model, tick, model.scenario.ticks)
 }
@@ -120,14 +102,6 @@ pub proof fn credit_fits(model: Model, tick: Ticks) {
   }
 
   unfold is_fitting(model)
-  unfold is_fit(model.scenario, model.policy)
-  unfold model.credit(tick)
-  unfold model.fresh(tick)
-  arrive_at_most(model.scenario, tick)
-  if model.policy.budget is some(budget) {
-    prove model.fresh(tick) * budget.percent
-      <= (model.scenario.herd + busiest_of(model.scenario)) * budget.percent
-  }
 }
 
 // A block's new requests fit in a lane, which doesn't depend on the policy.
@@ -138,12 +112,6 @@ pub spec fn arrivals_fit(scenario: Scenario) -> Bool {
 pub proof fn fits_arrivals(scenario: Scenario, policy: Policy) {
   require is_fit(scenario, policy)
   claim arrivals_fit(scenario)
-
-  unfold is_fit(scenario, policy)
-  span = min(policy.lifetime() + block, max(scenario.ticks, 1))
-  most = scenario.herd + busiest_of(scenario) * span
-  prove busiest_of(scenario) * min(block, max(scenario.ticks, 1)) <= busiest_of(scenario) * span
-  prove most <= most * policy.attempt_limit()
 }
 
 proof fn block_arrives(scenario: Scenario, dice: Dice, first: Ticks, last: Ticks) {
@@ -157,10 +125,7 @@ proof fn block_arrives(scenario: Scenario, dice: Dice, first: Ticks, last: Ticks
   counts_requests(model, last)
   model.balances(first)
   model.balances(last)
-  model.grows(0, first, last)
   requests_are_few(model, first, last)
-  prove busiest_of(scenario) * (last - first)
-    <= busiest_of(scenario) * min(block, max(scenario.ticks, 1))
 }
 
 proof fn counts_requests(model: Model, tick: Ticks) {
@@ -169,21 +134,5 @@ proof fn counts_requests(model: Model, tick: Ticks) {
     == model.dice.requests_before(model.scenario, tick)
       - model.dice.requests_before(model.scenario, model.start)
 
-  if tick > model.start {
-    counts_requests(model, tick - 1)
-    model.steps(tick - 1)
-    unfold model.fresh(tick - 1)
-  } else {
-    model.begins()
-  }
-}
-
-proof fn has_room_for(timetable: Timetable, scenario: Scenario, tick: Ticks) {
-  require timetable.is_of(scenario), arrivals_fit(scenario), tick < scenario.ticks
-  claim timetable.describes(scenario, tick) and 1 <= timetable.at(tick).choices
-  claim timetable.at(tick).fewest + timetable.at(tick).choices <= u32.max_value()
-
-  unfold timetable.is_of(scenario)
-  arrive_at_most(scenario, tick)
-  prove busiest_of(scenario) <= busiest_of(scenario) * min(block, max(scenario.ticks, 1))
+  if tick > model.start { counts_requests(model, tick - 1) }
 }

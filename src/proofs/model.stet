@@ -11,10 +11,7 @@ pub proof fn Model.admits_more(self, earlier: Int, later: Int) {
   decreases later - earlier
   claim @all_admitted(earlier) <= @all_admitted(later)
 
-  if earlier < later {
-    @admits_more(earlier, later - 1)
-    @admits(later - 1)
-  }
+  if earlier < later { @admits_more(earlier, later - 1) }
 }
 
 pub spec type Flow = sent | admitted | retried
@@ -42,9 +39,6 @@ pub proof fn Model.flows(self, attempt: Int, tick: Int) {
   claim @admitted(tick)[attempt] == @sent(tick)[attempt] - @refused(tick)[attempt]
   claim @failed(tick)[attempt] == @refused(tick)[attempt] + @late(tick)[attempt]
 
-  unfold @flow(:sent, attempt, tick)
-  unfold @flow(:admitted, attempt, tick)
-  unfold @flow(:retried, attempt, tick)
   unfold @admitted(tick)
   unfold @failed(tick)
 }
@@ -68,9 +62,6 @@ pub proof fn Model.adds(self, attempt: Int, tick: Int) {
     == @total(:retried, attempt, tick) + (@retried(tick).get(attempt) else 0)
 
   @flows(attempt, tick)
-  unfold @total(:sent, attempt, tick + 1)
-  unfold @total(:admitted, attempt, tick + 1)
-  unfold @total(:retried, attempt, tick + 1)
 }
 
 // The attempts with this number in the batches that haven't met their deadline.
@@ -99,7 +90,6 @@ pub proof fn Model.grows(self, attempt: Int, earlier: Int, later: Int) {
 
   if earlier < later {
     @grows(attempt, earlier, later - 1)
-    @adds(attempt, later - 1)
     @adds(attempt, later - @policy.timeout)
     @flows(attempt, later - 1)
   }
@@ -128,9 +118,6 @@ pub proof fn Model.comes_due(self, retry: Int, until: Int, tick: Int) {
     <= @due_before(retry, until, tick)
     <= @total(:retried, retry, until)
 
-  unfold @due_before(retry, until, tick)
-  unfold @due_before(retry, until, tick + 1)
-  unfold @due(retry, until, tick)
   if until > @start {
     @comes_due(retry, until - 1, tick)
     @adds(retry, until - 1)
@@ -142,9 +129,6 @@ pub proof fn Model.sends_retries(self, retry: Int, tick: Int) {
   claim @total(:sent, retry + 1, tick) == @due_before(retry, tick, tick)
   claim @sent(tick)[retry + 1] == @due(retry, tick, tick)
 
-  unfold @due_before(retry, tick, tick)
-  unfold @sent(tick)
-  unfold @due(retry, tick, tick)
   if tick > @start {
     @sends_retries(retry, tick - 1)
     @comes_due(retry, tick - 1, tick - 1)
@@ -159,17 +143,13 @@ pub proof fn Model.is_in_order(self, attempt: Int, tick: Int) {
     and @ended(attempt, tick) >= 0
   claim attempt < @limit() - 1 or @total(:retried, attempt, tick) == 0
 
-  @grows(attempt, tick + 1 - @policy.timeout, tick)
   @grows(attempt, min(tick, 0), tick)
   if attempt < @limit() - 1 {
     @sends_retries(attempt, tick)
     @comes_due(attempt, tick, tick)
   }
 
-  if attempt == @limit() - 1 and tick > @start {
-    @is_in_order(attempt, tick - 1)
-    @adds(attempt, tick - 1)
-  }
+  if attempt == @limit() - 1 and tick > @start { @is_in_order(attempt, tick - 1) }
 }
 
 pub proof fn Model.is_scheduled(self, retry: Int, tick: Int, from: Int, to: Int) {
@@ -232,13 +212,10 @@ pub proof fn Model.balances(self, tick: Int) {
     == @live(tick) + @totals(:retried, @limit(), tick) - sums.attempts + sums.requests
   claim sums.worked == @backlog + @all_admitted(tick) - @queued(tick)
 
-  unfold @sums(tick)
-  @adds_all(@limit(), tick)
   if tick > @start {
     @balances(tick - 1)
     @adds_all(@limit(), tick - 1)
     @adds(0, tick - 1)
-    @admits(tick - 1)
   }
 }
 
@@ -313,7 +290,6 @@ pub proof fn Model.leads(self, attempt: Int) {
   claim @lead(attempt)
     == attempt * @policy.timeout + @policy.delays[..attempt].sum(window => window.longest)
 
-  unfold lead_of(@policy, attempt)
   if attempt > 0 { @leads(attempt - 1) }
 }
 
@@ -321,7 +297,6 @@ pub proof fn Model.leads_more(self, earlier: Int, later: Int) {
   require 0 <= earlier < later
   claim @lead(earlier) + @policy.timeout <= @lead(later)
 
-  unfold lead_of(@policy, later)
   if earlier < later - 1 { @leads_more(earlier, later - 1) }
 }
 
@@ -331,8 +306,6 @@ proof fn Model.moves_on(self, attempt: Int, arrival: Int, tick: Int) {
   claim @total(:sent, 0, arrival)
     <= @total(:sent, attempt, arrival + @lead(attempt)) + @all_ended(attempt, tick)
 
-  unfold lead_of(@policy, attempt)
-  unfold @all_ended(attempt, tick)
   if attempt > 0 {
     (last, next) = (attempt - 1, arrival + @lead(attempt))
     sent_by = arrival + @lead(last)
@@ -374,14 +347,11 @@ proof fn Model.attempts_few(self, count: Int, first: Int, last: Int) {
   if count > 0 {
     (attempt, arrival) = (count - 1, first + 1 - @lead(@limit()))
     @attempts_few(attempt, first, last)
-    @leads_more(attempt, @limit())
     @moves_on(attempt, arrival, first)
     @accounts(attempt, last)
     @ends_more(attempt, first, last)
     @grows(attempt, arrival + @lead(attempt), first + 1 - @policy.timeout)
     @grows(attempt, first + 1 - @policy.timeout, first)
-    prove @total(:sent, attempt, last) - @total(:sent, attempt, first) + @batched(attempt, first)
-      <= @recent(first, last)
   }
 }
 
@@ -417,12 +387,7 @@ pub proof fn Model.steps(self, tick: Int) {
   claim next.abandoned == now.abandoned + @failed(tick).sum() - @granted(tick)
   claim @timeouts(tick) == min(@live(tick) + admitted, @queued(tick + 1)) - @live(tick + 1)
 
-  unfold @sums(tick + 1)
-  unfold @queued(tick + 1)
   unfold @timeouts(tick)
-  @admits(tick)
-  @admits(tick + 1 - @policy.timeout)
-  @admits_more(tick + 1 - @policy.timeout, tick)
   @admits_more(tick + 2 - @policy.timeout, tick + 1)
 }
 
@@ -434,8 +399,6 @@ pub proof fn Model.refuses(self, tick: Int) {
     none => @refusals(tick) == 0
   }
 
-  unfold @refusals(tick)
-  unfold @queued(tick)
   if tick > @start { @refuses(tick - 1) }
 }
 
@@ -448,7 +411,6 @@ pub proof fn Model.spreads(self, retry: Int, until: Int, tick: Int, most: Int) {
   spec slots = (until + 1 + window.longest - tick).clamp(0, window.width())
   claim @due(retry, until, tick) <= slots * (most / window.width() + 1)
 
-  unfold @due(retry, until, tick)
   if until > @start {
     @spreads(retry, until - 1, tick, most)
     (count, slot) = (@retried(until - 1)[retry], tick - until - window.shortest)
@@ -475,16 +437,9 @@ pub spec fn tick_in(slot: Int, newest: Int, size: Int, tick: Int) -> Int {
 pub proof fn Model.is_blank(self, tick: Int) {
   require tick < @start
   claim every count in @admitted(tick) { count == 0 }
-
-  prove every attempt in 0..@limit() { @admitted(tick)[attempt] == 0 } by { @flows(attempt, tick) }
 }
 
 pub proof fn Model.retires(self, tick: Int) {
   require tick < @scenario.ticks
   claim @oldest(tick) == @admitted(tick + 1 - @ring_size())
-
-  if @ring_size() < @policy.timeout {
-    @is_blank(tick + 1 - @ring_size())
-    @is_blank(tick + 1 - @policy.timeout)
-  }
 }

@@ -41,9 +41,6 @@ proof fn keeps_string(before: [u8], after: [u8], number: Int, width: Width, end:
   require (number + 1) * string_size(width) <= end <= after.size
   require every i in 0..end { after[i] == before[i] }
   claim has_string(after, number, width)
-
-  unfold has_string(before, number, width)
-  unfold has_string(after, number, width)
 }
 
 spec fn is_inverse(inverse: Int, value: Int, modulus: Int) -> Bool {
@@ -94,7 +91,8 @@ proof fn step_divides(remainder: Int, width: Width) {
     == if width % 8 == 0 { 8 } else if width % 4 == 0 { 4 } else if width % 2 == 0 { 2 } else { 1 }
   prove gap % strings == 0
   (step, period, times) = (gap / strings, width / gap, 8 * remainder / gap)
-  prove width == step * period * strings and 8 * remainder == step * times * strings
+
+  // With fewer than eight strings, they've taken all of the width's factors of two.
   prove strings == 8 or step % 2 == 1
   prove (times * strings) % 8 == 0 by { odd_cancels(step, times * strings) }
   remainder_is(remainder, step, times * strings / 8, 0)
@@ -103,10 +101,6 @@ proof fn step_divides(remainder: Int, width: Width) {
 proof fn odd_cancels(odd: Int, other: Int) {
   require odd >= 0, other >= 0
   claim if odd % 2 == 1 and odd * other % 8 == 0 { other % 8 == 0 }
-
-  prove odd * other == 8 * (odd / 8 * other) + odd % 8 * other
-
-  cases odd % 8
 }
 
 // A phase gives the same extras as the multiple of the step below it.
@@ -118,15 +112,9 @@ proof fn rounds_down(slot: Int, remainder: Int, phase: Int, width: Int, step: In
   (few, narrow) = (remainder / step, width / step)
   steps = few * slot + phase / step
   (turns, left) = (steps / narrow, steps % narrow)
-  prove remainder * slot + phase / step * step == steps * step
   prove steps * step == turns * width + left * step
-  prove left * step + step <= width
-  remainder_is(remainder * slot + phase / step * step, width, turns, left * step)
   remainder_is(remainder * slot + phase, width, turns, left * step + phase % step)
-  unfold carried_to(slot, remainder, phase, width)
-  unfold carried_to(slot, remainder, phase / step * step, width)
   prove if left + few < narrow { left * step + remainder + step <= width }
-  prove if left + few >= narrow { left * step + remainder >= width }
 }
 
 spec fn along_of(gaps: Int, rotation: u32, period: Int) -> Int {
@@ -143,20 +131,13 @@ proof fn finds_along(gaps: Int, rotation: u32, period: Int) {
   product = gaps * rotation / 65_536 + 1
   rounding = 65_536 * product - gaps * rotation
   prove gaps * error <= most_width * 2048 * most_width and rounding * period <= 65_536 * most_width
-  prove gaps * rotation * period == (1 << 32) * (gaps * inverse) + gaps * error
   prove product * period / 65_536 == gaps * inverse
   prove product * period == 65_536 * (product / 65_536 * period) + product % 65_536 * period
-  prove 0 <= along_of(gaps, rotation, period) < period
-  remainder_is(gaps * inverse, period, product / 65_536, along_of(gaps, rotation, period))
 }
 
 proof fn goes_by_gaps(gaps: Int, inverse: Int, value: Int, period: Int) {
   require 0 <= gaps < period, value >= 0, is_inverse(inverse, value, period)
   claim value * (gaps * inverse % period) % period == gaps
-
-  (times, turns) = ((inverse * value - 1).floor_div(period), gaps * inverse / period)
-  prove gaps * inverse * value == gaps + gaps * times * period
-  remainder_is(value * (gaps * inverse % period), period, gaps * times - value * turns, gaps)
 }
 
 spec fn string_of(fraction: u16, period: Int, strings: Int) -> Int {
@@ -172,10 +153,7 @@ proof fn splits_phase(fraction: u16, period: Int, strings: Int, step: Int) {
   claim part_of(fraction, step * period * strings) / step == gaps * strings + string
 
   steps = fraction * period * strings
-  prove steps == 65_536 * (gaps * strings) + fraction * period % 65_536 * strings
   prove steps / 65_536 == gaps * strings + string
-  prove steps * step == 65_536 * (steps / 65_536 * step) + steps % 65_536 * step
-  remainder_is(steps * step / 65_536, step, steps / 65_536, steps % 65_536 * step / 65_536)
 }
 
 spec fn Patterns.start_of(self, remainder: Int, rotation: u32, fraction: u16) -> Int {
@@ -191,13 +169,10 @@ proof fn Patterns.starts_there(self, remainder: Int, rotation: u32, fraction: u1
   claim @has_pattern(start, remainder, part_of(fraction, @width))
   claim @strings <= 8 and @string_size <= 2 * most_width and 0 <= start < 1 << 32
 
-  unfold @is_complete()
-  unfold is_rotation(rotation, remainder, @width)
   step_divides(remainder, @width)
   (gap, strings, size) = (gap_of(remainder, @width), Int(@strings), Int(@string_size))
   (step, period, value) = (gap / strings, @width / gap, 8 * remainder / gap)
   prove gap == step * strings and @width == gap * period and 8 * remainder == gap * value
-  prove @width == step * period * strings and step >= 1 and 1 <= period <= most_width
   splits_phase(fraction, period, strings, step)
   (gaps, string) = (fraction * period / 65_536, string_of(fraction, period, strings))
   finds_along(gaps, rotation, period)
@@ -206,10 +181,7 @@ proof fn Patterns.starts_there(self, remainder: Int, rotation: u32, fraction: u1
   prove 0 <= along < period <= @width / strings
 
   phase = part_of(fraction, @width)
-  prove phase / step * step == gap * gaps + string * step
   prove carried_to(8 * along, remainder, string * step, @width) == phase / step * step by {
-    unfold carried_to(8 * along, remainder, string * step, @width)
-    prove gap * (value * along) == value * along / period * @width + gap * gaps
     remainder_is(
       remainder * (8 * along) + string * step,
       @width,
@@ -247,17 +219,6 @@ spec fn same_divisors(a: Int, b: Int, first: Int, second: Int) -> Bool {
   }
 }
 
-proof fn divisors_pass_on(a: Int, b: Int, first: Int, second: Int) {
-  require a >= 1, b >= 1, same_divisors(a, b, first, second)
-  claim same_divisors(b, a % b, first, second)
-
-  prove every common: Int {
-    if common >= 1 and b % common == 0 and a % b % common == 0 { a % common == 0 }
-  } by {
-    remainder_is(a, common, a / b * (b / common) + a % b / common, 0)
-  }
-}
-
 proof fn leaps(slot: Int, more: Int, remainder: Int, phase: Int, width: Int) {
   require width > 0, more >= 0, remainder >= 0
 
@@ -266,15 +227,8 @@ proof fn leaps(slot: Int, more: Int, remainder: Int, phase: Int, width: Int) {
     == if sum < width { sum } else { sum - width }
 
   so_far = carried_to(slot, remainder, phase, width)
-  turns = if sum < width { 0 } else { 1 }
   carries_on(slot, more, remainder, phase, width)
   unfold carried_to(more, remainder, so_far, width)
-  remainder_is(
-    remainder * more + so_far,
-    width,
-    more * remainder / width + turns,
-    sum - turns * width,
-  )
 }
 
 spec fn has_bits(bits: u16, count: Int, remainder: Int, phase: Int, width: Int) -> Bool {
@@ -288,18 +242,4 @@ proof fn adds_bit(bits: u16, bit: Int, remainder: Int, phase: Int, width: Int) {
 
   spec more = if extra(bit, remainder, phase, width) == 1 { bits | (u16(1) << bit) } else { bits }
   claim has_bits(more, bit + 1, remainder, phase, width)
-
-  prove every other in 0..bit + 1 {
-    bit_of(more, other) == extra(other, remainder, phase, width)
-  } by {
-    sets_bit(bits, bit, other)
-  }
-
-  sets_bit(bits, bit, bit)
-}
-
-proof fn sets_bit(bits: u16, bit: Int, other: Int) {
-  require 0 <= other <= bit < 8, bits < 1 << bit
-  claim bit_of(bits | (u16(1) << bit), other) == if other == bit { 1 } else { bit_of(bits, other) }
-  claim bit_of(bits, bit) == 0 and bits | (u16(1) << bit) < 2 << bit
 }

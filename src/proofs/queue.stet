@@ -81,16 +81,8 @@ proof fn Queue.turns(self, before: Queue, k: Int, model: Model, tick: Ticks) {
 
   claim @has_batches(k, model, tick + 1) and @batch_sizes[@newest][k] == model.oldest(tick).sum()
 
-  model.retires(tick)
   unfold has_sizes(before.batch_sizes, before.newest, k, model, tick)
   unfold has_sizes(@batch_sizes, @newest, k, model, tick + 1)
-}
-
-proof fn Queue.starts(self, k: Int, model: Model) {
-  require 0 <= k < lanes, every size in @batch_sizes { size == zeros }
-  claim has_sizes(@batch_sizes, @newest, k, model, model.start) or @newest >= @batch_sizes.size
-
-  unfold has_sizes(@batch_sizes, @newest, k, model, model.start)
 }
 
 pub spec fn Queue.stale_in(self, k: Int) -> Int {

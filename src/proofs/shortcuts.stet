@@ -82,10 +82,6 @@ pub proof fn Model.has_capacity(self, tick: Ticks) {
   require tick < max_ticks
   claim @all_capacity(tick + 1) == @all_capacity(tick) + @capacity(tick)
   claim @capacity(tick) <= @scenario.most_capacity()
-
-  unfold @capacity(tick)
-  unfold @all_capacity(tick)
-  unfold @all_capacity(tick + 1)
 }
 
 pub proof fn Model.refuses_nothing(self, attempt: Int, tick: Int) {
@@ -93,13 +89,7 @@ pub proof fn Model.refuses_nothing(self, attempt: Int, tick: Int) {
   claim @admitted(tick)[attempt] == @sent(tick)[attempt] and @refused(tick)[attempt] == 0
   claim @total(:admitted, attempt, tick) == @total(:sent, attempt, tick)
 
-  unfold @refusals(tick)
-  is_whole(@refused(tick), @sent(tick))
-  @flows(attempt, tick)
-  if tick > @start {
-    @refuses_nothing(attempt, tick - 1)
-    @adds(attempt, tick - 1)
-  }
+  if tick > @start { @refuses_nothing(attempt, tick - 1) }
 }
 
 // No request has ended between these ticks without using all of its attempts.
@@ -111,10 +101,7 @@ proof fn Model.keeps_arriving(self, from: Ticks, tick: Int, quietest: Int) {
   require from <= tick, every later in from..tick { @fresh(later) >= quietest }
   claim @total(:sent, 0, tick) - @total(:sent, 0, from) >= quietest * (tick - from)
 
-  if tick > from {
-    @keeps_arriving(from, tick - 1, quietest)
-    @adds(0, tick - 1)
-  }
+  if tick > from { @keeps_arriving(from, tick - 1, quietest) }
 }
 
 proof fn Model.ends_none(self, count: Int, from: Int, tick: Int) {
@@ -136,14 +123,12 @@ proof fn Model.goes_stale(self, count: Int, from: Ticks, tick: Ticks, quietest: 
       - @totals(:admitted, count, from + 1 - timeout)
     >= quietest * stale_within(@policy, count, tick + 1 - from)
 
-  unfold stale_within(@policy, count, tick + 1 - from)
   if count > 0 {
     attempt = count - 1
     arrival = tick + 1 - timeout - @lead(attempt)
     @goes_stale(attempt, from, tick, quietest)
     @refuses_nothing(attempt, tick + 1 - timeout)
     @refuses_nothing(attempt, from + 1 - timeout)
-    @grows(attempt, from + 1 - timeout, tick + 1 - timeout)
     if arrival > from {
       @keeps_arriving(from, arrival, quietest)
       @moves_on(attempt, arrival, tick)
@@ -165,10 +150,8 @@ proof fn Model.wastes(self, tick: Ticks, attempt: Int) {
   @refuses_nothing(attempt, tick)
   @refuses_nothing(attempt, tick + 1 - @policy.timeout)
   is_whole(@late(tick), @oldest(tick))
-  unfold @granted(tick)
   is_whole(@retried(tick), @hopeful(tick))
   @flows(attempt, tick)
-  @adds(attempt, tick)
   @adds(attempt, tick + 1 - @policy.timeout)
 }
 
@@ -182,7 +165,6 @@ pub proof fn Model.storms(self, from: Ticks, tick: Ticks, quietest: Int) {
   claim worked <= (tick - from) * @scenario.most_capacity() and @keeps_trying(from, tick)
   claim @stale(tick) > 0 and if tick < @scenario.ticks { @stale(tick) > @capacity(tick) }
 
-  unfold @is_swamped(from, quietest)
   if tick > from {
     @storms(from, tick - 1, quietest)
     @steps(tick - 1)
@@ -193,15 +175,11 @@ pub proof fn Model.storms(self, from: Ticks, tick: Ticks, quietest: Int) {
   }
 
   if tick < @scenario.ticks {
-    @has_capacity(tick)
     @goes_stale(@limit(), from, tick, quietest)
     @balances(tick)
     @balances(from)
     @balances(tick + 1 - @policy.timeout)
     @balances(from + 1 - @policy.timeout)
-    prove (tick + 1 - from) * @scenario.most_capacity()
-        - quietest * stale_within(@policy, @limit(), tick + 1 - from)
-      < @stale(from)
   }
 }
 
@@ -209,7 +187,6 @@ pub proof fn Model.is_troubled(self, tick: Ticks) {
   require @stale(tick) > 0
   claim @watch(tick) == Watch {}
 
-  unfold @watch(tick)
   if tick > @start {
     @steps(tick - 1)
     if @stale(tick - 1) > 0 { @is_troubled(tick - 1) }
@@ -255,7 +232,6 @@ proof fn Model.forgoes_none(self, count: Int, from: Int, tick: Int) {
   claim @forgone(count, tick) == @forgone(count, from)
 
   @forgoes(count, from)
-  @forgoes(count, tick)
   if count > 0 { @forgoes_none(count - 1, from, tick) }
 }
 
@@ -269,9 +245,6 @@ proof fn Model.forgoes(self, count: Int, tick: Int) {
     }
 
   unfold @totals(:sent, count, tick)
-  unfold @unused(count, tick)
-  unfold @unused(count, tick + 1 - @policy.timeout)
-  unfold @promised(count, tick)
 }
 
 // `other` is this trial's storm from `from` on, started again with none of its requests.
@@ -311,10 +284,7 @@ proof fn Model.retries_alike(
   claim @total(:retried, retry, until) - @due_before(retry, until, tick)
     == other.total(:retried, retry, until) - other.due_before(retry, until, tick)
 
-  unfold @due(retry, until, tick)
-  unfold other.due(retry, until, tick)
   unfold @due_before(retry, until, tick)
-  unfold other.due_before(retry, until, tick)
   unfold lead_of(@policy, retry + 1)
   if until > 0 {
     last = until - 1
@@ -322,7 +292,6 @@ proof fn Model.retries_alike(
     @adds(retry, last)
     other.adds(retry, last)
     if last >= tick - 1 - @policy.delays[retry].longest {
-      unfold @is_swamped(from, quietest)
       @storms(from, last, quietest)
       other.storms(other.start, last, quietest)
       @wastes(last, retry)
@@ -340,12 +309,8 @@ proof fn Model.sends_alike(self, other: Model, from: Ticks, quietest: Int, attem
   prove every tick in other.start + @lead(attempt)..@scenario.ticks {
     @sent(tick)[attempt] == other.sent(tick)[attempt]
   } by {
-    unfold @fresh(tick)
-    unfold other.fresh(tick)
     if attempt > 0 {
       @retries_alike(other, from, quietest, attempt - 1, tick, tick)
-      @sends_retries(attempt - 1, tick)
-      other.sends_retries(attempt - 1, tick)
     }
   }
 }
@@ -359,8 +324,6 @@ proof fn Model.admits_alike(self, other: Model, attempt: Int, first: Int, tick: 
 
   if tick > first {
     @admits_alike(other, attempt, first, tick - 1)
-    @adds(attempt, tick - 1)
-    other.adds(attempt, tick - 1)
     @refuses_nothing(attempt, tick - 1)
     other.refuses_nothing(attempt, tick - 1)
   }
@@ -373,14 +336,12 @@ proof fn Model.holds_alike(self, other: Model, from: Ticks, quietest: Int, attem
   claim @batched(attempt, end) == other.batched(attempt, end)
     and @scheduled(attempt, end) == other.scheduled(attempt, end)
 
-  unfold @is_swamped(from, quietest)
   @sends_alike(other, from, quietest, attempt)
   @leads_more(attempt, @limit())
   @admits_alike(other, attempt, end + 1 - @policy.timeout, end)
   @is_in_order(attempt, end)
   other.is_in_order(attempt, end)
   if attempt < @limit() - 1 {
-    @leads_more(attempt + 1, @limit())
     @retries_alike(other, from, quietest, attempt, end, end)
     @sends_retries(attempt, end)
     other.sends_retries(attempt, end)
@@ -397,7 +358,6 @@ proof fn Model.owes_alike(self, other: Model, from: Ticks, quietest: Int, count:
   claim @totals(:admitted, count, end) - @totals(:admitted, count, first)
     == other.totals(:admitted, count, end) - other.totals(:admitted, count, first)
 
-  @owes(count, end)
   other.owes(count, end)
   if count > 0 {
     @owes_alike(other, from, quietest, count - 1)
@@ -414,10 +374,6 @@ proof fn Model.owes(self, count: Int, tick: Int) {
       @owed(count - 1, tick)
         + (@batched(count - 1, tick) + @scheduled(count - 1, tick)) * (@limit() - count)
     }
-
-  unfold @unused(count, tick)
-  unfold @unused(count, tick + 1 - @policy.timeout)
-  unfold @promised(count, tick)
 }
 
 pub proof fn Model.begins(self) {
@@ -427,11 +383,7 @@ pub proof fn Model.begins(self) {
     and every attempt in 1..@limit() { @sent(@start)[attempt] == 0 }
   claim every count in 0..@limit() + 1 { @owed(count, @start) == 0 } by { @owes(count, @start) }
 
-  prove every attempt in 1..@limit() { @sent(@start)[attempt] == 0 } by {
-    @sends_retries(attempt - 1, @start)
-  }
-
-  prove @sent(@start)[1..].sum() == 0
+  prove every attempt in 1..@limit() { @sent(@start)[attempt] == 0 }
 }
 
 // How a trial ends, given where its storm was left and how the one that resumed it ends.
@@ -454,9 +406,6 @@ pub proof fn Model.resumes(self, other: Model, from: Ticks, quietest: Int) {
   other.storms(other.start, end, quietest)
   other.begins()
   @is_troubled(end)
-  other.is_troubled(end)
-  prove other.all_capacity(end) == @all_capacity(end)
-    and other.all_capacity(other.start) == @all_capacity(other.start)
   @owes_alike(other, from, quietest, @limit())
   @balances(from)
   @balances(end)

@@ -5,7 +5,6 @@ pub proof fn lifetime_is_lead(scenario: Scenario, policy: Policy) {
   claim policy.lifetime() == lead_of(policy, policy.attempt_limit())
 
   model.Model { scenario, policy, dice: dice.Dice { key: 0 } }.leads(policy.delays.size)
-  unfold lead_of(policy, policy.attempt_limit())
 }
 
 spec fn are_deadlines(deadlines: [Int], policy: Policy) -> Bool {
@@ -20,7 +19,6 @@ proof fn counts_stale(deadlines: [Int], policy: Policy, count: Int, ticks: Int) 
   require are_deadlines(deadlines, policy), 0 <= count <= deadlines.size
   claim overdue(deadlines[..count], ticks) == stale_within(policy, count, ticks)
 
-  unfold stale_within(policy, count, ticks)
   if count > 0 { counts_stale(deadlines, policy, count - 1, ticks) }
 }
 

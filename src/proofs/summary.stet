@@ -61,7 +61,6 @@ pub proof fn measures_alike(outcomes: [Outcome], trials: [Model], measure: Measu
   if trials.size > 0 {
     last = trials.size - 1
     measures_alike(outcomes[..last], trials[..last], measure)
-    unfold of_model(trials[last], measure)
   }
 }
 
@@ -84,8 +83,6 @@ proof fn counts_recovered(trials: [Model]) {
 
   if trials.last() is some(last) {
     counts_recovered(trials[..trials.size - 1])
-    unfold of_model(last, :trials)
-    unfold of_model(last, :within(max_ticks))
     drains_in_time(last, last.scenario.ticks)
   }
 }
@@ -93,7 +90,6 @@ proof fn counts_recovered(trials: [Model]) {
 proof fn drains_in_time(model: Model, tick: Ticks) {
   claim if model.watch(tick).drained_at is some(drained) { drained < tick }
 
-  unfold model.watch(tick)
   if tick > model.start { drains_in_time(model, tick - 1) }
 }
 
@@ -113,13 +109,5 @@ proof fn splits(recoveries: [Recovery], at: Int, ticks: Ticks) {
     within(recoveries, ticks) <= within(recoveries[..at], max_ticks)
   } else {
     within(recoveries, ticks) >= within(recoveries[..at + 1], max_ticks)
-  }
-
-  if ticks < recoveries[at].ticks {
-    prove within(recoveries[at..], ticks) == 0
-    prove within(recoveries[..at], ticks) <= within(recoveries[..at], max_ticks)
-  } else {
-    prove within(recoveries[at + 1..], ticks) >= 0
-    prove within(recoveries[..at + 1], ticks) == within(recoveries[..at + 1], max_ticks)
   }
 }

@@ -29,11 +29,6 @@ spec fn is_mask(kept: [u8], width: Int) -> Bool {
   }
 }
 
-proof fn low_bits(count: Int, bit: Int) {
-  require 0 <= count <= 8, 0 <= bit < 8
-  claim bit_of((1 << count) - 1, bit) == if bit < count { 1 } else { 0 }
-}
-
 proof fn bits_combine(a: u8, b: u8, c: u8, bit: Int) {
   require 0 <= bit < 8
   claim bit_of(a & b, bit) == min(bit_of(a, bit), bit_of(b, bit))
@@ -48,12 +43,7 @@ proof fn same_total(a: [u8], at: Int, b: [u8], other_at: Int, n: Int, count: Int
   require every i in at..at + count * n { a[i] == b[i - at + other_at] }
   claim total(a, at, n, count, tick) == total(b, other_at, n, count, tick)
 
-  unfold total(a, at, n, count, tick)
-  unfold total(b, other_at, n, count, tick)
-  if count > 0 {
-    prove (count - 1) * n >= 0
-    same_total(a, at, b, other_at, n, count - 1, tick)
-  }
+  if count > 0 { same_total(a, at, b, other_at, n, count - 1, tick) }
 }
 
 spec fn has_moved(after: [u8], before: [u8], at: Int, width: Int) -> Bool {
@@ -75,8 +65,6 @@ proof fn total_moves(
   require every plane in 0..count { has_moved(after, before, at + plane * n, width) }
   claim total(after, at, n, count, tick) == moved_total(before, at, n, count, tick, width)
 
-  unfold total(after, at, n, count, tick)
-  unfold total(before, at, n, count, tick + block)
   if count > 0 { total_moves(after, before, at, n, count - 1, tick, width) }
 }
 
@@ -121,8 +109,6 @@ proof fn adds_extras(
   claim added(patterns.bytes, starts, lane, places, tick)
     == extras(remainders, phases, patterns.width, lane, places, tick)
 
-  unfold added(patterns.bytes, starts, lane, places, tick)
-  unfold extras(remainders, phases, patterns.width, lane, places, tick)
   if places > 0 {
     adds_extras(patterns, starts, remainders, phases, lane, places - 1, tick)
   }
@@ -136,27 +122,6 @@ spec fn is_first_word(first: u32, planes: [u8], at: Int) -> Bool {
 proof fn loads_word(planes: [u8], at: Size) {
   require at + word <= planes.size <= 1 << 48
   claim is_first_word(planes.load_le32(at), planes, at)
-
-  prove every tick in 0..block {
-    bit_of(planes.load_le32(at), tick) == bit_at(planes, at, tick)
-  } by {
-    word_bits(
-      planes.load_le32(at),
-      planes[at],
-      planes[at + 1],
-      planes[at + 2],
-      planes[at + 3],
-      tick,
-    )
-  }
-}
-
-proof fn word_bits(first: u32, a: u8, b: u8, c: u8, d: u8, bit: Int) {
-  require 0 <= bit < 32, first == a + 256 * b + 65_536 * c + 16_777_216 * d
-  claim bit_of(first, bit)
-    == bit_of(if bit < 8 { a } else if bit < 16 { b } else if bit < 24 { c } else { d }, bit % 8)
-
-  cases bit
 }
 
 spec fn Tally.has_first_words(self, lane: Int, count: Int) -> Bool {
@@ -172,7 +137,6 @@ proof fn reads_total(value: u16, planes: [u8], at: Int, n: Int, count: Int, tick
   require every plane in 0..count { bit_of(value, plane) == bit_at(planes, at + plane * n, tick) }
   claim total(planes, at, n, count, tick) == value % (1 << count)
 
-  unfold total(planes, at, n, count, tick)
   if count > 0 {
     reads_total(value, planes, at, n, count - 1, tick)
     next_bit(value, count - 1)
@@ -182,9 +146,6 @@ proof fn reads_total(value: u16, planes: [u8], at: Int, n: Int, count: Int, tick
 proof fn next_bit(value: u16, bit: Int) {
   require 0 <= bit < 16
   claim value % (1 << (bit + 1)) == value % (1 << bit) + bit_of(value, bit) * (1 << bit)
-
-  unfold bit_of(value, bit)
-  cases bit
 }
 
 proof fn has_no_more_bits(value: u16, count: Int) {
@@ -192,10 +153,7 @@ proof fn has_no_more_bits(value: u16, count: Int) {
   decreases 16 - count
   claim value % (1 << count) == value
 
-  if count < 16 {
-    has_no_more_bits(value, count + 1)
-    next_bit(value, count)
-  }
+  if count < 16 { has_no_more_bits(value, count + 1) }
 }
 
 spec fn is_corner(side: Int, left: u32) -> Bool {
@@ -240,8 +198,6 @@ proof fn swaps_bits(upper: u32, lower: u32, side: Int, left: u32, bit: Int) {
     == if bit / side % 2 == 0 { bit_of(upper, bit) } else { bit_of(lower, bit - side) }
   claim bit_of(((upper >> side) & left) | (lower & ~left), bit)
     == if bit / side % 2 == 0 { bit_of(upper, bit + side) } else { bit_of(lower, bit) }
-
-  cases side
 }
 
 proof fn trades(
@@ -258,12 +214,8 @@ proof fn trades(
   claim bit_of(after[row][k], bit)
     == bit_of(before[traded(row, bit, side)][k], traded(bit, row, side))
 
-  prove after[row][k] == swapped(before, row, k, side, left)
-
   top = if row / side % 2 == 0 { row } else { row - side }
-  prove 0 <= top < 16 - side by { cases side }
   swaps_bits(before[top][k], before[top + side][k], side, left, bit)
-  cases side
 }
 
 // The stages are the words at first, and after each swap.
@@ -312,8 +264,6 @@ proof fn pairs_up(pair: Int, side: Int) {
   claim every row in 0..16 {
     (pair_of(row, side) == pair) == (row == top or row == top + side)
   }
-
-  cases side
 }
 
 proof fn Tally.reads_count(self, lane: Int, place: Int) {
@@ -324,7 +274,6 @@ proof fn Tally.reads_count(self, lane: Int, place: Int) {
 
   claim @counts[place][lane] == @count(lane, place)
 
-  halves(0, place % 16)
   reads_total(
     @counts[place][lane],
     @planes,
@@ -387,8 +336,6 @@ proof fn Tally.adds_a_lane(
 
   claim @has_added(before, starts, lane)
 
-  unfold is_mask(@kept, width)
-  prove 0 <= lane * count * n <= (lanes - 1) * count * n
   prove every tick in 0..width {
     total(planes, 0, n, count, tick) == @count(lane, tick)
       and total(earlier, 0, n, count, tick) == before.count(lane, tick)
@@ -409,14 +356,6 @@ proof fn Tally.keeps_a_lane(self, before: Tally, first: Tally, starts: [Row; blo
   claim @has_first_words(lane, count) and @has_added(first, starts, lane)
 
   unfold is_mask(@kept, @patterns.width)
-  prove 0 <= lane * count * n <= (lanes - 1) * count * n
-  prove every tick in 0..@patterns.width { @count(lane, tick) == before.count(lane, tick) } by {
-    same_total(@planes, lane * count * n, before.planes, lane * count * n, n, count, tick)
-  }
-
-  prove every plane in 0..count {
-    0 <= (lane * count + plane) * n <= (lane + 1) * count * n - n
-  }
 }
 
 // Planes move from the ones up, and then by lane. Those before this one have, and the rest haven't.
@@ -509,10 +448,6 @@ proof fn moves_another(
       there,
       width,
     )
-    if other != plane or k != lane {
-      prove k * count + other != lane * count + plane by { cases k < lane, k > lane }
-      prove there + n <= at or at + n <= there
-      prove every tick in 0..width { bit_at(planes, there, tick) == bit_at(earlier, there, tick) }
-    }
+    if other != plane or k != lane { prove there + n <= at or at + n <= there }
   }
 }

@@ -34,12 +34,8 @@ proof fn reorders(groups: [Group], order: [u32], numbers: [u32], seed: u64, coun
     every number, group in groups { has_dice(group, seed, order, number) }
   claim is_permutation(grouped_dice(groups, count), numbered_dice(seed, count))
 
-  permutation_map(order, numbers, trial => dice_of(seed, trial))
   prove numbered_dice(seed, count) == numbers.map(trial => dice_of(seed, trial))
-  prove every at in 0..count { grouped_at(groups, at) == dice_of(seed, order[at]) } by {
-    prove has_dice(groups[at / lanes], seed, order, at / lanes)
-      and at / lanes * lanes + at % lanes == at
-  }
+  prove every at in 0..count { grouped_at(groups, at) == dice_of(seed, order[at]) }
 
   prove grouped_dice(groups, count) == order.map(trial => dice_of(seed, trial))
 }
@@ -51,13 +47,6 @@ proof fn ignores_order(summary: Summary, plan: Plan, grouped: [Dice], numbered: 
   require is_permutation(grouped, numbered), summary.is_of(before)
 
   claim summary.is_of(after)
-
-  permutation_map(grouped, numbered, dice => plan.model(dice))
-  prove every measure: Measure {
-    before.sum(trial => of_model(trial, measure)) == after.sum(trial => of_model(trial, measure))
-  } by {
-    permutation_sum(before, after, trial => of_model(trial, measure))
-  }
 }
 
 spec fn Jobs.is_ready(self) -> Bool {

@@ -62,20 +62,6 @@ proof fn keeps_ring<T: Lane>(
     is_same_outside(batches, before, newest * limit, limit)
 
   claim has_ring(batches, newest, k, model, tick)
-
-  unfold has_ring(before, newest, k, model, tick)
-  unfold has_ring(batches, newest, k, model, tick)
-  prove every slot in 0..model.ring_size() {
-    slot == newest
-      or has_counts(
-        batches,
-        slot * limit,
-        model.admitted(tick_in(slot, newest, model.ring_size(), tick)),
-        k,
-      )
-  } by {
-    prove slot * limit + limit <= newest * limit or newest * limit + limit <= slot * limit
-  }
 }
 
 proof fn turns_ring<T: Lane>(
@@ -95,7 +81,6 @@ proof fn turns_ring<T: Lane>(
 
   model.retires(tick)
   unfold has_ring(batches, newest, k, model, tick)
-  unfold has_ring(batches, next, k, model, tick + 1)
 }
 
 // The calendar has what each lane's model has due.
@@ -157,8 +142,6 @@ proof fn fits_tick<T: Lane>(model: Model, tick: Ticks) {
   require not T.is_short or model.sent(tick).sum() <= most_short
   claim tick_fits<T>(model, tick) and has_sufficed<T>(model, tick + 1)
 
-  unfold has_sufficed<T>(model, tick)
-  unfold has_sufficed<T>(model, tick + 1)
   unfold dues_fit<T>(model, tick + 1)
   block_fits(model, tick, tick + 1)
   block_fits(model, tick + 1, tick + 1)
@@ -180,14 +163,10 @@ proof fn fits_short(model: Model, retry: Int, until: Int, later: Int) {
 
   (most, window) = (2 * Int(most_short), model.policy.delays[retry])
   prove every earlier in model.start..until { model.retried(earlier)[retry] <= most } by {
-    shares.is_whole(model.retried(earlier), model.hopeful(earlier))
     prove model.hopeful(earlier).sum() <= model.failed(earlier).sum()
-    prove model.oldest(earlier).sum() <= most_short
   }
 
   model.spreads(retry, until, later, most)
-  slots = (until + 1 + window.longest - later).clamp(0, window.width())
-  prove slots * (most / window.width() + 1) <= window.width() * (most / window.width() + 1)
 }
 
 proof fn advances_dues<T: Lane>(
@@ -217,20 +196,15 @@ proof fn advances_dues<T: Lane>(
   claim has_dues(calendar, retry, dice, models, first, tick + 1)
   claim every k, model in models { due[k].wide() == model.sent(tick + 1)[retry + 1] }
 
-  unfold has_dues(before, retry, dice, models, first, tick)
-  unfold has_dues(calendar, retry, dice, models, first, tick + 1)
   prove every k in 0..lanes {
     every later in tick + 1..horizon {
       calendar.pending(k, first, tick + 1, later) == models[k].due(retry, tick + 1, later + 1)
     }
   } by {
     unfold dues_fit<T>(models[k], tick + 1)
-    unfold models[k].due(retry, tick + 1, later + 1)
   }
 
   prove every k in 0..lanes { due[k].wide() == models[k].sent(tick + 1)[retry + 1] } by {
-    unfold dues_fit<T>(models[k], tick + 1)
-    unfold models[k].due(retry, tick + 1, tick + 1)
     models[k].sends_retries(retry, tick + 1)
   }
 }
@@ -252,8 +226,6 @@ proof fn drains_dues<T: Lane>(
   claim calendar.all_pending(k, first, tick, end)
     == models[k].due_before(retry, tick, end + 1) - models[k].due_before(retry, tick, tick + 1)
 
-  unfold has_dues(calendar, retry, dice, models, first, tick)
-  unfold calendar.all_pending(k, first, tick, end)
   if end > tick {
     drains_dues(calendar, retry, dice, models, tick, k, end - 1)
     models[k].comes_due(retry, tick, end)
@@ -431,11 +403,6 @@ proof fn Plan.foresees(self, model: Model, tick: Ticks) {
   claim if @timetable.keeps_up and tick >= max(model.outage_end(), 1) {
     model.fresh(tick) <= model.capacity(tick)
   }
-
-  fits_arrivals(@scenario, @policy)
-  has_room_for(@timetable, @scenario, tick)
-  unfold model.fresh(tick)
-  unfold model.capacity(tick)
 }
 
 proof fn Plan.is_swamping(self, model: Model, tick: Ticks) {
@@ -444,9 +411,6 @@ proof fn Plan.is_swamping(self, model: Model, tick: Ticks) {
   claim model.is_swamped(tick, @timetable.quietest)
 
   unfold model.is_swamped(tick, @timetable.quietest)
-  prove every later in tick..@scenario.ticks { model.fresh(later) >= @timetable.quietest } by {
-    @foresees(model, later)
-  }
 }
 
 proof fn Plan.is_idling(self, model: Model, tick: Ticks) {
@@ -455,9 +419,7 @@ proof fn Plan.is_idling(self, model: Model, tick: Ticks) {
     tick > 0,
     @timetable.keeps_up,
     model.outage_end() <= tick
-  claim every later in tick..@scenario.ticks { model.fresh(later) <= model.capacity(later) } by {
-    @foresees(model, later)
-  }
+  claim every later in tick..@scenario.ticks { model.fresh(later) <= model.capacity(later) }
 }
 
 // The lanes are empty, as they are when their models start.
@@ -507,23 +469,12 @@ proof fn Trials.begins(self, tick: Ticks) {
     @models[k].begins()
   }
 
-  prove every k in 0..lanes { has_sufficed<T>(@models[k], tick) } by {
-    unfold has_sufficed<T>(@models[k], tick)
-  }
-
   prove every k in 0..lanes { has_ring(@batches, @queue.newest, k, @models[k], tick) } by {
     begins_ring(@batches, @queue.newest, k, @models[k])
   }
 
   prove every retry in 0..@calendars.size {
     has_dues(@calendars[retry], retry, @dice, @models, tick, tick)
-  } by {
-    unfold has_dues(@calendars[retry], retry, @dice, @models, tick, tick)
-    prove every k in 0..lanes {
-      every later in tick..horizon { @models[k].due(retry, tick, later + 1) == 0 }
-    } by {
-      unfold @models[k].due(retry, tick, later + 1)
-    }
   }
 }
 
@@ -534,20 +485,6 @@ proof fn begins_ring<T: Lane>(batches: [Counts<T>], newest: Int, k: Int, model: 
   require 0 <= k < lanes, is_blank(batches), batches.size == size * limit, 0 <= newest < size
 
   claim has_ring(batches, newest, k, model, model.start)
-
-  unfold has_ring(batches, newest, k, model, model.start)
-  prove every slot in 0..size {
-    slot == newest
-      or has_counts(
-        batches,
-        slot * limit,
-        model.admitted(tick_in(slot, newest, size, model.start)),
-        k,
-      )
-  } by {
-    prove 0 <= slot * limit <= size * limit - limit
-    model.is_blank(tick_in(slot, newest, size, model.start))
-  }
 }
 
 // Some of the counted requests, as a roll chooses them.
@@ -639,9 +576,6 @@ proof fn draws(model: Model, tick: Int, attempt: Int) {
   claim is_drawn(model, tick, attempt)
 
   model.flows(attempt, tick)
-  unfold model.refused(tick)
-  unfold model.late(tick)
-  unfold model.retried(tick)
   shares.is_whole(model.refused(tick), model.sent(tick))
   shares.is_whole(model.late(tick), model.oldest(tick))
   shares.is_whole(model.failed(tick), model.failed(tick))
@@ -692,7 +626,6 @@ proof fn resumes_fitting(model: Model, tick: Ticks, resume: Ticks) {
   claim is_fitting(resumed_from(model, tick, resume))
 
   unfold is_fitting(model)
-  unfold is_fitting(resumed_from(model, tick, resume))
   backlog_is_small(model, tick, resume)
   model.waits(tick)
 }
@@ -700,10 +633,6 @@ proof fn resumes_fitting(model: Model, tick: Ticks, resume: Ticks) {
 proof fn Trials.keeps_rolls(self, tick: Ticks, later: Int) {
   require @has_rolls(tick), tick <= later
   claim @has_rolls(later)
-
-  @refusal_rolls.stays_ready(@dice, tick, later, :refusals)
-  @timeout_rolls.stays_ready(@dice, tick, later, :timeouts)
-  @budget_rolls.stays_ready(@dice, tick, later, :budget)
 }
 
 // The lanes' models are the real trials, or else those trials' storms, resumed.
@@ -757,7 +686,6 @@ proof fn has_room(model: Model, first: Ticks, tick: Ticks) {
   claim is_roomy(model, first, tick)
 
   block_fits(model, first, tick + 1)
-  model.steps(tick)
   model.waits(first)
   model.waits(tick + 1)
   is_granted(model, tick)
@@ -817,8 +745,6 @@ proof fn is_granted(model: Model, tick: Ticks) {
   claim grants(model, tick)
 
   credit_fits(model, tick)
-  unfold model.granted(tick)
-  unfold model.credit(tick + 1)
 }
 
 spec fn Trials.can_drain(self, retry: Int) -> Bool {
@@ -841,7 +767,6 @@ proof fn Trials.drains(self, retry: Int, k: Int) {
   claim 0 <= @models[k].scheduled(retry, @now) <= most_stale
 
   model = @models[k]
-  unfold has_dues(calendar, retry, @dice, @models, first, @now)
   drains_dues(calendar, retry, @dice, @models, @now, k, horizon)
   model.sends_retries(retry, @now)
   model.comes_due(retry, @now, @now)
