@@ -30,6 +30,9 @@ fn judge(study: Study, options: Options) -> List<report.Entry> {
       )
   }
 
+  // Nothing in the report would show if --plain were ignored, and every check by it would pass.
+  claim before trials.run(engine: chosen) { (chosen is :plain) == options.plain }
+
   engine: trials.Engine = if options.plain { :plain } else { :vector }
   policies = study.candidates.map(candidate => candidate.policy)
   summaries = trials.run(study.scenario, policies, options.seed, options.trials, engine)

@@ -39,6 +39,8 @@ pub fn run(
     result[at].judges(numbered_trials(scenario, policy, seed, count))
   }
 
+  claim if engine is :plain { run_in_lanes never called }
+
   if engine is :plain or not policies.any(policy => vector.fits(scenario, policy)) {
     return policies.map(policy => run_plainly(scenario, policy, seed, count))
   }
