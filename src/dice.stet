@@ -38,6 +38,12 @@ inline fn Purpose.number(self) -> Int {
   }
 }
 
+// Both engines share the dice, so comparing them wouldn't show one roll being used for two things.
+pub proof fn rolls_are_apart(tick: Ticks, purpose: Purpose, other_tick: Ticks, other: Purpose) {
+  require tick != other_tick or purpose != other
+  claim tick * purposes + purpose.number() != other_tick * purposes + other.number()
+}
+
 // What `roll` gives, for any tick at all.
 pub spec fn Dice.rolled(self, tick: Int, purpose: Purpose) -> u32 {
   opaque

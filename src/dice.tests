@@ -1,4 +1,5 @@
 import ./rows
+import ./scenario { Rate }
 
 // Pearson's chi-squared statistic for 64 equally likely values. Fair dice give about 63, and over
 // 110 only twice in 10,000 tries.
@@ -25,6 +26,22 @@ test "a roll says nothing about its neighbors" {
 
 test "an outage's length is within the scenario's range" (scenario: Scenario, dice: Dice) {
   expect scenario.shortest_outage <= dice.outage_length(scenario) <= scenario.longest_outage
+}
+
+test "outages and traffic reach both ends of their ranges" {
+  traffic = Rate { per_thousand_ticks: 10_000 }
+  scenario = Scenario {
+    ticks: 9,
+    traffic,
+    noise: 20,
+    capacity: traffic,
+    shortest_outage: 3,
+    longest_outage: 5,
+  }
+
+  trials = List.filled_by(100, trial => Dice.new(1, u32(trial)))
+  expect Set.of(trials.map(dice => dice.outage_length(scenario))) == Set.of([3, 4, 5])
+  expect Set.of(trials.map(dice => dice.new_requests(scenario, 1))) == Set.of([8, 9, 10, 11, 12])
 }
 
 test "a row of dice rolls as each of them does" (keys: Row, choices: Row, tick: Ticks) {
