@@ -124,6 +124,29 @@ test "the lanes match over several blocks, whether or not they can stop early" (
   expect_agreement(Scenario { ..scenario, ticks: scenario.ticks + 2 * block }, policy, seed)
 }
 
+// The proofs would also hold of lanes that never took a shortcut, and only the time would show it.
+test "an ordinary study stays in short lanes, and stops early or skips its storm" {
+  scenario = Scenario {
+    ticks: 300,
+    traffic: per_tick(10),
+    capacity: per_tick(20),
+    shortest_outage: 3,
+    longest_outage: 3,
+  }
+
+  retries = each(0, 2)
+  timetable = Timetable.new(scenario)
+  plan = Plan.new(scenario, timetable, Policy {
+    timeout: 1,
+    delays: List.filled(retries, Window.exactly(0)),
+  })
+
+  var trials = Trials<u16>.new(plan, Group.new(scenario, timetable, dice_from(1)).keys)
+  expect trials.run_block(plan, block) and timetable.keeps_up
+  expect trials.is_idle() == (retries == 0)
+  expect (plan.storm is some(storm) and trials.is_swamped(storm)) == (retries == 2)
+}
+
 test "trials that outgrow short lanes are run again in wide ones" {
   // Retries of timeouts and of refusals come back together.
   scenario = Scenario {
