@@ -116,22 +116,41 @@ limits.
 
 ## What's proved, and what's tested
 
-Proved, for every input:
-- A batch of trials is `safe` exactly when every one of them reported a recovery, and a policy's row
-  says `safe` exactly when all its batches are. Deciding whether a trial recovered, and putting each
-  trial in one batch, are only tested.
-- In the plain run, the served, abandoned and waiting requests add up to those that arrived. Adding
-  up the trials keeps that true.
-- The plain run never schedules a retry whose attempt number is above the policy's limit. That those
-  numbers are the times a request was really tried is only tested.
+`src/model.stet` gives a trial as equations, and `src/rules.stet` has the rules that follow from
+them. The lemmas are in `src/proofs/`. `stet doc FILE --code` prints a module without its proofs.
+Proving everything from scratch takes about three minutes on four cores.
 
-Checked at run time, for every trial, in lanes or not: served, abandoned and waiting add up.
+Proved, for every study that's been read, in any run that finishes:
+- The lanes and the plain run both follow those equations, so they give the same counts and recovery
+  times. That covers both sizes of lane and the limits for each, every kind of jitter, early stops
+  and skipped storms. The one exception is the lanes' count of waiting requests, which is below.
+- Every request is served, abandoned, in the queue or waiting to retry, and is counted once.
+- Each retry follows a failed attempt with the number before it, and none has a number above the
+  file's `attempts`. So a trial's attempts are at most that many times its requests. This is about
+  counts, since neither engine keeps a record of any one request.
+- Retries stay within the file's budget over a whole trial. No stretch of ticks is granted more than
+  it earns, besides the reserve and less than one retry that was carried over.
+- Every policy meets the same outages, and the same new requests in each tick.
+- A trial counts as recovered exactly if, with `settle` to spare, its outage was over, its queue was
+  empty and no retry was waiting, and nothing failed after that. Its time is as described above.
+- Each policy is judged on exactly the trials that were asked for, once each. Its row says `safe`
+  exactly if all of them recovered, and the totals, the number recovered and the percentiles are
+  worked out from those trials.
+- `--plain` never uses the lanes.
+
+The proofs say nothing about a run that panics or never ends. They take the dice and each tick's
+rates as given, since the equations use the same functions for those as the engines do.
+
+Checked at run time, for every trial: the lanes count the waiting requests from their queues and
+calendars, and stop the run unless served, abandoned and waiting add up. So that count is right in
+any report, but that the check always passes is only tested.
 
 Only tested:
-- The lanes give exactly the plain run's counts and recovery times. This is compared on random
-  scenarios, at the largest counts that fit in each size of lane, with early stops and skipped
-  storms, and in the built program.
-- The plain run matches cases worked out by hand, and a model that follows each request, in which
-  none is counted twice or tried too often.
-- Retries stay within their budget, and every policy meets the same traffic.
-- Reading the file, the percentiles and the report's layout.
+- Runs finish without a panic, and the built program's vector instructions do what the source says.
+  The lanes are compared with the plain run on generated scenarios, at the largest counts that fit,
+  and in the built program on 2,000 random studies and on five that strain the shortcuts.
+- The equations are the simulation that's described here. The plain run matches cases worked out by
+  hand, and a simulator that follows each request, in which none is counted twice or tried too often.
+- The dice are fair, and each tick has the right share of the rates and of the noise.
+- Reading the file, apart from a policy's attempts and budget.
+- Printing the figures, and putting each in its column.
