@@ -57,6 +57,26 @@ test "a policy that survives only the shorter outages is unsafe" with scenarios 
   })
 }
 
+// The backlog of 15,000 shrinks by 100 a second, and is gone 300 seconds into the run.
+const slow_to_drain = """
+  \{
+    "traffic": \{ "per_second": 100 },
+    "service": \{ "per_second": 200 },
+    "outage": \{ "shortest": "150s", "longest": "150s" },
+    "timeout": "200s", "tick": "TICK", "duration": "DURATION", "settle": "10s",
+    "policies": [\{ "name": "patient", "attempts": 1 }]
+  }
+  """
+
+test "a backlog has to be gone for the whole settling time, at any tick" with scenarios {
+  (duration, row) = each(("300s", "patient UNSAFE 0/1 never"), ("310s", "patient safe 1/1 150.0s"))
+  study = slow_to_drain.replace("TICK", each("10s", "1s")).replace("DURATION", duration)
+  with_tool(() => {
+    report = run_command(each("- -n 1", "- -n 1 --plain"), input: study).stdout
+    expect report.lines()[3].words().list()[..4].join(" ") == row
+  })
+}
+
 test "the seed decides the outages" with scenarios {
   with_tool(() => {
     first = run_command("varied -n 9 --seed 5").stdout
