@@ -120,3 +120,29 @@ proof fn watches(trial: Model, tick: Ticks) {
 
   if tick > 0 { watches(trial, tick - 1) }
 }
+
+// The report never flatters a policy. This goes by a trial's own counts, and not by its pulses.
+pub proof fn recovery_is_never_early(trial: Model) {
+  require trial.start == 0
+
+  // The backlog really is gone by the time that's reported.
+  claim if trial.recovery() is some(time) { is_over_by(trial, trial.outage_end() + time) }
+
+  // No request was left waiting, with all of `settle` still to come.
+  claim if trial.recovery() is not none {
+    any tick in 0..trial.scenario.ticks - trial.scenario.settle + 1 {
+      is_over_by(trial, tick) and trial.waiting(tick) == 0
+    }
+  }
+
+  recovery_is_earned(trial)
+}
+
+// As this tick begins, any herd has come, the outage is over, the queue is empty, and the last
+// attempt to fail has done so.
+spec fn is_over_by(trial: Model, tick: Int) -> Bool {
+  (tick > 0 or trial.scenario.herd == 0)
+    and trial.outage_end() <= tick
+    and trial.queued(tick) == 0
+    and every later in tick..trial.scenario.ticks { trial.failed(later).sum() == 0 }
+}
