@@ -32,6 +32,8 @@
   denied one is abandoned.
 - An attempt that has timed out keeps its place in the queue, and counts as wasted only once the
   service has worked on it.
+- The queue is looked at as each tick ends. So recovery times are rounded up to a tick, a trial with
+  no outage takes at least one, and a `settle` of `0s` counts as one.
 - The percentiles count a trial that never recovered as the slowest.
 - More trials with the same seed only add outages, so they can't turn an unsafe policy safe.
 - A file is refused if it has an unknown field, two policies of one name, or a `duration` that isn't

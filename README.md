@@ -12,12 +12,12 @@ tmp/retry-storm examples/checkout.json
 1,000 outages for each policy, with seed 1
 
 policy       verdict  recovered  median     p95   worst  abandoned  wasted work
-no retries   safe     1000/1000    2.5s    2.5s    2.6s      11.4%         1.6%
-immediate    UNSAFE    803/1000    4.7s   never   never      28.4%        38.8%
+no retries   safe     1000/1000    2.6s    2.6s    2.7s      11.4%         1.6%
+immediate    UNSAFE    803/1000    4.8s   never   never      28.4%        38.8%
 every 5s     UNSAFE      0/1000   never   never   never      94.1%        99.8%
-backoff      safe     1000/1000  145.9s  154.0s  154.2s       6.5%        11.2%
-with jitter  safe     1000/1000   23.5s   30.4s   31.0s       0.0%         9.6%
-10% budget   safe     1000/1000    2.6s    2.7s    2.8s      11.4%         1.6%
+backoff      safe     1000/1000  146.0s  154.1s  154.3s       6.5%        11.2%
+with jitter  safe     1000/1000   23.6s   30.5s   31.1s       0.0%         9.6%
+10% budget   safe     1000/1000    2.7s    2.8s    2.9s      11.4%         1.6%
 
 Totals over all trials
 policy        requests     served  abandoned  waiting   attempts     wasted
@@ -132,7 +132,8 @@ Proved, for every study that's been read, in any run that finishes:
   it earns, besides the reserve and less than one retry that was carried over.
 - Every policy meets the same outages, and the same new requests in each tick.
 - A trial counts as recovered exactly if, with `settle` to spare, its outage was over, its queue was
-  empty and no retry was waiting, and nothing failed after that. Its time is as described above.
+  empty and no retry was waiting, and nothing failed after that. Its time is as described above, so
+  the queue really is empty at the time that's reported.
 - Each policy is judged on exactly the trials that were asked for, once each. Its row says `safe`
   exactly if all of them recovered, and the totals, the number recovered and the percentiles are
   worked out from those trials.

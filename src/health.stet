@@ -8,9 +8,9 @@ const not_yet = u32.max_value()
 
 pub type Health {
   pub readonly outage_end: Row,
-  trouble: Row = zeros,  // isn't 0 if an attempt has failed since the ticks below were updated
+  trouble: Row = zeros,  // isn't 0 if there has been any since the times below were updated
 
-  // Since the last failure, when the queue was first empty, and when no retry was left either.
+  // Since the last trouble, when the queue was first empty, and when no retry was left either.
   drained_at: Row = [not_yet; lanes],
   cleared_at: Row = [not_yet; lanes],
 }
@@ -27,14 +27,14 @@ spec fn if_come(tick: u32) -> Int? {
   if tick == not_yet { none } else { Int(tick) }
 }
 
-// A lane has noted nothing from this tick on, nor from before its outage had ended.
+// A lane has noted nothing later than the start of this tick.
 pub spec fn Health.is_at(self, lane: Int, tick: Int, outage_end: Int) -> Bool {
   require 0 <= lane < lanes
 
   watch = @watch(lane)
   @outage_end[lane] == outage_end
-    and (if watch.drained_at is some(drained) { outage_end <= drained < tick })
-    and (if watch.cleared_at is some(cleared) { watch.drained_at is not none and cleared < tick })
+    and (if watch.drained_at is some(drained) { drained <= tick })
+    and (if watch.cleared_at is some(cleared) { watch.drained_at is not none and cleared <= tick })
 }
 
 pub fn Health.new(outage_end: Row) -> Health {
@@ -58,19 +58,19 @@ pub inline fn Health.note(edit self, tick: Ticks, failures: Row, queued: Row, wa
     }
   }
 
-  @trouble = each_lane(k => @trouble[k] | failures[k])
+  @trouble = each_lane(k => if u32(tick) < @outage_end[k] { 1 } else { @trouble[k] | failures[k] })
   if not has_zero(queued) { return }
 
-  busy = each_lane(k => if u32(tick) < @outage_end[k] { 1 } else { failures[k] | queued[k] })
-  @drained_at = @first_zero(@drained_at, busy, tick)
-  @cleared_at = @first_zero(@cleared_at, each_lane(k => busy[k] | waiting[k]), tick)
+  now = u32(tick + 1)
+  @drained_at = @first_zero(@drained_at, queued, now)
+  @cleared_at = @first_zero(@cleared_at, each_lane(k => queued[k] | waiting[k]), now)
   @trouble = zeros
 }
 
-inline fn Health.first_zero(self, so_far: Row, count: Row, tick: Ticks) -> Row {
+inline fn Health.first_zero(self, so_far: Row, count: Row, now: u32) -> Row {
   each_lane(k => {
     earlier = if @trouble[k] == 0 { so_far[k] } else { not_yet }
-    if count[k] == 0 { min(earlier, u32(tick)) } else { earlier }
+    if count[k] == 0 { min(earlier, now) } else { earlier }
   })
 }
 
@@ -87,9 +87,6 @@ pub fn Health.recovery(self, lane: Int, scenario: Scenario) -> Ticks? {
     if @is_at(lane, max_ticks, outage_end) { result == @watch(lane).time(scenario, outage_end) }
   }
 
-  if @trouble[lane] != 0 or Int(@cleared_at[lane]) + scenario.settle > scenario.ticks {
-    return none
-  }
-
+  if @trouble[lane] != 0 or Int(@cleared_at[lane]) > scenario.deadline() { return none }
   Int(@drained_at[lane]) - @outage_end[lane]
 }

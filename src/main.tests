@@ -20,9 +20,9 @@ const small_report = """
   2 outages for each policy, with seed 1
 
   policy   verdict  recovered  median    p95  worst  abandoned  wasted work
-  give up  safe           2/2    2.0s   2.0s   2.0s      25.0%        25.0%
+  give up  safe           2/2    3.0s   3.0s   3.0s      25.0%        25.0%
   retry    UNSAFE         0/2   never  never  never      95.0%       100.0%
-  wait     safe           2/2    2.0s   2.0s   2.0s       0.0%         0.0%
+  wait     safe           2/2    3.0s   3.0s   3.0s       0.0%         0.0%
 
   Totals over all trials
   policy   requests  served  abandoned  waiting  attempts  wasted

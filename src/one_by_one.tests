@@ -138,11 +138,14 @@ fn World.outcome(self) -> Outcome {
 
 fn World.recovery(self) -> Int? {
   calm_from = (@history.find_last_where(health => health.had_trouble) else -1) + 1
-  calm = @history[calm_from..]
-  drained = try calm.find_where(health => not health.has_backlog)
-  cleared = try calm.find_where(health => not health.has_backlog and not health.has_retries)
-  if calm.size - cleared < @scenario.settle { return none }
-  calm_from + drained - @dice.outage_length(@scenario)
+
+  // What a tick left behind is how things stand as the next one begins.
+  first = max(calm_from, 1)
+  calm = @history[first - 1..]
+  drained = first + try calm.find_where(health => not health.has_backlog)
+  cleared = first + try calm.find_where(health => not health.has_backlog and not health.has_retries)
+  if @history.size - cleared < max(@scenario.settle, 1) { return none }
+  drained - @dice.outage_length(@scenario)
 }
 
 test "the plain run counts what happens to each request" (seed: u64) {

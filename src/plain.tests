@@ -25,7 +25,7 @@ test "patient callers are all served once the backlog drains" {
     waiting: 0,
     attempts: 200,
     wasted: 0,
-    recovery: 2,
+    recovery: 3,
   }
 }
 
@@ -39,7 +39,7 @@ test "the service wastes work on callers who have timed out" {
     waiting: 0,
     attempts: 200,
     wasted: 50,
-    recovery: 2,
+    recovery: 3,
   }
 }
 
@@ -87,10 +87,22 @@ test "a trial hasn't recovered while its queue hasn't drained, even if nothing f
 }
 
 test "a trial has to stay healthy for the whole settling time" {
-  // The queue is first empty in tick 5.
+  // The queue is first empty as tick 5 ends, which leaves 14 ticks.
   policy = Policy { timeout: 10 }
-  expect run_once(Scenario { ..small_outage(20), settle: 15 }, policy).recovery == 2
-  expect run_once(Scenario { ..small_outage(20), settle: 16 }, policy).recovery is none
+  expect run_once(Scenario { ..small_outage(20), settle: 14 }, policy).recovery == 3
+  expect run_once(Scenario { ..small_outage(20), settle: 15 }, policy).recovery is none
+}
+
+test "with no time to settle, a trial still has to end with a healthy tick" {
+  scenario = Scenario { ..small_outage(20), queue_limit: 0 }
+  expect run_once(Scenario { ..scenario, ticks: 3 }, Policy { timeout: 1 }).recovery is none
+  expect run_once(Scenario { ..scenario, ticks: 4 }, Policy { timeout: 1 }).recovery == 0
+}
+
+test "a herd with no outage takes until it's been worked off" {
+  scenario = Scenario { ..small_outage(20), shortest_outage: 0, longest_outage: 0 }
+  (herd, ticks) = each((0, 1), (10, 1), (11, 2), (50, 5))
+  expect run_once(Scenario { ..scenario, herd }, Policy { timeout: 10 }).recovery == ticks
 }
 
 test "retries that swamp the service again undo its recovery" {

@@ -7,16 +7,18 @@ pub data Pulse {
   has_retries: Bool,  // some are waiting to be sent
 }
 
-// Since the last trouble, when the queue was first empty, and when no retry was left either.
+// Since the last trouble, when the queue was first empty, and when no retry was left either. Each
+// is the number of ticks that had ended by then.
 pub data Watch { drained_at: Int? = none, cleared_at: Int? = none }
 
 pub fn Watch.after(self, tick: Ticks, pulse: Pulse) -> Watch {
-  if pulse.had_trouble { return Watch {} }
-  if pulse.has_backlog { return self }
+  so_far = if pulse.had_trouble { Watch {} } else { self }
+  if pulse.has_backlog { return so_far }
 
+  now = tick + 1
   Watch {
-    drained_at: @drained_at else tick,
-    cleared_at: if pulse.has_retries { @cleared_at } else { @cleared_at else tick },
+    drained_at: so_far.drained_at else now,
+    cleared_at: if pulse.has_retries { so_far.cleared_at } else { so_far.cleared_at else now },
   }
 }
 
@@ -24,43 +26,45 @@ pub fn Watch.after(self, tick: Ticks, pulse: Pulse) -> Watch {
 pub fn Watch.recovery(self, scenario: Scenario, outage_end: Ticks) -> Ticks? {
   claim result == @time(scenario, outage_end)
 
-  if (try @cleared_at) + scenario.settle > scenario.ticks { return none }
+  if (try @cleared_at) > scenario.deadline() { return none }
   (try @drained_at) - outage_end
 }
 
 // The rest of this file says what recovering means. `history` has a pulse for each tick.
 
-// This tick emptied the queue, and there was no trouble in it or ever after.
+// The tick before this one left the queue empty, and there was no trouble ever after.
 pub spec fn is_drained(history: [Pulse], tick: Int) -> Bool {
-  0 <= tick < history.size
-    and not history[tick].has_backlog
+  0 < tick <= history.size
+    and not history[tick - 1].has_backlog
     and every later in tick..history.size { not history[later].had_trouble }
 }
 
 pub spec fn is_cleared(history: [Pulse], tick: Int) -> Bool {
-  is_drained(history, tick) and not history[tick].has_retries
+  is_drained(history, tick) and not history[tick - 1].has_retries
 }
 
-// A trial recovered if it cleared with `settle` ticks to spare. It took until it first drained.
+// A trial recovered if it cleared with `settle` ticks to spare, and at least one. It took until it
+// first drained.
 pub spec fn is_recovery(time: Int?, history: [Pulse], outage_end: Int, settle: Int) -> Bool {
+  latest = history.size - max(settle, 1)
   match time {
-    none => every tick in 0..history.size - settle + 1 { not is_cleared(history, tick) }
-    some(ticks) => (any tick in 0..history.size - settle + 1 { is_cleared(history, tick) })
+    none => every tick in 0..latest + 1 { not is_cleared(history, tick) }
+    some(ticks) => (any tick in 0..latest + 1 { is_cleared(history, tick) })
       and is_drained(history, outage_end + ticks)
       and every tick in 0..outage_end + ticks { not is_drained(history, tick) }
   }
 }
 
 pub spec fn Watch.time(self, scenario: Scenario, outage_end: Int) -> Int? {
-  if (try @cleared_at) + scenario.settle > scenario.ticks { return none }
+  if (try @cleared_at) > scenario.deadline() { return none }
   (try @drained_at) - outage_end
 }
 
 pub spec fn Watch.has_followed(self, history: [Pulse]) -> Bool {
   (if @drained_at is some(tick) { is_drained(history, tick) })
-    and (every tick in 0..(@drained_at else history.size) { not is_drained(history, tick) })
+    and (every tick in 0..(@drained_at else history.size + 1) { not is_drained(history, tick) })
     and (if @cleared_at is some(tick) { is_cleared(history, tick) })
-    and (every tick in 0..(@cleared_at else history.size) { not is_cleared(history, tick) })
+    and (every tick in 0..(@cleared_at else history.size + 1) { not is_cleared(history, tick) })
 }
 
 pub proof fn follows_a_tick(watch: Watch, history: [Pulse], tick: Ticks, pulse: Pulse) {

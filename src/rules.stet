@@ -136,6 +136,8 @@ pub proof fn recovery_is_never_early(trial: Model) {
   }
 
   recovery_is_earned(trial)
+  watches(trial, trial.scenario.ticks)
+  if trial.watch(trial.scenario.ticks).cleared_at is some(cleared) { trial.waits(cleared) }
 }
 
 // As this tick begins, any herd has come, the outage is over, the queue is empty, and the last

@@ -36,6 +36,9 @@ pub data Scenario {
   outage_capacity: Rate = Rate { per_thousand_ticks: 0 },
 } where shortest_outage <= longest_outage
 
+// When a trial has to be clear by. Even with no time to settle, it has to end with a healthy tick.
+pub fn Scenario.deadline(self) -> Int { @ticks - max(@settle, 1) }
+
 // The most that the service can do in any tick.
 pub fn Scenario.most_capacity(self) -> Count {
   max(@capacity.per_thousand_ticks, @outage_capacity.per_thousand_ticks).ceil_div(1000)

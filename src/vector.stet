@@ -404,7 +404,10 @@ inline fn Trials.waiting_after(self, tick: Ticks) -> Row {
 
 // In every lane, the outage is over and no request is waiting.
 inline fn Trials.is_idle(self) -> Bool {
-  is_zero(@waiting) and is_zero(@queue.length) and @health.has_cleared()
+  @outage_end.all(end => end <= @now)
+    and is_zero(@waiting)
+    and is_zero(@queue.length)
+    and @health.has_cleared()
 }
 
 // Nothing can fail again, so each request that's still to come is answered as it arrives.
