@@ -77,6 +77,24 @@ test "a backlog has to be gone for the whole settling time, at any tick" with sc
   })
 }
 
+test "a slowed service keeps its share of its rate, at any tick" with scenarios {
+  // It does 1.5 attempts a second during the outage, which is enough for all of the traffic.
+  study = """
+    \{
+      "traffic": \{ "per_second": 1, "herd": 3 },
+      "service": \{ "per_second": 3 },
+      "outage": \{ "shortest": "8s", "longest": "8s", "capacity_percent": 50 },
+      "timeout": "3s", "tick": "{each("100ms", "1ms")}", "duration": "9s", "settle": "0s",
+      "policies": [\{ "name": "p", "attempts": 1 }]
+    }
+    """
+
+  with_tool(() => {
+    report = run_command("- -n 1", input: study).stdout
+    expect report.lines()[7].words().list().join(" ") == "p 12 12 0 0 12 0"
+  })
+}
+
 test "the seed decides the outages" with scenarios {
   with_tool(() => {
     first = run_command("varied -n 9 --seed 5").stdout
