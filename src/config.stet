@@ -94,7 +94,21 @@ pub fn parse(source: [u8]) -> Study {
 
 fn mistake(field: Str, reason: Str) -> Mistake { Mistake { field, reason } }
 
+// At any tick, the rate has come to this share of `per_second`, short of less than one request.
+spec fn File.gives(self, rate: Rate, per_second: Int, percent: Int) -> Bool {
+  every ticks: Ticks {
+    rate.before(ticks) == ticks * @tick.length.ms() * per_second * percent / (1000 * 100)
+  }
+}
+
 fn File.scenario(self) -> Scenario {
+  // The simulation has the file's rates, whatever the length of a tick.
+  claim if succeeds { @gives(result.traffic, @traffic.per_second, 100) }
+  claim if succeeds { @gives(result.capacity, @service.per_second, 100) }
+  claim if succeeds {
+    @gives(result.outage_capacity, @service.per_second, @outage.capacity_percent)
+  }
+
   ticks = @in_ticks(@duration, "duration")
   settle = @in_ticks(@settle, "settle")
   shortest_outage = @in_ticks(@outage.shortest, "outage.shortest")

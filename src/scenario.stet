@@ -16,11 +16,13 @@ pub data Rate { per_thousand_ticks: Int } where 0 <= per_thousand_ticks <= 1000 
 
 // The whole requests that fall in this tick. What's left over carries into the next.
 pub fn Rate.at(self, tick: Ticks) -> Count {
+  claim if tick < max_ticks { result == @before(tick + 1) - @before(tick) }
+
   (tick + 1) * @per_thousand_ticks / 1000 - tick * @per_thousand_ticks / 1000
 }
 
 // The whole requests in the ticks before this one.
-fn Rate.before(self, tick: Ticks) -> Count { tick * @per_thousand_ticks / 1000 }
+pub fn Rate.before(self, tick: Ticks) -> Count { tick * @per_thousand_ticks / 1000 }
 
 // Each trial begins as its outage does, with an empty queue.
 pub data Scenario {
