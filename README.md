@@ -137,10 +137,12 @@ Proved, for every study that's been read, in any run that finishes:
 - Each policy is judged on exactly the trials that were asked for, once each. Its row says `safe`
   exactly if all of them recovered, and the totals, the number recovered and the percentiles are
   worked out from those trials.
+- The traffic and the service have the file's rates, in and out of the outage, apart from the part
+  of a request that's carried into the next tick.
 - `--plain` never uses the lanes.
 
-The proofs say nothing about a run that panics or never ends. They take the dice and each tick's
-rates as given, since the equations use the same functions for those as the engines do.
+The proofs say nothing about a run that panics or never ends. They take the dice and the noise as
+given, since the equations use the same functions for those as the engines do.
 
 Checked at run time, for every trial: the lanes count the waiting requests from their queues and
 calendars, and stop the run unless served, abandoned and waiting add up. So that count is right in
@@ -152,6 +154,6 @@ Only tested:
   and in the built program on 2,000 random studies and on five that strain the shortcuts.
 - The equations are the simulation that's described here. The plain run matches cases worked out by
   hand, and a simulator that follows each request, in which none is counted twice or tried too often.
-- The dice are fair, and each tick has the right share of the rates and of the noise.
-- Reading the file, apart from a policy's attempts and budget.
+- The dice are fair, and each tick has the right amount of noise.
+- Reading the file, apart from the rates and a policy's attempts and budget.
 - Printing the figures, and putting each in its column.

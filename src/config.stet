@@ -128,20 +128,17 @@ fn File.scenario(self) -> Scenario {
     fail mistake("traffic.per_second", "is more than the service can handle with no outage at all")
   }
 
-  capacity = @rate(@service.per_second)
   Scenario {
     ticks,
     settle,
     traffic: @rate(@traffic.per_second),
     noise: @traffic.noise_percent,
     herd: @traffic.herd,
-    capacity,
+    capacity: @rate(@service.per_second),
     queue_limit: @service.queue_limit,
     shortest_outage,
     longest_outage,
-    outage_capacity: Rate {
-      per_thousand_ticks: capacity.per_thousand_ticks * @outage.capacity_percent / 100,
-    },
+    outage_capacity: @rate(@service.per_second, @outage.capacity_percent),
   }
 }
 
@@ -196,8 +193,8 @@ fn Jitter.window(self, delay: Ticks) -> Window {
   }
 }
 
-fn File.rate(self, per_second: Requests) -> Rate {
-  Rate { per_thousand_ticks: per_second * @tick.length.ms() }
+fn File.rate(self, per_second: Requests, percent: Percent = 100) -> Rate {
+  Rate { per_100k_ticks: per_second * percent * @tick.length.ms() }
 }
 
 fn File.in_ticks(self, span: Span, field: Str) -> Ticks {

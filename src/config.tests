@@ -33,8 +33,8 @@ test "what's left out has a default" {
   scenario = Scenario {
     ticks: 3000,
     settle: 100,
-    traffic: Rate { per_thousand_ticks: 80_500 },
-    capacity: Rate { per_thousand_ticks: 100_000 },
+    traffic: Rate { per_100k_ticks: 8_050_000 },
+    capacity: Rate { per_100k_ticks: 10_000_000 },
     shortest_outage: 50,
     longest_outage: 100,
   }
@@ -51,14 +51,14 @@ test "every setting reaches the scenario" {
   expect parse(source).scenario == Scenario {
     ticks: 1200,
     settle: 40,
-    traffic: Rate { per_thousand_ticks: 40_250 },
+    traffic: Rate { per_100k_ticks: 4_025_000 },
     noise: 20,
     herd: 7,
-    capacity: Rate { per_thousand_ticks: 50_000 },
+    capacity: Rate { per_100k_ticks: 5_000_000 },
     queue_limit: 9,
     shortest_outage: 100,
     longest_outage: 200,
-    outage_capacity: Rate { per_thousand_ticks: 12_500 },
+    outage_capacity: Rate { per_100k_ticks: 1_250_000 },
   }
 }
 

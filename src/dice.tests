@@ -29,7 +29,7 @@ test "an outage's length is within the scenario's range" (scenario: Scenario, di
 }
 
 test "outages and traffic reach both ends of their ranges" {
-  traffic = Rate { per_thousand_ticks: 10_000 }
+  traffic = Rate { per_100k_ticks: 1_000_000 }
   scenario = Scenario {
     ticks: 9,
     traffic,

@@ -10,19 +10,19 @@ pub fn sample(seed: u64) -> (Scenario, Policy) {
 }
 
 fn any_scenario(edit rng: random.Rng) -> Scenario {
-  traffic = rng.below(8000)
+  traffic = rng.below(800_000)
   shortest_outage = rng.below(8)
   Scenario {
     ticks: 1 + rng.below(60),
     settle: rng.below(6),
-    traffic: Rate { per_thousand_ticks: traffic },
+    traffic: Rate { per_100k_ticks: traffic },
     noise: rng.below(2) * rng.below(101),
     herd: rng.below(2) * rng.below(40),
-    capacity: Rate { per_thousand_ticks: traffic + rng.below(12_000) },
+    capacity: Rate { per_100k_ticks: traffic + rng.below(1_200_000) },
     queue_limit: if rng.below(3) == 0 { none } else { rng.below(2) * rng.below(40) },
     shortest_outage,
     longest_outage: shortest_outage + rng.below(10),
-    outage_capacity: Rate { per_thousand_ticks: rng.below(2) * rng.below(traffic + 1) },
+    outage_capacity: Rate { per_100k_ticks: rng.below(2) * rng.below(traffic + 1) },
   }
 }
 

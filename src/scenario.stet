@@ -11,18 +11,18 @@ pub type Requests = Int where 0 <= it <= 1_000_000_000
 pub type Retry = Int where 0 <= it < max_attempts  // 0 is the one after the first attempt
 pub type Percent = Int where 0 <= it <= 100
 
-// A rate needn't be a whole number of requests per tick.
-pub data Rate { per_thousand_ticks: Int } where 0 <= per_thousand_ticks <= 1000 * max_per_tick
+// This is exact for any whole percentage of a rate per second, even if a tick is a millisecond.
+pub data Rate { per_100k_ticks: Int } where 0 <= per_100k_ticks <= 100_000 * max_per_tick
 
 // The whole requests that fall in this tick. What's left over carries into the next.
 pub fn Rate.at(self, tick: Ticks) -> Count {
   claim if tick < max_ticks { result == @before(tick + 1) - @before(tick) }
 
-  (tick + 1) * @per_thousand_ticks / 1000 - tick * @per_thousand_ticks / 1000
+  Int(i128(tick + 1) * @per_100k_ticks / 100_000) - @before(tick)
 }
 
 // The whole requests in the ticks before this one.
-pub fn Rate.before(self, tick: Ticks) -> Count { tick * @per_thousand_ticks / 1000 }
+pub fn Rate.before(self, tick: Ticks) -> Count { Int(i128(tick) * @per_100k_ticks / 100_000) }
 
 // Each trial begins as its outage does, with an empty queue.
 pub data Scenario {
@@ -35,7 +35,7 @@ pub data Scenario {
   queue_limit: Requests? = none,
   shortest_outage: Ticks,
   longest_outage: Ticks,
-  outage_capacity: Rate = Rate { per_thousand_ticks: 0 },
+  outage_capacity: Rate = Rate { per_100k_ticks: 0 },
 } where shortest_outage <= longest_outage
 
 // When a trial has to be clear by. Even with no time to settle, it has to end with a healthy tick.
@@ -43,7 +43,7 @@ pub fn Scenario.deadline(self) -> Int { @ticks - max(@settle, 1) }
 
 // The most that the service can do in any tick.
 pub fn Scenario.most_capacity(self) -> Count {
-  max(@capacity.per_thousand_ticks, @outage_capacity.per_thousand_ticks).ceil_div(1000)
+  max(@capacity.per_100k_ticks, @outage_capacity.per_100k_ticks).ceil_div(100_000)
 }
 
 pub spec fn Scenario.capacity_before(self, tick: Ticks, outage_end: Ticks) -> Int {

@@ -1,5 +1,5 @@
 fn scenario_with(per_tick: Int, noise: Percent, herd: Requests) -> Scenario {
-  traffic = Rate { per_thousand_ticks: 1000 * per_tick }
+  traffic = Rate { per_100k_ticks: 100_000 * per_tick }
   Scenario {
     ticks: 9,
     traffic,
@@ -12,12 +12,15 @@ fn scenario_with(per_tick: Int, noise: Percent, herd: Requests) -> Scenario {
 }
 
 test "a fraction of a request carries into the next tick" {
-  rate = Rate { per_thousand_ticks: 2500 }
+  rate = Rate { per_100k_ticks: 250_000 }
   expect List.filled_by(4, tick => rate.at(tick)) == [2, 3, 2, 3]
 }
 
-test "any thousand ticks hold exactly the rate" (rate: Rate, start: u16) {
-  expect List.filled_by(1000, tick => rate.at(tick + start)).sum() == rate.per_thousand_ticks
+type PerThousand = Int where 0 <= it <= 1000 * max_per_tick
+
+test "any thousand ticks hold exactly the rate" (per_thousand: PerThousand, start: u16) {
+  rate = Rate { per_100k_ticks: 100 * per_thousand }
+  expect List.filled_by(1000, tick => rate.at(tick + start)).sum() == per_thousand
 }
 
 test "noise is as wide below the usual traffic as above it" {

@@ -6,9 +6,9 @@ import ./scenario { Budget, Rate, Window }
 fn after_a_herd(herd: Int) -> Scenario {
   Scenario {
     ticks: 100,
-    traffic: Rate { per_thousand_ticks: 6000 },
+    traffic: Rate { per_100k_ticks: 600_000 },
     herd,
-    capacity: Rate { per_thousand_ticks: 10_000 },
+    capacity: Rate { per_100k_ticks: 1_000_000 },
     shortest_outage: 2,
     longest_outage: 2,
   }

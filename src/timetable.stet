@@ -1,7 +1,7 @@
 // A scenario's rates, worked out for each tick in 32 bits, so that the lanes needn't divide.
 import ./dice { Roll, RowDice, scaled }
 import ./rows { Counts, Lane, block, lane_size, lanes, plus }
-import ./scenario { Rate, Scenario, Ticks, max_ticks }
+import ./scenario { Scenario, Ticks, max_ticks }
 
 // A capacity that's too large for a lane is as good as the largest that fits, since no count
 // reaches either.
@@ -9,11 +9,8 @@ pub data Rates { fewest: u32, choices: u32, when_down: u32, when_up: u32 }
 
 fn Rates.most(self) -> Int { Int(@fewest) + @choices - 1 }
 
-// After the first tick, which has the herd, the rates repeat this often.
-const period = 1000
-
 pub type Timetable {
-  rates: List<Rates>,
+  rates: List<Rates>,           // by tick, in whole blocks
   pub readonly busiest: Int,    // the most new requests in any tick
   pub readonly quietest: Int,   // the fewest in any but the first
   pub readonly keeps_up: Bool,  // once it's up, the service can answer any tick's new requests
@@ -28,12 +25,7 @@ pub spec fn Rates.are_of(self, scenario: Scenario, tick: Ticks) -> Bool {
 }
 
 pub spec fn Timetable.at(self, tick: Ticks) -> Rates {
-  @rates.get(row_of(tick - tick % block) + tick % block)
-    else Rates { fewest: 0, choices: 0, when_down: 0, when_up: 0 }
-}
-
-inline fn row_of(start: Ticks) -> Int {
-  if start == 0 { 0 } else { 1 + (start - 1) % period }
+  @rates.get(tick) else Rates { fewest: 0, choices: 0, when_down: 0, when_up: 0 }
 }
 
 pub spec fn Timetable.is_of(self, scenario: Scenario) -> Bool {
@@ -51,15 +43,10 @@ pub spec fn Timetable.describes(self, scenario: Scenario, tick: Ticks) -> Bool {
     and (tick == 0 or not @keeps_up or most <= rates.when_up)
 }
 
-proof fn rates_repeat(rate: Rate, tick: Ticks, other: Ticks) {
-  require tick % period == other % period
-  claim rate.at(tick) == rate.at(other)
-}
-
 pub fn Timetable.new(scenario: Scenario) -> Timetable {
   claim result.is_of(scenario) and result.quietest >= 0
 
-  rates = List.filled_by(min(scenario.ticks, period) + block, tick => {
+  rates = List.filled_by(max(scenario.ticks, 1).round_up(block), tick => {
     arrivals = scenario.arrivals(tick)
     Rates {
       fewest: u32(arrivals.fewest),
@@ -79,11 +66,7 @@ pub fn Timetable.new(scenario: Scenario) -> Timetable {
   }
 
   prove every tick in 0..scenario.ticks { timetable.describes(scenario, tick) } by {
-    row = row_of(tick - tick % block) + tick % block
-    prove timetable.rates[row].are_of(scenario, row)
-    rates_repeat(scenario.traffic, tick, row)
-    rates_repeat(scenario.capacity, tick, row)
-    rates_repeat(scenario.outage_capacity, tick, row)
+    prove timetable.rates[tick].are_of(scenario, tick)
   }
 
   timetable
@@ -96,7 +79,7 @@ pub inline fn Timetable.from(self, start: Ticks) -> [Rates] {
     every tick in start..min(start + block, max_ticks) { result[tick - start] == @at(tick) }
   }
 
-  @rates[row_of(start)..][..block]
+  @rates[start..][..block]
 }
 
 // Gives `use` the new requests of each tick from `start` to `end`, which are in one block.

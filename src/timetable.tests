@@ -3,13 +3,13 @@ import ./scenario { Rate }
 fn uneven(capacity: Int) -> Scenario {
   Scenario {
     ticks: 3500,
-    traffic: Rate { per_thousand_ticks: 10_001 },
+    traffic: Rate { per_100k_ticks: 1_000_100 },
     noise: 20,
     herd: 500,
-    capacity: Rate { per_thousand_ticks: capacity },
+    capacity: Rate { per_100k_ticks: 100 * capacity },
     shortest_outage: 1,
     longest_outage: 1,
-    outage_capacity: Rate { per_thousand_ticks: 777 },
+    outage_capacity: Rate { per_100k_ticks: 77_700 },
   }
 }
 

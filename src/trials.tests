@@ -24,7 +24,7 @@ test "policies that fit in lanes can be in one study with those that don't" {
 
 test "every job is in one batch" {
   // Each trial's traffic is drawn from a million choices, so the totals tell trials apart.
-  traffic = Rate { per_thousand_ticks: 500_000_000 }
+  traffic = Rate { per_100k_ticks: 50_000_000_000 }
   scenario = Scenario {
     ticks: 1,
     traffic,

@@ -60,7 +60,7 @@ type Trials<T: Lane> {
 // take part in one block, apart from the credit, the backlog, and places in a `Choice`, which may
 // be twice that.
 pub fn fits(scenario: Scenario, policy: Policy) -> Bool {
-  busiest_tick = 2 * scenario.traffic.per_thousand_ticks.ceil_div(1000)
+  busiest_tick = 2 * scenario.traffic.per_100k_ticks.ceil_div(100_000)
   span = min(policy.lifetime() + block, max(scenario.ticks, 1))
   attempts = (scenario.herd + busiest_tick * span) * policy.attempt_limit()
   all_attempts = (scenario.herd + busiest_tick * scenario.ticks) * policy.attempt_limit()

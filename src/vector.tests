@@ -26,17 +26,15 @@ test "every lane matches a plain run with the same seed" (seed: u64) {
   expect_agreement(scenario, policy, seed)
 }
 
-fn per_tick(requests: Int) -> Rate { Rate { per_thousand_ticks: 1000 * requests } }
+fn per_tick(requests: Int) -> Rate { Rate { per_100k_ticks: 100_000 * requests } }
 
 // Scales a sample's counts up, and leaves its times alone.
 fn scaled(scenario: Scenario, policy: Policy, factor: Int) -> (Scenario, Policy) {
   larger = Scenario {
     ..scenario,
-    traffic: Rate { per_thousand_ticks: scenario.traffic.per_thousand_ticks * factor },
-    capacity: Rate { per_thousand_ticks: scenario.capacity.per_thousand_ticks * factor },
-    outage_capacity: Rate {
-      per_thousand_ticks: scenario.outage_capacity.per_thousand_ticks * factor,
-    },
+    traffic: Rate { per_100k_ticks: scenario.traffic.per_100k_ticks * factor },
+    capacity: Rate { per_100k_ticks: scenario.capacity.per_100k_ticks * factor },
+    outage_capacity: Rate { per_100k_ticks: scenario.outage_capacity.per_100k_ticks * factor },
     herd: scenario.herd * factor,
     queue_limit: scenario.queue_limit.map(limit => limit * factor),
   }
@@ -179,7 +177,7 @@ fn stormy(seed: u64) -> (Scenario, Policy) {
     ..scenario,
     ticks: scenario.ticks + policy.lifetime() + 2 * block,
     queue_limit: none,
-    capacity: Rate { per_thousand_ticks: scenario.capacity.per_thousand_ticks / 2 },
+    capacity: Rate { per_100k_ticks: scenario.capacity.per_100k_ticks / 2 },
     shortest_outage: 4 * scenario.shortest_outage,
     longest_outage: 4 * scenario.longest_outage,
   }
@@ -200,7 +198,7 @@ test "a storm is skipped from within its outage, and with retries in a wide wind
     capacity: per_tick(12),
     shortest_outage: 30,
     longest_outage: 150,
-    outage_capacity: Rate { per_thousand_ticks: 1500 },
+    outage_capacity: Rate { per_100k_ticks: 150_000 },
   }
 
   policy = Policy { timeout: 2, delays: [Window.exactly(1), Window { shortest: 3, longest: 130 }] }

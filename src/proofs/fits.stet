@@ -8,7 +8,7 @@ pub spec fn is_fit(scenario: Scenario, policy: Policy) -> Bool {
 }
 
 spec fn busiest_of(scenario: Scenario) -> Int {
-  2 * scenario.traffic.per_thousand_ticks.ceil_div(1000)
+  2 * scenario.traffic.per_100k_ticks.ceil_div(100_000)
 }
 
 // Its backlog is no more than the requests before it could have made.
