@@ -82,6 +82,13 @@ test "delays grow up to their maximum" {
     == (3000, 3000)
 }
 
+test "a delay is only rounded once it has grown" {
+  // 1.25 to the power of 44 is 18,367.1.
+  source = with_setting(`"tick": "1ms", "duration": "100s"`)
+    .replace(`"attempts": 1`, `"attempts": 46, "delay": "1ms", "growth": 1.25`)
+  expect parse(source).candidates[0].policy.delays[44] == Window.exactly(18_368)
+}
+
 test "jitter shortens a delay by up to half, or by up to all of it" {
   expect delays_of(`"attempts": 2, "delay": "900ms", "jitter": "equal"`) == [(5, 9)]
   expect delays_of(`"attempts": 2, "delay": "900ms", "jitter": "full"`) == [(0, 9)]
