@@ -158,9 +158,23 @@ fn File.policy(self, given: FilePolicy, path: Str) -> Policy {
   Policy { timeout, delays: @delays(given, path), budget }
 }
 
+// This many ticks are enough for the delay that a policy asks for before this retry.
+spec fn File.covers(self, ticks: Int, given: FilePolicy, retry: Size) -> Bool {
+  micros = ticks * @tick.length.micros()
+  micros * 100.power(retry) >= given.delay.length.micros() * given.growth.units.power(retry)
+    or (given.max_delay is some(most) and micros >= most.length.micros())
+}
+
 // A delay grows in microseconds, so that rounding it up to ticks doesn't compound.
 fn File.delays(self, given: FilePolicy, path: Str) -> List<Window> {
   claim if succeeds { result.size == given.attempts - 1 }
+
+  // Before jitter, each delay is the file's, rounded up to a tick.
+  claim if succeeds and @tick.length > 0s {
+    every retry, window in result {
+      @covers(window.longest, given, retry) and not @covers(window.longest - 1, given, retry)
+    }
+  }
 
   @require_whole(given.delay, "{path}.delay")
   if given.max_delay is some(most) {
