@@ -84,7 +84,7 @@ couldn't be written.
 | `name` | | What the report calls it. |
 | `attempts` | | The most tries for one request, counting the first. |
 | `delay` | `0s` | The wait before the first retry. |
-| `growth` | 1 | Each later delay is this many times the one before. |
+| `growth` | 1 | Each later delay is this many times the one before. It may have two decimal places. |
 | `max_delay` | no limit | Where delays stop growing. None may be longer than `duration`. |
 | `jitter` | `off` | `full` waits from none of the delay to all of it, and `equal` from half to all. |
 | `budget.percent` | no budget | The retries that all clients together earn for every 100 new requests. |
@@ -139,6 +139,7 @@ Proved, for every study that's been read, in any run that finishes:
   worked out from those trials.
 - The traffic and the service have the file's rates, in and out of the outage, apart from the part
   of a request that's carried into the next tick.
+- Before jitter, each delay is the one that the file gives, rounded up to a tick.
 - `--plain` never uses the lanes.
 
 The proofs say nothing about a run that panics or never ends. They take the dice and the noise as
@@ -155,5 +156,5 @@ Only tested:
 - The equations are the simulation that's described here. The plain run matches cases worked out by
   hand, and a simulator that follows each request, in which none is counted twice or tried too often.
 - The dice are fair, and each tick has the right amount of noise.
-- Reading the file, apart from the rates and a policy's attempts and budget.
+- Reading the file, apart from the rates and a policy's attempts, budget and delays before jitter.
 - Printing the figures, and putting each in its column.

@@ -1,4 +1,5 @@
 // Reads the JSON file in which a team describes its service, and turns its times into ticks.
+import big
 import json { Json }
 import time
 import ./scenario {
@@ -53,7 +54,7 @@ type Jitter = off | equal | full
 File is Json
 
 // A length of time, written as "250ms" or "1m30s".
-data Span { length: Duration }
+data Span { length: Duration } where length >= 0s
 
 Span is Shown {
   fn text(self) -> Text { "{@length}" }
@@ -160,12 +161,14 @@ fn File.policy(self, given: FilePolicy, path: Str) -> Policy {
 
 // This many ticks are enough for the delay that a policy asks for before this retry.
 spec fn File.covers(self, ticks: Int, given: FilePolicy, retry: Size) -> Bool {
+  opaque
+
   micros = ticks * @tick.length.micros()
-  micros * 100.power(retry) >= given.delay.length.micros() * given.growth.units.power(retry)
+  micros * big.power(100, retry)
+      >= given.delay.length.micros() * big.power(given.growth.units, retry)
     or (given.max_delay is some(most) and micros >= most.length.micros())
 }
 
-// A delay grows in microseconds, so that rounding it up to ticks doesn't compound.
 fn File.delays(self, given: FilePolicy, path: Str) -> List<Window> {
   claim if succeeds { result.size == given.attempts - 1 }
 
@@ -182,21 +185,39 @@ fn File.delays(self, given: FilePolicy, path: Str) -> List<Window> {
     if most.length < given.delay.length { fail mistake("{path}.max_delay", "is less than delay") }
   }
 
-  var windows = List<Window>(), micros = i128(given.delay.length.micros())
+  var windows = List<Window>()
   for attempt in 2..=given.attempts {
-    if given.max_delay is some(most) { micros = min(micros, most.length.micros()) }
-    if micros > @duration.length.micros() {
+    delay = @delay(given, windows.size)
+    if delay > @duration.length / @tick.length {
       fail mistake(
         path,
         "waits longer than the whole run before attempt {attempt}: set max_delay, or raise duration",
       )
     }
 
-    windows.push(given.jitter.window(Int(micros).ceil_div(@tick.length.micros())))
-    micros = micros * given.growth.units / 100
+    windows.push(given.jitter.window(delay))
   }
 
   windows
+}
+
+// In ticks. A delay grows as an exact fraction, so that no rounding compounds.
+fn File.delay(self, given: FilePolicy, retry: Size) -> Int {
+  require @tick.length > 0s
+  require if given.max_delay is some(most) { most.length.micros() % @tick.length.micros() == 0 }
+  claim if 0 <= result <= max_ticks {
+    @covers(result, given, retry) and not @covers(result - 1, given, retry)
+  }
+
+  grown = big.Integer.from_int(given.growth.units).pow(retry).mul_int(given.delay.length.micros())
+  tick = big.Integer.from_int(100).pow(retry).mul_int(@tick.length.micros())
+  rounded = grown.div_rounded(tick, :ceiling) else panic("a tick is never 0")
+  prove every n: Int {
+    (n * tick.value() >= grown.value()) == (n >= rounded.value())
+  }
+
+  ticks = rounded.to_int() else Int.max_value()  // That's longer than any run.
+  if given.max_delay is some(most) { min(ticks, most.length / @tick.length) } else { ticks }
 }
 
 fn Jitter.window(self, delay: Ticks) -> Window {
@@ -219,6 +240,8 @@ fn File.in_ticks(self, span: Span, field: Str) -> Ticks {
 
 // Rounding a time that the user gave would test another policy than the one they described.
 fn File.require_whole(self, span: Span, field: Str) {
+  claim if succeeds { span.length.micros() % @tick.length.micros() == 0 }
+
   if span.length.micros() % @tick.length.micros() != 0 {
     fail mistake(field, "is {span}, which isn't a whole number of ticks of {@tick}")
   }
