@@ -127,6 +127,20 @@ test "a wrong policy is refused by name" {
   }
 }
 
+fn with_names(first: Str, second: Str) -> Text {
+  minimal.replace(`"a"`, "\"{first}\", \"attempts\": 2 }, \{ \"name\": \"{second}\"")
+}
+
+test "a name is the same with spaces around it, or with its accents typed apart" {
+  (first, second) = each(("a", "a "), (`a\u00a0`, "a"), (" a", "a"), (`\u00e9`, `e\u0301`))
+  expect refused_field(with_names(first, second)) == "policies[1].name"
+}
+
+test "names that read differently are kept apart" {
+  (first, second) = each(("a", "A"), ("e", `\u00e9`), ("a b", "ab"))
+  expect refused_field(with_names(first, second)) == "nothing"
+}
+
 test "a damaged file is read or refused, and never panics" (position: u16, new_byte: u8?) {
   var source =
     with_policy(`"attempts": 9, "delay": "1s", "growth": 1.5, "jitter": "full"`).into_bytes()
