@@ -37,4 +37,5 @@
 - The percentiles count a trial that never recovered as the slowest.
 - More trials with the same seed only add outages, so they can't turn an unsafe policy safe.
 - A file is refused if it has an unknown field, two policies of one name, or a `duration` that isn't
-  more than the longest outage plus `settle`.
+  more than the longest outage plus `settle`. Spaces around a name, and how its accents were typed,
+  don't make it another name. Its case does.

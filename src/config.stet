@@ -2,6 +2,7 @@
 import big
 import json { Json }
 import time
+import unicode
 import ./scenario {
   Budget, BudgetPercent, Percent, Policy, Rate, Requests, Scenario, Ticks, Window, max_attempts,
   max_ticks,
@@ -82,11 +83,12 @@ pub fn parse(source: [u8]) -> Study {
   var candidates = List<Candidate>(), names = Set<Text>()
   for index, given in file.policies {
     path = "policies[{index}]"
-    if names.has(given.name) {
+    name = unicode.nfc(unicode.trim(given.name))
+    if names.has(name) {
       fail mistake("{path}.name", "is the name of an earlier policy")
     }
 
-    names.add(given.name)
+    names.add(name)
     candidates.push(Candidate { name: given.name, policy: file.policy(given, path) })
   }
 
