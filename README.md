@@ -137,6 +137,8 @@ Proved, for every study that's been read, in any run that finishes:
 - Each policy is judged on exactly the trials that were asked for, once each. Its row says `safe`
   exactly if all of them recovered, and the totals, the number recovered and the percentiles are
   worked out from those trials.
+- Each policy has the name, attempts, timeout and budget of its own entry in the file, and the
+  trials have the file's times, herd and queue limit.
 - The traffic and the service have the file's rates, in and out of the outage, apart from the part
   of a request that's carried into the next tick.
 - Before jitter, each delay is the one that the file gives, rounded up to a tick.
@@ -156,5 +158,6 @@ Only tested:
 - The equations are the simulation that's described here. The plain run matches cases worked out by
   hand, and a simulator that follows each request, in which none is counted twice or tried too often.
 - The dice are fair, and each tick has the right amount of noise.
-- Reading the file, apart from the rates and a policy's attempts, budget and delays before jitter.
+- Decoding the file's JSON, filling in its defaults, refusing the right files, and where a jitter
+  window begins.
 - Printing the figures, and putting each in its column.

@@ -70,18 +70,30 @@ Span is FromText {
   }
 }
 
-pub fn parse(source: [u8]) -> Study {
-  file = json.decode_strict<File>(source)
-  tick = file.tick.length
+pub fn parse(source: [u8]) -> Study { json.decode_strict<File>(source).study() }
+
+fn File.study(self) -> Study {
+  // The rules are proved for a study, and this makes them hold for its file.
+  claim if succeeds {
+    result.tick == @tick.length and @has_scenario(result.scenario)
+  }
+
+  claim if succeeds {
+    result.candidates.size == @policies.size and every at, candidate in result.candidates {
+      candidate.name == @policies[at].name and @has_policy(@policies[at], candidate.policy)
+    }
+  }
+
+  tick = @tick.length
   if not (1ms <= tick <= 10s) or tick.micros() % 1000 != 0 {
     fail mistake("tick", "must be a whole number of milliseconds, from 1ms to 10s")
   }
 
-  scenario = file.scenario()
-  if file.policies.is_empty() { fail mistake("policies", "must have at least one policy") }
+  scenario = @scenario()
+  if @policies.is_empty() { fail mistake("policies", "must have at least one policy") }
 
   var candidates = List<Candidate>(), names = Set<Text>()
-  for index, given in file.policies {
+  for index, given in @policies {
     path = "policies[{index}]"
     name = unicode.nfc(unicode.trim(given.name))
     if names.has(name) {
@@ -89,7 +101,7 @@ pub fn parse(source: [u8]) -> Study {
     }
 
     names.add(name)
-    candidates.push(Candidate { name: given.name, policy: file.policy(given, path) })
+    candidates.push(Candidate { name: given.name, policy: @policy(given, path) })
   }
 
   Study { tick, scenario, candidates }
@@ -104,13 +116,26 @@ spec fn File.gives(self, rate: Rate, per_second: Int, percent: Int) -> Bool {
   }
 }
 
+spec fn File.lasts(self, span: Span, ticks: Ticks) -> Bool {
+  span.length.micros() == ticks * @tick.length.micros()
+}
+
+// The simulation has the file's rates and times, whatever the length of a tick.
+spec fn File.has_scenario(self, scenario: Scenario) -> Bool {
+  @gives(scenario.traffic, @traffic.per_second, 100)
+    and @gives(scenario.capacity, @service.per_second, 100)
+    and @gives(scenario.outage_capacity, @service.per_second, @outage.capacity_percent)
+    and @lasts(@duration, scenario.ticks)
+    and @lasts(@settle, scenario.settle)
+    and @lasts(@outage.shortest, scenario.shortest_outage)
+    and @lasts(@outage.longest, scenario.longest_outage)
+    and scenario.noise == @traffic.noise_percent
+    and scenario.herd == @traffic.herd
+    and scenario.queue_limit == @service.queue_limit
+}
+
 fn File.scenario(self) -> Scenario {
-  // The simulation has the file's rates, whatever the length of a tick.
-  claim if succeeds { @gives(result.traffic, @traffic.per_second, 100) }
-  claim if succeeds { @gives(result.capacity, @service.per_second, 100) }
-  claim if succeeds {
-    @gives(result.outage_capacity, @service.per_second, @outage.capacity_percent)
-  }
+  claim if succeeds { @has_scenario(result) }
 
   ticks = @in_ticks(@duration, "duration")
   settle = @in_ticks(@settle, "settle")
@@ -145,13 +170,16 @@ fn File.scenario(self) -> Scenario {
   }
 }
 
+spec fn File.has_policy(self, given: FilePolicy, policy: Policy) -> Bool {
+  policy.attempt_limit() == given.attempts
+    and policy.budget?.percent == given.budget?.percent
+    and policy.budget?.reserve == given.budget?.reserve
+    and @lasts(given.timeout else @timeout, policy.timeout)
+    and @has_delays(given, policy.delays)
+}
+
 fn File.policy(self, given: FilePolicy, path: Str) -> Policy {
-  // The limits that the rules are proved for are the ones in the file.
-  claim if succeeds { result.attempt_limit() == given.attempts }
-  claim if succeeds {
-    result.budget?.percent == given.budget?.percent
-      and result.budget?.reserve == given.budget?.reserve
-  }
+  claim if succeeds { @has_policy(given, result) }
 
   timeout_field = if given.timeout is none { "timeout" } else { "{path}.timeout" }
   timeout = @in_ticks(given.timeout else @timeout, timeout_field)
@@ -171,14 +199,16 @@ spec fn File.covers(self, ticks: Int, given: FilePolicy, retry: Size) -> Bool {
     or (given.max_delay is some(most) and micros >= most.length.micros())
 }
 
-fn File.delays(self, given: FilePolicy, path: Str) -> List<Window> {
-  claim if succeeds { result.size == given.attempts - 1 }
+// Before jitter, each delay is the file's, rounded up to a tick.
+spec fn File.has_delays(self, given: FilePolicy, windows: [Window]) -> Bool {
+  every retry, window in windows {
+    @covers(window.longest, given, retry) and not @covers(window.longest - 1, given, retry)
+  }
+}
 
-  // Before jitter, each delay is the file's, rounded up to a tick.
-  claim if succeeds and @tick.length > 0s {
-    every retry, window in result {
-      @covers(window.longest, given, retry) and not @covers(window.longest - 1, given, retry)
-    }
+fn File.delays(self, given: FilePolicy, path: Str) -> List<Window> {
+  claim if succeeds {
+    result.size == given.attempts - 1 and @has_delays(given, result)
   }
 
   @require_whole(given.delay, "{path}.delay")
@@ -235,6 +265,8 @@ fn File.rate(self, per_second: Requests, percent: Percent = 100) -> Rate {
 }
 
 fn File.in_ticks(self, span: Span, field: Str) -> Ticks {
+  claim if succeeds { @lasts(span, result) }
+
   @require_whole(span, field)
   Ticks.of(span.length / @tick.length)
     else fail mistake(field, "is more than {max_ticks.with_commas()} ticks of {@tick}")
