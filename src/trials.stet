@@ -67,6 +67,7 @@ pub spec fn numbered_trials(scenario: Scenario, policy: Policy, seed: u64, count
 
 fn run_plainly(scenario: Scenario, policy: Policy, seed: u64, count: Size) -> Summary {
   claim result.is_of(numbered_trials(scenario, policy, seed, count))
+  claim before in_batches(jobs, _) { jobs is :plainly(..) }
 
   in_batches(:plainly(scenario, policy, seed), count)
 }
@@ -131,6 +132,7 @@ fn Jobs.run(self, job: Size) -> List<Outcome> {
   proved require @is_ready()
   claim result.size == @trials_each()
   claim every k, outcome in result { @trial(job * @trials_each() + k).ends_in(outcome) }
+  claim if self is :plainly(..) { Plan.run never called }
 
   match self {
     :plainly(scenario, policy, seed) => [plain.run(scenario, policy, Dice.new(seed, u32(job)))]
