@@ -174,7 +174,6 @@ inline fn Spread.advance(
     unfold @pending(k, first, tick + 1, later)
   }
 
-  proof unfold @is_shaped(dice, retry, width, quiet, first, tick)
   match edit self {
     :together => failed
     :narrow(narrow) => narrow.advance(failed, dice, tick, has_failures)
@@ -846,7 +845,6 @@ inline fn Line.add_to(edit self, edit ticks: [Counts<T>]) {
           and before.at(k, ahead) == quotient[k].wide() + if carried[k] == sum[k] { 0 } else { 1 }
       }
     } by {
-      unfold before.at(k, ahead)
       carries_once(ahead, @remainder[k].wide(), @carried[k].wide(), @width[k].wide())
     }
 
@@ -860,7 +858,6 @@ inline fn Line.add_to(edit self, edit ticks: [Counts<T>]) {
       if before.is_sound() { @at(k, ahead) == before.at(k, ahead + reached) }
     }
   } by {
-    unfold before.at(k, ahead + reached)
     carries_on(reached, ahead, @remainder[k].wide(), before.carried[k].wide(), @width[k].wide())
   }
 }

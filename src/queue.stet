@@ -67,8 +67,6 @@ pub inline fn Queue.step(
     }
   } by {
     models[k].steps(tick)
-    models[k].refuses(tick)
-    models[k].has_capacity(tick)
   }
 
   claim if is_valid {
@@ -96,7 +94,6 @@ pub inline fn Queue.step(
   } by {
     models[k].steps(tick)
     models[k].refuses(tick)
-    models[k].has_capacity(tick)
   }
 
   callers = plus(@live, admitted)

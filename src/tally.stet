@@ -80,9 +80,6 @@ pub fn Tally.new(patterns: Frozen<Patterns>) -> Tally {
   plane_size = plane_sizes.first_where(size => 8 * size >= patterns.width) else panic("too wide")
   kept_bits = patterns.width - block
   kept = List.filled_by(plane_size, at => u8((1 << (kept_bits - 8 * at).clamp(0, 8)) - 1))
-  prove every tick in 0..8 * plane_size {
-    bit_at(kept, 0, tick) == if tick < kept_bits { 1 } else { 0 }
-  }
 
   planes = List.filled(lanes * plane_count * plane_size + word, u8(0))
   prove every k in 0..lanes {
@@ -358,7 +355,6 @@ inline fn add_to_lane<n>(
     )
   }
 
-  prove width <= 8 * n
   var low = [[u8(0); n]; block_planes]
   for plane in 0..block_planes {
     invariant every done in 0..plane {
@@ -372,8 +368,6 @@ inline fn add_to_lane<n>(
 
   prove every tick in 0..width {
     low_total(low, tick) == moved_total(planes, 0, n, block_planes, tick, width)
-  } by {
-    unfold total(planes, 0, n, block_planes, tick + block) 6
   }
 
   var carries = add_all(edit low, table, starts, lane)
@@ -387,12 +381,12 @@ inline fn add_to_lane<n>(
 
   prove every tick in 0..width {
     total(planes, 0, n, block_planes, tick) == low_total(low, tick)
-  } by {
-    unfold total(planes, 0, n, block_planes, tick) 6
   }
 
   for plane in block_planes..count {
     invariant every i in plane * n..planes.size { planes[i] == (old planes)[i] }
+
+    // The planes so far, with what they carry into this one, hold the old counts and the patterns.
     invariant every tick in 0..width {
       total(planes, 0, n, plane, tick) + bit_at(carries, 0, tick) * (1 << plane)
         == moved_total(old planes, 0, n, plane, tick, width)

@@ -65,10 +65,6 @@ pub fn Timetable.new(scenario: Scenario) -> Timetable {
     keeps_up,
   }
 
-  prove every tick in 0..scenario.ticks { timetable.describes(scenario, tick) } by {
-    prove timetable.rates[tick].are_of(scenario, tick)
-  }
-
   timetable
 }
 

@@ -377,7 +377,6 @@ simd fn Trials.roll_arrivals(edit self, plan: Plan, start: Ticks, end: Ticks) {
       so_far[k] == model.sums(min(start + place, end)).requests - model.sums(start).requests
     }
 
-    proof plan.foresees(@models[0], start + place)
     prove every k in 0..lanes { fresh[k].wide() == @models[k].fresh(start + place) } by {
       plan.foresees(@models[k], start + place)
     }
@@ -494,7 +493,7 @@ fn Trials.skip(edit self, plan: Plan, resume: Ticks) {
   }
 
   prove every k in 0..lanes { @health.watch(k) == Watch {} } by { models[k].is_troubled(left_at) }
-  prove every k in 0..lanes { @credit[k] == 0 } by { unfold models[k].credit(left_at) }
+  prove every k in 0..lanes { @credit[k] == 0 }
   prove every k in 0..lanes {
     models[k].waiting(left_at)
       == models[k].in_batches(left_at) + models[k].all_scheduled(@failed.size, left_at)

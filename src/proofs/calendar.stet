@@ -124,7 +124,6 @@ proof fn carries(place: u16, step: u16, slot: Int, remainder: Int, phase: Int, w
   claim is_fraction(place +% step, carried_to(slot + 1, remainder, phase, width), width, slot + 2)
   claim (place +% step < step) == (extra(slot, remainder, phase, width) == 1)
 
-  has_part(step, remainder, width, 1)
   carries_once(slot, remainder, phase, width)
 }
 
@@ -859,18 +858,6 @@ proof fn Calendar.advances(
 
   claim @is_sound(dice, retry, @window, first, tick + 1)
     and @has_advanced(before, failed, dice, retry, tick, due)
-
-  prove every k in 0..lanes {
-    every later in tick + 1..horizon {
-      @pending(k, first, tick + 1, later) == wrapped<T>(
-        before.pending(k, first, tick, later)
-          + gain(failed, dice, retry, width, k, tick, later - shortest)
-      )
-    }
-  } by {
-    unfold before.pending(k, first, tick, later)
-    unfold @pending(k, first, tick + 1, later)
-  }
 }
 
 pub spec fn Calendar.has_ended(self, before: Calendar<T>, first: Int) -> Bool {

@@ -24,13 +24,6 @@ pub spec fn is_fitting(model: Model) -> Bool {
   is_fit(model.scenario, model.policy) and model.backlog <= model.limit() * earlier
 }
 
-proof fn arrive_at_most(scenario: Scenario, tick: Ticks) {
-  spec arrivals = scenario.arrivals(tick)
-  claim 1 <= arrivals.choices
-  claim arrivals.fewest + arrivals.choices - 1
-    <= busiest_of(scenario) + if tick == 0 { scenario.herd } else { 0 }
-}
-
 proof fn requests_are_few(model: Model, from: Int, to: Int) {
   require model.start <= from <= to <= max_ticks
   decreases to - from
@@ -38,10 +31,7 @@ proof fn requests_are_few(model: Model, from: Int, to: Int) {
     <= busiest_of(model.scenario) * (to - from)
       + if from == 0 < to { model.scenario.herd } else { 0 }
 
-  if from < to {
-    requests_are_few(model, from, to - 1)
-    arrive_at_most(model.scenario, to - 1)
-  }
+  if from < to { requests_are_few(model, from, to - 1) }
 }
 
 pub proof fn block_fits(model: Model, first: Ticks, last: Ticks) {
@@ -100,8 +90,6 @@ pub proof fn credit_fits(model: Model, tick: Ticks) {
     model.credit(tick) + model.fresh(tick) * budget.percent <= u32.max_value()
       and budget.most_kept() <= u32.max_value()
   }
-
-  unfold is_fitting(model)
 }
 
 // A block's new requests fit in a lane, which doesn't depend on the policy.

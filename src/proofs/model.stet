@@ -38,9 +38,6 @@ pub proof fn Model.flows(self, attempt: Int, tick: Int) {
   claim @flow(:retried, attempt, tick) == (@retried(tick).get(attempt) else 0)
   claim @admitted(tick)[attempt] == @sent(tick)[attempt] - @refused(tick)[attempt]
   claim @failed(tick)[attempt] == @refused(tick)[attempt] + @late(tick)[attempt]
-
-  unfold @admitted(tick)
-  unfold @failed(tick)
 }
 
 // The same, over all the ticks before this one.
@@ -132,7 +129,6 @@ pub proof fn Model.sends_retries(self, retry: Int, tick: Int) {
   if tick > @start {
     @sends_retries(retry, tick - 1)
     @comes_due(retry, tick - 1, tick - 1)
-    @adds(retry + 1, tick - 1)
   }
 }
 
@@ -215,7 +211,6 @@ pub proof fn Model.balances(self, tick: Int) {
   if tick > @start {
     @balances(tick - 1)
     @adds_all(@limit(), tick - 1)
-    @adds(0, tick - 1)
   }
 }
 
@@ -387,7 +382,6 @@ pub proof fn Model.steps(self, tick: Int) {
   claim next.abandoned == now.abandoned + @failed(tick).sum() - @granted(tick)
   claim @timeouts(tick) == min(@live(tick) + admitted, @queued(tick + 1)) - @live(tick + 1)
 
-  unfold @timeouts(tick)
   @admits_more(tick + 2 - @policy.timeout, tick + 1)
 }
 

@@ -132,7 +132,6 @@ proof fn finds_along(gaps: Int, rotation: u32, period: Int) {
   rounding = 65_536 * product - gaps * rotation
   prove gaps * error <= most_width * 2048 * most_width and rounding * period <= 65_536 * most_width
   prove product * period / 65_536 == gaps * inverse
-  prove product * period == 65_536 * (product / 65_536 * period) + product % 65_536 * period
 }
 
 proof fn goes_by_gaps(gaps: Int, inverse: Int, value: Int, period: Int) {
@@ -198,7 +197,7 @@ proof fn Patterns.starts_there(self, remainder: Int, rotation: u32, fraction: u1
   }
 
   prove start == number * size + along and along + @width.ceil_div(8) <= size
-  prove @width % step == 0 by { remainder_is(@width, step, period * strings, 0) }
+  prove @width % step == 0
   prove every slot in 0..@width {
     bit_at(@bytes, start, slot) == extra(slot, remainder, phase, @width)
   } by {
@@ -226,9 +225,7 @@ proof fn leaps(slot: Int, more: Int, remainder: Int, phase: Int, width: Int) {
   claim carried_to(slot + more, remainder, phase, width)
     == if sum < width { sum } else { sum - width }
 
-  so_far = carried_to(slot, remainder, phase, width)
   carries_on(slot, more, remainder, phase, width)
-  unfold carried_to(more, remainder, so_far, width)
 }
 
 spec fn has_bits(bits: u16, count: Int, remainder: Int, phase: Int, width: Int) -> Bool {

@@ -82,7 +82,6 @@ proof fn Queue.turns(self, before: Queue, k: Int, model: Model, tick: Ticks) {
   claim @has_batches(k, model, tick + 1) and @batch_sizes[@newest][k] == model.oldest(tick).sum()
 
   unfold has_sizes(before.batch_sizes, before.newest, k, model, tick)
-  unfold has_sizes(@batch_sizes, @newest, k, model, tick + 1)
 }
 
 pub spec fn Queue.stale_in(self, k: Int) -> Int {

@@ -243,8 +243,6 @@ proof fn Model.forgoes(self, count: Int, tick: Int) {
     } else {
       @forgone(count - 1, tick) + @ended(count - 1, tick) * (@limit() - count)
     }
-
-  unfold @totals(:sent, count, tick)
 }
 
 // `other` is this trial's storm from `from` on, started again with none of its requests.
@@ -296,7 +294,6 @@ proof fn Model.retries_alike(
       other.storms(other.start, last, quietest)
       @wastes(last, retry)
       other.wastes(last, retry)
-      prove @retried(last)[retry] == other.retried(last)[retry]
     }
   }
 }

@@ -448,6 +448,5 @@ proof fn moves_another(
       there,
       width,
     )
-    if other != plane or k != lane { prove there + n <= at or at + n <= there }
   }
 }

@@ -35,7 +35,6 @@ proof fn reorders(groups: [Group], order: [u32], numbers: [u32], seed: u64, coun
   claim is_permutation(grouped_dice(groups, count), numbered_dice(seed, count))
 
   prove numbered_dice(seed, count) == numbers.map(trial => dice_of(seed, trial))
-  prove every at in 0..count { grouped_at(groups, at) == dice_of(seed, order[at]) }
 
   prove grouped_dice(groups, count) == order.map(trial => dice_of(seed, trial))
 }

@@ -142,7 +142,6 @@ proof fn fits_tick<T: Lane>(model: Model, tick: Ticks) {
   require not T.is_short or model.sent(tick).sum() <= most_short
   claim tick_fits<T>(model, tick) and has_sufficed<T>(model, tick + 1)
 
-  unfold dues_fit<T>(model, tick + 1)
   block_fits(model, tick, tick + 1)
   block_fits(model, tick + 1, tick + 1)
   model.steps(tick)
@@ -409,8 +408,6 @@ proof fn Plan.is_swamping(self, model: Model, tick: Ticks) {
   require model.scenario == @scenario, model.policy == @policy, model.start <= tick, tick > 0
   require @storm is some(storm) and model.stale(tick) > storm.backlog
   claim model.is_swamped(tick, @timetable.quietest)
-
-  unfold model.is_swamped(tick, @timetable.quietest)
 }
 
 proof fn Plan.is_idling(self, model: Model, tick: Ticks) {
