@@ -111,8 +111,9 @@ especially once a window is over 1,400 ticks wide. One trial costs about as much
 A policy runs plainly if its counts might not fit in a lane. That's when the requests that are
 waiting at one time could make more than about a billion attempts, a budget could hold more than
 about 40 million retries, or a busy service with no queue limit does over 67 million attempts a
-tick. Memory grows with the attempts times the delays and the timeout, up to 2.6 GB a core at the
-limits.
+tick. That can be a thousand times slower, and takes over half a minute for one trial with the
+longest `timeout` and `duration`. Memory grows with the attempts times the delays and the timeout,
+up to 2.6 GB a core at the limits.
 
 ## What's proved, and what's tested
 
