@@ -2,26 +2,7 @@
 
 ## Open questions about the spec
 
-- **What does "recover" mean?** The spec doesn't say. Here a trial has recovered if, after its last
-  failed attempt, the queue emptied and no retry was left waiting, and nothing then failed for the
-  `settle` time at the end of the run. That's strict: a service whose ordinary noise already makes
-  attempts fail can be called unsafe under every policy. With no outage at all, 800 a second with
-  30% noise, a service of 1,000 and a `queue_limit` of 10 is unsafe in 3 of 1,000 trials, and takes
-  minutes to "recover" in others. The alternative is to allow the failures of a run with no outage.
-- **How random is jitter?** The spec asks for counts, and not a record for each request. So the
-  requests that fail together are spaced evenly over their jitter window, from a random starting
-  point. Each delay is equally likely, but they clump less than independent draws would. The
-  alternative is a draw for each request, which would cost far more. In nine small studies, that
-  gave the same verdicts, and abandoned shares within 0.2 of a percentage point.
-- **Should an idle service save up part of an attempt?** It doesn't: requests and capacity are each
-  dealt out to ticks in whole numbers, and may miss each other. That shows with a `queue_limit` of 0
-  or a `timeout` of one tick. At 3 requests a second and no queue, a service of 3 a second is safe,
-  but one of 7 refuses two thirds of them. A `tick` of `1s` avoids it. The alternative is to carry
-  unused capacity into the next tick, which would change most reports.
-- **Must different seeds give different outages?** They nearly always do. But about one pair of
-  seeds in 4,000 shares most of a million trials, as 39 and 61 do, and one in 4 million shares most
-  of 1,000, as 798 and 1135 do. The alternative is to hash a trial's number before it meets the
-  seed, which would change every seed's report.
+None.
 
 ## Rules that must always hold
 
@@ -31,10 +12,23 @@
 4. A policy that failed to recover in any trial is never called safe.
 5. Clients never retry more than their budget allows.
 6. Every policy faces the same outages and the same traffic.
+7. A watched trial is the very one that the report counted. Its rows add up to its share of the
+   totals, and at each row's end the requests so far equal those served, abandoned and waiting.
+8. Each failed trial has exactly one cause, and no other trial has any.
+9. `--why` changes nothing in the report above it. A policy that's only slow is still UNSAFE.
 
 ## Other rules that a user would notice
 
 - A trial begins as its outage does, with an empty queue. There's no warm-up.
+- Any failed attempt counts against recovery, even one that ordinary noise would cause with no
+  outage. So a noisy service with a short queue can be unsafe under every policy.
+- The requests that fail together are spaced evenly over their jitter window, from a random starting
+  point. Each delay is equally likely, but they clump less than independent draws would.
+- An idle service doesn't save up part of an attempt. Requests and capacity are each dealt out to
+  ticks in whole numbers, and may miss each other with a `queue_limit` of 0 or a `timeout` of one
+  tick. A `tick` of `1s` avoids it.
+- Different seeds nearly always give different outages, but needn't. About one pair in 4,000 shares
+  most of a million trials, as 39 and 61 do.
 - An attempt that fails in one tick is retried in the next at the earliest, even with no delay.
 - Times are read to the microsecond, and anything finer is dropped.
 - A delay that has grown to part of a tick is rounded up, and so is the low end of `equal` jitter.
@@ -53,3 +47,8 @@
 - A file is refused if it has an unknown field, two policies of one name, or a `duration` that isn't
   more than the longest outage plus `settle`. Spaces around a name, and how its accents were typed,
   don't make it another name. Its case does.
+- The runs that `--why` compares a trial with have that trial's own noise and jitter rolls. A longer
+  run has the same `settle`, and a row's `shortest` and `longest` are always the real outages'.
+- `--watch` matches a name as the file's names are compared, and shows a control character in it as
+  the report does. It's refused with `--trials` even if that's the default of 1,000.
+- An `--every` that's longer than `duration` gives one row.
