@@ -5,6 +5,7 @@ import ./dice { Dice, Purpose }
 import ./plain
 import ./samples
 import ./scenario { Outcome, Policy, Scenario }
+import ./timeline { Period }
 
 type State = due(Int) | queued | served | abandoned
 
@@ -28,8 +29,12 @@ data World {
   history: List<Health> = [],
 }
 
+fn World.new(scenario: Scenario, policy: Policy, dice: Dice) -> World {
+  World { scenario, policy, dice, credit: 100 * (policy.budget?.reserve else 0) }
+}
+
 fn follow(scenario: Scenario, policy: Policy, dice: Dice) -> World {
-  var world = World { scenario, policy, dice, credit: 100 * (policy.budget?.reserve else 0) }
+  var world = World.new(scenario, policy, dice)
   for tick in 0..scenario.ticks { world.step(tick) }
   world
 }
@@ -154,6 +159,36 @@ test "the plain run counts what happens to each request" (seed: u64) {
   world = follow(scenario, policy, dice)
   expect plain.run(scenario, policy, dice) == world.outcome()
   expect world.requests.all(request => 1 <= request.tries <= policy.delays.size + 1)
+}
+
+test "each period has what happened to the requests during it" (seed: u64) {
+  (scenario, policy) = samples.sample(seed)
+  dice = Dice.new(seed, 0)
+  length = each(1, 7, Int.max_value())
+
+  var world = World.new(scenario, policy, dice)
+  var periods = List<Period>(), before = world.outcome()
+  for tick in 0..scenario.ticks {
+    world.step(tick)
+    if (tick + 1) % length != 0 and tick + 1 < scenario.ticks { continue }
+
+    now = world.outcome()
+    periods.push(Period {
+      until: tick + 1,
+      requests: now.requests - before.requests,
+      served: now.served - before.served,
+      abandoned: now.abandoned - before.abandoned,
+      waiting: now.waiting,
+      attempts: now.attempts - before.attempts,
+      wasted: now.wasted - before.wasted,
+      backlog: world.queue.size,
+    })
+
+    before = now
+  }
+
+  watched = plain.run_in_periods(scenario, policy, dice, length)
+  expect watched.periods == periods and watched.recovery == world.recovery()
 }
 
 test "retries stay within the budget" (seed: u64) {

@@ -7,6 +7,7 @@ import ./model { Model }
 import ./recovery { Pulse, Watch, is_recovery }
 import ./scenario { Count, Outcome, Policy, Scenario, Ticks, Window, max_ticks }
 import ./shares { chosen_at, share }
+import ./timeline { Period, Timeline }
 
 part proofs/plain
 
@@ -124,8 +125,7 @@ fn run_to_end(scenario: Scenario, policy: Policy, dice: Dice) -> Trial {
     100 * result.retries() <= 100 * budget.reserve + budget.percent * result.requests
   }
 
-  var trial = Trial { scenario, policy, dice, outage_end: dice.outage_length(scenario) }
-  if policy.budget is some(budget) { trial.credit = 100 * budget.reserve }
+  var trial = Trial.new(scenario, policy, dice)
   spec start = trial
   for tick in 0..scenario.ticks {
     invariant trial.is_same_trial(start) and trial.follows(tick)
@@ -144,6 +144,44 @@ fn run_to_end(scenario: Scenario, policy: Policy, dice: Dice) -> Trial {
 
   proof attempts_add_up(trial)
   trial
+}
+
+// Runs a trial as `run` does, in periods of `length` ticks. The last may be shorter.
+pub fn run_in_periods(scenario: Scenario, policy: Policy, dice: Dice, length: Int) -> Timeline {
+  require length >= 1
+
+  var trial = Trial.new(scenario, policy, dice)
+  var periods = List<Period>(), earlier = Period { until: 0 }
+  while earlier.until < scenario.ticks {
+    until = earlier.until + min(length, scenario.ticks - earlier.until)
+    for tick in earlier.until..until { trial.step(tick) }
+
+    so_far = trial.so_far(until)
+    periods.push(so_far.after(earlier))
+    earlier = so_far
+  }
+
+  Timeline { outage: trial.outage_end, recovery: trial.outcome().recovery, periods }
+}
+
+fn Trial.new(scenario: Scenario, policy: Policy, dice: Dice) -> Trial {
+  var trial = Trial { scenario, policy, dice, outage_end: dice.outage_length(scenario) }
+  if policy.budget is some(budget) { trial.credit = 100 * budget.reserve }
+  trial
+}
+
+// The whole trial until now, as one period.
+fn Trial.so_far(self, until: Ticks) -> Period {
+  Period {
+    until,
+    requests: @requests,
+    served: @served,
+    abandoned: @abandoned,
+    waiting: @requests - @served - @abandoned,  // Adding up `due` for each period would be slow.
+    attempts: @attempts,
+    wasted: @wasted,
+    backlog: @queued(),
+  }
 }
 
 fn Trial.outcome(self) -> Outcome {
