@@ -55,13 +55,13 @@ type Jitter = off | equal | full
 File is Json
 
 // A length of time, written as "250ms" or "1m30s".
-data Span { length: Duration } where length >= 0s
+pub data Span { length: Duration } where length >= 0s
 
-Span is Shown {
+pub Span is Shown {
   fn text(self) -> Text { "{@length}" }
 }
 
-Span is FromText {
+pub Span is FromText {
   misfit = "must be a length of time, such as 250ms or 2s"
 
   fn read(text: Str) -> Span? {
@@ -95,7 +95,7 @@ fn File.study(self) -> Study {
   var candidates = List<Candidate>(), names = Set<Text>()
   for index, given in @policies {
     path = "policies[{index}]"
-    name = unicode.nfc(unicode.trim(given.name))
+    name = name_key(given.name)
     if names.has(name) {
       fail mistake("{path}.name", "is the name of an earlier policy")
     }
@@ -105,6 +105,14 @@ fn File.study(self) -> Study {
   }
 
   Study { tick, scenario, candidates }
+}
+
+// Spaces around a name, and how its accents were typed, don't make it another name.
+fn name_key(name: Str) -> Text { unicode.nfc(unicode.trim(name)) }
+
+pub fn Study.named(self, name: Str) -> read Candidate? {
+  key = name_key(name)
+  @candidates.first_where(candidate => name_key(candidate.name) == key)
 }
 
 fn mistake(field: Str, reason: Str) -> Mistake { Mistake { field, reason } }

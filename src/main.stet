@@ -4,7 +4,7 @@
 import cli
 import io
 import system
-import ./config { Study }
+import ./config { Span, Study }
 import ./report
 import ./trials
 
@@ -12,13 +12,26 @@ type Trials = Int where 1 <= it <= 1_000_000
 
 // Tests retry and backoff policies against simulated outages.
 data Options {
-  file: cli.FileOrDash,   // the scenario and its policies, in JSON, or - for standard input
-  trials: Trials = 1000,  // how many outages to run for each policy
-  seed: u64 = 1,          // the same seed gives the same report
-  plain: Bool,            // run one trial at a time, without SIMD, to check the report
+  file: cli.FileOrDash,  // the scenario and its policies, in JSON, or - for standard input
+  trials: Trials?,       // how many outages to run for each policy (1000 by default)
+  seed: u64 = 1,         // the same seed gives the same report
+  plain: Bool,           // run one trial at a time, without SIMD, to check the report
+  watch: Text?,          // show one trial of this policy over time, in place of the report
+  trial: Trials?,        // which trial to watch (1 by default)
+  row_length: Span?,     // the length of each row of --watch (at most 30 rows by default)
+}
+  where watch is not none or trial is none, "--trial needs --watch",
+    watch is not none or row_length is none, "--every needs --watch",
+    watch is none or trials is none, "--watch can't be used with --trials"
+
+Options is cli.Cli {
+  file as "FILE", trials as "-n --trials", watch as "--watch NAME", row_length as "--every TIME"
 }
 
-Options is cli.Cli { file as "FILE", trials as "-n --trials" }
+fn Options.count(self) -> Trials { @trials else 1000 }
+
+// An option that doesn't suit the file.
+data Misfit { reason: Text }
 
 fn judge(study: Study, options: Options) -> List<report.Entry> {
   // Each name goes with its own policy's trials, with the seed and the number that were asked for.
@@ -26,7 +39,7 @@ fn judge(study: Study, options: Options) -> List<report.Entry> {
   claim every at, candidate in study.candidates {
     result[at].name == candidate.name
       and result[at].summary.is_of(
-        trials.numbered_trials(study.scenario, candidate.policy, options.seed, options.trials)
+        trials.numbered_trials(study.scenario, candidate.policy, options.seed, options.count())
       )
   }
 
@@ -35,7 +48,7 @@ fn judge(study: Study, options: Options) -> List<report.Entry> {
 
   engine: trials.Engine = if options.plain { :plain } else { :vector }
   policies = study.candidates.map(candidate => candidate.policy)
-  summaries = trials.run(study.scenario, policies, options.seed, options.trials, engine)
+  summaries = trials.run(study.scenario, policies, options.seed, options.count(), engine)
   List.filled_by(summaries.size, at => report.Entry {
     name: study.candidates[at].name,
     summary: summaries[at],
@@ -43,8 +56,38 @@ fn judge(study: Study, options: Options) -> List<report.Entry> {
 }
 
 fn compare(study: Study, options: Options) -> Text {
-  "{options.trials.with_noun("outage", "outages")} for each policy, with seed {options.seed}\n\n"
+  "{options.count().with_noun("outage", "outages")} for each policy, with seed {options.seed}\n\n"
     + report.render(judge(study, options), study.tick)
+}
+
+const most_rows = 30
+
+// In ticks. One that's longer than the run just gives a single row.
+fn row_length(study: Study, given: Span?) -> Int {
+  span = given else return study.scenario.ticks.ceil_div(most_rows)
+  if span.length == 0s or span.length.micros() % study.tick.micros() != 0 {
+    fail Misfit {
+      reason: "--every is {span}, which isn't a positive multiple of the tick, {study.tick}",
+    }
+  }
+
+  span.length / study.tick
+}
+
+fn watch(study: Study, name: Str, options: Options) -> Text {
+  candidate = study.named(name)
+    else fail Misfit { reason: "--watch: no policy is named \"{name}\"" }
+  length = row_length(study, options.row_length)
+
+  // Users number the trials from 1, and the simulators from 0.
+  number = options.trial else 1
+  timeline = trials.watch(study.scenario, candidate.policy, options.seed, u32(number - 1), length)
+  title = "Trial {number} of {candidate.name}, with seed {options.seed}"
+  report.render_timeline(title, timeline, study.tick)
+}
+
+fn answer(study: Study, options: Options) -> Text {
+  if options.watch is some(name) { watch(study, name, options) } else { compare(study, options) }
 }
 
 fn report_error(exit_code: u8, message: Str) -> u8 {
@@ -58,7 +101,7 @@ fn main() -> u8 {
   }
 
   study = config.parse(source) catch e { return report_error(2, "{e}") }
-  text = compare(study, options)
+  text = answer(study, options) catch e { return report_error(2, e.reason) }
   io.with_stdout(add => add(text)) catch e {
     return report_error(3, "the report is incomplete: {e.text()}")
   }

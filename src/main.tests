@@ -127,3 +127,161 @@ test "a reader that goes away ends the tool with 141" with scenarios {
     expect process.wait_for_exit(1m) == 141
   })
 }
+
+const brief = """
+  \{
+    "traffic": \{ "per_second": 2 },
+    "service": \{ "per_second": 6 },
+    "outage": \{ "shortest": "3s", "longest": "3s" },
+    "timeout": "2s", "tick": "1s", "duration": "9s", "settle": "2s",
+    "policies": [
+      \{ "name": "once", "attempts": 1 },
+      \{ "name": "twice", "attempts": 2, "delay": "1s" }
+    ]
+  }
+  """
+
+const brief_timeline = """
+  Trial 1 of twice, with seed 1: outage 3.0s, recovery 3.0s
+
+  until  requests  served  abandoned  waiting  attempts  wasted  backlog
+   2.0s         4       0          0        4         4       0        4
+   4.0s         4       2          0        6         6       4        4
+   6.0s         4      10          0        0         6       0        0
+   8.0s         4       4          0        0         4       0        0
+   9.0s         2       2          0        0         2       0        0
+
+  """
+
+const noisy = """
+  \{
+    "traffic": \{ "per_second": 6, "noise_percent": 20 },
+    "service": \{ "per_second": 10 },
+    "outage": \{ "shortest": "1s", "longest": "30s" },
+    "timeout": "2s", "tick": "1s", "duration": "1m",
+    "policies": [
+      \{ "name": "once", "attempts": 1 },
+      \{ "name": "eager", "attempts": 3 },
+      \{ "name": "patient", "attempts": 1, "timeout": "40s" },
+      \{ "name": "budget", "attempts": 4, "delay": "1s", "growth": 2, "jitter": "full",
+        "budget": \{ "percent": 10, "reserve": 5 } }
+    ]
+  }
+  """
+
+const noisy_timeline = """
+  Trial 7 of budget, with seed 2: outage 2.0s, recovery 6.0s
+
+  until  requests  served  abandoned  waiting  attempts  wasted  backlog
+   3.0s        21       3          4       14        24       7       14
+   6.0s        16      20          5        5        20      10        4
+   9.0s        20      25          0        0        21       0        0
+  12.0s        19      19          0        0        19       0        0
+  15.0s        18      18          0        0        18       0        0
+  18.0s        16      16          0        0        16       0        0
+  21.0s        23      23          0        0        23       0        0
+  24.0s        17      17          0        0        17       0        0
+  27.0s        16      16          0        0        16       0        0
+  30.0s        21      21          0        0        21       0        0
+  33.0s        18      18          0        0        18       0        0
+  36.0s        17      17          0        0        17       0        0
+  39.0s        16      16          0        0        16       0        0
+  42.0s        18      18          0        0        18       0        0
+  45.0s        16      16          0        0        16       0        0
+  48.0s        19      19          0        0        19       0        0
+  51.0s        20      20          0        0        20       0        0
+  54.0s        18      18          0        0        18       0        0
+  57.0s        15      15          0        0        15       0        0
+  60.0s        18      18          0        0        18       0        0
+  63.0s        17      17          0        0        17       0        0
+  66.0s        19      19          0        0        19       0        0
+  69.0s        19      19          0        0        19       0        0
+  70.0s         7       7          0        0         7       0        0
+
+  """
+
+test "--watch shows one trial over time" with scenarios {
+  engine = each("", " --plain")
+  with_tool(() => {
+    expect run_command("- --watch twice --every 2s{engine}", input: brief)
+      == CommandResult { stdout: brief_timeline }
+    expect run_command(
+      "- --watch budget --trial 7 --seed 2{engine}",
+      input: noisy.replace("1m", "70s"),
+    ) == CommandResult { stdout: noisy_timeline }
+  })
+}
+
+// The counts in a line of a table, which follow its name or its time.
+fn counts_in(line: Str) -> List<Int> { line.words().filter_map(word => word.to_int()) }
+
+test "a watched trial is the one that its number adds to the totals" with scenarios {
+  (name, line) = each(("eager", 10), ("budget", 12))
+  with_tool(() => {
+    before = counts_in(run_command("- -n 6 --seed 3", input: noisy).stdout.lines()[line])
+    after = counts_in(run_command("- -n 7 --seed 3", input: noisy).stdout.lines()[line])
+    watched = run_command("- --watch {name} --trial 7 --seed 3", input: noisy).stdout
+    rows = watched.lines()[3..].map(row => counts_in(row))
+    for column in [0, 1, 2, 4, 5] {
+      expect rows.sum(row => row[column]) == after[column] - before[column]
+    }
+
+    expect rows[rows.size - 1][3] == after[3] - before[3]
+  })
+}
+
+test "a watched trial has at most 30 rows, unless --every says otherwise" with scenarios {
+  (duration, options, rows) = each(
+    ("30s", "", 30),
+    ("31s", "", 16),
+    ("60s", "", 30),
+    ("60s", " --every 1s", 60),
+    ("60s", " --every 59s", 2),
+    ("60s", " --every 1m", 1),
+    ("60s", " --every 1000h", 1),
+  )
+
+  with_tool(() => {
+    study = small.replace("20s", duration)
+    watched = run_command("- --watch retry --trial 1000000{options}", input: study).stdout
+    lines = watched.lines()
+    expect lines[0] == "Trial 1000000 of retry, with seed 1: outage 3.0s, recovery never"
+    expect lines.size == 3 + rows
+    expect lines[lines.size - 1].starts_with(duration.replace("s", ".0s "))
+  })
+}
+
+test "--watch matches a name as the file does, and shows the file's spelling" with scenarios {
+  (in_file, asked, shown) = each(
+    (" twice ", "twice", " twice "),
+    ("twice", "twice\u{a0}", "twice"),
+    (`e\u0301`, "\u{e9}", "e\u{301}"),
+    (`\u00e9`, "e\u{301}", "\u{e9}"),
+    (`\u001btwice\n`, "\u{1b}twice", "\u{fffd}twice\u{fffd}"),
+  )
+
+  with_tool(() => {
+    watched = run_command("- --watch {asked} --every 2s", input: brief.replace("twice", in_file))
+    expect watched == CommandResult { stdout: brief_timeline.replace("twice", shown) }
+  })
+}
+
+test "an option that can't be followed is refused by name" with scenarios {
+  (options, name) = each(
+    ("--watch Twice", "Twice"),
+    ("--watch twice --every 1500ms", "--every"),
+    ("--watch twice --every 0s", "--every"),
+    ("--watch twice --every -2s", "--every"),
+    ("--watch twice --every 2", "--every"),
+    ("--watch twice --trial 0", "--trial"),
+    ("--watch twice --trial 1000001", "--trial"),
+    ("--trial 1", "--trial"),
+    ("--every 1s", "--every"),
+    ("--watch twice -n 1000", "--trials"),
+  )
+
+  with_tool(() => {
+    refused = run_command("- {options}", input: brief)
+    expect refused.exit_code == 2 and refused.stdout == "" and refused.stderr.contains(name)
+  })
+}

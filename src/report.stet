@@ -1,7 +1,8 @@
-// Lays out the comparison of the policies.
+// Lays out the comparison of the policies, and a watched trial.
 import unicode
 import ./scenario { Ticks }
 import ./summary { Summary }
+import ./timeline { Period, Timeline }
 
 pub data Entry { name: Text, summary: Summary }
 
@@ -50,6 +51,32 @@ fn totals_row(entry: Entry) -> List<Text> {
   [entry.name] + counts.map(count => "{count}")
 }
 
+pub fn render_timeline(title: Str, timeline: Timeline, tick: Duration) -> Text {
+  outage = seconds(timeline.outage, tick)
+  heading = "{title}: outage {outage}, recovery {recovery_time(timeline.recovery, tick)}"
+  var rows = [period_heading] + timeline.periods.map(period => period_row(period, tick))
+
+  // The title has a name from the file, and a table makes that safe to print.
+  layout([[heading]], 1) + "\n" + layout(rows, 0)
+}
+
+const period_heading: List<Text> = [
+  "until", "requests", "served", "abandoned", "waiting", "attempts", "wasted", "backlog",
+]
+
+fn period_row(period: Period, tick: Duration) -> List<Text> {
+  counts = [
+    period.requests,
+    period.served,
+    period.abandoned,
+    period.waiting,
+    period.attempts,
+    period.wasted,
+    period.backlog,
+  ]
+  [seconds(period.until, tick)] + counts.map(count => "{count}")
+}
+
 // The first columns hold words, and the rest hold numbers.
 fn layout(rows: [List<Text>], word_columns: Int) -> Text {
   alignments: List<unicode.Align> =
@@ -57,9 +84,11 @@ fn layout(rows: [List<Text>], word_columns: Int) -> Text {
   unicode.format_table(rows, alignments)
 }
 
-// In seconds, with as many places as a tick needs, so that a column's points line up.
-fn recovery_time(ticks: Ticks?, tick: Duration) -> Text {
-  time = tick * (ticks else return "never")
+fn recovery_time(ticks: Ticks?, tick: Duration) -> Text { seconds(ticks else return "never", tick) }
+
+// With as many places as a tick needs, so that a column's points line up.
+fn seconds(ticks: Ticks, tick: Duration) -> Text {
+  time = tick * ticks
   places = if tick.ms() % 100 == 0 { 1 } else if tick.ms() % 10 == 0 { 2 } else { 3 }
   "{time.float_seconds().to_fixed(places)}s"
 }

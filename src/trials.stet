@@ -6,6 +6,7 @@ import ./plain
 import ./rows { lanes }
 import ./scenario { Outcome, Policy, Scenario }
 import ./summary { Measure, Summary, of_model }
+import ./timeline { Timeline }
 import ./timetable { Timetable }
 import ./vector { Group, Plan }
 
@@ -63,6 +64,13 @@ pub fn run(
 // Trial number n has the dice `Dice.new(seed, n)`.
 pub spec fn numbered_trials(scenario: Scenario, policy: Policy, seed: u64, count: Int) -> [Model] {
   numbered_dice(seed, count).map(dice => Model { scenario, policy, dice })
+}
+
+// One of `run`'s trials, in periods of `length` ticks. The lanes would be no use for only one.
+pub fn watch(scenario: Scenario, policy: Policy, seed: u64, trial: u32, length: Int) -> Timeline {
+  require length >= 1
+
+  plain.run_in_periods(scenario, policy, Dice.new(seed, trial), length)
 }
 
 fn run_plainly(scenario: Scenario, policy: Policy, seed: u64, count: Size) -> Summary {
