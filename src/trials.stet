@@ -4,7 +4,7 @@ import ./dice { Dice }
 import ./model { Model }
 import ./plain
 import ./rows { lanes }
-import ./scenario { Outcome, Policy, Scenario }
+import ./scenario { Outcome, Policy, Scenario, Ticks }
 import ./summary { Measure, Summary, of_model }
 import ./timeline { Timeline }
 import ./timetable { Timetable }
@@ -73,6 +73,31 @@ pub fn watch(scenario: Scenario, policy: Policy, seed: u64, trial: u32, length: 
   plain.run_in_periods(scenario, policy, Dice.new(seed, trial), length)
 }
 
+// How long each of these trials takes to recover. It's quickest if they're in `by_outage`'s order.
+pub fn recoveries(
+  scenario: Scenario,
+  policy: Policy,
+  seed: u64,
+  numbers: [u32],
+  engine: Engine,
+) -> List<Ticks?> {
+  if numbers.is_empty() { return [] }
+  if engine is :plain or not vector.fits(scenario, policy) {
+    return parallel.map(
+      numbers,
+      trial => plain.run(scenario, policy, Dice.new(seed, trial)).recovery,
+    )
+  }
+
+  timetable = Timetable.new(scenario)
+  plan = Plan.new(scenario, timetable, policy)
+  by_group = parallel.filled_by(numbers.size.ceil_div(lanes), group => {
+    plan.run(new_group(scenario, timetable, seed, numbers, group)).map(outcome => outcome.recovery)
+  })
+
+  List.filled_by(numbers.size, at => by_group[at / lanes][at % lanes])
+}
+
 fn run_plainly(scenario: Scenario, policy: Policy, seed: u64, count: Size) -> Summary {
   claim result.is_of(numbered_trials(scenario, policy, seed, count))
   claim before in_batches(jobs, _) { jobs is :plainly(..) }
@@ -90,7 +115,16 @@ fn run_in_lanes(plan: Plan, groups: [Group], _seed: u64, count: Size) -> Summary
 }
 
 // A group runs until its last lane has recovered, so this puts similar outages together. The
-// longest come first, so that the cores finish together. The last group repeats a trial to fill up.
+// longest come first, so that the cores finish together.
+pub fn by_outage(scenario: Scenario, seed: u64, count: Size) -> List<u32> {
+  claim is_permutation(result, all_numbers(count)) and count <= 1 << 32
+
+  var order = List.filled_by(count, trial => u32(trial))
+  prove order == all_numbers(count)
+  order.sort_by_int(trial => -Dice.new(seed, trial).outage_length(scenario))
+  order
+}
+
 fn group_by_outage(
   scenario: Scenario,
   timetable: Timetable,
@@ -100,17 +134,16 @@ fn group_by_outage(
   proved require timetable.is_of(scenario) and vector.arrivals_fit(scenario)
   claim are_groups(result, scenario, seed, count)
 
-  var order = List.filled_by(count, trial => u32(trial))
-  spec numbers = order
-  order.sort_by_int(trial => -Dice.new(seed, trial).outage_length(scenario))
+  order = by_outage(scenario, seed, count)
   groups = parallel.filled_by(
     count.ceil_div(lanes),
     group => new_group(scenario, timetable, seed, order, group),
   )
-  proof reorders(groups, order, numbers, seed, count)
+  proof reorders(groups, order, all_numbers(count), seed, count)
   groups
 }
 
+// The last group repeats a trial to fill up.
 fn new_group(
   scenario: Scenario,
   timetable: Timetable,

@@ -22,6 +22,13 @@ test "policies that fit in lanes can be in one study with those that don't" {
     == [one_by_one(scenario, rich, 5), one_by_one(scenario, policy, 5)]
 }
 
+test "any trials can be run again, and come back in the order that they were asked for" {
+  (scenario, policy) = samples.sample(each(1, 2, 3))
+  numbers = List.filled_by(each(0, 1, 32, 33, 70), at => u32(999_999 - 1000 * at))
+  expect recoveries(scenario, policy, 7, numbers, each(:vector, :plain))
+    == numbers.map(trial => plain.run(scenario, policy, Dice.new(7, trial)).recovery)
+}
+
 test "every job is in one batch" {
   // Each trial's traffic is drawn from a million choices, so the totals tell trials apart.
   traffic = Rate { per_100k_ticks: 50_000_000_000 }

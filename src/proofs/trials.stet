@@ -3,6 +3,10 @@ part of trials
 
 spec fn dice_of(seed: u64, trial: Int) -> Dice { Dice.new(seed, u32(trial.floor_mod(1 << 32))) }
 
+pub spec fn all_numbers(count: Int) -> [u32] {
+  range_list(0, count).map(trial => u32(trial.floor_mod(1 << 32)))
+}
+
 spec fn numbered_dice(seed: u64, count: Int) -> [Dice] {
   range_list(0, count).map(trial => dice_of(seed, trial))
 }
