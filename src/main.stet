@@ -4,6 +4,7 @@
 import cli
 import io
 import system
+import ./causes
 import ./config { Span, Study }
 import ./report
 import ./trials
@@ -16,19 +17,25 @@ data Options {
   trials: Trials?,       // how many outages to run for each policy (1000 by default)
   seed: u64 = 1,         // the same seed gives the same report
   plain: Bool,           // run one trial at a time, without SIMD, to check the report
+  why: Bool,             // after the report, say why trials failed
   watch: Text?,          // show one trial of this policy over time, in place of the report
   trial: Trials?,        // which trial to watch (1 by default)
   row_length: Span?,     // the length of each row of --watch (at most 30 rows by default)
 }
   where watch is not none or trial is none, "--trial needs --watch",
     watch is not none or row_length is none, "--every needs --watch",
-    watch is none or trials is none, "--watch can't be used with --trials"
+    watch is none or trials is none, "--watch can't be used with --trials",
+    watch is none or not why, "--watch can't be used with --why"
 
 Options is cli.Cli {
   file as "FILE", trials as "-n --trials", watch as "--watch NAME", row_length as "--every TIME"
 }
 
 fn Options.count(self) -> Trials { @trials else 1000 }
+
+fn Options.engine(self) -> trials.Engine {
+  if @plain { :plain } else { :vector }
+}
 
 // An option that doesn't suit the file.
 data Misfit { reason: Text }
@@ -46,18 +53,43 @@ fn judge(study: Study, options: Options) -> List<report.Entry> {
   // Nothing in the report would show if --plain were ignored, and every check by it would pass.
   claim before trials.run(engine: chosen) { (chosen is :plain) == options.plain }
 
-  engine: trials.Engine = if options.plain { :plain } else { :vector }
   policies = study.candidates.map(candidate => candidate.policy)
-  summaries = trials.run(study.scenario, policies, options.seed, options.count(), engine)
+  summaries = trials.run(study.scenario, policies, options.seed, options.count(), options.engine())
   List.filled_by(summaries.size, at => report.Entry {
     name: study.candidates[at].name,
     summary: summaries[at],
   })
 }
 
+// `entries` are the report's, which save running a safe policy's trials again.
+fn explain(study: Study, entries: [report.Entry], options: Options) -> List<report.Explanation> {
+  List.filled_by(study.candidates.size, at => {
+    candidate = study.candidates[at]
+    findings: List<causes.Finding> = if entries[at].summary.verdict is :safe {
+      []
+    } else {
+      causes.explain(
+        study.scenario,
+        candidate.policy,
+        options.seed,
+        options.count(),
+        options.engine(),
+      )
+    }
+
+    report.Explanation { name: candidate.name, findings }
+  })
+}
+
 fn compare(study: Study, options: Options) -> Text {
-  "{options.count().with_noun("outage", "outages")} for each policy, with seed {options.seed}\n\n"
-    + report.render(judge(study, options), study.tick)
+  entries = judge(study, options)
+  usual =
+    "{options.count().with_noun("outage", "outages")} for each policy, with seed {options.seed}\n\n"
+      + report.render(entries, study.tick)
+  if not options.why { return usual }
+
+  longer_run = causes.longer(study.scenario).ticks
+  usual + "\n" + report.render_causes(explain(study, entries, options), longer_run, study.tick)
 }
 
 const most_rows = 30

@@ -278,10 +278,149 @@ test "an option that can't be followed is refused by name" with scenarios {
     ("--trial 1", "--trial"),
     ("--every 1s", "--every"),
     ("--watch twice -n 1000", "--trials"),
+    ("--watch twice --why", "--why"),
+    ("--why --trial 1", "--trial"),
   )
 
   with_tool(() => {
     refused = run_command("- {options}", input: brief)
     expect refused.exit_code == 2 and refused.stdout == "" and refused.stderr.contains(name)
   })
+}
+
+// Either engine gives this with --why, and the part above the causes without it.
+fn expect_why(study: Str, options: Str, expected: Str) {
+  command = "- {options}{each("", " --plain")}"
+  with_tool(() => {
+    expect run_command("{command} --why", input: study) == CommandResult { stdout: expected }
+
+    usual = run_command(command, input: study).stdout
+    added = expected.strip_prefix(usual) else panic("--why changed the report")
+    expect added.starts_with("\nWhy trials failed") or added == "\nNo trial failed\n"
+  })
+}
+
+test "--why tells slow policies from stuck ones, and both are unsafe" with scenarios {
+  expected = """
+    20 outages for each policy, with seed 1
+
+    policy   verdict  recovered  median    p95  worst  abandoned  wasted work
+    once     UNSAFE        9/20   never  never  never      64.0%        63.4%
+    eager    UNSAFE        0/20   never  never  never      91.5%        99.9%
+    patient  UNSAFE        9/20   never  never  never       0.0%         0.0%
+    budget   UNSAFE        9/20   never  never  never      68.6%        69.7%
+
+    Totals over all trials
+    policy   requests  served  abandoned  waiting  attempts  wasted
+    once         7136    2522       4568       46      7136    4377
+    eager        7136       7       6528      601     20667    8403
+    patient      7136    6899          0      237      7136       0
+    budget       7136    2157       4896       83      7728    4969
+
+    Why trials failed (a longer run is 600.0s)
+    policy   cause  trials  shortest  longest  recovery  watch
+    once     slow       11     20.0s    30.0s     44.0s      6
+    eager    stuck      20      2.0s    30.0s         -     17
+    patient  slow       11     20.0s    30.0s     44.0s      6
+    budget   slow       11     20.0s    30.0s     58.0s      6
+
+    """
+
+  expect_why(noisy, "-n 20", expected)
+}
+
+test "--why finds the trials that fail with no outage, and leaves out a safe policy"
+    with scenarios {
+  study = """
+    \{
+      "traffic": \{ "per_second": 8, "noise_percent": 50, "herd": 30 },
+      "service": \{ "per_second": 10, "queue_limit": 4 },
+      "outage": \{ "shortest": "2s", "longest": "20s" },
+      "timeout": "3s", "tick": "1s", "duration": "40s",
+      "policies": [
+        \{ "name": "once", "attempts": 1 },
+        \{ "name": "backoff", "attempts": 4, "delay": "5s", "growth": 2, "jitter": "equal" }
+      ]
+    }
+    """
+
+  expected = """
+    12 outages for each policy, with seed 5
+
+    policy   verdict  recovered  median    p95  worst  abandoned  wasted work
+    once     safe         12/12    3.0s  24.0s  24.0s      33.1%         1.7%
+    backoff  UNSAFE        0/12   never  never  never       6.4%         1.4%
+
+    Totals over all trials
+    policy   requests  served  abandoned  waiting  attempts  wasted
+    once         4157    2783       1374        0      4157      48
+    backoff      4157    3408        265      484      8342      48
+
+    Why trials failed (a longer run is 400.0s)
+    policy   cause     trials  shortest  longest  recovery  watch
+    backoff  baseline       4      5.0s    15.0s         -      9
+    backoff  slow           8      4.0s    20.0s    356.0s      2
+
+    """
+
+  expect_why(study, "-n 12 --seed 5", expected)
+}
+
+test "a longer run stops at 100,000 ticks" with scenarios {
+  study = """
+    \{
+      "traffic": \{ "per_second": 900 },
+      "service": \{ "per_second": 1000 },
+      "outage": \{ "shortest": "7s", "longest": "12s" },
+      "timeout": "2ms", "tick": "1ms", "duration": "50s", "settle": "1s",
+      "policies": [\{ "name": "once", "attempts": 1 }]
+    }
+    """
+
+  expected = """
+    6 outages for each policy, with seed 1
+
+    policy  verdict  recovered  median    p95  worst  abandoned  wasted work
+    once    UNSAFE         0/6   never  never  never     >99.9%       100.0%
+
+    Totals over all trials
+    policy  requests  served  abandoned  waiting  attempts  wasted
+    once      270000       0     269994        6    270000  239136
+
+    Why trials failed (a longer run is 100.000s)
+    policy  cause  trials  shortest  longest  recovery  watch
+    once    slow        2    7.419s   8.483s   76.338s      5
+    once    stuck       4   10.310s  11.970s         -      6
+
+    """
+
+  expect_why(study, "-n 6", expected)
+}
+
+test "--why says so if no trial failed" with scenarios {
+  study = """
+    \{
+      "traffic": \{ "per_second": 2 },
+      "service": \{ "per_second": 10 },
+      "outage": \{ "shortest": "1s", "longest": "5s" },
+      "timeout": "2s", "tick": "1s", "duration": "30s",
+      "policies": [\{ "name": "twice", "attempts": 2, "delay": "1s" }]
+    }
+    """
+
+  expected = """
+    3 outages for each policy, with seed 1
+
+    policy  verdict  recovered  median   p95  worst  abandoned  wasted work
+    twice   safe           3/3    3.0s  3.0s   3.0s       4.4%        14.9%
+
+    Totals over all trials
+    policy  requests  served  abandoned  waiting  attempts  wasted
+    twice        180     172          8        0       202      30
+
+    No trial failed
+
+    """
+
+  expect_why(study, "-n 3", expected)
 }

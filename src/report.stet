@@ -1,5 +1,6 @@
-// Lays out the comparison of the policies, and a watched trial.
+// Lays out the comparison of the policies, why their trials failed, and a watched trial.
 import unicode
+import ./causes { Finding }
 import ./scenario { Ticks }
 import ./summary { Summary }
 import ./timeline { Period, Timeline }
@@ -49,6 +50,34 @@ fn totals_row(entry: Entry) -> List<Text> {
     totals.wasted,
   ]
   [entry.name] + counts.map(count => "{count}")
+}
+
+pub data Explanation { name: Text, findings: List<Finding> }
+
+pub fn render_causes(explanations: [Explanation], longer_run: Ticks, tick: Duration) -> Text {
+  rows = explanations.flat_map(
+    policy => policy.findings.map(finding => cause_row(policy.name, finding, tick))
+  )
+  if rows.is_empty() { return "No trial failed\n" }
+
+  "Why trials failed (a longer run is {seconds(longer_run, tick)})\n"
+    + layout([cause_heading] + rows, 2)
+}
+
+const cause_heading: List<Text> = [
+  "policy", "cause", "trials", "shortest", "longest", "recovery", "watch",
+]
+
+fn cause_row(name: Str, finding: Finding, tick: Duration) -> List<Text> {
+  [
+    name,
+    finding.cause.name,
+    "{finding.trials}",
+    seconds(finding.shortest, tick),
+    seconds(finding.longest, tick),
+    if finding.recovery is some(ticks) { seconds(ticks, tick) } else { "-" },
+    "{Int(finding.watch) + 1}",
+  ]
 }
 
 pub fn render_timeline(title: Str, timeline: Timeline, tick: Duration) -> Text {
