@@ -96,6 +96,14 @@ const most_rows = 30
 
 // In ticks. One that's longer than the run just gives a single row.
 fn row_length(study: Study, given: Span?) -> Int {
+  require study.tick > 0s
+  claim if succeeds {
+    match given {
+      some(span) => result >= 1 and result * study.tick.micros() == span.length.micros()
+      none => most_rows * (result - 1) < study.scenario.ticks <= most_rows * result
+    }
+  }
+
   span = given else return study.scenario.ticks.ceil_div(most_rows)
   if span.length == 0s or span.length.micros() % study.tick.micros() != 0 {
     fail Misfit {
@@ -107,6 +115,14 @@ fn row_length(study: Study, given: Span?) -> Int {
 }
 
 fn watch(study: Study, name: Str, options: Options) -> Text {
+  // It's the named policy's trial, with the seed that the report would use.
+  claim before trials.watch(scenario: scenario, policy: policy, seed: seed, trial: trial) {
+    scenario == study.scenario
+      and policy == study.named(name)?.policy
+      and seed == options.seed
+      and trial + 1 == (options.trial else 1)
+  }
+
   candidate = study.named(name)
     else fail Misfit { reason: "--watch: no policy is named \"{name}\"" }
   length = row_length(study, options.row_length)

@@ -7,7 +7,7 @@ import ./model { Model }
 import ./recovery { Pulse, Watch, is_recovery }
 import ./scenario { Count, Outcome, Policy, Scenario, Ticks, Window, max_ticks }
 import ./shares { chosen_at, share }
-import ./timeline { Period, Timeline }
+import ./timeline { Period, Timeline, end_of }
 
 part proofs/plain
 
@@ -149,12 +149,26 @@ fn run_to_end(scenario: Scenario, policy: Policy, dice: Dice) -> Trial {
 // Runs a trial as `run` does, in periods of `length` ticks. The last may be shorter.
 pub fn run_in_periods(scenario: Scenario, policy: Policy, dice: Dice, length: Int) -> Timeline {
   require length >= 1
+  spec model = Model { scenario, policy, dice }
+  claim result.is_of(model, length)
 
   var trial = Trial.new(scenario, policy, dice)
   var periods = List<Period>(), earlier = Period { until: 0 }
   while earlier.until < scenario.ticks {
+    invariant trial.model() == model and trial.follows(earlier.until)
+    invariant earlier.until == end_of(periods, periods.size) <= scenario.ticks
+    invariant earlier.is_of(model, 0)
+    invariant every at, period in periods {
+      start = end_of(periods, at)
+      start < period.until == min(start + length, scenario.ticks) and period.is_of(model, start)
+    }
+
     until = earlier.until + min(length, scenario.ticks - earlier.until)
-    for tick in earlier.until..until { trial.step(tick) }
+    for tick in earlier.until..until {
+      invariant trial.model() == model and trial.follows(tick)
+
+      trial.step(tick)
+    }
 
     so_far = trial.so_far(until)
     periods.push(so_far.after(earlier))
@@ -172,6 +186,9 @@ fn Trial.new(scenario: Scenario, policy: Policy, dice: Dice) -> Trial {
 
 // The whole trial until now, as one period.
 fn Trial.so_far(self, until: Ticks) -> Period {
+  proved require @follows(until)
+  claim result.until == until and result.is_of(@model(), 0)
+
   Period {
     until,
     requests: @requests,

@@ -6,6 +6,8 @@ import ./dice { Dice }
 import ./model { Model }
 import ./recovery { Pulse, is_recovery }
 import ./scenario { Policy, Scenario, Ticks }
+import ./summary { of_model }
+import ./timeline { Period, Timeline, end_of }
 
 // The requests that aren't served or abandoned are all in the queue, or waiting to retry.
 pub proof fn requests_are_counted_once(trial: Model, tick: Ticks) {
@@ -147,4 +149,47 @@ spec fn is_over_by(trial: Model, tick: Int) -> Bool {
     and trial.outage_end() <= tick
     and trial.queued(tick) == 0
     and every later in tick..trial.scenario.ticks { trial.failed(later).sum() == 0 }
+}
+
+// A watched trial's rows add up to what the report counts for it.
+pub proof fn rows_add_up(trial: Model, timeline: Timeline, length: Int) {
+  require trial.start == 0, timeline.is_of(trial, length)
+
+  spec rows = timeline.periods
+  claim rows.sum(row => row.requests) == of_model(trial, :requests)
+  claim rows.sum(row => row.served) == of_model(trial, :served)
+  claim rows.sum(row => row.abandoned) == of_model(trial, :abandoned)
+  claim rows.sum(row => row.attempts) == of_model(trial, :attempts)
+  claim rows.sum(row => row.wasted) == of_model(trial, :wasted)
+  claim (rows.last()?.waiting else 0) == of_model(trial, :waiting)
+
+  adds_rows(trial, timeline, length, rows.size)
+}
+
+// At each row's end, the requests so far are served, abandoned, in the queue or waiting to retry.
+pub proof fn rows_balance(trial: Model, timeline: Timeline, length: Int, at: Int) {
+  require trial.start == 0, timeline.is_of(trial, length), 0 <= at < timeline.periods.size
+
+  spec rows = timeline.periods[..at + 1]
+  spec last = timeline.periods[at]
+  claim rows.sum(row => row.requests)
+    == rows.sum(row => row.served) + rows.sum(row => row.abandoned) + last.waiting
+  claim last.waiting == trial.live(last.until) + trial.all_scheduled(trial.limit(), last.until)
+
+  adds_rows(trial, timeline, length, at + 1)
+  requests_are_counted_once(trial, last.until)
+}
+
+proof fn adds_rows(trial: Model, timeline: Timeline, length: Int, count: Int) {
+  require trial.start == 0, timeline.is_of(trial, length), 0 <= count <= timeline.periods.size
+
+  spec rows = timeline.periods[..count]
+  spec sums = trial.sums(end_of(timeline.periods, count))
+  claim rows.sum(row => row.requests) == sums.requests
+  claim rows.sum(row => row.served) == sums.served
+  claim rows.sum(row => row.abandoned) == sums.abandoned
+  claim rows.sum(row => row.attempts) == sums.attempts
+  claim rows.sum(row => row.wasted) == sums.worked - sums.served
+
+  if count > 0 { adds_rows(trial, timeline, length, count - 1) }
 }

@@ -1,4 +1,5 @@
 // One trial over time, which is what --watch shows.
+import ./model { Model }
 import ./scenario { Count, Ticks }
 
 pub data Timeline { outage: Ticks, recovery: Ticks?, periods: List<Period> }
@@ -25,4 +26,30 @@ pub fn Period.after(self, earlier: Period) -> Period {
     attempts: @attempts - earlier.attempts,
     wasted: @wasted - earlier.wasted,
   }
+}
+
+// It's this trial, cut into periods of `length` ticks.
+pub spec fn Timeline.is_of(self, trial: Model, length: Int) -> Bool {
+  ticks = trial.scenario.ticks
+  @outage == trial.outage_end()
+    and @recovery == trial.recovery()
+    and end_of(@periods, @periods.size) == ticks
+    and every at, period in @periods {
+      start = end_of(@periods, at)
+      start < period.until == min(start + length, ticks) and period.is_of(trial, start)
+    }
+}
+
+// When the first `count` periods end.
+pub spec fn end_of(periods: [Period], count: Int) -> Int { periods.get(count - 1)?.until else 0 }
+
+pub spec fn Period.is_of(self, trial: Model, start: Int) -> Bool {
+  (before, after) = (trial.sums(start), trial.sums(@until))
+  @requests == after.requests - before.requests
+    and @served == after.served - before.served
+    and @abandoned == after.abandoned - before.abandoned
+    and @attempts == after.attempts - before.attempts
+    and @wasted == (after.worked - after.served) - (before.worked - before.served)
+    and @waiting == trial.waiting(@until)
+    and @backlog == trial.queued(@until)
 }

@@ -69,6 +69,11 @@ pub spec fn numbered_trials(scenario: Scenario, policy: Policy, seed: u64, count
 // One of `run`'s trials, in periods of `length` ticks. The lanes would be no use for only one.
 pub fn watch(scenario: Scenario, policy: Policy, seed: u64, trial: u32, length: Int) -> Timeline {
   require length >= 1
+  claim every count: Size {
+    if numbered_trials(scenario, policy, seed, count).get(trial) is some(counted) {
+      result.is_of(counted, length)
+    }
+  }
 
   plain.run_in_periods(scenario, policy, Dice.new(seed, trial), length)
 }
