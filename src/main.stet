@@ -5,7 +5,7 @@ import cli
 import io
 import system
 import ./causes
-import ./config { Span, Study }
+import ./config { Candidate, Span, Study }
 import ./report
 import ./trials
 
@@ -40,15 +40,18 @@ fn Options.engine(self) -> trials.Engine {
 // An option that doesn't suit the file.
 data Misfit { reason: Text }
 
-fn judge(study: Study, options: Options) -> List<report.Entry> {
-  // Each name goes with its own policy's trials, with the seed and the number that were asked for.
-  claim result.size == study.candidates.size
-  claim every at, candidate in study.candidates {
-    result[at].name == candidate.name
-      and result[at].summary.is_of(
+// Each name goes with its own policy's trials, with the seed and the number that were asked for.
+spec fn are_judged(entries: [report.Entry], study: Study, options: Options) -> Bool {
+  entries.size == study.candidates.size and every at, candidate in study.candidates {
+    entries[at].name == candidate.name
+      and entries[at].summary.is_of(
         trials.numbered_trials(study.scenario, candidate.policy, options.seed, options.count())
       )
   }
+}
+
+fn judge(study: Study, options: Options) -> List<report.Entry> {
+  claim are_judged(result, study, options)
 
   // Nothing in the report would show if --plain were ignored, and every check by it would pass.
   claim before trials.run(engine: chosen) { (chosen is :plain) == options.plain }
@@ -61,10 +64,24 @@ fn judge(study: Study, options: Options) -> List<report.Entry> {
   })
 }
 
+spec fn series(study: Study, candidate: Candidate, options: Options) -> causes.Series {
+  causes.Series { scenario: study.scenario, policy: candidate.policy, seed: options.seed }
+}
+
 // `entries` are the report's, which save running a safe policy's trials again.
 fn explain(study: Study, entries: [report.Entry], options: Options) -> List<report.Explanation> {
+  proved require are_judged(entries, study, options)
+  claim result.size == study.candidates.size
+  claim every at, candidate in study.candidates {
+    result[at].name == candidate.name
+      and series(study, candidate, options).is_explained(options.count(), result[at].findings)
+  }
+
+  claim before causes.explain(engine: chosen) { (chosen is :plain) == options.plain }
+
   List.filled_by(study.candidates.size, at => {
     candidate = study.candidates[at]
+    proof series(study, candidate, options).matches_report(entries[at].summary, options.count())
     findings: List<causes.Finding> = if entries[at].summary.verdict is :safe {
       []
     } else {

@@ -75,6 +75,8 @@ pub fn watch(scenario: Scenario, policy: Policy, seed: u64, trial: u32, length: 
     }
   }
 
+  claim Plan.new never called
+
   plain.run_in_periods(scenario, policy, Dice.new(seed, trial), length)
 }
 
@@ -86,6 +88,13 @@ pub fn recoveries(
   numbers: [u32],
   engine: Engine,
 ) -> List<Ticks?> {
+  claim result.size == numbers.size
+  claim every at, trial in numbers {
+    result[at] == Model { scenario, policy, dice: Dice.new(seed, trial) }.recovery()
+  }
+
+  claim if engine is :plain { Plan.new never called }
+
   if numbers.is_empty() { return [] }
   if engine is :plain or not vector.fits(scenario, policy) {
     return parallel.map(
@@ -94,6 +103,7 @@ pub fn recoveries(
     )
   }
 
+  proof vector.fits_arrivals(scenario, policy)
   timetable = Timetable.new(scenario)
   plan = Plan.new(scenario, timetable, policy)
   by_group = parallel.filled_by(numbers.size.ceil_div(lanes), group => {
