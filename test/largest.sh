@@ -11,6 +11,12 @@ cat > short.json <<'END'
 END
 "$PROGRAM" short.json --trials 1000000 | grep -q '^budget  *safe  *1000000/1000000 '
 
+# The same, with so little time that many fail. Each of those is slow, and is counted once.
+sed 's/"40s"/"21s"/' short.json > shorter.json
+"$PROGRAM" shorter.json --trials 1000000 --why > why
+recovered=$(sed -n 's|^budget  *UNSAFE  *\([0-9]*\)/1000000 .*|\1|p' why)
+grep -q "^budget  *slow  *$((1000000 - recovered)) " why
+
 # The most ticks and attempts, at a rate that still fits in the lanes.
 cat > long.json <<'END'
 { "traffic": { "per_second": 1000, "noise_percent": 100 },
@@ -18,8 +24,8 @@ cat > long.json <<'END'
   "outage": { "shortest": "1s", "longest": "9000s" }, "timeout": "1s", "duration": "10000s",
   "policies": [{ "name": "stubborn", "attempts": 100, "delay": "100ms", "jitter": "full" }] }
 END
-"$PROGRAM" long.json --trials 2 > vector
-"$PROGRAM" long.json --trials 2 --plain | diff vector -
+"$PROGRAM" long.json --trials 2 --why > vector
+"$PROGRAM" long.json --trials 2 --why --plain | diff vector -
 
 # Everything at its largest. The service is down for 90,000 ticks, and never catches up.
 cat > busy.json <<'END'
@@ -35,3 +41,14 @@ grep -q '^huge  *UNSAFE  *0/1 ' report
 set -- $(tail -n 1 report)
 [ "$2" -eq $(($3 + $4 + $5)) ]
 [ "$6" -le $((100 * $2)) ]
+
+# The most rows, which add up to those totals.
+"$PROGRAM" busy.json --watch huge --every 10s | tail -n +4 > rows
+[ "$(wc -l < rows)" -eq 100000 ]
+requests=0 served=0 abandoned=0 attempts=0 wasted=0
+while read -r _ new answered gone waiting sent late _; do
+  requests=$((requests + new)) served=$((served + answered)) abandoned=$((abandoned + gone))
+  attempts=$((attempts + sent)) wasted=$((wasted + late)) left=$waiting
+  [ $requests -eq $((served + abandoned + waiting)) ]
+done < rows
+[ "huge $requests $served $abandoned $left $attempts $wasted" = "$*" ]

@@ -87,6 +87,7 @@ while [ "$studies" -gt 0 ]; do
   studies=$((studies - 1))
   any_study > study.json
   set -- study.json --trials $trials --seed $state
+  [ $((studies % 10)) != 0 ] || set -- "$@" --why # It takes ten times as long.
   "$PROGRAM" "$@" > vector && "$PROGRAM" "$@" --plain | diff vector - && continue
 
   echo "This fails with $*"

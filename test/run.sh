@@ -14,6 +14,16 @@ grep -q '^immediate  *UNSAFE  *[1-9][0-9]/100 ' report
 # In each of the six rows of totals, requests = served + abandoned + waiting.
 tail -n 6 report | awk '$(NF-5) != $(NF-4) + $(NF-3) + $(NF-2) { exit 1 }'
 
+# --why only adds to the report. bench/why.sh checks its speed.
+"$PROGRAM" "$example" > usual
+"$PROGRAM" "$example" --why > why
+head -n "$(wc -l < usual)" why | diff usual -
+grep -q '^immediate  *stuck  *197  *2.0s  *20.0s  *-  *585$' why
+
+# The trial that it says to watch is one that failed, after the shortest outage.
+"$PROGRAM" "$example" --watch immediate --trial 585 > watched
+grep -q '^Trial 585 of immediate, with seed 1: outage 2.0s, recovery never$' watched
+
 code=0
 "$PROGRAM" missing 2> err || code=$?
 [ "$code" = 2 ]
