@@ -44,6 +44,59 @@ that, for at least the last `settle` of the run. So give long delays a long `dur
 standard input. The exit code is 0 whatever the verdicts, 2 for bad input, and 3 if the report
 couldn't be written.
 
+## Explaining an UNSAFE verdict
+
+`--why` adds a table below the report, or `No trial failed`.
+
+```sh
+tmp/retry-storm examples/checkout.json --why
+```
+
+```text
+Why trials failed (a longer run is 3000.0s)
+policy     cause  trials  shortest  longest  recovery  watch
+immediate  stuck     197      2.0s    20.0s         -    585
+every 5s   stuck    1000      2.0s    20.0s         -     24
+```
+
+A *longer run* is the same trial with ten times the `duration`, or 100,000 ticks if that's less.
+Each trial that didn't recover gets the first of these causes that fits:
+
+1. **baseline**: with an outage of `0s` and no herd, it fails to recover in `duration`, or in a
+   longer run, or in both.
+2. **slow**: it recovers in a longer run, and **recovery** is the worst time that any took. The
+   policy is still UNSAFE.
+3. **stuck**: any other. That only means not within the longer run, and it might recover later.
+
+**shortest** and **longest** are the range of those trials' outages. **watch** is the number of the
+one with the shortest, the lowest on a tie. Trials are numbered from 1, so trial 7 is the one that
+`-n 7` adds to `-n 6`.
+
+`--watch NAME` shows one trial of a policy over time, in place of the report.
+
+```sh
+tmp/retry-storm examples/checkout.json --watch immediate --trial 585 --every 1m
+```
+
+```text
+Trial 585 of immediate, with seed 1: outage 2.0s, recovery never
+
+ until  requests  served  abandoned  waiting  attempts  wasted  backlog
+ 60.0s     34176     174      33035      967    134771   57826     1500
+120.0s     23833       0      23768     1032     94911   60000     1500
+180.0s     23893       0      23937      988     95963   60000     1500
+240.0s     24117       0      24130      975     96841   60000     1500
+300.0s     23932       0      23936      971     95423   60000     1500
+```
+
+**waiting** and **backlog** are as a row ends, and the others count what happened during it. The
+backlog is the attempts in the service's queue, timed out or not.
+
+`--trial N` chooses the trial (1, up to a million). `--every TIME` is each row's length, and has to
+be a positive multiple of `tick`. By default it's the fewest ticks that give at most 30 rows. Both
+need `--watch`, which can't be used with `--why` or `--trials`. `--seed` applies to `--why` and
+`--watch` alike, so watch a trial with the seed that it failed with.
+
 ## The file
 
 ```json
@@ -115,6 +168,12 @@ tick. That can be a thousand times slower, and takes over half a minute for one 
 longest `timeout` and `duration`. Memory grows with the attempts times the delays and the timeout,
 up to 2.6 GB a core at the limits.
 
+`--why` runs each failed trial again for up to 22 times its length. The example takes 0.1 s, or 50 s
+with a million trials. If a policy's delays and timeouts add up to more than `duration`, more
+requests can be waiting in a longer run, so that may run plainly where the report didn't. `--watch`
+always runs plainly, which takes well under a second unless a `timeout` or a jitter window is
+thousands of ticks long.
+
 ## What's proved, and what's tested
 
 `src/model.stet` gives a trial as equations, and `src/rules.stet` has the rules that follow from
@@ -143,6 +202,11 @@ Proved, for every study that's been read, in any run that finishes:
 - The traffic and the service have the file's rates, in and out of the outage, apart from the part
   of a request that's carried into the next tick.
 - Before jitter, each delay is the one that the file gives, rounded up to a tick.
+- A watched trial is the one that the report counts under that number, with the same outage and
+  recovery time. Its rows have the length that was asked for, and add up to its share of the totals.
+  At each row's end, the requests so far are those served, abandoned and waiting.
+- `--why` gives each trial that failed the first cause that fits, and no other trial any. Each
+  policy has one row for each cause that has trials, in order, with those trials' figures.
 - `--plain` never uses the lanes.
 
 The proofs say nothing about a run that panics or never ends. They take the dice and the noise as
@@ -155,10 +219,12 @@ any report, but that the check always passes is only tested.
 Only tested:
 - Runs finish without a panic, and the built program's vector instructions do what the source says.
   The lanes are compared with the plain run on generated scenarios, at the largest counts that fit,
-  and in the built program on 2,000 random studies and on five that strain the shortcuts.
+  and in the built program on 2,000 random studies and on five that strain the shortcuts. A tenth of
+  the random ones have `--why`.
 - The equations are the simulation that's described here. The plain run matches cases worked out by
   hand, and a simulator that follows each request, in which none is counted twice or tried too often.
 - The dice are fair, and each tick has the right amount of noise.
 - Decoding the file's JSON, filling in its defaults, refusing the right files, and where a jitter
   window begins.
-- Printing the figures, and putting each in its column.
+- Matching `--watch`'s name, and refusing the right options.
+- Printing the figures, putting each in its column, and leaving the report as it is under `--why`.
