@@ -135,7 +135,6 @@ pub fn by_outage(scenario: Scenario, seed: u64, count: Size) -> List<u32> {
   claim is_permutation(result, all_numbers(count)) and count <= 1 << 32
 
   var order = List.filled_by(count, trial => u32(trial))
-  prove order == all_numbers(count)
   order.sort_by_int(trial => -Dice.new(seed, trial).outage_length(scenario))
   order
 }

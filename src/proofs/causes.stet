@@ -82,7 +82,6 @@ proof fn Series.ignores_order(
   require is_permutation(members, @with_cause(cause, order)), is_permutation(order, numbers)
   claim @is_found(found, cause, @with_cause(cause, numbers))
 
-  prove is_permutation(@with_cause(cause, order), @with_cause(cause, numbers))
   prove is_permutation(members, @with_cause(cause, numbers))
 }
 
