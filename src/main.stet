@@ -111,15 +111,18 @@ fn compare(study: Study, options: Options) -> Text {
 
 const most_rows = 30
 
+// It's the time that was given, or else the fewest ticks that give no more than 30 rows.
+spec fn is_row_length(ticks: Int, study: Study, given: Span?) -> Bool {
+  match given {
+    some(span) => ticks >= 1 and ticks * study.tick.micros() == span.length.micros()
+    none => 30 * (ticks - 1) < study.scenario.ticks <= 30 * ticks
+  }
+}
+
 // In ticks. One that's longer than the run just gives a single row.
 fn row_length(study: Study, given: Span?) -> Int {
   require study.tick > 0s
-  claim if succeeds {
-    match given {
-      some(span) => result >= 1 and result * study.tick.micros() == span.length.micros()
-      none => most_rows * (result - 1) < study.scenario.ticks <= most_rows * result
-    }
-  }
+  claim if succeeds { is_row_length(result, study, given) }
 
   span = given else return study.scenario.ticks.ceil_div(most_rows)
   if span.length == 0s or span.length.micros() % study.tick.micros() != 0 {
@@ -139,6 +142,8 @@ fn watch(study: Study, name: Str, options: Options) -> Text {
       and seed == options.seed
       and trial + 1 == (options.trial else 1)
   }
+
+  claim before trials.watch(length: ticks) { is_row_length(ticks, study, options.row_length) }
 
   candidate = study.named(name)
     else fail Misfit { reason: "--watch: no policy is named \"{name}\"" }
