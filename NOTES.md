@@ -2,20 +2,29 @@
 
 ## Open questions about the spec
 
-None.
+- Should `--target` shortlist a policy that's UNSAFE, but whose `p95` meets the target? That happens
+  when up to 5% of its trials never recover. The ticket says that a few unlucky outages shouldn't
+  rule a policy out, but the list is headed `Safe choices`, and SPEC.md says that such a policy is
+  never labeled safe. So it's left out, and if there's no other, the exit code is 1. Listing it
+  would take another heading, or a change to rule 4.
 
 ## Rules that must always hold
 
 1. Every request is counted once: as served, as abandoned or as still waiting.
 2. The counts are those of a plain run with the same seed, on any machine.
 3. No request is tried more often than its policy allows.
-4. A policy that failed to recover in any trial is never called safe.
+4. A policy that failed to recover in any trial is never called safe. So it's never on
+   `--target`'s shortlist, whatever its `p95`.
 5. Clients never retry more than their budget allows.
 6. Every policy faces the same outages and the same traffic.
 7. A watched trial is the very one that the report counted. Its rows add up to its share of the
    totals, and at each row's end the requests so far equal those served, abandoned and waiting.
 8. Each failed trial has exactly one cause, and no other trial has any.
 9. `--why` changes nothing in the report above it. A policy that's only slow is still UNSAFE.
+10. `--target` changes nothing in the output above the shortlist.
+11. No policy on the shortlist has a `p95` over the target.
+12. The exit code is 1 exactly when the output says that there's no safe choice. Output that couldn't
+    be written says nothing, and gives 3.
 
 ## Other rules that a user would notice
 
@@ -52,3 +61,5 @@ None.
 - `--watch` matches a name as the file's names are compared, and shows a control character in it as
   the report does. It's refused with `--trials` even if that's the default of 1,000.
 - An `--every` that's longer than `duration` gives one row.
+- `--target` is checked before any trial runs. It can't be longer than `duration` even with `--why`,
+  whose longer runs don't count toward the shortlist.
