@@ -7,6 +7,8 @@ import system
 import ./causes
 import ./config { Candidate, Span, Study }
 import ./report
+import ./scenario { Ticks }
+import ./shortlist
 import ./trials
 
 type Trials = Int where 1 <= it <= 1_000_000
@@ -18,17 +20,23 @@ data Options {
   seed: u64 = 1,         // the same seed gives the same report
   plain: Bool,           // run one trial at a time, without SIMD, to check the report
   why: Bool,             // after the report, say why trials failed
+  target: Span?,         // then list the safe policies with a p95 this quick, or exit with 1
   watch: Text?,          // show one trial of this policy over time, in place of the report
   trial: Trials?,        // which trial to watch (1 by default)
   row_length: Span?,     // the length of each row of --watch (at most 30 rows by default)
 }
-  where watch is not none or trial is none, "--trial needs --watch",
+  where watch is none or target is none, "--watch can't be used with --target",
+    watch is not none or trial is none, "--trial needs --watch",
     watch is not none or row_length is none, "--every needs --watch",
     watch is none or trials is none, "--watch can't be used with --trials",
     watch is none or not why, "--watch can't be used with --why"
 
 Options is cli.Cli {
-  file as "FILE", trials as "-n --trials", watch as "--watch NAME", row_length as "--every TIME"
+  file as "FILE",
+  trials as "-n --trials",
+  target as "--target TIME",
+  watch as "--watch NAME",
+  row_length as "--every TIME"
 }
 
 fn Options.count(self) -> Trials { @trials else 1000 }
@@ -39,6 +47,9 @@ fn Options.engine(self) -> trials.Engine {
 
 // An option that doesn't suit the file.
 data Misfit { reason: Text }
+
+// What to print, and how to exit once it's printed.
+data Answer { text: Text, exit_code: u8 = 0 }
 
 // Each name goes with its own policy's trials, with the seed and the number that were asked for.
 spec fn are_judged(entries: [report.Entry], study: Study, options: Options) -> Bool {
@@ -98,8 +109,10 @@ fn explain(study: Study, entries: [report.Entry], options: Options) -> List<repo
   })
 }
 
-fn compare(study: Study, options: Options) -> Text {
-  entries = judge(study, options)
+// All that comes above the shortlist.
+fn describe(study: Study, entries: [report.Entry], options: Options) -> Text {
+  proved require are_judged(entries, study, options)
+
   usual =
     "{options.count().with_noun("outage", "outages")} for each policy, with seed {options.seed}\n\n"
       + report.render(entries, study.tick)
@@ -107,6 +120,41 @@ fn compare(study: Study, options: Options) -> Text {
 
   longer_run = causes.longer(study.scenario).ticks
   usual + "\n" + report.render_causes(explain(study, entries, options), longer_run, study.tick)
+}
+
+fn in_ticks(study: Study, span: Span, option: Str) -> Int {
+  if span.length == 0s or span.length.micros() % study.tick.micros() != 0 {
+    fail Misfit {
+      reason: "{option} is {span}, which isn't a positive multiple of the tick, {study.tick}",
+    }
+  }
+
+  span.length / study.tick
+}
+
+fn target_ticks(study: Study, given: Span?) -> Ticks? {
+  span = try given
+  ticks = in_ticks(study, span, "--target")
+  if ticks > study.scenario.ticks {
+    duration = study.tick * study.scenario.ticks
+    fail Misfit { reason: "--target is {span}, which is longer than the duration, {duration}" }
+  }
+
+  ticks
+}
+
+fn compare(study: Study, options: Options) -> Answer {
+  // The trials can take minutes, so a bad target is refused first.
+  target = target_ticks(study, options.target)
+  entries = judge(study, options)
+  text = describe(study, entries, options)
+  some(ticks) = target else return Answer { text }
+
+  choices = shortlist.choose(entries.map(entry => entry.summary), ticks)
+  Answer {
+    text: text + "\n" + report.render_shortlist(choices, entries, ticks, study.tick),
+    exit_code: if choices.is_empty() { 1 } else { 0 },
+  }
 }
 
 const most_rows = 30
@@ -125,13 +173,7 @@ fn row_length(study: Study, given: Span?) -> Int {
   claim if succeeds { is_row_length(result, study, given) }
 
   span = given else return study.scenario.ticks.ceil_div(most_rows)
-  if span.length == 0s or span.length.micros() % study.tick.micros() != 0 {
-    fail Misfit {
-      reason: "--every is {span}, which isn't a positive multiple of the tick, {study.tick}",
-    }
-  }
-
-  span.length / study.tick
+  in_ticks(study, span, "--every")
 }
 
 fn watch(study: Study, name: Str, options: Options) -> Text {
@@ -156,8 +198,9 @@ fn watch(study: Study, name: Str, options: Options) -> Text {
   report.render_timeline(title, timeline, study.tick)
 }
 
-fn answer(study: Study, options: Options) -> Text {
-  if options.watch is some(name) { watch(study, name, options) } else { compare(study, options) }
+fn answer(study: Study, options: Options) -> Answer {
+  name = options.watch else return compare(study, options)
+  Answer { text: watch(study, name, options) }
 }
 
 fn report_error(exit_code: u8, message: Str) -> u8 {
@@ -171,10 +214,10 @@ fn main() -> u8 {
   }
 
   study = config.parse(source) catch e { return report_error(2, "{e}") }
-  text = answer(study, options) catch e { return report_error(2, e.reason) }
+  Answer { text, exit_code } = answer(study, options) catch e { return report_error(2, e.reason) }
   io.with_stdout(add => add(text)) catch e {
     return report_error(3, "the report is incomplete: {e.text()}")
   }
 
-  0
+  exit_code
 }

@@ -424,3 +424,211 @@ test "--why says so if no trial failed" with scenarios {
 
   expect_why(study, "-n 3", expected)
 }
+
+// Either engine gives this with --target, and the part above the shortlist without it.
+fn expect_target(study: Str, options: Str, target: Str, expected: Str, exit_code: u8) {
+  command = "- {options}{each("", " --plain")}"
+  with_tool(() => {
+    expect run_command("{command} --target {target}", input: study)
+      == CommandResult { exit_code, stdout: expected }
+
+    usual = run_command(command, input: study)
+    added = expected.strip_prefix(usual.stdout) else panic("--target changed the report")
+    expect usual.exit_code == 0
+    expect added.starts_with(if exit_code == 0 { "\nSafe choices" } else { "\nNo safe choice" })
+  })
+}
+
+const mixed = """
+  \{
+    "traffic": \{ "per_second": 4, "noise_percent": 20 },
+    "service": \{ "per_second": 12, "queue_limit": 40 },
+    "outage": \{ "shortest": "2s", "longest": "20s" },
+    "timeout": "2s", "tick": "1s", "duration": "3m",
+    "policies": [
+      \{ "name": "once", "attempts": 1 },
+      \{ "name": "eager", "attempts": 5 },
+      \{ "name": "backoff", "attempts": 3, "delay": "15s", "jitter": "equal" },
+      \{ "name": "budget", "attempts": 3, "delay": "1s", "jitter": "full",
+        "budget": \{ "percent": 10, "reserve": 5 } }
+    ]
+  }
+  """
+
+test "--target lists the policies whose p95 meets it, whatever their worst" with scenarios {
+  usual = """
+    40 outages for each policy, with seed 1
+
+    policy   verdict  recovered  median    p95  worst  abandoned  wasted work
+    once     safe         40/40    5.0s   6.0s   6.0s       8.0%         6.0%
+    eager    UNSAFE        4/40   never  never  never      86.5%        96.2%
+    backoff  safe         40/40    9.0s  28.0s  29.0s       0.7%         9.7%
+    budget   safe         40/40    6.0s   6.0s   6.0s       8.0%         6.5%
+
+    Totals over all trials
+    policy   requests  served  abandoned  waiting  attempts  wasted
+    once        28775   26465       2310        0     28775    1699
+    eager       28775    2843      24904     1028    130185   71954
+    backoff     28775   28575        200        0     32580    3053
+    budget      28775   26484       2291        0     29211    1838
+
+    """
+
+  with_backoff = """
+    Safe choices for a target of 28.0s
+    policy     p95  abandoned
+    backoff  28.0s       0.7%
+    budget    6.0s       8.0%
+    once      6.0s       8.0%
+
+    """
+
+  without_backoff = """
+    Safe choices for a target of 27.0s
+    policy   p95  abandoned
+    budget  6.0s       8.0%
+    once    6.0s       8.0%
+
+    """
+
+  (target, added) = each(("28s", with_backoff), ("27s", without_backoff))
+  expect_target(mixed, "-n 40", target, "{usual}\n{added}", exit_code: 0)
+}
+
+test "--target exits with 1 if there's no safe choice, and says so below --why" with scenarios {
+  expected = """
+    20 outages for each policy, with seed 3
+
+    policy   verdict  recovered  median    p95  worst  abandoned  wasted work
+    once     safe         20/20    5.0s   6.0s   6.0s       6.9%         5.2%
+    eager    UNSAFE        3/20   never  never  never      81.5%        94.0%
+    backoff  safe         20/20    9.0s  25.0s  27.0s       0.3%         7.9%
+    budget   safe         20/20    5.0s   6.0s   6.0s       6.8%         5.6%
+
+    Totals over all trials
+    policy   requests  served  abandoned  waiting  attempts  wasted
+    once        14438   13446        992        0     14438     732
+    eager       14438    2182      11770      486     62438   34213
+    backoff     14438   14396         42        0     16015    1240
+    budget      14438   13461        977        0     14638     799
+
+    Why trials failed (a longer run is 1800.0s)
+    policy  cause  trials  shortest  longest  recovery  watch
+    eager   stuck      17      4.0s    20.0s         -      2
+
+    No safe choice for a target of 3.0s
+
+    """
+
+  expect_target(mixed, "-n 20 --seed 3 --why", "3s", expected, exit_code: 1)
+}
+
+const tied = """
+  \{
+    "traffic": \{ "per_second": 2 },
+    "service": \{ "per_second": 10, "queue_limit": 8 },
+    "outage": \{ "shortest": "4s", "longest": "4s" },
+    "timeout": "2s", "tick": "1s", "duration": "1m",
+    "policies": [
+      \{ "name": "once", "attempts": 1 },
+      \{ "name": "late", "attempts": 2, "delay": "10s" },
+      \{ "name": "soon", "attempts": 2, "delay": "2s" },
+      \{ "name": "also late", "attempts": 2, "delay": "10s" }
+    ]
+  }
+  """
+
+test "the shortlist breaks a tie by p95, and then by the file's order" with scenarios {
+  expected = """
+    3 outages for each policy, with seed 1
+
+    policy     verdict  recovered  median   p95  worst  abandoned  wasted work
+    once       safe           3/3    1.0s  1.0s   1.0s       5.0%         5.0%
+    late       safe           3/3    1.0s  1.0s   1.0s       0.0%         4.8%
+    soon       safe           3/3    2.0s  2.0s   2.0s       0.0%         4.8%
+    also late  safe           3/3    1.0s  1.0s   1.0s       0.0%         4.8%
+
+    Totals over all trials
+    policy     requests  served  abandoned  waiting  attempts  wasted
+    once            360     342         18        0       360      18
+    late            360     360          0        0       378      18
+    soon            360     360          0        0       378      18
+    also late       360     360          0        0       378      18
+
+    Safe choices for a target of 60.0s
+    policy      p95  abandoned
+    late       1.0s       0.0%
+    also late  1.0s       0.0%
+    soon       2.0s       0.0%
+    once       1.0s       5.0%
+
+    """
+
+  expect_target(tied, "-n 3", "1m", expected, exit_code: 0)
+}
+
+test "the shortlist goes by the count of abandoned requests, and not the percentage"
+    with scenarios {
+  study = """
+    \{
+      "traffic": \{ "per_second": 2000, "noise_percent": 20 },
+      "service": \{ "per_second": 6000, "queue_limit": 2000 },
+      "outage": \{ "shortest": "1s", "longest": "6s" },
+      "timeout": "500ms", "tick": "50ms", "duration": "30s", "settle": "5s",
+      "policies": [
+        \{ "name": "once", "attempts": 1 },
+        \{ "name": "budget", "attempts": 2, "delay": "8s", "budget": \{ "percent": 0, "reserve": 2 } }
+      ]
+    }
+    """
+
+  expected = """
+    4 outages for each policy, with seed 1
+
+    policy  verdict  recovered  median    p95  worst  abandoned  wasted work
+    once    safe           4/4   0.50s  0.55s  0.55s      15.8%         3.8%
+    budget  safe           4/4   0.50s  0.55s  0.55s      15.8%         3.8%
+
+    Totals over all trials
+    policy  requests  served  abandoned  waiting  attempts  wasted
+    once      239628  201810      37818        0    239628    8000
+    budget    239628  201818      37810        0    239636    8000
+
+    Safe choices for a target of 0.55s
+    policy    p95  abandoned
+    budget  0.55s      15.8%
+    once    0.55s      15.8%
+
+    """
+
+  expect_target(study, "-n 4", "550ms", expected, exit_code: 0)
+}
+
+test "an unsafe policy is no safe choice, even if its p95 meets the target" with scenarios {
+  study = small.replace(`"shortest": "3s", "longest": "3s"`, `"shortest": "1s", "longest": "10s"`)
+  with_tool(() => {
+    run = run_command("- -n 20 --seed 3 --target 20s", input: study)
+    expect run.stdout.lines()[3].words().list()[..6].join(" ") == "give up UNSAFE 19/20 6.0s 9.0s"
+    expect run.stdout.ends_with("\n\nNo safe choice for a target of 20.0s\n") and run.exit_code == 1
+  })
+}
+
+test "a target that can't be used is refused by name" with scenarios {
+  options = each(
+    "1500ms",
+    "0s",
+    "-2s",
+    "10",
+    "never",
+    "61s",
+    "61s --why",
+    "1000000h",
+    "10s --watch once",
+    "10s --watch once --why -n 3",
+  )
+
+  with_tool(() => {
+    refused = run_command("- --target {options}", input: tied)
+    expect refused.exit_code == 2 and refused.stdout == "" and refused.stderr.contains("--target")
+  })
+}

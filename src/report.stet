@@ -1,7 +1,8 @@
-// Lays out the comparison of the policies, why their trials failed, and a watched trial.
+// Lays out the comparison of the policies, why their trials failed, a shortlist and a watched trial.
 import unicode
 import ./causes { Finding }
 import ./scenario { Ticks }
+import ./shortlist { Choice }
 import ./summary { Summary }
 import ./timeline { Period, Timeline }
 
@@ -78,6 +79,21 @@ fn cause_row(name: Str, finding: Finding, tick: Duration) -> List<Text> {
     if finding.recovery is some(ticks) { seconds(ticks, tick) } else { "-" },
     "{Int(finding.watch) + 1}",
   ]
+}
+
+// `entries` are all of the report's, in the file's order.
+pub fn render_shortlist(choices: [Choice], entries: [Entry], target: Ticks, tick: Duration) -> Text {
+  time = seconds(target, tick)
+  if choices.is_empty() { return "No safe choice for a target of {time}\n" }
+
+  rows = choices.map(choice => choice_row(choice, entries[choice.policy], tick))
+  "Safe choices for a target of {time}\n" + layout([choice_heading] + rows, 1)
+}
+
+const choice_heading: List<Text> = ["policy", "p95", "abandoned"]
+
+fn choice_row(choice: Choice, entry: Entry, tick: Duration) -> List<Text> {
+  [entry.name, seconds(choice.p95, tick), share(choice.abandoned, entry.summary.totals.requests)]
 }
 
 pub fn render_timeline(title: Str, timeline: Timeline, tick: Duration) -> Text {
