@@ -122,7 +122,17 @@ fn describe(study: Study, entries: [report.Entry], options: Options) -> Text {
   usual + "\n" + report.render_causes(explain(study, entries, options), longer_run, study.tick)
 }
 
+spec fn is_whole_ticks(span: Span, study: Study) -> Bool {
+  span.length > 0s and span.length.micros().floor_mod(study.tick.micros()) == 0
+}
+
 fn in_ticks(study: Study, span: Span, option: Str) -> Int {
+  require study.tick > 0s
+  claim succeeds == is_whole_ticks(span, study)
+  claim if succeeds {
+    result >= 1 and result * study.tick.micros() == span.length.micros()
+  }
+
   if span.length == 0s or span.length.micros() % study.tick.micros() != 0 {
     fail Misfit {
       reason: "{option} is {span}, which isn't a positive multiple of the tick, {study.tick}",
@@ -132,7 +142,16 @@ fn in_ticks(study: Study, span: Span, option: Str) -> Int {
   span.length / study.tick
 }
 
+spec fn is_target(ticks: Ticks, study: Study, given: Span?) -> Bool {
+  given is some(span) and ticks * study.tick.micros() == span.length.micros()
+}
+
 fn target_ticks(study: Study, given: Span?) -> Ticks? {
+  require study.tick > 0s
+  claim if succeeds {
+    if result is some(ticks) { is_target(ticks, study, given) } else { given is none }
+  }
+
   span = try given
   ticks = in_ticks(study, span, "--target")
   if ticks > study.scenario.ticks {
@@ -144,6 +163,21 @@ fn target_ticks(study: Study, given: Span?) -> Ticks? {
 }
 
 fn compare(study: Study, options: Options) -> Answer {
+  // The shortlist is made from the report's own trials, for the time that was asked for.
+  claim before report.render_shortlist(choices, entries, ticks, _) {
+    are_judged(entries, study, options)
+      and is_target(ticks, study, options.target)
+      and shortlist.is_shortlist(choices, entries.map(entry => entry.summary), ticks)
+  }
+
+  claim if succeeds and options.target is none { result.exit_code == 0 }
+  claim if succeeds and options.target is not none {
+    any report.render_shortlist() returned list {
+      result.text.ends_with(list)
+        and result.exit_code == if list.starts_with("No safe choice") { 1 } else { 0 }
+    }
+  }
+
   // The trials can take minutes, so a bad target is refused first.
   target = target_ticks(study, options.target)
   entries = judge(study, options)
@@ -199,6 +233,11 @@ fn watch(study: Study, name: Str, options: Options) -> Text {
 }
 
 fn answer(study: Study, options: Options) -> Answer {
+  claim if succeeds and options.target is none { result.exit_code == 0 }
+  claim if succeeds and options.watch is none {
+    any compare returned given { result == given }
+  }
+
   name = options.watch else return compare(study, options)
   Answer { text: watch(study, name, options) }
 }
@@ -208,6 +247,13 @@ fn report_error(exit_code: u8, message: Str) -> u8 {
 }
 
 fn main() -> u8 {
+  // A script can trust a 0 or a 1, since either means that the whole answer was printed.
+  claim every answer returned given {
+    result == 3 or (result == given.exit_code and io.printed() == given.text.bytes)
+  }
+
+  claim if result == 1 { answer returned _ }
+
   options = cli.read<Options>("retry-storm") catch e { return cli.report(e) }
   source = io.reader_or_stdin(options.file.path()).read_all() catch e {
     return report_error(2, "{e}")

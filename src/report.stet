@@ -1,4 +1,5 @@
-// Lays out the comparison of the policies, why their trials failed, a shortlist and a watched trial.
+// Lays out the comparison of the policies, why their trials failed, a shortlist and a watched
+// trial.
 import unicode
 import ./causes { Finding }
 import ./scenario { Ticks }
@@ -82,7 +83,14 @@ fn cause_row(name: Str, finding: Finding, tick: Duration) -> List<Text> {
 }
 
 // `entries` are all of the report's, in the file's order.
-pub fn render_shortlist(choices: [Choice], entries: [Entry], target: Ticks, tick: Duration) -> Text {
+pub fn render_shortlist(
+  choices: [Choice],
+  entries: [Entry],
+  target: Ticks,
+  tick: Duration,
+) -> Text {
+  claim result.starts_with("No safe choice") == choices.is_empty()
+
   time = seconds(target, tick)
   if choices.is_empty() { return "No safe choice for a target of {time}\n" }
 
