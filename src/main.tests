@@ -632,3 +632,33 @@ test "a target that can't be used is refused by name" with scenarios {
     expect refused.exit_code == 2 and refused.stdout == "" and refused.stderr.contains("--target")
   })
 }
+
+// Works the shortlist's rows out from the report above it, as a reader would.
+fn read_off(report: Str, policies: Int, target: Int) -> List<Text> {
+  lines = report.lines()
+  var rows = List<(Int, F64, Text)>()
+  for at in 0..policies {
+    [name, "safe", _, _, p95, _, share, _] = lines[3 + at].words().list() else continue
+    time = p95.trim_suffix("s").to_float() else panic("a safe policy has a p95")
+    abandoned = counts_in(lines[6 + policies + at])[2]
+    if time <= F64(target) { rows.push((abandoned, time, "{name} {p95} {share}")) }
+  }
+
+  rows.sorted_by(row => (row.0, row.1)).map(row => row.2)
+}
+
+test "the shortlist is the one that a reader would find in the report" (seed: u64, time: u8)
+    with scenarios {
+  target = 1 + Int(time) % 32
+  with_tool(() => {
+    run = run_command("- -n {1 + seed % 3} --seed {seed} --target {target}s", input: mixed)
+    expected = read_off(run.stdout, 4, target)
+    added = run.stdout.lines()[15..].map(line => line.words().list().join(" "))
+    if expected.is_empty() {
+      expect run.exit_code == 1 and added == ["No safe choice for a target of {target}.0s"]
+    } else {
+      heading: List<Text> = ["Safe choices for a target of {target}.0s", "policy p95 abandoned"]
+      expect run.exit_code == 0 and added == heading + expected
+    }
+  })
+}

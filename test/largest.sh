@@ -2,14 +2,16 @@
 # Runs the built program, $PROGRAM, at its limits.
 set -eu
 
-# The most trials.
+# The most trials, and the longest target.
 cat > short.json <<'END'
 { "traffic": { "per_second": 600, "noise_percent": 20 },
   "service": { "per_second": 1000, "queue_limit": 1500 },
   "outage": { "shortest": "2s", "longest": "10s" }, "timeout": "1s", "duration": "40s",
   "policies": [{ "name": "budget", "attempts": 3, "delay": "1s", "budget": { "percent": 10 } }] }
 END
-"$PROGRAM" short.json --trials 1000000 | grep -q '^budget  *safe  *1000000/1000000 '
+"$PROGRAM" short.json --trials 1000000 --target 40s > report
+grep -q '^budget  *safe  *1000000/1000000 ' report
+[ "$(tail -n 1 report | tr -s ' ')" = "$(awk 'NR == 4 { print $1, $5, $7 }' report)" ]
 
 # The same, with so little time that many fail. Each of those is slow, and is counted once.
 sed 's/"40s"/"21s"/' short.json > shorter.json

@@ -24,6 +24,29 @@ grep -q '^immediate  *stuck  *197  *2.0s  *20.0s  *-  *585$' why
 "$PROGRAM" "$example" --watch immediate --trial 585 > watched
 grep -q '^Trial 585 of immediate, with seed 1: outage 2.0s, recovery never$' watched
 
+# --target only adds to the report too. This is README's example.
+"$PROGRAM" "$example" --target 1m > shortlist
+cat usual - <<'END' | diff - shortlist
+
+Safe choices for a target of 60.0s
+policy         p95  abandoned
+with jitter  30.5s       0.0%
+10% budget    2.8s      11.4%
+no retries    2.6s      11.4%
+END
+
+code=0
+"$PROGRAM" "$example" --target 2s > shortlist || code=$?
+[ "$code" = 1 ]
+printf '\nNo safe choice for a target of 2.0s\n' | cat usual - | diff - shortlist
+
+# Output that was lost gives 3, with or without a safe choice.
+for target in 1m 2s; do
+  code=0
+  "$PROGRAM" "$example" --target $target > /dev/full 2> err || code=$?
+  [ "$code" = 3 ]
+done
+
 code=0
 "$PROGRAM" missing 2> err || code=$?
 [ "$code" = 2 ]
