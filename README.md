@@ -41,8 +41,35 @@ that, for at least the last `settle` of the run. So give long delays a long `dur
 
 `--trials N` sets the number of outages (1,000, up to a million), and `--seed N` chooses them.
 `--plain` runs them one at a time without SIMD, and should print the same report. A file of `-` is
-standard input. The exit code is 0 whatever the verdicts, 2 for bad input, and 3 if the report
-couldn't be written.
+standard input. The exit code is 1 if `--target` finds no safe choice, 2 for bad input, and 3 if the
+report couldn't be written. Otherwise it's 0, whatever the verdicts.
+
+## Meeting a recovery target
+
+`--target TIME` adds a shortlist of the safe policies whose `p95` is TIME or less. It comes below
+the report, and below anything that `--why` adds.
+
+```sh
+tmp/retry-storm examples/checkout.json --target 1m
+```
+
+```text
+Safe choices for a target of 60.0s
+policy         p95  abandoned
+with jitter  30.5s       0.0%
+10% budget    2.8s      11.4%
+no retries    2.6s      11.4%
+```
+
+"backoff" is safe, but too slow. A policy's `worst` may be over the target, but an UNSAFE policy is
+never listed, even if so few of its trials failed that its `p95` meets the target.
+
+The policy with the fewest abandoned requests comes first, by the count in the totals and not by the
+rounded percentage. On a tie, the lower `p95` comes first, and then the file's order.
+
+If no policy qualifies, it prints `No safe choice for a target of 60.0s` and exits with 1, so a
+build script can stop there. TIME has to be a positive multiple of `tick`, and no longer than
+`duration`. `--target` can't be used with `--watch`.
 
 ## Explaining an UNSAFE verdict
 
@@ -207,6 +234,11 @@ Proved, for every study that's been read, in any run that finishes:
   At each row's end, the requests so far are those served, abandoned and waiting.
 - `--why` gives each trial that failed the first cause that fits, and no other trial any. Each
   policy has one row for each cause that has trials, in order, with those trials' figures.
+- `--target` picks exactly the policies that are safe and that recovered within the target in at
+  least 95% of the report's trials. Each is picked once, with its own `p95` and count of abandoned
+  requests, in the order that's described above.
+- The exit code is 1 exactly if the output was written in full and its last part begins
+  `No safe choice`. That's when there's a target and no policy was picked.
 - `--plain` never uses the lanes.
 
 The proofs say nothing about a run that panics or never ends. They take the dice and the noise as
@@ -227,4 +259,5 @@ Only tested:
 - Decoding the file's JSON, filling in its defaults, refusing the right files, and where a jitter
   window begins.
 - Matching `--watch`'s name, and refusing the right options.
-- Printing the figures, putting each in its column, and leaving the report as it is under `--why`.
+- Printing the figures, putting each in its row and column, and leaving the output above as it is
+  under `--why` and `--target`.
