@@ -237,8 +237,9 @@ Proved, for every study that's been read, in any run that finishes:
 - `--target` picks exactly the policies that are safe and that recovered within the target in at
   least 95% of the report's trials. Each is picked once, with its own `p95` and count of abandoned
   requests, in the order that's described above.
-- The exit code is 1 exactly if the output was written in full and its last part begins
-  `No safe choice`. That's when there's a target and no policy was picked.
+- Once `--target` has picked, the run either exits with 3 or prints all of its output. In that case
+  it exits with 1 if the last part says `No safe choice`, and with 0 if not. It says so exactly if
+  no policy was picked. No run without `--target` exits with 1.
 - `--plain` never uses the lanes.
 
 The proofs say nothing about a run that panics or never ends. They take the dice and the noise as
@@ -258,6 +259,6 @@ Only tested:
 - The dice are fair, and each tick has the right amount of noise.
 - Decoding the file's JSON, filling in its defaults, refusing the right files, and where a jitter
   window begins.
-- Matching `--watch`'s name, and refusing the right options.
+- Matching `--watch`'s name, refusing the right options, and exiting with 3 only if output was lost.
 - Printing the figures, putting each in its row and column, and leaving the output above as it is
   under `--why` and `--target`.
