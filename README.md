@@ -203,31 +203,35 @@ thousands of ticks long.
 
 ## What's proved, and what's tested
 
+The program has two engines: the SIMD *lanes*, and the *plain run* that `--plain` chooses.
 `src/model.stet` gives a trial as equations, and `src/rules.stet` has the rules that follow from
 them. The lemmas are in `src/proofs/`. `stet doc FILE --code` prints a module without its proofs.
 Proving everything from scratch takes about three minutes on four cores.
 
-Proved, for every study that's been read, in any run that finishes:
-- The lanes and the plain run both follow those equations, so they give the same counts and recovery
-  times. That covers both sizes of lane and the limits for each, every kind of jitter, early stops
-  and skipped storms. The one exception is the lanes' count of waiting requests, which is below.
+Proved, for every file that's accepted, in any run that finishes:
+- Both engines follow those equations, so they give the same counts and recovery times, whatever
+  shortcuts the lanes take. The one exception is the lanes' count of waiting requests, which is
+  checked at run time.
 - Every request is served, abandoned, in the queue or waiting to retry, and is counted once.
 - Each retry follows a failed attempt with the number before it, and none has a number above the
   file's `attempts`. So a trial's attempts are at most that many times its requests. This is about
   counts, since neither engine keeps a record of any one request.
-- Retries stay within the file's budget over a whole trial. No stretch of ticks is granted more than
-  it earns, besides the reserve and less than one retry that was carried over.
+- Retries stay within the file's budget over a whole trial. In any part of one, the budget allows no
+  more than it earns there, plus the reserve and a fraction of a retry. That goes by when a retry is
+  allowed, and not by when it's sent.
 - Every policy meets the same outages, and the same new requests in each tick.
 - A trial counts as recovered exactly if, with `settle` to spare, its outage was over, its queue was
-  empty and no retry was waiting, and nothing failed after that. Its time is as described above, so
-  the queue really is empty at the time that's reported.
+  empty and no retry was waiting, and nothing failed after that. At the time that's reported, the
+  queue is empty and the last failure is past, though retries may still be waiting.
 - Each policy is judged on exactly the trials that were asked for, once each. Its row says `safe`
   exactly if all of them recovered, and the totals, the number recovered and the percentiles are
   worked out from those trials.
 - Each policy has the name, attempts, timeout and budget of its own entry in the file, and the
-  trials have the file's times, herd and queue limit.
-- The traffic and the service have the file's rates, in and out of the outage, apart from the part
-  of a request that's carried into the next tick.
+  trials have the file's `duration`, `settle` and queue limit.
+- The service works at the file's rate, in and out of the outage, apart from the part of an attempt
+  that's carried into the next tick.
+- The file's traffic, noise, herd and range of outages reach the simulation unchanged. Turning them
+  into each trial's requests and outage is only tested.
 - Before jitter, each delay is the one that the file gives, rounded up to a tick.
 - A watched trial is the one that the report counts under that number, with the same outage and
   recovery time. Its rows have the length that was asked for, and add up to its share of the totals.
@@ -237,13 +241,13 @@ Proved, for every study that's been read, in any run that finishes:
 - `--target` picks exactly the policies that are safe and that recovered within the target in at
   least 95% of the report's trials. Each is picked once, with its own `p95` and count of abandoned
   requests, in the order that's described above.
-- Once `--target` has picked, the run either exits with 3 or prints all of its output. In that case
-  it exits with 1 if the last part says `No safe choice`, and with 0 if not. It says so exactly if
-  no policy was picked. No run without `--target` exits with 1.
+- If `--target` picks no policy, the output says `No safe choice` and the exit code is 1. If it
+  picks any, the code is 0. Either code comes only once all the output is printed, and otherwise
+  it's 3. No run without `--target` exits with 1.
 - `--plain` never uses the lanes.
 
-The proofs say nothing about a run that panics or never ends. They take the dice and the noise as
-given, since the equations use the same functions for those as the engines do.
+The proofs say nothing about a run that panics, runs out of memory or never ends, or that a closed
+pipe stops, which gives an exit code of 141.
 
 Checked at run time, for every trial: the lanes count the waiting requests from their queues and
 calendars, and stop the run unless served, abandoned and waiting add up. So that count is right in
@@ -256,9 +260,11 @@ Only tested:
   the random ones have `--why`.
 - The equations are the simulation that's described here. The plain run matches cases worked out by
   hand, and a simulator that follows each request, in which none is counted twice or tried too often.
-- The dice are fair, and each tick has the right amount of noise.
-- Decoding the file's JSON, filling in its defaults, refusing the right files, and where a jitter
-  window begins.
+- The random draws are fair, each outage's length is in the file's range, and each tick's new
+  requests have the file's rate, noise and herd. The equations and both engines share that code, so
+  `--plain` wouldn't show a mistake in it.
+- Decoding the file's JSON, filling in its defaults, refusing the right files, and the shortest wait
+  that each `jitter` setting allows.
 - Matching `--watch`'s name, refusing the right options, and exiting with 3 only if output was lost.
-- Printing the figures, putting each in its row and column, and leaving the output above as it is
-  under `--why` and `--target`.
+- Working out the percentages, printing each figure in its row and column, and leaving the output
+  above as it is under `--why` and `--target`.
