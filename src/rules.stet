@@ -91,6 +91,22 @@ pub proof fn policies_face_the_same(
   claim first.sent(tick)[0] == second.sent(tick)[0]
 }
 
+// From a trial's start to any tick, noise moves the number of requests by no more than its
+// percentage of the usual number.
+pub proof fn noise_is_within_its_share(trial: Model, tick: Ticks) {
+  require trial.start == 0
+
+  spec usual = trial.scenario.traffic.before(tick)
+  spec herd = if tick > 0 { trial.scenario.herd } else { 0 }
+  claim (trial.sums(tick).requests - herd - usual).abs() <= usual * trial.scenario.noise / 100
+
+  if tick > 0 {
+    noise_is_within_its_share(trial, tick - 1)
+    trial.steps(tick - 1)
+    unfold trial.fresh(tick - 1)
+  }
+}
+
 spec fn history(trial: Model, ticks: Ticks) -> [Pulse] {
   claim result.size == ticks and every tick, pulse in result { pulse == trial.pulse(tick) }
 
