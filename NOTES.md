@@ -25,6 +25,8 @@
 11. No policy on the shortlist has a `p95` over the target.
 12. The exit code is 1 exactly when the output says that there's no safe choice. Output that couldn't
     be written says nothing, and gives 3.
+13. From a trial's start to any tick, noise moves the number of requests by no more than
+    `noise_percent` of the usual number.
 
 ## Other rules that a user would notice
 
@@ -42,7 +44,9 @@
 - Times are read to the microsecond, and anything finer is dropped.
 - A delay that has grown to part of a tick is rounded up, and so is the low end of `equal` jitter.
   Jitter applies after `max_delay`.
-- Noise is rounded up to a whole request, so it's relatively larger where a tick has only a few.
+- Each tick's usual requests, without the herd, times `noise_percent`, add to an allowance that
+  starts at zero. The tick varies by up to the allowance's whole requests, and the fraction is
+  carried on. So on a small service most ticks don't vary, and a few vary by one.
 - When only some of a tick's attempts are refused, time out or are denied by the budget, each is
   equally likely to be among them, whether it's a first attempt or a retry.
 - A retry is charged to the budget when its attempt fails, and not when it's sent. A request that's

@@ -148,7 +148,7 @@ need `--watch`, which can't be used with `--why` or `--trials`. `--seed` applies
 | Field | Default | Meaning |
 |-|-|-|
 | `traffic.per_second` | | New requests. It can't be more than the service's rate. |
-| `traffic.noise_percent` | 0 | Each tick's new requests vary evenly by up to this much, either way. |
+| `traffic.noise_percent` | 0 | New requests vary evenly by up to this much, either way. Less than a whole request is carried into the next tick. |
 | `traffic.herd` | 0 | Extra requests that all arrive as the outage begins, such as reconnections. |
 | `service.per_second` | | The attempts that the service can work through. |
 | `service.queue_limit` | no limit | Attempts beyond this backlog are refused at once, at no cost. |

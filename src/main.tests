@@ -170,30 +170,30 @@ const noisy = """
   """
 
 const noisy_timeline = """
-  Trial 7 of budget, with seed 2: outage 2.0s, recovery 6.0s
+  Trial 7 of budget, with seed 2: outage 2.0s, recovery 5.0s
 
   until  requests  served  abandoned  waiting  attempts  wasted  backlog
-   3.0s        21       3          4       14        24       7       14
-   6.0s        16      20          5        5        20      10        4
-   9.0s        20      25          0        0        21       0        0
+   3.0s        20       4          2       14        23       6       13
+   6.0s        16      23          4        3        20       7        3
+   9.0s        19      22          0        0        19       0        0
   12.0s        19      19          0        0        19       0        0
-  15.0s        18      18          0        0        18       0        0
+  15.0s        19      19          0        0        19       0        0
   18.0s        16      16          0        0        16       0        0
-  21.0s        23      23          0        0        23       0        0
-  24.0s        17      17          0        0        17       0        0
-  27.0s        16      16          0        0        16       0        0
+  21.0s        21      21          0        0        21       0        0
+  24.0s        18      18          0        0        18       0        0
+  27.0s        17      17          0        0        17       0        0
   30.0s        21      21          0        0        21       0        0
   33.0s        18      18          0        0        18       0        0
-  36.0s        17      17          0        0        17       0        0
-  39.0s        16      16          0        0        16       0        0
-  42.0s        18      18          0        0        18       0        0
+  36.0s        16      16          0        0        16       0        0
+  39.0s        17      17          0        0        17       0        0
+  42.0s        19      19          0        0        19       0        0
   45.0s        16      16          0        0        16       0        0
   48.0s        19      19          0        0        19       0        0
-  51.0s        20      20          0        0        20       0        0
-  54.0s        18      18          0        0        18       0        0
-  57.0s        15      15          0        0        15       0        0
+  51.0s        19      19          0        0        19       0        0
+  54.0s        17      17          0        0        17       0        0
+  57.0s        16      16          0        0        16       0        0
   60.0s        18      18          0        0        18       0        0
-  63.0s        17      17          0        0        17       0        0
+  63.0s        18      18          0        0        18       0        0
   66.0s        19      19          0        0        19       0        0
   69.0s        19      19          0        0        19       0        0
   70.0s         7       7          0        0         7       0        0
@@ -305,23 +305,23 @@ test "--why tells slow policies from stuck ones, and both are unsafe" with scena
     20 outages for each policy, with seed 1
 
     policy   verdict  recovered  median    p95  worst  abandoned  wasted work
-    once     UNSAFE        9/20   never  never  never      64.0%        63.4%
-    eager    UNSAFE        0/20   never  never  never      91.5%        99.9%
+    once     UNSAFE        9/20   never  never  never      64.4%        63.8%
+    eager    UNSAFE        0/20   never  never  never      91.4%        99.9%
     patient  UNSAFE        9/20   never  never  never       0.0%         0.0%
-    budget   UNSAFE        9/20   never  never  never      68.6%        69.7%
+    budget   UNSAFE        9/20   never  never  never      68.7%        69.7%
 
     Totals over all trials
     policy   requests  served  abandoned  waiting  attempts  wasted
-    once         7136    2522       4568       46      7136    4377
-    eager        7136       7       6528      601     20667    8403
-    patient      7136    6899          0      237      7136       0
-    budget       7136    2157       4896       83      7728    4969
+    once         7147    2498       4600       49      7147    4400
+    eager        7147      12       6533      602     20698    8398
+    patient      7147    6898          0      249      7147       0
+    budget       7147    2158       4910       79      7743    4969
 
     Why trials failed (a longer run is 600.0s)
     policy   cause  trials  shortest  longest  recovery  watch
-    once     slow       11     20.0s    30.0s     44.0s      6
+    once     slow       11     20.0s    30.0s     45.0s      6
     eager    stuck      20      2.0s    30.0s         -     17
-    patient  slow       11     20.0s    30.0s     44.0s      6
+    patient  slow       11     20.0s    30.0s     45.0s      6
     budget   slow       11     20.0s    30.0s     58.0s      6
 
     """
@@ -462,36 +462,36 @@ test "--target lists the policies whose p95 meets it, whatever their worst" with
     policy   verdict  recovered  median    p95  worst  abandoned  wasted work
     once     safe         40/40    5.0s   6.0s   6.0s       8.0%         6.0%
     eager    UNSAFE        4/40   never  never  never      86.5%        96.2%
-    backoff  safe         40/40    9.0s  28.0s  29.0s       0.7%         9.7%
-    budget   safe         40/40    6.0s   6.0s   6.0s       8.0%         6.5%
+    backoff  safe         40/40    9.0s  26.0s  35.0s       0.7%         9.8%
+    budget   safe         40/40    6.0s   6.0s   6.0s       7.9%         6.5%
 
     Totals over all trials
     policy   requests  served  abandoned  waiting  attempts  wasted
-    once        28775   26465       2310        0     28775    1699
-    eager       28775    2843      24904     1028    130185   71954
-    backoff     28775   28575        200        0     32580    3053
-    budget      28775   26484       2291        0     29211    1838
+    once        28752   26448       2304        0     28752    1690
+    eager       28752    2860      24865     1027    130046   71936
+    backoff     28752   28537        215        0     32573    3083
+    budget      28752   26467       2285        0     29183    1829
 
     """
 
   with_backoff = """
-    Safe choices for a target of 28.0s
+    Safe choices for a target of 26.0s
     policy     p95  abandoned
-    backoff  28.0s       0.7%
-    budget    6.0s       8.0%
+    backoff  26.0s       0.7%
+    budget    6.0s       7.9%
     once      6.0s       8.0%
 
     """
 
   without_backoff = """
-    Safe choices for a target of 27.0s
+    Safe choices for a target of 25.0s
     policy   p95  abandoned
-    budget  6.0s       8.0%
+    budget  6.0s       7.9%
     once    6.0s       8.0%
 
     """
 
-  (target, added) = each(("28s", with_backoff), ("27s", without_backoff))
+  (target, added) = each(("26s", with_backoff), ("25s", without_backoff))
   expect_target(mixed, "-n 40", target, "{usual}\n{added}", exit_code: 0)
 }
 
@@ -500,17 +500,17 @@ test "--target exits with 1 if there's no safe choice, and says so below --why" 
     20 outages for each policy, with seed 3
 
     policy   verdict  recovered  median    p95  worst  abandoned  wasted work
-    once     safe         20/20    5.0s   6.0s   6.0s       6.9%         5.2%
+    once     safe         20/20    5.0s   5.0s   6.0s       6.9%         5.2%
     eager    UNSAFE        3/20   never  never  never      81.5%        94.0%
-    backoff  safe         20/20    9.0s  25.0s  27.0s       0.3%         7.9%
+    backoff  safe         20/20    9.0s  23.0s  24.0s       0.2%         7.6%
     budget   safe         20/20    5.0s   6.0s   6.0s       6.8%         5.6%
 
     Totals over all trials
     policy   requests  served  abandoned  waiting  attempts  wasted
-    once        14438   13446        992        0     14438     732
-    eager       14438    2182      11770      486     62438   34213
-    backoff     14438   14396         42        0     16015    1240
-    budget      14438   13461        977        0     14638     799
+    once        14413   13421        992        0     14413     734
+    eager       14413    2172      11750      491     62312   34225
+    backoff     14413   14384         29        0     15934    1176
+    budget      14413   13435        978        0     14611     801
 
     Why trials failed (a longer run is 1800.0s)
     policy  cause  trials  shortest  longest  recovery  watch

@@ -66,9 +66,12 @@ pub fn Scenario.capacity_between(self, start: Ticks, end: Ticks, outage_end: Tic
 // The number of new requests in a tick is `fewest`, or up to `choices - 1` more.
 pub data Arrivals { fewest: Count, choices: Count }
 
+// Each tick's usual requests add to an allowance of noise. The tick varies by up to the allowance's
+// whole requests, and the fraction is carried on.
 pub fn Scenario.arrivals(self, tick: Ticks) -> Arrivals {
   usual = @traffic.at(tick)
-  swing = (usual * @noise).ceil_div(100)
+  carried = @traffic.before(tick) * @noise % 100
+  swing = (carried + usual * @noise) / 100
   Arrivals { fewest: usual - swing + if tick == 0 { @herd } else { 0 }, choices: 2 * swing + 1 }
 }
 

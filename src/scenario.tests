@@ -26,8 +26,23 @@ test "any thousand ticks hold exactly the rate" (per_thousand: PerThousand, star
 test "noise is as wide below the usual traffic as above it" {
   expect scenario_with(100, 20, 0).arrivals(1) == Arrivals { fewest: 80, choices: 41 }
   expect scenario_with(100, 0, 0).arrivals(1) == Arrivals { fewest: 100, choices: 1 }
-  expect scenario_with(1, 20, 0).arrivals(1) == Arrivals { fewest: 0, choices: 3 }
+  expect scenario_with(1, 20, 0).arrivals(1) == Arrivals { fewest: 1, choices: 1 }
+  expect scenario_with(1, 20, 0).arrivals(4) == Arrivals { fewest: 0, choices: 3 }
   expect scenario_with(0, 100, 0).arrivals(1) == Arrivals { fewest: 0, choices: 1 }
+}
+
+test "each tick varies by the whole requests in its allowance" (scenario: Scenario) {
+  var hundredths = 0
+  for tick in 0..200 {
+    usual = scenario.traffic.at(tick)
+    hundredths += usual * scenario.noise
+    swing = hundredths / 100
+    hundredths -= 100 * swing
+
+    herd = if tick == 0 { scenario.herd } else { 0 }
+    expect scenario.arrivals(tick)
+      == Arrivals { fewest: usual + herd - swing, choices: 2 * swing + 1 }
+  }
 }
 
 test "the herd arrives in the first tick only" {

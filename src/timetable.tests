@@ -25,7 +25,7 @@ test "the timetable has every tick's rates" {
 }
 
 test "one busy tick in a thousand is enough for a service not to keep up" {
-  // That tick has 11 requests, and up to 3 more by noise.
-  expect Timetable.new(uneven(14_000)).keeps_up
-  expect not Timetable.new(uneven(13_000)).keeps_up
+  // That tick has 11 requests, and up to 2 more by noise.
+  expect Timetable.new(uneven(13_000)).keeps_up
+  expect not Timetable.new(uneven(12_000)).keeps_up
 }
