@@ -733,3 +733,12 @@ test "a tick only varies once the noise has added up to a whole request" with sc
       == CommandResult { stdout: expected }
   })
 }
+
+test "two policies that would print under one name are refused" with scenarios {
+  (first, second) = each(("backoff", `back\u200boff`), (`a\tb`, `a\nb`))
+  study = brief.replace("once", first).replace("twice", second)
+  with_tool(() => {
+    expect run_command("- -n 2", input: study)
+      == refusal(`"policies[1].name": is the name of an earlier policy`)
+  })
+}
