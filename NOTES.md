@@ -27,6 +27,7 @@
     be written says nothing, and gives 3.
 13. From a trial's start to any tick, noise moves the number of requests by no more than
     `noise_percent` of the usual number.
+14. No two policies in a report have names that are shown alike.
 
 ## Other rules that a user would notice
 
@@ -58,8 +59,11 @@
 - The percentiles count a trial that never recovered as the slowest.
 - More trials with the same seed only add outages, so they can't turn an unsafe policy safe.
 - A file is refused if it has an unknown field, two policies of one name, or a `duration` that isn't
-  more than the longest outage plus `settle`. Spaces around a name, and how its accents were typed,
-  don't make it another name. Its case does.
+  more than the longest outage plus `settle`.
+- Names are compared as they're shown. Invisible characters are ignored, all that print as `�` count
+  as the same character, and every kind of space counts as a plain one. Spaces around a name, and
+  how its accents were typed, don't make it another name. Its case does, and so does a tab or a line
+  break at either end, since that prints as `�`. Letters of different alphabets are never the same.
 - The runs that `--why` compares a trial with have that trial's own noise and jitter rolls. A longer
   run has the same `settle`, and a row's `shortest` and `longest` are always the real outages'.
 - `--watch` matches a name as the file's names are compared, and shows a control character in it as

@@ -161,7 +161,7 @@ need `--watch`, which can't be used with `--why` or `--trials`. `--seed` applies
 
 | A policy's field | Default | Meaning |
 |-|-|-|
-| `name` | | What the report calls it. |
+| `name` | | What the report calls it. No two may be shown alike. |
 | `attempts` | | The most tries for one request, counting the first. |
 | `delay` | `0s` | The wait before the first retry. |
 | `growth` | 1 | Each later delay is this many times the one before. It may have two decimal places. |

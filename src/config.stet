@@ -2,7 +2,7 @@
 import big
 import json { Json }
 import time
-import unicode
+import ./names
 import ./scenario {
   Budget, BudgetPercent, Percent, Policy, Rate, Requests, Scenario, Ticks, Window, max_attempts,
   max_ticks,
@@ -84,6 +84,15 @@ fn File.study(self) -> Study {
     }
   }
 
+  // No two of its policies have the same name.
+  claim if succeeds {
+    every at, candidate in result.candidates {
+      every earlier in result.candidates[..at] {
+        names.key(earlier.name) != names.key(candidate.name)
+      }
+    }
+  }
+
   tick = @tick.length
   if not (1ms <= tick <= 10s) or tick.micros() % 1000 != 0 {
     fail mistake("tick", "must be a whole number of milliseconds, from 1ms to 10s")
@@ -92,27 +101,26 @@ fn File.study(self) -> Study {
   scenario = @scenario()
   if @policies.is_empty() { fail mistake("policies", "must have at least one policy") }
 
-  var candidates = List<Candidate>(), names = Set<Text>()
+  var candidates = List<Candidate>(), keys = Set<Text>()
   for index, given in @policies {
+    invariant every candidate in candidates { keys.has(names.key(candidate.name)) }
+
     path = "policies[{index}]"
-    name = name_key(given.name)
-    if names.has(name) {
+    key = names.key(given.name)
+    if keys.has(key) {
       fail mistake("{path}.name", "is the name of an earlier policy")
     }
 
-    names.add(name)
+    keys.add(key)
     candidates.push(Candidate { name: given.name, policy: @policy(given, path) })
   }
 
   Study { tick, scenario, candidates }
 }
 
-// Spaces around a name, and how its accents were typed, don't make it another name.
-fn name_key(name: Str) -> Text { unicode.nfc(unicode.trim(name)) }
-
 pub fn Study.named(self, name: Str) -> read Candidate? {
-  key = name_key(name)
-  @candidates.first_where(candidate => name_key(candidate.name) == key)
+  key = names.key(name)
+  @candidates.first_where(candidate => names.key(candidate.name) == key)
 }
 
 fn mistake(field: Str, reason: Str) -> Mistake { Mistake { field, reason } }

@@ -257,7 +257,7 @@ test "--watch matches a name as the file does, and shows the file's spelling" wi
     ("twice", "twice\u{a0}", "twice"),
     (`e\u0301`, "\u{e9}", "e\u{301}"),
     (`\u00e9`, "e\u{301}", "\u{e9}"),
-    (`\u001btwice\n`, "\u{1b}twice", "\u{fffd}twice\u{fffd}"),
+    (`\u001btwice\n`, "\u{1b}twice\u{fffd}", "\u{fffd}twice\u{fffd}"),
   )
 
   with_tool(() => {
