@@ -41,6 +41,10 @@ fn refusal(message: Str) -> CommandResult {
   CommandResult { exit_code: 2, stderr: "retry-storm: {message}\n" }
 }
 
+fn warning(name: Str) -> Text {
+  "retry-storm: \"{name}\" will be slow, since its counts are too large for SIMD: try fewer trials\n"
+}
+
 test "the report compares the policies" with scenarios {
   with_tool(() => {
     expect run_command("small -n 2") == CommandResult { stdout: small_report }
@@ -740,5 +744,41 @@ test "two policies that would print under one name are refused" with scenarios {
   with_tool(() => {
     expect run_command("- -n 2", input: study)
       == refusal(`"policies[1].name": is the name of an earlier policy`)
+  })
+}
+
+test "a policy that has to run plainly is named in a warning" with scenarios {
+  study = """
+    \{
+      "traffic": \{ "per_second": 2 },
+      "service": \{ "per_second": 10, "queue_limit": 2 },
+      "outage": \{ "shortest": "4s", "longest": "4s" },
+      "timeout": "2s", "tick": "1s", "duration": "12s", "settle": "2s",
+      "policies": [
+        \{ "name": "once", "attempts": 1 },
+        \{ "name": "deep reserve", "attempts": 2,
+          "budget": \{ "percent": 10, "reserve": 1000000000 } }
+      ]
+    }
+    """
+
+  expected = """
+    2 outages for each policy, with seed 1
+
+    policy        verdict  recovered  median   p95  worst  abandoned  wasted work
+    once          safe           2/2    1.0s  1.0s   1.0s      33.3%        11.1%
+    deep reserve  safe           2/2    1.0s  1.0s   1.0s      25.0%        10.0%
+
+    Totals over all trials
+    policy        requests  served  abandoned  waiting  attempts  wasted
+    once                48      32         16        0        48       4
+    deep reserve        48      36         12        0        64       4
+
+    """
+
+  with_tool(() => {
+    run = run_command("- -n 2", input: study)
+    expect run.stderr == warning("deep reserve")
+    expect run.exit_code == 0 and run.stdout == expected
   })
 }
