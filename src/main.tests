@@ -782,3 +782,60 @@ test "a policy that has to run plainly is named in a warning" with scenarios {
     expect run.exit_code == 0 and run.stdout == expected
   })
 }
+
+// Policies for a very busy service, by when their counts are too large for a lane.
+table Load          | fields: Str {
+  small             | `"attempts": 1`
+  soon_recovered    | `"attempts": 2, "delay": "1s"`  // too large for a longer run, but needs none
+  in_longer_runs    | `"attempts": 2, "delay": "10s"`
+  always_and_safe   | `"attempts": 1, "budget": { "percent": 200 }`
+  always_and_unsafe | `"attempts": 2, "delay": "10s", "budget": { "percent": 200 }`
+}
+
+// Its policies are named p0, p1 and so on.
+fn busy(loads: [Load]) -> Text {
+  policies = List.filled_by(loads.size, at => "\{ \"name\": \"p{at}\", {loads[at].fields} }")
+  """
+    \{
+      "traffic": \{ "per_second": 20000000 },
+      "service": \{ "per_second": 60000000, "queue_limit": 0 },
+      "outage": \{ "shortest": "1s", "longest": "1s" },
+      "timeout": "1s", "tick": "1s", "duration": "12s", "settle": "2s",
+      "policies": [{policies.join(", ")}]
+    }
+    """
+}
+
+// The warnings for the policies that have one of these loads.
+fn warnings(loads: [Load], slow: [Load]) -> Text {
+  List.filled_by(loads.size, at => if slow.has(loads[at]) { warning("p{at}") } else { "" }).join("")
+}
+
+type Loads = List<Load> where 1 <= it.size <= 6
+
+test "each policy that runs plainly has one warning, and no other has any" (loads: Loads)
+    with scenarios {
+  for_report = warnings(loads, [:always_and_safe, :always_and_unsafe])
+  for_why = warnings(loads, [:in_longer_runs])
+  with_tool(() => {
+    for (options, stderr) in [("-n 2", for_report), ("-n 2 --why", for_report + for_why)] {
+      plainly = run_command("- {options} --plain", input: busy(loads))
+      expect plainly.exit_code == 0 and plainly.stderr == ""
+      expect run_command("- {options}", input: busy(loads)) == CommandResult { ..plainly, stderr }
+    }
+
+    watched = run_command("- --watch p0", input: busy(loads))
+    expect watched.exit_code == 0 and watched.stderr == ""
+  })
+}
+
+test "--why has no warning for a longer run that no trial needs" with scenarios {
+  // With so much noise, each trial fails within its duration even with no outage.
+  study = busy([:in_longer_runs])
+    .replace("20000000", `20000000, "noise_percent": 100`)
+    .replace("60000000", "20000000")
+  with_tool(() => {
+    run = run_command("- -n 2 --why", input: study)
+    expect run.stdout.contains("p0      baseline       2") and run.stderr == ""
+  })
+}
