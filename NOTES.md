@@ -69,5 +69,8 @@
 - `--watch` matches a name as the file's names are compared, and shows a control character in it as
   the report does. It's refused with `--trials` even if that's the default of 1,000.
 - An `--every` that's longer than `duration` gives one row.
+- A policy gets at most one warning that it will be slow. The report's all come before any trial
+  runs. `--why` only gives one as it begins a run that's too large for the lanes, so there's none for
+  a longer run that no trial needs. A warning that can't be written is dropped.
 - `--target` is checked before any trial runs. It can't be longer than `duration` even with `--why`,
   whose longer runs don't count toward the shortlist.

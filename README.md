@@ -192,7 +192,9 @@ A policy runs plainly if its counts might not fit in a lane. That's when the req
 waiting at one time could make more than about a billion attempts, a budget could hold more than
 about 40 million retries, or a busy service with no queue limit does over 67 million attempts a
 tick. That can be a thousand times slower, and takes over half a minute for one trial with the
-longest `timeout` and `duration`. Memory grows with the attempts times the delays and the timeout,
+longest `timeout` and `duration`. So before a policy first runs plainly, for the report or for
+`--why`, a line on standard error says that it will be slow. There's none under `--plain` or
+`--watch`. Memory grows with the attempts times the delays and the timeout,
 up to 2.6 GB a core at the limits.
 
 `--why` runs each failed trial again for up to 22 times its length. The example takes 0.1 s, or 50 s

@@ -64,13 +64,15 @@ fn calm(scenario: Scenario) -> Scenario {
 }
 
 // Has a finding for each cause that has trials. Each run is only of the trials that have no cause
-// yet, since a longer one costs ten times as much.
+// yet, since a longer one costs ten times as much. `warn` is called before each run that's too
+// large for the lanes.
 pub fn explain(
   scenario: Scenario,
   policy: Policy,
   seed: u64,
   count: Size,
   engine: Engine,
+  warn: fn(),
 ) -> List<Finding> {
   spec series = Series { scenario, policy, seed }
   claim series.is_explained(count, result)
@@ -81,11 +83,11 @@ pub fn explain(
   claim before trials.recoveries(engine: chosen) { chosen == engine }
 
   order = trials.by_outage(scenario, seed, count)
-  real = split(scenario, policy, seed, order, engine)
-  early = split(calm(scenario), policy, seed, real.failed, engine)
-  late = split(longer(calm(scenario)), policy, seed, early.recovered, engine)
+  real = split(scenario, policy, seed, order, engine, warn)
+  early = split(calm(scenario), policy, seed, real.failed, engine, warn)
+  late = split(longer(calm(scenario)), policy, seed, early.recovered, engine, warn)
   baseline = early.failed + late.failed
-  patient = split(longer(scenario), policy, seed, late.recovered, engine)
+  patient = split(longer(scenario), policy, seed, late.recovered, engine, warn)
 
   findings = [
     describe(:baseline, baseline, none, scenario, seed),
@@ -108,14 +110,21 @@ pub fn explain(
 // Some trials' numbers, by whether they recovered, and the longest that any took to.
 data Split { failed: List<u32> = [], recovered: List<u32> = [], worst: Ticks? = none }
 
-fn split(scenario: Scenario, policy: Policy, seed: u64, numbers: [u32], engine: Engine) -> Split {
+fn split(
+  scenario: Scenario,
+  policy: Policy,
+  seed: u64,
+  numbers: [u32],
+  engine: Engine,
+  warn: fn(),
+) -> Split {
   spec series = Series { scenario, policy, seed }
   claim result.failed == series.failing(numbers)
   claim result.recovered == series.recovering(numbers)
   claim series.is_worst(result.worst, result.recovered)
 
   var parts = Split {}
-  for at, recovery in trials.recoveries(scenario, policy, seed, numbers, engine) {
+  for at, recovery in trials.recoveries(scenario, policy, seed, numbers, engine, warn) {
     invariant parts.failed == series.failing(numbers[..at])
     invariant parts.recovered == series.recovering(numbers[..at])
     invariant series.is_worst(parts.worst, parts.recovered)

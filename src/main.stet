@@ -6,6 +6,7 @@ import io
 import system
 import ./causes
 import ./config { Candidate, Span, Study }
+import ./names
 import ./report
 import ./scenario { Ticks }
 import ./shortlist
@@ -51,6 +52,19 @@ data Misfit { reason: Text }
 // What to print, and how to exit once it's printed.
 data Answer { text: Text, exit_code: u8 = 0 }
 
+// The names of the policies that have been warned of.
+type Warned = Set<Text>
+
+// A policy gets one warning, however many of its runs are slow.
+fn warn(candidate: Candidate, edit warned: Warned) {
+  if not warned.add(candidate.name) { return }
+
+  name = names.shown(candidate.name)
+  io.print_error(
+    "retry-storm: \"{name}\" will be slow, since its counts are too large for SIMD: try fewer trials"
+  )
+}
+
 // Each name goes with its own policy's trials, with the seed and the number that were asked for.
 spec fn are_judged(entries: [report.Entry], study: Study, options: Options) -> Bool {
   entries.size == study.candidates.size and every at, candidate in study.candidates {
@@ -61,14 +75,21 @@ spec fn are_judged(entries: [report.Entry], study: Study, options: Options) -> B
   }
 }
 
-fn judge(study: Study, options: Options) -> List<report.Entry> {
+fn judge(study: Study, options: Options, edit warned: Warned) -> List<report.Entry> {
   claim are_judged(result, study, options)
 
   // Nothing in the report would show if --plain were ignored, and every check by it would pass.
   claim before trials.run(engine: chosen) { (chosen is :plain) == options.plain }
 
   policies = study.candidates.map(candidate => candidate.policy)
-  summaries = trials.run(study.scenario, policies, options.seed, options.count(), options.engine())
+  summaries = trials.run(
+    study.scenario,
+    policies,
+    options.seed,
+    options.count(),
+    options.engine(),
+    at => warn(study.candidates[at], edit warned),
+  )
   List.filled_by(summaries.size, at => report.Entry {
     name: study.candidates[at].name,
     summary: summaries[at],
@@ -80,7 +101,12 @@ spec fn series(study: Study, candidate: Candidate, options: Options) -> causes.S
 }
 
 // `entries` are the report's, which save running a safe policy's trials again.
-fn explain(study: Study, entries: [report.Entry], options: Options) -> List<report.Explanation> {
+fn explain(
+  study: Study,
+  entries: [report.Entry],
+  options: Options,
+  edit warned: Warned,
+) -> List<report.Explanation> {
   proved require are_judged(entries, study, options)
   claim result.size == study.candidates.size
   claim every at, candidate in study.candidates {
@@ -102,6 +128,7 @@ fn explain(study: Study, entries: [report.Entry], options: Options) -> List<repo
         options.seed,
         options.count(),
         options.engine(),
+        () => warn(candidate, edit warned),
       )
     }
 
@@ -110,7 +137,7 @@ fn explain(study: Study, entries: [report.Entry], options: Options) -> List<repo
 }
 
 // All that comes above the shortlist.
-fn describe(study: Study, entries: [report.Entry], options: Options) -> Text {
+fn describe(study: Study, entries: [report.Entry], options: Options, edit warned: Warned) -> Text {
   proved require are_judged(entries, study, options)
 
   usual =
@@ -119,7 +146,8 @@ fn describe(study: Study, entries: [report.Entry], options: Options) -> Text {
   if not options.why { return usual }
 
   longer_run = causes.longer(study.scenario).ticks
-  usual + "\n" + report.render_causes(explain(study, entries, options), longer_run, study.tick)
+  explanations = explain(study, entries, options, edit warned)
+  usual + "\n" + report.render_causes(explanations, longer_run, study.tick)
 }
 
 spec fn is_whole_ticks(span: Span, study: Study) -> Bool {
@@ -180,8 +208,9 @@ fn compare(study: Study, options: Options) -> Answer {
 
   // The trials can take minutes, so a bad target is refused first.
   target = target_ticks(study, options.target)
-  entries = judge(study, options)
-  text = describe(study, entries, options)
+  var warned: Warned = Set()
+  entries = judge(study, options, edit warned)
+  text = describe(study, entries, options, edit warned)
   some(ticks) = target else return Answer { text }
 
   choices = shortlist.choose(entries.map(entry => entry.summary), ticks)

@@ -839,3 +839,12 @@ test "--why has no warning for a longer run that no trial needs" with scenarios 
     expect run.stdout.contains("p0      baseline       2") and run.stderr == ""
   })
 }
+
+test "a warning is one line, with the whole name as the report shows it" with scenarios {
+  (in_file, shown) =
+    each((`a\nb\u001b[31m`, "a\u{fffd}b\u{fffd}[31m"), ("x".repeat(2000), "x".repeat(2000)))
+  with_tool(() => {
+    study = busy([:always_and_safe]).replace("p0", in_file)
+    expect run_command("- -n 1", input: study).stderr == warning(shown)
+  })
+}

@@ -1,8 +1,8 @@
-// Says when two policies' names would look alike in a report.
+// Says how a policy's name is shown, and when two would look alike.
 import unicode
 
 // As a table prints it, on one line and with U+FFFD for each character that isn't safe to print.
-fn shown(name: Str) -> Text { unicode.format_table([[name]], []).trim_suffix("\n") }
+pub fn shown(name: Str) -> Text { unicode.format_table([[name]], []).trim_suffix("\n") }
 
 // Two names are the same if their keys are. Spaces around a name, which kind each space is,
 // invisible characters and how its accents were typed don't make it another name.

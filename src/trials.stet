@@ -15,13 +15,15 @@ part proofs/trials
 pub type Engine = vector | plain
 
 // A trial's outcome depends on the seed and its number, and not on the engine, the number of cores
-// or how many other trials there are.
+// or how many other trials there are. Before a policy that's too large for the lanes runs plainly
+// in their place, `warn` is given its position.
 pub fn run(
   scenario: Scenario,
   policies: [Policy],
   seed: u64,
   count: Size,
   engine: Engine,
+  warn: fn(Int),
 ) -> List<Summary> {
   // Each policy is judged on the same trials, once each, and the engine makes no difference.
   claim result.size == policies.size
@@ -41,6 +43,11 @@ pub fn run(
   }
 
   claim if engine is :plain { run_in_lanes never called }
+
+  // The warnings all come first, so that nobody waits for one slow policy to hear of the next.
+  for at, policy in policies {
+    if engine is :vector and not vector.fits(scenario, policy) { warn(at) }
+  }
 
   if engine is :plain or not policies.any(policy => vector.fits(scenario, policy)) {
     return policies.map(policy => run_plainly(scenario, policy, seed, count))
@@ -81,12 +88,14 @@ pub fn watch(scenario: Scenario, policy: Policy, seed: u64, trial: u32, length: 
 }
 
 // How long each of these trials takes to recover. It's quickest if they're in `by_outage`'s order.
+// It calls `warn` first if they're too large for the lanes, and have to run plainly in their place.
 pub fn recoveries(
   scenario: Scenario,
   policy: Policy,
   seed: u64,
   numbers: [u32],
   engine: Engine,
+  warn: fn(),
 ) -> List<Ticks?> {
   claim result.size == numbers.size
   claim every at, trial in numbers {
@@ -97,6 +106,7 @@ pub fn recoveries(
 
   if numbers.is_empty() { return [] }
   if engine is :plain or not vector.fits(scenario, policy) {
+    if engine is :vector { warn() }
     return parallel.map(
       numbers,
       trial => plain.run(scenario, policy, Dice.new(seed, trial)).recovery,

@@ -16,7 +16,8 @@ fn expect_agreement(scenario: Scenario, policy: Policy, seed: u64) {
   if fits(scenario, policy) {
     expect run(scenario, policy, dice) == expected
   } else {
-    expect all_trials.run(scenario, [policy], seed, lanes, :vector) == [summary.summarize(expected)]
+    expect all_trials.run(scenario, [policy], seed, lanes, :vector, _ => {})
+      == [summary.summarize(expected)]
   }
 }
 
