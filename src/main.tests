@@ -848,3 +848,78 @@ test "a warning is one line, with the whole name as the report shows it" with sc
     expect run_command("- -n 1", input: study).stderr == warning(shown)
   })
 }
+
+test "refused requests use up their attempts as quickly as their delays say" with scenarios {
+  study = """
+    \{
+      "traffic": \{ "per_second": 400 },
+      "service": \{ "per_second": 5000, "queue_limit": 0 },
+      "outage": \{ "shortest": "2s", "longest": "2s" },
+      "timeout": "1s", "duration": "1m",
+      "policies": [
+        \{ "name": "quick", "attempts": 11, "delay": "100ms" },
+        \{ "name": "slow", "attempts": 2, "delay": "1500ms" }
+      ]
+    }
+    """
+
+  expected = """
+    1 outage for each policy, with seed 1
+
+    policy  verdict  recovered  median   p95  worst  abandoned  wasted work
+    quick   safe           1/1    0.0s  0.0s   0.0s       1.7%         0.0%
+    slow    safe           1/1    0.0s  0.0s   0.0s       0.8%         0.0%
+
+    Totals over all trials
+    policy  requests  served  abandoned  waiting  attempts  wasted
+    quick      24000   23600        400        0     30200       0
+    slow       24000   23800        200        0     24800       0
+
+    Safe choices for a target of 10.0s
+    policy   p95  abandoned
+    slow    0.0s       0.8%
+    quick   0.0s       1.7%
+
+    """
+
+  expect_target(study, "-n 1", "10s", expected, exit_code: 0)
+}
+
+test "the budget grants a tick's refused attempts before its timed-out ones" with scenarios {
+  study = """
+    \{
+      "traffic": \{ "per_second": 2 },
+      "service": \{ "per_second": 10, "queue_limit": 2 },
+      "outage": \{ "shortest": "4s", "longest": "4s" },
+      "timeout": "2s", "tick": "1s", "duration": "12s", "settle": "2s",
+      "policies": [
+        \{ "name": "budget", "attempts": 2, "delay": "3s",
+          "budget": \{ "percent": 50, "reserve": 0 } }
+      ]
+    }
+    """
+
+  expected = """
+    Trial 1 of budget, with seed 1: outage 4.0s, recovery 1.0s
+
+    until  requests  served  abandoned  waiting  attempts  wasted  backlog
+     1.0s         2       0          0        2         2       0        2
+     2.0s         2       0          3        1         2       0        2
+     3.0s         2       0          1        2         2       0        2
+     4.0s         2       0          1        3         2       0        2
+     5.0s         2       3          0        2         3       2        0
+     6.0s         2       3          0        1         3       0        0
+     7.0s         2       3          0        0         3       0        0
+     8.0s         2       2          0        0         2       0        0
+     9.0s         2       2          0        0         2       0        0
+    10.0s         2       2          0        0         2       0        0
+    11.0s         2       2          0        0         2       0        0
+    12.0s         2       2          0        0         2       0        0
+
+    """
+
+  with_tool(() => {
+    expect run_command("- --watch budget --every 1s{each("", " --plain")}", input: study)
+      == CommandResult { stdout: expected }
+  })
+}
