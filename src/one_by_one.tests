@@ -47,16 +47,19 @@ fn World.step(edit self, tick: Int) {
   fresh = arrivals.fewest + @dice.below(arrivals.choices, tick, :arrivals)
   for _ in 0..fresh { @requests.push(Request { state: :due(tick) }) }
 
-  var failed = @send(tick, capacity)
+  refused = @send(tick, capacity)
   for _ in 0..min(capacity, @queue.size) {
     attempt = @queue.remove(0)
     if attempt.has_timed_out { @wasted += 1 } else { @requests[attempt.caller].state = :served }
   }
 
-  failed.extend(@time_out(tick))
-  @retry(tick, failed, fresh)
+  late = @time_out(tick)
+  @credit += fresh * (@policy.budget?.percent else 0)
+  @retry(tick, refused, failed_at: tick)
+  @retry(tick, late, failed_at: tick + 1)
+  @credit = min(@credit, 100 * (@policy.budget?.reserve else 0) + 99)
   @history.push(Health {
-    had_trouble: is_down or not failed.is_empty(),
+    had_trouble: is_down or not refused.is_empty() or not late.is_empty(),
     has_backlog: not @queue.is_empty(),
     has_retries: @requests.any(request => request.state is :due(_)),
   })
@@ -100,15 +103,15 @@ fn World.time_out(edit self, tick: Int) -> List<Int> {
   @choose(batch, missed, tick, :timeouts)
 }
 
-fn World.retry(edit self, tick: Int, failed: [Int], fresh: Int) {
+// A refusal happens as its tick begins, and a timeout as it ends, which is when the next begins.
+fn World.retry(edit self, tick: Int, failed: [Int], failed_at: Int) {
   for caller in failed { @requests[caller].state = :abandoned }
   var hopeful = failed.filter(caller => @requests[caller].tries <= @policy.delays.size)
 
-  if @policy.budget is some(budget) {
-    credit = @credit + fresh * budget.percent
-    denied = @choose(hopeful, max(hopeful.size - credit / 100, 0), tick, :budget)
+  if @policy.budget is not none {
+    denied = @choose(hopeful, max(hopeful.size - @credit / 100, 0), tick, :budget)
     hopeful.retain(caller => not denied.has(caller))
-    @credit = min(credit - 100 * hopeful.size, 100 * budget.reserve + 99)
+    @credit -= 100 * hopeful.size
   }
 
   for retry, window in @policy.delays {
@@ -118,7 +121,7 @@ fn World.retry(edit self, tick: Int, failed: [Int], fresh: Int) {
     for place, caller in group {
       delay = window.shortest + ((place + 1) * width - phase - 1) / group.size
       expect window.shortest <= delay <= window.longest
-      @requests[caller].state = :due(tick + 1 + delay)
+      @requests[caller].state = :due(max(failed_at + delay, tick + 1))
     }
   }
 }

@@ -40,6 +40,18 @@ pub proof fn attempts_are_limited(trial: Model, tick: Ticks) {
   trial.balances(tick)
 }
 
+// Without jitter, a refused request is sent again exactly its delay later, or in the next tick if
+// that's zero. A timeout comes as its tick ends, so its delay counts from the next. Only a budget
+// can hold one back.
+pub proof fn retries_are_on_time(trial: Model, retry: Int, tick: Ticks) {
+  require 0 <= retry < trial.policy.delays.size, trial.policy.delays[retry].width() == 1
+
+  spec delay = trial.policy.delays[retry].shortest
+  spec due = trial.refused(tick - max(delay, 1))[retry] + trial.late(tick - 1 - delay)[retry]
+  claim trial.sent(tick)[retry + 1] <= due
+  claim if trial.policy.budget is none { trial.sent(tick)[retry + 1] == due }
+}
+
 spec fn all_granted(trial: Model, tick: Int) -> Int { trial.totals(:retried, trial.limit(), tick) }
 
 // No stretch of ticks is granted more than it earns, besides the reserve and a part of one retry.
