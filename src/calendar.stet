@@ -191,6 +191,30 @@ inline fn Spread.advance(
   }
 }
 
+// What `advance` will give for this tick, which has to be its next, if nothing fails in it.
+pub inline fn Calendar.peek(self, dice: ProofOnly<RowDice>, tick: Size) -> Counts<T> {
+  spec first = tick - tick % block
+  claim every k in 0..lanes {
+    if @is_sound(dice, @retry, @window, first, tick) {
+      result[k].wide() == @pending(k, first, tick, tick)
+    }
+  }
+
+  if @window.shortest > 0 { return @wait.peek() }
+
+  place = tick % block
+  match @spread {
+    :together => empty()
+    :narrow(narrow) =>
+      plus(minus(narrow.quotients, narrow.expiring.peek()), from_short(narrow.extras[0]))
+    :wide(wide) => {
+      extras = plus(from_short<T>(wide.soon[place]), from_short<T>(wide.tally.due(place)))
+      plus(minus(wide.quotients, wide.expiring.peek()), extras)
+    }
+    :vast(vast) => vast.blocks[vast.current][place]
+  }
+}
+
 // This has to be called after the last tick of each block.
 pub inline fn Calendar.end_block(edit self, dice: ProofOnly<RowDice>, first: ProofOnly<Int>) {
   spec retry = old @retry
@@ -303,6 +327,13 @@ inline fn Delay.pass(edit self, row: Counts<T>, edit earlier: Counts<T>) {
   @ring[@at] = row
   @at = if @at + 1 < @ring.size { @at + 1 } else { 0 }
   earlier = @ring[@at]
+}
+
+// The row that it will give back next.
+inline fn Delay.peek(self) -> Counts<T> {
+  claim every k in 0..lanes { @ring.size == 1 or result[k].wide() == @ahead(k, 0) }
+
+  @ring[if @at + 1 < @ring.size { @at + 1 } else { 0 }]
 }
 
 // How much a count has grown since it was given that long ago.
