@@ -28,6 +28,8 @@
 13. From a trial's start to any tick, noise moves the number of requests by no more than
     `noise_percent` of the usual number.
 14. No two policies in a report have names that are shown alike.
+15. Without jitter, a refused request is sent again exactly its delay later, or in the next tick if
+    that's zero.
 
 ## Other rules that a user would notice
 
@@ -41,7 +43,11 @@
   tick. A `tick` of `1s` avoids it.
 - Different seeds nearly always give different outages, but needn't. About one pair in 4,000 shares
   most of a million trials, as 39 and 61 do.
-- An attempt that fails in one tick is retried in the next at the earliest, even with no delay.
+- A refusal happens as its tick begins and a timeout as its tick ends, and a delay counts from
+  there. But no attempt is retried in the tick that it failed in, even with no delay.
+- A tick's refused attempts and its timed-out ones are two groups. Each is granted by the budget and
+  spread over its jitter window by itself, with the same rolls. The refused are granted first, and
+  the reserve's limit applies only after both.
 - Times are read to the microsecond, and anything finer is dropped.
 - A delay that has grown to part of a tick is rounded up, and so is the low end of `equal` jitter.
   Jitter applies after `max_delay`.

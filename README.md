@@ -14,19 +14,19 @@ tmp/retry-storm examples/checkout.json
 policy       verdict  recovered  median     p95   worst  abandoned  wasted work
 no retries   safe     1000/1000    2.6s    2.6s    2.7s      11.4%         1.6%
 immediate    UNSAFE    803/1000    4.8s   never   never      28.4%        38.8%
-every 5s     UNSAFE      0/1000   never   never   never      94.1%        99.8%
-backoff      safe     1000/1000  146.0s  154.1s  154.3s       6.5%        11.2%
-with jitter  safe     1000/1000   23.6s   30.5s   31.1s       0.0%         9.6%
+every 5s     UNSAFE      0/1000   never   never   never      94.2%        99.8%
+backoff      safe     1000/1000  146.0s  154.0s  154.3s       6.4%        11.4%
+with jitter  safe     1000/1000   23.5s   30.4s   31.1s       0.0%         9.6%
 10% budget   safe     1000/1000    2.7s    2.8s    2.9s      11.4%         1.6%
 
 Totals over all trials
 policy        requests     served  abandoned  waiting   attempts     wasted
 no retries   130007666  115139458   14868208        0  130007666    1865059
 immediate    130007666   92878867   36927806   200993  242127594   58985404
-every 5s     130007666     658277  122334425  7014964  505054287  288073329
-backoff      130007666  121595203    8412463        0  170177567   15269165
-with jitter  130007666  130007666          0        0  159754013   13789869
-10% budget   130007666  115199704   14807962        0  131633167    1906965
+every 5s     130007666     605321  122433345  6969000  505262063  288131312
+backoff      130007666  121676121    8331545        0  170432186   15718770
+with jitter  130007666  130007666          0        0  159769404   13790246
+10% budget   130007666  115201350   14806316        0  131632974    1901317
 ```
 
 - **verdict** is `safe` only if every trial recovered. That's evidence about these outages, and not
@@ -56,7 +56,7 @@ tmp/retry-storm examples/checkout.json --target 1m
 ```text
 Safe choices for a target of 60.0s
 policy         p95  abandoned
-with jitter  30.5s       0.0%
+with jitter  30.4s       0.0%
 10% budget    2.8s      11.4%
 no retries    2.6s      11.4%
 ```
@@ -163,7 +163,7 @@ need `--watch`, which can't be used with `--why` or `--trials`. `--seed` applies
 |-|-|-|
 | `name` | | What the report calls it. No two may be shown alike. |
 | `attempts` | | The most tries for one request, counting the first. |
-| `delay` | `0s` | The wait before the first retry. |
+| `delay` | `0s` | The wait before the first retry, from the refusal or the timeout. |
 | `growth` | 1 | Each later delay is this many times the one before. It may have two decimal places. |
 | `max_delay` | no limit | Where delays stop growing. None may be longer than `duration`. |
 | `jitter` | `off` | `full` waits from none of the delay to all of it, and `equal` from half to all. |

@@ -353,17 +353,17 @@ test "--why finds the trials that fail with no outage, and leaves out a safe pol
 
     policy   verdict  recovered  median    p95  worst  abandoned  wasted work
     once     safe         12/12    3.0s  24.0s  24.0s      33.1%         1.7%
-    backoff  UNSAFE        0/12   never  never  never       6.4%         1.4%
+    backoff  UNSAFE        0/12   never  never  never       8.4%         1.4%
 
     Totals over all trials
     policy   requests  served  abandoned  waiting  attempts  wasted
     once         4157    2783       1374        0      4157      48
-    backoff      4157    3408        265      484      8342      48
+    backoff      4157    3410        351      396      8655      48
 
     Why trials failed (a longer run is 400.0s)
     policy   cause     trials  shortest  longest  recovery  watch
-    backoff  baseline       4      5.0s    15.0s         -      9
-    backoff  slow           8      4.0s    20.0s    356.0s      2
+    backoff  baseline       1      5.0s     5.0s         -     11
+    backoff  slow          11      4.0s    20.0s    370.0s      2
 
     """
 
@@ -466,37 +466,37 @@ test "--target lists the policies whose p95 meets it, whatever their worst" with
     policy   verdict  recovered  median    p95  worst  abandoned  wasted work
     once     safe         40/40    5.0s   6.0s   6.0s       8.0%         6.0%
     eager    UNSAFE        4/40   never  never  never      86.5%        96.2%
-    backoff  safe         40/40    9.0s  26.0s  35.0s       0.7%         9.8%
-    budget   safe         40/40    6.0s   6.0s   6.0s       7.9%         6.5%
+    backoff  safe         40/40   10.0s  30.0s  37.0s       1.2%        11.2%
+    budget   safe         40/40    6.0s   6.0s   6.0s       8.0%         6.5%
 
     Totals over all trials
     policy   requests  served  abandoned  waiting  attempts  wasted
     once        28752   26448       2304        0     28752    1690
     eager       28752    2860      24865     1027    130046   71936
-    backoff     28752   28537        215        0     32573    3083
-    budget      28752   26467       2285        0     29183    1829
+    backoff     28752   28415        337        0     32962    3587
+    budget      28752   26466       2286        0     29183    1828
 
     """
 
   with_backoff = """
-    Safe choices for a target of 26.0s
     policy     p95  abandoned
-    backoff  26.0s       0.7%
-    budget    6.0s       7.9%
+    backoff  30.0s       1.2%
+    budget    6.0s       8.0%
     once      6.0s       8.0%
 
     """
 
   without_backoff = """
-    Safe choices for a target of 25.0s
     policy   p95  abandoned
-    budget  6.0s       7.9%
+    budget  6.0s       8.0%
     once    6.0s       8.0%
 
     """
 
-  (target, added) = each(("26s", with_backoff), ("25s", without_backoff))
-  expect_target(mixed, "-n 40", target, "{usual}\n{added}", exit_code: 0)
+  target = each(30, 29, 28, 27)
+  rows = if target == 30 { with_backoff } else { without_backoff }
+  expected = "{usual}\nSafe choices for a target of {target}.0s\n{rows}"
+  expect_target(mixed, "-n 40", "{target}s", expected, exit_code: 0)
 }
 
 test "--target exits with 1 if there's no safe choice, and says so below --why" with scenarios {
@@ -506,15 +506,15 @@ test "--target exits with 1 if there's no safe choice, and says so below --why" 
     policy   verdict  recovered  median    p95  worst  abandoned  wasted work
     once     safe         20/20    5.0s   5.0s   6.0s       6.9%         5.2%
     eager    UNSAFE        3/20   never  never  never      81.5%        94.0%
-    backoff  safe         20/20    9.0s  23.0s  24.0s       0.2%         7.6%
+    backoff  safe         20/20    9.0s  27.0s  28.0s       0.6%         8.6%
     budget   safe         20/20    5.0s   6.0s   6.0s       6.8%         5.6%
 
     Totals over all trials
     policy   requests  served  abandoned  waiting  attempts  wasted
     once        14413   13421        992        0     14413     734
     eager       14413    2172      11750      491     62312   34225
-    backoff     14413   14384         29        0     15934    1176
-    budget      14413   13435        978        0     14611     801
+    backoff     14413   14332         81        0     16059    1352
+    budget      14413   13436        977        0     14611     798
 
     Why trials failed (a longer run is 1800.0s)
     policy  cause  trials  shortest  longest  recovery  watch

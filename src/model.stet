@@ -5,8 +5,8 @@
 // `decreases` gives the last tick that a function needs, and its place in that tick's work.
 import ./dice { Dice }
 import ./recovery { Pulse, Watch }
-import ./scenario { Outcome, Policy, Scenario, Ticks, max_ticks }
-import ./shares { both, chosen, is_part, is_whole, phase, placed, share, share_is, without }
+import ./scenario { Failure, Outcome, Policy, Scenario, Ticks, max_ticks }
+import ./shares { both, chosen, is_part, is_whole, phase, resent, resent_before, share_is, without }
 
 part proofs/model, proofs/shortcuts
 
@@ -147,69 +147,108 @@ pub spec fn Model.failed(self, tick: Int) -> [Int] {
   both(@refused(tick), @late(tick))
 }
 
+// A tick's refusals and its timeouts are retried as two groups.
+pub spec fn Model.group(self, failure: Failure, tick: Int) -> [Int] {
+  decreases (max(tick + 1, 0), 9)
+
+  if failure is :refusal { @refused(tick) } else { @late(tick) }
+}
+
 // The failures that weren't their request's last attempt.
-pub spec fn Model.hopeful(self, tick: Int) -> [Int] {
+pub spec fn Model.hopeful(self, failure: Failure, tick: Int) -> [Int] {
   decreases (max(tick + 1, 0), 10)
 
-  @failed(tick)[..@limit() - 1]
+  @group(failure, tick)[..@limit() - 1]
+}
+
+// The budget during a tick, before it has granted anything.
+pub spec fn Model.earned(self, tick: Int) -> Int {
+  decreases (max(tick, 0), 15)
+
+  @credit(tick) + @fresh(tick) * (@policy.budget?.percent else 0)
+}
+
+// The refusals are granted first.
+pub spec fn Model.granted_for(self, failure: Failure, tick: Int) -> Int {
+  opaque
+
+  decreases (max(tick + 1, 0), 11)
+  claim 0 <= result <= @hopeful(failure, tick).sum()
+
+  if tick < @start { return 0 }
+  if @policy.budget is none { return @hopeful(failure, tick).sum() }
+  ahead = if failure is :timeout { @hopeful(:refusal, tick).sum() } else { 0 }
+  min(@hopeful(failure, tick).sum(), max(@earned(tick) / 100 - ahead, 0))
 }
 
 pub spec fn Model.granted(self, tick: Int) -> Int {
   opaque
 
-  decreases (max(tick + 1, 0), 11)
-  claim 0 <= result <= @hopeful(tick).sum()
+  decreases (max(tick + 1, 0), 12)
+  claim result == @granted_for(:refusal, tick) + @granted_for(:timeout, tick)
+  claim 0 <= result <= @failed(tick).sum()
 
-  if tick < @start { return 0 }
-  budget = @policy.budget else return @hopeful(tick).sum()
-  min(@hopeful(tick).sum(), (@credit(tick) + @fresh(tick) * budget.percent) / 100)
+  @granted_for(:refusal, tick) + @granted_for(:timeout, tick)
 }
 
 pub spec fn Model.credit(self, tick: Int) -> Int {
   opaque
 
-  decreases (max(tick, 0), 12)
+  decreases (max(tick, 0), 14)
   claim result >= 0
 
   budget = @policy.budget else return 0
   if tick <= @start { return 100 * budget.reserve }
-  left = @credit(tick - 1) + @fresh(tick - 1) * budget.percent - 100 * @granted(tick - 1)
-  left.clamp(0, 100 * budget.reserve + 99)
+  (@earned(tick - 1) - 100 * @granted(tick - 1)).clamp(0, 100 * budget.reserve + 99)
+}
+
+pub spec fn Model.retried_for(self, failure: Failure, tick: Int) -> [Int] {
+  opaque
+
+  decreases (max(tick + 1, 0), 12)
+  claim is_part(result, @hopeful(failure, tick)) and result.sum() == @granted_for(failure, tick)
+
+  hopeful = @hopeful(failure, tick)
+  denials = hopeful.sum() - @granted_for(failure, tick)
+  without(hopeful, chosen(hopeful, denials, @dice.rolled(tick, :budget)))
 }
 
 pub spec fn Model.retried(self, tick: Int) -> [Int] {
   opaque
 
-  decreases (max(tick + 1, 0), 12)
-  claim is_part(result, @hopeful(tick)) and result.sum() == @granted(tick)
+  claim is_part(result, @failed(tick)[..@limit() - 1]) and result.sum() == @granted(tick)
 
-  denials = @hopeful(tick).sum() - @granted(tick)
-  without(@hopeful(tick), chosen(@hopeful(tick), denials, @dice.rolled(tick, :budget)))
+  both(@retried_for(:refusal, tick), @retried_for(:timeout, tick))
 }
 
-// The retries for `tick`, out of those that were granted in `failed_at`.
-pub spec fn Model.spaced(self, retry: Int, failed_at: Int, tick: Int) -> Int {
+// The retries for `tick`, out of those that were granted to one group in `failed_at`.
+pub spec fn Model.spaced(self, failure: Failure, retry: Int, failed_at: Int, tick: Int) -> Int {
   require 0 <= retry < @policy.delays.size
   decreases (max(failed_at + 1, 0), 13)
 
   window = @policy.delays[retry]
   first = phase(@dice, window.width(), failed_at, retry)
-  share(@retried(failed_at)[retry], first, window.width(), tick - failed_at - 1 - window.shortest)
+  count = @retried_for(failure, failed_at)[retry]
+  resent(failure, count, first, window, window.width(), tick - failed_at)
 }
 
-// The retries for `tick`, out of those that were granted before `until`.
-pub spec fn Model.due(self, retry: Int, until: Int, tick: Int) -> Int {
+// The retries for `tick`, out of those that were granted for this failure before `until`.
+pub spec fn Model.due_for(self, failure: Failure, retry: Int, until: Int, tick: Int) -> Int {
   opaque
 
   require 0 <= retry < @policy.delays.size
   decreases (max(until, 0), 14)
   claim result >= 0
 
-  if until <= @start {
-    0
-  } else {
-    @due(retry, until - 1, tick) + @spaced(retry, until - 1, tick)
-  }
+  if until <= @start { return 0 }
+  @due_for(failure, retry, until - 1, tick) + @spaced(failure, retry, until - 1, tick)
+}
+
+pub spec fn Model.due(self, retry: Int, until: Int, tick: Int) -> Int {
+  require 0 <= retry < @policy.delays.size
+  decreases (max(until, 0), 15)
+
+  @due_for(:refusal, retry, until, tick) + @due_for(:timeout, retry, until, tick)
 }
 
 pub spec data Sums {

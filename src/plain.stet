@@ -5,8 +5,8 @@
 import ./dice { Dice, Purpose }
 import ./model { Model }
 import ./recovery { Pulse, Watch, is_recovery }
-import ./scenario { Count, Outcome, Policy, Scenario, Ticks, Window, max_ticks }
-import ./shares { chosen_at, share }
+import ./scenario { Count, Failure, Outcome, Policy, Scenario, Ticks, Window, max_ticks }
+import ./shares { chosen_at, resent, share }
 import ./timeline { Period, Timeline, end_of }
 
 part proofs/plain
@@ -253,16 +253,15 @@ fn Trial.step(edit self, tick: Ticks) {
   @work(capacity, proof_only(tick))
   late = @time_out(tick)
   prove @stale == model.queued(tick + 1) - model.live(tick + 1)
-  failed: ByAttempt = List.filled_by(refused.size, attempt => refused[attempt] + late[attempt])
-  prove failed == model.failed(tick) by { unfold model.failed(tick) }
-  @retry(tick, failed, sent[0])
+  had_trouble = is_down or refused.sum() + late.sum() > 0
+  @retry_all(tick, refused, late, sent[0])
   prove @has_sums(tick + 1) by {
     unfold model.sums(tick + 1)
     model.admits(tick)
   }
 
   prove @retries_waiting() == model.waiting(tick + 1) - model.live(tick + 1)
-  @note_health(tick, is_down or failed.sum() > 0)
+  @note_health(tick, had_trouble)
   prove @history[@history.size - 1] == model.pulse(tick)
   proof unfold model.watch(tick + 1)
 }
@@ -273,8 +272,8 @@ fn Trial.queued(self) -> Count { @stale + @callers_in_queue() }
 
 // Returns this tick's new requests, and the retries that have come due.
 fn Trial.send(edit self, tick: Ticks) -> ByAttempt {
-  proved require @has_retries(0, tick, tick)
-  claim result == @model().sent(tick) and @has_retries(0, tick, tick + 1)
+  proved require @has_retries(tick, tick)
+  claim result == @model().sent(tick) and @has_retries(tick, tick + 1)
   claim result.size == @policy.attempt_limit()
   claim @unaccounted() == (old self).unaccounted() + result.sum()
   claim result[0] == @dice.new_requests(@scenario, tick) and @requests == old @requests + result[0]
@@ -393,16 +392,23 @@ fn Trial.time_out(edit self, tick: Ticks) -> ByAttempt {
   choose(oldest.admitted, oldest.unanswered, @dice, tick, :timeouts)
 }
 
-// A request is abandoned if it has used its last attempt, or if the budget has no retry for it.
-fn Trial.retry(edit self, tick: Ticks, take failed: ByAttempt, fresh: Count) {
+// The refused are granted first, and the reserve's limit only applies after both groups.
+fn Trial.retry_all(
+  edit self,
+  tick: Ticks,
+  take refused: ByAttempt,
+  take late: ByAttempt,
+  fresh: Count,
+) {
   spec model = (old self).model()
-  proved require failed == model.failed(tick) and fresh == model.fresh(tick)
-  proved require @credit == model.credit(tick) and @has_retries(0, tick, tick + 1)
-  claim @credit == model.credit(tick + 1) and @has_retries(0, tick + 1, tick + 1)
+  proved require refused == model.refused(tick) and late == model.late(tick)
+  proved require fresh == model.fresh(tick)
+  proved require @credit == model.credit(tick) and @has_retries(tick, tick + 1)
+  claim @credit == model.credit(tick + 1) and @has_retries(tick + 1, tick + 1)
   claim @abandoned == old @abandoned + model.failed(tick).sum() - model.granted(tick)
-  claim @unaccounted() == (old self).unaccounted() - (old failed).sum()
+  claim @unaccounted() == (old self).unaccounted() - (old refused).sum() - (old late).sum()
   claim every a in 0..@policy.delays.size {
-    @not_retried(a) >= (old self).not_retried(a) - (old failed)[a]
+    @not_retried(a) >= (old self).not_retried(a) - (old refused)[a] - (old late)[a]
   }
 
   claim if @policy.budget is some(budget) {
@@ -411,41 +417,69 @@ fn Trial.retry(edit self, tick: Ticks, take failed: ByAttempt, fresh: Count) {
       and @credit < 100 * (budget.reserve + 1)
   }
 
+  if @policy.budget is some(budget) { @credit += fresh * budget.percent }
+  @retry(tick, :refusal, refused)
+  @retry(tick, :timeout, late)
+  if @policy.budget is some(budget) { @credit = min(@credit, budget.most_kept()) }
+  prove @credit == model.credit(tick + 1) by { unfold model.credit(tick + 1) }
+}
+
+// A request is abandoned if it has used its last attempt, or if the budget has no retry for it.
+fn Trial.retry(edit self, tick: Ticks, failure: Failure, take failed: ByAttempt) {
+  spec model = (old self).model()
+  spec granted = model.granted_for(failure, tick)
+  proved require failed == model.group(failure, tick) and @credit == model.credit_for(failure, tick)
+  proved require @has_some_retries(failure, 0, tick)
+  claim @has_some_retries(failure, @policy.delays.size, tick)
+  claim @credit == old @credit - if @policy.budget is none { 0 } else { 100 * granted }
+  claim @abandoned == old @abandoned + (old failed).sum() - granted
+  claim @unaccounted() == (old self).unaccounted() - (old failed).sum()
+  claim @retries_waiting() == (old self).retries_waiting() + granted
+  claim every a in 0..@policy.delays.size {
+    @not_retried(a) >= (old self).not_retried(a) - (old failed)[a]
+  }
+
   @abandoned += failed.remove(@policy.delays.size)
 
   wanted = failed.sum()
-  denied = choose(failed, wanted - @spend(wanted, fresh), @dice, tick, :budget)
+  denied = choose(failed, wanted - @spend(wanted), @dice, tick, :budget)
   @abandoned += denied.sum()
-  prove failed == model.hopeful(tick)
-  prove denied.sum() == wanted - model.granted(tick) by { unfold model.granted(tick) }
-  prove @credit == model.credit(tick + 1) by { unfold model.credit(tick + 1) }
-  prove every a, count in failed { count - denied[a] == model.retried(tick)[a] } by {
-    unfold model.retried(tick)
+  prove failed == model.hopeful(failure, tick)
+  prove denied.sum() == wanted - granted by { model.grants(failure, tick) }
+  prove every a, count in failed { count - denied[a] == model.retried_for(failure, tick)[a] } by {
+    unfold model.retried_for(failure, tick)
   }
 
   spec before = @unaccounted()
   for attempt, count in failed {
-    invariant @has_retries(attempt, tick, tick + 1)
+    invariant @has_some_retries(failure, attempt, tick)
     invariant @unaccounted() == before - failed[..attempt].sum() + denied[..attempt].sum()
     invariant every a in 0..@policy.delays.size {
       @due_for(a + 1) <= (old self).due_for(a + 1) + if a < attempt { failed[a] } else { 0 }
     }
 
-    @schedule(tick, attempt, count - denied[attempt], @policy.delays[attempt])
+    @schedule(tick, failure, attempt, count - denied[attempt], @policy.delays[attempt])
   }
 }
 
-// Adds what `fresh` new requests earn to the budget, and returns how many retries it grants.
-fn Trial.spend(edit self, wanted: Count, fresh: Count) -> Count {
-  budget = @policy.budget else return wanted
-  credit = @credit + fresh * budget.percent
-  granted = min(wanted, credit / 100)
-  @credit = min(credit - 100 * granted, budget.most_kept())
+// Returns how many retries the budget grants.
+fn Trial.spend(edit self, wanted: Count) -> Count {
+  if @policy.budget is none { return wanted }
+
+  granted = min(wanted, @credit / 100)
+  @credit -= 100 * granted
   granted
 }
 
 // Spaces the requests evenly over the window, from a random starting point.
-fn Trial.schedule(edit self, tick: Ticks, failed_attempt: Int, count: Count, window: Window) {
+fn Trial.schedule(
+  edit self,
+  tick: Ticks,
+  failure: Failure,
+  failed_attempt: Int,
+  count: Count,
+  window: Window,
+) {
   spec first = shares.phase(old @dice, window.width(), tick, failed_attempt)
   proved require 0 <= failed_attempt < @policy.delays.size
   claim every a in 1..@policy.attempt_limit() {
@@ -453,7 +487,7 @@ fn Trial.schedule(edit self, tick: Ticks, failed_attempt: Int, count: Count, win
       @due_at(t, a)
         == (old self).due_at(t, a)
           + if a == failed_attempt + 1 {
-            share(count, first, window.width(), t - tick - 1 - window.shortest)
+            resent(failure, count, first, window, window.width(), t - tick)
           } else {
             0
           }
@@ -475,8 +509,8 @@ fn Trial.schedule(edit self, tick: Ticks, failed_attempt: Int, count: Count, win
       every t: Int {
         @due_at(t, a)
           == (old self).due_at(t, a)
-            + if a == failed_attempt + 1 and t < tick + 1 + window.shortest + slot {
-              share(count, first, width, t - tick - 1 - window.shortest)
+            + if a == failed_attempt + 1 {
+              resent(failure, count, first, window, slot, t - tick)
             } else {
               0
             }
@@ -493,7 +527,7 @@ fn Trial.schedule(edit self, tick: Ticks, failed_attempt: Int, count: Count, win
     prove due_by_now - placed == share(count, first, width, slot)
 
     if due_by_now > placed {
-      due_tick = tick + 1 + window.shortest + slot
+      due_tick = tick + failure.ticks_until_retry(window.shortest + slot)
       @due.get_or_insert((due_tick, failed_attempt + 1), 0) += due_by_now - placed
     }
 

@@ -59,7 +59,7 @@ test "one retry each keeps a service down that would have recovered" {
 test "a full queue refuses attempts, which costs the service nothing" {
   // The 30 that were refused come back in ticks 5 to 7.
   scenario = Scenario { ..small_outage(20), queue_limit: 0 }
-  expect run_once(scenario, Policy { timeout: 1, delays: [Window.exactly(4)] }) == Outcome {
+  expect run_once(scenario, Policy { timeout: 1, delays: [Window.exactly(5)] }) == Outcome {
     requests: 200,
     served: 200,
     abandoned: 0,
@@ -77,7 +77,7 @@ test "a service that's only slowed down keeps serving" {
 
 test "a trial hasn't recovered while retries are still waiting" {
   scenario = Scenario { ..small_outage(20), queue_limit: 0 }
-  outcome = run_once(scenario, Policy { timeout: 1, delays: [Window.exactly(17)] })
+  outcome = run_once(scenario, Policy { timeout: 1, delays: [Window.exactly(18)] })
   expect outcome.waiting == 10 and outcome.recovery is none
 }
 
@@ -109,7 +109,7 @@ test "retries that swamp the service again undo its recovery" {
   // The herd is refused in tick 0 and comes back in tick 10, when most of it is refused for good.
   // New requests that it crowds out are served in tick 20.
   scenario = Scenario { ..small_outage(20), ticks: 30, queue_limit: 0, herd: 100 }
-  expect run_once(scenario, Policy { timeout: 1, delays: [Window.exactly(9)] }).recovery == 8
+  expect run_once(scenario, Policy { timeout: 1, delays: [Window.exactly(10)] }).recovery == 8
 }
 
 test "no attempt number is favored when some have to be chosen" {
@@ -125,23 +125,31 @@ test "no attempt number is favored when some have to be chosen" {
 }
 
 // How many retries come due in each of the first eight ticks, if `count` fail in tick 0.
-fn scheduled(count: Count, window: Window, dice: Dice) -> List<Int> {
+fn scheduled(failure: Failure, count: Count, window: Window, dice: Dice) -> List<Int> {
   policy = Policy { timeout: 1, delays: [window] }
   var trial = Trial { scenario: small_outage(20), policy, dice, outage_end: 3 }
-  trial.schedule(0, 0, count, window)
+  trial.schedule(0, failure, 0, count, window)
   List.filled_by(8, tick => trial.due.get((tick, 1)) else 0)
 }
 
 test "jitter spreads retries evenly over their window, and loses none" (count: u32, dice: Dice) {
-  due = scheduled(count, Window { shortest: 2, longest: 5 }, dice)
+  due = scheduled(:timeout, count, Window { shortest: 2, longest: 5 }, dice)
   expect due[3..7].sum() == count and due.sum() == count
   expect due[3..7].all(share => count / 4 <= share <= count / 4 + 1)
+}
+
+test "a refusal's retry comes a tick sooner than a timeout's, but not in its own tick" (
+  dice: Dice,
+) {
+  window = Window { shortest: 0, longest: 3 }
+  expect scheduled(:timeout, 8, window, dice) == [0, 2, 2, 2, 2, 0, 0, 0]
+  expect scheduled(:refusal, 8, window, dice) == [0, 4, 2, 2, 0, 0, 0, 0]
 }
 
 test "a lone retry is equally likely to get each delay" {
   var seen = [0; 8]
   for trial in 0..2000 {
-    due = scheduled(1, Window { shortest: 2, longest: 5 }, Dice.new(1, u32(trial)))
+    due = scheduled(:timeout, 1, Window { shortest: 2, longest: 5 }, Dice.new(1, u32(trial)))
     for tick, count in due { seen[tick] += count }
   }
 

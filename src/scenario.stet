@@ -82,6 +82,17 @@ pub fn Window.exactly(delay: Ticks) -> Window { Window { shortest: delay, longes
 
 pub fn Window.width(self) -> Int { @longest - @shortest + 1 }
 
+// A refusal happens as its tick begins, and a timeout as its tick ends.
+pub type Failure = refusal | timeout
+
+// How many ticks after the failure's own a retry is sent. It's never in the same one.
+pub fn Failure.ticks_until_retry(self, delay: Ticks) -> Int {
+  match self {
+    :refusal => max(delay, 1)
+    :timeout => delay + 1
+  }
+}
+
 // All the clients share one budget. Each new request earns `percent` hundredths of a retry, and
 // up to `reserve` whole retries are kept from one tick to the next. The reserve starts full.
 pub data Budget { percent: BudgetPercent, reserve: Requests = 0 }

@@ -1,6 +1,6 @@
 // The two ways in which requests are shared out, as formulas that only proofs use.
 import ./dice { Dice, scaled }
-import ./scenario { Retry }
+import ./scenario { Failure, Retry, Window }
 
 pub spec fn is_part(part: [Int], whole: [Int]) -> Bool {
   part.size == whole.size and every i in 0..whole.size { 0 <= part[i] <= whole[i] }
@@ -90,6 +90,40 @@ pub spec fn share(count: Int, phase: Int, width: Int, slot: Int) -> Int {
   unfold placed(count, phase, width, slot + 1)
   unfold placed(count, phase, width, slot)
   placed(count, phase, width, slot + 1) - placed(count, phase, width, slot)
+}
+
+// Of those in a window's first `slots`, this many are sent `after` ticks after they failed. A
+// refused request with no delay has to wait for the next tick.
+pub spec fn resent(
+  failure: Failure,
+  count: Int,
+  phase: Int,
+  window: Window,
+  slots: Int,
+  after: Int,
+) -> Int {
+  require count >= 0, 0 <= phase < window.width()
+
+  if after < 1 { return 0 }
+  slot = after - window.shortest - if failure is :timeout { 1 } else { 0 }
+  is_joined = failure is :refusal and after == 1 and slot - 1 < slots
+  (if slot < slots { share(count, phase, window.width(), slot) } else { 0 })
+    + if is_joined { share(count, phase, window.width(), slot - 1) } else { 0 }
+}
+
+// Of all the window's, this many are sent sooner than that.
+pub spec fn resent_before(
+  failure: Failure,
+  count: Int,
+  phase: Int,
+  window: Window,
+  after: Int,
+) -> Int {
+  require count >= 0, 0 <= phase < window.width()
+
+  if after <= 1 { return 0 }
+  slots = after - window.shortest - if failure is :timeout { 1 } else { 0 }
+  placed(count, phase, window.width(), slots)
 }
 
 // Each slot gets the quotient of the count by the width. The remainders add up from slot to slot,

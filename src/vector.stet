@@ -5,6 +5,7 @@
 import ./calendar { Calendar, Tables, horizon }
 import ./counter { Counter, Totals }
 import ./dice { Dice, Rolls, RowDice }
+import ./early { EarlyCalendar }
 import ./health { Health }
 import ./model { Model, Sums, tick_in }
 import ./plain
@@ -14,18 +15,18 @@ import ./rows {
   Counts, Lane, Row, block, each_count, each_lane, each_short, empty, excess, from_wide, greatest,
   is_zero, lane_size, lanes, least, minus, plus, widen, wrapped, zeros,
 }
-import ./scenario { Budget, Outcome, Policy, Retry, Scenario, Ticks, max_ticks }
+import ./scenario { Budget, Failure, Outcome, Policy, Retry, Scenario, Ticks, max_ticks }
 import ./shares { chosen, chosen_by }
 import ./storm { Storm }
 import ./timetable { Rates, Timetable }
 
 part proofs/fits, proofs/vector
 
-// Short lanes are exact while no tick has more attempts than this. Then a tick's failures, which
-// come from two batches, leave a lane's top bit clear.
+// Short lanes are exact while no tick has more attempts than this. Then a tick's failures leave a
+// lane's top bit clear.
 const most_short: u16 = (1 << 14) - 1
 
-// A calendar's count may be up to its width more than any tick's failures.
+// A calendar's count may be up to its width more than two ticks' failures.
 const widest_short = 1 << 15
 
 type Trials<T: Lane> {
@@ -44,10 +45,12 @@ type Trials<T: Lane> {
   models: ProofOnly<List<Model>>,  // what each lane follows
   queue: Queue,
   health: Health,
-  batches: List<Counts<T>>,  // the queue's ring of batches, with a row for each attempt number
-  failed: List<Counts<T>>,   // this tick's failures, by attempt number
-  calendars: List<Calendar<T>>,
-  due: Counts<T>,  // the retries for the next tick, which are in its batch already
+  batches: List<Counts<T>>,       // the queue's ring of batches, with a row for each attempt number
+  failed: List<Counts<T>>,        // one group of this tick's failures, by attempt number
+  refused: List<Counts<T>>,       // this tick's refusals that have been granted a retry
+  calendars: List<Calendar<T>>,   // for the retries of timeouts
+  early: List<EarlyCalendar<T>>,  // for those of refusals, if there can be any
+  due: Counts<T>,                 // the retries for the next tick, which are in its batch already
   credit: Row,
 
   requests: Counter = Counter {},
@@ -221,6 +224,20 @@ fn Plan.calendars<T: Lane>(self) -> List<Calendar<T>> {
   )
 }
 
+fn Plan.early_calendars<T: Lane>(self) -> List<EarlyCalendar<T>> {
+  proved require @suits<T>()
+  claim result.size == if @scenario.queue_limit is none { 0 } else { @policy.delays.size }
+  claim every retry, calendar in result {
+    every dice: RowDice { calendar.is_empty_at(dice, retry, @policy.delays[retry], 0) }
+  }
+
+  if @scenario.queue_limit is none { return [] }
+  List.filled_by(
+    @policy.delays.size,
+    retry => EarlyCalendar<T>.new(@policy.delays[retry], retry, @tables),
+  )
+}
+
 fn Trials.new(plan: Plan, keys: Row) -> Trials<T> {
   proved require plan.suits<T>()
   claim result.is_between_blocks() and result.is_of(plan) and result.now == 0 by {
@@ -242,7 +259,9 @@ fn Trials.new(plan: Plan, keys: Row) -> Trials<T> {
     health: Health.new(outage_end),
     batches: List.filled(batch_count * policy.attempt_limit(), empty<T>()),
     calendars: plan.calendars<T>(),
+    early: plan.early_calendars<T>(),
     failed: List.filled(policy.attempt_limit(), empty<T>()),
+    refused: List.filled(policy.attempt_limit(), empty<T>()),
     credit: [u32(100 * (policy.budget?.reserve else 0)); lanes],
   }
 }
@@ -512,7 +531,7 @@ fn Trials.skip(edit self, plan: Plan, resume: Ticks) {
 }
 
 fn Trials.abandon_scheduled(edit self) {
-  proved require @is_between_blocks()
+  proved require @is_between_blocks() and @models[0].scenario.queue_limit is none
   claim every k, model in @models {
     @abandoned.earlier[k] == (old @abandoned).earlier[k] + model.all_scheduled(@failed.size, @now)
       and @attempts.earlier[k] == (old @attempts).earlier[k] + model.promised(@failed.size, @now)
@@ -686,7 +705,12 @@ inline fn Trials.step(edit self, policy: Policy, rates: Rates, tick: Ticks) -> B
   @batches[newest] = fresh
   failures = @queue.step(widen(sent), capacity, @models, proof_only(tick))
   oldest = @queue.newest * @failed.size
-  @refuse(newest, sent, failures.refused, tick)
+  if policy.budget is some(budget) { @earn(budget, widen(fresh)) }
+  prove every k in 0..lanes { @credit[k] == models[k].earned(tick) } by {
+    credit_fits(models[k], tick)
+  }
+
+  @refuse(policy, newest, sent, failures.refused, tick)
   prove every k in 0..lanes {
     has_ring(@batches, @queue.newest, k, models[k], tick + 1)
       and has_counts(@batches, oldest, models[k].oldest(tick), k)
@@ -695,10 +719,13 @@ inline fn Trials.step(edit self, policy: Policy, rates: Rates, tick: Ticks) -> B
     turns_ring(@batches, old @queue.newest, @queue.newest, k, models[k], tick)
   }
 
-  @time_out(oldest, failures, tick)
+  @time_out(policy, oldest, failures, tick)
+  if policy.budget is some(budget) { @credit = least(@credit, [u32(budget.most_kept()); lanes]) }
+  prove every k in 0..lanes { @credit[k] == models[k].credit(tick + 1) } by {
+    keeps_credit(models[k], tick)
+  }
 
   all_failures = plus(failures.refused, failures.late)
-  @give_up(policy, all_failures, fresh, tick)
   prove every k in 0..lanes {
     @abandoned.recent[k] == models[k].sums(tick + 1).abandoned - models[k].sums(first).abandoned
   }
@@ -714,7 +741,8 @@ inline fn Trials.step(edit self, policy: Policy, rates: Rates, tick: Ticks) -> B
   }
 
   spec batches = @batches
-  @retry(oldest, tick)
+  @retry_timeouts(oldest, tick)
+  @retry_refusals(oldest, tick)
   prove every k in 0..lanes { has_ring(@batches, @queue.newest, k, models[k], tick + 1) } by {
     keeps_ring(@batches, batches, @queue.newest, k, models[k], tick + 1)
   }
@@ -723,22 +751,31 @@ inline fn Trials.step(edit self, policy: Policy, rates: Rates, tick: Ticks) -> B
   true
 }
 
-// Moves the attempts that were refused from the batch that begins at `first` to `failed`.
-inline fn Trials.refuse(edit self, first: Size, sent: Counts<T>, refused: Row, tick: Ticks) {
-  proved require @is_stepping(tick) and is_blank(@failed)
+// Takes the attempts that were refused out of the batch that begins at `first`, and puts those that
+// will be retried in `refused`.
+inline fn Trials.refuse(
+  edit self,
+  policy: Policy,
+  first: Size,
+  sent: Counts<T>,
+  refused: Row,
+  tick: Ticks,
+) {
+  proved require @is_stepping(tick) and policy == @models[0].policy
+  proved require is_blank(@failed) and is_blank(@refused) and @refused.size == @failed.size
   proved require every k, model in @models {
     has_counts(@batches, first, model.sent(tick), k)
       and sent[k].wide() == model.sent(tick).sum()
       and refused[k] == model.refusals(tick)
+      and @credit[k] == model.credit_for(:refusal, tick)
   }
 
   claim @is_stepping(tick) and is_same_outside(@batches, old @batches, first, @failed.size)
-  claim every k, model in @models {
-    has_counts(@batches, first, model.admitted(tick), k)
-      and has_counts(@failed, 0, model.refused(tick), k)
-  }
+  claim is_blank(@failed) and @refused.size == @failed.size == (old @failed).size
+  claim @has_given_up(old self, @refused, :refusal, tick)
+  claim every k, model in @models { has_counts(@batches, first, model.admitted(tick), k) }
 
-  proof @draws(tick)
+  proof @draws(:refusal, tick)
   if is_zero(refused) { return }
 
   spec draws = draws_of(@models, :refusals, tick)
@@ -757,29 +794,31 @@ inline fn Trials.refuse(edit self, first: Size, sent: Counts<T>, refused: Row, t
     failed = choice.among_next(batch[attempt], proof_only(draws), proof_only(attempt))
     batch[attempt] = minus(batch[attempt], failed)
   }
+
+  @give_up(policy, proof_only(:refusal), refused, tick)
+  swap(edit @failed, edit @refused)
 }
 
-// Adds the late attempts of the batch that begins at `first` to `failed`.
-inline fn Trials.time_out(edit self, first: Size, failures: Failures, tick: Ticks) {
-  proved require @is_stepping(tick)
+// Puts in `failed` the late attempts of the batch that begins at `first`, if they'll be retried.
+inline fn Trials.time_out(edit self, policy: Policy, first: Size, failures: Failures, tick: Ticks) {
+  proved require @is_stepping(tick) and policy == @models[0].policy and is_blank(@failed)
   proved require every k, model in @models {
     has_counts(@batches, first, model.oldest(tick), k)
-      and has_counts(@failed, 0, model.refused(tick), k)
       and failures.are_of(k, model, tick)
+      and @credit[k] == model.credit_for(:timeout, tick)
   }
 
-  claim @is_stepping(tick)
-    and every k, model in @models { has_counts(@failed, 0, model.failed(tick), k) }
+  claim @is_stepping(tick) and @has_given_up(old self, @failed, :timeout, tick)
 
-  proof @draws(tick)
+  proof @draws(:timeout, tick)
   if is_zero(failures.late) { return }
 
   batch = @batches[first..][..@failed.size]
   if is_zero(minus(failures.oldest, failures.late)) {
     for attempt, edit failed in @failed {
-      invariant has_failed(@failed, old @failed, @models, tick, attempt)
+      invariant has_late(@failed, @models, tick, attempt)
 
-      failed = plus(failed, batch[attempt])
+      failed = batch[attempt]
     }
   } else {
     total = from_wide<T>(failures.oldest)
@@ -787,56 +826,55 @@ inline fn Trials.time_out(edit self, first: Size, failures: Failures, tick: Tick
     spec draws = draws_of(@models, :timeouts, tick)
     var choice = Choice.new(total, from_wide<T>(failures.late), start, proof_only(draws))
     for attempt, edit failed in @failed {
-      invariant choice.is_at(draws, attempt)
-        and has_failed(@failed, old @failed, @models, tick, attempt)
+      invariant choice.is_at(draws, attempt) and has_late(@failed, @models, tick, attempt)
 
-      failed =
-        plus(failed, choice.among_next(batch[attempt], proof_only(draws), proof_only(attempt)))
+      failed = choice.among_next(batch[attempt], proof_only(draws), proof_only(attempt))
     }
   }
+
+  @give_up(policy, proof_only(:timeout), failures.late, tick)
 }
 
 // Takes out of `failed` the requests that have used their last attempt, or are denied a retry.
-inline fn Trials.give_up(edit self, policy: Policy, failures: Row, fresh: Counts<T>, tick: Ticks) {
+inline fn Trials.give_up(
+  edit self,
+  policy: Policy,
+  failure: ProofOnly<Failure>,
+  failures: Row,
+  tick: Ticks,
+) {
   proved require @is_stepping(tick) and policy == @models[0].policy
   proved require every k, model in @models {
-    has_counts(@failed, 0, model.failed(tick), k)
-      and failures[k] == model.failed(tick).sum()
-      and fresh[k].wide() == model.fresh(tick)
-      and @credit[k] == model.credit(tick)
+    has_counts(@failed, 0, model.group(failure, tick), k)
+      and failures[k] == model.group(failure, tick).sum()
+      and @credit[k] == model.credit_for(failure, tick)
   }
 
-  claim @is_stepping(tick) and @abandoned.earlier == old @abandoned.earlier
-  claim every k, model in @models {
-    has_counts(@failed, 0, model.retried(tick), k)
-      and @failed[@failed.size - 1][k].wide() == 0
-      and @credit[k] == model.credit(tick + 1)
-      and @abandoned.recent[k]
-        == wrapped<u32>((old @abandoned).recent[k] + failures[k] - model.granted(tick))
-  }
+  claim @is_stepping(tick) and @has_given_up(old self, @failed, failure, tick)
 
-  proof @draws(tick)
-  prove every k in 0..lanes { grants(@models[k], tick) } by { is_granted(@models[k], tick) }
+  proof @draws(failure, tick)
   last = @failed.size - 1
   exhausted = widen(@failed[last])
   @abandoned.add(exhausted)
   @failed[last] = empty()
 
-  budget = policy.budget else return
+  if policy.budget is none { return }
   wanted = minus(failures, exhausted)
-  denied = minus(wanted, @spend(budget, wanted, widen(fresh)))
+  denied = minus(wanted, @spend(wanted))
   if is_zero(denied) { return }
 
   @abandoned.add(denied)
   total = from_wide<T>(wanted)
-  spec draws = draws_of(@models, :denials, tick)
+  spec draws = draws_of(@models, :denials(failure), tick)
   spec hopeful = @failed
   start = @budget_rolls.below(total, @dice, tick, :budget)
   var choice = Choice.new(total, from_wide<T>(denied), start, proof_only(draws))
   for attempt, edit failed in @failed[..last] {
     invariant choice.is_at(draws, attempt) and is_same_outside(@failed, hopeful, 0, attempt)
     invariant every done in 0..attempt {
-      every k, model in @models { @failed[done][k].wide() == model.retried(tick)[done] }
+      every k, model in @models {
+        @failed[done][k].wide() == model.retried_for(failure, tick)[done]
+      }
     }
 
     failed = minus(failed, choice.among_next(failed, proof_only(draws), proof_only(attempt)))
@@ -844,19 +882,17 @@ inline fn Trials.give_up(edit self, policy: Policy, failures: Row, fresh: Counts
 }
 
 // Empties `failed` into the calendars, and starts the next tick's batch at `first`.
-inline fn Trials.retry(edit self, first: Size, tick: Ticks) {
+inline fn Trials.retry_timeouts(edit self, first: Size, tick: Ticks) {
   spec start = tick - tick % block
   proved require @is_stepping(tick)
     and @calendars.size == @failed.size - 1
     and @has_calendars(start, tick)
-  proved require every k, model in @models {
-    has_counts(@failed, 0, model.retried(tick), k) and @failed[@failed.size - 1][k].wide() == 0
-  }
+  proved require has_retried(@failed, @models, :timeout, tick)
 
-  claim @has_calendars(start, tick + 1) and @has_retries(first, tick + 1) and is_blank(@failed)
+  claim @has_calendars(start, tick + 1) and @has_timeouts(first, tick + 1) and is_blank(@failed)
   claim is_same_outside(@batches, old @batches, first, @failed.size)
 
-  proof @draws(tick)
+  proof @draws(:timeout, tick)
   edit batch = @batches[first + 1..][..@calendars.size]
   edit failed = @failed[..@calendars.size]
   var all_due = empty<T>()
@@ -867,18 +903,19 @@ inline fn Trials.retry(edit self, first: Size, tick: Ticks) {
 
     invariant every later in retry..failed.size { failed[later] == (old @failed)[later] }
     invariant every k, model in @models {
-      all_due[k].wide() == checked<T>(model.sent(tick + 1)[1..][..retry].sum())
+      all_due[k].wide() == checked<T>(model.all_due(:timeout, retry, tick + 1))
         and every done in 0..retry {
-          failed[done][k].wide() == 0 and batch[done][k].wide() == model.sent(tick + 1)[done + 1]
+          failed[done][k].wide() == 0
+            and batch[done][k].wide() == model.due_for(:timeout, done, tick + 1, tick + 1)
         }
     }
 
     spec before = calendar
     prove every k in 0..lanes {
-      failed[retry][k].wide() == @models[k].retried(tick)[retry]
+      failed[retry][k].wide() == @models[k].retried_for(:timeout, tick)[retry]
         and 2 * failed[retry][k].wide() < lane_size<T>()
     } by {
-      prove is_drawn(@models[k], tick, retry) and tick_fits<T>(@models[k], tick)
+      prove is_drawn(@models[k], :timeout, tick, retry) and tick_fits<T>(@models[k], tick)
     }
 
     prove before.is_sound(@dice, before.retry, before.window, start, tick) by {
@@ -894,21 +931,84 @@ inline fn Trials.retry(edit self, first: Size, tick: Ticks) {
   @due = all_due
 }
 
-inline fn Trials.spend(edit self, budget: Budget, wanted: Row, fresh: Row) -> Row {
-  claim every k in 0..lanes {
-    earned = (old @credit)[k] + fresh[k] * budget.percent
-    earned > u32.max_value()
-      or (result[k] == min(wanted[k], earned / 100)
-        and @credit[k] == min(earned - 100 * result[k], budget.most_kept()))
+// Empties `refused` into the early calendars, and adds to the next tick's batch at `first`.
+inline fn Trials.retry_refusals(edit self, first: Size, tick: Ticks) {
+  proved require @is_stepping(tick) and @has_early(tick) and @has_timeouts(first, tick + 1)
+  proved require @refused.size == @failed.size and has_retried(@refused, @models, :refusal, tick)
+
+  claim @has_early(tick + 1) and @has_retries(first, tick + 1) by {
+    @sends_retries(first, tick + 1)
   }
 
-  credit = each_lane(k => @credit[k] +% fresh[k] *% u32(budget.percent))
-  granted = least(wanted, rows.hundreds(credit))
-  @credit = least(each_lane(k => credit[k] -% 100 *% granted[k]), [u32(budget.most_kept()); lanes])
+  claim is_blank(@refused) and is_same_outside(@batches, old @batches, first, @failed.size)
+
+  proof @draws(:refusal, tick)
+  edit batch = @batches[first + 1..][..@early.size]
+  edit refused = @refused[..@early.size]
+  var all_due = @due
+  for retry, edit calendar in @early {
+    invariant every other, each in @early {
+      has_early_dues(each, other, @dice, @models, if other < retry { tick + 1 } else { tick })
+    }
+
+    invariant every later in retry..refused.size {
+      refused[later] == (old @refused)[later] and batch[later] == (old @batches)[first + 1 + later]
+    }
+
+    invariant every k, model in @models {
+      all_due[k].wide() == checked<T>(
+        model.all_due(:timeout, model.limit() - 1, tick + 1)
+          + model.all_due(:refusal, retry, tick + 1)
+      )
+        and every done in 0..retry {
+          refused[done][k].wide() == 0
+            and batch[done][k].wide() == wrapped<T>(model.due(done, tick + 1, tick + 1))
+        }
+    }
+
+    spec before = calendar
+    prove every k in 0..lanes {
+      refused[retry][k].wide() == @models[k].retried_for(:refusal, tick)[retry]
+        and 2 * refused[retry][k].wide() < lane_size<T>()
+    } by {
+      prove is_drawn(@models[k], :refusal, tick, retry) and tick_fits<T>(@models[k], tick)
+    }
+
+    prove before.is_sound(@dice, retry, @models[0].policy.delays[retry], tick) by {
+      unfold has_early_dues(before, retry, @dice, @models, tick)
+    }
+
+    due = calendar.advance(refused[retry], @dice, tick)
+    proof advances_early_dues(calendar, before, retry, @dice, @models, tick, refused[retry], due)
+    refused[retry] = empty()
+    batch[retry] = plus(batch[retry], due)
+    all_due = each_count(k => all_due[k].add_to_check(due[k]))
+  }
+
+  @due = all_due
+}
+
+inline fn Trials.earn(edit self, budget: Budget, fresh: Row) {
+  claim every k in 0..lanes {
+    @credit[k] == wrapped<u32>((old @credit)[k] + fresh[k] * budget.percent)
+  }
+
+  @credit = each_lane(k => @credit[k] +% fresh[k] *% u32(budget.percent))
+}
+
+inline fn Trials.spend(edit self, wanted: Row) -> Row {
+  claim every k in 0..lanes {
+    result[k] == min(wanted[k], (old @credit)[k] / 100)
+      and @credit[k] == (old @credit)[k] - 100 * result[k]
+  }
+
+  granted = least(wanted, rows.hundreds(@credit))
+  @credit = each_lane(k => @credit[k] -% 100 *% granted[k])
   granted
 }
 
-// Empties a calendar, and returns all the requests that were waiting for its retry.
+// Empties a calendar, and returns all the requests that were waiting for its retry, apart from any
+// in an early calendar.
 fn Trials.drain(edit self, retry: Int) -> Row {
   spec is_valid = (old self).can_drain(retry)
   claim every k in 0..lanes {
@@ -934,6 +1034,7 @@ fn Trials.outcomes(edit self, scenario: Scenario, trials: ProofOnly<List<Model>>
 
   var waiting = @queue.live
   for retry in 0..@calendars.size { waiting = plus(waiting, @drain(retry)) }
+  for edit calendar in @early { waiting = plus(waiting, calendar.drain(@dice, @now)) }
 
   List.filled_by(lanes, k => Outcome {
     requests: @requests.earlier[k],

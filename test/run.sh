@@ -30,7 +30,7 @@ cat usual - <<'END' | diff - shortlist
 
 Safe choices for a target of 60.0s
 policy         p95  abandoned
-with jitter  30.5s       0.0%
+with jitter  30.4s       0.0%
 10% budget    2.8s      11.4%
 no retries    2.6s      11.4%
 END

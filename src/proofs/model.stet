@@ -38,6 +38,9 @@ pub proof fn Model.flows(self, attempt: Int, tick: Int) {
   claim @flow(:retried, attempt, tick) == (@retried(tick).get(attempt) else 0)
   claim @admitted(tick)[attempt] == @sent(tick)[attempt] - @refused(tick)[attempt]
   claim @failed(tick)[attempt] == @refused(tick)[attempt] + @late(tick)[attempt]
+  claim attempt == @limit() - 1
+    or @retried(tick)[attempt]
+      == @retried_for(:refusal, tick)[attempt] + @retried_for(:timeout, tick)[attempt]
 }
 
 // The same, over all the ticks before this one.
@@ -99,10 +102,11 @@ pub spec fn Model.due_before(self, retry: Int, until: Int, tick: Int) -> Int {
   require 0 <= retry < @policy.delays.size
 
   if until <= @start { return 0 }
-  window = @policy.delays[retry]
-  first = phase(@dice, window.width(), until - 1, retry)
-  @due_before(retry, until - 1, tick)
-    + placed(@retried(until - 1)[retry], first, window.width(), tick - until - window.shortest)
+  (window, last) = (@policy.delays[retry], until - 1)
+  first = phase(@dice, window.width(), last, retry)
+  @due_before(retry, last, tick)
+    + resent_before(:refusal, @retried_for(:refusal, last)[retry], first, window, tick - last)
+    + resent_before(:timeout, @retried_for(:timeout, last)[retry], first, window, tick - last)
 }
 
 pub proof fn Model.comes_due(self, retry: Int, until: Int, tick: Int) {
@@ -118,6 +122,7 @@ pub proof fn Model.comes_due(self, retry: Int, until: Int, tick: Int) {
   if until > @start {
     @comes_due(retry, until - 1, tick)
     @adds(retry, until - 1)
+    @flows(retry, until - 1)
   }
 }
 
@@ -129,6 +134,47 @@ pub proof fn Model.sends_retries(self, retry: Int, tick: Int) {
   if tick > @start {
     @sends_retries(retry, tick - 1)
     @comes_due(retry, tick - 1, tick - 1)
+  }
+}
+
+// A tick's retries of one failure, over the first `count` attempt numbers.
+pub spec fn Model.all_due(self, failure: Failure, count: Int, tick: Int) -> Int {
+  opaque
+
+  claim result >= 0
+
+  if not (0 < count <= @policy.delays.size) { return 0 }
+  @all_due(failure, count - 1, tick) + @due_for(failure, count - 1, tick, tick)
+}
+
+pub proof fn Model.sends_all_due(self, count: Int, tick: Int) {
+  require 0 <= count <= @policy.delays.size
+
+  spec retries = @sent(tick)[1..]
+  claim retries[..count].sum() == @all_due(:refusal, count, tick) + @all_due(:timeout, count, tick)
+  claim every retry in 0..count {
+    retries[retry] == @due(retry, tick, tick) <= retries[..count].sum()
+  }
+
+  claim if @scenario.queue_limit is none {
+    @all_due(:refusal, count, tick) == 0
+      and every retry in 0..count { @due_for(:refusal, retry, tick, tick) == 0 }
+  }
+
+  if count > 0 {
+    @sends_all_due(count - 1, tick)
+    @sends_retries(count - 1, tick)
+    if @scenario.queue_limit is none { @has_none_refused(count - 1, tick, tick) }
+  }
+}
+
+pub proof fn Model.has_none_refused(self, retry: Int, until: Int, tick: Int) {
+  require 0 <= retry < @policy.delays.size, @scenario.queue_limit is none
+  claim @due_for(:refusal, retry, until, tick) == 0
+
+  if until > @start {
+    @has_none_refused(retry, until - 1, tick)
+    @refuses_nothing(retry, until - 1)
   }
 }
 
@@ -385,6 +431,21 @@ pub proof fn Model.steps(self, tick: Int) {
   @admits_more(tick + 2 - @policy.timeout, tick + 1)
 }
 
+// What's left of the budget when it's this group's turn.
+pub spec fn Model.credit_for(self, failure: Failure, tick: Int) -> Int {
+  if failure is :refusal or @policy.budget is none { return @earned(tick) }
+  @earned(tick) - 100 * @granted_for(:refusal, tick)
+}
+
+pub proof fn Model.grants(self, failure: Failure, tick: Int) {
+  require tick >= @start
+
+  spec wanted = @hopeful(failure, tick).sum()
+  claim @credit_for(failure, tick) >= 0
+  claim @granted_for(failure, tick)
+    == if @policy.budget is none { wanted } else { min(wanted, @credit_for(failure, tick) / 100) }
+}
+
 pub proof fn Model.refuses(self, tick: Int) {
   require tick >= @start
   claim match @scenario.queue_limit {
@@ -396,22 +457,26 @@ pub proof fn Model.refuses(self, tick: Int) {
   if tick > @start { @refuses(tick - 1) }
 }
 
-// With windows of any width, a tick gets at most one more from each slot than an even share.
-pub proof fn Model.spreads(self, retry: Int, until: Int, tick: Int, most: Int) {
+// With windows of any width, a tick gets at most one more from each slot than an even share. It can
+// get two slots of the last tick's refusals.
+pub proof fn Model.spreads(self, failure: Failure, retry: Int, until: Int, tick: Int, most: Int) {
   require 0 <= retry < @policy.delays.size, most >= 0
-  require every earlier in @start..until { @retried(earlier)[retry] <= most }
+  require every earlier in @start..until { @retried_for(failure, earlier)[retry] <= most }
 
   spec window = @policy.delays[retry]
-  spec slots = (until + 1 + window.longest - tick).clamp(0, window.width())
-  claim @due(retry, until, tick) <= slots * (most / window.width() + 1)
+  spec lag = if failure is :timeout { 1 } else { 0 }
+  spec slots = (until + lag + window.longest - tick).clamp(0, window.width())
+    + if until >= tick { 1 } else { 0 }
+  claim @due_for(failure, retry, until, tick) <= slots * (most / window.width() + 1)
 
   if until > @start {
-    @spreads(retry, until - 1, tick, most)
-    (count, slot) = (@retried(until - 1)[retry], tick - until - window.shortest)
-    if 0 <= slot < window.width() {
-      share_is(count, phase(@dice, window.width(), until - 1, retry), window.width(), slot)
-      prove count / window.width() <= most / window.width()
-    }
+    @spreads(failure, retry, until - 1, tick, most)
+    count = @retried_for(failure, until - 1)[retry]
+    (first, slot) =
+      (phase(@dice, window.width(), until - 1, retry), tick + 1 - lag - until - window.shortest)
+    prove count / window.width() <= most / window.width()
+    share_is(count, first, window.width(), 0)
+    if 0 <= slot < window.width() { share_is(count, first, window.width(), slot) }
   }
 }
 

@@ -30,7 +30,7 @@ spec fn Trial.model(self) -> Model { Model { scenario: @scenario, policy: @polic
 spec fn Trial.follows(self, tick: Ticks) -> Bool {
   model = @model()
   @outage_end == model.outage_end()
-    and @has_retries(0, tick, tick)
+    and @has_retries(tick, tick)
     and @has_queue(@first_batch(tick), tick, model.all_admitted(tick) - model.queued(tick))
     and @credit == model.credit(tick)
     and @watch == model.watch(tick)
@@ -47,14 +47,26 @@ spec fn Trial.has_sums(self, tick: Int) -> Bool {
     and @abandoned == sums.abandoned
 }
 
-// From tick `from` on, it has the retries that were granted before `until`. The first `updated`
-// attempt numbers have those of `until` itself too.
-spec fn Trial.has_retries(self, updated: Int, until: Int, from: Int) -> Bool {
+// From tick `from` on, it has the retries that were granted before `until`.
+spec fn Trial.has_retries(self, until: Int, from: Int) -> Bool {
   every retry in 0..@policy.delays.size {
     every tick: Int {
-      if tick >= from {
+      if tick >= from { @due_at(tick, retry + 1) == @model().due(retry, until, tick) }
+    }
+  }
+}
+
+// It's partway through the retries of `now`, and has done the first `done` attempt numbers of this
+// failure's.
+spec fn Trial.has_some_retries(self, failure: Failure, done: Int, now: Int) -> Bool {
+  every retry in 0..@policy.delays.size {
+    every tick: Int {
+      refusals = if failure is :timeout or retry < done { now + 1 } else { now }
+      timeouts = if failure is :timeout and retry < done { now + 1 } else { now }
+      if tick > now {
         @due_at(tick, retry + 1)
-          == @model().due(retry, if retry < updated { until + 1 } else { until }, tick)
+          == @model().due_for(:refusal, retry, refusals, tick)
+            + @model().due_for(:timeout, retry, timeouts, tick)
       }
     }
   }

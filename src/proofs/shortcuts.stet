@@ -143,14 +143,15 @@ proof fn Model.goes_stale(self, count: Int, from: Ticks, tick: Ticks, quietest: 
 proof fn Model.wastes(self, tick: Ticks, attempt: Int) {
   require @start <= tick, @scenario.queue_limit is none, @policy.budget is none
   require @stale(tick) > @capacity(tick), 0 <= attempt < @limit() - 1
-  claim @retried(tick)[attempt] == @sent(tick + 1 - @policy.timeout)[attempt]
+  claim @retried_for(:timeout, tick)[attempt] == @sent(tick + 1 - @policy.timeout)[attempt]
+  claim @retried_for(:refusal, tick)[attempt] == 0
   claim @ended(attempt, tick + 1) == @ended(attempt, tick)
 
   @steps(tick)
   @refuses_nothing(attempt, tick)
   @refuses_nothing(attempt, tick + 1 - @policy.timeout)
   is_whole(@late(tick), @oldest(tick))
-  is_whole(@retried(tick), @hopeful(tick))
+  is_whole(@retried_for(:timeout, tick), @hopeful(:timeout, tick))
   @flows(attempt, tick)
   @adds(attempt, tick + 1 - @policy.timeout)
 }
@@ -289,6 +290,8 @@ proof fn Model.retries_alike(
     @retries_alike(other, from, quietest, retry, last, tick)
     @adds(retry, last)
     other.adds(retry, last)
+    @flows(retry, last)
+    other.flows(retry, last)
     if last >= tick - 1 - @policy.delays[retry].longest {
       @storms(from, last, quietest)
       other.storms(other.start, last, quietest)

@@ -83,7 +83,7 @@ proof fn turns_ring<T: Lane>(
   unfold has_ring(batches, newest, k, model, tick)
 }
 
-// The calendar has what each lane's model has due.
+// The calendar has what each lane's model has due for its timeouts.
 spec fn has_dues<T: Lane>(
   calendar: Calendar<T>,
   retry: Int,
@@ -102,9 +102,28 @@ spec fn has_dues<T: Lane>(
       0 <= retry < model.policy.delays.size
         and calendar.window == model.policy.delays[retry]
         and every later in tick..horizon {
-          calendar.pending(k, first, tick, later) == model.due(retry, tick, later + 1)
+          calendar.pending(k, first, tick, later) == model.due_for(:timeout, retry, tick, later + 1)
         }
     }
+}
+
+// And this one has the same for its refusals, apart from this tick's, which it has given out.
+spec fn has_early_dues<T: Lane>(
+  calendar: EarlyCalendar<T>,
+  retry: Int,
+  dice: RowDice,
+  models: [Model],
+  tick: Size,
+) -> Bool {
+  opaque
+
+  models.size == lanes and every k, model in models {
+    0 <= retry < model.policy.delays.size
+      and calendar.is_sound(dice, retry, model.policy.delays[retry], tick)
+      and every later in tick + 1..horizon {
+        calendar.pending(k, tick, later) == model.due_for(:refusal, retry, tick, later)
+      }
+  }
 }
 
 // Short lanes have been enough for the ticks before this one.
@@ -124,14 +143,17 @@ spec fn dues_fit<T: Lane>(model: Model, until: Int) -> Bool {
   opaque
 
   every retry in 0..model.policy.delays.size {
-    every later in until..horizon + 1 { model.due(retry, until, later) < lane_size<T>() }
+    every later in until..horizon + 1 {
+      model.due_for(:refusal, retry, until, later) < lane_size<T>()
+        and model.due_for(:timeout, retry, until, later) < lane_size<T>()
+    }
   }
 }
 
 // The tick's failures leave a lane's top bit clear, and no calendar's count wraps.
 spec fn tick_fits<T: Lane>(model: Model, tick: Int) -> Bool {
   2 * model.sent(tick).sum() < lane_size<T>()
-    and 2 * (model.refusals(tick) + model.oldest(tick).sum()) < lane_size<T>()
+    and 2 * model.oldest(tick).sum() < lane_size<T>()
     and dues_fit<T>(model, tick + 1)
 }
 
@@ -147,25 +169,32 @@ proof fn fits_tick<T: Lane>(model: Model, tick: Ticks) {
   model.steps(tick)
   model.waits(tick + 1)
   prove every retry in 0..model.policy.delays.size {
-    every later in tick + 1..horizon + 1 { model.due(retry, tick + 1, later) < lane_size<T>() }
+    every later in tick + 1..horizon + 1 {
+      model.due_for(:refusal, retry, tick + 1, later) < lane_size<T>()
+        and model.due_for(:timeout, retry, tick + 1, later) < lane_size<T>()
+    }
   } by {
     model.has_few_due(retry, tick + 1, later)
-    if T.is_short { fits_short(model, retry, tick + 1, later) }
+    if T.is_short {
+      fits_short(model, :refusal, retry, tick + 1, later)
+      fits_short(model, :timeout, retry, tick + 1, later)
+    }
   }
 }
 
 // This is where `most_short` and `widest_short` come from.
-proof fn fits_short(model: Model, retry: Int, until: Int, later: Int) {
+proof fn fits_short(model: Model, failure: Failure, retry: Int, until: Int, later: Int) {
   require 0 <= retry < model.policy.delays.size, model.policy.delays[retry].width() <= widest_short
   require every earlier in model.start..until { model.sent(earlier).sum() <= most_short }
-  claim model.due(retry, until, later) < 1 << 16
+  claim model.due_for(failure, retry, until, later) < 1 << 16
 
-  (most, window) = (2 * Int(most_short), model.policy.delays[retry])
-  prove every earlier in model.start..until { model.retried(earlier)[retry] <= most } by {
-    prove model.hopeful(earlier).sum() <= model.failed(earlier).sum()
+  prove every earlier in model.start..until {
+    model.retried_for(failure, earlier)[retry] <= most_short
+  } by {
+    draws(model, failure, earlier, retry)
   }
 
-  model.spreads(retry, until, later, most)
+  model.spreads(failure, retry, until, later, most_short)
 }
 
 proof fn advances_dues<T: Lane>(
@@ -189,22 +218,72 @@ proof fn advances_dues<T: Lane>(
       and model.dice == dice.lane(k)
       and model.start <= tick
       and dues_fit<T>(model, tick + 1)
-      and failed[k].wide() == model.retried(tick)[retry]
+      and failed[k].wide() == model.retried_for(:timeout, tick)[retry]
   }
 
   claim has_dues(calendar, retry, dice, models, first, tick + 1)
-  claim every k, model in models { due[k].wide() == model.sent(tick + 1)[retry + 1] }
+  claim every k, model in models {
+    due[k].wide() == model.due_for(:timeout, retry, tick + 1, tick + 1)
+  }
 
   prove every k in 0..lanes {
     every later in tick + 1..horizon {
-      calendar.pending(k, first, tick + 1, later) == models[k].due(retry, tick + 1, later + 1)
+      calendar.pending(k, first, tick + 1, later)
+        == models[k].due_for(:timeout, retry, tick + 1, later + 1)
     }
   } by {
     unfold dues_fit<T>(models[k], tick + 1)
   }
 
-  prove every k in 0..lanes { due[k].wide() == models[k].sent(tick + 1)[retry + 1] } by {
-    models[k].sends_retries(retry, tick + 1)
+  prove every k in 0..lanes {
+    due[k].wide() == models[k].due_for(:timeout, retry, tick + 1, tick + 1)
+  } by {
+    unfold dues_fit<T>(models[k], tick + 1)
+  }
+}
+
+proof fn advances_early_dues<T: Lane>(
+  calendar: EarlyCalendar<T>,
+  before: EarlyCalendar<T>,
+  retry: Retry,
+  dice: RowDice,
+  models: [Model],
+  tick: Ticks,
+  refused: Counts<T>,
+  due: Counts<T>,
+) {
+  require models.size == lanes, has_early_dues(before, retry, dice, models, tick)
+  require every k, model in models {
+    retry < model.policy.delays.size
+      and model.policy == models[0].policy
+      and model.dice == dice.lane(k)
+      and model.start <= tick
+      and dues_fit<T>(model, tick + 1)
+      and refused[k].wide() == model.retried_for(:refusal, tick)[retry]
+  }
+
+  spec window = models[0].policy.delays[retry]
+
+  require calendar.is_sound(dice, retry, window, tick + 1),
+    calendar.has_advanced(before, refused, dice, retry, window, tick, due)
+
+  claim has_early_dues(calendar, retry, dice, models, tick + 1)
+  claim every k, model in models {
+    due[k].wide() == model.due_for(:refusal, retry, tick + 1, tick + 1)
+  }
+
+  prove every k in 0..lanes {
+    every later in tick + 2..horizon {
+      calendar.pending(k, tick + 1, later) == models[k].due_for(:refusal, retry, tick + 1, later)
+    }
+  } by {
+    unfold dues_fit<T>(models[k], tick + 1)
+  }
+
+  prove every k in 0..lanes {
+    due[k].wide() == models[k].due_for(:refusal, retry, tick + 1, tick + 1)
+  } by {
+    unfold dues_fit<T>(models[k], tick + 1)
   }
 }
 
@@ -221,6 +300,7 @@ proof fn drains_dues<T: Lane>(
 
   require 0 <= k < lanes, models.size == lanes, 0 <= retry < models[k].policy.delays.size
   require has_dues(calendar, retry, dice, models, first, tick), tick <= end <= horizon
+  require models[k].scenario.queue_limit is none
 
   claim calendar.all_pending(k, first, tick, end)
     == models[k].due_before(retry, tick, end + 1) - models[k].due_before(retry, tick, tick + 1)
@@ -228,6 +308,7 @@ proof fn drains_dues<T: Lane>(
   if end > tick {
     drains_dues(calendar, retry, dice, models, tick, k, end - 1)
     models[k].comes_due(retry, tick, end)
+    models[k].has_none_refused(retry, tick, end)
   }
 }
 
@@ -251,6 +332,7 @@ spec fn are_alike(models: [Model], dice: RowDice, outage_end: Row) -> Bool {
 spec fn Trials.is_set_up(self) -> Bool {
   are_alike(@models, @dice, @outage_end)
     and @failed.size == @models[0].limit()
+    and @refused.size == @failed.size
     and @calendars.size == @failed.size - 1
     and @batches.size == @models[0].ring_size() * @failed.size
 }
@@ -265,11 +347,60 @@ spec fn Trials.has_calendars(self, first: Int, tick: Int) -> Bool {
   every retry, calendar in @calendars { has_dues(calendar, retry, @dice, @models, first, tick) }
 }
 
-// The batch that begins at `first` has this tick's retries.
+spec fn Trials.has_early(self, tick: Size) -> Bool {
+  @early.size == (if @models[0].scenario.queue_limit is none { 0 } else { @failed.size - 1 })
+    and every retry, calendar in @early { has_early_dues(calendar, retry, @dice, @models, tick) }
+}
+
+// The batch that begins at `first` has this tick's retries of timeouts.
+spec fn Trials.has_timeouts(self, first: Int, tick: Int) -> Bool {
+  0 <= first <= @batches.size - @failed.size and every k, model in @models {
+    @due[k].wide() == checked<T>(model.all_due(:timeout, model.limit() - 1, tick))
+      and every retry in 0..model.limit() - 1 {
+        @batches[first + 1 + retry][k].wide() == model.due_for(:timeout, retry, tick, tick)
+      }
+  }
+}
+
+// It has all of this tick's retries. Those of both failures together may be too many for a short
+// lane, and then `due` shows it.
 spec fn Trials.has_retries(self, first: Int, tick: Int) -> Bool {
   every k, model in @models {
-    has_counts(@batches, first + 1, model.sent(tick)[1..], k)
-      and @due[k].wide() == checked<T>(model.sent(tick)[1..].sum())
+    retries = model.sent(tick)[1..]
+    @due[k].wide() == checked<T>(retries.sum())
+      and if model.scenario.queue_limit is none or retries.sum() < lane_size<T>() {
+        has_counts(@batches, first + 1, retries, k)
+      }
+  }
+}
+
+proof fn Trials.sends_retries(self, first: Int, tick: Int) {
+  require are_alike(@models, @dice, @outage_end), @failed.size == @models[0].limit()
+  require 0 <= first <= @batches.size - @failed.size
+  require if @models[0].scenario.queue_limit is none {
+    @has_timeouts(first, tick)
+  } else {
+    every k, model in @models {
+      count = model.limit() - 1
+      @due[k].wide()
+          == checked<T>(model.all_due(:timeout, count, tick) + model.all_due(:refusal, count, tick))
+        and every retry in 0..count {
+          @batches[first + 1 + retry][k].wide() == wrapped<T>(model.due(retry, tick, tick))
+        }
+    }
+  }
+
+  claim @has_retries(first, tick)
+
+  prove every k in 0..lanes {
+    model = @models[k]
+    retries = model.sent(tick)[1..]
+    @due[k].wide() == checked<T>(retries.sum())
+      and if model.scenario.queue_limit is none or retries.sum() < lane_size<T>() {
+        has_counts(@batches, first + 1, retries, k)
+      }
+  } by {
+    @models[k].sends_all_due(@failed.size - 1, tick)
   }
 }
 
@@ -280,6 +411,8 @@ spec fn Trials.follows(self, first: Int, tick: Ticks) -> Bool {
     and @models[0].start <= first <= tick <= @models[0].scenario.ticks
     and @has_rolls(tick)
     and is_blank(@failed)
+    and is_blank(@refused)
+    and @has_early(tick)
     and @has_retries(@queue.newest * @failed.size, tick)
     and every k, model in @models {
       has_sufficed<T>(model, tick)
@@ -427,6 +560,7 @@ spec fn Trials.is_blank_at(self, tick: Ticks) -> Bool {
     and tick % block == 0
     and @has_rolls(tick)
     and is_blank(@failed)
+    and is_blank(@refused)
     and is_blank(@batches)
     and @waiting == zeros
     and @requests.recent == zeros
@@ -434,6 +568,10 @@ spec fn Trials.is_blank_at(self, tick: Ticks) -> Bool {
     and @abandoned.recent == zeros
     and (not T.is_short or is_narrow(@models[0].policy))
     and (every retry, calendar in @calendars {
+      calendar.is_empty_at(@dice, retry, @models[0].policy.delays[retry], tick)
+    })
+    and @early.size == (if @models[0].scenario.queue_limit is none { 0 } else { @failed.size - 1 })
+    and (every retry, calendar in @early {
       calendar.is_empty_at(@dice, retry, @models[0].policy.delays[retry], tick)
     })
     and every k, model in @models {
@@ -473,6 +611,8 @@ proof fn Trials.begins(self, tick: Ticks) {
   prove every retry in 0..@calendars.size {
     has_dues(@calendars[retry], retry, @dice, @models, tick, tick)
   }
+
+  prove every retry in 0..@early.size { has_early_dues(@early[retry], retry, @dice, @models, tick) }
 }
 
 proof fn begins_ring<T: Lane>(batches: [Counts<T>], newest: Int, k: Int, model: Model) {
@@ -513,7 +653,7 @@ spec fn Draw.at(self, at: Int) -> Int {
   if @is_valid() { chosen(@counts, @wanted, @roll).get(at) else 0 } else { 0 }
 }
 
-spec type Drawn = refusals | timeouts | denials
+spec type Drawn = refusals | timeouts | denials(Failure)
 
 spec fn draw_of(model: Model, drawn: Drawn, tick: Int) -> Draw {
   match drawn {
@@ -527,9 +667,9 @@ spec fn draw_of(model: Model, drawn: Drawn, tick: Int) -> Draw {
       wanted: model.timeouts(tick),
       roll: model.dice.rolled(tick, :timeouts),
     }
-    :denials => Draw {
-      counts: model.hopeful(tick),
-      wanted: model.hopeful(tick).sum() - model.granted(tick),
+    :denials(failure) => Draw {
+      counts: model.hopeful(failure, tick),
+      wanted: model.hopeful(failure, tick).sum() - model.granted_for(failure, tick),
       roll: model.dice.rolled(tick, :budget),
     }
   }
@@ -544,39 +684,31 @@ spec fn draws_of(models: [Model], drawn: Drawn, tick: Int) -> [Draw] {
   models.map(model => draw_of(model, drawn, tick))
 }
 
-// What the three draws of a tick do to one attempt number.
-spec fn is_drawn(model: Model, tick: Int, attempt: Int) -> Bool {
+// What one group's draws do to one attempt number.
+spec fn is_drawn(model: Model, failure: Failure, tick: Int, attempt: Int) -> Bool {
   require 0 <= attempt < model.limit()
 
-  draw_of(model, :refusals, tick).at(attempt) == model.refused(tick)[attempt]
-    and draw_of(model, :timeouts, tick).at(attempt) == model.late(tick)[attempt]
-    and (attempt == model.limit() - 1
-      or draw_of(model, :denials, tick).at(attempt)
-        == model.failed(tick)[attempt] - model.retried(tick)[attempt])
+  (group, retried) = (model.group(failure, tick), model.retried_for(failure, tick))
+  draw = draw_of(model, if failure is :refusal { :refusals } else { :timeouts }, tick)
+  draw.at(attempt) == group[attempt] <= group.sum()
     and model.admitted(tick)[attempt] == model.sent(tick)[attempt] - model.refused(tick)[attempt]
-    and model.failed(tick)[attempt] == model.refused(tick)[attempt] + model.late(tick)[attempt]
-    and model.failed(tick)[attempt] <= model.failed(tick).sum()
-    and (if model.refusals(tick) == 0 { model.refused(tick)[attempt] == 0 })
-    and (if model.timeouts(tick) == 0 { model.late(tick)[attempt] == 0 })
-    and (if model.timeouts(tick) == model.oldest(tick).sum() {
-      model.late(tick)[attempt] == model.oldest(tick)[attempt]
-    })
-    and (if model.granted(tick) == model.hopeful(tick).sum() {
-      model.retried(tick) == model.hopeful(tick)
-    })
+    and (if draw.wanted == draw.counts.sum() { group[attempt] == draw.counts[attempt] })
     and (attempt == model.limit() - 1
-      or model.retried(tick)[attempt] <= model.failed(tick)[attempt])
+      or (draw_of(model, :denials(failure), tick).at(attempt) == group[attempt] - retried[attempt]
+        and 0 <= retried[attempt] <= group[attempt]))
+    and if model.granted_for(failure, tick) == model.hopeful(failure, tick).sum() {
+      retried == model.hopeful(failure, tick)
+    }
 }
 
-proof fn draws(model: Model, tick: Int, attempt: Int) {
+proof fn draws(model: Model, failure: Failure, tick: Int, attempt: Int) {
   require 0 <= attempt < model.limit()
-  claim is_drawn(model, tick, attempt)
+  claim is_drawn(model, failure, tick, attempt)
 
   model.flows(attempt, tick)
   shares.is_whole(model.refused(tick), model.sent(tick))
   shares.is_whole(model.late(tick), model.oldest(tick))
-  shares.is_whole(model.failed(tick), model.failed(tick))
-  shares.is_whole(model.retried(tick), model.hopeful(tick))
+  shares.is_whole(model.retried_for(failure, tick), model.hopeful(failure, tick))
 }
 
 // Of a total that grows by each tick's batch, the part in the ring's first `slots`.
@@ -685,7 +817,7 @@ proof fn has_room(model: Model, first: Ticks, tick: Ticks) {
   block_fits(model, first, tick + 1)
   model.waits(first)
   model.waits(tick + 1)
-  is_granted(model, tick)
+  model.steps(tick)
 }
 
 // What each stage of a tick takes for granted.
@@ -697,55 +829,85 @@ spec fn Trials.is_stepping(self, tick: Ticks) -> Bool {
     and every model in @models { tick_fits<T>(model, tick) }
 }
 
-proof fn Trials.draws(self, tick: Ticks) {
+proof fn Trials.draws(self, failure: Failure, tick: Ticks) {
   require @is_stepping(tick)
   claim every k in 0..lanes {
-    every attempt in 0..@failed.size { is_drawn(@models[k], tick, attempt) }
+    every attempt in 0..@failed.size { is_drawn(@models[k], failure, tick, attempt) }
   } by {
-    draws(@models[k], tick, attempt)
+    draws(@models[k], failure, tick, attempt)
+  }
+
+  claim every k in 0..lanes { grants(@models[k], failure, tick) } by {
+    @models[k].grants(failure, tick)
   }
 }
 
-// The attempts before this one have had their timeouts added.
-spec fn has_failed<T: Lane>(
-  failed: [Counts<T>],
-  refused: [Counts<T>],
+// The attempts before this one have their timeouts.
+spec fn has_late<T: Lane>(failed: [Counts<T>], models: [Model], tick: Int, attempt: Int) -> Bool {
+  models.size == lanes and attempt <= failed.size and every done in 0..attempt {
+    every k, model in models { failed[done][k].wide() == model.late(tick).get(done) }
+  }
+}
+
+// These rows have just the failures of one group that are retried.
+spec fn has_retried<T: Lane>(
+  rows: [Counts<T>],
   models: [Model],
+  failure: Failure,
   tick: Int,
-  attempt: Int,
 ) -> Bool {
-  models.size == lanes
-    and is_same_outside(failed, refused, 0, attempt)
-    and attempt <= failed.size
-    and every done in 0..attempt {
-      every k, model in models { failed[done][k].wide() == model.failed(tick).get(done) }
+  models.size == lanes and rows.size > 0 and every k, model in models {
+    has_counts(rows, 0, model.retried_for(failure, tick), k) and rows[rows.size - 1][k].wide() == 0
+  }
+}
+
+// It has paid for one group's retries, which are in `rows`, and abandoned the rest.
+spec fn Trials.has_given_up(
+  self,
+  before: Trials<T>,
+  rows: [Counts<T>],
+  failure: Failure,
+  tick: Int,
+) -> Bool {
+  has_retried(rows, @models, failure, tick)
+    and @abandoned.earlier == before.abandoned.earlier
+    and every k, model in @models {
+      granted = model.granted_for(failure, tick)
+      @credit[k] == before.credit[k] - (if model.policy.budget is none { 0 } else { 100 * granted })
+        and @abandoned.recent[k]
+          == wrapped<u32>(before.abandoned.recent[k] + model.group(failure, tick).sum() - granted)
     }
 }
 
-// How the budget goes in a tick, with nothing that wraps.
-spec fn grants(model: Model, tick: Int) -> Bool {
-  (hopeful, granted) = (model.hopeful(tick).sum(), model.granted(tick))
-  hopeful == model.failed(tick).sum() - model.failed(tick)[model.limit() - 1]
-    and match model.policy.budget {
-      none => granted == hopeful and model.credit(tick + 1) == model.credit(tick)
-      some(budget) => {
-        earned = model.credit(tick) + model.fresh(tick) * budget.percent
-        earned <= u32.max_value()
-          and granted == min(hopeful, earned / 100)
-          and model.credit(tick + 1) == min(earned - 100 * granted, budget.most_kept())
+// How the budget goes for one group.
+spec fn grants(model: Model, failure: Failure, tick: Int) -> Bool {
+  (group, hopeful) = (model.group(failure, tick), model.hopeful(failure, tick).sum())
+  hopeful == group.sum() - group[model.limit() - 1] <= group.sum()
+    and model.granted_for(failure, tick)
+      == if model.policy.budget is none {
+        hopeful
+      } else {
+        min(hopeful, model.credit_for(failure, tick) / 100)
       }
-    }
 }
 
-proof fn is_granted(model: Model, tick: Ticks) {
+proof fn keeps_credit(model: Model, tick: Ticks) {
   require is_fitting(model), model.start <= tick
-  claim grants(model, tick)
+  claim match model.policy.budget {
+    none => model.credit(tick + 1) == model.credit(tick)
+    some(budget) => budget.most_kept() <= u32.max_value()
+      and model.credit(tick + 1)
+        == min(model.earned(tick) - 100 * model.granted(tick), budget.most_kept())
+  }
 
   credit_fits(model, tick)
+  model.grants(:refusal, tick)
+  model.grants(:timeout, tick)
 }
 
 spec fn Trials.can_drain(self, retry: Int) -> Bool {
   @is_set_up()
+    and @models[0].scenario.queue_limit is none
     and 0 <= retry < @calendars.size
     and @models[0].start <= @now <= @models[0].scenario.ticks
     and @has_retries(@queue.newest * @failed.size, @now)
