@@ -141,7 +141,6 @@ pub spec fn Model.late(self, tick: Int) -> [Int] {
 pub spec fn Model.failed(self, tick: Int) -> [Int] {
   opaque
 
-  decreases (max(tick + 1, 0), 9)
   claim @is_counts(result) and result.sum() == @refusals(tick) + @timeouts(tick)
 
   both(@refused(tick), @late(tick))
@@ -186,7 +185,7 @@ pub spec fn Model.granted(self, tick: Int) -> Int {
 
   decreases (max(tick + 1, 0), 12)
   claim result == @granted_for(:refusal, tick) + @granted_for(:timeout, tick)
-  claim 0 <= result <= @failed(tick).sum()
+  claim 0 <= result <= @refusals(tick) + @timeouts(tick)
 
   @granted_for(:refusal, tick) + @granted_for(:timeout, tick)
 }

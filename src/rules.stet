@@ -5,7 +5,8 @@
 import ./dice { Dice }
 import ./model { Model }
 import ./recovery { Pulse, is_recovery }
-import ./scenario { Policy, Scenario, Ticks }
+import ./scenario { Failure, Policy, Scenario, Ticks }
+import ./shares
 import ./summary { of_model }
 import ./timeline { Period, Timeline, end_of }
 
@@ -50,6 +51,33 @@ pub proof fn retries_are_on_time(trial: Model, retry: Int, tick: Ticks) {
   spec due = trial.refused(tick - max(delay, 1))[retry] + trial.late(tick - 1 - delay)[retry]
   claim trial.sent(tick)[retry + 1] <= due
   claim if trial.policy.budget is none { trial.sent(tick)[retry + 1] == due }
+
+  trial.sends_retries(retry, tick)
+  waits_its_delay(trial, :refusal, retry, tick, tick)
+  waits_its_delay(trial, :timeout, retry, tick, tick)
+  grants_all(trial, :refusal, retry, tick - max(delay, 1))
+  grants_all(trial, :timeout, retry, tick - 1 - delay)
+}
+
+proof fn waits_its_delay(trial: Model, failure: Failure, retry: Int, until: Int, tick: Int) {
+  require 0 <= retry < trial.policy.delays.size, trial.policy.delays[retry].width() == 1
+
+  spec failed_at = tick - failure.ticks_until_retry(trial.policy.delays[retry].shortest)
+  claim trial.due_for(failure, retry, until, tick)
+    == if failed_at < until { trial.retried_for(failure, failed_at)[retry] } else { 0 }
+
+  grants_all(trial, failure, retry, failed_at)
+  if until > trial.start { waits_its_delay(trial, failure, retry, until - 1, tick) }
+}
+
+proof fn grants_all(trial: Model, failure: Failure, retry: Int, tick: Int) {
+  require 0 <= retry < trial.policy.delays.size
+
+  spec failed = trial.group(failure, tick)[retry]
+  claim if tick < trial.start { failed == 0 }
+  claim if trial.policy.budget is none { trial.retried_for(failure, tick)[retry] == failed }
+
+  shares.is_whole(trial.retried_for(failure, tick), trial.hopeful(failure, tick))
 }
 
 spec fn all_granted(trial: Model, tick: Int) -> Int { trial.totals(:retried, trial.limit(), tick) }

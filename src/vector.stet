@@ -711,6 +711,7 @@ inline fn Trials.step(edit self, policy: Policy, rates: Rates, tick: Ticks) -> B
   }
 
   @refuse(policy, newest, sent, failures.refused, tick)
+  spec abandoned = @abandoned.recent
   prove every k in 0..lanes {
     has_ring(@batches, @queue.newest, k, models[k], tick + 1)
       and has_counts(@batches, oldest, models[k].oldest(tick), k)
@@ -728,6 +729,8 @@ inline fn Trials.step(edit self, policy: Policy, rates: Rates, tick: Ticks) -> B
   all_failures = plus(failures.refused, failures.late)
   prove every k in 0..lanes {
     @abandoned.recent[k] == models[k].sums(tick + 1).abandoned - models[k].sums(first).abandoned
+  } by {
+    abandons_both(models[k], first, tick, abandoned[k], @abandoned.recent[k])
   }
 
   waiting = @waiting_after(tick)
@@ -943,6 +946,12 @@ inline fn Trials.retry_refusals(edit self, first: Size, tick: Ticks) {
   claim is_blank(@refused) and is_same_outside(@batches, old @batches, first, @failed.size)
 
   proof @draws(:refusal, tick)
+  prove every at in 0..@refused.size {
+    every k in 0..lanes { at < @early.size or @refused[at][k].wide() == 0 }
+  } by {
+    if @models[k].scenario.queue_limit is none { @models[k].refuses_nothing(at, tick) }
+  }
+
   edit batch = @batches[first + 1..][..@early.size]
   edit refused = @refused[..@early.size]
   var all_due = @due

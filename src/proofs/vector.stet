@@ -879,6 +879,27 @@ spec fn Trials.has_given_up(
     }
 }
 
+// What a block has abandoned fits in a lane, after either of a tick's groups.
+proof fn abandons_both(model: Model, first: Ticks, tick: Ticks, between: u32, after: u32) {
+  spec before = model.sums(tick).abandoned - model.sums(first).abandoned
+  spec refused = model.group(:refusal, tick).sum() - model.granted_for(:refusal, tick)
+  spec late = model.group(:timeout, tick).sum() - model.granted_for(:timeout, tick)
+
+  require is_fitting(model), model.start <= first <= tick < min(first + block, model.scenario.ticks)
+  require before >= 0, model.sums(tick + 1).served >= model.sums(first).served
+  require between == wrapped<u32>(before + refused), after == wrapped<u32>(between + late)
+
+  claim after == model.sums(tick + 1).abandoned - model.sums(first).abandoned
+
+  block_fits(model, first, tick + 1)
+  model.steps(tick)
+  model.waits(tick + 1)
+  prove refused >= 0 and late >= 0
+  prove before + refused + late == model.sums(tick + 1).abandoned - model.sums(first).abandoned
+  prove before + refused + late <= most_stale
+  prove between == before + refused
+}
+
 // How the budget goes for one group.
 spec fn grants(model: Model, failure: Failure, tick: Int) -> Bool {
   (group, hopeful) = (model.group(failure, tick), model.hopeful(failure, tick).sum())
