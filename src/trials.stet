@@ -84,6 +84,9 @@ pub fn watch(scenario: Scenario, policy: Policy, seed: u64, trial: u32, length: 
 
   claim Plan.new never called
 
+  // A trial that the report would run in lanes is never watched at the plain run's speed.
+  claim if vector.fits(scenario, policy) { plain.Trial.step never called }
+
   plain.run_in_periods(scenario, policy, Dice.new(seed, trial), length)
 }
 
