@@ -7,7 +7,7 @@ import ./model { Model }
 import ./recovery { Pulse, Watch, is_recovery }
 import ./scenario { Count, Failure, Outcome, Policy, Scenario, Ticks, Window, max_ticks }
 import ./shares { chosen_at, resent, share }
-import ./timeline { Period, Timeline, end_of }
+import ./timeline { Period, Timeline, are_running_totals }
 
 part proofs/plain
 
@@ -153,29 +153,16 @@ pub fn run_in_periods(scenario: Scenario, policy: Policy, dice: Dice, length: In
   claim result.is_of(model, length)
 
   var trial = Trial.new(scenario, policy, dice)
-  var periods = List<Period>(), earlier = Period { until: 0 }
-  while earlier.until < scenario.ticks {
-    invariant trial.model() == model and trial.follows(earlier.until)
-    invariant earlier.until == end_of(periods, periods.size) <= scenario.ticks
-    invariant earlier.is_of(model, 0)
-    invariant every at, period in periods {
-      start = end_of(periods, at)
-      start < period.until == min(start + length, scenario.ticks) and period.is_of(model, start)
-    }
+  var totals = List<Period>()
+  for tick in 0..scenario.ticks {
+    invariant trial.model() == model and trial.follows(tick)
+    invariant totals.size == tick and are_running_totals(totals, model)
 
-    until = earlier.until + min(length, scenario.ticks - earlier.until)
-    for tick in earlier.until..until {
-      invariant trial.model() == model and trial.follows(tick)
-
-      trial.step(tick)
-    }
-
-    so_far = trial.so_far(until)
-    periods.push(so_far.after(earlier))
-    earlier = so_far
+    trial.step(tick)
+    totals.push(trial.so_far(tick + 1))
   }
 
-  Timeline { outage: trial.outage_end, recovery: trial.outcome().recovery, periods }
+  Timeline.new(trial.outage_end, trial.outcome().recovery, totals, length, proof_only(model))
 }
 
 fn Trial.new(scenario: Scenario, policy: Policy, dice: Dice) -> Trial {
@@ -194,7 +181,7 @@ fn Trial.so_far(self, until: Ticks) -> Period {
     requests: @requests,
     served: @served,
     abandoned: @abandoned,
-    waiting: @requests - @served - @abandoned,  // Adding up `due` for each period would be slow.
+    waiting: @requests - @served - @abandoned,  // Adding up `due` for each tick would be slow.
     attempts: @attempts,
     wasted: @wasted,
     backlog: @queued(),

@@ -17,7 +17,7 @@ pub data Period {
 }
 
 // What's left of a period once an earlier one with the same start is taken off.
-pub fn Period.after(self, earlier: Period) -> Period {
+fn Period.after(self, earlier: Period) -> Period {
   Period {
     ..self,
     requests: @requests - earlier.requests,
@@ -26,6 +26,43 @@ pub fn Period.after(self, earlier: Period) -> Period {
     attempts: @attempts - earlier.attempts,
     wasted: @wasted - earlier.wasted,
   }
+}
+
+// There's one for each of the trial's first ticks, which covers the whole trial until that one's
+// end.
+pub spec fn are_running_totals(totals: [Period], trial: Model) -> Bool {
+  every tick, so_far in totals { so_far.until == tick + 1 and so_far.is_of(trial, 0) }
+}
+
+// Cuts a trial's running totals into periods of `length` ticks. The last may be shorter.
+pub fn Timeline.new(
+  outage: Ticks,
+  recovery: Ticks?,
+  totals: [Period],
+  length: Int,
+  trial: ProofOnly<Model>,
+) -> Timeline {
+  require length >= 1
+  proved require outage == trial.outage_end() and recovery == trial.recovery()
+  proved require totals.size == trial.scenario.ticks and are_running_totals(totals, trial)
+  claim result.is_of(trial, length)
+
+  var periods = List<Period>(), earlier = Period { until: 0 }
+  while earlier.until < totals.size {
+    invariant earlier.until == end_of(periods, periods.size) <= totals.size
+    invariant earlier.until == 0 or earlier == totals[earlier.until - 1]
+    invariant earlier.until > 0 or earlier == Period { until: 0 }
+    invariant every at, period in periods {
+      start = end_of(periods, at)
+      start < period.until == min(start + length, totals.size) and period.is_of(trial, start)
+    }
+
+    so_far = totals[earlier.until + min(length, totals.size - earlier.until) - 1]
+    periods.push(so_far.after(earlier))
+    earlier = so_far
+  }
+
+  Timeline { outage, recovery, periods }
 }
 
 // It's this trial, cut into periods of `length` ticks.
