@@ -199,9 +199,13 @@ up to 2.6 GB a core at the limits.
 
 `--why` runs each failed trial again for up to 22 times its length. The example takes 0.1 s, or 50 s
 with a million trials. If a policy's delays and timeouts add up to more than `duration`, more
-requests can be waiting in a longer run, so that may run plainly where the report didn't. `--watch`
-always runs plainly, which takes well under a second unless a `timeout` or a jitter window is
-thousands of ticks long.
+requests can be waiting in a longer run, so that may run plainly where the report didn't.
+
+`--watch` uses the lanes too, and usually takes about as long as `-n 1`. It runs every tick, so it
+takes longer where the report can skip a storm. It's slow when that one trial is: two hours of storm
+with 100 attempts and a jitter window of 600 ticks take 3 s, and windows of thousands of ticks can
+take 20 s or more. It runs plainly under `--plain`, or if the policy doesn't fit in a lane, and gives
+no warning. Those two hours then take 30 s to a minute, and wider windows take longer still.
 
 ## What's proved, and what's tested
 

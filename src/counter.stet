@@ -8,6 +8,8 @@ pub data Counter { recent: Row = zeros, earlier: Totals = [0; lanes] }
 
 pub inline fn Counter.add(edit self, count: Row) { @recent = plus(@recent, count) }
 
+pub inline fn Counter.total(self, lane: Int) -> Int { @earlier[lane] + @recent[lane] }
+
 // Makes room for another block.
 pub inline fn Counter.carry(edit self) {
   claim @recent == zeros

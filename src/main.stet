@@ -249,6 +249,7 @@ fn watch(study: Study, name: Str, options: Options) -> Text {
   }
 
   claim before trials.watch(length: ticks) { is_row_length(ticks, study, options.row_length) }
+  claim before trials.watch(engine: chosen) { (chosen is :plain) == options.plain }
 
   candidate = study.named(name)
     else fail Misfit { reason: "--watch: no policy is named \"{name}\"" }
@@ -256,7 +257,14 @@ fn watch(study: Study, name: Str, options: Options) -> Text {
 
   // Users number the trials from 1, and the simulators from 0.
   number = options.trial else 1
-  timeline = trials.watch(study.scenario, candidate.policy, options.seed, u32(number - 1), length)
+  timeline = trials.watch(
+    study.scenario,
+    candidate.policy,
+    options.seed,
+    u32(number - 1),
+    length,
+    options.engine(),
+  )
   title = "Trial {number} of {candidate.name}, with seed {options.seed}"
   report.render_timeline(title, timeline, study.tick)
 }

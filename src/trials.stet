@@ -73,8 +73,15 @@ pub spec fn numbered_trials(scenario: Scenario, policy: Policy, seed: u64, count
   numbered_dice(seed, count).map(dice => Model { scenario, policy, dice })
 }
 
-// One of `run`'s trials, in periods of `length` ticks. The lanes would be no use for only one.
-pub fn watch(scenario: Scenario, policy: Policy, seed: u64, trial: u32, length: Int) -> Timeline {
+// One of `run`'s trials, in periods of `length` ticks.
+pub fn watch(
+  scenario: Scenario,
+  policy: Policy,
+  seed: u64,
+  trial: u32,
+  length: Int,
+  engine: Engine,
+) -> Timeline {
   require length >= 1
   claim every count: Size {
     if numbered_trials(scenario, policy, seed, count).get(trial) is some(counted) {
@@ -82,12 +89,17 @@ pub fn watch(scenario: Scenario, policy: Policy, seed: u64, trial: u32, length: 
     }
   }
 
-  claim Plan.new never called
+  claim if engine is :plain { Plan.new never called }
 
   // A trial that the report would run in lanes is never watched at the plain run's speed.
-  claim if vector.fits(scenario, policy) { plain.Trial.step never called }
+  claim if engine is :vector and vector.fits(scenario, policy) { plain.Trial.step never called }
 
-  plain.run_in_periods(scenario, policy, Dice.new(seed, trial), length)
+  dice = Dice.new(seed, trial)
+  if engine is :plain or not vector.fits(scenario, policy) {
+    return plain.run_in_periods(scenario, policy, dice, length)
+  }
+
+  Plan.new(scenario, Timetable.new(scenario), policy).watch(dice, length)
 }
 
 // How long each of these trials takes to recover. It's quickest if they're in `by_outage`'s order.

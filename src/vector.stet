@@ -18,6 +18,7 @@ import ./rows {
 import ./scenario { Budget, Failure, Outcome, Policy, Retry, Scenario, Ticks, max_ticks }
 import ./shares { chosen, chosen_by }
 import ./storm { Storm }
+import ./timeline { Period, Timeline, are_running_totals }
 import ./timetable { Rates, Timetable }
 
 part proofs/fits, proofs/vector
@@ -56,6 +57,9 @@ type Trials<T: Lane> {
   requests: Counter = Counter {},
   attempts: Counter = Counter {},
   abandoned: Counter = Counter {},
+
+  is_watched: Bool = false,
+  totals: List<Period> = [],  // the first lane's running totals, if it's watched
 }
   claim @models.size == lanes
 
@@ -176,11 +180,14 @@ pub fn Plan.run(self, group: Group) -> List<Outcome> {
   claim result.size == lanes
     and every k, outcome in result { @model(group.dice(k)).ends_in(outcome) }
 
-  is_small = @timetable.busiest * @policy.attempt_limit() <= most_short
-    and @policy.delays.all(window => window.width() <= widest_short)
-  if is_small and @run_in<u16>(group) is some(outcomes) { return outcomes }
+  if @is_small() and @run_in<u16>(group) is some(outcomes) { return outcomes }
 
   @run_in<u32>(group) else panic("only short lanes can be too short")
+}
+
+fn Plan.is_small(self) -> Bool {
+  @timetable.busiest * @policy.attempt_limit() <= most_short
+    and @policy.delays.all(window => window.width() <= widest_short)
 }
 
 fn Plan.run_in<T: Lane>(self, group: Group) -> List<Outcome>? {
@@ -203,6 +210,36 @@ fn Plan.run_in<T: Lane>(self, group: Group) -> List<Outcome>? {
   } else {
     none
   }
+}
+
+// Runs one trial, in periods of `length` ticks. Even with every lane on the same one, that's much
+// quicker than a plain run.
+pub fn Plan.watch(self, dice: Dice, length: Int) -> Timeline {
+  require length >= 1
+  claim result.is_of(@model(dice), length)
+
+  if @is_small() and @watch_in<u16>(dice, length) is some(timeline) { return timeline }
+
+  @watch_in<u32>(dice, length) else panic("only short lanes can be too short")
+}
+
+// Any tick may be shown, so this takes no shortcuts.
+fn Plan.watch_in<T: Lane>(self, dice: Dice, length: Int) -> Timeline? {
+  spec model = @model(dice)
+  proved require length >= 1 and @suits<T>()
+  claim if result is some(timeline) { timeline.is_of(model, length) }
+
+  var trials = Trials<T>.new(self, [dice.key; lanes], is_watched: true)
+  while trials.now < @scenario.ticks {
+    invariant trials.is_between_blocks() and trials.is_of(self) and trials.models[0] == model
+    invariant trials.now % block == 0 or trials.now == @scenario.ticks
+    invariant trials.is_watched and trials.offset(0) == Sums {} and trials.has_totals(trials.now)
+
+    if not trials.run_block(self, min(trials.now + block, @scenario.ticks)) { return none }
+  }
+
+  recovery = trials.health.recovery(0, @scenario)
+  Timeline.new(dice.outage_length(@scenario), recovery, trials.totals, length, proof_only(model))
 }
 
 fn Plan.calendars<T: Lane>(self) -> List<Calendar<T>> {
@@ -238,13 +275,14 @@ fn Plan.early_calendars<T: Lane>(self) -> List<EarlyCalendar<T>> {
   )
 }
 
-fn Trials.new(plan: Plan, keys: Row) -> Trials<T> {
+fn Trials.new(plan: Plan, keys: Row, is_watched: Bool = false) -> Trials<T> {
   proved require plan.suits<T>()
   claim result.is_between_blocks() and result.is_of(plan) and result.now == 0 by {
     result.begins(0)
   }
 
   claim result.models == plan.models(keys) and every k in 0..lanes { result.offset(k) == Sums {} }
+  claim result.is_watched == is_watched and result.totals.size == 0
 
   (scenario, policy) = (plan.scenario, plan.policy)
   batch_count = min(policy.timeout, scenario.ticks + 1)
@@ -263,6 +301,7 @@ fn Trials.new(plan: Plan, keys: Row) -> Trials<T> {
     failed: List.filled(policy.attempt_limit(), empty<T>()),
     refused: List.filled(policy.attempt_limit(), empty<T>()),
     credit: [u32(100 * (policy.budget?.reserve else 0)); lanes],
+    is_watched,
   }
 }
 
@@ -338,6 +377,8 @@ fn Trials.run(edit self, plan: Plan, all_requests: Totals) -> Bool {
 }
 
 simd fn Trials.run_block(edit self, plan: Plan, end: Ticks) -> Bool {
+  spec has_totals =
+    old @is_watched and (old self).offset(0) == Sums {} and (old self).has_totals(old @now)
   proved require @is_between_blocks() and @is_of(plan) and @now % block == 0
   proved require @now < end <= min(@now + block, plan.scenario.ticks)
   claim if result { @is_between_blocks() and @now == end }
@@ -345,17 +386,21 @@ simd fn Trials.run_block(edit self, plan: Plan, end: Ticks) -> Bool {
     every k in 0..lanes { @offset(k) == (old self).offset(k) }
   }
 
+  claim if result and has_totals { @has_totals(end) }
+
   start = replace(edit @now, end)
   @roll_arrivals(plan, start, end)
   rates = plan.timetable.from(start)
   for tick in start..end {
     invariant @follows(start, tick) and @has_calendars(start, tick)
+    invariant if has_totals { @has_totals(tick) and @counted(0) == @models[0].sums(start) }
 
     prove every k in 0..lanes { is_capacity(rates[tick % block], @models[k], tick) } by {
       plan.foresees(@models[k], tick)
     }
 
     if not @step(plan.policy, rates[tick % block], tick) { return false }
+    if @is_watched { @totals.push(@so_far(tick)) }
   }
 
   if end % block == 0 { @end_block(proof_only(start)) }
@@ -414,6 +459,31 @@ simd fn Trials.roll_arrivals(edit self, plan: Plan, start: Ticks, end: Ticks) {
   })
 
   @requests.add(so_far)
+}
+
+// The first lane's whole trial, as one period, once this tick has run.
+fn Trials.so_far(self, tick: Ticks) -> Period {
+  spec first = tick - tick % block
+  spec model = @models[0]
+  proved require tick < max_ticks and @follows(first, tick + 1) and @has_arrivals(first, tick + 1)
+  proved require @waiting[0] == model.waiting(first)
+  claim result.until == tick + 1
+  claim if model.start == 0 and @counted(0) == model.sums(first) { result.is_of(model, 0) } by {
+    model.begins()
+  }
+
+  requests = @requests.earlier[0] + @involved[tick % block][0] - @waiting[0]
+  (served, abandoned) = (@queue.served.total(0), @abandoned.total(0))
+  Period {
+    until: tick + 1,
+    requests,
+    served,
+    abandoned,
+    waiting: requests - served - abandoned,
+    attempts: @attempts.total(0),
+    wasted: @queue.worked.total(0) - served,
+    backlog: @queue.stale(0) + @queue.live[0],
+  }
 }
 
 inline fn Trials.waiting_after(self, tick: Ticks) -> Row {

@@ -15,6 +15,10 @@ fn expect_agreement(scenario: Scenario, policy: Policy, seed: u64) {
   expected = run_plainly(scenario, policy, dice)
   if fits(scenario, policy) {
     expect run(scenario, policy, dice) == expected
+
+    length = 1 + Int(seed % 3)
+    expect Plan.new(scenario, Timetable.new(scenario), policy).watch(dice[0], length)
+      == plain.run_in_periods(scenario, policy, dice[0], length)
   } else {
     expect all_trials.run(scenario, [policy], seed, lanes, :vector, _ => {})
       == [summary.summarize(expected)]

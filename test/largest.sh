@@ -28,6 +28,8 @@ cat > long.json <<'END'
 END
 "$PROGRAM" long.json --trials 2 --why > vector
 "$PROGRAM" long.json --trials 2 --why --plain | diff vector -
+"$PROGRAM" long.json --watch stubborn --every 100ms > vector
+"$PROGRAM" long.json --watch stubborn --every 100ms --plain | diff vector -
 
 # Everything at its largest. The service is down for 90,000 ticks, and never catches up.
 cat > busy.json <<'END'

@@ -83,14 +83,19 @@ any_policy() {
     $((most * tick)) $jitter "$budget" "$2"
 }
 
+compare() {
+  "$PROGRAM" "$@" > vector 2> errors && "$PROGRAM" "$@" --plain | diff vector - && return
+
+  echo "This fails with $*"
+  cat errors study.json
+  exit 1
+}
+
 while [ "$studies" -gt 0 ]; do
   studies=$((studies - 1))
   any_study > study.json
   set -- study.json --trials $trials --seed $state
   [ $((studies % 10)) != 0 ] || set -- "$@" --why # It takes ten times as long.
-  "$PROGRAM" "$@" > vector && "$PROGRAM" "$@" --plain | diff vector - && continue
-
-  echo "This fails with $*"
-  cat study.json
-  exit 1
+  compare "$@"
+  [ $((studies % 4)) != 0 ] || compare study.json --watch a --seed $state --every ${tick}ms
 done

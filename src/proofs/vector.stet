@@ -445,6 +445,11 @@ spec fn Trials.is_between_blocks(self) -> Bool {
     and every k, model in @models { @waiting[k] == model.waiting(@now) }
 }
 
+// It has watched the first lane's trial from its start, until this tick.
+spec fn Trials.has_totals(self, tick: Int) -> Bool {
+  @models[0].start == 0 and @totals.size == tick and are_running_totals(@totals, @models[0])
+}
+
 spec fn Trials.counted(self, k: Int) -> Sums {
   require 0 <= k < lanes
 
