@@ -215,10 +215,13 @@ spec fn File.covers(self, ticks: Int, given: FilePolicy, retry: Size) -> Bool {
     or (given.max_delay is some(most) and micros >= most.length.micros())
 }
 
-// Before jitter, each delay is the file's, rounded up to a tick.
+// Before jitter, each delay is the file's, rounded up to a tick. With no jitter, that's all it can
+// be.
 spec fn File.has_delays(self, given: FilePolicy, windows: [Window]) -> Bool {
   every retry, window in windows {
-    @covers(window.longest, given, retry) and not @covers(window.longest - 1, given, retry)
+    @covers(window.longest, given, retry)
+      and not @covers(window.longest - 1, given, retry)
+      and if given.jitter is :off { window.width() == 1 }
   }
 }
 

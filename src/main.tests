@@ -617,6 +617,34 @@ test "an unsafe policy is no safe choice, even if its p95 meets the target" with
   })
 }
 
+test "so is one that recovered from all but one of 40 outages" with scenarios {
+  study = """
+    \{
+      "traffic": \{ "per_second": 4, "noise_percent": 20 },
+      "service": \{ "per_second": 12, "queue_limit": 35 },
+      "outage": \{ "shortest": "2s", "longest": "20s" },
+      "timeout": "2s", "tick": "1s", "duration": "3m",
+      "policies": [\{ "name": "eager", "attempts": 3 }]
+    }
+    """
+
+  expected = """
+    40 outages for each policy, with seed 1
+
+    policy  verdict  recovered  median    p95  worst  abandoned  wasted work
+    eager   UNSAFE       39/40   13.0s  96.0s  never      16.2%        30.7%
+
+    Totals over all trials
+    policy  requests  served  abandoned  waiting  attempts  wasted
+    eager      28752   24063       4668       21     39021   10651
+
+    No safe choice for a target of 120.0s
+
+    """
+
+  expect_target(study, "-n 40", "2m", expected, exit_code: 1)
+}
+
 test "a target that can't be used is refused by name" with scenarios {
   options = each(
     "1500ms",

@@ -43,7 +43,7 @@ pub proof fn attempts_are_limited(trial: Model, tick: Ticks) {
 
 // Without jitter, a refused request is sent again exactly its delay later, or in the next tick if
 // that's zero. A timeout comes as its tick ends, so its delay counts from the next. Only a budget
-// can hold one back.
+// can keep one from being sent, and those that it grants are on time too.
 pub proof fn retries_are_on_time(trial: Model, retry: Int, tick: Ticks) {
   require 0 <= retry < trial.policy.delays.size, trial.policy.delays[retry].width() == 1
 
@@ -51,6 +51,9 @@ pub proof fn retries_are_on_time(trial: Model, retry: Int, tick: Ticks) {
   spec due = trial.refused(tick - max(delay, 1))[retry] + trial.late(tick - 1 - delay)[retry]
   claim trial.sent(tick)[retry + 1] <= due
   claim if trial.policy.budget is none { trial.sent(tick)[retry + 1] == due }
+  claim trial.sent(tick)[retry + 1]
+    == trial.retried_for(:refusal, tick - max(delay, 1))[retry]
+      + trial.retried_for(:timeout, tick - 1 - delay)[retry]
 
   trial.sends_retries(retry, tick)
   waits_its_delay(trial, :refusal, retry, tick, tick)
