@@ -2,11 +2,9 @@
 
 ## Open questions about the spec
 
-- Should `--target` shortlist a policy that's UNSAFE, but whose `p95` meets the target? That happens
-  when up to 5% of its trials never recover. The ticket says that a few unlucky outages shouldn't
-  rule a policy out, but the list is headed `Safe choices`, and SPEC.md says that such a policy is
-  never labeled safe. So it's left out, and if there's no other, the exit code is 1. Listing it
-  would take another heading, or a change to rule 4.
+- A verdict can depend on `tick`. In README.md's example, "immediate" is UNSAFE at the default of
+  `100ms` and safe at `10ms`, and REVIEWS.md has a rarer policy that goes the other way. Should users
+  be told to check a verdict at a finer tick, or should the default be finer? Neither is done.
 
 ## Rules that must always hold
 

@@ -64,6 +64,9 @@ no retries    2.6s      11.4%
 "backoff" is safe, but too slow. A policy's `worst` may be over the target, but an UNSAFE policy is
 never listed, even if so few of its trials failed that its `p95` meets the target.
 
+A target is about the service's recovery, and not how long callers wait. A policy that retries after
+four minutes can meet a target of five seconds, with nothing abandoned.
+
 The policy with the fewest abandoned requests comes first, by the count in the totals and not by the
 rounded percentage. On a tie, the lower `p95` comes first, and then the file's order.
 
@@ -184,9 +187,10 @@ have recovered, and skip the middle of a storm that an unlimited queue can never
 changes a count.
 
 On four cores with AVX-512, the example takes 0.02 s, and a million five-minute trials of a policy
-that recovers take under a second. The four studies in `bench/load.sh` take about 2 s and 6 MB, or
-about twice as long with only AVX2. Long storms with a queue limit and wide jitter cost the most,
-especially once a window is over 1,400 ticks wide. One trial costs about as much as 32.
+that recovers take under a second. The four studies in `bench/load.sh` take about 4 s and 13 MB,
+or about twice as long with only AVX2. Long storms with a queue limit and jitter cost the most, since
+refusals and timeouts are each spread over their window, especially once that's over 1,400 ticks
+wide. One trial costs about as much as 32.
 
 A policy runs plainly if its counts might not fit in a lane. That's when the requests that are
 waiting at one time could make more than about a billion attempts, a budget could hold more than
@@ -194,10 +198,12 @@ about 40 million retries, or a busy service with no queue limit does over 67 mil
 tick. That can be a thousand times slower, and takes over half a minute for one trial with the
 longest `timeout` and `duration`. So before a policy first runs plainly, for the report or for
 `--why`, a line on standard error says that it will be slow. There's none under `--plain` or
-`--watch`. Memory grows with the attempts times the delays and the timeout,
-up to 2.6 GB a core at the limits.
+`--watch`.
 
-`--why` runs each failed trial again for up to 22 times its length. The example takes 0.1 s, or 50 s
+Memory grows with the attempts times the delays and the timeout. At the limits it's 2.6 GB a core, or
+3.9 GB with a queue limit.
+
+`--why` runs each failed trial again for up to 22 times its length. The example takes 0.1 s, or 90 s
 with a million trials. If a policy's delays and timeouts add up to more than `duration`, more
 requests can be waiting in a longer run, so that may run plainly where the report didn't.
 
@@ -205,14 +211,14 @@ requests can be waiting in a longer run, so that may run plainly where the repor
 takes longer where the report can skip a storm. It's slow when that one trial is: two hours of storm
 with 100 attempts and a jitter window of 600 ticks take 3 s, and windows of thousands of ticks can
 take 20 s or more. It runs plainly under `--plain`, or if the policy doesn't fit in a lane, and gives
-no warning. Those two hours then take 30 s to a minute, and wider windows take longer still.
+no warning. Those two hours then take 20 s to a minute, and wider windows take longer still.
 
 ## What's proved, and what's tested
 
 The program has two engines: the SIMD *lanes*, and the *plain run* that `--plain` chooses.
 `src/model.stet` gives a trial as equations, and `src/rules.stet` has the rules that follow from
 them. The lemmas are in `src/proofs/`. `stet doc FILE --code` prints a module without its proofs.
-Proving everything from scratch takes about three minutes on four cores.
+Proving everything from scratch takes about five minutes on four cores.
 
 Proved, for every file that's accepted, in any run that finishes:
 - Both engines follow those equations, so they give the same counts and recovery times, whatever
@@ -236,9 +242,15 @@ Proved, for every file that's accepted, in any run that finishes:
   trials have the file's `duration`, `settle` and queue limit.
 - The service works at the file's rate, in and out of the outage, apart from the part of an attempt
   that's carried into the next tick.
-- The file's traffic, noise, herd and range of outages reach the simulation unchanged. Turning them
-  into each trial's requests and outage is only tested.
+- The file's traffic, noise, herd and range of outages reach the simulation unchanged. From a trial's
+  start to any tick, its requests are the herd and the file's rate, give or take no more than
+  `noise_percent` of the rate's. Which ticks vary, and drawing the outage, are only tested.
 - Before jitter, each delay is the one that the file gives, rounded up to a tick.
+- Without jitter, a refused request that's retried is sent again exactly its delay later, or in the
+  next tick if that's zero. One that timed out is sent its delay after the end of that tick. This is
+  about counts too.
+- No two policies have the same name, once each is reduced to how it's shown. That reduction is only
+  tested.
 - A watched trial is the one that the report counts under that number, with the same outage and
   recovery time. Its rows have the length that was asked for, and add up to its share of the totals.
   At each row's end, the requests so far are those served, abandoned and waiting.
@@ -263,14 +275,15 @@ Only tested:
 - Runs finish without a panic, and the built program's vector instructions do what the source says.
   The lanes are compared with the plain run on generated scenarios, at the largest counts that fit,
   and in the built program on 2,000 random studies and on five that strain the shortcuts. A tenth of
-  the random ones have `--why`.
+  the random ones have `--why`, and a quarter are also watched.
 - The equations are the simulation that's described here. The plain run matches cases worked out by
   hand, and a simulator that follows each request, in which none is counted twice or tried too often.
 - The random draws are fair, each outage's length is in the file's range, and each tick's new
-  requests have the file's rate, noise and herd. The equations and both engines share that code, so
+  requests vary by its share of the noise. The equations and both engines share that code, so
   `--plain` wouldn't show a mistake in it.
 - Decoding the file's JSON, filling in its defaults, refusing the right files, and the shortest wait
-  that each `jitter` setting allows.
+  that `full` and `equal` jitter allow.
+- Each policy that runs plainly gets one warning beforehand, and losing it changes nothing.
 - Matching `--watch`'s name, refusing the right options, and exiting with 3 only if output was lost.
 - Working out the percentages, printing each figure in its row and column, and leaving the output
   above as it is under `--why` and `--target`.
