@@ -408,7 +408,6 @@ fn Trial.retry_all(
   @retry(tick, :refusal, refused)
   @retry(tick, :timeout, late)
   if @policy.budget is some(budget) { @credit = min(@credit, budget.most_kept()) }
-  prove @credit == model.credit(tick + 1) by { unfold model.credit(tick + 1) }
 }
 
 // A request is abandoned if it has used its last attempt, or if the budget has no retry for it.

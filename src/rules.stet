@@ -69,7 +69,6 @@ proof fn waits_its_delay(trial: Model, failure: Failure, retry: Int, until: Int,
   claim trial.due_for(failure, retry, until, tick)
     == if failed_at < until { trial.retried_for(failure, failed_at)[retry] } else { 0 }
 
-  grants_all(trial, failure, retry, failed_at)
   if until > trial.start { waits_its_delay(trial, failure, retry, until - 1, tick) }
 }
 
@@ -99,7 +98,6 @@ pub proof fn retries_are_within_budget(trial: Model, first: Ticks, tick: Ticks) 
   }
 
   pays(trial, first, tick)
-  pays(trial, trial.start, tick)
   trial.adds_all(trial.limit(), trial.start)
   trial.waits(tick)
   trial.balances(tick)
@@ -146,7 +144,6 @@ pub proof fn noise_is_within_its_share(trial: Model, tick: Ticks) {
   if tick > 0 {
     noise_is_within_its_share(trial, tick - 1)
     trial.steps(tick - 1)
-    unfold trial.fresh(tick - 1)
   }
 }
 

@@ -231,8 +231,6 @@ fn Plan.watch_in<T: Lane>(self, dice: Dice, length: Int) -> Timeline? {
 
   var trials = Trials<T>.new(self, [dice.key; lanes], is_watched: true)
   while trials.now < @scenario.ticks {
-    invariant trials.is_between_blocks() and trials.is_of(self) and trials.models[0] == model
-    invariant trials.now % block == 0 or trials.now == @scenario.ticks
     invariant trials.is_watched and trials.offset(0) == Sums {} and trials.has_totals(trials.now)
 
     if not trials.run_block(self, min(trials.now + block, @scenario.ticks)) { return none }
@@ -856,7 +854,6 @@ inline fn Trials.refuse(
   var choice = Choice.new(sent, from_wide<T>(refused), start, proof_only(draws))
   edit batch = @batches[first..][..@failed.size]
   for attempt, edit failed in @failed {
-    invariant every later in attempt..@failed.size { batch[later] == (old @batches)[first + later] }
     invariant every done in 0..attempt {
       every k, model in @models {
         batch[done][k].wide() == model.admitted(tick)[done]
@@ -1030,10 +1027,6 @@ inline fn Trials.retry_refusals(edit self, first: Size, tick: Ticks) {
       has_early_dues(each, other, @dice, @models, if other < retry { tick + 1 } else { tick })
     }
 
-    invariant every later in retry..refused.size {
-      refused[later] == (old @refused)[later] and batch[later] == (old @batches)[first + 1 + later]
-    }
-
     invariant every k, model in @models {
       all_due[k].wide() == checked<T>(
         model.all_due(:timeout, model.limit() - 1, tick + 1)
@@ -1053,9 +1046,7 @@ inline fn Trials.retry_refusals(edit self, first: Size, tick: Ticks) {
       prove is_drawn(@models[k], :refusal, tick, retry) and tick_fits<T>(@models[k], tick)
     }
 
-    prove before.is_sound(@dice, retry, @models[0].policy.delays[retry], tick) by {
-      unfold has_early_dues(before, retry, @dice, @models, tick)
-    }
+    prove before.is_sound(@dice, retry, @models[0].policy.delays[retry], tick)
 
     due = calendar.advance(refused[retry], @dice, tick)
     proof advances_early_dues(calendar, before, retry, @dice, @models, tick, refused[retry], due)

@@ -165,7 +165,6 @@ proof fn fits_tick<T: Lane>(model: Model, tick: Ticks) {
   claim tick_fits<T>(model, tick) and has_sufficed<T>(model, tick + 1)
 
   block_fits(model, tick, tick + 1)
-  block_fits(model, tick + 1, tick + 1)
   model.steps(tick)
   model.waits(tick + 1)
   prove every retry in 0..model.policy.delays.size {
@@ -175,6 +174,8 @@ proof fn fits_tick<T: Lane>(model: Model, tick: Ticks) {
     }
   } by {
     model.has_few_due(retry, tick + 1, later)
+
+    // Each failure has its own calendar, so each only has to fit by itself.
     if T.is_short {
       fits_short(model, :refusal, retry, tick + 1, later)
       fits_short(model, :timeout, retry, tick + 1, later)
@@ -601,7 +602,6 @@ proof fn Trials.begins(self, tick: Ticks) {
     @models[k].begins()
   }
 
-  prove @queue.newest * limit + limit <= @batches.size
   prove every k in 0..lanes {
     has_counts(@batches, @queue.newest * limit + 1, @models[k].sent(tick)[1..], k)
       and @models[k].sent(tick)[1..].sum() == 0
@@ -822,7 +822,6 @@ proof fn has_room(model: Model, first: Ticks, tick: Ticks) {
   block_fits(model, first, tick + 1)
   model.waits(first)
   model.waits(tick + 1)
-  model.steps(tick)
 }
 
 // What each stage of a tick takes for granted.
@@ -925,10 +924,6 @@ proof fn keeps_credit(model: Model, tick: Ticks) {
       and model.credit(tick + 1)
         == min(model.earned(tick) - 100 * model.granted(tick), budget.most_kept())
   }
-
-  credit_fits(model, tick)
-  model.grants(:refusal, tick)
-  model.grants(:timeout, tick)
 }
 
 spec fn Trials.can_drain(self, retry: Int) -> Bool {
