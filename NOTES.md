@@ -3,8 +3,8 @@
 ## Open questions about the spec
 
 - A verdict can depend on `tick`. In README.md's example, "immediate" is UNSAFE at the default of
-  `100ms` and safe at `10ms`, and REVIEWS.md has a rarer policy that goes the other way. Should users
-  be told to check a verdict at a finer tick, or should the default be finer? Neither is done.
+  `100ms` and safe at `10ms`, and REVIEWS.md has a rarer policy that goes the other way. Should
+  users be told to check a verdict at a finer tick, or should the default be finer? Neither is done.
 
 ## Rules that must always hold
 
@@ -21,8 +21,8 @@
 9. `--why` changes nothing in the report above it. A policy that's only slow is still UNSAFE.
 10. `--target` changes nothing in the output above the shortlist.
 11. No policy on the shortlist has a `p95` over the target.
-12. The exit code is 1 exactly when the output says that there's no safe choice. Output that couldn't
-    be written says nothing, and gives 3.
+12. The exit code is 1 exactly when the output says that there's no safe choice. Output that
+couldn't be written says nothing, and gives 3.
 13. From a trial's start to any tick, noise moves the number of requests by no more than
     `noise_percent` of the usual number.
 14. No two policies in a report have names that are shown alike.
@@ -74,7 +74,7 @@
   the report does. It's refused with `--trials` even if that's the default of 1,000.
 - An `--every` that's longer than `duration` gives one row.
 - A policy gets at most one warning that it will be slow. The report's all come before any trial
-  runs. `--why` only gives one as it begins a run that's too large for the lanes, so there's none for
-  a longer run that no trial needs. A warning that can't be written is dropped.
+  runs. `--why` only gives one as it begins a run that's too large for the lanes, so there's none
+  for a longer run that no trial needs. A warning that can't be written is dropped.
 - `--target` is checked before any trial runs. It can't be longer than `duration` even with `--why`,
   whose longer runs don't count toward the shortlist.

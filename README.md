@@ -188,9 +188,9 @@ changes a count.
 
 On four cores with AVX-512, the example takes 0.02 s, and a million five-minute trials of a policy
 that recovers take under a second. The four studies in `bench/load.sh` take about 4 s and 13 MB,
-or about twice as long with only AVX2. Long storms with a queue limit and jitter cost the most, since
-refusals and timeouts are each spread over their window, especially once that's over 1,400 ticks
-wide. One trial costs about as much as 32.
+or about twice as long with only AVX2. Long storms with a queue limit and jitter cost the most,
+since refusals and timeouts are each spread over their window, especially once that's over 1,400
+ticks wide. One trial costs about as much as 32.
 
 A policy runs plainly if its counts might not fit in a lane. That's when the requests that are
 waiting at one time could make more than about a billion attempts, a budget could hold more than
@@ -200,8 +200,8 @@ longest `timeout` and `duration`. So before a policy first runs plainly, for the
 `--why`, a line on standard error says that it will be slow. There's none under `--plain` or
 `--watch`.
 
-Memory grows with the attempts times the delays and the timeout. At the limits it's 2.6 GB a core, or
-3.9 GB with a queue limit.
+Memory grows with the attempts times the delays and the timeout. At the limits it's 2.6 GB a core,
+or 3.9 GB with a queue limit.
 
 `--why` runs each failed trial again for up to 22 times its length. The example takes 0.1 s, or 90 s
 with a million trials. If a policy's delays and timeouts add up to more than `duration`, more
@@ -210,8 +210,8 @@ requests can be waiting in a longer run, so that may run plainly where the repor
 `--watch` uses the lanes too, and usually takes about as long as `-n 1`. It runs every tick, so it
 takes longer where the report can skip a storm. It's slow when that one trial is: two hours of storm
 with 100 attempts and a jitter window of 600 ticks take 3 s, and windows of thousands of ticks can
-take 20 s or more. It runs plainly under `--plain`, or if the policy doesn't fit in a lane, and gives
-no warning. Those two hours then take 20 s to a minute, and wider windows take longer still.
+take 20 s or more. It runs plainly under `--plain`, or if the policy doesn't fit in a lane, and
+gives no warning. Those two hours then take 20 s to a minute, and wider windows take longer still.
 
 ## What's proved, and what's tested
 
@@ -242,9 +242,9 @@ Proved, for every file that's accepted, in any run that finishes:
   trials have the file's `duration`, `settle` and queue limit.
 - The service works at the file's rate, in and out of the outage, apart from the part of an attempt
   that's carried into the next tick.
-- The file's traffic, noise, herd and range of outages reach the simulation unchanged. From a trial's
-  start to any tick, its requests are the herd and the file's rate, give or take no more than
-  `noise_percent` of the rate's. Which ticks vary, and drawing the outage, are only tested.
+- The file's traffic, noise, herd and range of outages reach the simulation unchanged. From a
+  trial's start to any tick, its requests are the herd and the file's rate, give or take no more
+  than `noise_percent` of the rate's. Which ticks vary, and drawing the outage, are only tested.
 - Before jitter, each delay is the one that the file gives, rounded up to a tick.
 - Without jitter, a refused request that's retried is sent again exactly its delay later, or in the
   next tick if that's zero. One that timed out is sent its delay after the end of that tick. This is
@@ -277,7 +277,8 @@ Only tested:
   and in the built program on 2,000 random studies and on five that strain the shortcuts. A tenth of
   the random ones have `--why`, and a quarter are also watched.
 - The equations are the simulation that's described here. The plain run matches cases worked out by
-  hand, and a simulator that follows each request, in which none is counted twice or tried too often.
+  hand, and a simulator that follows each request, in which none is counted twice or tried too
+  often.
 - The random draws are fair, each outage's length is in the file's range, and each tick's new
   requests vary by its share of the noise. The equations and both engines share that code, so
   `--plain` wouldn't show a mistake in it.

@@ -21,7 +21,8 @@ echo "$line" | grep -q '"backoff" will be slow.*fewer trials'
 cat > rich.json <<'END'
 { "traffic": { "per_second": 2 }, "service": { "per_second": 10 },
   "outage": { "shortest": "4s", "longest": "4s" }, "timeout": "2s",
-  "policies": [{ "name": "rich", "attempts": 2, "budget": { "percent": 10, "reserve": 1000000000 } }] }
+  "policies": [{ "name": "rich", "attempts": 2,
+                 "budget": { "percent": 10, "reserve": 1000000000 } }] }
 END
 "$PROGRAM" rich.json -n 2 > usual 2> warning
 grep -q '"rich" will be slow' warning

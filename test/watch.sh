@@ -1,6 +1,6 @@
 #!/bin/sh
-# Fails unless the built program, $PROGRAM, shows a trial in at most five times as long as it takes to
-# report on it. This one is a long storm, with many attempts and wide jitter.
+# Fails unless the built program, $PROGRAM, shows a trial in at most five times as long as it takes
+# to report on it. This one is a long storm, with many attempts and wide jitter.
 set -eu
 
 cat > study.json <<'END'
