@@ -39,6 +39,10 @@ with jitter  130007666  130007666          0        0  159769404   13790246
 A trial has recovered if its queue has emptied with no retry left waiting, and nothing fails after
 that, for at least the last `settle` of the run. So give long delays a long `duration`.
 
+A verdict near the edge can depend on `tick`, in either direction: a finer one can make an UNSAFE
+policy safe, or a safe one UNSAFE. In this example, "immediate" is UNSAFE at the default of `100ms`,
+and safe at `50ms` and `10ms`. So once you've chosen a policy, run it again with a finer `tick`.
+
 `--trials N` sets the number of outages (1,000, up to a million), and `--seed N` chooses them.
 `--plain` runs them one at a time without SIMD, and should print the same report. A file of `-` is
 standard input. The exit code is 1 if `--target` finds no safe choice, 2 for bad input, and 3 if the
