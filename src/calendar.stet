@@ -352,10 +352,9 @@ inline fn Delay.growth(edit self, row: Counts<T>) -> Counts<T> {
 // the next one, and `step` is what each tick adds. Both are in 65,536ths, so an extra is a carry.
 data Spacing { step: ShortRow, place: ShortRow }
 
-// Each part is rounded up by less than 1 + width / 65,536. After n ticks that's still too little to
-// cause a wrong carry, as long as (n + 1) * (1 + width / 65,536) <= 65,536 / width.
-
-// The widest window that a Spacing gets right from end to end.
+// The widest window that a Spacing gets right from end to end. Its `step` and `place` are each
+// rounded up by less than 1 + width / 65,536. After n ticks that's still too little to cause a
+// wrong carry, as long as (n + 1) * (1 + width / 65,536) <= 65,536 / width.
 const most_narrow = 255
 
 // `extras` has a row for each tick from this one on, of which the last is empty. This adds to them,

@@ -173,11 +173,6 @@ pub spec fn Rolls.is_ready(self, dice: RowDice, tick: Int, purpose: Purpose) -> 
       and every place in 0..block { @rolls[place].is_of(dice, @until - block + place, purpose) })
 }
 
-pub proof fn Rolls.stays_ready(self, dice: RowDice, tick: Int, later: Int, purpose: Purpose) {
-  require 0 <= tick <= later, @is_ready(dice, tick, purpose)
-  claim @is_ready(dice, later, purpose)
-}
-
 pub fn Rolls.new() -> Rolls {
   claim every dice: RowDice {
     every purpose: Purpose {

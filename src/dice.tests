@@ -47,7 +47,7 @@ test "outages and traffic reach both ends of their ranges" {
 test "a row of dice rolls as each of them does" (keys: Row, choices: Row, tick: Ticks) {
   var rolls = Rolls.new()
   dice = RowDice.new(keys)
-  short_choices = rows.shorten(choices)
+  short_choices = rows.from_wide<u16>(choices)
   wide = rolls.below(choices, dice, tick, :jitter(7))
   short = rolls.below(short_choices, dice, tick, :jitter(7))
   for k, key in keys {

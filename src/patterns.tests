@@ -1,4 +1,4 @@
-import ./rows { Divisor, shorten, zeros }
+import ./rows { Divisor, from_wide, zeros }
 
 // Compares some of the ticks of a pattern with the formula that the plain run uses.
 fn expect_pattern(table: Patterns, remainder: Int, first_phase: Int, slots: [Int]) {
@@ -7,7 +7,7 @@ fn expect_pattern(table: Patterns, remainder: Int, first_phase: Int, slots: [Int
   phases = each_lane(k => u32((first_phase + k) % width))
   var rotations = [zeros]
   table.look_up([remainders], edit rotations)
-  fractions = Divisor.new(width).fractions(shorten(phases))
+  fractions = Divisor.new(width).fractions(from_wide<u16>(phases))
   for k, start in table.starts(remainders, rotations[0], fractions) {
     for slot in slots {
       carried = (remainder * slot + phases[k]) % width

@@ -122,8 +122,6 @@ pub inline fn each_lane(f: fn(Int) -> u32) -> Row { each_count<u32>(k => f(k)) }
 
 pub inline fn each_short(f: fn(Int) -> u16) -> ShortRow { each_count<u16>(k => f(k)) }
 
-pub inline fn shorten<T: Lane>(row: Counts<T>) -> ShortRow { each_short(k => row[k].short()) }
-
 pub inline fn widen<T: Lane>(row: Counts<T>) -> Row { each_lane(k => row[k].wide()) }
 
 pub inline fn from_short<T: Lane>(row: ShortRow) -> Counts<T> {

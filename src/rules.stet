@@ -8,7 +8,7 @@ import ./recovery { Pulse, is_recovery }
 import ./scenario { Failure, Policy, Scenario, Ticks }
 import ./shares
 import ./summary { of_model }
-import ./timeline { Period, Timeline, end_of }
+import ./timeline { Timeline, end_of }
 
 // The requests that aren't served or abandoned are all in the queue, or waiting to retry.
 pub proof fn requests_are_counted_once(trial: Model, tick: Ticks) {

@@ -55,13 +55,6 @@ pub spec fn chosen(counts: [Int], wanted: Int, roll: u32) -> [Int] {
   parts
 }
 
-pub proof fn is_chosen(parts: [Int], counts: [Int], wanted: Int, roll: u32) {
-  require 0 <= wanted <= counts.sum(), every count in counts { count >= 0 }
-  require parts.size == counts.size
-  require every at in 0..counts.size { parts[at] == chosen_at(counts, at, wanted, roll) }
-  claim parts == chosen(counts, wanted, roll)
-}
-
 // Where the spacing begins, for the requests that fail in this tick.
 pub spec fn phase(dice: Dice, width: Int, tick: Int, retry: Retry) -> Int {
   scaled(dice.rolled(tick, :jitter(retry)), width)
@@ -191,10 +184,4 @@ pub proof fn is_whole(part: [Int], whole: [Int]) {
   require is_part(part, whole)
   claim part.sum() <= whole.sum() and if part.sum() == whole.sum() { part == whole }
   claim every count in part { count <= part.sum() }
-}
-
-pub proof fn chooses(counts: [Int], wanted: Int, roll: u32, at: Int) {
-  require 0 <= wanted <= counts.sum(), 0 <= at < counts.size, every count in counts { count >= 0 }
-  claim chosen(counts, wanted, roll)[at] == chosen_at(counts, at, wanted, roll)
-  claim 0 <= counts[..at].sum() and counts[..at].sum() + counts[at] <= counts.sum()
 }
