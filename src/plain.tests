@@ -1,7 +1,6 @@
 // The expected counts here were worked out by hand.
-import ./scenario { Budget, Rate }
-
-fn per_tick(requests: Int) -> Rate { Rate { per_100k_ticks: 100_000 * requests } }
+import ./samples { per_tick }
+import ./scenario { Budget }
 
 // Ten requests a tick for 20 ticks, with the service down for the first three.
 fn small_outage(capacity: Int) -> Scenario {

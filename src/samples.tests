@@ -3,6 +3,8 @@
 import random
 import ./scenario { Budget, Policy, Rate, Scenario, Window }
 
+pub fn per_tick(requests: Int) -> Rate { Rate { per_100k_ticks: 100_000 * requests } }
+
 pub fn sample(seed: u64) -> (Scenario, Policy) {
   var rng = random.new(seed)
   scenario = any_scenario(edit rng)

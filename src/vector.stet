@@ -8,7 +8,6 @@ import ./dice { Dice, Rolls, RowDice }
 import ./early { EarlyCalendar }
 import ./health { Health }
 import ./model { Model, Sums, tick_in }
-import ./plain
 import ./queue { Failures, Queue, most_stale }
 import ./recovery { Watch }
 import ./rows {
@@ -25,7 +24,7 @@ part proofs/fits, proofs/vector
 
 // Short lanes are exact while no tick has more attempts than this. Then a tick's failures leave a
 // lane's top bit clear.
-const most_short: u16 = (1 << 14) - 1
+pub const most_short: u16 = (1 << 14) - 1
 
 // A calendar's count may be up to its width more than two ticks' failures.
 const widest_short = 1 << 15
@@ -126,24 +125,6 @@ pub simd fn Group.new(scenario: Scenario, timetable: Timetable, dice: [Dice; lan
   }
 
   Group { keys, requests: requests.earlier }
-}
-
-fn run_plainly(scenario: Scenario, policy: Policy, dice: [Dice; lanes]) -> List<Outcome> {
-  dice.map(one => plain.run(scenario, policy, one))
-}
-
-pub fn run(scenario: Scenario, policy: Policy, dice: [Dice; lanes]) -> List<Outcome> {
-  proved require fits(scenario, policy)
-  claim result.size == lanes and every k, outcome in result {
-    if plain.run(scenario, policy, dice[k]) returns plainly { outcome == plainly }
-  }
-
-  // The proof is only of calls that return, so this tests that the lanes do.
-  tested claim same as run_plainly
-
-  proof fits_arrivals(scenario, policy)
-  timetable = Timetable.new(scenario)
-  Plan.new(scenario, timetable, policy).run(Group.new(scenario, timetable, dice))
 }
 
 // What all of a policy's trials have in common.
