@@ -90,9 +90,9 @@ pub fn explain(
   patient = split(longer(scenario), policy, seed, late.recovered, engine, warn)
 
   findings = [
-    describe(:baseline, baseline, none, scenario, seed),
-    describe(:slow, patient.recovered, patient.worst, scenario, seed),
-    describe(:stuck, patient.failed, none, scenario, seed),
+    finding_of(:baseline, baseline, none, scenario, seed),
+    finding_of(:slow, patient.recovered, patient.worst, scenario, seed),
+    finding_of(:stuck, patient.failed, none, scenario, seed),
   ]
 
   proof {
@@ -140,7 +140,7 @@ fn split(
   parts
 }
 
-fn describe(
+fn finding_of(
   cause: Cause,
   numbers: [u32],
   recovery: Ticks?,

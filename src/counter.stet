@@ -1,10 +1,10 @@
 // A count for each lane that only grows, and isn't limited to 32 bits.
 import ./rows { Row, lanes, plus, zeros }
 
-pub type Totals = [Int; lanes]
+pub type LaneTotals = [Int; lanes]
 
 // `recent` is what's been added in this block of ticks, which has to fit in a lane.
-pub data Counter { recent: Row = zeros, earlier: Totals = [0; lanes] }
+pub data Counter { recent: Row = zeros, earlier: LaneTotals = [0; lanes] }
 
 pub inline fn Counter.add(edit self, count: Row) { @recent = plus(@recent, count) }
 

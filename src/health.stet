@@ -1,5 +1,5 @@
 // Follows each lane's recovery. In a storm no queue is empty, and then a tick only notes trouble.
-import ./recovery { Pulse, Watch }
+import ./recovery { Pulse, Progress }
 import ./rows { Row, each_lane, has_zero, is_zero, lanes, zeros }
 import ./scenario { Scenario, Ticks, max_ticks }
 
@@ -16,11 +16,11 @@ pub type Health {
 }
 
 // What the plain run would have in this lane.
-pub spec fn Health.watch(self, lane: Int) -> Watch {
+pub spec fn Health.progress(self, lane: Int) -> Progress {
   require 0 <= lane < lanes
 
-  if @trouble[lane] != 0 { return Watch {} }
-  Watch { drained_at: if_come(@drained_at[lane]), cleared_at: if_come(@cleared_at[lane]) }
+  if @trouble[lane] != 0 { return Progress {} }
+  Progress { drained_at: if_come(@drained_at[lane]), cleared_at: if_come(@cleared_at[lane]) }
 }
 
 spec fn if_come(tick: u32) -> Int? {
@@ -31,15 +31,17 @@ spec fn if_come(tick: u32) -> Int? {
 pub spec fn Health.is_at(self, lane: Int, tick: Int, outage_end: Int) -> Bool {
   require 0 <= lane < lanes
 
-  watch = @watch(lane)
+  progress = @progress(lane)
   @outage_end[lane] == outage_end
-    and (if watch.drained_at is some(drained) { drained <= tick })
-    and (if watch.cleared_at is some(cleared) { watch.drained_at is not none and cleared <= tick })
+    and (if progress.drained_at is some(drained) { drained <= tick })
+    and (if progress.cleared_at is some(cleared) {
+      progress.drained_at is not none and cleared <= tick
+    })
 }
 
 pub fn Health.new(outage_end: Row) -> Health {
   claim every k in 0..lanes {
-    result.watch(k) == Watch {} and result.is_at(k, 0, outage_end[k])
+    result.progress(k) == Progress {} and result.is_at(k, 0, outage_end[k])
   }
 
   Health { outage_end }
@@ -50,7 +52,7 @@ pub inline fn Health.note(edit self, tick: Ticks, failures: Row, queued: Row, wa
   claim every k in 0..lanes {
     if (old self).is_at(k, tick, @outage_end[k]) {
       @is_at(k, tick + 1, @outage_end[k])
-        and @watch(k) == (old self).watch(k).after(tick, Pulse {
+        and @progress(k) == (old self).progress(k).after(tick, Pulse {
           had_trouble: tick < @outage_end[k] or failures[k] > 0,
           has_backlog: queued[k] > 0,
           has_retries: waiting[k] > 0,
@@ -76,7 +78,7 @@ inline fn Health.first_zero(self, so_far: Row, count: Row, now: u32) -> Row {
 
 // Whether every lane has been clear at some time since its last trouble.
 pub inline fn Health.has_cleared(self) -> Bool {
-  claim result == every k in 0..lanes { @watch(k).cleared_at is not none }
+  claim result == every k in 0..lanes { @progress(k).cleared_at is not none }
 
   is_zero(each_lane(k => if @cleared_at[k] == not_yet { 1 } else { @trouble[k] }))
 }
@@ -84,7 +86,7 @@ pub inline fn Health.has_cleared(self) -> Bool {
 // How long a lane took to recover, once its trial has ended.
 pub fn Health.recovery(self, lane: Int, scenario: Scenario) -> Ticks? {
   claim every outage_end: Ticks {
-    if @is_at(lane, max_ticks, outage_end) { result == @watch(lane).time(scenario, outage_end) }
+    if @is_at(lane, max_ticks, outage_end) { result == @progress(lane).time(scenario, outage_end) }
   }
 
   if @trouble[lane] != 0 or Int(@cleared_at[lane]) > scenario.deadline() { return none }

@@ -12,18 +12,21 @@ import ./scenario { Ticks }
 import ./shortlist
 import ./trials
 
-type Trials = Int where 1 <= it <= 1_000_000
+const most_trials = 1_000_000
+
+type TrialCount = Int where 1 <= it <= most_trials
+type TrialNumber = Int where 1 <= it <= most_trials
 
 // Tests retry and backoff policies against simulated outages.
 data Options {
   file: cli.FileOrDash,  // the scenario and its policies, in JSON, or - for standard input
-  trials: Trials?,       // how many outages to run for each policy (1000 by default)
+  trials: TrialCount?,   // how many outages to run for each policy (1000 by default)
   seed: u64 = 1,         // the same seed gives the same report
   plain: Bool,           // run one trial at a time, without SIMD, to check the report
   why: Bool,             // after the report, say why trials failed
   target: Span?,         // then list the safe policies with a p95 this quick, or exit with 1
   watch: Text?,          // show one trial of this policy over time, in place of the report
-  trial: Trials?,        // which trial to watch (1 by default)
+  trial: TrialNumber?,   // which trial to watch (1 by default)
   row_length: Span?,     // the length of each row of --watch (at most 30 rows by default)
 }
   where watch is none or target is none, "--watch can't be used with --target",
@@ -40,7 +43,7 @@ Options is cli.Cli {
   row_length as "--every TIME"
 }
 
-fn Options.count(self) -> Trials { @trials else 1000 }
+fn Options.count(self) -> TrialCount { @trials else 1000 }
 
 fn Options.engine(self) -> trials.Engine {
   if @plain { :plain } else { :vector }
@@ -75,7 +78,7 @@ spec fn are_judged(entries: [report.Entry], study: Study, options: Options) -> B
   }
 }
 
-fn judge(study: Study, options: Options, edit warned: Warned) -> List<report.Entry> {
+fn run_trials(study: Study, options: Options, edit warned: Warned) -> List<report.Entry> {
   claim are_judged(result, study, options)
 
   // Nothing in the report would show if --plain were ignored, and every check by it would pass.
@@ -101,7 +104,7 @@ spec fn series(study: Study, candidate: Candidate, options: Options) -> causes.S
 }
 
 // `entries` are the report's, which save running a safe policy's trials again.
-fn explain(
+fn find_causes(
   study: Study,
   entries: [report.Entry],
   options: Options,
@@ -137,7 +140,12 @@ fn explain(
 }
 
 // All that comes above the shortlist.
-fn describe(study: Study, entries: [report.Entry], options: Options, edit warned: Warned) -> Text {
+fn render_report(
+  study: Study,
+  entries: [report.Entry],
+  options: Options,
+  edit warned: Warned,
+) -> Text {
   proved require are_judged(entries, study, options)
 
   usual =
@@ -146,7 +154,7 @@ fn describe(study: Study, entries: [report.Entry], options: Options, edit warned
   if not options.why { return usual }
 
   longer_run = causes.longer(study.scenario).ticks
-  explanations = explain(study, entries, options, edit warned)
+  explanations = find_causes(study, entries, options, edit warned)
   usual + "\n" + report.render_causes(explanations, longer_run, study.tick)
 }
 
@@ -190,7 +198,7 @@ fn target_ticks(study: Study, given: Span?) -> Ticks? {
   ticks
 }
 
-fn compare(study: Study, options: Options) -> Answer {
+fn report_on_policies(study: Study, options: Options) -> Answer {
   // The shortlist is made from the report's own trials, for the time that was asked for.
   claim before report.render_shortlist(choices, entries, ticks, _) {
     are_judged(entries, study, options)
@@ -209,8 +217,8 @@ fn compare(study: Study, options: Options) -> Answer {
   // The trials can take minutes, so a bad target is refused first.
   target = target_ticks(study, options.target)
   var warned: Warned = Set()
-  entries = judge(study, options, edit warned)
-  text = describe(study, entries, options, edit warned)
+  entries = run_trials(study, options, edit warned)
+  text = render_report(study, entries, options, edit warned)
   some(ticks) = target else return Answer { text }
 
   choices = shortlist.choose(entries.map(entry => entry.summary), ticks)
@@ -239,7 +247,7 @@ fn row_length(study: Study, given: Span?) -> Int {
   in_ticks(study, span, "--every")
 }
 
-fn watch(study: Study, name: Str, options: Options) -> Text {
+fn watch_trial(study: Study, name: Str, options: Options) -> Text {
   // It's the named policy's trial, with the seed that the report would use.
   claim before trials.watch(scenario: scenario, policy: policy, seed: seed, trial: trial) {
     scenario == study.scenario
@@ -269,14 +277,14 @@ fn watch(study: Study, name: Str, options: Options) -> Text {
   report.render_timeline(title, timeline, study.tick)
 }
 
-fn answer(study: Study, options: Options) -> Answer {
+fn watch_or_report(study: Study, options: Options) -> Answer {
   claim if succeeds and options.target is none { result.exit_code == 0 }
   claim if succeeds and options.watch is none {
-    any compare returned given { result == given }
+    any report_on_policies returned given { result == given }
   }
 
-  name = options.watch else return compare(study, options)
-  Answer { text: watch(study, name, options) }
+  name = options.watch else return report_on_policies(study, options)
+  Answer { text: watch_trial(study, name, options) }
 }
 
 fn report_error(exit_code: u8, message: Str) -> u8 {
@@ -285,11 +293,11 @@ fn report_error(exit_code: u8, message: Str) -> u8 {
 
 fn main() -> u8 {
   // A script can trust a 0 or a 1, since either means that the whole answer was printed.
-  claim every answer returned given {
+  claim every watch_or_report returned given {
     result == 3 or (result == given.exit_code and io.printed() == given.text.bytes)
   }
 
-  claim if result == 1 { answer returned _ }
+  claim if result == 1 { watch_or_report returned _ }
 
   options = cli.read<Options>("retry-storm") catch e { return cli.report(e) }
   source = io.reader_or_stdin(options.file.path()).read_all() catch e {
@@ -297,7 +305,10 @@ fn main() -> u8 {
   }
 
   study = config.parse(source) catch e { return report_error(2, "{e}") }
-  Answer { text, exit_code } = answer(study, options) catch e { return report_error(2, e.reason) }
+  Answer { text, exit_code } = watch_or_report(study, options) catch e {
+    return report_error(2, e.reason)
+  }
+
   io.with_stdout(add => add(text)) catch e {
     return report_error(3, "the report is incomplete: {e.text()}")
   }

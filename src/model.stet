@@ -4,7 +4,7 @@
 // A list of counts has one for each attempt number. A state or a total is as its tick begins. Each
 // `decreases` gives the last tick that a function needs, and its place in that tick's work.
 import ./dice { Dice }
-import ./recovery { Pulse, Watch }
+import ./recovery { Pulse, Progress }
 import ./scenario { Failure, Outcome, Policy, Scenario, Ticks, max_ticks }
 import ./shares { both, chosen, is_part, is_whole, phase, resent, resent_before, share_is, without }
 
@@ -285,13 +285,15 @@ pub spec fn Model.pulse(self, tick: Int) -> Pulse {
   }
 }
 
-pub spec fn Model.watch(self, tick: Ticks) -> Watch {
+pub spec fn Model.progress(self, tick: Ticks) -> Progress {
   opaque
 
-  if tick <= @start { Watch {} } else { @watch(tick - 1).after(tick - 1, @pulse(tick - 1)) }
+  if tick <= @start { Progress {} } else { @progress(tick - 1).after(tick - 1, @pulse(tick - 1)) }
 }
 
-pub spec fn Model.recovery(self) -> Int? { @watch(@scenario.ticks).time(@scenario, @outage_end()) }
+pub spec fn Model.recovery(self) -> Int? {
+  @progress(@scenario.ticks).time(@scenario, @outage_end())
+}
 
 pub spec fn Model.ends_in(self, outcome: Outcome) -> Bool {
   sums = @sums(@scenario.ticks)

@@ -4,7 +4,7 @@
 // out, so it does that attempt's work all the same.
 import ./dice { Dice, Purpose }
 import ./model { Model }
-import ./recovery { Pulse, Watch, is_recovery }
+import ./recovery { Pulse, Progress, is_recovery }
 import ./scenario { Count, Failure, Outcome, Policy, Scenario, Ticks, Window, max_ticks }
 import ./shares { chosen_at, resent, share }
 import ./timeline { Period, Timeline, are_running_totals }
@@ -34,7 +34,7 @@ type Trial {
   attempts: Count = 0,
   wasted: Count = 0,
 
-  watch: Watch = Watch {},
+  progress: Progress = Progress {},
   history: ProofOnly<List<Pulse>> = proof_only([]),
   sent: ProofOnly<List<ByAttempt>> = proof_only([]),  // in each tick
 }
@@ -119,7 +119,7 @@ fn run_to_end(scenario: Scenario, policy: Policy, dice: Dice) -> Trial {
   }
 
   claim result.attempts <= policy.attempt_limit() * result.requests
-  claim result.history.size == scenario.ticks and result.watch.has_followed(result.history)
+  claim result.history.size == scenario.ticks and result.progress.has_followed(result.history)
   claim result.requests == dice.requests_before(scenario, scenario.ticks)
   claim if policy.budget is some(budget) {
     100 * result.retries() <= 100 * budget.reserve + budget.percent * result.requests
@@ -131,7 +131,7 @@ fn run_to_end(scenario: Scenario, policy: Policy, dice: Dice) -> Trial {
     invariant trial.is_same_trial(start) and trial.follows(tick)
     invariant every attempt in 0..policy.delays.size { trial.not_retried(attempt) >= 0 }
     invariant trial.is_logged()
-    invariant trial.history.size == tick and trial.watch.has_followed(trial.history)
+    invariant trial.history.size == tick and trial.progress.has_followed(trial.history)
     invariant trial.requests == dice.requests_before(scenario, tick)
     invariant if policy.budget is some(budget) {
       100 * trial.retries() + trial.credit <= 100 * budget.reserve + budget.percent * trial.requests
@@ -139,7 +139,7 @@ fn run_to_end(scenario: Scenario, policy: Policy, dice: Dice) -> Trial {
 
     spec before = trial
     trial.step(tick)
-    proof recovery.follows_a_tick(before.watch, before.history, tick, trial.history[tick])
+    proof recovery.follows_a_tick(before.progress, before.history, tick, trial.history[tick])
   }
 
   proof attempts_add_up(trial)
@@ -196,7 +196,7 @@ fn Trial.outcome(self) -> Outcome {
     waiting: @callers_in_queue() + @due.values().sum(),
     attempts: @attempts,
     wasted: @wasted,
-    recovery: @watch.recovery(@scenario, @outage_end),
+    recovery: @progress.recovery(@scenario, @outage_end),
   }
 }
 
@@ -219,7 +219,7 @@ fn Trial.step(edit self, tick: Ticks) {
         has_retries: @retries_waiting() > 0,
       },
     ]
-  claim @watch == (old @watch).after(tick, @history[@history.size - 1])
+  claim @progress == (old @progress).after(tick, @history[@history.size - 1])
 
   // Each retry is paid for, and less than one more than the reserve is carried over. So a quiet
   // spell can't be spent on a larger burst later.
@@ -250,7 +250,7 @@ fn Trial.step(edit self, tick: Ticks) {
   prove @retries_waiting() == model.waiting(tick + 1) - model.live(tick + 1)
   @note_health(tick, had_trouble)
   prove @history[@history.size - 1] == model.pulse(tick)
-  proof unfold model.watch(tick + 1)
+  proof unfold model.progress(tick + 1)
 }
 
 fn Trial.callers_in_queue(self) -> Count { @batches.sum(batch => batch.unanswered) }
@@ -528,10 +528,11 @@ fn Trial.note_health(edit self, tick: Ticks, had_trouble: Bool) {
     has_retries: (old self).retries_waiting() > 0,
   }
 
-  claim @history == old @history + [pulse_seen] and @watch == (old @watch).after(tick, pulse_seen)
+  claim @history == old @history + [pulse_seen]
+    and @progress == (old @progress).after(tick, pulse_seen)
 
   pulse = Pulse { had_trouble, has_backlog: @queued() > 0, has_retries: not @due.is_empty() }
-  @watch = @watch.after(tick, pulse)
+  @progress = @progress.after(tick, pulse)
   @history = proof_only(@history + [pulse])
 }
 

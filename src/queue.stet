@@ -2,7 +2,7 @@
 //
 // It's first in, first out, so the attempts that have timed out are all at its front. And at a
 // batch's deadline, whatever is live beyond the later batches has to be its own.
-import ./counter { Counter, Totals }
+import ./counter { Counter, LaneTotals }
 import ./model { Model, tick_in }
 import ./rows { Row, block, lanes, least, minus, plus, zeros }
 import ./scenario { Requests, Ticks }
@@ -16,7 +16,7 @@ pub type Queue {
   limit: Row,
   pub readonly length: Row = zeros,
   pub readonly live: Row = zeros,  // the attempts in it whose callers are still waiting
-  set_aside: Totals = [0; lanes],
+  set_aside: LaneTotals = [0; lanes],
 
   batch_sizes: List<Row>,         // a ring, with what was admitted in each tick of the timeout
   later_batches: Row = zeros,     // the sum of those that haven't met their deadline
@@ -47,7 +47,7 @@ pub fn Queue.new(limit: Requests?, batches: Size) -> Queue {
 }
 
 // Of the attempts that were just sent, some were refused. Of the `oldest` batch, some were late.
-pub data Failures { refused: Row, oldest: Row, late: Row }
+pub data FailureCounts { refused: Row, oldest: Row, late: Row }
 
 // Runs a tick, and retires the oldest batch, whose place the next tick's takes.
 pub inline fn Queue.step(
@@ -56,7 +56,7 @@ pub inline fn Queue.step(
   capacity: Row,
   models: ProofOnly<List<Model>>,
   tick: ProofOnly<Ticks>,
-) -> Failures {
+) -> FailureCounts {
   spec is_valid = models.size == lanes and every k in 0..lanes {
     (old self).can_step(k, models[k], tick, sent[k], capacity[k])
   }
@@ -113,7 +113,7 @@ pub inline fn Queue.step(
 
   @later_batches = minus(plus(@later_batches, admitted), oldest)
   @live = least(unanswered, @later_batches)
-  Failures { refused, oldest, late: minus(unanswered, @live) }
+  FailureCounts { refused, oldest, late: minus(unanswered, @live) }
 }
 
 pub inline fn Queue.stale(self, lane: Int) -> Int { @set_aside[lane] + @length[lane] - @live[lane] }

@@ -9,21 +9,21 @@ pub data Pulse {
 
 // Since the last trouble, when the queue was first empty, and when no retry was left either. Each
 // is the number of ticks that had ended by then.
-pub data Watch { drained_at: Int? = none, cleared_at: Int? = none }
+pub data Progress { drained_at: Int? = none, cleared_at: Int? = none }
 
-pub fn Watch.after(self, tick: Ticks, pulse: Pulse) -> Watch {
-  so_far = if pulse.had_trouble { Watch {} } else { self }
+pub fn Progress.after(self, tick: Ticks, pulse: Pulse) -> Progress {
+  so_far = if pulse.had_trouble { Progress {} } else { self }
   if pulse.has_backlog { return so_far }
 
   now = tick + 1
-  Watch {
+  Progress {
     drained_at: so_far.drained_at else now,
     cleared_at: if pulse.has_retries { so_far.cleared_at } else { so_far.cleared_at else now },
   }
 }
 
 // A quiet service hasn't recovered while retries are still waiting, since they may swamp it again.
-pub fn Watch.recovery(self, scenario: Scenario, outage_end: Ticks) -> Ticks? {
+pub fn Progress.recovery(self, scenario: Scenario, outage_end: Ticks) -> Ticks? {
   claim result == @time(scenario, outage_end)
 
   if (try @cleared_at) > scenario.deadline() { return none }
@@ -55,19 +55,19 @@ pub spec fn is_recovery(time: Int?, history: [Pulse], outage_end: Int, settle: I
   }
 }
 
-pub spec fn Watch.time(self, scenario: Scenario, outage_end: Int) -> Int? {
+pub spec fn Progress.time(self, scenario: Scenario, outage_end: Int) -> Int? {
   if (try @cleared_at) > scenario.deadline() { return none }
   (try @drained_at) - outage_end
 }
 
-pub spec fn Watch.has_followed(self, history: [Pulse]) -> Bool {
+pub spec fn Progress.has_followed(self, history: [Pulse]) -> Bool {
   (if @drained_at is some(tick) { is_drained(history, tick) })
     and (every tick in 0..(@drained_at else history.size + 1) { not is_drained(history, tick) })
     and (if @cleared_at is some(tick) { is_cleared(history, tick) })
     and (every tick in 0..(@cleared_at else history.size + 1) { not is_cleared(history, tick) })
 }
 
-pub proof fn follows_a_tick(watch: Watch, history: [Pulse], tick: Ticks, pulse: Pulse) {
-  require watch.has_followed(history), tick == history.size
-  claim watch.after(tick, pulse).has_followed(history + [pulse])
+pub proof fn follows_a_tick(progress: Progress, history: [Pulse], tick: Ticks, pulse: Pulse) {
+  require progress.has_followed(history), tick == history.size
+  claim progress.after(tick, pulse).has_followed(history + [pulse])
 }

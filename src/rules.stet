@@ -169,14 +169,14 @@ pub proof fn recovery_is_earned(trial: Model) {
     scenario.settle,
   )
 
-  watches(trial, scenario.ticks)
+  tracks_progress(trial, scenario.ticks)
 }
 
-proof fn watches(trial: Model, tick: Ticks) {
+proof fn tracks_progress(trial: Model, tick: Ticks) {
   require trial.start == 0
-  claim trial.watch(tick).has_followed(history(trial, tick))
+  claim trial.progress(tick).has_followed(history(trial, tick))
 
-  if tick > 0 { watches(trial, tick - 1) }
+  if tick > 0 { tracks_progress(trial, tick - 1) }
 }
 
 // The report never flatters a policy. This goes by a trial's own counts, and not by its pulses.
@@ -194,8 +194,8 @@ pub proof fn recovery_is_never_early(trial: Model) {
   }
 
   recovery_is_earned(trial)
-  watches(trial, trial.scenario.ticks)
-  if trial.watch(trial.scenario.ticks).cleared_at is some(cleared) { trial.waits(cleared) }
+  tracks_progress(trial, trial.scenario.ticks)
+  if trial.progress(trial.scenario.ticks).cleared_at is some(cleared) { trial.waits(cleared) }
 }
 
 // As this tick begins, any herd has come, the outage is over, the queue is empty, and the last

@@ -3,13 +3,13 @@
 // All the lanes are at the same tick of the same policy, so they always use the same row of each
 // table, and nothing has to be gathered or scattered. Only the counts in the rows differ.
 import ./calendar { Calendar, Tables, horizon }
-import ./counter { Counter, Totals }
+import ./counter { Counter, LaneTotals }
 import ./dice { Dice, Rolls, RowDice }
 import ./early { EarlyCalendar }
 import ./health { Health }
 import ./model { Model, Sums, tick_in }
-import ./queue { Failures, Queue, most_stale }
-import ./recovery { Watch }
+import ./queue { FailureCounts, Queue, most_stale }
+import ./recovery { Progress }
 import ./rows {
   Counts, Lane, Row, block, each_count, each_lane, each_short, empty, excess, from_wide, greatest,
   is_zero, lane_size, lanes, least, minus, plus, widen, wrapped, zeros,
@@ -29,7 +29,7 @@ pub const most_short: u16 = (1 << 14) - 1
 // A calendar's count may be up to its width more than two ticks' failures.
 const widest_short = 1 << 15
 
-type Trials<T: Lane> {
+type LaneState<T: Lane> {
   dice: RowDice,
   outage_end: Row,
   now: Ticks = 0,  // the next tick to run
@@ -63,8 +63,8 @@ type Trials<T: Lane> {
   claim @models.size == lanes
 
 // Whether every count is sure to fit in a lane. None is more than the attempts of the requests that
-// take part in one block, apart from the credit, the backlog, and places in a `Choice`, which may
-// be twice that.
+// take part in one block, apart from the credit, the backlog, and places in a `CircleDraw`, which
+// may be twice that.
 pub fn fits(scenario: Scenario, policy: Policy) -> Bool {
   busiest_tick = 2 * scenario.traffic.per_100k_ticks.ceil_div(100_000)
   span = min(policy.lifetime() + block, max(scenario.ticks, 1))
@@ -83,7 +83,7 @@ pub fn fits(scenario: Scenario, policy: Policy) -> Bool {
 }
 
 // A trial for each lane. They're the same under every policy, and so are their numbers of requests.
-pub type Group { keys: Row, requests: Totals }
+pub type Group { keys: Row, requests: LaneTotals }
 
 pub spec fn Group.dice(self, k: Int) -> Dice {
   require 0 <= k < lanes
@@ -178,19 +178,15 @@ fn Plan.run_in<T: Lane>(self, group: Group) -> List<Outcome>? {
       and every k, outcome in outcomes { @model(group.dice(k)).ends_in(outcome) }
   }
 
-  var trials = Trials<T>.new(self, group.keys)
-  spec models = trials.models
+  var state = LaneState<T>.new(self, group.keys)
+  spec models = state.models
   prove every k in 0..lanes {
     group.requests[k] == models[k].sums(@scenario.ticks).requests
   } by {
     counts_requests(models[k], @scenario.ticks)
   }
 
-  if trials.run(self, group.requests) {
-    trials.outcomes(@scenario, proof_only(models))
-  } else {
-    none
-  }
+  if state.run(self, group.requests) { state.outcomes(@scenario, proof_only(models)) } else { none }
 }
 
 // Runs one trial, in periods of `length` ticks. Even with every lane on the same one, that's much
@@ -210,15 +206,15 @@ fn Plan.watch_in<T: Lane>(self, dice: Dice, length: Int) -> Timeline? {
   proved require length >= 1 and @suits<T>()
   claim if result is some(timeline) { timeline.is_of(model, length) }
 
-  var trials = Trials<T>.new(self, [dice.key; lanes], is_watched: true)
-  while trials.now < @scenario.ticks {
-    invariant trials.is_watched and trials.offset(0) == Sums {} and trials.has_totals(trials.now)
+  var state = LaneState<T>.new(self, [dice.key; lanes], is_watched: true)
+  while state.now < @scenario.ticks {
+    invariant state.is_watched and state.offset(0) == Sums {} and state.has_totals(state.now)
 
-    if not trials.run_block(self, min(trials.now + block, @scenario.ticks)) { return none }
+    if not state.run_block(self, min(state.now + block, @scenario.ticks)) { return none }
   }
 
-  recovery = trials.health.recovery(0, @scenario)
-  Timeline.new(dice.outage_length(@scenario), recovery, trials.totals, length, proof_only(model))
+  recovery = state.health.recovery(0, @scenario)
+  Timeline.new(dice.outage_length(@scenario), recovery, state.totals, length, proof_only(model))
 }
 
 fn Plan.calendars<T: Lane>(self) -> List<Calendar<T>> {
@@ -254,7 +250,7 @@ fn Plan.early_calendars<T: Lane>(self) -> List<EarlyCalendar<T>> {
   )
 }
 
-fn Trials.new(plan: Plan, keys: Row, is_watched: Bool = false) -> Trials<T> {
+fn LaneState.new(plan: Plan, keys: Row, is_watched: Bool = false) -> LaneState<T> {
   proved require plan.suits<T>()
   claim result.is_between_blocks() and result.is_of(plan) and result.now == 0 by {
     result.begins(0)
@@ -266,7 +262,7 @@ fn Trials.new(plan: Plan, keys: Row, is_watched: Bool = false) -> Trials<T> {
   (scenario, policy) = (plan.scenario, plan.policy)
   batch_count = min(policy.timeout, scenario.ticks + 1)
   outage_end = each_lane(k => u32(Dice { key: keys[k] }.outage_length(scenario)))
-  Trials {
+  LaneState {
     dice: RowDice.new(keys),
     outage_end,
     models: proof_only(plan.models(keys)),
@@ -285,7 +281,7 @@ fn Trials.new(plan: Plan, keys: Row, is_watched: Bool = false) -> Trials<T> {
 }
 
 // Returns false if a tick had too many attempts for the lanes.
-fn Trials.run(edit self, plan: Plan, all_requests: Totals) -> Bool {
+fn LaneState.run(edit self, plan: Plan, all_requests: LaneTotals) -> Bool {
   spec trials = old @models
   proved require @is_between_blocks()
     and @is_of(plan)
@@ -355,7 +351,7 @@ fn Trials.run(edit self, plan: Plan, all_requests: Totals) -> Bool {
   true
 }
 
-simd fn Trials.run_block(edit self, plan: Plan, end: Ticks) -> Bool {
+simd fn LaneState.run_block(edit self, plan: Plan, end: Ticks) -> Bool {
   spec has_totals =
     old @is_watched and (old self).offset(0) == Sums {} and (old self).has_totals(old @now)
   proved require @is_between_blocks() and @is_of(plan) and @now % block == 0
@@ -393,7 +389,7 @@ simd fn Trials.run_block(edit self, plan: Plan, end: Ticks) -> Bool {
   true
 }
 
-inline fn Trials.end_block(edit self, first: ProofOnly<Ticks>) {
+inline fn LaneState.end_block(edit self, first: ProofOnly<Ticks>) {
   spec tick = first + block
   proved require @has_calendars(first, tick)
   claim @has_calendars(tick, tick)
@@ -401,7 +397,7 @@ inline fn Trials.end_block(edit self, first: ProofOnly<Ticks>) {
   for edit calendar in @calendars { calendar.end_block(proof_only(@dice), proof_only(first)) }
 }
 
-simd fn Trials.roll_arrivals(edit self, plan: Plan, start: Ticks, end: Ticks) {
+simd fn LaneState.roll_arrivals(edit self, plan: Plan, start: Ticks, end: Ticks) {
   proved require are_alike(@models, @dice, @outage_end)
     and @is_of(plan)
     and @requests.recent == zeros
@@ -441,7 +437,7 @@ simd fn Trials.roll_arrivals(edit self, plan: Plan, start: Ticks, end: Ticks) {
 }
 
 // The first lane's whole trial, as one period, once this tick has run.
-fn Trials.so_far(self, tick: Ticks) -> Period {
+fn LaneState.so_far(self, tick: Ticks) -> Period {
   spec first = tick - tick % block
   spec model = @models[0]
   proved require tick < max_ticks and @follows(first, tick + 1) and @has_arrivals(first, tick + 1)
@@ -465,12 +461,12 @@ fn Trials.so_far(self, tick: Ticks) -> Period {
   }
 }
 
-inline fn Trials.waiting_after(self, tick: Ticks) -> Row {
+inline fn LaneState.waiting_after(self, tick: Ticks) -> Row {
   minus(@involved[tick % block], plus(@queue.served.recent, @abandoned.recent))
 }
 
 // In every lane, the outage is over and no request is waiting.
-inline fn Trials.is_idle(self) -> Bool {
+inline fn LaneState.is_idle(self) -> Bool {
   @outage_end.all(end => end <= @now)
     and is_zero(@waiting)
     and is_zero(@queue.length)
@@ -478,7 +474,7 @@ inline fn Trials.is_idle(self) -> Bool {
 }
 
 // Nothing can fail again, so each request that's still to come is answered as it arrives.
-fn Trials.serve_the_rest(edit self, all_requests: Totals, plan: ProofOnly<Plan>) {
+fn LaneState.serve_the_rest(edit self, all_requests: LaneTotals, plan: ProofOnly<Plan>) {
   proved require @is_between_blocks()
     and @is_of(plan)
     and plan.timetable.keeps_up
@@ -511,7 +507,7 @@ fn Trials.serve_the_rest(edit self, all_requests: Totals, plan: ProofOnly<Plan>)
   }
 }
 
-fn Trials.is_swamped(self, storm: Storm) -> Bool {
+fn LaneState.is_swamped(self, storm: Storm) -> Bool {
   claim if result {
     every k in 0..lanes { @queue.stale_in(k) > storm.backlog }
   }
@@ -525,7 +521,7 @@ fn Trials.is_swamped(self, storm: Storm) -> Bool {
 
 // Goes on to a later tick of a storm. The backlog is left as it is, since it's large enough
 // already.
-fn Trials.skip(edit self, plan: Plan, resume: Ticks) {
+fn LaneState.skip(edit self, plan: Plan, resume: Ticks) {
   spec models = old @models
   spec left_at = old @now
   proved require @is_between_blocks() and @is_of(plan) and @can_skip(resume)
@@ -560,7 +556,10 @@ fn Trials.skip(edit self, plan: Plan, resume: Ticks) {
     resumes_fitting(models[k], left_at, resume)
   }
 
-  prove every k in 0..lanes { @health.watch(k) == Watch {} } by { models[k].is_troubled(left_at) }
+  prove every k in 0..lanes { @health.progress(k) == Progress {} } by {
+    models[k].is_troubled(left_at)
+  }
+
   prove every k in 0..lanes { @credit[k] == 0 }
   prove every k in 0..lanes {
     models[k].waiting(left_at)
@@ -579,7 +578,7 @@ fn Trials.skip(edit self, plan: Plan, resume: Ticks) {
   proof @begins(resume)
 }
 
-fn Trials.abandon_scheduled(edit self) {
+fn LaneState.abandon_scheduled(edit self) {
   proved require @is_between_blocks() and @models[0].scenario.queue_limit is none
   claim every k, model in @models {
     @abandoned.earlier[k] == (old @abandoned).earlier[k] + model.all_scheduled(@failed.size, @now)
@@ -612,7 +611,7 @@ fn Trials.abandon_scheduled(edit self) {
 }
 
 // Behind a stale attempt, none of a batch has been served. The newest hasn't been sent yet.
-fn Trials.abandon_batched(edit self) {
+fn LaneState.abandon_batched(edit self) {
   spec size = (old @models)[0].ring_size()
   spec newest = old @queue.newest
   proved require @is_set_up() and newest < size == @models[0].policy.timeout
@@ -654,7 +653,7 @@ fn Trials.abandon_batched(edit self) {
   }
 }
 
-fn Trials.abandon_batch(edit self, first: Size, sent_at: ProofOnly<Int>) {
+fn LaneState.abandon_batch(edit self, first: Size, sent_at: ProofOnly<Int>) {
   proved require every k, model in @models {
     model.limit() == @failed.size and has_counts(@batches, first, model.admitted(sent_at), k)
   }
@@ -673,7 +672,7 @@ fn Trials.abandon_batch(edit self, first: Size, sent_at: ProofOnly<Int>) {
   }
 }
 
-fn Trials.abandon_later(edit self, requests: Row, more_attempts: Int) {
+fn LaneState.abandon_later(edit self, requests: Row, more_attempts: Int) {
   claim every k, count in requests {
     @abandoned.earlier[k] == (old @abandoned).earlier[k] + count
       and @attempts.earlier[k] == (old @attempts).earlier[k] + count * more_attempts
@@ -688,7 +687,7 @@ fn Trials.abandon_later(edit self, requests: Row, more_attempts: Int) {
 }
 
 // Counts the requests that arrived in the ticks that were skipped.
-fn Trials.abandon_the_rest(edit self, all_requests: Totals) {
+fn LaneState.abandon_the_rest(edit self, all_requests: LaneTotals) {
   spec each_one = Sums { requests: 1, attempts: old @failed.size, abandoned: 1 }
   claim every k in 0..lanes {
     @counted(k)
@@ -704,14 +703,14 @@ fn Trials.abandon_the_rest(edit self, all_requests: Totals) {
 }
 
 // Makes room in the lanes for another block.
-inline fn Trials.carry(edit self, first: ProofOnly<Ticks>) {
+inline fn LaneState.carry(edit self, first: ProofOnly<Ticks>) {
   @requests.carry()
   @attempts.carry()
   @abandoned.carry()
   @queue.carry(@models, first, proof_only(@now))
 }
 
-inline fn Trials.step(edit self, policy: Policy, rates: Rates, tick: Ticks) -> Bool {
+inline fn LaneState.step(edit self, policy: Policy, rates: Rates, tick: Ticks) -> Bool {
   spec first = tick - tick % block
   spec models = old @models
   proved require @follows(first, tick)
@@ -752,14 +751,14 @@ inline fn Trials.step(edit self, policy: Policy, rates: Rates, tick: Ticks) -> B
 
   newest = @queue.newest * @failed.size
   @batches[newest] = fresh
-  failures = @queue.step(widen(sent), capacity, @models, proof_only(tick))
+  counts = @queue.step(widen(sent), capacity, @models, proof_only(tick))
   oldest = @queue.newest * @failed.size
   if policy.budget is some(budget) { @earn(budget, widen(fresh)) }
   prove every k in 0..lanes { @credit[k] == models[k].earned(tick) } by {
     credit_fits(models[k], tick)
   }
 
-  @refuse(policy, newest, sent, failures.refused, tick)
+  @refuse(policy, newest, sent, counts.refused, tick)
   spec abandoned = @abandoned.recent
   prove every k in 0..lanes {
     has_ring(@batches, @queue.newest, k, models[k], tick + 1)
@@ -769,13 +768,13 @@ inline fn Trials.step(edit self, policy: Policy, rates: Rates, tick: Ticks) -> B
     turns_ring(@batches, old @queue.newest, @queue.newest, k, models[k], tick)
   }
 
-  @time_out(policy, oldest, failures, tick)
+  @time_out(policy, oldest, counts, tick)
   if policy.budget is some(budget) { @credit = least(@credit, [u32(budget.most_kept()); lanes]) }
   prove every k in 0..lanes { @credit[k] == models[k].credit(tick + 1) } by {
     keeps_credit(models[k], tick)
   }
 
-  all_failures = plus(failures.refused, failures.late)
+  all_failures = plus(counts.refused, counts.late)
   prove every k in 0..lanes {
     @abandoned.recent[k] == models[k].sums(tick + 1).abandoned - models[k].sums(first).abandoned
   } by {
@@ -788,8 +787,8 @@ inline fn Trials.step(edit self, policy: Policy, rates: Rates, tick: Ticks) -> B
   }
 
   @health.note(tick, all_failures, @queue.length, waiting)
-  prove every k in 0..lanes { @health.watch(k) == models[k].watch(tick + 1) } by {
-    unfold models[k].watch(tick + 1)
+  prove every k in 0..lanes { @health.progress(k) == models[k].progress(tick + 1) } by {
+    unfold models[k].progress(tick + 1)
   }
 
   spec batches = @batches
@@ -805,7 +804,7 @@ inline fn Trials.step(edit self, policy: Policy, rates: Rates, tick: Ticks) -> B
 
 // Takes the attempts that were refused out of the batch that begins at `first`, and puts those that
 // will be retried in `refused`.
-inline fn Trials.refuse(
+inline fn LaneState.refuse(
   edit self,
   policy: Policy,
   first: Size,
@@ -832,7 +831,7 @@ inline fn Trials.refuse(
 
   spec draws = draws_of(@models, :refusals, tick)
   start = @refusal_rolls.below(sent, @dice, tick, :refusals)
-  var choice = Choice.new(sent, from_wide<T>(refused), start, proof_only(draws))
+  var circle = CircleDraw.new(sent, from_wide<T>(refused), start, proof_only(draws))
   edit batch = @batches[first..][..@failed.size]
   for attempt, edit failed in @failed {
     invariant every done in 0..attempt {
@@ -842,7 +841,7 @@ inline fn Trials.refuse(
       }
     }
 
-    failed = choice.among_next(batch[attempt], proof_only(draws), proof_only(attempt))
+    failed = circle.among_next(batch[attempt], proof_only(draws), proof_only(attempt))
     batch[attempt] = minus(batch[attempt], failed)
   }
 
@@ -851,43 +850,49 @@ inline fn Trials.refuse(
 }
 
 // Puts in `failed` the late attempts of the batch that begins at `first`, if they'll be retried.
-inline fn Trials.time_out(edit self, policy: Policy, first: Size, failures: Failures, tick: Ticks) {
+inline fn LaneState.time_out(
+  edit self,
+  policy: Policy,
+  first: Size,
+  counts: FailureCounts,
+  tick: Ticks,
+) {
   proved require @is_stepping(tick) and policy == @models[0].policy and is_blank(@failed)
   proved require every k, model in @models {
     has_counts(@batches, first, model.oldest(tick), k)
-      and failures.are_of(k, model, tick)
+      and counts.are_of(k, model, tick)
       and @credit[k] == model.credit_for(:timeout, tick)
   }
 
   claim @is_stepping(tick) and @has_given_up(old self, @failed, :timeout, tick)
 
   proof @draws(:timeout, tick)
-  if is_zero(failures.late) { return }
+  if is_zero(counts.late) { return }
 
   batch = @batches[first..][..@failed.size]
-  if is_zero(minus(failures.oldest, failures.late)) {
+  if is_zero(minus(counts.oldest, counts.late)) {
     for attempt, edit failed in @failed {
       invariant has_late(@failed, @models, tick, attempt)
 
       failed = batch[attempt]
     }
   } else {
-    total = from_wide<T>(failures.oldest)
+    total = from_wide<T>(counts.oldest)
     start = @timeout_rolls.below(total, @dice, tick, :timeouts)
     spec draws = draws_of(@models, :timeouts, tick)
-    var choice = Choice.new(total, from_wide<T>(failures.late), start, proof_only(draws))
+    var circle = CircleDraw.new(total, from_wide<T>(counts.late), start, proof_only(draws))
     for attempt, edit failed in @failed {
-      invariant choice.is_at(draws, attempt) and has_late(@failed, @models, tick, attempt)
+      invariant circle.is_at(draws, attempt) and has_late(@failed, @models, tick, attempt)
 
-      failed = choice.among_next(batch[attempt], proof_only(draws), proof_only(attempt))
+      failed = circle.among_next(batch[attempt], proof_only(draws), proof_only(attempt))
     }
   }
 
-  @give_up(policy, proof_only(:timeout), failures.late, tick)
+  @give_up(policy, proof_only(:timeout), counts.late, tick)
 }
 
 // Takes out of `failed` the requests that have used their last attempt, or are denied a retry.
-inline fn Trials.give_up(
+inline fn LaneState.give_up(
   edit self,
   policy: Policy,
   failure: ProofOnly<Failure>,
@@ -919,21 +924,21 @@ inline fn Trials.give_up(
   spec draws = draws_of(@models, :denials(failure), tick)
   spec hopeful = @failed
   start = @budget_rolls.below(total, @dice, tick, :budget)
-  var choice = Choice.new(total, from_wide<T>(denied), start, proof_only(draws))
+  var circle = CircleDraw.new(total, from_wide<T>(denied), start, proof_only(draws))
   for attempt, edit failed in @failed[..last] {
-    invariant choice.is_at(draws, attempt) and is_same_outside(@failed, hopeful, 0, attempt)
+    invariant circle.is_at(draws, attempt) and is_same_outside(@failed, hopeful, 0, attempt)
     invariant every done in 0..attempt {
       every k, model in @models {
         @failed[done][k].wide() == model.retried_for(failure, tick)[done]
       }
     }
 
-    failed = minus(failed, choice.among_next(failed, proof_only(draws), proof_only(attempt)))
+    failed = minus(failed, circle.among_next(failed, proof_only(draws), proof_only(attempt)))
   }
 }
 
 // Empties `failed` into the calendars, and starts the next tick's batch at `first`.
-inline fn Trials.retry_timeouts(edit self, first: Size, tick: Ticks) {
+inline fn LaneState.retry_timeouts(edit self, first: Size, tick: Ticks) {
   spec start = tick - tick % block
   proved require @is_stepping(tick)
     and @calendars.size == @failed.size - 1
@@ -983,7 +988,7 @@ inline fn Trials.retry_timeouts(edit self, first: Size, tick: Ticks) {
 }
 
 // Empties `refused` into the early calendars, and adds to the next tick's batch at `first`.
-inline fn Trials.retry_refusals(edit self, first: Size, tick: Ticks) {
+inline fn LaneState.retry_refusals(edit self, first: Size, tick: Ticks) {
   proved require @is_stepping(tick) and @has_early(tick) and @has_timeouts(first, tick + 1)
   proved require @refused.size == @failed.size and has_retried(@refused, @models, :refusal, tick)
 
@@ -1039,7 +1044,7 @@ inline fn Trials.retry_refusals(edit self, first: Size, tick: Ticks) {
   @due = all_due
 }
 
-inline fn Trials.earn(edit self, budget: Budget, fresh: Row) {
+inline fn LaneState.earn(edit self, budget: Budget, fresh: Row) {
   claim every k in 0..lanes {
     @credit[k] == wrapped<u32>((old @credit)[k] + fresh[k] * budget.percent)
   }
@@ -1047,7 +1052,7 @@ inline fn Trials.earn(edit self, budget: Budget, fresh: Row) {
   @credit = each_lane(k => @credit[k] +% fresh[k] *% u32(budget.percent))
 }
 
-inline fn Trials.spend(edit self, wanted: Row) -> Row {
+inline fn LaneState.spend(edit self, wanted: Row) -> Row {
   claim every k in 0..lanes {
     result[k] == min(wanted[k], (old @credit)[k] / 100)
       and @credit[k] == (old @credit)[k] - 100 * result[k]
@@ -1060,7 +1065,7 @@ inline fn Trials.spend(edit self, wanted: Row) -> Row {
 
 // Empties a calendar, and returns all the requests that were waiting for its retry, apart from any
 // in an early calendar.
-fn Trials.drain(edit self, retry: Int) -> Row {
+fn LaneState.drain(edit self, retry: Int) -> Row {
   spec is_valid = (old self).can_drain(retry)
   claim every k in 0..lanes {
     if is_valid { result[k] == @models[k].scheduled(retry, @now) }
@@ -1078,7 +1083,11 @@ fn Trials.drain(edit self, retry: Int) -> Row {
 
 // The waiting requests are counted from the calendars themselves, so that Outcome's check would
 // notice one that had gone missing there.
-fn Trials.outcomes(edit self, scenario: Scenario, trials: ProofOnly<List<Model>>) -> List<Outcome> {
+fn LaneState.outcomes(
+  edit self,
+  scenario: Scenario,
+  trials: ProofOnly<List<Model>>,
+) -> List<Outcome> {
   proved require trials.size == lanes
     and every k, trial in trials { trial.scenario == scenario and @ends_as(k, trial) }
   claim result.size == lanes and every k, outcome in result { trials[k].ends_in(outcome) }
@@ -1100,7 +1109,7 @@ fn Trials.outcomes(edit self, scenario: Scenario, trials: ProofOnly<List<Model>>
 
 // Some requests out of a circle: those from `start` to `end`, and `wrapped` more from its
 // beginning.
-type Choice<T: Lane> {
+type CircleDraw<T: Lane> {
   start: Counts<T>,
   end: Counts<T>,
   wrapped: Counts<T>,
@@ -1108,12 +1117,12 @@ type Choice<T: Lane> {
   chosen: Counts<T>,
 }
 
-inline fn Choice.new(
+inline fn CircleDraw.new(
   total: Counts<T>,
   wanted: Counts<T>,
   start: Counts<T>,
   draws: ProofOnly<List<Draw>>,
-) -> Choice<T> {
+) -> CircleDraw<T> {
   proved require draws.size == lanes and every k, draw in draws {
     draw.is_valid()
       and total[k].wide() == draw.counts.sum()
@@ -1125,11 +1134,11 @@ inline fn Choice.new(
   claim result.is_at(draws, 0)
 
   end = plus(start, wanted)
-  Choice { start, end, wrapped: excess(end, total), passed: empty(), chosen: start }
+  CircleDraw { start, end, wrapped: excess(end, total), passed: empty(), chosen: start }
 }
 
 // How many of the next `count` requests in the circle are chosen. `chosen` counts from `start`.
-inline fn Choice.among_next(
+inline fn CircleDraw.among_next(
   edit self,
   count: Counts<T>,
   draws: ProofOnly<List<Draw>>,

@@ -20,10 +20,10 @@ test "an ordinary study stays in short lanes, and stops early or skips its storm
     delays: List.filled(retries, Window.exactly(0)),
   })
 
-  var trials = Trials<u16>.new(plan, Group.new(scenario, timetable, dice_from(1)).keys)
-  expect trials.run_block(plan, block) and timetable.keeps_up
-  expect trials.is_idle() == (retries == 0)
-  expect (plan.storm is some(storm) and trials.is_swamped(storm)) == (retries == 2)
+  var state = LaneState<u16>.new(plan, Group.new(scenario, timetable, dice_from(1)).keys)
+  expect state.run_block(plan, block) and timetable.keeps_up
+  expect state.is_idle() == (retries == 0)
+  expect (plan.storm is some(storm) and state.is_swamped(storm)) == (retries == 2)
 }
 
 test "short lanes give up on trials that outgrow them" {

@@ -33,7 +33,7 @@ spec fn Trial.follows(self, tick: Ticks) -> Bool {
     and @has_retries(tick, tick)
     and @has_queue(@first_batch(tick), tick, model.all_admitted(tick) - model.queued(tick))
     and @credit == model.credit(tick)
-    and @watch == model.watch(tick)
+    and @progress == model.progress(tick)
     and @unaccounted() == 0
     and @has_sums(tick)
 }

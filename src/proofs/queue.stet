@@ -43,7 +43,7 @@ spec fn has_sizes(sizes: [Row], newest: Int, k: Int, model: Model, tick: Int) ->
   }
 }
 
-pub spec fn Failures.are_of(self, k: Int, model: Model, tick: Int) -> Bool {
+pub spec fn FailureCounts.are_of(self, k: Int, model: Model, tick: Int) -> Bool {
   require 0 <= k < lanes
 
   @refused[k] == model.refusals(tick)
@@ -96,6 +96,6 @@ pub spec fn can_set_aside(model: Model, tick: Int) -> Bool {
     or (model.scenario.queue_limit is none and block * model.scenario.most_capacity() < most_stale)
 }
 
-pub spec fn Queue.with_worked(self, earlier: Totals) -> Queue {
+pub spec fn Queue.with_worked(self, earlier: LaneTotals) -> Queue {
   Queue { ..self, worked: Counter { ..@worked, earlier } }
 }

@@ -7,8 +7,8 @@ pub spec fn Model.is_idle(self, tick: Ticks) -> Bool {
     and @outage_end() <= tick
     and @waiting(tick) == 0
     and @queued(tick) == 0
-    and @watch(tick).drained_at is not none
-    and @watch(tick).cleared_at is not none
+    and @progress(tick).drained_at is not none
+    and @progress(tick).cleared_at is not none
     and every later in tick..@scenario.ticks { @fresh(later) <= @capacity(later) }
 }
 
@@ -18,7 +18,7 @@ pub proof fn Model.stays_idle(self, from: Ticks, tick: Ticks) {
   spec then = @sums(from)
   spec now = @sums(tick)
   spec rest = now.requests - then.requests
-  claim @waiting(tick) == 0 and @queued(tick) == 0 and @watch(tick) == @watch(from)
+  claim @waiting(tick) == 0 and @queued(tick) == 0 and @progress(tick) == @progress(from)
   claim now.attempts == then.attempts + rest and now.abandoned == then.abandoned
   claim now.worked == then.worked + rest and now.served == then.served + rest
 
@@ -35,7 +35,7 @@ pub proof fn Model.stays_idle(self, from: Ticks, tick: Ticks) {
     @refuses(last)
     @steps(last)
     prove @failed(last).sum() == 0 and @granted(last) == 0
-    unfold @watch(tick)
+    unfold @progress(tick)
   }
 }
 
@@ -186,7 +186,7 @@ pub proof fn Model.storms(self, from: Ticks, tick: Ticks, quietest: Int) {
 
 pub proof fn Model.is_troubled(self, tick: Ticks) {
   require @stale(tick) > 0
-  claim @watch(tick) == Watch {}
+  claim @progress(tick) == Progress {}
 
   if tick > @start {
     @steps(tick - 1)
@@ -378,7 +378,8 @@ proof fn Model.owes(self, count: Int, tick: Int) {
 
 pub proof fn Model.begins(self) {
   claim @sums(@start) == Sums {} and @queued(@start) == @backlog and @in_batches(@start) == 0
-  claim @watch(@start) == Watch {} and @credit(@start) == 100 * (@policy.budget?.reserve else 0)
+  claim @progress(@start) == Progress {}
+    and @credit(@start) == 100 * (@policy.budget?.reserve else 0)
   claim @sent(@start).sum() == @fresh(@start)
     and every attempt in 1..@limit() { @sent(@start)[attempt] == 0 }
   claim every count in 0..@limit() + 1 { @owed(count, @start) == 0 } by { @owes(count, @start) }
@@ -400,7 +401,7 @@ pub proof fn Model.resumes(self, other: Model, from: Ticks, quietest: Int) {
   claim whole.attempts == left.attempts + @owed(@limit(), from) + rest * @limit() + resumed.attempts
   claim whole.worked
     == left.worked + @all_capacity(other.start) - @all_capacity(from) + resumed.worked
-  claim @watch(end) == other.watch(end)
+  claim @progress(end) == other.progress(end)
 
   @storms(from, end, quietest)
   other.storms(other.start, end, quietest)

@@ -88,7 +88,7 @@ proof fn counts_recovered(trials: [Model]) {
 }
 
 proof fn drains_in_time(model: Model, tick: Ticks) {
-  claim if model.watch(tick).drained_at is some(drained) { drained <= tick }
+  claim if model.progress(tick).drained_at is some(drained) { drained <= tick }
 
   if tick > model.start { drains_in_time(model, tick - 1) }
 }

@@ -330,7 +330,7 @@ spec fn are_alike(models: [Model], dice: RowDice, outage_end: Row) -> Bool {
   }
 }
 
-spec fn Trials.is_set_up(self) -> Bool {
+spec fn LaneState.is_set_up(self) -> Bool {
   are_alike(@models, @dice, @outage_end)
     and @failed.size == @models[0].limit()
     and @refused.size == @failed.size
@@ -338,23 +338,23 @@ spec fn Trials.is_set_up(self) -> Bool {
     and @batches.size == @models[0].ring_size() * @failed.size
 }
 
-spec fn Trials.has_rolls(self, tick: Int) -> Bool {
+spec fn LaneState.has_rolls(self, tick: Int) -> Bool {
   @refusal_rolls.is_ready(@dice, tick, :refusals)
     and @timeout_rolls.is_ready(@dice, tick, :timeouts)
     and @budget_rolls.is_ready(@dice, tick, :budget)
 }
 
-spec fn Trials.has_calendars(self, first: Int, tick: Int) -> Bool {
+spec fn LaneState.has_calendars(self, first: Int, tick: Int) -> Bool {
   every retry, calendar in @calendars { has_dues(calendar, retry, @dice, @models, first, tick) }
 }
 
-spec fn Trials.has_early(self, tick: Size) -> Bool {
+spec fn LaneState.has_early(self, tick: Size) -> Bool {
   @early.size == (if @models[0].scenario.queue_limit is none { 0 } else { @failed.size - 1 })
     and every retry, calendar in @early { has_early_dues(calendar, retry, @dice, @models, tick) }
 }
 
 // The batch that begins at `first` has this tick's retries of timeouts.
-spec fn Trials.has_timeouts(self, first: Int, tick: Int) -> Bool {
+spec fn LaneState.has_timeouts(self, first: Int, tick: Int) -> Bool {
   0 <= first <= @batches.size - @failed.size and every k, model in @models {
     @due[k].wide() == checked<T>(model.all_due(:timeout, model.limit() - 1, tick))
       and every retry in 0..model.limit() - 1 {
@@ -365,7 +365,7 @@ spec fn Trials.has_timeouts(self, first: Int, tick: Int) -> Bool {
 
 // It has all of this tick's retries. Those of both failures together may be too many for a short
 // lane, and then `due` shows it.
-spec fn Trials.has_retries(self, first: Int, tick: Int) -> Bool {
+spec fn LaneState.has_retries(self, first: Int, tick: Int) -> Bool {
   every k, model in @models {
     retries = model.sent(tick)[1..]
     @due[k].wide() == checked<T>(retries.sum())
@@ -375,7 +375,7 @@ spec fn Trials.has_retries(self, first: Int, tick: Int) -> Bool {
   }
 }
 
-proof fn Trials.sends_retries(self, first: Int, tick: Int) {
+proof fn LaneState.sends_retries(self, first: Int, tick: Int) {
   require are_alike(@models, @dice, @outage_end), @failed.size == @models[0].limit()
   require 0 <= first <= @batches.size - @failed.size
   require if @models[0].scenario.queue_limit is none {
@@ -407,7 +407,7 @@ proof fn Trials.sends_retries(self, first: Int, tick: Int) {
 
 // Apart from the calendars, each lane is as its model is when `tick` begins. The counters were last
 // carried at `first`.
-spec fn Trials.follows(self, first: Int, tick: Ticks) -> Bool {
+spec fn LaneState.follows(self, first: Int, tick: Ticks) -> Bool {
   @is_set_up()
     and @models[0].start <= first <= tick <= @models[0].scenario.ticks
     and @has_rolls(tick)
@@ -421,13 +421,13 @@ spec fn Trials.follows(self, first: Int, tick: Ticks) -> Bool {
         and has_ring(@batches, @queue.newest, k, model, tick)
         and @credit[k] == model.credit(tick)
         and @health.is_at(k, tick, model.outage_end())
-        and @health.watch(k) == model.watch(tick)
+        and @health.progress(k) == model.progress(tick)
         and @attempts.recent[k] == model.sums(tick).attempts - model.sums(first).attempts
         and @abandoned.recent[k] == model.sums(tick).abandoned - model.sums(first).abandoned
     }
 }
 
-spec fn Trials.has_arrivals(self, first: Int, end: Int) -> Bool {
+spec fn LaneState.has_arrivals(self, first: Int, end: Int) -> Bool {
   end <= first + block and every place in 0..end - first {
     every k, model in @models {
       @arrivals[place][k].wide() == model.fresh(first + place)
@@ -439,7 +439,7 @@ spec fn Trials.has_arrivals(self, first: Int, end: Int) -> Bool {
   }
 }
 
-spec fn Trials.is_between_blocks(self) -> Bool {
+spec fn LaneState.is_between_blocks(self) -> Bool {
   @follows(@now, @now)
     and @has_calendars(@now - @now % block, @now)
     and @requests.recent == zeros
@@ -447,11 +447,11 @@ spec fn Trials.is_between_blocks(self) -> Bool {
 }
 
 // It has watched the first lane's trial from its start, until this tick.
-spec fn Trials.has_totals(self, tick: Int) -> Bool {
+spec fn LaneState.has_totals(self, tick: Int) -> Bool {
   @models[0].start == 0 and @totals.size == tick and are_running_totals(@totals, @models[0])
 }
 
-spec fn Trials.counted(self, k: Int) -> Sums {
+spec fn LaneState.counted(self, k: Int) -> Sums {
   require 0 <= k < lanes
 
   Sums {
@@ -474,7 +474,7 @@ spec fn joined(a: Sums, b: Sums, times: Int) -> Sums {
 }
 
 // What a lane has counted that its model hasn't. It's nothing, until a storm is skipped.
-spec fn Trials.offset(self, k: Int) -> Sums {
+spec fn LaneState.offset(self, k: Int) -> Sums {
   require 0 <= k < lanes
 
   joined(@counted(k), @models[k].sums(@now), -1)
@@ -496,12 +496,12 @@ spec fn resumed_from(model: Model, tick: Ticks, resume: Ticks) -> Model {
   Model { ..model, start: resume, backlog }
 }
 
-spec fn Trials.ends_as(self, k: Int, model: Model) -> Bool {
+spec fn LaneState.ends_as(self, k: Int, model: Model) -> Bool {
   require 0 <= k < lanes
 
   @counted(k) == model.sums(model.scenario.ticks)
     and @health.is_at(k, max_ticks, model.outage_end())
-    and @health.watch(k) == model.watch(model.scenario.ticks)
+    and @health.progress(k) == model.progress(model.scenario.ticks)
 }
 
 spec fn Plan.is_valid(self) -> Bool {
@@ -523,7 +523,7 @@ spec fn Plan.models(self, keys: Row) -> [Model] {
   range_list(0, lanes).map(k => @model(Dice { key: keys[k] }))
 }
 
-spec fn Trials.is_of(self, plan: Plan) -> Bool {
+spec fn LaneState.is_of(self, plan: Plan) -> Bool {
   @models[0].scenario == plan.scenario and @models[0].policy == plan.policy and plan.suits<T>()
 }
 
@@ -559,7 +559,7 @@ proof fn Plan.is_idling(self, model: Model, tick: Ticks) {
 }
 
 // The lanes are empty, as they are when their models start.
-spec fn Trials.is_blank_at(self, tick: Ticks) -> Bool {
+spec fn LaneState.is_blank_at(self, tick: Ticks) -> Bool {
   @is_set_up()
     and @now == tick
     and tick == @models[0].start <= @models[0].scenario.ticks
@@ -585,11 +585,11 @@ spec fn Trials.is_blank_at(self, tick: Ticks) -> Bool {
         and @queue.follows(k, model, tick, tick)
         and @credit[k] == 100 * (model.policy.budget?.reserve else 0)
         and @health.is_at(k, tick, model.outage_end())
-        and @health.watch(k) == Watch {}
+        and @health.progress(k) == Progress {}
     }
 }
 
-proof fn Trials.begins(self, tick: Ticks) {
+proof fn LaneState.begins(self, tick: Ticks) {
   require @is_blank_at(tick)
   claim @is_between_blocks() and every model in @models { model.sums(tick) == Sums {} }
 
@@ -597,7 +597,7 @@ proof fn Trials.begins(self, tick: Ticks) {
   prove every k in 0..lanes {
     @models[k].sums(tick) == Sums {}
       and @models[k].credit(tick) == @credit[k]
-      and @models[k].watch(tick) == Watch {}
+      and @models[k].progress(tick) == Progress {}
   } by {
     @models[k].begins()
   }
@@ -636,7 +636,7 @@ spec fn Draw.is_valid(self) -> Bool {
   0 <= @wanted <= @counts.sum() and every count in @counts { count >= 0 }
 }
 
-spec fn Choice.is_at(self, draws: [Draw], at: Int) -> Bool {
+spec fn CircleDraw.is_at(self, draws: [Draw], at: Int) -> Bool {
   opaque
 
   draws.size == lanes and every k, draw in draws {
@@ -733,7 +733,7 @@ spec fn adds_admitted(model: Model, attempt: Int, tick: Int, count: Int) -> Bool
 }
 
 // It has counted the first `count` attempt numbers of the batch that was sent in this tick.
-spec fn Trials.has_abandoned(self, before: Trials<T>, count: Int, tick: Int) -> Bool {
+spec fn LaneState.has_abandoned(self, before: LaneState<T>, count: Int, tick: Int) -> Bool {
   @abandoned.recent == before.abandoned.recent
     and @attempts.recent == before.attempts.recent
     and every k, model in @models {
@@ -746,7 +746,7 @@ spec fn Trials.has_abandoned(self, before: Trials<T>, count: Int, tick: Int) -> 
     }
 }
 
-spec fn Trials.can_skip(self, resume: Ticks) -> Bool {
+spec fn LaneState.can_skip(self, resume: Ticks) -> Bool {
   model = @models[0]
   0 < @now <= resume <= model.scenario.ticks - model.policy.timeout
     and resume % block == 0
@@ -764,13 +764,13 @@ proof fn resumes_fitting(model: Model, tick: Ticks, resume: Ticks) {
   model.waits(tick)
 }
 
-proof fn Trials.keeps_rolls(self, tick: Ticks, later: Int) {
+proof fn LaneState.keeps_rolls(self, tick: Ticks, later: Int) {
   require @has_rolls(tick), tick <= later
   claim @has_rolls(later)
 }
 
 // The lanes' models are the real trials, or else those trials' storms, resumed.
-spec fn Trials.stands_for(
+spec fn LaneState.stands_for(
   self,
   trials: [Model],
   plan: Plan,
@@ -825,7 +825,7 @@ proof fn has_room(model: Model, first: Ticks, tick: Ticks) {
 }
 
 // What each stage of a tick takes for granted.
-spec fn Trials.is_stepping(self, tick: Ticks) -> Bool {
+spec fn LaneState.is_stepping(self, tick: Ticks) -> Bool {
   are_alike(@models, @dice, @outage_end)
     and @failed.size == @models[0].limit()
     and @models[0].start <= tick < @models[0].scenario.ticks
@@ -833,7 +833,7 @@ spec fn Trials.is_stepping(self, tick: Ticks) -> Bool {
     and every model in @models { tick_fits<T>(model, tick) }
 }
 
-proof fn Trials.draws(self, failure: Failure, tick: Ticks) {
+proof fn LaneState.draws(self, failure: Failure, tick: Ticks) {
   require @is_stepping(tick)
   claim every k in 0..lanes {
     every attempt in 0..@failed.size { is_drawn(@models[k], failure, tick, attempt) }
@@ -866,9 +866,9 @@ spec fn has_retried<T: Lane>(
 }
 
 // It has paid for one group's retries, which are in `rows`, and abandoned the rest.
-spec fn Trials.has_given_up(
+spec fn LaneState.has_given_up(
   self,
-  before: Trials<T>,
+  before: LaneState<T>,
   rows: [Counts<T>],
   failure: Failure,
   tick: Int,
@@ -926,7 +926,7 @@ proof fn keeps_credit(model: Model, tick: Ticks) {
   }
 }
 
-spec fn Trials.can_drain(self, retry: Int) -> Bool {
+spec fn LaneState.can_drain(self, retry: Int) -> Bool {
   @is_set_up()
     and @models[0].scenario.queue_limit is none
     and 0 <= retry < @calendars.size
@@ -935,7 +935,7 @@ spec fn Trials.can_drain(self, retry: Int) -> Bool {
     and has_dues(@calendars[retry], retry, @dice, @models, @now - @now % block, @now)
 }
 
-proof fn Trials.drains(self, retry: Int, k: Int) {
+proof fn LaneState.drains(self, retry: Int, k: Int) {
   require @can_drain(retry), 0 <= k < lanes
 
   spec first = @now - @now % block
@@ -973,7 +973,7 @@ proof fn ends_storm(
     trial.sums(end).requests - counted.requests,
   )
 
-  claim all == trial.sums(end) and trial.watch(end) == resumed.watch(end)
+  claim all == trial.sums(end) and trial.progress(end) == resumed.progress(end)
 
   trial.resumes(resumed, left_at, quietest)
 }
