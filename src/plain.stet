@@ -7,7 +7,7 @@ import ./model { Model }
 import ./recovery { Pulse, Progress, is_recovery }
 import ./scenario { Count, Failure, Outcome, Policy, Scenario, Ticks, Window, max_ticks }
 import ./shares { chosen_at, resent, share }
-import ./timeline { Period, Timeline, are_running_totals }
+import ./timeline { RunningTotal, Timeline, are_running_totals }
 
 part proofs/plain
 
@@ -153,13 +153,13 @@ pub fn run_in_periods(scenario: Scenario, policy: Policy, dice: Dice, length: In
   claim result.is_of(model, length)
 
   var trial = Trial.new(scenario, policy, dice)
-  var totals = List<Period>()
+  var totals = List<RunningTotal>()
   for tick in 0..scenario.ticks {
     invariant trial.model() == model and trial.follows(tick)
     invariant totals.size == tick and are_running_totals(totals, model)
 
     trial.step(tick)
-    totals.push(trial.so_far(tick + 1))
+    totals.push(trial.running_total())
   }
 
   Timeline.new(trial.outage_end, trial.outcome().recovery, totals, length, proof_only(model))
@@ -171,17 +171,11 @@ fn Trial.new(scenario: Scenario, policy: Policy, dice: Dice) -> Trial {
   trial
 }
 
-// The whole trial until now, as one period.
-fn Trial.so_far(self, until: Ticks) -> Period {
-  proved require @follows(until)
-  claim result.until == until and result.is_of(@model(), 0)
-
-  Period {
-    until,
+fn Trial.running_total(self) -> RunningTotal {
+  RunningTotal {
     requests: @requests,
     served: @served,
     abandoned: @abandoned,
-    waiting: @requests - @served - @abandoned,  // Adding up `due` for each tick would be slow.
     attempts: @attempts,
     wasted: @wasted,
     backlog: @queued(),

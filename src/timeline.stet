@@ -4,41 +4,63 @@ import ./scenario { Count, Ticks }
 
 pub data Timeline { outage: Ticks, recovery: Ticks?, periods: List<Period> }
 
-// `waiting` and `backlog` are as the period ends, and the rest count what happened during it.
+// A row of a timeline. `waiting` and `backlog` are as the period ends, and the rest count what
+// happened during it.
 pub data Period {
   until: Ticks,
+  requests: Count,
+  served: Count,
+  abandoned: Count,
+  waiting: Count,
+  attempts: Count,
+  wasted: Count,
+  backlog: Count,  // the attempts in the queue, timed out or not
+}
+
+// What a trial has counted from its start to the end of a tick, and its backlog then.
+pub data RunningTotal {
   requests: Count = 0,
   served: Count = 0,
   abandoned: Count = 0,
-  waiting: Count = 0,
   attempts: Count = 0,
   wasted: Count = 0,
-  backlog: Count = 0,  // the attempts in the queue, timed out or not
+  backlog: Count = 0,
 }
 
-// What's left of a period once an earlier one with the same start is taken off.
-fn Period.after(self, earlier: Period) -> Period {
+// The period from an earlier total to this one, which is at `until`.
+fn RunningTotal.since(self, earlier: RunningTotal, until: Ticks) -> Period {
   Period {
-    ..self,
+    until,
     requests: @requests - earlier.requests,
     served: @served - earlier.served,
     abandoned: @abandoned - earlier.abandoned,
+    waiting: @requests - @served - @abandoned,
     attempts: @attempts - earlier.attempts,
     wasted: @wasted - earlier.wasted,
+    backlog: @backlog,
   }
 }
 
-// There's one for each of the trial's first ticks, which covers the whole trial until that one's
-// end.
-pub spec fn are_running_totals(totals: [Period], trial: Model) -> Bool {
-  every tick, so_far in totals { so_far.until == tick + 1 and so_far.is_of(trial, 0) }
+pub spec fn RunningTotal.is_of(self, trial: Model, until: Int) -> Bool {
+  sums = trial.sums(until)
+  @requests == sums.requests
+    and @served == sums.served
+    and @abandoned == sums.abandoned
+    and @attempts == sums.attempts
+    and @wasted == sums.worked - sums.served
+    and @backlog == trial.queued(until)
+}
+
+// There's one for the end of each of the trial's first ticks.
+pub spec fn are_running_totals(totals: [RunningTotal], trial: Model) -> Bool {
+  every tick, so_far in totals { so_far.is_of(trial, tick + 1) }
 }
 
 // Cuts a trial's running totals into periods of `length` ticks. The last may be shorter.
 pub fn Timeline.new(
   outage: Ticks,
   recovery: Ticks?,
-  totals: [Period],
+  totals: [RunningTotal],
   length: Int,
   trial: ProofOnly<Model>,
 ) -> Timeline {
@@ -47,19 +69,18 @@ pub fn Timeline.new(
   proved require totals.size == trial.scenario.ticks and are_running_totals(totals, trial)
   claim result.is_of(trial, length)
 
-  var periods = List<Period>(), earlier = Period { until: 0 }
-  while earlier.until < totals.size {
-    invariant earlier.until == end_of(periods, periods.size) <= totals.size
-    invariant earlier.until == 0 or earlier == totals[earlier.until - 1]
-    invariant earlier.until > 0 or earlier == Period { until: 0 }
+  var periods = List<Period>(), until = 0, earlier = RunningTotal {}
+  while until < totals.size {
+    invariant until == end_of(periods, periods.size) <= totals.size
+    invariant earlier == if until == 0 { RunningTotal {} } else { totals[until - 1] }
     invariant every at, period in periods {
       start = end_of(periods, at)
       start < period.until == min(start + length, totals.size) and period.is_of(trial, start)
     }
 
-    so_far = totals[earlier.until + min(length, totals.size - earlier.until) - 1]
-    periods.push(so_far.after(earlier))
-    earlier = so_far
+    until += min(length, totals.size - until)
+    periods.push(totals[until - 1].since(earlier, until))
+    earlier = totals[until - 1]
   }
 
   Timeline { outage, recovery, periods }

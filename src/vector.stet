@@ -17,7 +17,7 @@ import ./rows {
 import ./scenario { Budget, Failure, Outcome, Policy, Retry, Scenario, Ticks, max_ticks }
 import ./shares { chosen, chosen_by }
 import ./storm { Storm }
-import ./timeline { Period, Timeline, are_running_totals }
+import ./timeline { RunningTotal, Timeline, are_running_totals }
 import ./timetable { Rates, Timetable }
 
 part proofs/fits, proofs/vector
@@ -58,7 +58,7 @@ type LaneState<T: Lane> {
   abandoned: Counter = Counter {},
 
   is_watched: Bool = false,
-  totals: List<Period> = [],  // the first lane's running totals, if it's watched
+  running_totals: List<RunningTotal> = [],  // the first lane's, if it's watched
 }
   claim @models.size == lanes
 
@@ -214,7 +214,13 @@ fn Plan.watch_in<T: Lane>(self, dice: Dice, length: Int) -> Timeline? {
   }
 
   recovery = state.health.recovery(0, @scenario)
-  Timeline.new(dice.outage_length(@scenario), recovery, state.totals, length, proof_only(model))
+  Timeline.new(
+    dice.outage_length(@scenario),
+    recovery,
+    state.running_totals,
+    length,
+    proof_only(model),
+  )
 }
 
 fn Plan.calendars<T: Lane>(self) -> List<Calendar<T>> {
@@ -257,7 +263,7 @@ fn LaneState.new(plan: Plan, keys: Row, is_watched: Bool = false) -> LaneState<T
   }
 
   claim result.models == plan.models(keys) and every k in 0..lanes { result.offset(k) == Sums {} }
-  claim result.is_watched == is_watched and result.totals.size == 0
+  claim result.is_watched == is_watched and result.running_totals.size == 0
 
   (scenario, policy) = (plan.scenario, plan.policy)
   batch_count = min(policy.timeout, scenario.ticks + 1)
@@ -375,7 +381,7 @@ simd fn LaneState.run_block(edit self, plan: Plan, end: Ticks) -> Bool {
     }
 
     if not @step(plan.policy, rates[tick % block], tick) { return false }
-    if @is_watched { @totals.push(@so_far(tick)) }
+    if @is_watched { @running_totals.push(@running_total(tick)) }
   }
 
   if end % block == 0 { @end_block(proof_only(start)) }
@@ -436,25 +442,19 @@ simd fn LaneState.roll_arrivals(edit self, plan: Plan, start: Ticks, end: Ticks)
   @requests.add(so_far)
 }
 
-// The first lane's whole trial, as one period, once this tick has run.
-fn LaneState.so_far(self, tick: Ticks) -> Period {
+// The first lane's, once this tick has run.
+fn LaneState.running_total(self, tick: Ticks) -> RunningTotal {
   spec first = tick - tick % block
   spec model = @models[0]
   proved require tick < max_ticks and @follows(first, tick + 1) and @has_arrivals(first, tick + 1)
   proved require @waiting[0] == model.waiting(first)
-  claim result.until == tick + 1
-  claim if model.start == 0 and @counted(0) == model.sums(first) { result.is_of(model, 0) } by {
-    model.begins()
-  }
+  claim if model.start == 0 and @counted(0) == model.sums(first) { result.is_of(model, tick + 1) }
 
-  requests = @requests.earlier[0] + @involved[tick % block][0] - @waiting[0]
-  (served, abandoned) = (@queue.served.total(0), @abandoned.total(0))
-  Period {
-    until: tick + 1,
-    requests,
+  served = @queue.served.total(0)
+  RunningTotal {
+    requests: @requests.earlier[0] + @involved[tick % block][0] - @waiting[0],
     served,
-    abandoned,
-    waiting: requests - served - abandoned,
+    abandoned: @abandoned.total(0),
     attempts: @attempts.total(0),
     wasted: @queue.worked.total(0) - served,
     backlog: @queue.stale(0) + @queue.live[0],

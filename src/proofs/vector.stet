@@ -448,7 +448,9 @@ spec fn LaneState.is_between_blocks(self) -> Bool {
 
 // It has watched the first lane's trial from its start, until this tick.
 spec fn LaneState.has_totals(self, tick: Int) -> Bool {
-  @models[0].start == 0 and @totals.size == tick and are_running_totals(@totals, @models[0])
+  @models[0].start == 0
+    and @running_totals.size == tick
+    and are_running_totals(@running_totals, @models[0])
 }
 
 spec fn LaneState.counted(self, k: Int) -> Sums {
