@@ -5,7 +5,7 @@ import ./scenario { Budget, Rate, Window }
 import ./storm { Storm }
 import ./summary
 import ./trials
-import ./vector { fits, most_short }
+import ./vector { most_short }
 
 pub fn dice_from(seed: u64) -> [Dice; lanes] {
   var dice = [Dice { key: 0 }; lanes]

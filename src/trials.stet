@@ -1,6 +1,8 @@
 // Runs all of each policy's trials, on every core.
 import parallel
 import ./dice { Dice }
+import ./fits { arrivals_fit, fits, fits_arrivals }
+import ./group { Group }
 import ./model { Model }
 import ./plain
 import ./rows { lanes }
@@ -8,7 +10,7 @@ import ./scenario { Outcome, Policy, Scenario, Ticks }
 import ./summary { Measure, Summary, of_model }
 import ./timeline { Timeline }
 import ./timetable { Timetable }
-import ./vector { Group, Plan }
+import ./vector { Plan }
 
 part proofs/trials
 
@@ -46,23 +48,23 @@ pub fn run(
 
   // The warnings all come first, so that nobody waits for one slow policy to hear of the next.
   for at, policy in policies {
-    if engine is :vector and not vector.fits(scenario, policy) { warn(at) }
+    if engine is :vector and not fits(scenario, policy) { warn(at) }
   }
 
-  if engine is :plain or not policies.any(policy => vector.fits(scenario, policy)) {
+  if engine is :plain or not policies.any(policy => fits(scenario, policy)) {
     return policies.map(policy => run_plainly(scenario, policy, seed, count))
   }
 
   prove every policy in policies {
-    if vector.fits(scenario, policy) { vector.arrivals_fit(scenario) }
+    if fits(scenario, policy) { arrivals_fit(scenario) }
   } by {
-    vector.fits_arrivals(scenario, policy)
+    fits_arrivals(scenario, policy)
   }
 
   timetable = Timetable.new(scenario)
   groups = group_by_outage(scenario, timetable, seed, count)
   policies.map(policy => {
-    if not vector.fits(scenario, policy) { return run_plainly(scenario, policy, seed, count) }
+    if not fits(scenario, policy) { return run_plainly(scenario, policy, seed, count) }
 
     run_in_lanes(Plan.new(scenario, timetable, policy), groups, seed, count)
   })
@@ -92,10 +94,10 @@ pub fn watch(
   claim if engine is :plain { Plan.new never called }
 
   // A trial that the report would run in lanes is never watched at the plain run's speed.
-  claim if engine is :vector and vector.fits(scenario, policy) { plain.Trial.step never called }
+  claim if engine is :vector and fits(scenario, policy) { plain.Trial.step never called }
 
   dice = Dice.new(seed, trial)
-  if engine is :plain or not vector.fits(scenario, policy) {
+  if engine is :plain or not fits(scenario, policy) {
     return plain.run_in_periods(scenario, policy, dice, length)
   }
 
@@ -120,7 +122,7 @@ pub fn recoveries(
   claim if engine is :plain { Plan.new never called }
 
   if numbers.is_empty() { return [] }
-  if engine is :plain or not vector.fits(scenario, policy) {
+  if engine is :plain or not fits(scenario, policy) {
     if engine is :vector { warn() }
     return parallel.map(
       numbers,
@@ -128,7 +130,7 @@ pub fn recoveries(
     )
   }
 
-  proof vector.fits_arrivals(scenario, policy)
+  proof fits_arrivals(scenario, policy)
   timetable = Timetable.new(scenario)
   plan = Plan.new(scenario, timetable, policy)
   by_group = parallel.filled_by(numbers.size.ceil_div(lanes), group => {
@@ -170,7 +172,7 @@ fn group_by_outage(
   seed: u64,
   count: Size,
 ) -> List<Group> {
-  proved require timetable.is_of(scenario) and vector.arrivals_fit(scenario)
+  proved require timetable.is_of(scenario) and arrivals_fit(scenario)
   claim are_groups(result, scenario, seed, count)
 
   order = by_outage(scenario, seed, count)
@@ -190,7 +192,7 @@ fn new_group(
   order: [u32],
   group: Size,
 ) -> Group {
-  proved require timetable.is_of(scenario) and vector.arrivals_fit(scenario)
+  proved require timetable.is_of(scenario) and arrivals_fit(scenario)
   claim result.is_of(scenario) and has_dice(result, seed, order, group)
 
   var dice = [Dice { key: 0 }; lanes]

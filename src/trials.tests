@@ -17,7 +17,7 @@ test "a trial doesn't depend on the engine, or on how many others there are" {
 test "policies that fit in lanes can be in one study with those that don't" {
   (scenario, policy) = samples.sample(1)
   rich = Policy { ..policy, budget: Budget { percent: 10, reserve: 1_000_000_000 } }
-  expect not vector.fits(scenario, rich)
+  expect not fits(scenario, rich)
   expect run(scenario, [rich, policy], 7, 5, :vector, _ => {})
     == [one_by_one(scenario, rich, 5), one_by_one(scenario, policy, 5)]
 }

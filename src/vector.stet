@@ -3,24 +3,27 @@
 // All the lanes are at the same tick of the same policy, so they always use the same row of each
 // table, and nothing has to be gathered or scattered. Only the counts in the rows differ.
 import ./calendar { Calendar, Tables, horizon }
+import ./circle { CircleDraw, Draw }
 import ./counter { Counter, LaneTotals }
 import ./dice { Dice, Rolls, RowDice }
 import ./early { EarlyCalendar }
+import ./fits { backlog_fits, backlog_is_small, block_fits, credit_fits, fits, is_fit, is_fitting }
+import ./group { Group }
 import ./health { Health }
 import ./model { Model, Sums, tick_in }
 import ./queue { FailureCounts, Queue, most_stale }
 import ./recovery { Progress }
 import ./rows {
-  Counts, Lane, Row, block, each_count, each_lane, each_short, empty, excess, from_wide, greatest,
-  is_zero, lane_size, lanes, least, minus, plus, widen, wrapped, zeros,
+  Counts, Lane, Row, block, each_count, each_lane, each_short, empty, from_wide, is_zero, lane_size,
+  lanes, least, minus, plus, widen, wrapped, zeros,
 }
 import ./scenario { Budget, Failure, Outcome, Policy, Retry, Scenario, Ticks, max_ticks }
-import ./shares { chosen, chosen_by }
+import ./shares
 import ./storm { Storm }
 import ./timeline { RunningTotal, Timeline, are_running_totals }
 import ./timetable { Rates, Timetable }
 
-part proofs/fits, proofs/vector
+part proofs/vector
 
 // Short lanes are exact while no tick has more attempts than this. Then a tick's failures leave a
 // lane's top bit clear.
@@ -61,71 +64,6 @@ type LaneState<T: Lane> {
   running_totals: List<RunningTotal> = [],  // the first lane's, if it's watched
 }
   claim @models.size == lanes
-
-// Whether every count is sure to fit in a lane. None is more than the attempts of the requests that
-// take part in one block, apart from the credit, the backlog, and places in a `CircleDraw`, which
-// may be twice that.
-pub fn fits(scenario: Scenario, policy: Policy) -> Bool {
-  busiest_tick = 2 * scenario.traffic.per_100k_ticks.ceil_div(100_000)
-  span = min(policy.lifetime() + block, max(scenario.ticks, 1))
-  attempts = (scenario.herd + busiest_tick * span) * policy.attempt_limit()
-  all_attempts = (scenario.herd + busiest_tick * scenario.ticks) * policy.attempt_limit()
-  credit = match policy.budget {
-    some(budget) => budget.most_kept() + (scenario.herd + busiest_tick) * budget.percent
-    none => 0
-  }
-
-  // While some of a backlog is set aside, the rest has to outlast a block.
-  backlog_fits = scenario.queue_limit is not none
-    or min(all_attempts, block * scenario.most_capacity() + 1) <= most_stale
-
-  backlog_fits and max(2 * attempts, credit) <= u32.max_value()
-}
-
-// A trial for each lane. They're the same under every policy, and so are their numbers of requests.
-pub type Group { keys: Row, requests: LaneTotals }
-
-pub spec fn Group.dice(self, k: Int) -> Dice {
-  require 0 <= k < lanes
-
-  Dice { key: @keys[k] }
-}
-
-pub spec fn Group.is_of(self, scenario: Scenario) -> Bool {
-  every k in 0..lanes {
-    @requests[k] == @dice(k).requests_before(scenario, scenario.ticks)
-  }
-}
-
-pub simd fn Group.new(scenario: Scenario, timetable: Timetable, dice: [Dice; lanes]) -> Group {
-  proved require timetable.is_of(scenario) and arrivals_fit(scenario)
-  claim result.is_of(scenario) and every k in 0..lanes { result.dice(k) == dice[k] }
-
-  keys = each_lane(k => dice[k].key)
-  row_dice = RowDice.new(keys)
-  var requests = Counter {}
-  for start in 0..scenario.ticks by block {
-    end = min(start + block, scenario.ticks)
-    timetable.each_arrival<u32>(row_dice, start, end, (place, fresh) => {
-      invariant every k in 0..lanes {
-        requests.earlier[k] == dice[k].requests_before(scenario, start)
-          and requests.earlier[k] + requests.recent[k]
-            == dice[k].requests_before(scenario, min(start + place, end))
-      }
-
-      prove every k in 0..lanes { fresh[k] == dice[k].new_requests(scenario, start + place) }
-      prove every k in 0..lanes { requests.recent[k] + fresh[k] <= most_stale } by {
-        block_arrives(scenario, dice[k], start, start + place + 1)
-      }
-
-      requests.add(fresh)
-    })
-
-    requests.carry()
-  }
-
-  Group { keys, requests: requests.earlier }
-}
 
 // What all of a policy's trials have in common.
 pub type Plan {
@@ -183,7 +121,7 @@ fn Plan.run_in<T: Lane>(self, group: Group) -> List<Outcome>? {
   prove every k in 0..lanes {
     group.requests[k] == models[k].sums(@scenario.ticks).requests
   } by {
-    counts_requests(models[k], @scenario.ticks)
+    models[k].counts_requests(@scenario.ticks)
   }
 
   if state.run(self, group.requests) { state.outcomes(@scenario, proof_only(models)) } else { none }
@@ -1105,54 +1043,4 @@ fn LaneState.outcomes(
     wasted: @queue.worked.earlier[k] - @queue.served.earlier[k],
     recovery: @health.recovery(k, scenario),
   })
-}
-
-// Some requests out of a circle: those from `start` to `end`, and `wrapped` more from its
-// beginning.
-type CircleDraw<T: Lane> {
-  start: Counts<T>,
-  end: Counts<T>,
-  wrapped: Counts<T>,
-  passed: Counts<T>,
-  chosen: Counts<T>,
-}
-
-inline fn CircleDraw.new(
-  total: Counts<T>,
-  wanted: Counts<T>,
-  start: Counts<T>,
-  draws: ProofOnly<List<Draw>>,
-) -> CircleDraw<T> {
-  proved require draws.size == lanes and every k, draw in draws {
-    draw.is_valid()
-      and total[k].wide() == draw.counts.sum()
-      and 2 * total[k].wide() < lane_size<T>()
-      and wanted[k].wide() == draw.wanted
-      and start[k].wide() == dice.scaled(draw.roll, draw.counts.sum())
-  }
-
-  claim result.is_at(draws, 0)
-
-  end = plus(start, wanted)
-  CircleDraw { start, end, wrapped: excess(end, total), passed: empty(), chosen: start }
-}
-
-// How many of the next `count` requests in the circle are chosen. `chosen` counts from `start`.
-inline fn CircleDraw.among_next(
-  edit self,
-  count: Counts<T>,
-  draws: ProofOnly<List<Draw>>,
-  at: ProofOnly<Int>,
-) -> Counts<T> {
-  proved require @is_at(draws, at)
-    and draws.size == lanes
-    and every k, draw in draws { count[k].wide() == draw.counts.get(at) }
-  claim @is_at(draws, at + 1)
-  claim every k, draw in draws { result[k].wide() == draw.at(at) }
-
-  @passed = plus(@passed, count)
-  chosen = plus(least(greatest(@passed, @start), @end), least(@passed, @wrapped))
-  more = minus(chosen, @chosen)
-  @chosen = chosen
-  more
 }

@@ -1,5 +1,5 @@
 // Why no count is too large for a lane, if `fits` says so.
-part of vector
+part of fits
 
 pub spec fn is_fit(scenario: Scenario, policy: Policy) -> Bool {
   opaque
@@ -55,7 +55,7 @@ pub proof fn block_fits(model: Model, first: Ticks, last: Ticks) {
     and most <= most * model.limit()
 }
 
-proof fn backlog_is_small(model: Model, tick: Ticks, later: Ticks) {
+pub proof fn backlog_is_small(model: Model, tick: Ticks, later: Ticks) {
   require is_fitting(model), model.start <= tick <= later, later > 0
   claim model.queued(tick)
     <= model.limit() * (model.scenario.herd + busiest_of(model.scenario) * later)
@@ -102,25 +102,16 @@ pub proof fn fits_arrivals(scenario: Scenario, policy: Policy) {
   claim arrivals_fit(scenario)
 }
 
-proof fn block_arrives(scenario: Scenario, dice: Dice, first: Ticks, last: Ticks) {
+pub proof fn block_arrives(scenario: Scenario, dice: Dice, first: Ticks, last: Ticks) {
   require arrivals_fit(scenario), first <= last <= min(first + block, scenario.ticks)
   claim 0
     <= dice.requests_before(scenario, last) - dice.requests_before(scenario, first)
     <= most_stale
 
   model = Model { scenario, policy: Policy { timeout: 1 }, dice }
-  counts_requests(model, first)
-  counts_requests(model, last)
+  model.counts_requests(first)
+  model.counts_requests(last)
   model.balances(first)
   model.balances(last)
   requests_are_few(model, first, last)
-}
-
-proof fn counts_requests(model: Model, tick: Ticks) {
-  require model.start <= tick
-  claim model.sums(tick).requests
-    == model.dice.requests_before(model.scenario, tick)
-      - model.dice.requests_before(model.scenario, model.start)
-
-  if tick > model.start { counts_requests(model, tick - 1) }
 }

@@ -260,6 +260,14 @@ pub proof fn Model.balances(self, tick: Int) {
   }
 }
 
+pub proof fn Model.counts_requests(self, tick: Ticks) {
+  require @start <= tick
+  claim @sums(tick).requests
+    == @dice.requests_before(@scenario, tick) - @dice.requests_before(@scenario, @start)
+
+  if tick > @start { @counts_requests(tick - 1) }
+}
+
 pub spec fn Model.all_ended(self, count: Int, tick: Int) -> Int {
   opaque
 

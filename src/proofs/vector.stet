@@ -631,35 +631,6 @@ proof fn begins_ring<T: Lane>(batches: [Counts<T>], newest: Int, k: Int, model: 
   claim has_ring(batches, newest, k, model, model.start)
 }
 
-// Some of the counted requests, as a roll chooses them.
-spec data Draw { counts: [Int], wanted: Int, roll: u32 }
-
-spec fn Draw.is_valid(self) -> Bool {
-  0 <= @wanted <= @counts.sum() and every count in @counts { count >= 0 }
-}
-
-spec fn CircleDraw.is_at(self, draws: [Draw], at: Int) -> Bool {
-  opaque
-
-  draws.size == lanes and every k, draw in draws {
-    total = draw.counts.sum()
-    start = dice.scaled(draw.roll, total)
-    draw.is_valid()
-      and 0 <= at <= draw.counts.size
-      and 2 * total < lane_size<T>()
-      and @start[k].wide() == start
-      and @end[k].wide() == start + draw.wanted
-      and @wrapped[k].wide() == max(start + draw.wanted - total, 0)
-      and @passed[k].wide() == draw.counts[..at].sum()
-      and @chosen[k].wide()
-        == start + chosen_by(draw.counts[..at].sum(), total, draw.wanted, draw.roll)
-  }
-}
-
-spec fn Draw.at(self, at: Int) -> Int {
-  if @is_valid() { chosen(@counts, @wanted, @roll).get(at) else 0 } else { 0 }
-}
-
 spec type Drawn = refusals | timeouts | denials(Failure)
 
 spec fn draw_of(model: Model, drawn: Drawn, tick: Int) -> Draw {
