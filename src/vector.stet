@@ -7,6 +7,7 @@
 import ./calendar { Calendar, Tables, horizon }
 import ./circle { CircleDraw, Draw }
 import ./counter { Counter, LaneTotals }
+import ./credit { Credit }
 import ./dice { Dice, Rolls, RowDice }
 import ./early { EarlyCalendar }
 import ./fits { backlog_fits, backlog_is_small, block_fits, credit_fits, fits, is_fit, is_fitting }
@@ -17,9 +18,9 @@ import ./queue { FailureCounts, Queue, most_stale }
 import ./recovery { Progress }
 import ./rows {
   Counts, Lane, Row, block, each_count, each_lane, each_short, empty, from_wide, is_zero, lane_size,
-  lanes, least, minus, plus, widen, wrapped, zeros,
+  lanes, minus, plus, widen, wrapped, zeros,
 }
-import ./scenario { Budget, Failure, Outcome, Policy, Retry, Scenario, Ticks, max_ticks }
+import ./scenario { Failure, Outcome, Policy, Retry, Scenario, Ticks, max_ticks }
 import ./shares
 import ./storm { Storm }
 import ./timeline { RunningTotal, Timeline, are_running_totals }

@@ -1,7 +1,15 @@
 // Retries or abandons a tick's failed attempts. Its refusals and its timeouts are two groups.
 part of vector
 
-fn Plan.calendars<T: Lane>(self) -> List<Calendar<T>> {
+// A tick's refusals, or its timeouts, on their way to being retried. A refusal's retry is due a
+// tick sooner, so each group has its own kind of calendar.
+data FailureGroup<T: Lane, C> {
+  rolls: Rolls = Rolls.new(),  // choose which of a batch's attempts fail
+  failed: List<Counts<T>>,     // by attempt number, and empty between ticks
+  calendars: List<C>,          // one for each retry
+}
+
+fn Plan.timeout_calendars<T: Lane>(self) -> List<Calendar<T>> {
   proved require @suits<T>()
   claim result.size == @policy.delays.size
   claim every retry, calendar in result {
@@ -20,7 +28,8 @@ fn Plan.calendars<T: Lane>(self) -> List<Calendar<T>> {
   )
 }
 
-fn Plan.early_calendars<T: Lane>(self) -> List<EarlyCalendar<T>> {
+// With no queue limit, nothing is refused.
+fn Plan.refusal_calendars<T: Lane>(self) -> List<EarlyCalendar<T>> {
   proved require @suits<T>()
   claim result.size == if @scenario.queue_limit is none { 0 } else { @policy.delays.size }
   claim every retry, calendar in result {
@@ -35,7 +44,7 @@ fn Plan.early_calendars<T: Lane>(self) -> List<EarlyCalendar<T>> {
 }
 
 // Takes the attempts that were refused out of the batch that begins at `first`, and puts those that
-// will be retried in `refused`.
+// will be retried in the refusals' group.
 inline fn LaneState.refuse(
   edit self,
   policy: Policy,
@@ -45,31 +54,30 @@ inline fn LaneState.refuse(
   tick: Ticks,
 ) {
   proved require @is_stepping(tick) and policy == @models[0].policy
-  proved require is_blank(@failed) and is_blank(@refused) and @refused.size == @failed.size
+  proved require is_blank(@refusals.failed)
   proved require every k, model in @models {
     has_counts(@batches, first, model.sent(tick), k)
       and sent[k].wide() == model.sent(tick).sum()
       and refused[k] == model.refusals(tick)
-      and @credit[k] == model.credit_for(:refusal, tick)
+      and @credit.hundredths[k] == model.credit_for(:refusal, tick)
   }
 
-  claim @is_stepping(tick) and is_same_outside(@batches, old @batches, first, @failed.size)
-  claim is_blank(@failed) and @refused.size == @failed.size == (old @failed).size
-  claim @has_given_up(old self, @refused, :refusal, tick)
+  claim @is_stepping(tick) and is_same_outside(@batches, old @batches, first, @attempt_limit)
+  claim @has_given_up(old self, @refusals.failed, :refusal, tick)
   claim every k, model in @models { has_counts(@batches, first, model.admitted(tick), k) }
 
-  proof @draws(:refusal, tick)
+  proof all_draw(@models, :refusal, tick)
   if is_zero(refused) { return }
 
   spec draws = draws_of(@models, :refusals, tick)
-  start = @refusal_rolls.below(sent, @dice, tick, :refusals)
+  start = @refusals.rolls.below(sent, @dice, tick, :refusals)
   var circle = CircleDraw.new(sent, from_wide<T>(refused), start, proof_only(draws))
-  edit batch = @batches[first..][..@failed.size]
-  for attempt, edit failed in @failed {
+  edit batch = @batches[first..][..@refusals.failed.size]
+  for attempt, edit failed in @refusals.failed {
     invariant every done in 0..attempt {
       every k, model in @models {
         batch[done][k].wide() == model.admitted(tick)[done]
-          and @failed[done][k].wide() == model.refused(tick)[done]
+          and @refusals.failed[done][k].wide() == model.refused(tick)[done]
       }
     }
 
@@ -77,11 +85,13 @@ inline fn LaneState.refuse(
     batch[attempt] = minus(batch[attempt], failed)
   }
 
-  @give_up(policy, proof_only(:refusal), refused, tick)
-  swap(edit @failed, edit @refused)
+  abandoned =
+    @refusals.give_up(refused, policy, edit @credit, @dice, tick, @models, proof_only(:refusal))
+  @abandoned.add(abandoned)
 }
 
-// Puts in `failed` the late attempts of the batch that begins at `first`, if they'll be retried.
+// Finds the late attempts of the batch that begins at `first`, and puts those that will be retried
+// in the timeouts' group.
 inline fn LaneState.time_out(
   edit self,
   policy: Policy,
@@ -89,107 +99,114 @@ inline fn LaneState.time_out(
   counts: FailureCounts,
   tick: Ticks,
 ) {
-  proved require @is_stepping(tick) and policy == @models[0].policy and is_blank(@failed)
+  proved require @is_stepping(tick) and policy == @models[0].policy and is_blank(@timeouts.failed)
   proved require every k, model in @models {
     has_counts(@batches, first, model.oldest(tick), k)
       and counts.are_of(k, model, tick)
-      and @credit[k] == model.credit_for(:timeout, tick)
+      and @credit.hundredths[k] == model.credit_for(:timeout, tick)
   }
 
-  claim @is_stepping(tick) and @has_given_up(old self, @failed, :timeout, tick)
+  claim @is_stepping(tick) and @has_given_up(old self, @timeouts.failed, :timeout, tick)
 
-  proof @draws(:timeout, tick)
+  proof all_draw(@models, :timeout, tick)
   if is_zero(counts.late) { return }
 
-  batch = @batches[first..][..@failed.size]
+  batch = @batches[first..][..@timeouts.failed.size]
   if is_zero(minus(counts.oldest, counts.late)) {
-    for attempt, edit failed in @failed {
-      invariant has_late(@failed, @models, tick, attempt)
+    for attempt, edit failed in @timeouts.failed {
+      invariant has_late(@timeouts.failed, @models, tick, attempt)
 
       failed = batch[attempt]
     }
   } else {
     total = from_wide<T>(counts.oldest)
-    start = @timeout_rolls.below(total, @dice, tick, :timeouts)
+    start = @timeouts.rolls.below(total, @dice, tick, :timeouts)
     spec draws = draws_of(@models, :timeouts, tick)
     var circle = CircleDraw.new(total, from_wide<T>(counts.late), start, proof_only(draws))
-    for attempt, edit failed in @failed {
-      invariant circle.is_at(draws, attempt) and has_late(@failed, @models, tick, attempt)
+    for attempt, edit failed in @timeouts.failed {
+      invariant circle.is_at(draws, attempt) and has_late(@timeouts.failed, @models, tick, attempt)
 
       failed = circle.among_next(batch[attempt], proof_only(draws), proof_only(attempt))
     }
   }
 
-  @give_up(policy, proof_only(:timeout), counts.late, tick)
+  abandoned =
+    @timeouts.give_up(counts.late, policy, edit @credit, @dice, tick, @models, proof_only(:timeout))
+  @abandoned.add(abandoned)
 }
 
-// Takes out of `failed` the requests that have used their last attempt, or are denied a retry.
-inline fn LaneState.give_up(
+// Takes out the requests that have used their last attempt, or are denied a retry, and returns how
+// many those were. `count` is how many failed.
+inline fn FailureGroup.give_up(
   edit self,
+  count: Row,
   policy: Policy,
-  failure: ProofOnly<Failure>,
-  failures: Row,
+  edit credit: Credit,
+  dice: RowDice,
   tick: Ticks,
-) {
-  proved require @is_stepping(tick) and policy == @models[0].policy
-  proved require every k, model in @models {
-    has_counts(@failed, 0, model.group(failure, tick), k)
-      and failures[k] == model.group(failure, tick).sum()
-      and @credit[k] == model.credit_for(failure, tick)
+  models: ProofOnly<List<Model>>,
+  failure: ProofOnly<Failure>,
+) -> Row {
+  proved require models.size == lanes and credit.is_ready(dice, tick)
+  proved require @failed.size == policy.attempt_limit()
+  proved require every k, model in models {
+    model.policy == policy
+      and model.dice == dice.lane(k)
+      and model.start <= tick
+      and has_counts(@failed, 0, model.group(failure, tick), k)
+      and count[k] == model.group(failure, tick).sum()
+      and 2 * count[k] < lane_size<T>()
+      and credit.hundredths[k] == model.credit_for(failure, tick)
   }
 
-  claim @is_stepping(tick) and @has_given_up(old self, @failed, failure, tick)
+  claim credit.is_ready(dice, tick) and has_retried(@failed, models, failure, tick)
+  claim every k, model in models {
+    result[k] == count[k] - model.granted_for(failure, tick)
+      and credit.hundredths[k] == (old credit).hundredths[k] - cost_of(model, failure, tick)
+  }
 
-  proof @draws(failure, tick)
+  proof all_draw(models, failure, tick)
   last = @failed.size - 1
   exhausted = widen(@failed[last])
-  @abandoned.add(exhausted)
   @failed[last] = empty()
+  if policy.budget is none { return exhausted }
 
-  if policy.budget is none { return }
-  wanted = minus(failures, exhausted)
-  denied = minus(wanted, @spend(wanted))
-  if is_zero(denied) { return }
-
-  @abandoned.add(denied)
-  total = from_wide<T>(wanted)
-  spec draws = draws_of(@models, :denials(failure), tick)
-  spec hopeful = @failed
-  start = @budget_rolls.below(total, @dice, tick, :budget)
-  var circle = CircleDraw.new(total, from_wide<T>(denied), start, proof_only(draws))
-  for attempt, edit failed in @failed[..last] {
-    invariant circle.is_at(draws, attempt) and is_same_outside(@failed, hopeful, 0, attempt)
-    invariant every done in 0..attempt {
-      every k, model in @models {
-        @failed[done][k].wide() == model.retried_for(failure, tick)[done]
-      }
-    }
-
-    failed = minus(failed, circle.among_next(failed, proof_only(draws), proof_only(attempt)))
-  }
+  spec draws = draws_of(models, :denials(failure), tick)
+  denied =
+    credit.grant(edit @failed[..last], minus(count, exhausted), dice, tick, proof_only(draws))
+  plus(exhausted, denied)
 }
 
-// Empties `failed` into the calendars, and starts the next tick's batch at `first`.
+// Moves the timeouts into their calendars, and starts the next tick's batch at `first`.
 inline fn LaneState.retry_timeouts(edit self, first: Size, tick: Ticks) {
   spec start = tick - tick % block
   proved require @is_stepping(tick)
-    and @calendars.size == @failed.size - 1
-    and @has_calendars(start, tick)
-  proved require has_retried(@failed, @models, :timeout, tick)
+    and @timeouts.calendars.size == @attempt_limit - 1
+    and @has_timeouts_due(start, tick)
+  proved require has_retried(@timeouts.failed, @models, :timeout, tick)
 
-  claim @has_calendars(start, tick + 1) and @has_timeouts(first, tick + 1) and is_blank(@failed)
-  claim is_same_outside(@batches, old @batches, first, @failed.size)
+  claim @has_timeouts_due(start, tick + 1)
+    and @has_timeouts(first, tick + 1)
+    and is_blank(@timeouts.failed)
+  claim is_same_outside(@batches, old @batches, first, @attempt_limit)
 
-  proof @draws(:timeout, tick)
-  edit batch = @batches[first + 1..][..@calendars.size]
-  edit failed = @failed[..@calendars.size]
+  proof all_draw(@models, :timeout, tick)
+  edit batch = @batches[first + 1..][..@timeouts.calendars.size]
+  edit failed = @timeouts.failed[..@timeouts.calendars.size]
   var all_due = empty<T>()
-  for retry, edit calendar in @calendars {
-    invariant every other, each in @calendars {
-      has_dues(each, other, @dice, @models, start, if other < retry { tick + 1 } else { tick })
+  for retry, edit calendar in @timeouts.calendars {
+    invariant every other, each in @timeouts.calendars {
+      has_timeout_dues(
+        each,
+        other,
+        @dice,
+        @models,
+        start,
+        if other < retry { tick + 1 } else { tick },
+      )
     }
 
-    invariant every later in retry..failed.size { failed[later] == (old @failed)[later] }
+    invariant every later in retry..failed.size { failed[later] == (old @timeouts).failed[later] }
     invariant every k, model in @models {
       all_due[k].wide() == checked<T>(model.all_due(:timeout, retry, tick + 1))
         and every done in 0..retry {
@@ -207,11 +224,20 @@ inline fn LaneState.retry_timeouts(edit self, first: Size, tick: Ticks) {
     }
 
     prove before.is_sound(@dice, before.retry, before.window, start, tick) by {
-      unfold has_dues(before, retry, @dice, @models, start, tick)
+      unfold has_timeout_dues(before, retry, @dice, @models, start, tick)
     }
 
     calendar.advance(failed[retry], @dice, tick, edit batch[retry])
-    proof advances_dues(calendar, before, retry, @dice, @models, tick, failed[retry], batch[retry])
+    proof advances_timeout_dues(
+      calendar,
+      before,
+      retry,
+      @dice,
+      @models,
+      tick,
+      failed[retry],
+      batch[retry],
+    )
     failed[retry] = empty()
     all_due = each_count(k => all_due[k].add_to_check(batch[retry][k]))
   }
@@ -219,30 +245,33 @@ inline fn LaneState.retry_timeouts(edit self, first: Size, tick: Ticks) {
   @due = all_due
 }
 
-// Empties `refused` into the early calendars, and adds to the next tick's batch at `first`.
+// Moves the refusals into their calendars, and adds to the next tick's batch at `first`.
 inline fn LaneState.retry_refusals(edit self, first: Size, tick: Ticks) {
-  proved require @is_stepping(tick) and @has_early(tick) and @has_timeouts(first, tick + 1)
-  proved require @refused.size == @failed.size and has_retried(@refused, @models, :refusal, tick)
+  proved require @is_stepping(tick) and @has_refusals_due(tick) and @has_timeouts(first, tick + 1)
+  proved require has_retried(@refusals.failed, @models, :refusal, tick)
 
-  claim @has_early(tick + 1) and @has_retries(first, tick + 1) by {
+  claim @has_refusals_due(tick + 1) and @has_retries(first, tick + 1) by {
     @sends_retries(first, tick + 1)
   }
 
-  claim is_blank(@refused) and is_same_outside(@batches, old @batches, first, @failed.size)
+  claim is_blank(@refusals.failed)
+    and is_same_outside(@batches, old @batches, first, @attempt_limit)
 
-  proof @draws(:refusal, tick)
-  prove every at in 0..@refused.size {
-    every k in 0..lanes { at < @early.size or @refused[at][k].wide() == 0 }
+  proof all_draw(@models, :refusal, tick)
+  prove every at in 0..@refusals.failed.size {
+    every k in 0..lanes {
+      at < @refusals.calendars.size or @refusals.failed[at][k].wide() == 0
+    }
   } by {
     if @models[k].scenario.queue_limit is none { @models[k].refuses_nothing(at, tick) }
   }
 
-  edit batch = @batches[first + 1..][..@early.size]
-  edit refused = @refused[..@early.size]
+  edit batch = @batches[first + 1..][..@refusals.calendars.size]
+  edit failed = @refusals.failed[..@refusals.calendars.size]
   var all_due = @due
-  for retry, edit calendar in @early {
-    invariant every other, each in @early {
-      has_early_dues(each, other, @dice, @models, if other < retry { tick + 1 } else { tick })
+  for retry, edit calendar in @refusals.calendars {
+    invariant every other, each in @refusals.calendars {
+      has_refusal_dues(each, other, @dice, @models, if other < retry { tick + 1 } else { tick })
     }
 
     invariant every k, model in @models {
@@ -251,24 +280,24 @@ inline fn LaneState.retry_refusals(edit self, first: Size, tick: Ticks) {
           + model.all_due(:refusal, retry, tick + 1)
       )
         and every done in 0..retry {
-          refused[done][k].wide() == 0
+          failed[done][k].wide() == 0
             and batch[done][k].wide() == wrapped<T>(model.due(done, tick + 1, tick + 1))
         }
     }
 
     spec before = calendar
     prove every k in 0..lanes {
-      refused[retry][k].wide() == @models[k].retried_for(:refusal, tick)[retry]
-        and 2 * refused[retry][k].wide() < lane_size<T>()
+      failed[retry][k].wide() == @models[k].retried_for(:refusal, tick)[retry]
+        and 2 * failed[retry][k].wide() < lane_size<T>()
     } by {
       prove is_drawn(@models[k], :refusal, tick, retry) and tick_fits<T>(@models[k], tick)
     }
 
     prove before.is_sound(@dice, retry, @models[0].policy.delays[retry], tick)
 
-    due = calendar.advance(refused[retry], @dice, tick)
-    proof advances_early_dues(calendar, before, retry, @dice, @models, tick, refused[retry], due)
-    refused[retry] = empty()
+    due = calendar.advance(failed[retry], @dice, tick)
+    proof advances_refusal_dues(calendar, before, retry, @dice, @models, tick, failed[retry], due)
+    failed[retry] = empty()
     batch[retry] = plus(batch[retry], due)
     all_due = each_count(k => all_due[k].add_to_check(due[k]))
   }

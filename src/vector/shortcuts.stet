@@ -97,10 +97,10 @@ fn LaneState.skip(edit self, plan: Plan, resume: Ticks) {
     models[k].is_troubled(left_at)
   }
 
-  prove every k in 0..lanes { @credit[k] == 0 }
+  prove every k in 0..lanes { @credit.hundredths[k] == 0 }
   prove every k in 0..lanes {
     models[k].waiting(left_at)
-      == models[k].in_batches(left_at) + models[k].all_scheduled(@failed.size, left_at)
+      == models[k].in_batches(left_at) + models[k].all_scheduled(@attempt_limit, left_at)
   } by {
     models[k].waits(left_at)
   }
@@ -110,26 +110,28 @@ fn LaneState.skip(edit self, plan: Plan, resume: Ticks) {
   @models = proof_only(resumed)
   @batches.fill(empty())
   (@due, @waiting) = (empty<T>(), zeros)
-  @calendars.clear()  // This frees their memory first.
-  @calendars = plan.calendars<T>()
+  @timeouts.calendars.clear()  // This frees their memory first.
+  @timeouts.calendars = plan.timeout_calendars<T>()
   proof @begins(resume)
 }
 
 fn LaneState.abandon_scheduled(edit self) {
   proved require @is_between_blocks() and @models[0].scenario.queue_limit is none
   claim every k, model in @models {
-    @abandoned.earlier[k] == (old @abandoned).earlier[k] + model.all_scheduled(@failed.size, @now)
-      and @attempts.earlier[k] == (old @attempts).earlier[k] + model.promised(@failed.size, @now)
+    @abandoned.earlier[k] == (old @abandoned).earlier[k] + model.all_scheduled(@attempt_limit, @now)
+      and @attempts.earlier[k] == (old @attempts).earlier[k] + model.promised(@attempt_limit, @now)
   } by {
-    model.is_in_order(@failed.size - 1, @now)
+    model.is_in_order(@attempt_limit - 1, @now)
   }
 
   claim @abandoned.recent == old @abandoned.recent and @attempts.recent == old @attempts.recent
 
-  limit = @failed.size
+  limit = @attempt_limit
   for retry in 0..limit - 1 {
-    invariant @calendars.size == limit - 1
-      and every later in retry..limit - 1 { @calendars[later] == (old @calendars)[later] }
+    invariant @timeouts.calendars.size == limit - 1 and every later in retry..limit - 1 {
+      @timeouts.calendars[later] == (old @timeouts).calendars[later]
+    }
+
     invariant every k, model in @models {
       @abandoned.earlier[k] == (old @abandoned).earlier[k] + model.all_scheduled(retry, @now)
         and @attempts.earlier[k] == (old @attempts).earlier[k] + model.promised(retry, @now)
@@ -157,8 +159,8 @@ fn LaneState.abandon_batched(edit self) {
     @abandoned.earlier[k] == (old @abandoned).earlier[k] + model.in_batches(@now)
       and @attempts.earlier[k]
         == (old @attempts).earlier[k]
-          + model.unused(@failed.size, @now)
-          - model.unused(@failed.size, @now + 1 - size)
+          + model.unused(@attempt_limit, @now)
+          - model.unused(@attempt_limit, @now + 1 - size)
   } by {
     model.balances(@now)
     model.balances(@now + 1 - size)
@@ -166,7 +168,7 @@ fn LaneState.abandon_batched(edit self) {
 
   claim @abandoned.recent == old @abandoned.recent and @attempts.recent == old @attempts.recent
 
-  limit = @failed.size
+  limit = @attempt_limit
   proof shares.remainder_is(@batches.size, limit, size, 0)
   for batch in 0..@batches.size / limit {
     invariant every k, model in @models {
@@ -192,12 +194,12 @@ fn LaneState.abandon_batched(edit self) {
 
 fn LaneState.abandon_batch(edit self, first: Size, sent_at: ProofOnly<Int>) {
   proved require every k, model in @models {
-    model.limit() == @failed.size and has_counts(@batches, first, model.admitted(sent_at), k)
+    model.limit() == @attempt_limit and has_counts(@batches, first, model.admitted(sent_at), k)
   }
 
-  claim @has_abandoned(old self, @failed.size, sent_at)
+  claim @has_abandoned(old self, @attempt_limit, sent_at)
 
-  limit = @failed.size
+  limit = @attempt_limit
   for attempt in 0..limit {
     prove every k in 0..lanes {
       adds_admitted(@models[k], attempt, sent_at, @batches[first + attempt][k].wide())
@@ -225,7 +227,7 @@ fn LaneState.abandon_later(edit self, requests: Row, more_attempts: Int) {
 
 // Counts the requests that arrived in the ticks that were skipped.
 fn LaneState.abandon_the_rest(edit self, all_requests: LaneTotals) {
-  spec each_one = Sums { requests: 1, attempts: old @failed.size, abandoned: 1 }
+  spec each_one = Sums { requests: 1, attempts: old @attempt_limit, abandoned: 1 }
   claim every k in 0..lanes {
     @counted(k)
       == joined((old self).counted(k), each_one, all_requests[k] - (old @requests).earlier[k])
@@ -235,6 +237,6 @@ fn LaneState.abandon_the_rest(edit self, all_requests: LaneTotals) {
     rest = all_requests[k] - @requests.earlier[k]
     @requests.earlier[k] += rest
     @abandoned.earlier[k] += rest
-    @attempts.earlier[k] += rest * @failed.size
+    @attempts.earlier[k] += rest * @attempt_limit
   }
 }

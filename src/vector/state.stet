@@ -5,10 +5,8 @@ part of vector
 type LaneState<T: Lane> {
   dice: RowDice,
   outage_end: Row,
+  attempt_limit: Size,
   now: Ticks = 0,  // the next tick to run
-  refusal_rolls: Rolls = Rolls.new(),
-  timeout_rolls: Rolls = Rolls.new(),
-  budget_rolls: Rolls = Rolls.new(),
 
   // For each tick of this block, its new requests, and all that have been in the block by then.
   arrivals: [Counts<T>; block],
@@ -18,13 +16,11 @@ type LaneState<T: Lane> {
   models: ProofOnly<List<Model>>,  // what each lane follows
   queue: Queue,
   health: Health,
-  batches: List<Counts<T>>,       // the queue's ring of batches, with a row for each attempt number
-  failed: List<Counts<T>>,        // one group of this tick's failures, by attempt number
-  refused: List<Counts<T>>,       // this tick's refusals that have been granted a retry
-  calendars: List<Calendar<T>>,   // for the retries of timeouts
-  early: List<EarlyCalendar<T>>,  // for those of refusals, if there can be any
-  due: Counts<T>,                 // the retries for the next tick, which are in its batch already
-  credit: Row,
+  batches: List<Counts<T>>,  // the queue's ring of batches, with a row for each attempt number
+  refusals: FailureGroup<T, EarlyCalendar<T>>,
+  timeouts: FailureGroup<T, Calendar<T>>,
+  due: Counts<T>,  // the retries for the next tick, which are in its batch already
+  credit: Credit,
 
   requests: Counter = Counter {},
   attempts: Counter = Counter {},
@@ -47,20 +43,20 @@ fn LaneState.new(plan: Plan, keys: Row, is_watched: Bool = false) -> LaneState<T
   (scenario, policy) = (plan.scenario, plan.policy)
   batch_count = min(policy.timeout, scenario.ticks + 1)
   outage_end = each_lane(k => u32(Dice { key: keys[k] }.outage_length(scenario)))
+  none_failed = List.filled(policy.attempt_limit(), empty<T>())
   LaneState {
     dice: RowDice.new(keys),
     outage_end,
+    attempt_limit: policy.attempt_limit(),
     models: proof_only(plan.models(keys)),
     arrivals: [empty<T>(); block],
     due: empty(),
     queue: Queue.new(scenario.queue_limit, batch_count),
     health: Health.new(outage_end),
     batches: List.filled(batch_count * policy.attempt_limit(), empty<T>()),
-    calendars: plan.calendars<T>(),
-    early: plan.early_calendars<T>(),
-    failed: List.filled(policy.attempt_limit(), empty<T>()),
-    refused: List.filled(policy.attempt_limit(), empty<T>()),
-    credit: [u32(100 * (policy.budget?.reserve else 0)); lanes],
+    refusals: FailureGroup { failed: none_failed, calendars: plan.refusal_calendars<T>() },
+    timeouts: FailureGroup { failed: none_failed, calendars: plan.timeout_calendars<T>() },
+    credit: Credit.new(policy.budget),
     is_watched,
   }
 }
@@ -152,7 +148,7 @@ simd fn LaneState.run_block(edit self, plan: Plan, end: Ticks) -> Bool {
   @roll_arrivals(plan, start, end)
   rates = plan.timetable.from(start)
   for tick in start..end {
-    invariant @follows(start, tick) and @has_calendars(start, tick)
+    invariant @follows(start, tick) and @has_timeouts_due(start, tick)
     invariant if has_totals { @has_totals(tick) and @counted(0) == @models[0].sums(start) }
 
     prove every k in 0..lanes { is_capacity(rates[tick % block], @models[k], tick) } by {
@@ -217,12 +213,15 @@ inline fn LaneState.waiting_after(self, tick: Ticks) -> Row {
   minus(@involved[tick % block], plus(@queue.served.recent, @abandoned.recent))
 }
 
+// The refusals' calendars look a tick ahead, so they end their own blocks.
 inline fn LaneState.end_block(edit self, first: ProofOnly<Ticks>) {
   spec tick = first + block
-  proved require @has_calendars(first, tick)
-  claim @has_calendars(tick, tick)
+  proved require @has_timeouts_due(first, tick)
+  claim @has_timeouts_due(tick, tick)
 
-  for edit calendar in @calendars { calendar.end_block(proof_only(@dice), proof_only(first)) }
+  for edit calendar in @timeouts.calendars {
+    calendar.end_block(proof_only(@dice), proof_only(first))
+  }
 }
 
 // Makes room in the lanes for another block.
@@ -245,8 +244,7 @@ fn LaneState.outcomes(
   claim result.size == lanes and every k, outcome in result { trials[k].ends_in(outcome) }
 
   var waiting = @queue.live
-  for retry in 0..@calendars.size { waiting = plus(waiting, @drain(retry)) }
-  for edit calendar in @early { waiting = plus(waiting, calendar.drain(@dice, @now)) }
+  for retry in 0..@attempt_limit - 1 { waiting = plus(waiting, @drain(retry)) }
 
   List.filled_by(lanes, k => Outcome {
     requests: @requests.earlier[k],
@@ -259,8 +257,8 @@ fn LaneState.outcomes(
   })
 }
 
-// Empties a calendar, and returns all the requests that were waiting for its retry, apart from any
-// in an early calendar.
+// Empties both groups' calendars for a retry, and returns all the requests that were waiting for
+// it.
 fn LaneState.drain(edit self, retry: Int) -> Row {
   spec is_valid = (old self).can_drain(retry)
   claim every k in 0..lanes {
@@ -269,10 +267,13 @@ fn LaneState.drain(edit self, retry: Int) -> Row {
     (old self).drains(retry, k)
   }
 
-  claim every other, calendar in @calendars {
-    other == retry or calendar == (old @calendars)[other]
+  claim every other, calendar in @timeouts.calendars {
+    other == retry or calendar == (old @timeouts).calendars[other]
   }
 
-  due = widen(@batches[@queue.newest * @failed.size + retry + 1])
-  plus(due, @calendars[retry].drain(@dice, @now))
+  due = widen(@batches[@queue.newest * @attempt_limit + retry + 1])
+  waiting = plus(due, @timeouts.calendars[retry].drain(@dice, @now))
+  if @refusals.calendars.is_empty() { return waiting }
+
+  plus(waiting, @refusals.calendars[retry].drain(@dice, @now))
 }

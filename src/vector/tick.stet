@@ -5,12 +5,12 @@ inline fn LaneState.step(edit self, policy: Policy, rates: Rates, tick: Ticks) -
   spec first = tick - tick % block
   spec models = old @models
   proved require @follows(first, tick)
-    and @has_calendars(first, tick)
+    and @has_timeouts_due(first, tick)
     and @has_arrivals(first, tick + 1)
   proved require tick < models[0].scenario.ticks and policy == models[0].policy
   proved require every model in models { is_capacity(rates, model, tick) }
   claim if result {
-    @follows(first, tick + 1) and @has_calendars(first, tick + 1)
+    @follows(first, tick + 1) and @has_timeouts_due(first, tick + 1)
   }
 
   claim every k in 0..lanes { @counted(k) == (old self).counted(k) }
@@ -40,12 +40,12 @@ inline fn LaneState.step(edit self, policy: Policy, rates: Rates, tick: Ticks) -
 
   @attempts.add(widen(sent))
 
-  newest = @queue.newest * @failed.size
+  newest = @queue.newest * @attempt_limit
   @batches[newest] = fresh
   counts = @queue.step(widen(sent), capacity, @models, proof_only(tick))
-  oldest = @queue.newest * @failed.size
-  if policy.budget is some(budget) { @earn(budget, widen(fresh)) }
-  prove every k in 0..lanes { @credit[k] == models[k].earned(tick) } by {
+  oldest = @queue.newest * @attempt_limit
+  if policy.budget is some(budget) { @credit.earn(budget, widen(fresh)) }
+  prove every k in 0..lanes { @credit.hundredths[k] == models[k].earned(tick) } by {
     credit_fits(models[k], tick)
   }
 
@@ -60,8 +60,8 @@ inline fn LaneState.step(edit self, policy: Policy, rates: Rates, tick: Ticks) -
   }
 
   @time_out(policy, oldest, counts, tick)
-  if policy.budget is some(budget) { @credit = least(@credit, [u32(budget.most_kept()); lanes]) }
-  prove every k in 0..lanes { @credit[k] == models[k].credit(tick + 1) } by {
+  if policy.budget is some(budget) { @credit.keep_reserve(budget) }
+  prove every k in 0..lanes { @credit.hundredths[k] == models[k].credit(tick + 1) } by {
     keeps_credit(models[k], tick)
   }
 
@@ -91,23 +91,4 @@ inline fn LaneState.step(edit self, policy: Policy, rates: Rates, tick: Ticks) -
 
   proof @keeps_rolls(tick, tick + 1)
   true
-}
-
-inline fn LaneState.earn(edit self, budget: Budget, fresh: Row) {
-  claim every k in 0..lanes {
-    @credit[k] == wrapped<u32>((old @credit)[k] + fresh[k] * budget.percent)
-  }
-
-  @credit = each_lane(k => @credit[k] +% fresh[k] *% u32(budget.percent))
-}
-
-inline fn LaneState.spend(edit self, wanted: Row) -> Row {
-  claim every k in 0..lanes {
-    result[k] == min(wanted[k], (old @credit)[k] / 100)
-      and @credit[k] == (old @credit)[k] - 100 * result[k]
-  }
-
-  granted = least(wanted, rows.hundreds(@credit))
-  @credit = each_lane(k => @credit[k] -% 100 *% granted[k])
-  granted
 }

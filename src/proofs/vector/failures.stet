@@ -71,17 +71,22 @@ spec fn grants(model: Model, failure: Failure, tick: Int) -> Bool {
       }
 }
 
-proof fn LaneState.draws(self, failure: Failure, tick: Ticks) {
-  require @is_stepping(tick)
+proof fn all_draw(models: [Model], failure: Failure, tick: Ticks) {
+  require models.size == lanes, every model in models { model.start <= tick }
   claim every k in 0..lanes {
-    every attempt in 0..@failed.size { is_drawn(@models[k], failure, tick, attempt) }
+    every attempt in 0..models[k].limit() { is_drawn(models[k], failure, tick, attempt) }
   } by {
-    draws(@models[k], failure, tick, attempt)
+    draws(models[k], failure, tick, attempt)
   }
 
-  claim every k in 0..lanes { grants(@models[k], failure, tick) } by {
-    @models[k].grants(failure, tick)
+  claim every k in 0..lanes { grants(models[k], failure, tick) } by {
+    models[k].grants(failure, tick)
   }
+}
+
+// What one group's retries take from the credit.
+spec fn cost_of(model: Model, failure: Failure, tick: Int) -> Int {
+  if model.policy.budget is none { 0 } else { 100 * model.granted_for(failure, tick) }
 }
 
 // The attempts before this one have their timeouts.
@@ -115,7 +120,7 @@ spec fn LaneState.has_given_up(
     and @abandoned.earlier == before.abandoned.earlier
     and every k, model in @models {
       granted = model.granted_for(failure, tick)
-      @credit[k] == before.credit[k] - (if model.policy.budget is none { 0 } else { 100 * granted })
+      @credit.hundredths[k] == before.credit.hundredths[k] - cost_of(model, failure, tick)
         and @abandoned.recent[k]
           == wrapped<u32>(before.abandoned.recent[k] + model.group(failure, tick).sum() - granted)
     }

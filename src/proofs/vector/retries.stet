@@ -2,7 +2,7 @@
 part of vector
 
 // The calendar has what each lane's model has due for its timeouts.
-spec fn has_dues<T: Lane>(
+spec fn has_timeout_dues<T: Lane>(
   calendar: Calendar<T>,
   retry: Int,
   dice: RowDice,
@@ -26,7 +26,7 @@ spec fn has_dues<T: Lane>(
 }
 
 // And this one has the same for its refusals, apart from this tick's, which it has given out.
-spec fn has_early_dues<T: Lane>(
+spec fn has_refusal_dues<T: Lane>(
   calendar: EarlyCalendar<T>,
   retry: Int,
   dice: RowDice,
@@ -44,16 +44,21 @@ spec fn has_early_dues<T: Lane>(
   }
 }
 
-spec fn LaneState.has_calendars(self, first: Int, tick: Int) -> Bool {
-  every retry, calendar in @calendars { has_dues(calendar, retry, @dice, @models, first, tick) }
+spec fn LaneState.has_timeouts_due(self, first: Int, tick: Int) -> Bool {
+  every retry, calendar in @timeouts.calendars {
+    has_timeout_dues(calendar, retry, @dice, @models, first, tick)
+  }
 }
 
-spec fn LaneState.has_early(self, tick: Size) -> Bool {
-  @early.size == (if @models[0].scenario.queue_limit is none { 0 } else { @failed.size - 1 })
-    and every retry, calendar in @early { has_early_dues(calendar, retry, @dice, @models, tick) }
+spec fn LaneState.has_refusals_due(self, tick: Size) -> Bool {
+  @refusals.calendars.size
+      == (if @models[0].scenario.queue_limit is none { 0 } else { @attempt_limit - 1 })
+    and every retry, calendar in @refusals.calendars {
+      has_refusal_dues(calendar, retry, @dice, @models, tick)
+    }
 }
 
-proof fn advances_dues<T: Lane>(
+proof fn advances_timeout_dues<T: Lane>(
   calendar: Calendar<T>,
   before: Calendar<T>,
   retry: Retry,
@@ -65,7 +70,7 @@ proof fn advances_dues<T: Lane>(
 ) {
   spec first = tick - tick % block
 
-  require models.size == lanes, has_dues(before, retry, dice, models, first, tick)
+  require models.size == lanes, has_timeout_dues(before, retry, dice, models, first, tick)
   require calendar.retry == before.retry, calendar.window == before.window
   require calendar.is_sound(dice, retry, calendar.window, first, tick + 1),
     calendar.has_advanced(before, failed, dice, retry, tick, due)
@@ -77,7 +82,7 @@ proof fn advances_dues<T: Lane>(
       and failed[k].wide() == model.retried_for(:timeout, tick)[retry]
   }
 
-  claim has_dues(calendar, retry, dice, models, first, tick + 1)
+  claim has_timeout_dues(calendar, retry, dice, models, first, tick + 1)
   claim every k, model in models {
     due[k].wide() == model.due_for(:timeout, retry, tick + 1, tick + 1)
   }
@@ -98,7 +103,7 @@ proof fn advances_dues<T: Lane>(
   }
 }
 
-proof fn advances_early_dues<T: Lane>(
+proof fn advances_refusal_dues<T: Lane>(
   calendar: EarlyCalendar<T>,
   before: EarlyCalendar<T>,
   retry: Retry,
@@ -108,7 +113,7 @@ proof fn advances_early_dues<T: Lane>(
   refused: Counts<T>,
   due: Counts<T>,
 ) {
-  require models.size == lanes, has_early_dues(before, retry, dice, models, tick)
+  require models.size == lanes, has_refusal_dues(before, retry, dice, models, tick)
   require every k, model in models {
     retry < model.policy.delays.size
       and model.policy == models[0].policy
@@ -123,7 +128,7 @@ proof fn advances_early_dues<T: Lane>(
   require calendar.is_sound(dice, retry, window, tick + 1),
     calendar.has_advanced(before, refused, dice, retry, window, tick, due)
 
-  claim has_early_dues(calendar, retry, dice, models, tick + 1)
+  claim has_refusal_dues(calendar, retry, dice, models, tick + 1)
   claim every k, model in models {
     due[k].wide() == model.due_for(:refusal, retry, tick + 1, tick + 1)
   }
@@ -145,7 +150,7 @@ proof fn advances_early_dues<T: Lane>(
 
 // The batch that begins at `first` has this tick's retries of timeouts.
 spec fn LaneState.has_timeouts(self, first: Int, tick: Int) -> Bool {
-  0 <= first <= @batches.size - @failed.size and every k, model in @models {
+  0 <= first <= @batches.size - @attempt_limit and every k, model in @models {
     @due[k].wide() == checked<T>(model.all_due(:timeout, model.limit() - 1, tick))
       and every retry in 0..model.limit() - 1 {
         @batches[first + 1 + retry][k].wide() == model.due_for(:timeout, retry, tick, tick)
@@ -166,8 +171,8 @@ spec fn LaneState.has_retries(self, first: Int, tick: Int) -> Bool {
 }
 
 proof fn LaneState.sends_retries(self, first: Int, tick: Int) {
-  require are_alike(@models, @dice, @outage_end), @failed.size == @models[0].limit()
-  require 0 <= first <= @batches.size - @failed.size
+  require are_alike(@models, @dice, @outage_end), @attempt_limit == @models[0].limit()
+  require 0 <= first <= @batches.size - @attempt_limit
   require if @models[0].scenario.queue_limit is none {
     @has_timeouts(first, tick)
   } else {
@@ -191,7 +196,7 @@ proof fn LaneState.sends_retries(self, first: Int, tick: Int) {
         has_counts(@batches, first + 1, retries, k)
       }
   } by {
-    @models[k].sends_all_due(@failed.size - 1, tick)
+    @models[k].sends_all_due(@attempt_limit - 1, tick)
   }
 }
 
@@ -207,7 +212,7 @@ proof fn drains_dues<T: Lane>(
   spec first = tick - tick % block
 
   require 0 <= k < lanes, models.size == lanes, 0 <= retry < models[k].policy.delays.size
-  require has_dues(calendar, retry, dice, models, first, tick), tick <= end <= horizon
+  require has_timeout_dues(calendar, retry, dice, models, first, tick), tick <= end <= horizon
   require models[k].scenario.queue_limit is none
 
   claim calendar.all_pending(k, first, tick, end)
@@ -223,20 +228,27 @@ proof fn drains_dues<T: Lane>(
 spec fn LaneState.can_drain(self, retry: Int) -> Bool {
   @is_set_up()
     and @models[0].scenario.queue_limit is none
-    and 0 <= retry < @calendars.size
+    and 0 <= retry < @timeouts.calendars.size
     and @models[0].start <= @now <= @models[0].scenario.ticks
-    and @has_retries(@queue.newest * @failed.size, @now)
-    and has_dues(@calendars[retry], retry, @dice, @models, @now - @now % block, @now)
+    and @has_retries(@queue.newest * @attempt_limit, @now)
+    and has_timeout_dues(
+      @timeouts.calendars[retry],
+      retry,
+      @dice,
+      @models,
+      @now - @now % block,
+      @now,
+    )
 }
 
 proof fn LaneState.drains(self, retry: Int, k: Int) {
   require @can_drain(retry), 0 <= k < lanes
 
   spec first = @now - @now % block
-  spec calendar = @calendars[retry]
+  spec calendar = @timeouts.calendars[retry]
   claim calendar.is_sound(@dice, calendar.retry, calendar.window, first, @now)
   claim @models[k].scheduled(retry, @now)
-    == @batches[@queue.newest * @failed.size + retry + 1][k].wide()
+    == @batches[@queue.newest * @attempt_limit + retry + 1][k].wide()
       + calendar.all_pending(k, first, @now, horizon)
   claim 0 <= @models[k].scheduled(retry, @now) <= most_stale
 

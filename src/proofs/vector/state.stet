@@ -15,16 +15,21 @@ spec fn are_alike(models: [Model], dice: RowDice, outage_end: Row) -> Bool {
 
 spec fn LaneState.is_set_up(self) -> Bool {
   are_alike(@models, @dice, @outage_end)
-    and @failed.size == @models[0].limit()
-    and @refused.size == @failed.size
-    and @calendars.size == @failed.size - 1
-    and @batches.size == @models[0].ring_size() * @failed.size
+    and @has_sizes()
+    and @timeouts.calendars.size == @attempt_limit - 1
+    and @refusals.calendars.size
+      == if @models[0].scenario.queue_limit is none { 0 } else { @attempt_limit - 1 }
+    and @batches.size == @models[0].ring_size() * @attempt_limit
+}
+
+spec fn LaneState.has_sizes(self) -> Bool {
+  @attempt_limit == @models[0].limit() == @refusals.failed.size == @timeouts.failed.size
 }
 
 spec fn LaneState.has_rolls(self, tick: Int) -> Bool {
-  @refusal_rolls.is_ready(@dice, tick, :refusals)
-    and @timeout_rolls.is_ready(@dice, tick, :timeouts)
-    and @budget_rolls.is_ready(@dice, tick, :budget)
+  @refusals.rolls.is_ready(@dice, tick, :refusals)
+    and @timeouts.rolls.is_ready(@dice, tick, :timeouts)
+    and @credit.is_ready(@dice, tick)
 }
 
 // Apart from the calendars, each lane is as its model is when `tick` begins. The counters were last
@@ -33,15 +38,15 @@ spec fn LaneState.follows(self, first: Int, tick: Ticks) -> Bool {
   @is_set_up()
     and @models[0].start <= first <= tick <= @models[0].scenario.ticks
     and @has_rolls(tick)
-    and is_blank(@failed)
-    and is_blank(@refused)
-    and @has_early(tick)
-    and @has_retries(@queue.newest * @failed.size, tick)
+    and is_blank(@timeouts.failed)
+    and is_blank(@refusals.failed)
+    and @has_refusals_due(tick)
+    and @has_retries(@queue.newest * @attempt_limit, tick)
     and every k, model in @models {
       has_sufficed<T>(model, tick)
         and @queue.follows(k, model, first, tick)
         and has_ring(@batches, @queue.newest, k, model, tick)
-        and @credit[k] == model.credit(tick)
+        and @credit.hundredths[k] == model.credit(tick)
         and @health.is_at(k, tick, model.outage_end())
         and @health.progress(k) == model.progress(tick)
         and @attempts.recent[k] == model.sums(tick).attempts - model.sums(first).attempts
@@ -63,7 +68,7 @@ spec fn LaneState.has_arrivals(self, first: Int, end: Int) -> Bool {
 
 spec fn LaneState.is_between_blocks(self) -> Bool {
   @follows(@now, @now)
-    and @has_calendars(@now - @now % block, @now)
+    and @has_timeouts_due(@now - @now % block, @now)
     and @requests.recent == zeros
     and every k, model in @models { @waiting[k] == model.waiting(@now) }
 }
@@ -123,25 +128,24 @@ spec fn LaneState.is_blank_at(self, tick: Ticks) -> Bool {
     and tick == @models[0].start <= @models[0].scenario.ticks
     and tick % block == 0
     and @has_rolls(tick)
-    and is_blank(@failed)
-    and is_blank(@refused)
+    and is_blank(@timeouts.failed)
+    and is_blank(@refusals.failed)
     and is_blank(@batches)
     and @waiting == zeros
     and @requests.recent == zeros
     and @attempts.recent == zeros
     and @abandoned.recent == zeros
     and (not T.is_short or is_narrow(@models[0].policy))
-    and (every retry, calendar in @calendars {
+    and (every retry, calendar in @timeouts.calendars {
       calendar.is_empty_at(@dice, retry, @models[0].policy.delays[retry], tick)
     })
-    and @early.size == (if @models[0].scenario.queue_limit is none { 0 } else { @failed.size - 1 })
-    and (every retry, calendar in @early {
+    and (every retry, calendar in @refusals.calendars {
       calendar.is_empty_at(@dice, retry, @models[0].policy.delays[retry], tick)
     })
     and every k, model in @models {
       @due[k].wide() == 0
         and @queue.follows(k, model, tick, tick)
-        and @credit[k] == 100 * (model.policy.budget?.reserve else 0)
+        and @credit.hundredths[k] == 100 * (model.policy.budget?.reserve else 0)
         and @health.is_at(k, tick, model.outage_end())
         and @health.progress(k) == Progress {}
     }
@@ -151,10 +155,10 @@ proof fn LaneState.begins(self, tick: Ticks) {
   require @is_blank_at(tick)
   claim @is_between_blocks() and every model in @models { model.sums(tick) == Sums {} }
 
-  limit = @failed.size
+  limit = @attempt_limit
   prove every k in 0..lanes {
     @models[k].sums(tick) == Sums {}
-      and @models[k].credit(tick) == @credit[k]
+      and @models[k].credit(tick) == @credit.hundredths[k]
       and @models[k].progress(tick) == Progress {}
   } by {
     @models[k].begins()
@@ -171,9 +175,11 @@ proof fn LaneState.begins(self, tick: Ticks) {
     begins_ring(@batches, @queue.newest, k, @models[k])
   }
 
-  prove every retry in 0..@calendars.size {
-    has_dues(@calendars[retry], retry, @dice, @models, tick, tick)
+  prove every retry in 0..@timeouts.calendars.size {
+    has_timeout_dues(@timeouts.calendars[retry], retry, @dice, @models, tick, tick)
   }
 
-  prove every retry in 0..@early.size { has_early_dues(@early[retry], retry, @dice, @models, tick) }
+  prove every retry in 0..@refusals.calendars.size {
+    has_refusal_dues(@refusals.calendars[retry], retry, @dice, @models, tick)
+  }
 }

@@ -204,7 +204,7 @@ proof fn has_room(model: Model, first: Ticks, tick: Ticks) {
 // What each stage of a tick takes for granted.
 spec fn LaneState.is_stepping(self, tick: Ticks) -> Bool {
   are_alike(@models, @dice, @outage_end)
-    and @failed.size == @models[0].limit()
+    and @has_sizes()
     and @models[0].start <= tick < @models[0].scenario.ticks
     and @has_rolls(tick)
     and every model in @models { tick_fits<T>(model, tick) }
