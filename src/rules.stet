@@ -85,7 +85,7 @@ proof fn grants_all(trial: Model, failure: Failure, retry: Int, tick: Int) {
 spec fn all_granted(trial: Model, tick: Int) -> Int { trial.totals(:retried, trial.limit(), tick) }
 
 // No stretch of ticks is granted more than it earns, besides the reserve and a part of one retry.
-// Retries are only sent once they've been granted.
+// Over a whole trial there's no such part, even counting the retries that are still to be sent.
 pub proof fn retries_are_within_budget(trial: Model, first: Ticks, tick: Ticks) {
   require trial.start <= first <= tick
 
@@ -97,7 +97,13 @@ pub proof fn retries_are_within_budget(trial: Model, first: Ticks, tick: Ticks) 
         <= 100 * budget.reserve + budget.percent * sums.requests
   }
 
+  claim if trial.policy.budget is some(budget) {
+    100 * (sums.attempts - sums.requests + trial.all_scheduled(trial.limit(), tick))
+      <= 100 * budget.reserve + budget.percent * sums.requests
+  }
+
   pays(trial, first, tick)
+  pays(trial, trial.start, tick)
   trial.adds_all(trial.limit(), trial.start)
   trial.waits(tick)
   trial.balances(tick)
@@ -130,6 +136,9 @@ pub proof fn policies_face_the_same(
   spec second = Model { scenario, policy: other, dice }
   claim first.outage_end() == second.outage_end() and first.capacity(tick) == second.capacity(tick)
   claim first.sent(tick)[0] == second.sent(tick)[0]
+  claim first.sums(tick).requests == dice.requests_before(scenario, tick)
+
+  first.counts_requests(tick)
 }
 
 // From a trial's start to any tick, noise moves the number of requests by no more than its
