@@ -2,9 +2,11 @@
 //
 // The service has one queue, and works through it in order. It can't tell that a caller has timed
 // out, so it does that attempt's work all the same.
+//
+// The claims here show that it follows model.stet's equations. rules.stet has the rules.
 import ./dice { Dice, Purpose }
 import ./model { Model }
-import ./recovery { Pulse, Progress, is_recovery }
+import ./recovery { Progress, Pulse }
 import ./scenario { Count, Failure, Outcome, Policy, Scenario, Ticks, Window, max_ticks }
 import ./shares { chosen_at, resent, share }
 import ./timeline { RunningTotal, Timeline, are_running_totals }
@@ -35,115 +37,24 @@ type Trial {
   wasted: Count = 0,
 
   progress: Progress = Progress {},
-  history: ProofOnly<List<Pulse>> = proof_only([]),
-  sent: ProofOnly<List<ByAttempt>> = proof_only([]),  // in each tick
 }
   // No retry is ever scheduled beyond the attempt limit.
   claim every key, _ in @due { 1 <= key.1 < @policy.attempt_limit() }
   claim every _, count in @due { count > 0 }
   claim every batch in @batches { batch.admitted.size == @policy.attempt_limit() }
 
-spec fn Trial.retries_waiting(self) -> Int { @due.values().sum() }
-
-// The requests that are neither served, abandoned nor waiting. There are none between ticks.
-spec fn Trial.unaccounted(self) -> Int {
-  @requests - @served - @abandoned - @batches.sum(batch => batch.unanswered) - @retries_waiting()
-}
-
-// The retries that have been sent, or are waiting to be.
-spec fn Trial.retries(self) -> Int { @attempts - @requests + @retries_waiting() }
-
-// All the attempts with this number that have been sent.
-spec fn Trial.tried(self, attempt: Int) -> Int { @sent.sum(sent => sent.get(attempt) else 0) }
-
-// The attempts with this number that have left the queue, and have no retry, sent or waiting.
-spec fn Trial.not_retried(self, attempt: Int) -> Int {
-  @tried(attempt)
-    - @batches.sum(batch => batch.admitted.get(attempt) else 0)
-    - @due_for(attempt + 1)
-    - @tried(attempt + 1)
-}
-
-spec fn Trial.due_for(self, attempt: Int) -> Int {
-  @due.entry_list().sum(entry => if entry.key.1 == attempt { entry.value } else { 0 })
-}
-
-// A trial never changes what it was given.
-spec fn Trial.is_same_trial(self, other: Trial) -> Bool {
-  @scenario == other.scenario
-    and @policy == other.policy
-    and @dice == other.dice
-    and @outage_end == other.outage_end
-}
-
 pub fn run(scenario: Scenario, policy: Policy, dice: Dice) -> Outcome {
-  claim Model { scenario, policy, dice }.ends_in(result)
-
-  // Every policy faces the same traffic.
-  claim result.requests == dice.requests_before(scenario, scenario.ticks)
-
-  // The requests make no more attempts than their limit allows.
-  claim result.attempts <= policy.attempt_limit() * result.requests
-
-  // Clients never retry more than their budget allows.
-  claim if policy.budget is some(budget) {
-    100 * (result.attempts - result.requests)
-      <= 100 * budget.reserve + budget.percent * result.requests
-  }
-
-  // A trial is said to have recovered exactly if it did, and at the right time.
-  claim is_recovery(
-    result.recovery,
-    run_to_end(scenario, policy, dice).history,
-    dice.outage_length(scenario),
-    scenario.settle,
-  )
-
-  // None has recovered before its outage is over, or without the time to settle.
-  claim if result.recovery is some(time) {
-    dice.outage_length(scenario) + time + scenario.settle <= scenario.ticks
-  }
-
-  run_to_end(scenario, policy, dice).outcome()
-}
-
-fn run_to_end(scenario: Scenario, policy: Policy, dice: Dice) -> Trial {
-  // Every request is counted once.
-  claim result.unaccounted() == 0
-
-  claim result.model() == Model { scenario, policy, dice } and result.follows(scenario.ticks)
-
-  // Each retry follows an attempt of its own, with the number before.
-  claim every attempt in 0..policy.delays.size {
-    result.tried(attempt + 1) <= result.tried(attempt)
-  }
-
-  claim result.attempts <= policy.attempt_limit() * result.requests
-  claim result.history.size == scenario.ticks and result.progress.has_followed(result.history)
-  claim result.requests == dice.requests_before(scenario, scenario.ticks)
-  claim if policy.budget is some(budget) {
-    100 * result.retries() <= 100 * budget.reserve + budget.percent * result.requests
-  }
+  spec model = Model { scenario, policy, dice }
+  claim model.ends_in(result)
 
   var trial = Trial.new(scenario, policy, dice)
-  spec start = trial
   for tick in 0..scenario.ticks {
-    invariant trial.is_same_trial(start) and trial.follows(tick)
-    invariant every attempt in 0..policy.delays.size { trial.not_retried(attempt) >= 0 }
-    invariant trial.is_logged()
-    invariant trial.history.size == tick and trial.progress.has_followed(trial.history)
-    invariant trial.requests == dice.requests_before(scenario, tick)
-    invariant if policy.budget is some(budget) {
-      100 * trial.retries() + trial.credit <= 100 * budget.reserve + budget.percent * trial.requests
-    }
+    invariant trial.model() == model and trial.follows(tick)
 
-    spec before = trial
     trial.step(tick)
-    proof recovery.follows_a_tick(before.progress, before.history, tick, trial.history[tick])
   }
 
-  proof attempts_add_up(trial)
-  trial
+  trial.outcome()
 }
 
 // Runs a trial as `run` does, in periods of `length` ticks. The last may be shorter.
@@ -197,43 +108,18 @@ fn Trial.outcome(self) -> Outcome {
 fn Trial.step(edit self, tick: Ticks) {
   proved require tick < max_ticks and @follows(tick)
   claim @follows(tick + 1)
-  claim @unaccounted() == (old self).unaccounted()
-  claim @is_same_trial(old self)
-  claim if (old self).is_logged() { @is_logged() }
-  claim every a in 0..@policy.delays.size { @not_retried(a) >= (old self).not_retried(a) }
-  claim @requests == old @requests + @dice.new_requests(@scenario, tick)
-
-  // Each attempt that fails is retried or abandoned, so this sees a failure by what it leads to.
-  claim @history
-    == old @history + [
-      Pulse {
-        had_trouble: tick < @outage_end
-          or @retries() + @abandoned > (old self).retries() + old @abandoned,
-        has_backlog: @stale + @batches.sum(batch => batch.unanswered) > 0,
-        has_retries: @retries_waiting() > 0,
-      },
-    ]
-  claim @progress == (old @progress).after(tick, @history[@history.size - 1])
-
-  // Each retry is paid for, and less than one more than the reserve is carried over. So a quiet
-  // spell can't be spent on a larger burst later.
-  claim if @policy.budget is some(budget) {
-    100 * (@retries() - (old self).retries()) + @credit
-        <= old @credit + budget.percent * (@requests - old @requests)
-      and @credit < 100 * (budget.reserve + 1)
-  }
 
   is_down = tick < @outage_end
   capacity = if is_down { @scenario.outage_capacity.at(tick) } else { @scenario.capacity.at(tick) }
 
   spec model = @model()
   prove capacity == model.capacity(tick)
-  prove @stale == model.queued(tick) - model.live(tick)
+  proof @counts_stale(tick)
   sent = @send(tick)
   refused = @admit(tick, sent, capacity)
   @work(capacity, proof_only(tick))
   late = @time_out(tick)
-  prove @stale == model.queued(tick + 1) - model.live(tick + 1)
+  proof @counts_stale(tick + 1)
   had_trouble = is_down or refused.sum() + late.sum() > 0
   @retry_all(tick, refused, late, sent[0])
   prove @has_sums(tick + 1) by {
@@ -241,10 +127,7 @@ fn Trial.step(edit self, tick: Ticks) {
     model.admits(tick)
   }
 
-  prove @retries_waiting() == model.waiting(tick + 1) - model.live(tick + 1)
   @note_health(tick, had_trouble)
-  prove @history[@history.size - 1] == model.pulse(tick)
-  proof unfold model.progress(tick + 1)
 }
 
 fn Trial.callers_in_queue(self) -> Count { @batches.sum(batch => batch.unanswered) }
@@ -257,12 +140,8 @@ fn Trial.send(edit self, tick: Ticks) -> ByAttempt {
   claim result == @model().sent(tick) and @has_retries(tick, tick + 1)
   claim result.size == @policy.attempt_limit()
   claim @unaccounted() == (old self).unaccounted() + result.sum()
-  claim result[0] == @dice.new_requests(@scenario, tick) and @requests == old @requests + result[0]
-  claim @retries() == (old self).retries()
-  claim @sent == old @sent + [result] and @attempts == old @attempts + result.sum()
-  claim every a in 0..@policy.delays.size {
-    @not_retried(a) == (old self).not_retried(a) + result[a]
-  }
+  claim @requests == old @requests + result[0]
+  claim @attempts == old @attempts + result.sum()
 
   fresh = @dice.new_requests(@scenario, tick)
   var sent: ByAttempt = [fresh]
@@ -274,14 +153,9 @@ fn Trial.send(edit self, tick: Ticks) -> ByAttempt {
       }
     }
 
-    invariant every a in 1..@policy.attempt_limit() {
-      @due_for(a) + (sent.get(a) else 0) == (old self).due_for(a)
-    }
-
     sent.push(@due.swap_remove((tick, attempt)) else 0)
   }
 
-  @sent = proof_only(@sent + [sent])
   @requests += fresh
   @attempts += sent.sum()
   sent
@@ -295,9 +169,6 @@ fn Trial.admit(edit self, tick: Ticks, sent: ByAttempt, capacity: Count) -> ByAt
   claim result == @model().refused(tick) and @has_queue(@first_batch(tick), tick + 1, worked)
   claim result.size == sent.size
   claim @unaccounted() == (old self).unaccounted() - sent.sum() + result.sum()
-  claim every a in 0..@policy.delays.size {
-    @not_retried(a) == (old self).not_retried(a) - sent[a] + result[a]
-  }
 
   excess = match @scenario.queue_limit {
     some(limit) => max(@queued() + sent.sum() - capacity - limit, 0)
@@ -325,7 +196,6 @@ fn Trial.work(edit self, capacity: Count, tick: ProofOnly<Ticks>) {
   claim @wasted + @stale == old @wasted + old @stale
   claim @served + @wasted == old @served + old @wasted + after - before
   claim @unaccounted() == (old self).unaccounted()
-  claim every a in 0..@policy.delays.size { @not_retried(a) == (old self).not_retried(a) }
 
   wasted = min(@stale, capacity)
   @stale -= wasted
@@ -361,9 +231,6 @@ fn Trial.time_out(edit self, tick: Ticks) -> ByAttempt {
   claim result == model.late(tick) and @has_queue(@first_batch(tick + 1), tick + 1, worked)
   claim result.size == @policy.attempt_limit()
   claim @unaccounted() == (old self).unaccounted() + result.sum()
-  claim every a in 0..@policy.delays.size {
-    @not_retried(a) >= (old self).not_retried(a) + result[a]
-  }
 
   if @batches[0].last_tick > tick { return List.filled(@policy.attempt_limit(), 0) }
 
@@ -388,15 +255,6 @@ fn Trial.retry_all(
   claim @credit == model.credit(tick + 1) and @has_retries(tick + 1, tick + 1)
   claim @abandoned == old @abandoned + model.failed(tick).sum() - model.granted(tick)
   claim @unaccounted() == (old self).unaccounted() - (old refused).sum() - (old late).sum()
-  claim every a in 0..@policy.delays.size {
-    @not_retried(a) >= (old self).not_retried(a) - (old refused)[a] - (old late)[a]
-  }
-
-  claim if @policy.budget is some(budget) {
-    100 * (@retries_waiting() - (old self).retries_waiting()) + @credit
-        <= old @credit + budget.percent * fresh
-      and @credit < 100 * (budget.reserve + 1)
-  }
 
   if @policy.budget is some(budget) { @credit += fresh * budget.percent }
   @retry(tick, :refusal, refused)
@@ -415,9 +273,6 @@ fn Trial.retry(edit self, tick: Ticks, failure: Failure, take failed: ByAttempt)
   claim @abandoned == old @abandoned + (old failed).sum() - granted
   claim @unaccounted() == (old self).unaccounted() - (old failed).sum()
   claim @retries_waiting() == (old self).retries_waiting() + granted
-  claim every a in 0..@policy.delays.size {
-    @not_retried(a) >= (old self).not_retried(a) - (old failed)[a]
-  }
 
   @abandoned += failed.remove(@policy.delays.size)
 
@@ -434,9 +289,6 @@ fn Trial.retry(edit self, tick: Ticks, failure: Failure, take failed: ByAttempt)
   for attempt, count in failed {
     invariant @has_some_retries(failure, attempt, tick)
     invariant @unaccounted() == before - failed[..attempt].sum() + denied[..attempt].sum()
-    invariant every a in 0..@policy.delays.size {
-      @due_for(a + 1) <= (old self).due_for(a + 1) + if a < attempt { failed[a] } else { 0 }
-    }
 
     @schedule(tick, failure, attempt, count - denied[attempt], @policy.delays[attempt])
   }
@@ -462,22 +314,11 @@ fn Trial.schedule(
 ) {
   spec first = shares.phase(old @dice, window.width(), tick, failed_attempt)
   proved require 0 <= failed_attempt < @policy.delays.size
-  claim every a in 1..@policy.attempt_limit() {
-    every t: Int {
-      @due_at(t, a)
-        == (old self).due_at(t, a)
-          + if a == failed_attempt + 1 {
-            resent(failure, count, first, window, window.width(), t - tick)
-          } else {
-            0
-          }
-    }
-  }
+  claim @has_added(old self, failed_attempt + 1, due => {
+    resent(failure, count, first, window, window.width(), due - tick)
+  })
 
   claim @retries_waiting() == (old self).retries_waiting() + count
-  claim every a in 0..@policy.attempt_limit() {
-    @due_for(a) == (old self).due_for(a) + if a == failed_attempt + 1 { count } else { 0 }
-  }
 
   if count == 0 { return }
 
@@ -485,23 +326,12 @@ fn Trial.schedule(
   phase = @dice.below(width, tick, :jitter(failed_attempt))
   var placed = 0
   for slot in 0..width {
-    invariant every a in 1..@policy.attempt_limit() {
-      every t: Int {
-        @due_at(t, a)
-          == (old self).due_at(t, a)
-            + if a == failed_attempt + 1 {
-              resent(failure, count, first, window, slot, t - tick)
-            } else {
-              0
-            }
-      }
-    }
+    invariant @has_added(old self, failed_attempt + 1, due => {
+      resent(failure, count, first, window, slot, due - tick)
+    })
 
     invariant placed == (count * slot + phase) / width
     invariant @retries_waiting() == (old self).retries_waiting() + placed
-    invariant every a in 0..@policy.attempt_limit() {
-      @due_for(a) == (old self).due_for(a) + if a == failed_attempt + 1 { placed } else { 0 }
-    }
 
     due_by_now = Int((i128(count) * (slot + 1) + phase) / width)
     prove due_by_now - placed == share(count, first, width, slot)
@@ -516,18 +346,14 @@ fn Trial.schedule(
 }
 
 fn Trial.note_health(edit self, tick: Ticks, had_trouble: Bool) {
-  spec pulse_seen = Pulse {
-    had_trouble,
-    has_backlog: old @stale + (old @batches).sum(batch => batch.unanswered) > 0,
-    has_retries: (old self).retries_waiting() > 0,
-  }
+  spec model = (old self).model()
+  proved require tick < max_ticks and @progress == model.progress(tick) and @has_counts(tick + 1)
+  proved require had_trouble == model.pulse(tick).had_trouble
+  claim @progress == model.progress(tick + 1)
 
-  claim @history == old @history + [pulse_seen]
-    and @progress == (old @progress).after(tick, pulse_seen)
-
+  proof @counts_stale(tick + 1)
   pulse = Pulse { had_trouble, has_backlog: @queued() > 0, has_retries: not @due.is_empty() }
   @progress = @progress.after(tick, pulse)
-  @history = proof_only(@history + [pulse])
 }
 
 // Chooses `wanted` of the counted requests. They stand in a circle, in order of attempt, and are

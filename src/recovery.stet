@@ -66,8 +66,3 @@ pub spec fn Progress.has_followed(self, history: [Pulse]) -> Bool {
     and (if @cleared_at is some(tick) { is_cleared(history, tick) })
     and (every tick in 0..(@cleared_at else history.size + 1) { not is_cleared(history, tick) })
 }
-
-pub proof fn follows_a_tick(progress: Progress, history: [Pulse], tick: Ticks, pulse: Pulse) {
-  require progress.has_followed(history), tick == history.size
-  claim progress.after(tick, pulse).has_followed(history + [pulse])
-}

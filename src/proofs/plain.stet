@@ -1,28 +1,5 @@
-// Why the plain run keeps to the attempt limit, and how its state matches the model's.
+// How the plain run's state matches the model's.
 part of plain
-
-spec fn Trial.is_logged(self) -> Bool {
-  @requests == @tried(0)
-    and @attempts == @sent.sum(sent => sent.sum())
-    and every sent in @sent { sent.size == @policy.attempt_limit() }
-}
-
-proof fn attempts_add_up(trial: Trial) {
-  require trial.is_logged()
-  require every a in 0..trial.policy.delays.size { trial.tried(a + 1) <= trial.tried(a) }
-  claim trial.attempts <= trial.policy.attempt_limit() * trial.requests
-
-  numbers = range_list(0, trial.policy.attempt_limit())
-  prove every a in 0..trial.policy.attempt_limit() { trial.tried(a) <= trial.requests }
-  sum_by_rows_or_columns(
-    trial.sent,
-    numbers,
-    (sent, a) => sent.get(a) else 0,
-    sent => sent.sum(),
-    a => trial.tried(a),
-  )
-  sum_bounds(numbers, a => trial.tried(a), 0, trial.requests)
-}
 
 spec fn Trial.model(self) -> Model { Model { scenario: @scenario, policy: @policy, dice: @dice } }
 
@@ -31,11 +8,21 @@ spec fn Trial.follows(self, tick: Ticks) -> Bool {
   model = @model()
   @outage_end == model.outage_end()
     and @has_retries(tick, tick)
-    and @has_queue(@first_batch(tick), tick, model.all_admitted(tick) - model.queued(tick))
     and @credit == model.credit(tick)
     and @progress == model.progress(tick)
-    and @unaccounted() == 0
-    and @has_sums(tick)
+    and @has_counts(tick)
+}
+
+// Its queue and its totals are the model's, and every request is counted once.
+spec fn Trial.has_counts(self, tick: Int) -> Bool {
+  @has_queue_at(tick) and @has_sums(tick) and @unaccounted() == 0
+}
+
+spec fn Trial.retries_waiting(self) -> Int { @due.values().sum() }
+
+// The requests that are neither served, abandoned nor waiting. There are none between ticks.
+spec fn Trial.unaccounted(self) -> Int {
+  @requests - @served - @abandoned - @batches.sum(batch => batch.unanswered) - @retries_waiting()
 }
 
 spec fn Trial.has_sums(self, tick: Int) -> Bool {
@@ -72,6 +59,16 @@ spec fn Trial.has_some_retries(self, failure: Failure, done: Int, now: Int) -> B
   }
 }
 
+// It has the retries that it had before, and `more` of this attempt number for each tick.
+spec fn Trial.has_added(self, before: Trial, attempt: Int, more: fn(Int) -> Int) -> Bool {
+  every each in 1..@policy.attempt_limit() {
+    every tick: Int {
+      @due_at(tick, each)
+        == before.due_at(tick, each) + if each == attempt { more(tick) } else { 0 }
+    }
+  }
+}
+
 spec fn Trial.due_at(self, tick: Int, attempt: Int) -> Int { @due.get((tick, attempt)) else 0 }
 
 spec fn Trial.first_batch(self, tick: Int) -> Int { max(tick + 1 - @policy.timeout, 0) }
@@ -85,6 +82,15 @@ spec fn Trial.has_queue(self, first: Int, end: Int, worked: Int) -> Bool {
     and @stale == max(model.all_admitted(first) - worked, 0)
     and @stale + @batches.sum(batch => batch.unanswered) == model.all_admitted(end) - worked
     and every at, batch in @batches { batch.is_of(model, first + at, worked) }
+}
+
+spec fn Trial.has_queue_at(self, tick: Int) -> Bool {
+  @has_queue(@first_batch(tick), tick, @model().all_admitted(tick) - @model().queued(tick))
+}
+
+proof fn Trial.counts_stale(self, tick: Int) {
+  require @has_queue_at(tick)
+  claim @stale == @model().queued(tick) - @model().live(tick)
 }
 
 spec fn Batch.is_of(self, model: Model, tick: Int, worked: Int) -> Bool {
