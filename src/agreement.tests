@@ -1,6 +1,6 @@
 import random
 import ./rows { block }
-import ./samples { per_tick }
+import ./samples { named, per_tick }
 import ./scenario { Budget, Rate, Window }
 import ./storm { Storm }
 import ./summary
@@ -23,7 +23,7 @@ fn expect_agreement(scenario: Scenario, policy: Policy, seed: u64) {
     expect Plan.new(scenario, Timetable.new(scenario), policy).watch(dice[0], length)
       == plain.run_in_periods(scenario, policy, dice[0], length)
   } else {
-    expect trials.run(scenario, [policy], seed, lanes, :vector, _ => {})
+    expect trials.run(scenario, [named(policy)], seed, lanes, :vector)
       == [summary.summarize(expected)]
   }
 }

@@ -1,9 +1,10 @@
 // Finds out why a policy's trials failed, by running them again with no outage and for longer.
 import ./dice { Dice }
+import ./engine { Engine }
 import ./model { Model }
-import ./scenario { Count, Policy, Scenario, Ticks, max_ticks }
+import ./scenario { Candidate, Count, Policy, Scenario, Ticks, max_ticks }
 import ./summary { Summary }
-import ./trials { Engine, all_numbers }
+import ./trials { all_numbers }
 
 part proofs/causes
 
@@ -64,17 +65,15 @@ fn calm(scenario: Scenario) -> Scenario {
 }
 
 // Has a finding for each cause that has trials. Each run is only of the trials that have no cause
-// yet, since a longer one costs ten times as much. `warn` is called before each run that's too
-// large for the lanes.
+// yet, since a longer one costs ten times as much.
 pub fn explain(
   scenario: Scenario,
-  policy: Policy,
+  candidate: Candidate,
   seed: u64,
   count: Size,
   engine: Engine,
-  warn: fn(),
 ) -> List<Finding> {
-  spec series = Series { scenario, policy, seed }
+  spec series = Series { scenario, policy: candidate.policy, seed }
   claim series.is_explained(count, result)
 
   // No failed trial is left out or counted twice, and none that recovered is counted.
@@ -82,12 +81,13 @@ pub fn explain(
 
   claim before trials.recoveries(engine: chosen) { chosen == engine }
 
+  reruns = Reruns { candidate, seed, engine }
   order = trials.by_outage(scenario, seed, count)
-  real = split(scenario, policy, seed, order, engine, warn)
-  early = split(calm(scenario), policy, seed, real.failed, engine, warn)
-  late = split(longer(calm(scenario)), policy, seed, early.recovered, engine, warn)
+  real = reruns.split(scenario, order)
+  early = reruns.split(calm(scenario), real.failed)
+  late = reruns.split(longer(calm(scenario)), early.recovered)
   baseline = early.failed + late.failed
-  patient = split(longer(scenario), policy, seed, late.recovered, engine, warn)
+  patient = reruns.split(longer(scenario), late.recovered)
 
   findings = [
     finding_of(:baseline, baseline, none, scenario, seed),
@@ -110,21 +110,17 @@ pub fn explain(
 // Some trials' numbers, by whether they recovered, and the longest that any took to.
 data Split { failed: List<u32> = [], recovered: List<u32> = [], worst: Ticks? = none }
 
-fn split(
-  scenario: Scenario,
-  policy: Policy,
-  seed: u64,
-  numbers: [u32],
-  engine: Engine,
-  warn: fn(),
-) -> Split {
-  spec series = Series { scenario, policy, seed }
+// What stays the same each time that a policy's trials are run again.
+data Reruns { candidate: Candidate, seed: u64, engine: Engine }
+
+fn Reruns.split(self, scenario: Scenario, numbers: [u32]) -> Split {
+  spec series = Series { scenario, policy: @candidate.policy, seed: @seed }
   claim result.failed == series.failing(numbers)
   claim result.recovered == series.recovering(numbers)
   claim series.is_worst(result.worst, result.recovered)
 
   var parts = Split {}
-  for at, recovery in trials.recoveries(scenario, policy, seed, numbers, engine, warn) {
+  for at, recovery in trials.recoveries(scenario, @candidate, @seed, numbers, @engine) {
     invariant parts.failed == series.failing(numbers[..at])
     invariant parts.recovered == series.recovering(numbers[..at])
     invariant series.is_worst(parts.worst, parts.recovered)

@@ -1,5 +1,5 @@
 import ./plain
-import ./samples
+import ./samples { named }
 import ./scenario { Rate, Window }
 
 // Gives one trial its cause as README.md says to, with every run done plainly.
@@ -38,8 +38,7 @@ fn one_by_one(scenario: Scenario, policy: Policy, seed: u64, count: Size) -> Lis
 
 test "each failed trial has the first cause that fits" (seed: u64) {
   (scenario, policy) = samples.sample(seed)
-  expect explain(scenario, policy, seed, 3, :vector, () => {})
-    == one_by_one(scenario, policy, seed, 3)
+  expect explain(scenario, named(policy), seed, 3, :vector) == one_by_one(scenario, policy, seed, 3)
 }
 
 test "one policy can have all three causes, among trials that recover" {
@@ -55,7 +54,7 @@ test "one policy can have all three causes, among trials that recover" {
   }
 
   policy = Policy { timeout: 1, delays: [Window.exactly(4)] }
-  findings = explain(scenario, policy, 1, 70, each(:vector, :plain), () => {})
+  findings = explain(scenario, named(policy), 1, 70, each(:vector, :plain))
   expect findings == one_by_one(scenario, policy, 1, 70)
   expect findings.map(finding => finding.cause) == [:baseline, :slow, :stuck]
   expect findings.sum(finding => finding.trials) < 70

@@ -4,12 +4,11 @@ import json { Json }
 import time
 import ./names
 import ./scenario {
-  Budget, BudgetPercent, Percent, Policy, Rate, Requests, Scenario, Ticks, Window, max_attempts,
-  max_ticks,
+  Budget, BudgetPercent, Candidate, Percent, Policy, Rate, Requests, Scenario, Ticks, Window,
+  max_attempts, max_ticks,
 }
 
 pub data Study { tick: Duration, scenario: Scenario, candidates: List<Candidate> }
-pub data Candidate { name: Text, policy: Policy }
 
 // A file that's well formed, but whose values don't make sense together.
 pub data Mistake { field: Text, reason: Text }

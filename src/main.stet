@@ -5,10 +5,10 @@ import cli
 import io
 import system
 import ./causes
-import ./config { Candidate, Span, Study }
-import ./names
+import ./config { Span, Study }
+import ./engine { Engine }
 import ./report
-import ./scenario { Ticks }
+import ./scenario { Candidate, Ticks }
 import ./shortlist
 import ./trials
 
@@ -45,7 +45,7 @@ Options is cli.Cli {
 
 fn Options.count(self) -> TrialCount { @trials else 1000 }
 
-fn Options.engine(self) -> trials.Engine {
+fn Options.engine(self) -> Engine {
   if @plain { :plain } else { :vector }
 }
 
@@ -54,19 +54,6 @@ data Misfit { reason: Text }
 
 // What to print, and how to exit once it's printed.
 data Answer { text: Text, exit_code: u8 = 0 }
-
-// The names of the policies that have been warned of.
-type Warned = Set<Text>
-
-// A policy gets one warning, however many of its runs are slow.
-fn warn(candidate: Candidate, edit warned: Warned) {
-  if not warned.add(candidate.name) { return }
-
-  name = names.shown(candidate.name)
-  io.print_error(
-    "retry-storm: \"{name}\" will be slow, since its counts are too large for SIMD: try fewer trials"
-  )
-}
 
 // Each name goes with its own policy's trials, with the seed and the number that were asked for.
 spec fn are_judged(entries: [report.Entry], study: Study, options: Options) -> Bool {
@@ -78,21 +65,14 @@ spec fn are_judged(entries: [report.Entry], study: Study, options: Options) -> B
   }
 }
 
-fn run_trials(study: Study, options: Options, edit warned: Warned) -> List<report.Entry> {
+fn run_trials(study: Study, options: Options) -> List<report.Entry> {
   claim are_judged(result, study, options)
 
   // Nothing in the report would show if --plain were ignored, and every check by it would pass.
   claim before trials.run(engine: chosen) { (chosen is :plain) == options.plain }
 
-  policies = study.candidates.map(candidate => candidate.policy)
-  summaries = trials.run(
-    study.scenario,
-    policies,
-    options.seed,
-    options.count(),
-    options.engine(),
-    at => warn(study.candidates[at], edit warned),
-  )
+  summaries =
+    trials.run(study.scenario, study.candidates, options.seed, options.count(), options.engine())
   List.filled_by(summaries.size, at => report.Entry {
     name: study.candidates[at].name,
     summary: summaries[at],
@@ -108,7 +88,6 @@ fn find_causes(
   study: Study,
   entries: [report.Entry],
   options: Options,
-  edit warned: Warned,
 ) -> List<report.Explanation> {
   proved require are_judged(entries, study, options)
   claim result.size == study.candidates.size
@@ -125,14 +104,7 @@ fn find_causes(
     findings: List<causes.Finding> = if entries[at].summary.verdict is :safe {
       []
     } else {
-      causes.explain(
-        study.scenario,
-        candidate.policy,
-        options.seed,
-        options.count(),
-        options.engine(),
-        () => warn(candidate, edit warned),
-      )
+      causes.explain(study.scenario, candidate, options.seed, options.count(), options.engine())
     }
 
     report.Explanation { name: candidate.name, findings }
@@ -140,12 +112,7 @@ fn find_causes(
 }
 
 // All that comes above the shortlist.
-fn render_report(
-  study: Study,
-  entries: [report.Entry],
-  options: Options,
-  edit warned: Warned,
-) -> Text {
+fn render_report(study: Study, entries: [report.Entry], options: Options) -> Text {
   proved require are_judged(entries, study, options)
 
   usual =
@@ -154,7 +121,7 @@ fn render_report(
   if not options.why { return usual }
 
   longer_run = causes.longer(study.scenario).ticks
-  explanations = find_causes(study, entries, options, edit warned)
+  explanations = find_causes(study, entries, options)
   usual + "\n" + report.render_causes(explanations, longer_run, study.tick)
 }
 
@@ -216,9 +183,8 @@ fn report_on_policies(study: Study, options: Options) -> Answer {
 
   // The trials can take minutes, so a bad target is refused first.
   target = target_ticks(study, options.target)
-  var warned: Warned = Set()
-  entries = run_trials(study, options, edit warned)
-  text = render_report(study, entries, options, edit warned)
+  entries = run_trials(study, options)
+  text = render_report(study, entries, options)
   some(ticks) = target else return Answer { text }
 
   choices = shortlist.choose(entries.map(entry => entry.summary), ticks)

@@ -1,7 +1,7 @@
 // Small random scenarios and policies, in which queues, timeouts, jitter and budgets all come into
 // play. Values that are generated from the types alone are mostly too large to run.
 import random
-import ./scenario { Budget, Policy, Rate, Scenario, Window }
+import ./scenario { Budget, Candidate, Policy, Rate, Scenario, Window }
 
 pub fn per_tick(requests: Int) -> Rate { Rate { per_100k_ticks: 100_000 * requests } }
 
@@ -10,6 +10,8 @@ pub fn sample(seed: u64) -> (Scenario, Policy) {
   scenario = any_scenario(edit rng)
   (scenario, any_policy(edit rng))
 }
+
+pub fn named(policy: Policy) -> Candidate { Candidate { name: "p", policy } }
 
 fn any_scenario(edit rng: random.Rng) -> Scenario {
   traffic = rng.below(800_000)

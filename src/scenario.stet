@@ -115,6 +115,9 @@ pub fn Policy.lifetime(self) -> Count {
   @timeout * @attempt_limit() + @delays.sum(window => window.longest)
 }
 
+// A policy, and the name that its user knows it by.
+pub data Candidate { name: Text, policy: Policy }
+
 // How one trial ended.
 pub data Outcome {
   requests: Count,

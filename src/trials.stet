@@ -1,12 +1,13 @@
 // Runs all of each policy's trials, on every core.
 import parallel
 import ./dice { Dice }
+import ./engine { Engine }
 import ./fits { arrivals_fit, fits, fits_arrivals }
 import ./group { Group }
 import ./model { Model }
 import ./plain
 import ./rows { lanes }
-import ./scenario { Outcome, Policy, Scenario, Ticks }
+import ./scenario { Candidate, Outcome, Policy, Scenario, Ticks }
 import ./summary { Measure, Summary, of_model }
 import ./timeline { Timeline }
 import ./timetable { Timetable }
@@ -14,59 +15,54 @@ import ./vector { Plan }
 
 part proofs/trials
 
-pub type Engine = vector | plain
-
 // A trial's outcome depends on the seed and its number, and not on the engine, the number of cores
-// or how many other trials there are. Before a policy that's too large for the lanes runs plainly
-// in their place, `warn` is given its position.
+// or how many other trials there are.
 pub fn run(
   scenario: Scenario,
-  policies: [Policy],
+  candidates: [Candidate],
   seed: u64,
   count: Size,
   engine: Engine,
-  warn: fn(Int),
 ) -> List<Summary> {
   // Each policy is judged on the same trials, once each, and the engine makes no difference.
-  claim result.size == policies.size
-  claim every at, policy in policies {
-    result[at].is_of(numbered_trials(scenario, policy, seed, count))
+  claim result.size == candidates.size
+  claim every at, candidate in candidates {
+    result[at].is_of(numbered_trials(scenario, candidate.policy, seed, count))
   }
 
   // A policy is safe exactly if it recovered in every trial that was asked for.
-  claim every at, policy in policies {
+  claim every at, candidate in candidates {
     result[at].trials == count
       and (result[at].verdict is :safe)
-        == every trial in numbered_trials(scenario, policy, seed, count) {
+        == every trial in numbered_trials(scenario, candidate.policy, seed, count) {
           trial.recovery() is not none
         }
   } by {
-    result[at].judges(numbered_trials(scenario, policy, seed, count))
+    result[at].judges(numbered_trials(scenario, candidate.policy, seed, count))
   }
 
   claim if engine is :plain { run_in_lanes never called }
 
   // The warnings all come first, so that nobody waits for one slow policy to hear of the next.
-  for at, policy in policies {
-    if engine is :vector and not fits(scenario, policy) { warn(at) }
+  engines = candidates.map(candidate => engine.choose_and_warn(scenario, candidate))
+  if not engines.has(:vector) {
+    return candidates.map(candidate => run_plainly(scenario, candidate.policy, seed, count))
   }
 
-  if engine is :plain or not policies.any(policy => fits(scenario, policy)) {
-    return policies.map(policy => run_plainly(scenario, policy, seed, count))
-  }
-
-  prove every policy in policies {
-    if fits(scenario, policy) { arrivals_fit(scenario) }
+  prove every candidate in candidates {
+    if fits(scenario, candidate.policy) { arrivals_fit(scenario) }
   } by {
-    fits_arrivals(scenario, policy)
+    fits_arrivals(scenario, candidate.policy)
   }
 
   timetable = Timetable.new(scenario)
   groups = group_by_outage(scenario, timetable, seed, count)
-  policies.map(policy => {
-    if not fits(scenario, policy) { return run_plainly(scenario, policy, seed, count) }
-
-    run_in_lanes(Plan.new(scenario, timetable, policy), groups, seed, count)
+  List.filled_by(candidates.size, at => {
+    policy = candidates[at].policy
+    match engines[at] {
+      :plain => run_plainly(scenario, policy, seed, count)
+      :vector => run_in_lanes(Plan.new(scenario, timetable, policy), groups, seed, count)
+    }
   })
 }
 
@@ -97,33 +93,33 @@ pub fn watch(
   claim if engine is :vector and fits(scenario, policy) { plain.Trial.step never called }
 
   dice = Dice.new(seed, trial)
-  if engine is :plain or not fits(scenario, policy) {
-    return plain.run_in_periods(scenario, policy, dice, length)
+  match engine.choose(scenario, policy) {
+    :plain => plain.run_in_periods(scenario, policy, dice, length)
+    :vector => Plan.new(scenario, Timetable.new(scenario), policy).watch(dice, length)
   }
-
-  Plan.new(scenario, Timetable.new(scenario), policy).watch(dice, length)
 }
 
 // How long each of these trials takes to recover. It's quickest if they're in `by_outage`'s order.
-// It calls `warn` first if they're too large for the lanes, and have to run plainly in their place.
 pub fn recoveries(
   scenario: Scenario,
-  policy: Policy,
+  candidate: Candidate,
   seed: u64,
   numbers: [u32],
   engine: Engine,
-  warn: fn(),
 ) -> List<Ticks?> {
   claim result.size == numbers.size
   claim every at, trial in numbers {
-    result[at] == Model { scenario, policy, dice: Dice.new(seed, trial) }.recovery()
+    result[at]
+      == Model { scenario, policy: candidate.policy, dice: Dice.new(seed, trial) }.recovery()
   }
 
   claim if engine is :plain { Plan.new never called }
 
+  // A run with no trials needs no warning.
   if numbers.is_empty() { return [] }
-  if engine is :plain or not fits(scenario, policy) {
-    if engine is :vector { warn() }
+
+  policy = candidate.policy
+  if engine.choose_and_warn(scenario, candidate) is :plain {
     return parallel.map(
       numbers,
       trial => plain.run(scenario, policy, Dice.new(seed, trial)).recovery,

@@ -1,4 +1,4 @@
-import ./samples
+import ./samples { named }
 import ./scenario { Budget, Rate }
 
 fn one_by_one(scenario: Scenario, policy: Policy, count: Size) -> Summary {
@@ -10,7 +10,7 @@ fn one_by_one(scenario: Scenario, policy: Policy, count: Size) -> Summary {
 test "a trial doesn't depend on the engine, or on how many others there are" {
   (scenario, policy) = samples.sample(each(1, 2, 3))
   count = each(1, 15, 16, 17, 31, 32, 33, 70)
-  expect run(scenario, [policy], 7, count, each(:vector, :plain), _ => {})
+  expect run(scenario, [named(policy)], 7, count, each(:vector, :plain))
     == [one_by_one(scenario, policy, count)]
 }
 
@@ -18,14 +18,14 @@ test "policies that fit in lanes can be in one study with those that don't" {
   (scenario, policy) = samples.sample(1)
   rich = Policy { ..policy, budget: Budget { percent: 10, reserve: 1_000_000_000 } }
   expect not fits(scenario, rich)
-  expect run(scenario, [rich, policy], 7, 5, :vector, _ => {})
+  expect run(scenario, [named(rich), named(policy)], 7, 5, :vector)
     == [one_by_one(scenario, rich, 5), one_by_one(scenario, policy, 5)]
 }
 
 test "any trials can be run again, and come back in the order that they were asked for" {
   (scenario, policy) = samples.sample(each(1, 2, 3))
   numbers = List.filled_by(each(0, 1, 32, 33, 70), at => u32(999_999 - 1000 * at))
-  expect recoveries(scenario, policy, 7, numbers, each(:vector, :plain), () => {})
+  expect recoveries(scenario, named(policy), 7, numbers, each(:vector, :plain))
     == numbers.map(trial => plain.run(scenario, policy, Dice.new(7, trial)).recovery)
 }
 
