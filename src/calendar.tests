@@ -1,6 +1,5 @@
-import random
-import ./dice { Dice }
 import ./rows { each_lane, from_wide }
+import ./spacing { Feed }
 
 fn Calendar.step(edit self, failed: Row, keys: Row, tick: Size) -> Row {
   var due = empty<T>()
@@ -14,37 +13,14 @@ fn Calendar.step(edit self, failed: Row, keys: Row, tick: Size) -> Row {
 
 // Feeds a calendar random counts, and compares it with the formula that the plain run uses.
 fn expect_even_spacing(window: Window, tables: Tables, ticks: Int, seed: u64) {
-  expect_even_in(Calendar<u16>.new(window, 3, tables), ticks, seed)
-  expect_even_in(Calendar<u32>.new(window, 3, tables), ticks, seed)
+  expect_even_in(Calendar<u16>.new(window, spacing.retry, tables), ticks, seed)
+  expect_even_in(Calendar<u32>.new(window, spacing.retry, tables), ticks, seed)
 }
 
 fn expect_even_in<T: Lane>(take calendar: Calendar<T>, ticks: Int, seed: u64) {
-  var rng = random.new(seed)
-  bits = if T.is_short { 15 } else { 24 }
-  keys = each_lane(k => Dice.new(seed, u32(k)).key)
-  window = calendar.window
-  width = window.width()
-  var expected = List.filled(ticks + window.longest + 1, zeros)
-  for tick in 0..ticks {
-    var failed = zeros
-    if rng.below(4) > 0 {
-      for k in 0..lanes { failed[k] = u32(rng.below(2 << rng.below(bits))) }
-    }
-
-    for k in 0..lanes {
-      count = Int(failed[k])
-      phase = Dice { key: keys[k] }.below(width, tick, :jitter(3))
-      for slot in 0..width {
-        share = (count * (slot + 1) + phase) / width - (count * slot + phase) / width
-        expected[tick + window.shortest + slot][k] += u32(share)
-      }
-    }
-
-    expect calendar.step(failed, keys, tick) == expected[tick]
-  }
-
-  expect calendar.drain(RowDice.new(zeros), ticks)
-    == each_lane(k => u32(expected[ticks..].sum(row => Int(row[k]))))
+  feed = Feed(:timeout, calendar.window, ticks, seed, bits: if T.is_short { 15 } else { 24 })
+  feed.expect_on_time((failed, tick) => calendar.step(failed, feed.keys, tick))
+  expect calendar.drain(RowDice.new(zeros), ticks) == feed.left_over()
 }
 
 test "retries come due as they do in the plain run" (shortest: u8, spread: u8, seed: u64) {
@@ -52,14 +28,14 @@ test "retries come due as they do in the plain run" (shortest: u8, spread: u8, s
   expect_even_spacing(window, Tables.new([window]), 30, seed)
 }
 
-test "so do those at the widths where the method changes" {
+test "retries come due on time at the widths where the method changes" {
   width = each(most_narrow, most_narrow + 1)
   expect_even_spacing(Window { shortest: 1, longest: width }, Tables.new([]), 40, 1)
 }
 
-test "so do those in the widest window that short lanes take" {
+test "retries come due on time in the widest window that short lanes take" {
   window = Window { shortest: 1, longest: 1 << 15 }
-  expect_even_in(Calendar<u16>.new(window, 3, Tables.new([])), 2, 1)
+  expect_even_in(Calendar<u16>.new(window, spacing.retry, Tables.new([])), 2, 1)
 }
 
 // Uses the method for the widest windows on one that's quicker to check.
@@ -67,19 +43,19 @@ fn vast_calendar<T: Lane>(width: Int) -> Calendar<T> {
   window = Window { shortest: 1, longest: width }
   Calendar {
     window,
-    retry: proof_only(3),
-    spread: :vast(Box.of(Vast.new(width, 3))),
+    retry: proof_only(spacing.retry),
+    spread: :vast(Box.of(Vast.new(width, spacing.retry))),
     wait: Delay.new(window.shortest),
   }
 }
 
-test "so do those in a ring of blocks, as it goes around" {
+test "retries come due on time in a ring of blocks, as it goes around" {
   width = each(block, block + 1, block + 2, 2 * block - 1, 2 * block, 2 * block + 1)
   expect_even_in(vast_calendar<u16>(width), 4 * block + 5, 1)
   expect_even_in(vast_calendar<u32>(width), 4 * block + 5, 1)
 }
 
-test "so do those that are read from a table" {
+test "retries come due on time in windows that are read from a table" {
   window = Window {
     shortest: 1,
     longest: each(least_wide, 256, 257, 512, 513, 1024, 1025, patterns.most_width),

@@ -18,7 +18,7 @@ fn diagnose(scenario: Scenario, policy: Policy, dice: Dice) -> (Cause, Ticks?)? 
   (if recovery is none { Cause.stuck } else { Cause.slow }, recovery)
 }
 
-fn one_by_one(scenario: Scenario, policy: Policy, seed: u64, count: Size) -> List<Finding> {
+fn expected_findings(scenario: Scenario, policy: Policy, seed: u64, count: Size) -> List<Finding> {
   dice = List.filled_by(count, trial => Dice.new(seed, u32(trial)))
   diagnoses = dice.map(one => diagnose(scenario, policy, one))
   Cause.all.filter_map(cause => {
@@ -38,7 +38,8 @@ fn one_by_one(scenario: Scenario, policy: Policy, seed: u64, count: Size) -> Lis
 
 test "each failed trial has the first cause that fits" (seed: u64) {
   (scenario, policy) = samples.sample(seed)
-  expect explain(scenario, named(policy), seed, 3, :vector) == one_by_one(scenario, policy, seed, 3)
+  expect explain(scenario, named(policy), seed, 3, :vector)
+    == expected_findings(scenario, policy, seed, 3)
 }
 
 test "one policy can have all three causes, among trials that recover" {
@@ -55,7 +56,7 @@ test "one policy can have all three causes, among trials that recover" {
 
   policy = Policy { timeout: 1, delays: [Window.exactly(4)] }
   findings = explain(scenario, named(policy), 1, 70, each(:vector, :plain))
-  expect findings == one_by_one(scenario, policy, 1, 70)
+  expect findings == expected_findings(scenario, policy, 1, 70)
   expect findings.map(finding => finding.cause) == [:baseline, :slow, :stuck]
   expect findings.sum(finding => finding.trials) < 70
 }

@@ -1,7 +1,7 @@
 import ./samples { named }
 import ./scenario { Budget, Rate }
 
-fn one_by_one(scenario: Scenario, policy: Policy, count: Size) -> Summary {
+fn summarize_plainly(scenario: Scenario, policy: Policy, count: Size) -> Summary {
   summary.summarize(
     List.filled_by(count, trial => plain.run(scenario, policy, Dice.new(7, u32(trial))))
   )
@@ -11,7 +11,7 @@ test "a trial doesn't depend on the engine, or on how many others there are" {
   (scenario, policy) = samples.sample(each(1, 2, 3))
   count = each(1, 15, 16, 17, 31, 32, 33, 70)
   expect run(scenario, [named(policy)], 7, count, each(:vector, :plain))
-    == [one_by_one(scenario, policy, count)]
+    == [summarize_plainly(scenario, policy, count)]
 }
 
 test "policies that fit in lanes can be in one study with those that don't" {
@@ -19,7 +19,7 @@ test "policies that fit in lanes can be in one study with those that don't" {
   rich = Policy { ..policy, budget: Budget { percent: 10, reserve: 1_000_000_000 } }
   expect not fits(scenario, rich)
   expect run(scenario, [named(rich), named(policy)], 7, 5, :vector)
-    == [one_by_one(scenario, rich, 5), one_by_one(scenario, policy, 5)]
+    == [summarize_plainly(scenario, rich, 5), summarize_plainly(scenario, policy, 5)]
 }
 
 test "any trials can be run again, and come back in the order that they were asked for" {
@@ -43,5 +43,6 @@ test "every job is in one batch" {
 
   policy = Policy { timeout: 1 }
   jobs = each(1, most_batches - 1, most_batches, most_batches + 1, 3 * most_batches + 7)
-  expect in_batches(:plainly(scenario, policy, 7), jobs) == one_by_one(scenario, policy, jobs)
+  expect in_batches(:plainly(scenario, policy, 7), jobs)
+    == summarize_plainly(scenario, policy, jobs)
 }
