@@ -1,20 +1,7 @@
 // These tests run the real main on a simulated machine.
 import server/scenarios { CommandResult, run_command, start_command }
-
-// Nothing here is random. These are the outages that plain.tests works out by hand.
-const small = """
-  \{
-    "traffic": \{ "per_second": 10 },
-    "service": \{ "per_second": 20 },
-    "outage": \{ "shortest": "3s", "longest": "3s" },
-    "timeout": "1s", "tick": "1s", "duration": "20s", "settle": "0s",
-    "policies": [
-      \{ "name": "give up", "attempts": 1 },
-      \{ "name": "retry", "attempts": 2 },
-      \{ "name": "wait", "attempts": 1, "timeout": "10s" }
-    ]
-  }
-  """
+import ./command/studies { StudyFile, brief, mixed, noisy, policy, short_queue, small }
+import ./command/tables
 
 const small_report = """
   2 outages for each policy, with seed 1
@@ -32,10 +19,25 @@ const small_report = """
 
   """
 
+// The machine has a file named "small".
 fn with_tool(scene: fn()) {
-  varied = small.replace(`"longest": "3s"`, `"longest": "14s"`)
-  scenarios.run(main, autostart: false, files: [("small", small), ("varied", varied)], scene)
+  scenarios.run(main, autostart: false, files: [("small", small.json())], scene)
 }
+
+// Gives the study on standard input.
+fn run_study(study: StudyFile, options: Str) -> CommandResult {
+  run_command("- {options}", input: study.json())
+}
+
+// Either engine prints this and nothing else.
+fn expect_output(study: StudyFile, options: Str, expected: Str) {
+  engine = each("", " --plain")
+  with_tool(() => {
+    expect run_study(study, options + engine) == CommandResult { stdout: expected }
+  })
+}
+
+const varied = StudyFile { ..small, outage: ("3s", "14s") }
 
 fn refusal(message: Str) -> CommandResult {
   CommandResult { exit_code: 2, stderr: "retry-storm: {message}\n" }
@@ -48,77 +50,80 @@ fn warning(name: Str) -> Text {
 test "the report compares the policies" with scenarios {
   with_tool(() => {
     expect run_command("small -n 2") == CommandResult { stdout: small_report }
-    expect run_command("- --trials 2", input: small) == CommandResult { stdout: small_report }
+    expect run_command("- --trials 2", input: small.json())
+      == CommandResult { stdout: small_report }
   })
 }
 
 test "a policy that survives only the shorter outages is unsafe" with scenarios {
   with_tool(() => {
-    row = run_command("varied -n 40").stdout.lines()[3].words().list()
-    (recovered, _) = row[3].cut('/')
-    expect row[..3] == ["give", "up", "UNSAFE"]
-    expect recovered.to_int() is some(count) and 0 < count < 40
+    row = tables.comparison(run_study(varied, "-n 40").stdout, "give up")
+    expect row.cell("verdict") == "UNSAFE"
+    expect row.cell("recovered").trim_suffix("/40").to_int() is some(count) and 0 < count < 40
   })
 }
 
-// The backlog of 15,000 shrinks by 100 a second, and is gone 300 seconds into the run.
-const slow_to_drain = """
-  \{
-    "traffic": \{ "per_second": 100 },
-    "service": \{ "per_second": 200 },
-    "outage": \{ "shortest": "150s", "longest": "150s" },
-    "timeout": "200s", "tick": "TICK", "duration": "DURATION", "settle": "10s",
-    "policies": [\{ "name": "patient", "attempts": 1 }]
-  }
-  """
-
 test "a backlog has to be gone for the whole settling time, at any tick" with scenarios {
-  (duration, row) = each(("300s", "patient UNSAFE 0/1 never"), ("310s", "patient safe 1/1 150.0s"))
-  study = slow_to_drain.replace("TICK", each("10s", "1s")).replace("DURATION", duration)
+  (duration, expected) = each(("300s", "UNSAFE 0/1 never"), ("310s", "safe 1/1 150.0s"))
+
+  // The backlog of 15,000 shrinks by 100 a second, and is gone 300 seconds into the run.
+  study = StudyFile {
+    traffic: 100,
+    service: 200,
+    outage: ("150s", "150s"),
+    timeout: "200s",
+    tick: each("10s", "1s"),
+    duration,
+    settle: "10s",
+  }
+
   with_tool(() => {
-    report = run_command(each("- -n 1", "- -n 1 --plain"), input: study).stdout
-    expect report.lines()[3].words().list()[..4].join(" ") == row
+    row = tables.comparison(run_study(study, each("-n 1", "-n 1 --plain")).stdout, "once")
+    expect row.pick(["verdict", "recovered", "median"]).join(" ") == expected
   })
 }
 
 test "a slowed service keeps its share of its rate, at any tick" with scenarios {
   // It does 1.5 attempts a second during the outage, which is enough for all of the traffic.
-  study = """
-    \{
-      "traffic": \{ "per_second": 1, "herd": 3 },
-      "service": \{ "per_second": 3 },
-      "outage": \{ "shortest": "8s", "longest": "8s", "capacity_percent": 50 },
-      "timeout": "3s", "tick": "{each("100ms", "1ms")}", "duration": "9s", "settle": "0s",
-      "policies": [\{ "name": "p", "attempts": 1 }]
-    }
-    """
+  study = StudyFile {
+    traffic: 1,
+    herd: 3,
+    service: 3,
+    outage: ("8s", "8s"),
+    capacity_percent: 50,
+    timeout: "3s",
+    tick: each("100ms", "1ms"),
+    duration: "9s",
+    settle: "0s",
+  }
 
   with_tool(() => {
-    report = run_command("- -n 1", input: study).stdout
-    expect report.lines()[7].words().list().join(" ") == "p 12 12 0 0 12 0"
+    row = tables.totals(run_study(study, "-n 1").stdout, "once")
+    expect row.pick(["requests", "served", "attempts"]) == ["12", "12", "12"]
+    expect row.pick(["abandoned", "waiting", "wasted"]) == ["0", "0", "0"]
   })
 }
 
 test "the seed decides the outages" with scenarios {
   with_tool(() => {
-    first = run_command("varied -n 9 --seed 5").stdout
-    expect run_command("varied -n 9 --seed 5").stdout == first
-    expect run_command("varied -n 9 --seed 6").stdout.lines()[1..] != first.lines()[1..]
+    first = run_study(varied, "-n 9 --seed 5").stdout
+    expect run_study(varied, "-n 9 --seed 5").stdout == first
+    expect run_study(varied, "-n 9 --seed 6").stdout.replace("seed 6", "seed 5") != first
   })
 }
 
 test "--plain prints the same report" with scenarios {
   with_tool(() => {
-    expect run_command("varied -n 20 --plain") == run_command("varied -n 20")
+    expect run_study(varied, "-n 20 --plain") == run_study(varied, "-n 20")
   })
 }
 
 test "bad input is refused with a reason" with scenarios {
   with_tool(() => {
     expect run_command("x") == refusal(`"x": no such file or folder`)
-    expect run_command("-", input: small.replace(`"attempts": 2`, `"attempts": 0`))
+    expect run_command("-", input: small.json().replace(`"attempts": 2`, `"attempts": 0`))
       == refusal(`"policies[1].attempts": must be 1 to 100`)
-    expect run_command("-", input: small.replace(`"10s"`, `"1500ms"`))
+    expect run_command("-", input: small.json().replace(`"10s"`, `"1500ms"`))
       == refusal(`"policies[2].timeout": is 1.5s, which isn't a whole number of ticks of 1s`)
     expect run_command(each("", "small -n 0", "small -n 1000001", "small --seed -1")).exit_code == 2
   })
@@ -132,19 +137,6 @@ test "a reader that goes away ends the tool with 141" with scenarios {
   })
 }
 
-const brief = """
-  \{
-    "traffic": \{ "per_second": 2 },
-    "service": \{ "per_second": 6 },
-    "outage": \{ "shortest": "3s", "longest": "3s" },
-    "timeout": "2s", "tick": "1s", "duration": "9s", "settle": "2s",
-    "policies": [
-      \{ "name": "once", "attempts": 1 },
-      \{ "name": "twice", "attempts": 2, "delay": "1s" }
-    ]
-  }
-  """
-
 const brief_timeline = """
   Trial 1 of twice, with seed 1: outage 3.0s, recovery 3.0s
 
@@ -157,85 +149,62 @@ const brief_timeline = """
 
   """
 
-const noisy = """
-  \{
-    "traffic": \{ "per_second": 6, "noise_percent": 20 },
-    "service": \{ "per_second": 10 },
-    "outage": \{ "shortest": "1s", "longest": "30s" },
-    "timeout": "2s", "tick": "1s", "duration": "1m",
-    "policies": [
-      \{ "name": "once", "attempts": 1 },
-      \{ "name": "eager", "attempts": 3 },
-      \{ "name": "patient", "attempts": 1, "timeout": "40s" },
-      \{ "name": "budget", "attempts": 4, "delay": "1s", "growth": 2, "jitter": "full",
-        "budget": \{ "percent": 10, "reserve": 5 } }
-    ]
-  }
-  """
-
-const noisy_timeline = """
-  Trial 7 of budget, with seed 2: outage 2.0s, recovery 5.0s
-
-  until  requests  served  abandoned  waiting  attempts  wasted  backlog
-   3.0s        20       4          2       14        23       6       13
-   6.0s        16      23          4        3        20       7        3
-   9.0s        19      22          0        0        19       0        0
-  12.0s        19      19          0        0        19       0        0
-  15.0s        19      19          0        0        19       0        0
-  18.0s        16      16          0        0        16       0        0
-  21.0s        21      21          0        0        21       0        0
-  24.0s        18      18          0        0        18       0        0
-  27.0s        17      17          0        0        17       0        0
-  30.0s        21      21          0        0        21       0        0
-  33.0s        18      18          0        0        18       0        0
-  36.0s        16      16          0        0        16       0        0
-  39.0s        17      17          0        0        17       0        0
-  42.0s        19      19          0        0        19       0        0
-  45.0s        16      16          0        0        16       0        0
-  48.0s        19      19          0        0        19       0        0
-  51.0s        19      19          0        0        19       0        0
-  54.0s        17      17          0        0        17       0        0
-  57.0s        16      16          0        0        16       0        0
-  60.0s        18      18          0        0        18       0        0
-  63.0s        18      18          0        0        18       0        0
-  66.0s        19      19          0        0        19       0        0
-  69.0s        19      19          0        0        19       0        0
-  70.0s         7       7          0        0         7       0        0
-
-  """
-
 test "--watch shows one trial over time" with scenarios {
-  engine = each("", " --plain")
-  with_tool(() => {
-    expect run_command("- --watch twice --every 2s{engine}", input: brief)
-      == CommandResult { stdout: brief_timeline }
-    expect run_command(
-      "- --watch budget --trial 7 --seed 2{engine}",
-      input: noisy.replace("1m", "70s"),
-    ) == CommandResult { stdout: noisy_timeline }
-  })
+  expect_output(brief, "--watch twice --every 2s", brief_timeline)
 }
 
-// The counts in a line of a table, which follow its name or its time.
-fn counts_in(line: Str) -> List<Int> { line.words().filter_map(word => word.to_int()) }
+test "--watch shows the trial and the seed that it's given" with scenarios {
+  expected = """
+    Trial 7 of budget, with seed 2: outage 2.0s, recovery 5.0s
+
+    until  requests  served  abandoned  waiting  attempts  wasted  backlog
+     3.0s        20       4          2       14        23       6       13
+     6.0s        16      23          4        3        20       7        3
+     9.0s        19      22          0        0        19       0        0
+    12.0s        19      19          0        0        19       0        0
+    15.0s        19      19          0        0        19       0        0
+    18.0s        16      16          0        0        16       0        0
+    21.0s        21      21          0        0        21       0        0
+    24.0s        18      18          0        0        18       0        0
+    27.0s        17      17          0        0        17       0        0
+    30.0s        21      21          0        0        21       0        0
+    33.0s        18      18          0        0        18       0        0
+    36.0s        16      16          0        0        16       0        0
+    39.0s        17      17          0        0        17       0        0
+    42.0s        19      19          0        0        19       0        0
+    45.0s        16      16          0        0        16       0        0
+    48.0s        19      19          0        0        19       0        0
+    51.0s        19      19          0        0        19       0        0
+    54.0s        17      17          0        0        17       0        0
+    57.0s        16      16          0        0        16       0        0
+    60.0s        18      18          0        0        18       0        0
+    63.0s        18      18          0        0        18       0        0
+    66.0s        19      19          0        0        19       0        0
+    69.0s        19      19          0        0        19       0        0
+    70.0s         7       7          0        0         7       0        0
+
+    """
+
+  study = StudyFile { ..noisy, duration: "70s" }
+  expect_output(study, "--watch budget --trial 7 --seed 2", expected)
+}
 
 test "a watched trial is the one that its number adds to the totals" with scenarios {
-  (name, line) = each(("eager", 10), ("budget", 12))
+  name = each("eager", "budget")
   with_tool(() => {
-    before = counts_in(run_command("- -n 6 --seed 3", input: noisy).stdout.lines()[line])
-    after = counts_in(run_command("- -n 7 --seed 3", input: noisy).stdout.lines()[line])
-    watched = run_command("- --watch {name} --trial 7 --seed 3", input: noisy).stdout
-    rows = watched.lines()[3..].map(row => counts_in(row))
-    for column in [0, 1, 2, 4, 5] {
-      expect rows.sum(row => row[column]) == after[column] - before[column]
+    before = tables.totals(run_study(noisy, "-n 6 --seed 3").stdout, name)
+    after = tables.totals(run_study(noisy, "-n 7 --seed 3").stdout, name)
+    rows = tables.periods(run_study(noisy, "--watch {name} --trial 7 --seed 3").stdout)
+    for column in ["requests", "served", "abandoned", "attempts", "wasted"] {
+      expect rows.sum(row => row.count(column)) == after.count(column) - before.count(column)
     }
 
-    expect rows[rows.size - 1][3] == after[3] - before[3]
+    expect rows.last()?.count("waiting") == after.count("waiting") - before.count("waiting")
   })
 }
 
 test "a watched trial has at most 30 rows, unless --every says otherwise" with scenarios {
-  (duration, options, rows) = each(
+  (duration, options, row_count) = each(
     ("30s", "", 30),
     ("31s", "", 16),
     ("60s", "", 30),
@@ -246,12 +215,13 @@ test "a watched trial has at most 30 rows, unless --every says otherwise" with s
   )
 
   with_tool(() => {
-    study = small.replace("20s", duration)
-    watched = run_command("- --watch retry --trial 1000000{options}", input: study).stdout
-    lines = watched.lines()
-    expect lines[0] == "Trial 1000000 of retry, with seed 1: outage 3.0s, recovery never"
-    expect lines.size == 3 + rows
-    expect lines[lines.size - 1].starts_with(duration.replace("s", ".0s "))
+    study = StudyFile { ..small, duration }
+    watched = run_study(study, "--watch retry --trial 1000000{options}").stdout
+    [title, _] = tables.sections(watched) else panic("it has more than a title and a table")
+    expect title == "Trial 1000000 of retry, with seed 1: outage 3.0s, recovery never"
+
+    rows = tables.periods(watched)
+    expect rows.size == row_count and rows.last()?.cell("until") == duration.replace("s", ".0s")
   })
 }
 
@@ -265,7 +235,8 @@ test "--watch matches a name as the file does, and shows the file's spelling" wi
   )
 
   with_tool(() => {
-    watched = run_command("- --watch {asked} --every 2s", input: brief.replace("twice", in_file))
+    file = brief.json().replace("twice", in_file)
+    watched = run_command("- --watch {asked} --every 2s", input: file)
     expect watched == CommandResult { stdout: brief_timeline.replace("twice", shown) }
   })
 }
@@ -287,18 +258,18 @@ test "an option that can't be followed is refused by name" with scenarios {
   )
 
   with_tool(() => {
-    refused = run_command("- {options}", input: brief)
+    refused = run_study(brief, options)
     expect refused.exit_code == 2 and refused.stdout == "" and refused.stderr.contains(name)
   })
 }
 
 // Either engine gives this with --why, and the part above the causes without it.
-fn expect_why(study: Str, options: Str, expected: Str) {
-  command = "- {options}{each("", " --plain")}"
+fn expect_why(study: StudyFile, usual_options: Str, expected: Str) {
+  options = "{usual_options}{each("", " --plain")}"
   with_tool(() => {
-    expect run_command("{command} --why", input: study) == CommandResult { stdout: expected }
+    expect run_study(study, "{options} --why") == CommandResult { stdout: expected }
 
-    usual = run_command(command, input: study).stdout
+    usual = run_study(study, options).stdout
     added = expected.strip_prefix(usual) else panic("--why changed the report")
     expect added.starts_with("\nWhy trials failed") or added == "\nNo trial failed\n"
   })
@@ -335,18 +306,20 @@ test "--why tells slow policies from stuck ones, and both are unsafe" with scena
 
 test "--why finds the trials that fail with no outage, and leaves out a safe policy"
     with scenarios {
-  study = """
-    \{
-      "traffic": \{ "per_second": 8, "noise_percent": 50, "herd": 30 },
-      "service": \{ "per_second": 10, "queue_limit": 4 },
-      "outage": \{ "shortest": "2s", "longest": "20s" },
-      "timeout": "3s", "tick": "1s", "duration": "40s",
-      "policies": [
-        \{ "name": "once", "attempts": 1 },
-        \{ "name": "backoff", "attempts": 4, "delay": "5s", "growth": 2, "jitter": "equal" }
-      ]
-    }
-    """
+  study = StudyFile {
+    traffic: 8,
+    noise_percent: 50,
+    herd: 30,
+    service: 10,
+    queue_limit: 4,
+    outage: ("2s", "20s"),
+    timeout: "3s",
+    duration: "40s",
+    policies: [
+      policy("once", 1),
+      policy("backoff", 4, `"delay": "5s", "growth": 2, "jitter": "equal"`),
+    ],
+  }
 
   expected = """
     12 outages for each policy, with seed 5
@@ -371,15 +344,15 @@ test "--why finds the trials that fail with no outage, and leaves out a safe pol
 }
 
 test "a longer run stops at 100,000 ticks" with scenarios {
-  study = """
-    \{
-      "traffic": \{ "per_second": 900 },
-      "service": \{ "per_second": 1000 },
-      "outage": \{ "shortest": "7s", "longest": "12s" },
-      "timeout": "2ms", "tick": "1ms", "duration": "50s", "settle": "1s",
-      "policies": [\{ "name": "once", "attempts": 1 }]
-    }
-    """
+  study = StudyFile {
+    traffic: 900,
+    service: 1000,
+    outage: ("7s", "12s"),
+    timeout: "2ms",
+    tick: "1ms",
+    duration: "50s",
+    settle: "1s",
+  }
 
   expected = """
     6 outages for each policy, with seed 1
@@ -402,15 +375,13 @@ test "a longer run stops at 100,000 ticks" with scenarios {
 }
 
 test "--why says so if no trial failed" with scenarios {
-  study = """
-    \{
-      "traffic": \{ "per_second": 2 },
-      "service": \{ "per_second": 10 },
-      "outage": \{ "shortest": "1s", "longest": "5s" },
-      "timeout": "2s", "tick": "1s", "duration": "30s",
-      "policies": [\{ "name": "twice", "attempts": 2, "delay": "1s" }]
-    }
-    """
+  study = StudyFile {
+    traffic: 2,
+    service: 10,
+    outage: ("1s", "5s"),
+    duration: "30s",
+    policies: [policy("twice", 2, `"delay": "1s"`)],
+  }
 
   expected = """
     3 outages for each policy, with seed 1
@@ -430,34 +401,18 @@ test "--why says so if no trial failed" with scenarios {
 }
 
 // Either engine gives this with --target, and the part above the shortlist without it.
-fn expect_target(study: Str, options: Str, target: Str, expected: Str, exit_code: u8) {
-  command = "- {options}{each("", " --plain")}"
+fn expect_target(study: StudyFile, usual_options: Str, target: Str, expected: Str, exit_code: u8) {
+  options = "{usual_options}{each("", " --plain")}"
   with_tool(() => {
-    expect run_command("{command} --target {target}", input: study)
+    expect run_study(study, "{options} --target {target}")
       == CommandResult { exit_code, stdout: expected }
 
-    usual = run_command(command, input: study)
+    usual = run_study(study, options)
     added = expected.strip_prefix(usual.stdout) else panic("--target changed the report")
     expect usual.exit_code == 0
     expect added.starts_with(if exit_code == 0 { "\nSafe choices" } else { "\nNo safe choice" })
   })
 }
-
-const mixed = """
-  \{
-    "traffic": \{ "per_second": 4, "noise_percent": 20 },
-    "service": \{ "per_second": 12, "queue_limit": 40 },
-    "outage": \{ "shortest": "2s", "longest": "20s" },
-    "timeout": "2s", "tick": "1s", "duration": "3m",
-    "policies": [
-      \{ "name": "once", "attempts": 1 },
-      \{ "name": "eager", "attempts": 5 },
-      \{ "name": "backoff", "attempts": 3, "delay": "15s", "jitter": "equal" },
-      \{ "name": "budget", "attempts": 3, "delay": "1s", "jitter": "full",
-        "budget": \{ "percent": 10, "reserve": 5 } }
-    ]
-  }
-  """
 
 test "--target lists the policies whose p95 meets it, whatever their worst" with scenarios {
   usual = """
@@ -527,20 +482,18 @@ test "--target exits with 1 if there's no safe choice, and says so below --why" 
   expect_target(mixed, "-n 20 --seed 3 --why", "3s", expected, exit_code: 1)
 }
 
-const tied = """
-  \{
-    "traffic": \{ "per_second": 2 },
-    "service": \{ "per_second": 10, "queue_limit": 8 },
-    "outage": \{ "shortest": "4s", "longest": "4s" },
-    "timeout": "2s", "tick": "1s", "duration": "1m",
-    "policies": [
-      \{ "name": "once", "attempts": 1 },
-      \{ "name": "late", "attempts": 2, "delay": "10s" },
-      \{ "name": "soon", "attempts": 2, "delay": "2s" },
-      \{ "name": "also late", "attempts": 2, "delay": "10s" }
-    ]
-  }
-  """
+const tied = StudyFile {
+  ..short_queue,
+  queue_limit: 8,
+  duration: "1m",
+  settle: none,
+  policies: [
+    policy("once", 1),
+    policy("late", 2, `"delay": "10s"`),
+    policy("soon", 2, `"delay": "2s"`),
+    policy("also late", 2, `"delay": "10s"`),
+  ],
+}
 
 test "the shortlist breaks a tie by p95, and then by the file's order" with scenarios {
   expected = """
@@ -573,18 +526,21 @@ test "the shortlist breaks a tie by p95, and then by the file's order" with scen
 
 test "the shortlist goes by the count of abandoned requests, and not the percentage"
     with scenarios {
-  study = """
-    \{
-      "traffic": \{ "per_second": 2000, "noise_percent": 20 },
-      "service": \{ "per_second": 6000, "queue_limit": 2000 },
-      "outage": \{ "shortest": "1s", "longest": "6s" },
-      "timeout": "500ms", "tick": "50ms", "duration": "30s", "settle": "5s",
-      "policies": [
-        \{ "name": "once", "attempts": 1 },
-        \{ "name": "budget", "attempts": 2, "delay": "8s", "budget": \{ "percent": 0, "reserve": 2 } }
-      ]
-    }
-    """
+  study = StudyFile {
+    traffic: 2000,
+    noise_percent: 20,
+    service: 6000,
+    queue_limit: 2000,
+    outage: ("1s", "6s"),
+    timeout: "500ms",
+    tick: "50ms",
+    duration: "30s",
+    settle: "5s",
+    policies: [
+      policy("once", 1),
+      policy("budget", 2, `"delay": "8s", "budget": { "percent": 0, "reserve": 2 }`),
+    ],
+  }
 
   expected = """
     4 outages for each policy, with seed 1
@@ -609,24 +565,17 @@ test "the shortlist goes by the count of abandoned requests, and not the percent
 }
 
 test "an unsafe policy is no safe choice, even if its p95 meets the target" with scenarios {
-  study = small.replace(`"shortest": "3s", "longest": "3s"`, `"shortest": "1s", "longest": "10s"`)
+  study = StudyFile { ..small, outage: ("1s", "10s") }
   with_tool(() => {
-    run = run_command("- -n 20 --seed 3 --target 20s", input: study)
-    expect run.stdout.lines()[3].words().list()[..6].join(" ") == "give up UNSAFE 19/20 6.0s 9.0s"
+    run = run_study(study, "-n 20 --seed 3 --target 20s")
+    expect tables.comparison(run.stdout, "give up").pick(["verdict", "recovered", "median", "p95"])
+      == ["UNSAFE", "19/20", "6.0s", "9.0s"]
     expect run.stdout.ends_with("\n\nNo safe choice for a target of 20.0s\n") and run.exit_code == 1
   })
 }
 
-test "so is one that recovered from all but one of 40 outages" with scenarios {
-  study = """
-    \{
-      "traffic": \{ "per_second": 4, "noise_percent": 20 },
-      "service": \{ "per_second": 12, "queue_limit": 35 },
-      "outage": \{ "shortest": "2s", "longest": "20s" },
-      "timeout": "2s", "tick": "1s", "duration": "3m",
-      "policies": [\{ "name": "eager", "attempts": 3 }]
-    }
-    """
+test "a policy that recovered from all but one of 40 outages is no safe choice" with scenarios {
+  study = StudyFile { ..mixed, queue_limit: 35, policies: [policy("eager", 3)] }
 
   expected = """
     40 outages for each policy, with seed 1
@@ -660,51 +609,57 @@ test "a target that can't be used is refused by name" with scenarios {
   )
 
   with_tool(() => {
-    refused = run_command("- --target {options}", input: tied)
+    refused = run_study(tied, "--target {options}")
     expect refused.exit_code == 2 and refused.stdout == "" and refused.stderr.contains("--target")
   })
 }
 
 // Works the shortlist's rows out from the report above it, as a reader would.
-fn read_off(report: Str, policies: Int, target: Int) -> List<Text> {
-  lines = report.lines()
-  var rows = List<(Int, F64, Text)>()
-  for at in 0..policies {
-    [name, "safe", _, _, p95, _, share, _] = lines[3 + at].words().list() else continue
-    time = p95.trim_suffix("s").to_float() else panic("a safe policy has a p95")
-    abandoned = counts_in(lines[6 + policies + at])[2]
-    if time <= F64(target) { rows.push((abandoned, time, "{name} {p95} {share}")) }
+fn read_off(report: Str, target: Int) -> List<List<Text>> {
+  var choices = List<(Int, F64, List<Text>)>()
+  for row in tables.comparisons(report) {
+    if row.cell("verdict") != "safe" { continue }
+
+    p95 = row.cell("p95").trim_suffix("s").to_float() else panic("a safe policy has a p95")
+    abandoned = tables.totals(report, row.cell("policy")).count("abandoned")
+    if p95 <= F64(target) {
+      choices.push((abandoned, p95, row.pick(["policy", "p95", "abandoned"])))
+    }
   }
 
-  rows.sorted_by(row => (row.0, row.1)).map(row => row.2)
+  choices.sorted_by(((abandoned, p95, _)) => (abandoned, p95)).map(((_, _, cells)) => cells)
 }
 
 test "the shortlist is the one that a reader would find in the report" (seed: u64, time: u8)
     with scenarios {
   target = 1 + Int(time) % 32
   with_tool(() => {
-    run = run_command("- -n {1 + seed % 3} --seed {seed} --target {target}s", input: mixed)
-    expected = read_off(run.stdout, 4, target)
-    added = run.stdout.lines()[15..].map(line => line.words().list().join(" "))
+    run = run_study(mixed, "-n {1 + seed % 3} --seed {seed} --target {target}s")
+    [_title, _comparison, _totals, added] =
+      tables.sections(run.stdout) else panic("--target adds one section to the report's three")
+    lines = added.lines().map(line => tables.cells_in(line))
+    expected = read_off(run.stdout, target)
     if expected.is_empty() {
-      expect run.exit_code == 1 and added == ["No safe choice for a target of {target}.0s"]
+      expect run.exit_code == 1 and lines == [["No safe choice for a target of {target}.0s"]]
     } else {
-      heading: List<Text> = ["Safe choices for a target of {target}.0s", "policy p95 abandoned"]
-      expect run.exit_code == 0 and added == heading + expected
+      heading: List<List<Text>> = [
+        ["Safe choices for a target of {target}.0s"],
+        ["policy", "p95", "abandoned"],
+      ]
+      expect run.exit_code == 0 and lines == heading + expected
     }
   })
 }
 
 test "a little noise doesn't make a small service unsafe" with scenarios {
-  study = """
-    \{
-      "traffic": \{ "per_second": 8, "noise_percent": 1 },
-      "service": \{ "per_second": 10 },
-      "outage": \{ "shortest": "2s", "longest": "10s" },
-      "timeout": "1s",
-      "policies": [\{ "name": "once", "attempts": 1 }]
-    }
-    """
+  study = StudyFile {
+    traffic: 8,
+    noise_percent: 1,
+    service: 10,
+    outage: ("2s", "10s"),
+    timeout: "1s",
+    tick: none,
+  }
 
   expected = """
     100 outages for each policy, with seed 1
@@ -722,21 +677,18 @@ test "a little noise doesn't make a small service unsafe" with scenarios {
 
     """
 
-  with_tool(() => {
-    expect run_command("- -n 100 --target 1m", input: study) == CommandResult { stdout: expected }
-  })
+  expect_output(study, "-n 100 --target 1m", expected)
 }
 
 test "a tick only varies once the noise has added up to a whole request" with scenarios {
-  study = """
-    \{
-      "traffic": \{ "per_second": 5, "noise_percent": 8 },
-      "service": \{ "per_second": 10 },
-      "outage": \{ "shortest": "0s", "longest": "0s" },
-      "timeout": "2s", "tick": "1s", "duration": "15s", "settle": "2s",
-      "policies": [\{ "name": "once", "attempts": 1 }]
-    }
-    """
+  study = StudyFile {
+    traffic: 5,
+    noise_percent: 8,
+    service: 10,
+    outage: ("0s", "0s"),
+    duration: "15s",
+    settle: "2s",
+  }
 
   expected = """
     Trial 1 of once, with seed 1: outage 0.0s, recovery 1.0s
@@ -760,35 +712,26 @@ test "a tick only varies once the noise has added up to a whole request" with sc
 
     """
 
-  with_tool(() => {
-    expect run_command("- --watch once --every 1s", input: study)
-      == CommandResult { stdout: expected }
-  })
+  expect_output(study, "--watch once --every 1s", expected)
 }
 
 test "two policies that would print under one name are refused" with scenarios {
   (first, second) = each(("backoff", `back\u200boff`), (`a\tb`, `a\nb`))
-  study = brief.replace("once", first).replace("twice", second)
+  study = StudyFile { ..brief, policies: [policy(first, 1), policy(second, 2, `"delay": "1s"`)] }
   with_tool(() => {
-    expect run_command("- -n 2", input: study)
+    expect run_study(study, "-n 2")
       == refusal(`"policies[1].name": is the name of an earlier policy`)
   })
 }
 
 test "a policy that has to run plainly is named in a warning" with scenarios {
-  study = """
-    \{
-      "traffic": \{ "per_second": 2 },
-      "service": \{ "per_second": 10, "queue_limit": 2 },
-      "outage": \{ "shortest": "4s", "longest": "4s" },
-      "timeout": "2s", "tick": "1s", "duration": "12s", "settle": "2s",
-      "policies": [
-        \{ "name": "once", "attempts": 1 },
-        \{ "name": "deep reserve", "attempts": 2,
-          "budget": \{ "percent": 10, "reserve": 1000000000 } }
-      ]
-    }
-    """
+  study = StudyFile {
+    ..short_queue,
+    policies: [
+      policy("once", 1),
+      policy("deep reserve", 2, `"budget": { "percent": 10, "reserve": 1000000000 }`),
+    ],
+  }
 
   expected = """
     2 outages for each policy, with seed 1
@@ -805,33 +748,37 @@ test "a policy that has to run plainly is named in a warning" with scenarios {
     """
 
   with_tool(() => {
-    run = run_command("- -n 2", input: study)
+    run = run_study(study, "-n 2")
     expect run.stderr == warning("deep reserve")
     expect run.exit_code == 0 and run.stdout == expected
   })
 }
 
-// Policies for a very busy service, by when their counts are too large for a lane.
-table Load          | fields: Str {
-  small             | `"attempts": 1`
-  soon_recovered    | `"attempts": 2, "delay": "1s"`  // too large for a longer run, but needs none
-  in_longer_runs    | `"attempts": 2, "delay": "10s"`
-  always_and_safe   | `"attempts": 1, "budget": { "percent": 200 }`
-  always_and_unsafe | `"attempts": 2, "delay": "10s", "budget": { "percent": 200 }`
+// Policies for a very busy service, by when their counts are too large for a lane. `soon_recovered`
+// is too large for a longer run, but needs none.
+table Load          | attempts: Int | settings: Str {
+  light             | 1             | ""
+  soon_recovered    | 2             | `"delay": "1s"`
+  in_longer_runs    | 2             | `"delay": "10s"`
+  always_and_safe   | 1             | `"budget": { "percent": 200 }`
+  always_and_unsafe | 2             | `"delay": "10s", "budget": { "percent": 200 }`
 }
 
 // Its policies are named p0, p1 and so on.
-fn busy(loads: [Load]) -> Text {
-  policies = List.filled_by(loads.size, at => "\{ \"name\": \"p{at}\", {loads[at].fields} }")
-  """
-    \{
-      "traffic": \{ "per_second": 20000000 },
-      "service": \{ "per_second": 60000000, "queue_limit": 0 },
-      "outage": \{ "shortest": "1s", "longest": "1s" },
-      "timeout": "1s", "tick": "1s", "duration": "12s", "settle": "2s",
-      "policies": [{policies.join(", ")}]
-    }
-    """
+fn busy(loads: [Load]) -> StudyFile {
+  StudyFile {
+    traffic: 20_000_000,
+    service: 60_000_000,
+    queue_limit: 0,
+    outage: ("1s", "1s"),
+    timeout: "1s",
+    duration: "12s",
+    settle: "2s",
+    policies: List.filled_by(
+      loads.size,
+      at => policy("p{at}", loads[at].attempts, loads[at].settings),
+    ),
+  }
 }
 
 // The warnings for the policies that have one of these loads.
@@ -847,24 +794,24 @@ test "each policy that runs plainly has one warning, and no other has any" (load
   for_why = warnings(loads, [:in_longer_runs])
   with_tool(() => {
     for (options, stderr) in [("-n 2", for_report), ("-n 2 --why", for_report + for_why)] {
-      plainly = run_command("- {options} --plain", input: busy(loads))
+      plainly = run_study(busy(loads), "{options} --plain")
       expect plainly.exit_code == 0 and plainly.stderr == ""
-      expect run_command("- {options}", input: busy(loads)) == CommandResult { ..plainly, stderr }
+      expect run_study(busy(loads), options) == CommandResult { ..plainly, stderr }
     }
 
-    watched = run_command("- --watch p0", input: busy(loads))
+    watched = run_study(busy(loads), "--watch p0")
     expect watched.exit_code == 0 and watched.stderr == ""
   })
 }
 
 test "--why has no warning for a longer run that no trial needs" with scenarios {
   // With so much noise, each trial fails within its duration even with no outage.
-  study = busy([:in_longer_runs])
-    .replace("20000000", `20000000, "noise_percent": 100`)
-    .replace("60000000", "20000000")
+  study = StudyFile { ..busy([:in_longer_runs]), noise_percent: 100, service: 20_000_000 }
   with_tool(() => {
-    run = run_command("- -n 2 --why", input: study)
-    expect run.stdout.contains("p0      baseline       2") and run.stderr == ""
+    run = run_study(study, "-n 2 --why")
+    expect tables.causes(run.stdout).map(row => row.pick(["policy", "cause", "trials"]))
+      == [["p0", "baseline", "2"]]
+    expect run.stderr == ""
   })
 }
 
@@ -872,24 +819,22 @@ test "a warning is one line, with the whole name as the report shows it" with sc
   (in_file, shown) =
     each((`a\nb\u001b[31m`, "a\u{fffd}b\u{fffd}[31m"), ("x".repeat(2000), "x".repeat(2000)))
   with_tool(() => {
-    study = busy([:always_and_safe]).replace("p0", in_file)
-    expect run_command("- -n 1", input: study).stderr == warning(shown)
+    file = busy([:always_and_safe]).json().replace("p0", in_file)
+    expect run_command("- -n 1", input: file).stderr == warning(shown)
   })
 }
 
 test "refused requests use up their attempts as quickly as their delays say" with scenarios {
-  study = """
-    \{
-      "traffic": \{ "per_second": 400 },
-      "service": \{ "per_second": 5000, "queue_limit": 0 },
-      "outage": \{ "shortest": "2s", "longest": "2s" },
-      "timeout": "1s", "duration": "1m",
-      "policies": [
-        \{ "name": "quick", "attempts": 11, "delay": "100ms" },
-        \{ "name": "slow", "attempts": 2, "delay": "1500ms" }
-      ]
-    }
-    """
+  study = StudyFile {
+    traffic: 400,
+    service: 5000,
+    queue_limit: 0,
+    outage: ("2s", "2s"),
+    timeout: "1s",
+    tick: none,
+    duration: "1m",
+    policies: [policy("quick", 11, `"delay": "100ms"`), policy("slow", 2, `"delay": "1500ms"`)],
+  }
 
   expected = """
     1 outage for each policy, with seed 1
@@ -914,18 +859,10 @@ test "refused requests use up their attempts as quickly as their delays say" wit
 }
 
 test "the budget grants a tick's refused attempts before its timed-out ones" with scenarios {
-  study = """
-    \{
-      "traffic": \{ "per_second": 2 },
-      "service": \{ "per_second": 10, "queue_limit": 2 },
-      "outage": \{ "shortest": "4s", "longest": "4s" },
-      "timeout": "2s", "tick": "1s", "duration": "12s", "settle": "2s",
-      "policies": [
-        \{ "name": "budget", "attempts": 2, "delay": "3s",
-          "budget": \{ "percent": 50, "reserve": 0 } }
-      ]
-    }
-    """
+  study = StudyFile {
+    ..short_queue,
+    policies: [policy("budget", 2, `"delay": "3s", "budget": { "percent": 50, "reserve": 0 }`)],
+  }
 
   expected = """
     Trial 1 of budget, with seed 1: outage 4.0s, recovery 1.0s
@@ -946,8 +883,5 @@ test "the budget grants a tick's refused attempts before its timed-out ones" wit
 
     """
 
-  with_tool(() => {
-    expect run_command("- --watch budget --every 1s{each("", " --plain")}", input: study)
-      == CommandResult { stdout: expected }
-  })
+  expect_output(study, "--watch budget --every 1s", expected)
 }
