@@ -288,3 +288,32 @@ test "a target that can't be used is refused by name" with scenarios {
     expect refused.exit_code == 2 and refused.stdout == "" and refused.stderr.contains("--target")
   })
 }
+
+test "a policy with no requests is a safe choice, with no share abandoned" with scenarios {
+  study = StudyFile {
+    traffic: 0,
+    service: 10,
+    outage: ("2s", "2s"),
+    timeout: "1s",
+    duration: "20s",
+    policies: [policy("idle", 3)],
+  }
+
+  expected = """
+    2 outages for each policy, with seed 1
+
+    policy  verdict  recovered  median   p95  worst  abandoned  wasted work
+    idle    safe           2/2    0.0s  0.0s   0.0s          -            -
+
+    Totals over all trials
+    policy  requests  served  abandoned  waiting  attempts  wasted
+    idle           0       0          0        0         0       0
+
+    Safe choices for a target of 1.0s
+    policy   p95  abandoned
+    idle    0.0s          -
+
+    """
+
+  expect_target(study, "-n 2", "1s", expected, exit_code: 0)
+}

@@ -107,3 +107,28 @@ test "a warning is one line, with the whole name as the report shows it" with sc
     expect run_command("- -n 1", input: file).stderr == warning(shown)
   })
 }
+
+test "--why warns of a policy that's too large only in a longer run" with scenarios {
+  study = StudyFile { ..busy([]), policies: [policy("tardy", 2, `"delay": "10s"`)] }
+
+  expected = """
+    1 outage for each policy, with seed 1
+
+    policy  verdict  recovered  median    p95  worst  abandoned  wasted work
+    tardy   UNSAFE         0/1   never  never  never       0.0%         0.0%
+
+    Totals over all trials
+    policy   requests     served  abandoned  waiting   attempts  wasted
+    tardy   240000000  240000000          0        0  260000000       0
+
+    Why trials failed (a longer run is 120.0s)
+    policy  cause  trials  shortest  longest  recovery  watch
+    tardy   slow        1      1.0s     1.0s      0.0s      1
+
+    """
+
+  with_tool(() => {
+    expect run_study(study, "-n 1 --why")
+      == CommandResult { stdout: expected, stderr: warning("tardy") }
+  })
+}
