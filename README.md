@@ -1,7 +1,36 @@
 # Retry Storm Simulator
 
-Runs retry and backoff policies through the same simulated outages, and shows which let a service
-recover and which keep it overloaded.
+After a brief outage, clients that all retry together can keep a service down. This command helps a
+team choose a retry policy that won't. You describe your traffic, your service and some candidate
+policies in a file. It runs every policy through the same simulated outages, and shows which let the
+service recover and which keep it overloaded.
+
+## Comparing policies
+
+This is `examples/checkout.json`. A service that can handle 1,000 requests a second gets about 400,
+and goes down for 2 to 20 seconds, just as a herd of 10,000 more arrives. There are six policies to
+compare. [The file's settings](#the-files-settings) are all listed below.
+
+```json
+{
+  "traffic": { "per_second": 400, "noise_percent": 20, "herd": 10000 },
+  "service": { "per_second": 1000, "queue_limit": 1500 },
+  "outage": { "shortest": "2s", "longest": "20s" },
+  "timeout": "1s",
+  "policies": [
+    { "name": "no retries", "attempts": 1 },
+    { "name": "immediate", "attempts": 4 },
+    { "name": "every 5s", "attempts": 4, "delay": "5s" },
+    { "name": "backoff", "attempts": 4, "delay": "30s", "growth": 2, "max_delay": "1m" },
+    { "name": "with jitter", "attempts": 4, "delay": "30s", "growth": 2, "max_delay": "1m",
+      "jitter": "equal" },
+    { "name": "10% budget", "attempts": 4, "delay": "1s", "growth": 2, "jitter": "full",
+      "budget": { "percent": 10, "reserve": 100 } }
+  ]
+}
+```
+
+Build the program with Stet, and give it the file:
 
 ```sh
 stet build -o tmp/retry-storm
@@ -29,10 +58,12 @@ with jitter  130007666  130007666          0        0  159769404   13790246
 10% budget   130007666  115201350   14806316        0  131632974    1901317
 ```
 
+A *trial* is one simulated outage and the minutes after it. In the first table:
+
 - **verdict** is `safe` only if every trial recovered. That's evidence about these outages, and not
   a guarantee about others.
 - **median, p95** and **worst** are recovery times, from the end of the outage until the queue is
-  first empty after the last failed attempt. `never` means not within the run.
+  first empty after the last failed attempt. `never` means that it didn't happen in the run.
 - **abandoned** is the share of requests that ran out of attempts or of budget.
 - **wasted work** is the share of the service's work that was for attempts that had timed out.
 
@@ -43,10 +74,13 @@ A verdict near the edge can depend on `tick`, in either direction: a finer one c
 policy safe, or a safe one UNSAFE. In this example, "immediate" is UNSAFE at the default of `100ms`,
 and safe at `50ms` and `10ms`. So once you've chosen a policy, run it again with a finer `tick`.
 
-`--trials N` sets the number of outages (1,000, up to a million), and `--seed N` chooses them.
-`--plain` runs them one at a time without SIMD, and should print the same report. A file of `-` is
-standard input. The exit code is 1 if `--target` finds no safe choice, 2 for bad input, and 3 if the
-report couldn't be written. Otherwise it's 0, whatever the verdicts.
+`--trials N` sets the number of trials, which is 1,000 by default and may be up to a million.
+`--seed N` chooses their outages, and the same seed always gives the same report. `--plain` runs the
+trials one at a time without SIMD, and should print the same report. To read the file from standard
+input, give `-` as its name.
+
+The exit code is 1 if `--target` finds no safe choice, 2 for bad input, and 3 if the report couldn't
+be written. Otherwise it's 0, whatever the verdicts.
 
 ## Meeting a recovery target
 
@@ -56,6 +90,8 @@ the report, and below anything that `--why` adds.
 ```sh
 tmp/retry-storm examples/checkout.json --target 1m
 ```
+
+That prints the report above, and then this:
 
 ```text
 Safe choices for a target of 60.0s
@@ -80,11 +116,13 @@ build script can stop there. TIME has to be a positive multiple of `tick`, and n
 
 ## Explaining an UNSAFE verdict
 
-`--why` adds a table below the report, or `No trial failed`.
+`--why` adds a table of causes below the report. If every policy is safe, it adds `No trial failed`.
 
 ```sh
 tmp/retry-storm examples/checkout.json --why
 ```
+
+That prints the report above, and then this:
 
 ```text
 Why trials failed (a longer run is 3000.0s)
@@ -96,15 +134,17 @@ every 5s   stuck    1000      2.0s    20.0s         -     24
 A *longer run* is the same trial with ten times the `duration`, or 100,000 ticks if that's less.
 Each trial that didn't recover gets the first of these causes that fits:
 
-1. **baseline**: with an outage of `0s` and no herd, it fails to recover in `duration`, or in a
-   longer run, or in both.
-2. **slow**: it recovers in a longer run, and **recovery** is the worst time that any took. The
-   policy is still UNSAFE.
-3. **stuck**: any other. That only means not within the longer run, and it might recover later.
+1. The cause is **baseline** if, with an outage of `0s` and no herd, the trial fails to recover in
+   `duration`, or in a longer run, or in both.
+2. It's **slow** if the trial recovers in a longer run. **recovery** is the worst time that any such
+   trial took, and the policy is still UNSAFE.
+3. Otherwise it's **stuck**. The trial didn't recover in the longer run, but it might later.
 
 **shortest** and **longest** are the range of those trials' outages. **watch** is the number of the
 one with the shortest, the lowest on a tie. Trials are numbered from 1, so trial 7 is the one that
 `-n 7` adds to `-n 6`.
+
+## Watching one trial
 
 `--watch NAME` shows one trial of a policy over time, in place of the report.
 
@@ -131,26 +171,9 @@ be a positive multiple of `tick`. By default it's the fewest ticks that give at 
 need `--watch`, which can't be used with `--why` or `--trials`. `--seed` applies to `--why` and
 `--watch` alike, so watch a trial with the seed that it failed with.
 
-## The file
+## The file's settings
 
-```json
-{
-  "traffic": { "per_second": 400, "noise_percent": 20, "herd": 10000 },
-  "service": { "per_second": 1000, "queue_limit": 1500 },
-  "outage": { "shortest": "2s", "longest": "20s" },
-  "timeout": "1s",
-  "policies": [
-    { "name": "no retries", "attempts": 1 },
-    { "name": "immediate", "attempts": 4 },
-    { "name": "every 5s", "attempts": 4, "delay": "5s" },
-    { "name": "backoff", "attempts": 4, "delay": "30s", "growth": 2, "max_delay": "1m" },
-    { "name": "with jitter", "attempts": 4, "delay": "30s", "growth": 2, "max_delay": "1m",
-      "jitter": "equal" },
-    { "name": "10% budget", "attempts": 4, "delay": "1s", "growth": 2, "jitter": "full",
-      "budget": { "percent": 10, "reserve": 100 } }
-  ]
-}
-```
+A field with no default has to be given. Times are written as in `250ms`, `2s` or `1m30s`.
 
 | Field | Default | Meaning |
 |-|-|-|
@@ -219,76 +242,72 @@ gives no warning. Those two hours then take 20 s to a minute, and wider windows 
 
 ## What's proved, and what's tested
 
-The program has two engines: the SIMD *lanes*, and the *plain run* that `--plain` chooses.
-`src/model.stet` gives a trial as equations, and `src/rules.stet` has the rules that follow from
-them. The lemmas are in `src/proofs/`. `stet doc FILE --code` prints a module without its proofs.
-Proving everything from scratch takes about five minutes on four cores.
+The program has two engines: the fast SIMD *lanes*, and the simple *plain run* that `--plain`
+chooses. For every file that's accepted, and any run that finishes, it's proved that they give the
+same counts and recovery times. It's also proved that every request is counted once, that retries
+keep to their attempt limit and their budget, and that a policy is called safe exactly if it
+recovered in every trial.
 
-Proved, for every file that's accepted, in any run that finishes:
-- Both engines follow those equations, so they give the same counts and recovery times, whatever
-  shortcuts the lanes take. The one exception is the lanes' count of waiting requests, which is
-  checked at run time.
-- Every request is served, abandoned, in the queue or waiting to retry, and is counted once.
-- Each retry follows a failed attempt with the number before it, and none has a number above the
-  file's `attempts`. So a trial's attempts are at most that many times its requests. This is about
-  counts, since neither engine keeps a record of any one request.
-- Retries stay within the file's budget over a whole trial. In any part of one, the budget allows no
-  more than it earns there, plus the reserve and a fraction of a retry. That goes by when a retry is
-  allowed, and not by when it's sent.
-- Every policy meets the same outages, and the same new requests in each tick.
-- A trial counts as recovered exactly if, with `settle` to spare, its outage was over, its queue was
-  empty and no retry was waiting, and nothing failed after that. At the time that's reported, the
-  queue is empty and the last failure is past, though retries may still be waiting.
-- Each policy is judged on exactly the trials that were asked for, once each. Its row says `safe`
-  exactly if all of them recovered, and the totals, the number recovered and the percentiles are
-  worked out from those trials.
-- Each policy has the name, attempts, timeout and budget of its own entry in the file, and the
-  trials have the file's `duration`, `settle` and queue limit.
-- The service works at the file's rate, in and out of the outage, apart from the part of an attempt
-  that's carried into the next tick.
-- The file's traffic, noise, herd and range of outages reach the simulation unchanged. From a
-  trial's start to any tick, its requests are the herd and the file's rate, give or take no more
-  than `noise_percent` of the rate's. Which ticks vary, and drawing the outage, are only tested.
-- Before jitter, each delay is the one that the file gives, rounded up to a tick.
-- Without jitter, a refused request that's retried is sent again exactly its delay later, or in the
-  next tick if that's zero. One that timed out is sent its delay after the end of that tick. This is
-  about counts too.
-- No two policies have the same name, once each is reduced to how it's shown. That reduction is only
-  tested.
-- A watched trial is the one that the report counts under that number, with the same outage and
-  recovery time. Its rows have the length that was asked for, and add up to its share of the totals.
-  At each row's end, the requests so far are those served, abandoned and waiting.
-- `--why` gives each trial that failed the first cause that fits, and no other trial any. Each
-  policy has one row for each cause that has trials, in order, with those trials' figures.
-- `--target` picks exactly the policies that are safe and that recovered within the target in at
-  least 95% of the report's trials. Each is picked once, with its own `p95` and count of abandoned
-  requests, in the order that's described above.
-- If `--target` picks no policy, the output says `No safe choice` and the exit code is 1. If it
-  picks any, the code is 0. Either code comes only once all the output is printed, and otherwise
-  it's 3. No run without `--target` exits with 1.
-- `--plain` never uses the lanes.
+It's only tested that a run finishes without a panic, that the random draws are fair, that the
+file's JSON is read correctly, and that each figure is printed in its place. And no proof can say
+that your real service behaves as the simulated one does.
 
-The proofs say nothing about a run that panics, runs out of memory or never ends, or that a closed
-pipe stops, which gives an exit code of 141.
+The rest of this section has the details. `src/model.stet` gives a trial as equations, which both
+engines are proved to follow, and `src/rules.stet` proves the rules from those equations.
+`stet prove` checks the proofs, and `stet test --scripts` runs the tests.
 
-Checked at run time, for every trial: the lanes count the waiting requests from their queues and
-calendars, and stop the run unless served, abandoned and waiting add up. So that count is right in
-any report, but that the check always passes is only tested.
+### Proved
 
-Only tested:
-- Runs finish without a panic, and the built program's vector instructions do what the source says.
-  The lanes are compared with the plain run on generated scenarios, at the largest counts that fit,
-  and in the built program on 2,000 random studies and on five that strain the shortcuts. A tenth of
-  the random ones have `--why`, and a quarter are also watched.
+These hold for any run that finishes. They say nothing about one that panics, runs out of memory or
+never ends, or that a closed pipe stops, which gives an exit code of 141.
+
+- **The file.** Its rates, times, noise, herd and queue limit reach the simulation unchanged, and so
+  do each policy's name, attempts, timeout and budget. Before jitter, each delay is the file's,
+  rounded up to a tick. No two policies have the same name, once each is reduced to how it's shown.
+- **Traffic.** Every policy meets the same outages, and the same new requests in each tick. From a
+  trial's start to any tick, those are the herd and the file's rate, give or take no more than
+  `noise_percent` of the rate's. The service works at the file's rate, in and out of the outage,
+  apart from the part of an attempt that's carried into the next tick.
+- **Counts.** The engines agree whatever shortcuts the lanes take, and `--plain` never uses the
+  lanes. Every request is served, abandoned, in the queue or waiting to retry. The lanes' own count
+  of waiting requests isn't proved, but is checked against the others at the end of every trial.
+- **Retries.** Each follows a failed attempt with the number before it, and none has a number above
+  `attempts`. Without jitter, a refused request that's retried is sent exactly its delay later, or
+  in the next tick if that's zero. One that timed out is sent its delay after the end of that tick.
+  These are rules about counts, since neither engine keeps a record of any one request.
+- **Budgets.** Retries stay within the budget over a whole trial. In any part of one, the budget
+  grants no more than it earns there, plus the reserve and a fraction of a retry.
+- **Recovery.** A trial counts as recovered exactly if, with `settle` to spare, its outage was over,
+  its queue was empty and no retry was waiting, and nothing failed after that. At the time that's
+  reported, the queue is empty and the last failure is past, though retries may still be waiting.
+- **The report.** Each policy's verdict, totals and percentiles come from exactly the trials that
+  were asked for, once each.
+- **`--watch`.** It shows the trial that the report counts under that number, with the same outage
+  and recovery time. Its rows have the length that was asked for, and add up to its share of the
+  totals. At each row's end, the requests so far are those served, abandoned and waiting.
+- **`--why`.** It gives each trial that failed the first cause that fits, and no other trial any.
+  Each policy has one row for each cause that has trials, in order, with those trials' figures.
+- **`--target`.** It picks exactly the safe policies that recovered within the target in at least
+  95% of the trials, once each, with their own figures and in the order that's described above. If
+  it picks none, the output says `No safe choice` and the exit code is 1. If it picks any, the code
+  is 0. Either code comes only once all the output is printed, and no other run exits with 1.
+
+### Only tested
+
+- Runs finish without a panic, the lanes' check of their waiting requests always passes, and the
+  built program's vector instructions do what the source says. The lanes are compared with the plain
+  run on generated scenarios, at the largest counts that fit, and in the built program on 2,000
+  random studies and on five that strain the shortcuts.
 - The equations are the simulation that's described here. The plain run matches cases worked out by
   hand, and a simulator that follows each request, in which none is counted twice or tried too
   often.
 - The random draws are fair, each outage's length is in the file's range, and each tick's new
   requests vary by its share of the noise. The equations and both engines share that code, so
   `--plain` wouldn't show a mistake in it.
-- Decoding the file's JSON, filling in its defaults, refusing the right files, and the shortest wait
-  that `full` and `equal` jitter allow.
-- Each policy that runs plainly gets one warning beforehand, and losing it changes nothing.
-- Matching `--watch`'s name, refusing the right options, and exiting with 3 only if output was lost.
-- Working out the percentages, printing each figure in its row and column, and leaving the output
-  above as it is under `--why` and `--target`.
+- The file's JSON is decoded correctly, its defaults are filled in, and the right files and options
+  are refused. `full` and `equal` jitter allow the right shortest wait.
+- Names that look alike are reduced to the same one, in the file and for `--watch`.
+- A policy that's too large for the lanes gets its one warning before it runs, and losing that
+  changes nothing. The exit code is 3 only if output was lost.
+- The percentages are right, each figure is printed in its row and column, and `--why` and
+  `--target` leave the output above them as it is.

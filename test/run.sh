@@ -14,6 +14,12 @@ grep -q '^immediate  *UNSAFE  *[1-9][0-9]/100 ' report
 # In each of the six rows of totals, requests = served + abandoned + waiting.
 tail -n 6 report | awk '$(NF-5) != $(NF-4) + $(NF-3) + $(NF-2) { exit 1 }'
 
+# README.md says that this verdict depends on the tick.
+for tick in 50ms 10ms; do
+  sed "s/\"timeout\"/\"tick\": \"$tick\", &/" "$example" | "$PROGRAM" - > finer
+  grep -q '^immediate  *safe  *1000/1000 ' finer
+done
+
 # --why only adds to the report. bench/why.sh checks its speed.
 "$PROGRAM" "$example" > usual
 "$PROGRAM" "$example" --why > why
