@@ -69,7 +69,7 @@ fn LaneState.skip(edit self, plan: Plan, resume: Ticks) {
   }
 
   @abandon_scheduled()
-  @abandon_batched()
+  @abandon_queued()
   spec worked = @queue.worked.earlier
   spec queue = @queue
   for k in 0..lanes {
@@ -115,6 +115,7 @@ fn LaneState.skip(edit self, plan: Plan, resume: Ticks) {
   proof @begins(resume)
 }
 
+// Counts the requests that are waiting to retry.
 fn LaneState.abandon_scheduled(edit self) {
   proved require @is_between_blocks() and @models[0].scenario.queue_limit is none
   claim every k, model in @models {
@@ -145,12 +146,13 @@ fn LaneState.abandon_scheduled(edit self) {
           == model.promised(retry, @now) + scheduled[k] * (limit - 1 - retry)
     }
 
-    @abandon_later(scheduled, limit - 1 - retry)
+    @count_as_doomed(scheduled, limit - 1 - retry)
   }
 }
 
-// Behind a stale attempt, none of a batch has been served. The newest hasn't been sent yet.
-fn LaneState.abandon_batched(edit self) {
+// Counts the requests in the queue's batches. Behind a stale attempt, none of a batch has been
+// served. The newest hasn't been sent yet.
+fn LaneState.abandon_queued(edit self) {
   spec size = (old @models)[0].ring_size()
   spec newest = old @queue.newest
   proved require @is_set_up() and newest < size == @models[0].policy.timeout
@@ -207,11 +209,12 @@ fn LaneState.abandon_batch(edit self, first: Size, sent_at: ProofOnly<Int>) {
       @models[k].adds(attempt, sent_at)
     }
 
-    @abandon_later(widen(@batches[first + attempt]), limit - 1 - attempt)
+    @count_as_doomed(widen(@batches[first + attempt]), limit - 1 - attempt)
   }
 }
 
-fn LaneState.abandon_later(edit self, requests: Row, more_attempts: Int) {
+// Each of these requests will make this many more attempts, and then be abandoned.
+fn LaneState.count_as_doomed(edit self, requests: Row, more_attempts: Int) {
   claim every k, count in requests {
     @abandoned.earlier[k] == (old @abandoned).earlier[k] + count
       and @attempts.earlier[k] == (old @attempts).earlier[k] + count * more_attempts
