@@ -156,8 +156,6 @@ inline fn Spread.advance(
         (old self).pending(k, first, tick, tick) + gain(failed, dice, retry, width, k, tick, tick)
       )
     }
-  } by {
-    unfold (old self).pending(k, first, tick, tick)
   }
 
   claim every k in 0..lanes {

@@ -5,7 +5,6 @@ import ./rows {
   Counts, Lane, Row, each_lane, from_wide, is_zero, lane_size, lanes, least, minus, wrapped,
 }
 import ./scenario { Budget, Ticks }
-import ./shares { chosen }
 
 pub type Credit {
   pub readonly hundredths: Row,  // of a retry
@@ -61,15 +60,6 @@ pub inline fn Credit.grant<T: Lane>(
       and @hundredths[k] == (old @hundredths)[k] - 100 * (wanted[k] - draw.wanted)
   }
 
-  prove every k in 0..lanes {
-    every attempt in 0..hopeful.size {
-      0 <= denials[k].at(attempt) <= min(denials[k].counts[attempt], denials[k].wanted)
-    }
-  } by {
-    draw = denials[k]
-    shares.is_whole(chosen(draw.counts, draw.wanted, draw.roll), draw.counts)
-  }
-
   denied = minus(wanted, @spend(wanted))
   if is_zero(denied) { return denied }
 
@@ -78,7 +68,6 @@ pub inline fn Credit.grant<T: Lane>(
   var circle = CircleDraw.new(total, from_wide<T>(denied), start, denials)
   for attempt, edit row in hopeful {
     invariant circle.is_at(denials, attempt) and are_left(hopeful[..attempt], denials)
-    invariant every later in attempt..hopeful.size { hopeful[later] == (old hopeful)[later] }
 
     row = minus(row, circle.among_next(row, denials, proof_only(attempt)))
   }

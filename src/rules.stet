@@ -103,7 +103,6 @@ pub proof fn retries_are_within_budget(trial: Model, first: Ticks, tick: Ticks) 
   }
 
   pays(trial, first, tick)
-  pays(trial, trial.start, tick)
   trial.adds_all(trial.limit(), trial.start)
   trial.waits(tick)
   trial.balances(tick)
@@ -137,8 +136,6 @@ pub proof fn policies_face_the_same(
   claim first.outage_end() == second.outage_end() and first.capacity(tick) == second.capacity(tick)
   claim first.sent(tick)[0] == second.sent(tick)[0]
   claim first.sums(tick).requests == dice.requests_before(scenario, tick)
-
-  first.counts_requests(tick)
 }
 
 // From a trial's start to any tick, noise moves the number of requests by no more than its

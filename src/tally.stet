@@ -356,15 +356,7 @@ inline fn add_to_lane<n>(
   }
 
   var low = [[u8(0); n]; block_planes]
-  for plane in 0..block_planes {
-    invariant every done in 0..plane {
-      every tick in 0..width {
-        bit_at(low[done], 0, tick) == moved_bit(planes, done * n, tick, width)
-      }
-    }
-
-    low[plane] = moved(planes, plane * n, kept, width)
-  }
+  for plane in 0..block_planes { low[plane] = moved(planes, plane * n, kept, width) }
 
   prove every tick in 0..width {
     low_total(low, tick) == moved_total(planes, 0, n, block_planes, tick, width)

@@ -43,7 +43,6 @@ pub proof fn block_fits(model: Model, first: Ticks, last: Ticks) {
   (scenario, policy) = (model.scenario, model.policy)
   unfold is_fit(scenario, policy)
   storm.lifetime_is_lead(scenario, policy)
-  model.leads_more(0, model.limit())
   model.stays_small(first, last)
   from = max(first + 1 - policy.lifetime(), model.start)
   requests_are_few(model, from, last)
@@ -51,8 +50,6 @@ pub proof fn block_fits(model: Model, first: Ticks, last: Ticks) {
   prove busiest_of(scenario) * (last - from) <= busiest_of(scenario) * span
   most = scenario.herd + busiest_of(scenario) * span
   prove model.recent(first, last) <= most and most * model.limit() <= most_stale
-  prove model.limit() * model.recent(first, last) <= most * model.limit()
-    and most <= most * model.limit()
 }
 
 pub proof fn backlog_is_small(model: Model, tick: Ticks, later: Ticks) {

@@ -131,7 +131,6 @@ proof fn finds_along(gaps: Int, rotation: u32, period: Int) {
   product = gaps * rotation / 65_536 + 1
   rounding = 65_536 * product - gaps * rotation
   prove gaps * error <= most_width * 2048 * most_width and rounding * period <= 65_536 * most_width
-  prove product * period / 65_536 == gaps * inverse
 }
 
 proof fn goes_by_gaps(gaps: Int, inverse: Int, value: Int, period: Int) {
@@ -203,7 +202,6 @@ proof fn Patterns.starts_there(self, remainder: Int, rotation: u32, fraction: u1
   } by {
     first = carried_to(8 * (along + slot / 8), remainder, string * step, @width)
     prove is_byte(@bytes[start + slot / 8], remainder, first, @width)
-    unfold is_byte(@bytes[start + slot / 8], remainder, first, @width)
     carries_on(8 * (along + slot / 8), slot % 8, remainder, string * step, @width)
     carries_on(8 * along, slot, remainder, string * step, @width)
     rounds_down(slot, remainder, phase, @width, step)

@@ -95,7 +95,3 @@ pub spec fn can_set_aside(model: Model, tick: Int) -> Bool {
   model.queued(tick) <= most_stale
     or (model.scenario.queue_limit is none and block * model.scenario.most_capacity() < most_stale)
 }
-
-pub spec fn Queue.with_worked(self, earlier: LaneTotals) -> Queue {
-  Queue { ..self, worked: Counter { ..@worked, earlier } }
-}

@@ -27,15 +27,12 @@ pub proof fn Model.stays_idle(self, from: Ticks, tick: Ticks) {
     @stays_idle(from, last)
     @waits(last)
     prove every attempt in 1..@limit() { @sent(last)[attempt] == 0 } by {
-      @sends_retries(attempt - 1, last)
       @has_few_due(attempt - 1, last, last)
     }
 
     prove @sent(last)[1..].sum() == 0
     @refuses(last)
     @steps(last)
-    prove @failed(last).sum() == 0 and @granted(last) == 0
-    unfold @progress(tick)
   }
 }
 
@@ -340,7 +337,6 @@ proof fn Model.holds_alike(self, other: Model, from: Ticks, quietest: Int, attem
   @leads_more(attempt, @limit())
   @admits_alike(other, attempt, end + 1 - @policy.timeout, end)
   @is_in_order(attempt, end)
-  other.is_in_order(attempt, end)
   if attempt < @limit() - 1 {
     @retries_alike(other, from, quietest, attempt, end, end)
     @sends_retries(attempt, end)
@@ -382,7 +378,7 @@ pub proof fn Model.begins(self) {
     and @credit(@start) == 100 * (@policy.budget?.reserve else 0)
   claim @sent(@start).sum() == @fresh(@start)
     and every attempt in 1..@limit() { @sent(@start)[attempt] == 0 }
-  claim every count in 0..@limit() + 1 { @owed(count, @start) == 0 } by { @owes(count, @start) }
+  claim every count in 0..@limit() + 1 { @owed(count, @start) == 0 }
 
   prove every attempt in 1..@limit() { @sent(@start)[attempt] == 0 }
 }

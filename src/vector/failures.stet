@@ -206,7 +206,6 @@ inline fn LaneState.retry_timeouts(edit self, first: Size, tick: Ticks) {
       )
     }
 
-    invariant every later in retry..failed.size { failed[later] == (old @timeouts).failed[later] }
     invariant every k, model in @models {
       all_due[k].wide() == checked<T>(model.all_due(:timeout, retry, tick + 1))
         and every done in 0..retry {

@@ -71,18 +71,11 @@ fn LaneState.skip(edit self, plan: Plan, resume: Ticks) {
   @abandon_scheduled()
   @abandon_queued()
   spec worked = @queue.worked.earlier
-  spec queue = @queue
   for k in 0..lanes {
-    invariant @queue == queue.with_worked(@queue.worked.earlier)
     invariant every lane, model in models {
       @queue.worked.earlier[lane]
         == worked[lane]
           + if lane < k { model.all_capacity(resume) - model.all_capacity(left_at) } else { 0 }
-    }
-
-    proof {
-      unfold models[k].all_capacity(resume)
-      unfold models[k].all_capacity(left_at)
     }
 
     @queue.worked.earlier[k] += plan.scenario.capacity_between(@now, resume, @outage_end[k])

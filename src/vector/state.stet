@@ -80,6 +80,7 @@ fn LaneState.run(edit self, plan: Plan, all_requests: LaneTotals) -> Bool {
   ticks = plan.scenario.ticks
   var has_skipped = false
   while @now < ticks {
+    // Each pass begins between two blocks, with every lane as its model is.
     invariant @is_between_blocks() and @is_of(plan) and (@now % block == 0 or @now == ticks)
     invariant @stands_for(trials, plan, has_skipped, left_at)
 
@@ -89,7 +90,6 @@ fn LaneState.run(edit self, plan: Plan, all_requests: LaneTotals) -> Bool {
       prove not has_skipped by {
         if has_skipped {
           @models[0].storms(@models[0].start, @now, plan.timetable.quietest)
-          @models[0].waits(@now)
         }
       }
 
