@@ -254,7 +254,8 @@ that your real service behaves as the simulated one does.
 
 The rest of this section has the details. `src/model.stet` gives a trial as equations, which both
 engines are proved to follow, and `src/rules.stet` proves the rules from those equations.
-`stet prove` checks the proofs, and `stet test --scripts` runs the tests.
+`stet prove` checks the proofs, which takes about five minutes from scratch on four cores, and
+`stet test --scripts` runs the tests.
 
 ### Proved
 
